@@ -1,0 +1,48 @@
+// Decides whether a group is denser in one column than independence would predict.
+
+// Counts only the records that have a value in the column. Otherwise two columns that tend to be
+// missing together would look as if their values were related.
+pub data Tally {
+  population: Int,
+  in_range: Int,    // Those that satisfy this column's range.
+  candidates: Int,  // Those that satisfy the group's other ranges.
+  members: Int,     // Those that satisfy both.
+} where 0 <= members <= min(in_range, candidates) and max(in_range, candidates) <= population
+
+// What a column has to show to belong in a group.
+pub data Standard { min_members: Int, min_density: F64, min_surprise: F64 }
+
+pub fn Standard.accepts(self, tally: Tally) -> Bool {
+  tally.members >= @min_members
+    and tally.is_dense(@min_density)
+    and tally.surprise() >= @min_surprise
+}
+
+// Whether there are `min_density` times the members that independence predicts.
+pub fn Tally.is_dense(self, min_density: F64) -> Bool {
+  is_denser(@members * @population, @candidates * @in_range, min_density)
+}
+
+// Both counts are multiplied by the population, which keeps them whole.
+pub fn is_denser(observed: Int, predicted: Int, min_density: F64) -> Bool {
+  observed > predicted and F64(observed) >= min_density * F64(predicted)
+}
+
+// Returns -ln of the chance of at least this many members, if the column's values were shuffled
+// among the records. That's Fisher's exact test, except that the chance is slightly overstated.
+pub fn Tally.surprise(self) -> F64 {
+  if not @is_dense(1.0) { return 0.0 }
+
+  outside = @population - @in_range
+  misses = @candidates - @members
+  ln_exactly = ln_choose(@in_range, @members)
+    + ln_choose(outside, misses)
+    - ln_choose(@population, @candidates)
+
+  // Each larger count is at most this many times as likely as the one before it.
+  ratio = F64((@in_range - @members) * misses) / F64((@members + 1) * (outside - misses + 1))
+  max((1.0 - ratio).ln() - ln_exactly, 0.0)
+}
+
+fn ln_choose(n: Int, k: Int) -> F64 { ln_factorial(n) - ln_factorial(k) - ln_factorial(n - k) }
+fn ln_factorial(n: Int) -> F64 { F64(n + 1).ln_gamma() }
