@@ -1,0 +1,135 @@
+// The records, with each value replaced by its bin. The search only sees them in this form.
+
+import ./bins { Bin, divide }
+import ./description { Range }
+import ./independence { Tally }
+
+// The bins from `first` to `last` of one column.
+pub data Span { column: Size, first: Size, last: Size }
+
+// A box of cells that touch, with a span for each of its columns, in the order of the columns.
+pub type Block = List<Span>
+
+pub fn Span.overlaps(self, other: Span) -> Bool {
+  @column == other.column and @first <= other.last and other.first <= @last
+}
+
+pub fn has_column(block: [Span], column: Size) -> Bool { block.any(span => span.column == column) }
+
+// Returns the block with this span added, in place of any that it had for the same column.
+pub fn with_span(block: [Span], span: Span) -> Block {
+  (without_column(block, span.column) + [span]).sorted_by(each => each.column)
+}
+
+pub fn without_column(block: [Span], column: Size) -> Block {
+  block.filter(span => span.column != column)
+}
+
+pub type Grid { pub readonly record_count: Size, pub readonly columns: List<Column> }
+
+pub type Column {
+  name: Text,
+  pub readonly bins: List<Bin>,
+  pub readonly population: Size,  // How many records have a value here.
+  bin_at: List<u32>,  // For each record. A missing value has `bins.size`, which no span includes.
+  rows_by_bin: List<List<Size>>,
+}
+
+// Every record needs an entry for each name, and none may be infinite.
+pub fn Grid.new(names: [Text], records: [List<F64?>], parts: Int) -> Grid {
+  columns = List.filled_by(names.size, column => {
+    Column.new(names[column], records.map(record => record[column] else F64.nan()), parts)
+  })
+
+  Grid { record_count: records.size, columns }
+}
+
+// A NaN is a missing value.
+fn Column.new(name: Str, values: [F64], parts: Int) -> Column {
+  present = values.filter(value => not value.is_nan())
+  population = present.size
+  bins = divide(present, parts)
+  var bin_at = List.filled(values.size, u32(bins.size))
+  var rows_by_bin = List.filled(bins.size, List<Size>())
+  for row, value in values {
+    if value.is_nan() { continue }
+    bin = bins.partition_point(each => each.high < value)
+    bin_at[row] = u32(bin)
+    rows_by_bin[bin].push(row)
+  }
+
+  Column { name, bins, population, bin_at, rows_by_bin }
+}
+
+// Returns the range that exactly the records in this span satisfy.
+pub fn Grid.range(self, span: Span) -> Range {
+  column = @columns[span.column]
+  (low, high) = (column.bins[span.first].low, column.bins[span.last].high)
+  Range { column: span.column, name: column.name, low, high }
+}
+
+// Returns how many records are in a span.
+pub fn Grid.count(self, span: Span) -> Int {
+  @columns[span.column].bins[span.first..=span.last].sum(bin => bin.count)
+}
+
+// Returns the records in a block, in no particular order. It needs at least one span.
+pub fn Grid.rows_in(self, block: [Span]) -> List<Size> {
+  spans = block.sorted_by(span => @count(span))
+  narrowest = spans[0]
+  var rows = List<Size>()
+  for bin in narrowest.first..=narrowest.last {
+    rows.extend(@columns[narrowest.column].rows_by_bin[bin])
+  }
+
+  for span in spans[1..] {
+    bin_at = @columns[span.column].bin_at
+    rows.retain(row => span.first <= bin_at[row] <= span.last)
+  }
+
+  rows
+}
+
+// How some records are spread over the bins of one column.
+pub type Histogram { column: Size, counts: List<Int>, total: Int }
+
+pub fn Grid.histogram(self, rows: [Size], column: Size) -> Histogram {
+  bin_at = @columns[column].bin_at
+  var counts = List.filled(@columns[column].bins.size + 1, 0)
+  for row in rows { counts[bin_at[row]] += 1 }
+  missing = counts.pop() else panic("the last count is for missing values")
+  Histogram { column, counts, total: rows.size - missing }
+}
+
+// Takes the histogram's records as the candidates for a span of the same column.
+//
+// A wide span counts as holding at least what an even spread would put there. When one large group
+// crowds into part of a column, all the other records are denser in the rest of it than
+// independence predicts, and this keeps that from passing for tightness.
+pub fn Grid.tally(self, histogram: Histogram, span: Span) -> Tally {
+  column = @columns[span.column]
+  width = column.bins[span.last].end - column.bins[span.first].start
+  evenly = (width * F64(column.population)).to_int() else panic("a width is from 0 to 1")
+  Tally {
+    population: column.population,
+    in_range: max(@count(span), evenly),
+    candidates: histogram.total,
+    members: histogram.counts[span.first..=span.last].sum(),
+  }
+}
+
+// Finds the cells where the histogram's records are crowded, and joins those that touch.
+pub fn Grid.crowded_spans(self, histogram: Histogram, min_density: F64) -> List<Span> {
+  var spans = List<Span>()
+  for at, bin in @columns[histogram.column].bins {
+    cell = Span { column: histogram.column, first: at, last: at }
+    if not @tally(histogram, cell).is_dense(min_density) { continue }
+    if bin.touches_previous and edit spans.last() is some(previous) and previous.last + 1 == at {
+      previous.last = at
+    } else {
+      spans.push(cell)
+    }
+  }
+
+  spans
+}

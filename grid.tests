@@ -1,0 +1,51 @@
+import ./description { Description }
+
+// Column x counts from 0 to 9, and y is missing where x is 9.
+fn sample_grid() -> Grid {
+  records = List.filled_by(100, row => {
+    record: List<F64?> = [F64(row / 10), if row < 90 { F64(row % 10) } else { none }]
+    record
+  })
+
+  Grid.new(["x", "y"], records, 10)
+}
+
+fn x(first: Size, last: Size) -> Span { Span { column: 0, first, last } }
+fn y(first: Size, last: Size) -> Span { Span { column: 1, first, last } }
+
+expect with_span([y(1, 2)], x(3, 4)) == [x(3, 4), y(1, 2)]
+expect with_span([x(3, 4), y(1, 2)], x(5, 5)) == [x(5, 5), y(1, 2)]
+
+test "a tally leaves out the records that have no value" {
+  grid = sample_grid()
+  histogram = grid.histogram(grid.rows_in([x(8, 9)]), 1)
+  expect grid.tally(histogram, y(0, 1))
+    == Tally { population: 90, in_range: 18, candidates: 10, members: 2 }
+}
+
+test "crowded cells are joined only where they touch" {
+  grid = sample_grid()
+  histogram = grid.histogram(grid.rows_in([x(1, 2)]) + grid.rows_in([x(4, 4)]), 0)
+  expect grid.crowded_spans(histogram, 1.5) == [x(1, 2), x(4, 4)]
+}
+
+test "crowded cells aren't joined across an empty stretch" {
+  values = [0.0, 1.0, 2.0, 50.0, 51.0, 52.0]
+  grid = Grid.new(["x"], values.map(value => List.filled(1, some(value))), 6)
+  expect grid.crowded_spans(grid.histogram([2, 3], 0), 1.5) == [x(2, 2), x(3, 3)]
+}
+
+test "a block holds the records that fit its ranges" (pairs: List<(i8?, i8?)>, picks: [u8; 4]) {
+  records = pairs.map(((a, b)) => [a, b].map(value => value.map(n => F64(n) / 3.0)))
+  grid = Grid.new(["x", "y"], records, 4)
+  var block = Block()
+  for column in 0..2 {
+    size = grid.columns[column].bins.size
+    if size == 0 { return }
+    (a, b) = (Int(picks[column]) % size, Int(picks[column + 2]) % size)
+    block.push(Span { column, first: min(a, b), last: max(a, b) })
+  }
+
+  description = Description { alternatives: [block.map(span => grid.range(span))] }
+  expect grid.rows_in(block).sorted() == description.members(records)
+}
