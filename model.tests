@@ -1,0 +1,39 @@
+// The rules in slow and obvious form. Nothing here calls the package's code.
+
+import ./description { Description }
+
+fn fits(description: Description, record: [F64?]) -> Bool {
+  for ranges in description.alternatives {
+    satisfied = ranges.count(range => {
+      record[range.column] is some(value) and value >= range.low and value <= range.high
+    })
+
+    if satisfied == ranges.size { return true }
+  }
+
+  false
+}
+
+pub fn members(description: Description, records: [List<F64?>]) -> List<Size> {
+  var rows = List<Size>()
+  for row, record in records {
+    if fits(description, record) { rows.push(row) }
+  }
+
+  rows
+}
+
+// Gives each record every value of the column in turn, and returns the average number that fit.
+pub fn expected_members(description: Description, records: [List<F64?>], column: Size) -> F64 {
+  present = records.filter(record => record[column] is some(value) and not value.is_nan())
+  var fitting = 0
+  for record in present {
+    var changed = copy record
+    for other in present {
+      changed[column] = other[column]
+      if fits(description, changed) { fitting += 1 }
+    }
+  }
+
+  F64(fitting) / F64(present.size)
+}
