@@ -68,6 +68,19 @@ pub fn Grid.range(self, span: Span) -> Range {
   Range { column: span.column, name: column.name, low, high }
 }
 
+// Returns how many blocks of two columns there are. Each is a chance for noise to look like a
+// group.
+pub fn Grid.pair_block_count(self) -> F64 {
+  var blocks = 0.0, earlier_spans = 0.0
+  for column in @columns {
+    spans = F64(column.bins.size) * F64(column.bins.size + 1) / 2.0
+    blocks += spans * earlier_spans
+    earlier_spans += spans
+  }
+
+  blocks
+}
+
 // Returns how many records are in a span.
 pub fn Grid.count(self, span: Span) -> Int {
   @columns[span.column].bins[span.first..=span.last].sum(bin => bin.count)

@@ -3,6 +3,94 @@
 pub module
 
 import ./description
+import ./grid { Grid }
+import ./group
+import ./independence { Standard }
+import ./search { search }
 
 pub type Range = description.Range
 pub type Description = description.Description
+pub type Group = group.Group
+
+pub data Options {
+  // Each column has to make a group this many times as dense as independence predicts. At least 1.
+  min_density: F64 = 1.5,
+  // About how often pure noise may give a group. It's above 0, and at most 1.
+  false_alarm_rate: F64 = 0.01,
+  min_members: Size = 10,
+  // A bin holds at most one part in this many of a column's values, and of their spread. It's at
+  // least 2. The default is the square root of the number of records, kept from 4 to 50.
+  resolution: Int? = none,
+  // The budget of the search. A step looks at one value of one record, or at one cell.
+  max_steps: Size = 10_000_000_000,
+}
+
+// A search that ran out of steps has the groups that it had found by then. Others may be missing.
+pub type Outcome = complete(List<Group>) | cut_short(List<Group>)
+
+// Rows and columns are counted from 0.
+pub type Problem =
+  | repeated_name(Text)
+  | wrong_size(row: Size)
+  | infinite_value(row: Size, column: Size)
+  | bad_min_density
+  | bad_false_alarm_rate
+  | bad_resolution
+
+Problem is Shown {
+  fn text(self) -> Text {
+    match self {
+      :repeated_name(name) => "two columns are named {name}"
+      :wrong_size(row) => "record {row} doesn't have one entry for each column"
+      :infinite_value(row, column) => "record {row} is infinite in column {column}"
+      :bad_min_density => "min_density has to be at least 1"
+      :bad_false_alarm_rate => "false_alarm_rate has to be above 0 and at most 1"
+      :bad_resolution => "resolution has to be at least 2"
+    }
+  }
+}
+
+// Each record has an entry for each name. An entry that's none or NaN is a missing value.
+pub fn find_groups(names: [Text], records: [List<F64?>], options: Options = Options {}) -> Outcome
+    fails Problem {
+  check_options(options)
+  check_table(names, records)
+
+  cells = Grid.new(names, records, options.resolution else records.size.isqrt().clamp(4, 50))
+  standard = Standard {
+    min_members: options.min_members,
+    min_density: options.min_density,
+    min_surprise: cells.pair_block_count().ln() - options.false_alarm_rate.ln(),
+  }
+
+  findings = search(cells, standard, options.max_steps)
+  groups = findings.finds.map(find => {
+    ranges = find.block.map(span => cells.range(span))
+    Group.of(Description { alternatives: [ranges] }, records, options.min_density)
+      else panic("a block is as dense among the records as on the grid")
+  })
+
+  if findings.is_complete { :complete(groups) } else { :cut_short(groups) }
+}
+
+fn check_options(options: Options) fails Problem {
+  if options.min_density.is_nan() or options.min_density < 1.0 { fail :bad_min_density }
+  if not (0.0 < options.false_alarm_rate <= 1.0) { fail :bad_false_alarm_rate }
+  if options.resolution is some(parts) and parts < 2 { fail :bad_resolution }
+}
+
+fn check_table(names: [Text], records: [List<F64?>]) fails Problem {
+  var seen = Set<Text>()
+  for name in names {
+    if not seen.add(name) { fail :repeated_name(name) }
+  }
+
+  for row, record in records {
+    if record.size != names.size { fail :wrong_size(row) }
+    for column, value in record {
+      if value is some(number) and number.abs() == F64.infinity() {
+        fail :infinite_value(row, column)
+      }
+    }
+  }
+}

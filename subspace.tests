@@ -1,0 +1,72 @@
+import ./model
+import ./samples { Sample }
+
+// Returns the groups of a complete search, once they've been checked against the model.
+fn groups_in(sample: Sample, options: Options = Options {}) -> List<Group> {
+  outcome = find_groups(sample.names, sample.records, options)
+  :complete(groups) = outcome else panic("the search was cut short")
+  for found in groups {
+    expect found.members == model.members(found.description, sample.records)
+  }
+
+  groups
+}
+
+// Whether a group has 85% of the rows from `from` up to `to`, and they make up 60% of it.
+fn recovers(found: Group, from: Size, to: Size) -> Bool {
+  hits = found.members.count(row => from <= row < to)
+  hits * 100 >= (to - from) * 85 and hits * 100 >= found.members.size * 60
+}
+
+test "finds records that agree on two columns" {
+  var sample = Sample.noise(1000, 10)
+  sample.plant(0, 100, [(2, 30.0), (7, 80.0)])
+  [found] = groups_in(sample) else panic("there's one group")
+  expect found.columns == ["c2", "c7"] and recovers(found, 0, 100)
+}
+
+test "noise has no groups" {
+  expect groups_in(Sample.noise(each(30, 300, 3000), 12, each(1..=5))).is_empty()
+}
+
+test "a table that's too small for a group has none" {
+  expect groups_in(Sample.noise(each(0, 1, 2), each(0, 1, 2))).is_empty()
+  expect groups_in(Sample.noise(500, 1)).is_empty()
+}
+
+test "a search is either cut short or gives the full answer" {
+  var sample = Sample.noise(400, 4)
+  sample.plant(0, 80, [(0, 30.0), (1, 80.0)])
+  sample.plant(80, 160, [(2, 60.0), (3, 10.0)])
+  full = groups_in(sample).map(found => "{found}")
+  var sizes_when_cut = Set<Int>(), has_completed = false
+  for max_steps in 0..100_000 by 1000 {
+    match find_groups(sample.names, sample.records, Options { max_steps }) {
+      :complete(groups) => {
+        expect groups.map(found => "{found}") == full
+        has_completed = true
+      }
+      :cut_short(groups) => {
+        expect not has_completed
+        sizes_when_cut.add(groups.size)
+      }
+    }
+  }
+
+  expect has_completed and sizes_when_cut == Set.of([0, 1, 2])
+}
+
+test "a table that makes no sense is refused" {
+  expect find_groups(["a", "b", "a"], []) fails :repeated_name("a")
+  expect find_groups(["a", "b"], [[1.0, 2.0], [1.0]]) fails :wrong_size(1)
+  expect find_groups(["a", "b"], [[1.0, 2.0, 3.0]]) fails :wrong_size(0)
+  infinite = each(1.0, -1.0) * F64.infinity()
+  expect find_groups(["a", "b"], [[1.0, infinite]]) fails :infinite_value(0, 1)
+}
+
+test "options that make no sense are refused" {
+  expect find_groups([], [], Options { min_density: each(0.9, F64.nan()) }) fails :bad_min_density
+  rate = each(0.0, 1.1, F64.nan())
+  expect find_groups([], [], Options { false_alarm_rate: rate }) fails :bad_false_alarm_rate
+  expect find_groups([], [], Options { resolution: 1 }) fails :bad_resolution
+}
