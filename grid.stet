@@ -2,7 +2,11 @@
 
 import ./bins { Bin, divide }
 import ./description { Range }
-import ./independence { Tally }
+import ./independence { Tally, is_denser }
+
+// A cell is on a span's fringe if it's this many times as dense as the rest of the column. Most of
+// its records then belong with the span's.
+const fringe_density = 3.0
 
 // The bins from `first` to `last` of one column.
 pub data Span { column: Size, first: Size, last: Size }
@@ -103,6 +107,14 @@ pub fn Grid.rows_in(self, block: [Span]) -> List<Size> {
   rows
 }
 
+// Whether a record is in each of a block's spans for which it has a value.
+pub fn Grid.may_be_in(self, row: Size, block: [Span]) -> Bool {
+  block.all(span => {
+    column = @columns[span.column]
+    span.first <= column.bin_at[row] <= span.last or column.bin_at[row] == column.bins.size
+  })
+}
+
 // How some records are spread over the bins of one column.
 pub type Histogram { column: Size, counts: List<Int>, total: Int }
 
@@ -145,4 +157,24 @@ pub fn Grid.crowded_spans(self, histogram: Histogram, min_density: F64) -> List<
   }
 
   spans
+}
+
+// Widens a span over the cells beside it where the histogram's records thin out.
+pub fn Grid.with_fringe(self, histogram: Histogram, span: Span) -> Span {
+  bins = @columns[span.column].bins
+  core = @tally(histogram, span)
+  var (first, last) = (span.first, span.last)
+  while bins[first].touches_previous and @is_fringe(histogram, first - 1, core) { first -= 1 }
+  while bins.get(last + 1) is some(next) and next.touches_previous {
+    if not @is_fringe(histogram, last + 1, core) { break }
+    last += 1
+  }
+
+  Span { ..span, first, last }
+}
+
+fn Grid.is_fringe(self, histogram: Histogram, bin: Size, core: Tally) -> Bool {
+  cell = @tally(histogram, Span { column: histogram.column, first: bin, last: bin })
+  observed = cell.members * (core.population - core.in_range)
+  is_denser(observed, (core.candidates - core.members) * cell.in_range, fringe_density)
 }

@@ -35,6 +35,11 @@ test "crowded cells aren't joined across an empty stretch" {
   expect grid.crowded_spans(grid.histogram([2, 3], 0), 1.5) == [x(2, 2), x(3, 3)]
 }
 
+test "a fringe takes in the cells that stand out from the rest of the column" {
+  histogram = Histogram { column: 0, counts: [0, 1, 0, 4, 10, 10, 1, 1, 0, 1], total: 28 }
+  expect sample_grid().with_fringe(histogram, x(4, 5)) == x(3, 5)
+}
+
 test "a block holds the records that fit its ranges" (pairs: List<(i8?, i8?)>, picks: [u8; 4]) {
   records = pairs.map(((a, b)) => [a, b].map(value => value.map(n => F64(n) / 3.0)))
   grid = Grid.new(["x", "y"], records, 4)

@@ -9,6 +9,18 @@ pub data Tally {
   members: Int,     // Those that satisfy both.
 } where 0 <= members <= min(in_range, candidates) and max(in_range, candidates) <= population
 
+// Returns the tally as it would be if this many of its members had never existed.
+pub fn Tally.without_members(self, count: Int) -> Tally {
+  require 0 <= count <= @members
+
+  Tally {
+    population: @population - count,
+    in_range: @in_range - count,
+    candidates: @candidates - count,
+    members: @members - count,
+  }
+}
+
 // What a column has to show to belong in a group.
 pub data Standard { min_members: Int, min_density: F64, min_surprise: F64 }
 

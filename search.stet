@@ -2,9 +2,12 @@
 // columns.
 //
 // Each bin of each column is a start. Its records are spread over every other column, and wherever
-// they crowd together, the block of those cells is fitted to them.
+// they crowd together, the block of those cells is fitted to them. The block then grows in the same
+// way, by its best column each time. Trying every order instead would visit 2^n blocks for a group
+// of n columns.
 
-import ./grid { Block, Grid, Span, has_column, with_span, without_column }
+import ./finds { Find, is_most }
+import ./grid { Block, Grid, Histogram, Span, has_column, with_span, without_column }
 import ./independence { Standard, Tally }
 
 // A start holds only a slice of its group, so it's followed up on this share of the evidence that
@@ -13,9 +16,6 @@ const hint_share = 0.25
 
 // Two columns can pull each other's spans to and fro, so fitting doesn't always settle.
 const max_fitting_rounds = 4
-
-// A block, with a tally for each of its spans.
-pub data Find { block: Block, tallies: List<Tally> }
 
 pub data Findings { finds: List<Find>, is_complete: Bool }
 
@@ -45,11 +45,48 @@ fn Search.explore(edit self) {
     for bin in 0..@grid.columns[column].bins.size {
       start = [Span { column, first: bin, last: bin }]
       for lead in @leads_from(start) {
-        find = @fit(with_span(start, lead.span)) else continue
-        if @visited.add(find.block) { @finds.push(find) }
+        pair = @fit(with_span(start, lead.span)) else continue
+        if not @visited.has(pair.block) and not @is_known(pair) { @grow(pair) }
       }
     }
   }
+}
+
+// A group shows in every pair of its columns, and only needs to be grown from one of them.
+fn Search.is_known(edit self, pair: Find) -> Bool {
+  rows = @rows_in(pair.block)
+  @spend(@finds.size)
+  for at in reverse 0..@finds.size {
+    if not pair.is_simpler_than(@finds[at]) { continue }
+    @spend(rows.size * @finds[at].block.size)
+    accounted_for = rows.count(row => @grid.may_be_in(row, @finds[at].block))
+    if pair.is_echo(accounted_for, @standard) { return true }
+  }
+
+  false
+}
+
+// Adds one column at a time, for as long as one meets the standard. A column that keeps most of the
+// members is a better account of the same group. Any other marks out a group within the group, so
+// both are kept.
+fn Search.grow(edit self, take find: Find) {
+  while @visited.add(find.block) {
+    grown = @extend(find.block) else {
+      @finds.push(find)
+      return
+    }
+
+    if not is_most(grown.size(), find.size()) { @finds.push(find) }
+    find = grown
+  }
+}
+
+fn Search.extend(edit self, block: [Span]) -> Find? {
+  for lead in @leads_from(block) {
+    if @fit(with_span(block, lead.span)) is some(find) { return find }
+  }
+
+  none
 }
 
 // Returns the leads in all the columns that a block doesn't have, strongest first.
@@ -57,29 +94,35 @@ fn Search.leads_from(edit self, block: [Span]) -> List<Lead> {
   rows = @rows_in(block)
   var leads = List<Lead>()
   for column in 0..@grid.columns.size {
-    if not has_column(block, column) { leads.append(@leads_in(rows, column)) }
+    if has_column(block, column) { continue }
+    histogram = @histogram(rows, column)
+    leads.append(@leads_in(histogram))
   }
 
   leads.retain(lead => lead.surprise >= hint_share * @standard.min_surprise)
   leads.sorted_by(lead => -lead.surprise)
 }
 
-fn Search.leads_in(edit self, rows: [Size], column: Size) -> List<Lead> {
-  @spend(rows.size + @grid.columns[column].bins.size)
-  histogram = @grid.histogram(rows, column)
+fn Search.leads_in(self, histogram: Histogram) -> List<Lead> {
   spans = @grid.crowded_spans(histogram, @standard.min_density)
   spans.map(span => Lead { span, surprise: @grid.tally(histogram, span).surprise() })
 }
 
-// Moves each span to where the records that fit the other spans are crowded. Returns none unless
-// every column then meets the standard.
+// Fits a block to the records around it. Returns none unless every column then meets the standard.
 fn Search.fit(edit self, take block: Block) -> Find? {
+  core = try @settle(block)
+  bare = try @check(core)
+  @check(@widen(core)) else bare
+}
+
+// Moves each span to where the records that fit the other spans are crowded.
+fn Search.settle(edit self, take block: Block) -> Block? {
   for _ in 0..max_fitting_rounds {
     var has_moved = false
     for at in 0..block.size {
       span = block[at]
-      leads = @leads_in(@rows_in(without_column(block, span.column)), span.column)
-      nearby = leads.filter(lead => lead.span.overlaps(span))
+      histogram = @histogram_across(block, span.column)
+      nearby = @leads_in(histogram).filter(lead => lead.span.overlaps(span))
       best = try nearby.max_by(lead => lead.surprise)
       if best.span != span { has_moved = true }
       block[at] = best.span
@@ -88,16 +131,39 @@ fn Search.fit(edit self, take block: Block) -> Find? {
     if not has_moved { break }
   }
 
+  block
+}
+
+// Crowded cells leave out a few members in each column, which adds up over many columns.
+fn Search.widen(edit self, take block: Block) -> Block {
+  for at in 0..block.size {
+    histogram = @histogram_across(block, block[at].column)
+    block[at] = @grid.with_fringe(histogram, block[at])
+  }
+
+  block
+}
+
+fn Search.check(edit self, block: Block) -> Find? {
   var tallies = List<Tally>()
   for span in block {
-    rows = @rows_in(without_column(block, span.column))
-    @spend(rows.size)
-    tally = @grid.tally(@grid.histogram(rows, span.column), span)
+    histogram = @histogram_across(block, span.column)
+    tally = @grid.tally(histogram, span)
     if not @standard.accepts(tally) { return none }
     tallies.push(tally)
   }
 
   Find { block, tallies }
+}
+
+// Returns the histogram, in one of a block's columns, of the records that fit its other spans.
+fn Search.histogram_across(edit self, block: [Span], column: Size) -> Histogram {
+  @histogram(@rows_in(without_column(block, column)), column)
+}
+
+fn Search.histogram(edit self, rows: [Size], column: Size) -> Histogram {
+  @spend(rows.size + @grid.columns[column].bins.size)
+  @grid.histogram(rows, column)
 }
 
 fn Search.rows_in(edit self, block: [Span]) -> List<Size> {

@@ -25,6 +25,22 @@ test "finds records that agree on two columns" {
   expect found.columns == ["c2", "c7"] and recovers(found, 0, 100)
 }
 
+test "finds records that agree on three columns of forty" {
+  var sample = Sample.noise(2000, 40, each(1..=3))
+  sample.plant(0, 100, [(4, 30.0), (17, 80.0), (33, 55.0)])
+  expect groups_in(sample).any(found => {
+    found.columns == ["c4", "c17", "c33"] and recovers(found, 0, 100)
+  })
+}
+
+test "a group of many columns doesn't need a visit to each subset of them" {
+  var sample = Sample.noise(1000, 24)
+  sample.plant(0, 200, List.filled_by(20, column => (column, 10.0 + 4.0 * F64(column))))
+  expect groups_in(sample, Options { max_steps: 100_000_000 }).any(found => {
+    found.columns == sample.names[..20] and recovers(found, 0, 200)
+  })
+}
+
 test "noise has no groups" {
   expect groups_in(Sample.noise(each(30, 300, 3000), 12, each(1..=5))).is_empty()
 }

@@ -1,0 +1,23 @@
+// What the search finds, and how to tell that one find only repeats others.
+
+import ./grid { Block, has_column }
+import ./independence { Standard, Tally }
+
+// A block, with a tally for each of its spans.
+pub data Find { block: Block, tallies: List<Tally> }
+
+pub fn Find.size(self) -> Int { @tallies[0].members }
+
+// Whether `other` has all of this find's columns, and more.
+pub fn Find.is_simpler_than(self, other: Find) -> Bool {
+  @block.size < other.block.size and @block.all(span => has_column(other.block, span.column))
+}
+
+// Three quarters is the line between the same group and a part of it.
+pub fn is_most(part: Int, whole: Int) -> Bool { part * 4 >= whole * 3 }
+
+// Whether most of a find's members are accounted for elsewhere, or the rest wouldn't make a group.
+pub fn Find.is_echo(self, accounted_for: Int, standard: Standard) -> Bool {
+  is_most(accounted_for, @size())
+    or @tallies.any(tally => not standard.accepts(tally.without_members(accounted_for)))
+}
