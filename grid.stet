@@ -143,17 +143,18 @@ pub fn Grid.tally(self, histogram: Histogram, span: Span) -> Tally {
   }
 }
 
-// Finds the cells where the histogram's records are crowded, and joins those that touch.
+// Finds the cells where the histogram's records are crowded, and joins those that touch. Chance
+// alone thins out some cells of a group, so one that's at all above the prediction still links its
+// neighbors.
 pub fn Grid.crowded_spans(self, histogram: Histogram, min_density: F64) -> List<Span> {
-  var spans = List<Span>()
+  var spans = List<Span>(), is_linked = false
   for at, bin in @columns[histogram.column].bins {
     cell = Span { column: histogram.column, first: at, last: at }
-    if not @tally(histogram, cell).is_dense(min_density) { continue }
-    if bin.touches_previous and edit spans.last() is some(previous) and previous.last + 1 == at {
-      previous.last = at
-    } else {
-      spans.push(cell)
-    }
+    tally = @tally(histogram, cell)
+    is_linked = is_linked and bin.touches_previous and tally.is_dense(1.0)
+    if not tally.is_dense(min_density) { continue }
+    if is_linked { spans[spans.size - 1].last = at } else { spans.push(cell) }
+    is_linked = true
   }
 
   spans

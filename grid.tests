@@ -29,6 +29,11 @@ test "crowded cells are joined only where they touch" {
   expect grid.crowded_spans(histogram, 1.5) == [x(1, 2), x(4, 4)]
 }
 
+test "a cell that's only a little above the prediction links crowded ones, but doesn't end a span" {
+  histogram = Histogram { column: 0, counts: [5, 9, 5, 9, 5, 0, 0, 7, 0, 0], total: 40 }
+  expect sample_grid().crowded_spans(histogram, 1.5) == [x(1, 3), x(7, 7)]
+}
+
 test "crowded cells aren't joined across an empty stretch" {
   values = [0.0, 1.0, 2.0, 50.0, 51.0, 52.0]
   grid = Grid.new(["x"], values.map(value => List.filled(1, some(value))), 6)

@@ -6,6 +6,7 @@ import ./description
 import ./grid { Grid }
 import ./group
 import ./independence { Standard }
+import ./pruning { prune }
 import ./search { search }
 
 pub type Range = description.Range
@@ -64,7 +65,7 @@ pub fn find_groups(names: [Text], records: [List<F64?>], options: Options = Opti
   }
 
   findings = search(cells, standard, options.max_steps)
-  groups = findings.finds.map(find => {
+  groups = prune(findings.finds, cells, standard).map(find => {
     ranges = find.block.map(span => cells.range(span))
     Group.of(Description { alternatives: [ranges] }, records, options.min_density)
       else panic("a block is as dense among the records as on the grid")

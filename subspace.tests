@@ -18,6 +18,11 @@ fn recovers(found: Group, from: Size, to: Size) -> Bool {
   hits * 100 >= (to - from) * 85 and hits * 100 >= found.members.size * 60
 }
 
+// Names each group by its columns, in alphabetical order.
+fn columns_of(groups: [Group]) -> List<Text> {
+  groups.map(found => found.columns.join(" ")).sorted()
+}
+
 test "finds records that agree on two columns" {
   var sample = Sample.noise(1000, 10)
   sample.plant(0, 100, [(2, 30.0), (7, 80.0)])
@@ -28,17 +33,65 @@ test "finds records that agree on two columns" {
 test "finds records that agree on three columns of forty" {
   var sample = Sample.noise(2000, 40, each(1..=3))
   sample.plant(0, 100, [(4, 30.0), (17, 80.0), (33, 55.0)])
-  expect groups_in(sample).any(found => {
-    found.columns == ["c4", "c17", "c33"] and recovers(found, 0, 100)
-  })
+  [found] = groups_in(sample) else panic("there's one group")
+  expect found.columns == ["c4", "c17", "c33"] and recovers(found, 0, 100)
 }
 
 test "a group of many columns doesn't need a visit to each subset of them" {
   var sample = Sample.noise(1000, 24)
   sample.plant(0, 200, List.filled_by(20, column => (column, 10.0 + 4.0 * F64(column))))
-  expect groups_in(sample, Options { max_steps: 100_000_000 }).any(found => {
-    found.columns == sample.names[..20] and recovers(found, 0, 200)
-  })
+  [found] = groups_in(sample, Options { max_steps: 100_000_000 }) else panic("there's one group")
+  expect found.columns == sample.names[..20] and recovers(found, 0, 200)
+}
+
+test "records can be in two groups, and the overlap isn't a third" {
+  var sample = Sample.noise(3000, 8, each(1..=3))
+  second = each(150, 270)
+  sample.plant(0, 300, [(0, 20.0), (1, 70.0)])
+  sample.plant(second, second + 300, [(4, 50.0), (5, 10.0), (6, 90.0)])
+  groups = groups_in(sample)
+  expect columns_of(groups) == ["c0 c1", "c4 c5 c6"]
+  expect recovers(groups[0], second, second + 300) and recovers(groups[1], 0, 300)
+}
+
+test "a group within a group is reported beside it" {
+  var sample = Sample.noise(3000, 6, each(1..=3))
+  sample.plant(0, 600, [(0, 20.0), (1, 70.0)])
+  sample.plant(0, each(150, 350), [(3, 40.0)])
+  expect columns_of(groups_in(sample)) == ["c0 c1", "c0 c1 c3"]
+}
+
+test "a column that merely follows one of a group's columns is explained by the two groups" {
+  var sample = Sample.noise(5000, 6, each(1..=3))
+  sample.plant(0, 400, [(0, 90.0), (1, 30.0), (2, 60.0)])
+  for row, edit record in sample.records {
+    if row % 2 == 0 and record[0] is some(value) and value > 70.0 {
+      record[5] = record[5].map(other => other / 10.0)
+    }
+  }
+
+  expect columns_of(groups_in(sample)) == ["c0 c1 c2", "c0 c5"]
+}
+
+test "the records that a large group leaves behind aren't a group" {
+  var sample = Sample.noise(5000, 6, each(1..=3))
+  sample.plant(0, 2500, [(0, 20.0), (1, 70.0), (2, 95.0)])
+  sample.plant(2500, 3000, [(3, 50.0), (4, 50.0)])
+  expect columns_of(groups_in(sample)) == ["c0 c1 c2", "c3 c4"]
+}
+
+test "a group with missing values is reported once, without the records that lack them" {
+  var sample = Sample.noise(3000, 8, each(1..=3))
+  sample.plant(0, 400, [(1, 20.0), (2, 70.0), (3, 45.0), (4, 5.0)])
+  for row, edit record in sample.records {
+    if row % 10 < 4 {
+      record[row % 10 + 1] = if row % 20 < 10 { none } else { F64.nan() }
+    }
+  }
+
+  [found] = groups_in(sample) else panic("there's one group")
+  expect found.columns == ["c1", "c2", "c3", "c4"] and found.members.size >= 220
+  expect found.members.all(row => row % 10 >= 4)
 }
 
 test "noise has no groups" {
