@@ -11,19 +11,30 @@ pub data Bin {
   low: F64,
   high: F64,
   count: Size,
-  // Where its least and greatest values lie in the column's usual spread, from 0 to 1.
-  start: F64,
-  end: F64,
+  least: F64,
+  greatest: F64,
   // False for the first bin, and for one that follows an empty stretch.
   touches_previous: Bool,
 }
 
-// Returns the bins of some finite values, in ascending order. Equal values always share a bin.
+pub type Scale { pub readonly bins: List<Bin>, usual: Spread }
+
+// Returns the width of some bins as a share of the column's usual spread, from 0 to 1.
+pub fn Scale.width(self, first: Size, last: Size) -> F64 {
+  length = @usual.half_length()
+  if length == 0.0 { return 0.0 }
+  min(half_distance(@bins[first].least, @bins[last].greatest) / length, 1.0)
+}
+
+// Divides some finite values into bins, in ascending order. Equal values always share a bin.
 // Otherwise a bin has at most one part in `parts` of the values, and of their spread.
-pub fn divide(take values: List<F64>, parts: Int) -> List<Bin> {
+pub fn divide(take values: List<F64>, parts: Int) -> Scale {
   require parts >= 1
 
-  if values.is_empty() { return [] }
+  if values.is_empty() {
+    return Scale { bins: [], usual: Spread { low: 0.0, high: 0.0 } }
+  }
+
   values.sort()
   ruler = Ruler.new(values, parts)
   var bins = List<Bin>(), from = 0
@@ -35,7 +46,7 @@ pub fn divide(take values: List<F64>, parts: Int) -> List<Bin> {
     from += count
   }
 
-  bins
+  Scale { bins, usual: ruler.usual }
 }
 
 // Returns how many of the sorted values go in the next bin.
@@ -57,16 +68,19 @@ fn bin_of(values: [F64], from: Size, to: Size, ruler: Ruler) -> Bin {
   least = values[from]
   greatest = values[to - 1]
 
-  // An edge may move out by half the bin's width to be round, but never as far as another value.
-  slack = half_distance(least, greatest)
+  // An edge may move out by half a bin's width to be round, but never as far as another value. A
+  // value that's repeated is left as it is, since it's probably a step on some scale.
+  is_step = least == greatest and to - from > 1
+  half_width = max(half_distance(least, greatest), ruler.usual.half_length() / F64(ruler.parts))
+  slack = if is_step { 0.0 } else { half_width }
   floor = if from == 0 { -F64.max_value() } else { just_above(values[from - 1]) }
   ceiling = if to == values.size { F64.max_value() } else { just_below(values[to]) }
   Bin {
     low: roundest(max(floor, least - slack), least),
     high: roundest(greatest, min(ceiling, greatest + slack)),
     count: to - from,
-    start: ruler.usual.position(least),
-    end: ruler.usual.position(greatest),
+    least,
+    greatest,
     touches_previous: from > 0 and ruler.are_neighbors(values[from - 1], least),
   }
 }
@@ -105,13 +119,13 @@ fn Ruler.are_neighbors(self, low: F64, high: F64) -> Bool {
 
 type Spread { low: F64, high: F64 }
 
-// Returns how far along the spread a value is, from 0 to 1.
-fn Spread.position(self, value: F64) -> F64 {
-  length = half_distance(@low, @high)
-  if length == 0.0 { 0.0 } else { half_distance(@low, value.clamp(@low, @high)) / length }
-}
+fn Spread.half_length(self) -> F64 { half_distance(@low, @high) }
 
-fn Spread.share(self, low: F64, high: F64) -> F64 { @position(high) - @position(low) }
+// Returns how much of the spread lies between two values, from 0 to 1.
+fn Spread.share(self, low: F64, high: F64) -> F64 {
+  if @half_length() == 0.0 { return 0.0 }
+  half_distance(low.clamp(@low, @high), high.clamp(@low, @high)) / @half_length()
+}
 
 // The whole distance between two finite numbers can overflow.
 fn half_distance(low: F64, high: F64) -> F64 { high / 2.0 - low / 2.0 }

@@ -1,6 +1,6 @@
 // The records, with each value replaced by its bin. The search only sees them in this form.
 
-import ./bins { Bin, divide }
+import ./bins { Scale, divide }
 import ./description { Range }
 import ./independence { Tally, is_denser }
 
@@ -33,9 +33,9 @@ pub type Grid { pub readonly record_count: Size, pub readonly columns: List<Colu
 
 pub type Column {
   name: Text,
-  pub readonly bins: List<Bin>,
+  scale: Scale,
   pub readonly population: Size,  // How many records have a value here.
-  bin_at: List<u32>,  // For each record. A missing value has `bins.size`, which no span includes.
+  bin_at: List<u32>,              // For each record. A missing value is one past the last bin.
   rows_by_bin: List<List<Size>>,
 }
 
@@ -52,7 +52,8 @@ pub fn Grid.new(names: [Text], records: [List<F64?>], parts: Int) -> Grid {
 fn Column.new(name: Str, values: [F64], parts: Int) -> Column {
   present = values.filter(value => not value.is_nan())
   population = present.size
-  bins = divide(present, parts)
+  scale = divide(present, parts)
+  bins = scale.bins
   var bin_at = List.filled(values.size, u32(bins.size))
   var rows_by_bin = List.filled(bins.size, List<Size>())
   for row, value in values {
@@ -62,13 +63,15 @@ fn Column.new(name: Str, values: [F64], parts: Int) -> Column {
     rows_by_bin[bin].push(row)
   }
 
-  Column { name, bins, population, bin_at, rows_by_bin }
+  Column { name, scale, population, bin_at, rows_by_bin }
 }
+
+pub fn Grid.bin_count(self, column: Size) -> Size { @columns[column].scale.bins.size }
 
 // Returns the range that exactly the records in this span satisfy.
 pub fn Grid.range(self, span: Span) -> Range {
   column = @columns[span.column]
-  (low, high) = (column.bins[span.first].low, column.bins[span.last].high)
+  (low, high) = (column.scale.bins[span.first].low, column.scale.bins[span.last].high)
   Range { column: span.column, name: column.name, low, high }
 }
 
@@ -77,7 +80,7 @@ pub fn Grid.range(self, span: Span) -> Range {
 pub fn Grid.pair_block_count(self) -> F64 {
   var blocks = 0.0, earlier_spans = 0.0
   for column in @columns {
-    spans = F64(column.bins.size) * F64(column.bins.size + 1) / 2.0
+    spans = F64(column.scale.bins.size) * F64(column.scale.bins.size + 1) / 2.0
     blocks += spans * earlier_spans
     earlier_spans += spans
   }
@@ -87,7 +90,7 @@ pub fn Grid.pair_block_count(self) -> F64 {
 
 // Returns how many records are in a span.
 pub fn Grid.count(self, span: Span) -> Int {
-  @columns[span.column].bins[span.first..=span.last].sum(bin => bin.count)
+  @columns[span.column].scale.bins[span.first..=span.last].sum(bin => bin.count)
 }
 
 // Returns the records in a block, in no particular order. It needs at least one span.
@@ -111,7 +114,7 @@ pub fn Grid.rows_in(self, block: [Span]) -> List<Size> {
 pub fn Grid.may_be_in(self, row: Size, block: [Span]) -> Bool {
   block.all(span => {
     column = @columns[span.column]
-    span.first <= column.bin_at[row] <= span.last or column.bin_at[row] == column.bins.size
+    span.first <= column.bin_at[row] <= span.last or column.bin_at[row] == column.scale.bins.size
   })
 }
 
@@ -120,27 +123,29 @@ pub type Histogram { column: Size, counts: List<Int>, total: Int }
 
 pub fn Grid.histogram(self, rows: [Size], column: Size) -> Histogram {
   bin_at = @columns[column].bin_at
-  var counts = List.filled(@columns[column].bins.size + 1, 0)
+  var counts = List.filled(@bin_count(column) + 1, 0)
   for row in rows { counts[bin_at[row]] += 1 }
   missing = counts.pop() else panic("the last count is for missing values")
   Histogram { column, counts, total: rows.size - missing }
 }
 
 // Takes the histogram's records as the candidates for a span of the same column.
-//
-// A wide span counts as holding at least what an even spread would put there. When one large group
-// crowds into part of a column, all the other records are denser in the rest of it than
-// independence predicts, and this keeps that from passing for tightness.
 pub fn Grid.tally(self, histogram: Histogram, span: Span) -> Tally {
-  column = @columns[span.column]
-  width = column.bins[span.last].end - column.bins[span.first].start
-  evenly = (width * F64(column.population)).to_int() else panic("a width is from 0 to 1")
   Tally {
-    population: column.population,
-    in_range: max(@count(span), evenly),
+    population: @columns[span.column].population,
+    in_range: @count(span),
     candidates: histogram.total,
     members: histogram.counts[span.first..=span.last].sum(),
   }
+}
+
+// The same, but a span counts as holding at least what an even spread would put there. So being
+// dense by this tally means being close together too, and not just sharing a long, empty stretch.
+pub fn Grid.crowding(self, histogram: Histogram, span: Span) -> Tally {
+  tally = @tally(histogram, span)
+  width = @columns[span.column].scale.width(span.first, span.last)
+  evenly = (width * F64(tally.population)).to_int() else panic("a width is from 0 to 1")
+  Tally { ..tally, in_range: max(tally.in_range, evenly) }
 }
 
 // Finds the cells where the histogram's records are crowded, and joins those that touch. Chance
@@ -148,9 +153,9 @@ pub fn Grid.tally(self, histogram: Histogram, span: Span) -> Tally {
 // neighbors.
 pub fn Grid.crowded_spans(self, histogram: Histogram, min_density: F64) -> List<Span> {
   var spans = List<Span>(), is_linked = false
-  for at, bin in @columns[histogram.column].bins {
+  for at, bin in @columns[histogram.column].scale.bins {
     cell = Span { column: histogram.column, first: at, last: at }
-    tally = @tally(histogram, cell)
+    tally = @crowding(histogram, cell)
     is_linked = is_linked and bin.touches_previous and tally.is_dense(1.0)
     if not tally.is_dense(min_density) { continue }
     if is_linked { spans[spans.size - 1].last = at } else { spans.push(cell) }
@@ -162,7 +167,7 @@ pub fn Grid.crowded_spans(self, histogram: Histogram, min_density: F64) -> List<
 
 // Widens a span over the cells beside it where the histogram's records thin out.
 pub fn Grid.with_fringe(self, histogram: Histogram, span: Span) -> Span {
-  bins = @columns[span.column].bins
+  bins = @columns[span.column].scale.bins
   core = @tally(histogram, span)
   var (first, last) = (span.first, span.last)
   while bins[first].touches_previous and @is_fringe(histogram, first - 1, core) { first -= 1 }

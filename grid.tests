@@ -50,7 +50,7 @@ test "a block holds the records that fit its ranges" (pairs: List<(i8?, i8?)>, p
   grid = Grid.new(["x", "y"], records, 4)
   var block = Block()
   for column in 0..2 {
-    size = grid.columns[column].bins.size
+    size = grid.bin_count(column)
     if size == 0 { return }
     (a, b) = (Int(picks[column]) % size, Int(picks[column + 2]) % size)
     block.push(Span { column, first: min(a, b), last: max(a, b) })

@@ -42,7 +42,7 @@ type Lead { span: Span, surprise: F64 }
 
 fn Search.explore(edit self) {
   for column in 0..@grid.columns.size {
-    for bin in 0..@grid.columns[column].bins.size {
+    for bin in 0..@grid.bin_count(column) {
       start = [Span { column, first: bin, last: bin }]
       for lead in @leads_from(start) {
         pair = @fit(with_span(start, lead.span)) else continue
@@ -105,14 +105,23 @@ fn Search.leads_from(edit self, block: [Span]) -> List<Lead> {
 
 fn Search.leads_in(self, histogram: Histogram) -> List<Lead> {
   spans = @grid.crowded_spans(histogram, @standard.min_density)
-  spans.map(span => Lead { span, surprise: @grid.tally(histogram, span).surprise() })
+  spans.map(span => Lead { span, surprise: @grid.crowding(histogram, span).surprise() })
 }
 
 // Fits a block to the records around it. Returns none unless every column then meets the standard.
 fn Search.fit(edit self, take block: Block) -> Find? {
   core = try @settle(block)
-  bare = try @check(core)
-  @check(@widen(core)) else bare
+  if not @is_crowded(core) { return none }
+  @check(@widen(core)) else @check(core)
+}
+
+fn Search.is_crowded(edit self, block: [Span]) -> Bool {
+  for span in block {
+    histogram = @histogram_across(block, span.column)
+    if not @standard.accepts(@grid.crowding(histogram, span)) { return false }
+  }
+
+  true
 }
 
 // Moves each span to where the records that fit the other spans are crowded.
@@ -162,7 +171,7 @@ fn Search.histogram_across(edit self, block: [Span], column: Size) -> Histogram 
 }
 
 fn Search.histogram(edit self, rows: [Size], column: Size) -> Histogram {
-  @spend(rows.size + @grid.columns[column].bins.size)
+  @spend(rows.size + @grid.bin_count(column))
   @grid.histogram(rows, column)
 }
 

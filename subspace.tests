@@ -94,6 +94,17 @@ test "a group with missing values is reported once, without the records that lac
   expect found.members.all(row => row % 10 >= 4)
 }
 
+test "two blobs that make up the whole table are two groups, tails and all" {
+  size = each(300, 20_000)
+  var sample = Sample.noise(2 * size, 3)
+  sample.plant(0, size, [(0, 0.0), (1, 0.0)])
+  sample.plant(size, 2 * size, [(0, 6.0), (1, 6.0)])
+  groups = groups_in(sample).sorted_by(found => found.members[found.members.size / 2])
+  expect columns_of(groups) == ["c0 c1", "c0 c1"]
+  expect recovers(groups[0], 0, size) and recovers(groups[1], size, 2 * size)
+  expect groups.all(found => found.members.size * 100 >= size * 95)
+}
+
 test "noise has no groups" {
   expect groups_in(Sample.noise(each(30, 300, 3000), 12, each(1..=5))).is_empty()
 }
