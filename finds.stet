@@ -1,6 +1,6 @@
 // What the search finds, and how to tell that one find only repeats others.
 
-import ./grid { Block, has_column }
+import ./grid { Block, Grid, has_column }
 import ./independence { Standard, Tally }
 
 // A block, with a tally for each of its spans.
@@ -11,6 +11,11 @@ pub fn Find.size(self) -> Int { @tallies[0].members }
 // Whether `other` has all of this find's columns, and more.
 pub fn Find.is_simpler_than(self, other: Find) -> Bool {
   @block.size < other.block.size and @block.all(span => has_column(other.block, span.column))
+}
+
+// Whether at least half of a find's members are among these records.
+pub fn Find.is_half_within(self, rows: [Size], grid: Grid) -> Bool {
+  rows.size * 2 >= @size() and grid.count_within(rows, @block) * 2 >= @size()
 }
 
 // Three quarters is the line between the same group and a part of it.

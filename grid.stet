@@ -110,12 +110,22 @@ pub fn Grid.rows_in(self, block: [Span]) -> List<Size> {
   rows
 }
 
-// Whether a record is in each of a block's spans for which it has a value.
-pub fn Grid.may_be_in(self, row: Size, block: [Span]) -> Bool {
+// Counts the records among `rows` that are in one of the blocks, or might be but for missing
+// values.
+pub fn Grid.count_possible(self, rows: [Size], blocks: [Block]) -> Int {
+  rows.count(row => blocks.any(block => @may_be_in(row, block)))
+}
+
+fn Grid.may_be_in(self, row: Size, block: [Span]) -> Bool {
   block.all(span => {
     column = @columns[span.column]
     span.first <= column.bin_at[row] <= span.last or column.bin_at[row] == column.scale.bins.size
   })
+}
+
+// Counts the records among `rows` that are in a block.
+pub fn Grid.count_within(self, rows: [Size], block: [Span]) -> Int {
+  rows.count(row => block.all(span => span.first <= @columns[span.column].bin_at[row] <= span.last))
 }
 
 // How some records are spread over the bins of one column.

@@ -23,24 +23,26 @@ fn strength(find: Find, grid: Grid) -> F64 {
 
 // Whether a find is just stronger ones again, seen in fewer columns or with other edges.
 fn repeats(find: Find, stronger: [Find], grid: Grid, standard: Standard) -> Bool {
-  // It takes two columns in common to account for a find's density. And a find may lie wholly
-  // within a simpler one, since it has a column that the other says nothing about.
-  related = stronger.filter(other => {
-    other.block.count(span => has_column(find.block, span.column)) >= 2
-      and not other.is_simpler_than(find)
-  })
-
   rows = grid.rows_in(find.block)
-  accounted_for = rows.count(row => related.any(other => grid.may_be_in(row, other.block)))
-  find.is_echo(accounted_for, standard)
+  related = stronger.filter(other => may_account_for(other, find, rows, grid))
+  find.is_echo(grid.count_possible(rows, related.map(other => other.block)), standard)
+}
+
+// Sharing members isn't enough, since a record may belong to unrelated groups.
+fn may_account_for(other: Find, find: Find, rows: [Size], grid: Grid) -> Bool {
+  // A find may lie wholly within a simpler one, since it has a column that the other lacks.
+  if other.is_simpler_than(find) { return false }
+
+  // The two have to rest on the same columns, or else be largely the same records.
+  other.block.count(span => has_column(find.block, span.column)) >= 2
+    or other.is_half_within(rows, grid)
 }
 
 // Whether a find is just where simpler ones overlap, so that they imply each of its ranges.
 fn is_explained_by_simpler(find: Find, others: [Find], grid: Grid, standard: Standard) -> Bool {
   rows = grid.rows_in(find.block)
   hosts = others.filter(other => {
-    other.is_simpler_than(find)
-      and is_most(rows.count(row => grid.may_be_in(row, other.block)), rows.size)
+    other.is_simpler_than(find) and is_most(grid.count_within(rows, other.block), rows.size)
   })
 
   find.block.all(span => hosts.any(host => implies(host, span, grid, standard)))

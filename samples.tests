@@ -36,3 +36,11 @@ pub fn Sample.plant(edit self, from: Size, to: Size, centers: [(Size, F64)], dev
     @fill(from, to, column, (edit rng) => center + deviation * rng.normal())
   }
 }
+
+// Makes a column follow another, give or take.
+pub fn Sample.follow(edit self, column: Size, leader: Size, deviation: F64) {
+  for edit record in @records {
+    error = deviation * @rng.normal()
+    record[column] = record[leader].map(value => value + error)
+  }
+}

@@ -34,6 +34,9 @@ type Search {
   standard: Standard,
   steps_left: Size,
   finds: List<Find> = [],
+  // These save doing the same work twice.
+  fitted_pairs: Map<(Size, Size), List<Block>> = Map(),
+  grown_pairs: List<Find> = [],
   visited: Set<Block> = Set(),
 }
 
@@ -42,13 +45,21 @@ type Lead { span: Span, surprise: F64 }
 
 fn Search.explore(edit self) {
   for column in 0..@grid.columns.size {
-    for bin in 0..@grid.bin_count(column) {
-      start = [Span { column, first: bin, last: bin }]
-      for lead in @leads_from(start) {
-        pair = @fit(with_span(start, lead.span)) else continue
-        if not @visited.has(pair.block) and not @is_known(pair) { @grow(pair) }
-      }
-    }
+    for bin in 0..@grid.bin_count(column) { @start_from(Span { column, first: bin, last: bin }) }
+  }
+}
+
+fn Search.start_from(edit self, start: Span) {
+  for lead in @leads_from([start]) {
+    seed = with_span([start], lead.span)
+    columns = (seed[0].column, seed[1].column)
+    earlier = @fitted_pairs.get_or_insert(columns, [])
+    if earlier.any(block => block[0].overlaps(seed[0]) and block[1].overlaps(seed[1])) { continue }
+    pair = @fit(seed) else continue
+    @fitted_pairs.get_or_insert(columns, []).push(pair.block)
+    if @is_known(pair) { continue }
+    @grown_pairs.push(pair)
+    @grow(pair)
   }
 }
 
@@ -56,14 +67,16 @@ fn Search.explore(edit self) {
 fn Search.is_known(edit self, pair: Find) -> Bool {
   rows = @rows_in(pair.block)
   @spend(@finds.size)
-  for at in reverse 0..@finds.size {
+  for at in 0..@finds.size {
     if not pair.is_simpler_than(@finds[at]) { continue }
     @spend(rows.size * @finds[at].block.size)
-    accounted_for = rows.count(row => @grid.may_be_in(row, @finds[at].block))
-    if pair.is_echo(accounted_for, @standard) { return true }
+    if pair.is_echo(@grid.count_possible(rows, [@finds[at].block]), @standard) { return true }
   }
 
-  false
+  // Where many columns rise and fall together, their pairs keep picking out the same records.
+  @spend(@grown_pairs.size * rows.size)
+  twins = @grown_pairs.filter(other => other.is_half_within(rows, @grid))
+  is_most(@grid.count_possible(rows, twins.map(twin => twin.block)), rows.size)
 }
 
 // Adds one column at a time, for as long as one meets the standard. A column that keeps most of the

@@ -105,6 +105,15 @@ test "two blobs that make up the whole table are two groups, tails and all" {
   expect groups.all(found => found.members.size * 100 >= size * 95)
 }
 
+test "columns that rise and fall together don't give a group for each subset, or hide one" {
+  var sample = Sample.noise(1000, 15)
+  for column in 1..12 { sample.follow(column, 0, 15.0) }
+  sample.plant(0, 80, [(12, 20.0), (13, 70.0), (14, 45.0)])
+  groups = groups_in(sample, Options { max_steps: 200_000_000 })
+  expect groups.size <= 20
+  expect groups.any(found => found.columns == ["c12", "c13", "c14"] and recovers(found, 0, 80))
+}
+
 test "noise has no groups" {
   expect groups_in(Sample.noise(each(30, 300, 3000), 12, each(1..=5))).is_empty()
 }
