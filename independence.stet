@@ -35,7 +35,13 @@ pub fn Tally.is_dense(self, min_density: F64) -> Bool {
   is_denser(@members * @population, @candidates * @in_range, min_density)
 }
 
-// Both counts are multiplied by the population, which keeps them whole.
+// Whether candidates are `min_density` times as common inside the range as outside it. Unlike
+// `is_dense`, this doesn't get harder as the range comes to hold more of the population.
+pub fn Tally.stands_out(self, min_density: F64) -> Bool {
+  is_denser(@members * (@population - @in_range), (@candidates - @members) * @in_range, min_density)
+}
+
+// Callers multiply both sides by their denominators, which keeps them whole.
 pub fn is_denser(observed: Int, predicted: Int, min_density: F64) -> Bool {
   observed > predicted and F64(observed) >= min_density * F64(predicted)
 }

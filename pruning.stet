@@ -1,8 +1,9 @@
 // Drops the finds that others explain.
 
+import bitset { BitSet }
 import ./finds { Find, is_most }
-import ./grid { Grid, Span, has_column }
-import ./independence { Standard, is_denser }
+import ./grid { Grid, Span, has_column, without_column }
+import ./independence { Standard, Tally, is_denser }
 
 // Returns the finds that have something of their own to say, strongest first.
 pub fn prune(finds: [Find], grid: Grid, standard: Standard) -> List<Find> {
@@ -11,7 +12,11 @@ pub fn prune(finds: [Find], grid: Grid, standard: Standard) -> List<Find> {
     if not repeats(find, distinct, grid, standard) { distinct.push(find) }
   }
 
-  distinct.filter(find => not is_explained_by_simpler(find, distinct, grid, standard))
+  tight = distinct.filter(find => {
+    not find.block.any(span => is_left_over(find, span, distinct, grid, standard))
+  })
+
+  tight.filter(find => not is_explained_by_simpler(find, tight, grid, standard))
 }
 
 // Weighs a find's members by how unlikely they'd be if all of its columns were independent.
@@ -52,4 +57,35 @@ fn is_explained_by_simpler(find: Find, others: [Find], grid: Grid, standard: Sta
 fn implies(find: Find, span: Span, grid: Grid, standard: Standard) -> Bool {
   has_column(find.block, span.column)
     and not is_denser(find.size(), grid.rows_in(find.block + [span]).size, standard.min_density)
+}
+
+// When a large group crowds into one part of a column, all the other records are denser in the rest
+// of it than independence predicts. Returns true if that's all there is to this span of a find.
+fn is_left_over(find: Find, span: Span, others: [Find], grid: Grid, standard: Standard) -> Bool {
+  tally = tally_without(grouped_elsewhere(span, others, grid), find, span, grid)
+
+  // If the span has most of the remaining records, then they really are gathered there.
+  if is_most(tally.in_range, tally.population) { return false }
+
+  // This is a second look at fewer records, so half the evidence will do.
+  not tally.stands_out(standard.min_density) or tally.surprise() < standard.min_surprise / 2.0
+}
+
+// Returns the records that some find gathers in a span's column, but outside the span.
+fn grouped_elsewhere(span: Span, finds: [Find], grid: Grid) -> BitSet {
+  var rows = BitSet.new()
+  for find in finds {
+    if has_column(find.block, span.column) { rows.add_all(BitSet.of(grid.rows_in(find.block))) }
+  }
+
+  rows.remove_all(BitSet.of(grid.rows_in([span])))
+  rows
+}
+
+// Tallies a find's span again, without some records that lie outside it.
+fn tally_without(rows: BitSet, find: Find, span: Span, grid: Grid) -> Tally {
+  candidates = grid.rows_in(without_column(find.block, span.column))
+  histogram = grid.histogram(candidates.filter(row => not rows.has(row)), span.column)
+  tally = grid.tally(histogram, span)
+  Tally { ..tally, population: tally.population - rows.count() }
 }
