@@ -3,8 +3,11 @@
 import ./grid { Block, Grid, has_column }
 import ./independence { Standard, Tally }
 
-// A block, with a tally for each of its spans.
-pub data Find { block: Block, tallies: List<Tally> }
+pub data Find {
+  block: Block,
+  core: Block,           // The block's crowded cells, without their fringe.
+  tallies: List<Tally>,  // One for each of the block's spans.
+}
 
 pub fn Find.size(self) -> Int { @tallies[0].members }
 

@@ -128,6 +128,23 @@ pub fn Grid.count_within(self, rows: [Size], block: [Span]) -> Int {
   rows.count(row => block.all(span => span.first <= @columns[span.column].bin_at[row] <= span.last))
 }
 
+// Whether two blocks have the same columns, and share a cell or a face. A corner isn't enough.
+pub fn Grid.touch(self, a: [Span], b: [Span]) -> Bool {
+  if a.map(span => span.column) != b.map(span => span.column) { return false }
+  var faces = 0
+  for at, span in a {
+    if span.overlaps(b[at]) { continue }
+    if not @follows(span, b[at]) and not @follows(b[at], span) { return false }
+    faces += 1
+  }
+
+  faces <= 1
+}
+
+fn Grid.follows(self, span: Span, previous: Span) -> Bool {
+  span.first == previous.last + 1 and @columns[span.column].scale.bins[span.first].touches_previous
+}
+
 // How some records are spread over the bins of one column.
 pub type Histogram { column: Size, counts: List<Int>, total: Int }
 

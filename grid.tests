@@ -40,6 +40,17 @@ test "crowded cells aren't joined across an empty stretch" {
   expect grid.crowded_spans(grid.histogram([2, 3], 0), 1.5) == [x(2, 2), x(3, 3)]
 }
 
+test "blocks touch at a cell or a face, but not at a corner" {
+  grid = sample_grid()
+  block = [x(2, 3), y(2, 3)]
+  for other in [[x(3, 5), y(3, 5)], [x(4, 5), y(0, 2)], [x(0, 9), y(1, 1)]] {
+    expect grid.touch(block, other) and grid.touch(other, block)
+  }
+
+  expect not grid.touch(block, [x(4, 5), y(4, 5)]) and not grid.touch(block, [x(5, 6), y(2, 3)])
+  expect not grid.touch(block, [x(2, 3)])
+}
+
 test "a fringe takes in the cells that stand out from the rest of the column" {
   histogram = Histogram { column: 0, counts: [0, 1, 0, 4, 10, 10, 1, 1, 0, 1], total: 28 }
   expect sample_grid().with_fringe(histogram, x(4, 5)) == x(3, 5)

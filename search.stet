@@ -125,7 +125,7 @@ fn Search.leads_in(self, histogram: Histogram) -> List<Lead> {
 fn Search.fit(edit self, take block: Block) -> Find? {
   core = try @settle(block)
   if not @is_crowded(core) { return none }
-  @check(@widen(core)) else @check(core)
+  @check(@widen(core), core) else @check(core, core)
 }
 
 fn Search.is_crowded(edit self, block: [Span]) -> Bool {
@@ -166,7 +166,7 @@ fn Search.widen(edit self, take block: Block) -> Block {
   block
 }
 
-fn Search.check(edit self, block: Block) -> Find? {
+fn Search.check(edit self, block: Block, core: Block) -> Find? {
   var tallies = List<Tally>()
   for span in block {
     histogram = @histogram_across(block, span.column)
@@ -175,7 +175,7 @@ fn Search.check(edit self, block: Block) -> Find? {
     tallies.push(tally)
   }
 
-  Find { block, tallies }
+  Find { block, core, tallies }
 }
 
 // Returns the histogram, in one of a block's columns, of the records that fit its other spans.

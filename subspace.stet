@@ -6,6 +6,7 @@ import ./description
 import ./grid { Grid }
 import ./group
 import ./independence { Standard }
+import ./joining { join }
 import ./pruning { prune }
 import ./search { search }
 
@@ -65,12 +66,7 @@ pub fn find_groups(names: [Text], records: [List<F64?>], options: Options = Opti
   }
 
   findings = search(cells, standard, options.max_steps)
-  groups = prune(findings.finds, cells, standard).map(find => {
-    ranges = find.block.map(span => cells.range(span))
-    Group.of(Description { alternatives: [ranges] }, records, options.min_density)
-      else panic("a block is as dense among the records as on the grid")
-  })
-
+  groups = join(prune(findings.finds, cells, standard), cells, records, options.min_density)
   if findings.is_complete { :complete(groups) } else { :cut_short(groups) }
 }
 

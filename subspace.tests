@@ -130,6 +130,18 @@ test "columns that rise and fall together don't give a group for each subset, or
   expect groups.any(found => found.columns == ["c12", "c13", "c14"] and recovers(found, 0, 80))
 }
 
+test "the arms of an L are one group, which leaves out the corner between them" {
+  var sample = Sample.noise(5000, 4, each(1..=3))
+  for arm in 0..2 {
+    sample.fill(500 * arm, 500 * (arm + 1), arm, (edit rng) => 20.0 + 30.0 * rng.float())
+    sample.fill(500 * arm, 500 * (arm + 1), 1 - arm, (edit rng) => 20.0 + 6.0 * rng.float())
+  }
+
+  [found] = groups_in(sample) else panic("there's one group")
+  expect found.description.alternatives.size == 2 and recovers(found, 0, 1000)
+  expect not found.description.fits([40.0, 40.0, none, none])
+}
+
 test "noise has no groups" {
   expect groups_in(Sample.noise(each(30, 300, 3000), 12, each(1..=5))).is_empty()
 }

@@ -1,0 +1,36 @@
+import ./grid { Span }
+
+// A table with `counts[x][y]` records at each point.
+fn table_of(counts: [[Size; 3]]) -> List<List<F64?>> {
+  var records = List<List<F64?>>()
+  for x, row in counts {
+    for y, count in row { records.grow_by(count, [F64(x), F64(y)]) }
+  }
+
+  records
+}
+
+fn find_of(x: (Size, Size), y: (Size, Size)) -> Find {
+  block = [Span { column: 0, first: x.0, last: x.1 }, Span { column: 1, first: y.0, last: y.1 }]
+  Find { block, core: block, tallies: [] }
+}
+
+fn cell(x: Size, y: Size) -> Find { find_of((x, x), (y, y)) }
+
+fn joined(finds: [Find], records: [List<F64?>], min_density: F64) -> List<Text> {
+  grid = Grid.new(["x", "y"], records, 50)
+  join(finds, grid, records, min_density).map(group => "{group.description}")
+}
+
+test "a find joins two that don't touch each other" {
+  records = table_of([[9, 9, 1], [1, 9, 1], [1, 1, 90]])
+  expect joined([cell(1, 1), cell(2, 2), cell(0, 0), cell(0, 1)], records, 1.2)
+    == ["(x = 0 and y = 0) or (x = 0 and y = 1) or (x = 1 and y = 1)", "x = 2 and y = 2"]
+}
+
+test "finds stay apart if their whole wouldn't be dense enough" {
+  records = table_of([[20, 5, 10], [5, 20, 0], [10, 0, 30]])
+  arms = [find_of((1, 1), (0, 1)), find_of((0, 1), (1, 1))]
+  expect joined(arms, records, 1.2) == ["(0 <= x <= 1 and y = 1) or (x = 1 and 0 <= y <= 1)"]
+  expect joined(arms, records, 1.5) == ["x = 1 and 0 <= y <= 1", "0 <= x <= 1 and y = 1"]
+}
