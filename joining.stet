@@ -1,15 +1,19 @@
 // Turns finds into groups, and joins those whose cells touch, such as the two arms of an L.
 
-import graph { UnionFind }
 import ./description { Description }
 import ./finds { Find }
 import ./grid { Grid }
 import ./group { Group }
 
-// The groups come in the order of their first finds.
-pub fn join(finds: [Find], grid: Grid, records: [List<F64?>], min_density: F64) -> List<Group> {
+// Makes a group of each set of pieces.
+pub fn groups_of(
+  sets: [List<Find>],
+  grid: Grid,
+  records: [List<F64?>],
+  min_density: F64,
+) -> List<Group> {
   var groups = List<Group>()
-  for pieces in touching_sets(finds, grid) {
+  for pieces in sets {
     if Group.of(describe(pieces, grid), records, min_density) is some(group) {
       groups.push(group)
       continue
@@ -25,19 +29,30 @@ pub fn join(finds: [Find], grid: Grid, records: [List<F64?>], min_density: F64) 
   groups
 }
 
-// Two finds are in the same set if a chain of finds that touch leads from one to the other.
-fn touching_sets(finds: [Find], grid: Grid) -> List<List<Find>> {
-  var links = UnionFind.new()
-  for i, find in finds {
-    for j in 0..i {
-      // The fringes of two separate groups can meet, so only their cores count.
-      if grid.touch(find.core, finds[j].core) { _ = links.union(i, j) }
-    }
+// Puts two finds in the same set if a chain of finds that touch leads from one to the other. The
+// sets come in the order of their first finds. A spare is only used if it links two sets, as one
+// that was pruned for adding few members still may.
+pub fn join(finds: [Find], spares: [Find], grid: Grid) -> List<List<Find>> {
+  var sets = List<List<Find>>()
+  for find in finds { merge(edit sets, find, grid) }
+  for spare in spares {
+    if sets.count(pieces => touches(spare, pieces, grid)) >= 2 { merge(edit sets, spare, grid) }
   }
 
-  var sets = Map<Int, List<Find>>()
-  for i, find in finds { sets.get_or_insert(links.find(i), []).push(find) }
-  sets.values()
+  sets
+}
+
+// Makes one set of a find and all the sets that it touches.
+fn merge(edit sets: List<List<Find>>, find: Find, grid: Grid) {
+  place = sets.find_where(pieces => touches(find, pieces, grid)) else sets.size
+  merged = sets.filter(pieces => touches(find, pieces, grid)).flat_map(pieces => pieces) + [find]
+  sets.retain(pieces => not touches(find, pieces, grid))
+  sets.insert(place, merged)
+}
+
+// The fringes of two separate groups can meet, so only their cores count.
+fn touches(find: Find, pieces: [Find], grid: Grid) -> Bool {
+  pieces.any(piece => grid.touch(find.core, piece.core))
 }
 
 // The alternatives go from low values to high.

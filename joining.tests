@@ -19,7 +19,7 @@ fn cell(x: Size, y: Size) -> Find { find_of((x, x), (y, y)) }
 
 fn joined(finds: [Find], records: [List<F64?>], min_density: F64) -> List<Text> {
   grid = Grid.new(["x", "y"], records, 50)
-  join(finds, grid, records, min_density).map(group => "{group.description}")
+  groups_of(join(finds, [], grid), grid, records, min_density).map(group => "{group.description}")
 }
 
 test "a find joins two that don't touch each other" {
@@ -33,4 +33,10 @@ test "finds stay apart if their whole wouldn't be dense enough" {
   arms = [find_of((1, 1), (0, 1)), find_of((0, 1), (1, 1))]
   expect joined(arms, records, 1.2) == ["(0 <= x <= 1 and y = 1) or (x = 1 and 0 <= y <= 1)"]
   expect joined(arms, records, 1.5) == ["x = 1 and 0 <= y <= 1", "0 <= x <= 1 and y = 1"]
+}
+
+test "a spare is used only where it links two sets" {
+  grid = Grid.new(["x", "y"], table_of([[1; 3]; 3]), 50)
+  sets = join([cell(0, 0), cell(0, 2)], [cell(1, 0), cell(0, 1), cell(2, 2)], grid)
+  expect sets == [[cell(0, 0), cell(0, 2), cell(0, 1)]]
 }

@@ -17,14 +17,17 @@ const hint_share = 0.25
 // Two columns can pull each other's spans to and fro, so fitting doesn't always settle.
 const max_fitting_rounds = 4
 
-pub data Findings { finds: List<Find>, is_complete: Bool }
+// The spares were passed over for having few new members, but may still link other finds.
+pub data Findings { finds: List<Find>, spares: List<Find>, is_complete: Bool }
 
 // A step looks at one value of one record, or at one cell.
 pub fn search(grid: Grid, standard: Standard, max_steps: Size) -> Findings {
   var state = Search { grid, standard, steps_left: max_steps }
-  state.explore() catch OutOfSteps(_) { return Findings { finds: state.finds, is_complete: false } }
+  state.explore() catch OutOfSteps(_) {
+    return Findings { finds: state.finds, spares: state.spares, is_complete: false }
+  }
 
-  Findings { finds: state.finds, is_complete: true }
+  Findings { finds: state.finds, spares: state.spares, is_complete: true }
 }
 
 type OutOfSteps {}
@@ -34,8 +37,9 @@ type Search {
   standard: Standard,
   steps_left: Size,
   finds: List<Find> = [],
+  spares: List<Find> = [],
   // These save doing the same work twice.
-  fitted_pairs: Map<(Size, Size), List<Block>> = Map(),
+  pair_cores: Map<(Size, Size), List<Block>> = Map(),
   grown_pairs: List<Find> = [],
   visited: Set<Block> = Set(),
 }
@@ -53,19 +57,24 @@ fn Search.start_from(edit self, start: Span) {
   for lead in @leads_from([start]) {
     seed = with_span([start], lead.span)
     columns = (seed[0].column, seed[1].column)
-    earlier = @fitted_pairs.get_or_insert(columns, [])
-    if earlier.any(block => block[0].overlaps(seed[0]) and block[1].overlaps(seed[1])) { continue }
+    earlier = @pair_cores.get_or_insert(columns, [])
+    if earlier.any(core => core[0].overlaps(seed[0]) and core[1].overlaps(seed[1])) { continue }
     pair = @fit(seed) else continue
-    @fitted_pairs.get_or_insert(columns, []).push(pair.block)
-    if @is_known(pair) { continue }
+    @pair_cores.get_or_insert(columns, []).push(pair.core)
+    rows = @rows_in(pair.block)
+    if @is_shadow(pair, rows) { continue }
+    if @were_grown(rows) {
+      @spares.push(pair)
+      continue
+    }
+
     @grown_pairs.push(pair)
     @grow(pair)
   }
 }
 
 // A group shows in every pair of its columns, and only needs to be grown from one of them.
-fn Search.is_known(edit self, pair: Find) -> Bool {
-  rows = @rows_in(pair.block)
+fn Search.is_shadow(edit self, pair: Find, rows: [Size]) -> Bool {
   @spend(@finds.size)
   for at in 0..@finds.size {
     if not pair.is_simpler_than(@finds[at]) { continue }
@@ -73,7 +82,11 @@ fn Search.is_known(edit self, pair: Find) -> Bool {
     if pair.is_echo(@grid.count_possible(rows, [@finds[at].block]), @standard) { return true }
   }
 
-  // Where many columns rise and fall together, their pairs keep picking out the same records.
+  false
+}
+
+// Where many columns rise and fall together, their pairs keep picking out the same records.
+fn Search.were_grown(edit self, rows: [Size]) -> Bool {
   @spend(@grown_pairs.size * rows.size)
   twins = @grown_pairs.filter(other => other.is_half_within(rows, @grid))
   is_most(@grid.count_possible(rows, twins.map(twin => twin.block)), rows.size)

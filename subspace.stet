@@ -6,7 +6,7 @@ import ./description
 import ./grid { Grid }
 import ./group
 import ./independence { Standard }
-import ./joining { join }
+import ./joining { groups_of, join }
 import ./pruning { prune }
 import ./search { search }
 
@@ -66,7 +66,8 @@ pub fn find_groups(names: [Text], records: [List<F64?>], options: Options = Opti
   }
 
   findings = search(cells, standard, options.max_steps)
-  groups = join(prune(findings.finds, cells, standard), cells, records, options.min_density)
+  sets = join(prune(findings.finds, cells, standard), findings.finds + findings.spares, cells)
+  groups = groups_of(sets, cells, records, options.min_density)
   if findings.is_complete { :complete(groups) } else { :cut_short(groups) }
 }
 

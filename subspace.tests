@@ -142,6 +142,14 @@ test "the arms of an L are one group, which leaves out the corner between them" 
   expect not found.description.fits([40.0, 40.0, none, none])
 }
 
+test "a diagonal is one group, with a short description" {
+  size = each(1000, 10_000)
+  var sample = Sample.noise(size, 3, each(1..=4))
+  sample.follow(1, 0, 2.0)
+  [found] = groups_in(sample) else panic("there's one group")
+  expect found.description.alternatives.size <= 7 and recovers(found, 0, size)
+}
+
 test "noise has no groups" {
   expect groups_in(Sample.noise(each(30, 300, 3000), 12, each(1..=5))).is_empty()
 }
