@@ -150,6 +150,74 @@ test "a diagonal is one group, with a short description" {
   expect found.description.alternatives.size <= 7 and recovers(found, 0, size)
 }
 
+test "finds a group among flags and ratings" {
+  var sample = Sample.noise(3000, 8)
+  for column in 0..8 {
+    sample.fill(0, 3000, column, (edit rng) => F64(rng.below(if column < 4 { 2 } else { 5 })))
+  }
+
+  sample.plant(0, 400, [(0, 1.0), (5, 4.0), (7, 2.0)], 0.0)
+  expect groups_in(sample).map(found => "{found.description}") == ["c0 = 1 and c5 = 4 and c7 = 2"]
+}
+
+test "finds a group among skewed columns with wild outliers" {
+  var sample = Sample.noise(3000, 8, each(1..=3))
+  for column in 0..8 {
+    sample.fill(0, 3000, column, (edit rng) => {
+      if rng.chance(0.005) { 1e9 } else { (2.0 * rng.normal()).exp() }
+    })
+  }
+
+  sample.plant(0, 150, [(0, 1.0), (6, 40.0), (7, 0.1)], 0.01)
+  [found] = groups_in(sample) else panic("there's one group")
+  expect found.columns == ["c0", "c6", "c7"] and recovers(found, 0, 150)
+}
+
+test "the printed ranges pick out exactly the members" {
+  var sample = Sample.noise(2000, 5)
+  sample.plant(0, 200, [(1, -0.000031), (3, 0.000072)], 0.000001)
+  [found] = groups_in(sample) else panic("there's one group")
+  var rows = List.filled_by(2000, row => row)
+  for clause in "{found.description}".split_text(" and ") {
+    [low_text, name, high_text] = clause.split_text(" <= ").list() else panic("it's a range")
+    column = sample.names.find(name) else panic("it names a column")
+    low = low_text.to_float() else panic("it starts with a number")
+    high = high_text.to_float() else panic("it ends with a number")
+    rows.retain(row => sample.records[row][column] is some(value) and low <= value <= high)
+  }
+
+  expect rows == found.members and recovers(found, 0, 200)
+}
+
+test "the order of the records doesn't matter" {
+  var sample = Sample.noise(1000, 5)
+  sample.follow(1, 0, 5.0)
+  sample.plant(0, 100, [(2, 30.0), (3, 80.0)])
+  forward = groups_in(sample).map(found => "{found}")
+  sample.records.reverse()
+  expect groups_in(sample).map(found => "{found}") == forward and forward.size >= 2
+}
+
+test "each option can rule a group out" {
+  var sample = Sample.noise(300, 4)
+  sample.plant(0, 40, [(0, 30.0), (1, 80.0)])
+  expect groups_in(sample).size == 1
+  expect groups_in(sample, Options { min_members: 60 }).is_empty()
+  expect groups_in(sample, Options { min_density: 10.0 }).is_empty()
+  expect groups_in(sample, Options { false_alarm_rate: 1e-60 }).is_empty()
+  expect groups_in(sample, Options { resolution: 2 }).is_empty()
+}
+
+test "columns that are skewed, or missing together, aren't taken for a group" {
+  var sample = Sample.noise(3000, 6, each(1..=3))
+  for column in 0..6 {
+    sample.fill(0, 3000, column, (edit rng) => rng.normal().exp())
+    if column < 3 { sample.fill(0, 2400, column, (edit _rng) => none) }
+  }
+
+  expect groups_in(sample).is_empty()
+}
+
 test "noise has no groups" {
   expect groups_in(Sample.noise(each(30, 300, 3000), 12, each(1..=5))).is_empty()
 }
@@ -194,4 +262,50 @@ test "options that make no sense are refused" {
   rate = each(0.0, 1.1, F64.nan())
   expect find_groups([], [], Options { false_alarm_rate: rate }) fails :bad_false_alarm_rate
   expect find_groups([], [], Options { resolution: 1 }) fails :bad_resolution
+}
+
+// Odd values, and few of them, so that records often agree.
+table Cell      | value: F64? {
+  missing       | none
+  not_a_number  | F64.nan()
+  lowest        | F64.min_value()
+  negative_zero | -0.0
+  zero          | 0.0
+  tiny          | 5e-324
+  tenth         | 0.1
+  one           | 1.0
+  two           | 2.0
+  highest       | F64.max_value()
+}
+
+type Copies = Int where 1 <= it <= 6
+type Resolution = Int where 2 <= it <= 12
+
+test "the groups of any table keep the rules" (
+  rows: List<([Cell; 3], Copies)>,
+  resolution: Resolution,
+  is_strict: Bool,
+) {
+  var sample = Sample.noise(0, 3)
+  for (cells, copies) in rows {
+    sample.records.grow_by(copies, cells.map(cell => cell.value))
+  }
+
+  min_density = if is_strict { 2.0 } else { 1.0 }
+  options = Options { resolution, min_density, min_members: 2, false_alarm_rate: 1.0 }
+  for found in groups_in(sample, options) {
+    expect found.members.size >= 2 and found.columns.size >= 2
+    for ranges in found.description.alternatives {
+      expect ranges.map(range => sample.names[range.column]) == found.columns
+    }
+
+    for range in found.description.alternatives[0] {
+      expected = model.expected_members(found.description, sample.records, range.column)
+      expect F64(found.members.size) > expected
+        and F64(found.members.size) >= min_density * expected
+      expect found.members.all(
+        row => sample.records[row][range.column] is some(v) and not v.is_nan()
+      )
+    }
+  }
 }
