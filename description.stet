@@ -53,13 +53,15 @@ Description is Shown {
 
 // The claims are written in these terms, which share nothing with the code above.
 
+pub spec fn satisfies(record: [F64?], range: Range) -> Bool {
+  range.column < record.size
+    and record[range.column] is some(number)
+    and range.low <= number <= range.high
+}
+
 pub spec fn is_described(description: Description, record: [F64?]) -> Bool {
   any ranges in description.alternatives {
-    every range in ranges {
-      range.column < record.size
-        and record[range.column] is some(number)
-        and range.low <= number <= range.high
-    }
+    every range in ranges { satisfies(record, range) }
   }
 }
 

@@ -3,7 +3,7 @@
 import ./description { Description }
 import ./finds { Find }
 import ./grid { Grid }
-import ./group { Group }
+import ./group { Group, keeps_rules }
 
 // Makes a group of each set of pieces.
 pub fn groups_of(
@@ -12,6 +12,8 @@ pub fn groups_of(
   records: [List<F64?>],
   min_density: F64,
 ) -> List<Group> {
+  claim every group in result { keeps_rules(group, records) }
+
   var groups = List<Group>()
   for pieces in sets {
     if Group.of(describe(pieces, grid), records, min_density) is some(group) {

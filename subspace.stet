@@ -55,6 +55,10 @@ Problem is Shown {
 // Each record has an entry for each name. An entry that's none or NaN is a missing value.
 pub fn find_groups(names: [Text], records: [List<F64?>], options: Options = Options {}) -> Outcome
     fails Problem {
+  claim if succeeds and result is :complete(groups) | :cut_short(groups) {
+    every found in groups { group.keeps_rules(found, records) }
+  }
+
   check_options(options)
   check_table(names, records)
 
