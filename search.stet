@@ -22,6 +22,8 @@ pub data Findings { finds: List<Find>, spares: List<Find>, is_complete: Bool }
 
 // A step looks at one value of one record, or at one cell.
 pub fn search(grid: Grid, standard: Standard, max_steps: Size) -> Findings {
+  claim result.is_complete == not (Search.spend failed _)
+
   var state = Search { grid, standard, steps_left: max_steps }
   state.explore() catch OutOfSteps(_) {
     return Findings { finds: state.finds, spares: state.spares, is_complete: false }
@@ -43,6 +45,8 @@ type Search {
   grown_pairs: List<Find> = [],
   visited: Set<Block> = Set(),
 }
+  // Nothing carries on as if work that the budget refused had been done.
+  claim every method except [spend] { fails == (Search.spend failed _) }
 
 // A span where a block's records crowd together.
 type Lead { span: Span, surprise: F64 }
@@ -209,6 +213,8 @@ fn Search.rows_in(edit self, block: [Span]) -> List<Size> {
 
 // Work is paid for before it's done, so the budget is never overrun.
 fn Search.spend(edit self, steps: Size) {
+  claim fails == (steps > old @steps_left)
+
   if steps > @steps_left { fail OutOfSteps {} }
   @steps_left -= steps
 }

@@ -8,7 +8,7 @@ import ./group
 import ./independence { Standard }
 import ./joining { groups_of, join }
 import ./pruning { prune }
-import ./search { search }
+import ./search { Findings, search }
 
 pub type Range = description.Range
 pub type Description = description.Description
@@ -23,7 +23,8 @@ pub data Options {
   // A bin holds at most one part in this many of a column's values, and of their spread. It's at
   // least 2. The default is the square root of the number of records, kept from 4 to 50.
   resolution: Int? = none,
-  // The budget of the search. A step looks at one value of one record, or at one cell.
+  // The budget of the search. A step looks at one value of one record, or at one cell. Binning
+  // before the search, and pruning and listing members after it, aren't counted.
   max_steps: Size = 10_000_000_000,
 }
 
@@ -57,6 +58,10 @@ pub fn find_groups(names: [Text], records: [List<F64?>], options: Options = Opti
     fails Problem {
   claim if succeeds and result is :complete(groups) | :cut_short(groups) {
     every found in groups { group.keeps_rules(found, records) }
+  }
+
+  claim if succeeds {
+    (result is :complete(_)) == (search returned Findings { is_complete: true, .. })
   }
 
   check_options(options)
