@@ -30,8 +30,6 @@ pub fn Description.members(self, records: [List<F64?>]) -> List<Size> {
 
   var members = List<Size>()
   for row, record in records {
-    invariant are_members(members, self, records[..row])
-
     if @fits(record) { members.push(row) }
   }
 

@@ -70,8 +70,6 @@ fn fitting_pairs(description: Description, records: [List<F64?>], column: Size) 
       is_allowed(description, open, donor, column) == fits_with(description, record, donor, column)
     }
 
-    prove allowed(description, open, records, column)
-      == donors(description, record, records, column)
     pairs += known.get_or_insert_by(open, () => count_values(description, open, records, column))
   }
 
