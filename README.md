@@ -1,2 +1,91 @@
 # subspace
 A Stet package that finds groups of records that are tight in only some of their many columns.
+Records with forty measurements may agree closely on three and be random in the rest, which hides
+them from ordinary clustering. Each group comes with its columns, a description in ranges and its
+members, and a record may be in several.
+
+Add it to a program with `stet add PATH/TO/subspace local/subspace`, and then:
+
+```stet
+import random
+import local/subspace
+
+fn main() {
+  // 1,000 random records, of which the first 100 agree on age and pulse.
+  names: List<Text> = ["age", "weight", "pulse", "sleep"]
+  var rng = random.new(1)
+  var records = List.filled_by(1000, _ => names.map(_ => some(F64(rng.below(100)))))
+  for row in 0..100 {
+    records[row][0] = F64(rng.between(30, 39))
+    records[row][2] = F64(rng.between(60, 69))
+  }
+
+  records[0][2] = none  // A missing value. NaN means the same.
+
+  groups = match subspace.find_groups(names, records) {
+    :complete(found) => found
+    :cut_short(found) => {
+      Console.print("The search ran out of steps, so there may be more groups.")
+      found
+    }
+  }
+
+  for group in groups { Console.print("{group}") }
+}
+```
+```text
+112 records with 29 <= age <= 40 and 60 <= pulse <= 70
+```
+demo/main.stet is a longer example, with forty columns and two groups that overlap.
+
+## What you get
+The strongest groups come first.
+
+| Part of a `Group` | What it is |
+|-|-|
+| `columns` | The names of the columns that matter. There are at least two. |
+| `description` | It prints as ranges, which are also in its `alternatives`. `fits(record)` tests any record, even a new one. A group that isn't a box, such as an L, has a few boxes joined by `or`. |
+| `members` | The positions of the records that fit, in ascending order. |
+| `density` | How many times more members it has than independence predicts, in its weakest column. |
+
+`find_groups` fails with a `Problem` if a name is repeated, a record has the wrong size, a value is
+infinite or an option is out of range. Its third argument is optional, as in
+`subspace.Options { min_members: 50 }`.
+
+| Option | Default | What it sets |
+|-|-|-|
+| `min_density` | 1.5 | Each column has to make a group this many times as dense as independence predicts. |
+| `false_alarm_rate` | 0.01 | Roughly how often pure noise may give a group. Raise it, as far as 1, for a small table. |
+| `min_members` | 10 | The smallest group to report. |
+| `resolution` | √records, from 4 to 50 | A bin holds at most one part in this many of a column's values, and of their spread. |
+| `max_steps` | 10 billion | The search's budget. A step looks at one value or one cell. Binning, pruning and listing members aren't counted. |
+
+## How it works
+1. Each column is divided into bins with round edges (bins.stet).
+2. From each bin, it looks for crowded cells in every other column, and joins those that touch. It
+   then adds one column at a time, while the group is denser than it would be with that column
+   shuffled, and by more than chance (search.stet).
+3. It drops groups that repeat stronger ones, are only the overlap of simpler ones, or are only
+   what a large group leaves behind (pruning.stet).
+4. Groups that touch in the same columns become one (joining.stet).
+
+The search is greedy, so `:complete` means that it finished, and not that no other group exists. A
+group has to show in some pair of its columns, and needs a few dozen records to stand out from
+chance. Many columns that rise and fall together give a few dozen overlapping groups and use up the
+budget quickly, so keep just one or two of them.
+
+On one core, 10,000 records of forty columns take about 0.3 s, and a million take 12 s and about
+1 GB with the records. Time grows with the square of the number of columns.
+
+## What's proved, and what isn't
+Proved, for every call that returns groups:
+- A group's members are exactly the records that fit its description.
+- A missing value never satisfies a range.
+- A group has more members than it would on average if any one of its columns were shuffled among
+  the records that have a value there. This holds because it's checked on every call, before a group
+  is reported.
+- The outcome is `:cut_short` exactly when the search asked for more steps than it had left.
+
+Only tested: that planted groups are found and noise gives none, that explained groups are dropped
+and touching ones joined, that the options are obeyed, that a group's `columns` and `density` are
+right, and that printed ranges are exact. Some indexes and arithmetic are checked at run time.
