@@ -44,3 +44,46 @@ pub fn Sample.follow(edit self, column: Size, leader: Size, deviation: F64) {
     record[column] = record[leader].map(value => value + error)
   }
 }
+
+// Shapes that tangle with one another when they're planted in the same few columns and rows.
+type Shape = blob | ell | cross | diagonal | slab | gaps | ratings
+
+// A small table with a few shapes in it. No test knows what its groups should be.
+pub fn Sample.tangle(seed: Int, max_records: Size = 500) -> Sample {
+  var rng = random.new(seed)
+  count = rng.between(60, max_records)
+  var sample = Sample.noise(count, rng.between(3, 8), seed + 1)
+  for _ in 0..rng.between(1, 6) {
+    size = rng.between(count / 10, count / 2)
+
+    // Shapes often start at the same row, so that one lies within another.
+    from = if rng.chance(0.5) { 0 } else { rng.below(count - size) }
+    var columns = List.filled_by(sample.names.size, column => column)
+    rng.shuffle(edit columns)
+    centers = columns.map(column => (Size(column), 10.0 + 80.0 * rng.float()))
+    match Shape.all[rng.below(Shape.all.size)] {
+      :blob => sample.plant(from, from + size, centers[..rng.between(2, centers.size)], 2.0)
+      :ell => sample.plant_arms(from, from + size, centers[..2], 0.0)
+      :cross => sample.plant_arms(from, from + size, centers[..rng.between(2, 3)], -0.5)
+      :diagonal => sample.follow(columns[0], columns[1], 1.0 + 9.0 * rng.float())
+      :slab => sample.plant(from, from + size, centers[..2], 8.0)
+      :gaps => sample.fill(from, from + size, columns[0], (edit _rng) => none)
+      :ratings => for edit record in sample.records {
+        record[columns[0]] = record[columns[0]].map(value => (value / 25.0).floor())
+      }
+    }
+  }
+
+  sample
+}
+
+// Shares some rows among arms, one along each column. An arm is 30 long and 6 thick. With an
+// `offset` of 0 they meet at their ends, and with -0.5 at their middles.
+pub fn Sample.plant_arms(edit self, from: Size, to: Size, corner: [(Size, F64)], offset: F64) {
+  for row in from..to {
+    for arm, (column, start) in corner {
+      length = if row % corner.size == arm { 30.0 } else { 6.0 }
+      @records[row][column] = start + length * (@rng.float() + offset)
+    }
+  }
+}

@@ -263,49 +263,3 @@ test "options that make no sense are refused" {
   expect find_groups([], [], Options { false_alarm_rate: rate }) fails :bad_false_alarm_rate
   expect find_groups([], [], Options { resolution: 1 }) fails :bad_resolution
 }
-
-// Odd values, and few of them, so that records often agree.
-table Cell      | value: F64? {
-  missing       | none
-  not_a_number  | F64.nan()
-  lowest        | F64.min_value()
-  negative_zero | -0.0
-  zero          | 0.0
-  tiny          | 5e-324
-  tenth         | 0.1
-  one           | 1.0
-  two           | 2.0
-  highest       | F64.max_value()
-}
-
-type Copies = Int where 1 <= it <= 6
-type Resolution = Int where 2 <= it <= 12
-
-test "the groups of any table keep the rules" (
-  rows: List<([Cell; 3], Copies)>,
-  resolution: Resolution,
-  is_strict: Bool,
-) {
-  var sample = Sample.noise(0, 3)
-  for (cells, copies) in rows {
-    sample.records.grow_by(copies, cells.map(cell => cell.value))
-  }
-
-  min_density = if is_strict { 2.0 } else { 1.0 }
-  options = Options { resolution, min_density, min_members: 2, false_alarm_rate: 1.0 }
-  for found in groups_in(sample, options) {
-    expect found.members.size >= 2 and found.columns.size >= 2
-    for ranges in found.description.alternatives {
-      expect ranges.map(range => sample.names[range.column]) == found.columns
-    }
-
-    for range in found.description.alternatives[0] {
-      expected = model.expected_members(found.description, sample.records, range.column)
-      expect F64(found.members.size) > expected
-        and F64(found.members.size) >= min_density * expected
-      expect found.members.all(
-        row => sample.records[row][range.column] is some(v) and not v.is_nan()
-      )
-    }
-  }
-}

@@ -1,0 +1,148 @@
+// Tries the rules of NOTES.md on generated tables and options, against the model.
+
+import sim
+import ./model
+import ./samples { Sample }
+import ./subspace { Group, Options, find_groups }
+
+// Returns the groups of a search, complete or not, once they've been checked against the model.
+fn checked_groups(sample: Sample, options: Options) -> List<Group> {
+  groups = match find_groups(sample.names, sample.records, options) {
+    :complete(found) | :cut_short(found) => found
+  }
+
+  for found in groups { expect_rules(found, sample, options) }
+  groups
+}
+
+fn expect_rules(found: Group, sample: Sample, options: Options) {
+  expect found.members == model.members(found.description, sample.records)
+  expect found.members.size >= options.min_members
+  expect found.columns.size >= 2
+  expect found.columns == sample.names.filter(name => found.columns.has(name))
+  for ranges in found.description.alternatives {
+    expect ranges.map(range => sample.names[range.column]) == found.columns
+    expect ranges.map(range => range.name) == found.columns
+  }
+
+  var weakest = F64.infinity()
+  for range in found.description.alternatives[0] {
+    expected = model.expected_members(found.description, sample.records, range.column)
+    expect F64(found.members.size) > expected
+    weakest = min(weakest, F64(found.members.size) / expected)
+    expect found.members.all(row => sample.records[row][range.column] is some(v) and not v.is_nan())
+  }
+
+  expect found.density.is_near(weakest, 1e-9) and found.density >= options.min_density
+}
+
+// Odd values, and few of them, so that records often agree.
+table Cell      | value: F64? {
+  missing       | none
+  not_a_number  | F64.nan()
+  lowest        | F64.min_value()
+  negative_zero | -0.0
+  zero          | 0.0
+  tiny          | 5e-324
+  tenth         | 0.1
+  one           | 1.0
+  two           | 2.0
+  highest       | F64.max_value()
+}
+
+type Copies = Int where 1 <= it <= 6
+type Resolution = Int where 2 <= it <= 12
+
+test "the groups of any table keep the rules" (
+  rows: List<([Cell; 3], Copies)>,
+  resolution: Resolution,
+  is_strict: Bool,
+) {
+  var sample = Sample.noise(0, 3)
+  for (cells, copies) in rows {
+    sample.records.grow_by(copies, cells.map(cell => cell.value))
+  }
+
+  min_density = if is_strict { 2.0 } else { 1.0 }
+  options = Options { resolution, min_density, min_members: 2, false_alarm_rate: 1.0 }
+  for found in checked_groups(sample, options) {
+    for range in found.description.alternatives[0] {
+      expected = model.expected_members(found.description, sample.records, range.column)
+      expect F64(found.members.size) >= min_density * expected
+    }
+  }
+}
+
+// Each option is usually ordinary, and sometimes at an end of what's accepted.
+fn any_options() -> Options {
+  resolutions: List<Int?> = [none, none, none, none, 2, 5, 30, Int.max_value()]
+  Options {
+    min_density: sim.one_of([1.0, 1.1, 1.2, 1.5, 1.5, 1.5, 2.0, 3.0, F64.infinity()]),
+    false_alarm_rate: sim.one_of([1.0, 1.0, 1.0, 0.01, 0.01, 0.01, 1e-6, 5e-324]),
+    min_members: sim.one_of([0, 1, 2, 10, 10, 10, 40, 1 << 56]),
+    resolution: sim.one_of(resolutions),
+    max_steps: if Sim.below(4) == 0 { Sim.below(200_000) } else { 1 << 56 },
+  }
+}
+
+// Fills a table of up to eight columns with odd values, and has runs of records agree on some.
+fn odd_table() -> Sample {
+  var sample = Sample.noise(40 + Sim.below(120), 4 + Sim.below(5), Sim.below(1 << 32))
+  count = sample.records.size
+  for column in 0..sample.names.size {
+    sample.fill(0, count, column, (edit rng) => Cell.all[rng.below(Cell.all.size)].value)
+  }
+
+  for _ in 0..=Sim.below(5) {
+    from = Sim.below(count * 2 / 3)
+    to = from + count / (3 + Sim.below(4))
+    for column in 0..sample.names.size {
+      cell = sim.one_of(Cell.all)
+      if Sim.below(2) == 0 { sample.fill(from, to, column, (edit _rng) => cell.value) }
+    }
+  }
+
+  sample
+}
+
+test "the groups of a wide table of odd values keep the rules" (_run: u8) {
+  _ = checked_groups(odd_table(), any_options())
+}
+
+// Moves a value from about 0 to 100 to where floats are at their worst.
+type Scaling = unchanged | huge | subnormal | crowded | negative
+
+fn Scaling.apply(self, value: F64) -> F64 {
+  match self {
+    :unchanged => value
+    :huge => ((value - 50.0) * 3.5e306).clamp(F64.min_value(), F64.max_value())
+    :subnormal => (value - 50.0) * 5e-324
+    :crowded => 1.0 + value * F64.epsilon()
+    :negative => -(value / 10.0).exp()
+  }
+}
+
+test "the groups of tangled shapes keep the rules, at any scale" (seed: u32) {
+  var sample = Sample.tangle(seed, 200)
+  scalings = sample.names.map(_ => sim.one_of(Scaling.all))
+  for edit record in sample.records {
+    for column, edit value in record { value = value.map(number => scalings[column].apply(number)) }
+  }
+
+  _ = checked_groups(sample, any_options())
+}
+
+// The generated tests would pass on tables that had no groups.
+test "tangled shapes give groups that are grown, nested and joined" {
+  var (grown, nested, joined) = (0, 0, 0)
+  for seed in 0..60 {
+    groups = checked_groups(Sample.tangle(seed, 200), Options { false_alarm_rate: 1.0 })
+    grown += groups.count(found => found.columns.size >= 4)
+    joined += groups.count(found => found.description.alternatives.size >= 2)
+    nested += groups.count(found => groups.any(other => {
+      other.columns.size < found.columns.size and other.columns.all(name => found.columns.has(name))
+    }))
+  }
+
+  expect grown >= 10 and nested >= 3 and joined >= 3
+}
