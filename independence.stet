@@ -41,9 +41,10 @@ pub fn Tally.stands_out(self, min_density: F64) -> Bool {
   is_denser(@members * (@population - @in_range), (@candidates - @members) * @in_range, min_density)
 }
 
-// Callers multiply both sides by their denominators, which keeps them whole.
+// Callers multiply both sides by their denominators, which keeps them whole. It divides as a
+// group's `density` does, since multiplying by `min_density` would round differently.
 pub fn is_denser(observed: Int, predicted: Int, min_density: F64) -> Bool {
-  observed > predicted and F64(observed) >= min_density * F64(predicted)
+  observed > predicted and F64(observed) / F64(predicted) >= min_density
 }
 
 // Returns -ln of the chance of at least this many members, if the column's values were shuffled

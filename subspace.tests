@@ -208,6 +208,16 @@ test "each option can rule a group out" {
   expect groups_in(sample, Options { resolution: 2 }).is_empty()
 }
 
+test "a group is reported down to exactly its own density, and no further" {
+  var sample = Sample.noise(0, 2)
+  (inside, outside) = (each(31..=45), each(50..=60))
+  sample.records.grow_by(inside, [1.0, 1.0])
+  sample.records.grow_by(outside, [0.0, 0.0])
+  density = groups_in(sample)[0].density
+  expect groups_in(sample, Options { min_density: density }).size == 1
+  expect groups_in(sample, Options { min_density: density.nextafter(9.0) }).is_empty()
+}
+
 test "columns that are skewed, or missing together, aren't taken for a group" {
   var sample = Sample.noise(3000, 6, each(1..=3))
   for column in 0..6 {
