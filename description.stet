@@ -27,6 +27,7 @@ pub fn Description.fits(self, record: [F64?]) -> Bool {
 // Returns the positions of the records that fit, in ascending order.
 pub fn Description.members(self, records: [List<F64?>]) -> List<Size> {
   claim are_members(result, self, records)
+  claim result.size == records.count(record => is_described(self, record))
 
   var members = List<Size>()
   for row, record in records {

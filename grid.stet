@@ -41,12 +41,16 @@ pub type Column {
 
 // Every record needs an entry for each name, and none may be infinite.
 pub fn Grid.new(names: [Text], records: [List<F64?>], parts: Int) -> Grid {
+  claim result.names() == names
+
   columns = List.filled_by(names.size, column => {
     Column.new(names[column], records.map(record => record[column] else F64.nan()), parts)
   })
 
   Grid { record_count: records.size, columns }
 }
+
+pub spec fn Grid.names(self) -> [Text] { @columns.map(column => column.name) }
 
 // A NaN is a missing value.
 fn Column.new(name: Str, values: [F64], parts: Int) -> Column {

@@ -1,8 +1,8 @@
 // A group as the user gets it. It's worked out from the records themselves and not from the grid,
 // so its rules hold whatever the search proposes.
 
-import ./description { Description, Range, are_members, satisfies, value_at }
-import ./independence { is_denser }
+import ./description { Description, Range, are_members, is_described, satisfies, value_at }
+import ./independence { Standard, is_denser }
 
 pub type Group {
   pub readonly description: Description,
@@ -12,35 +12,57 @@ pub type Group {
   pub readonly density: F64,
 }
 
-// Returns none unless each of the description's columns makes the group `min_density` times as
-// dense as independence would predict.
-pub fn Group.of(take description: Description, records: [List<F64?>], min_density: F64) -> Group? {
-  claim if result is some(group) { keeps_rules(group, records) }
+// Returns none unless the description has two columns and `min_members` members, and each of its
+// columns makes it `min_density` times as dense as independence would predict.
+internal fn Group.of(
+  take description: Description,
+  names: [Text],
+  records: [List<F64?>],
+  standard: Standard,
+) -> Group? {
+  proved require is_in_terms_of(description, names)
+  claim (result is not none)
+    == qualifies(description, names, records, standard.min_members, standard.min_density)
+  claim if result is some(group) {
+    identical(group.description, description)
+      and keeps_rules(group, names, records, standard.min_members, standard.min_density)
+  }
 
   members = description.members(records)
-  columns = names_by_column(description)
+  columns = columns_of(description, names.size)
+  if members.size < standard.min_members or columns.size < 2 { return none }
   var density = F64.infinity()
-  for column, _ in columns {
+  for at, column in columns {
+    invariant every done in columns[..at] {
+      earns_place(description, records, done, standard.min_density)
+        and density <= density_in(description, records, done)
+    }
+
+    invariant if at == 0 {
+      density == F64.infinity()
+    } else {
+      any done in columns[..at] { density == density_in(description, records, done) }
+    }
+
     observed = members.size * records.count(record => has_value(record, column))
     predicted = fitting_pairs(description, records, column)
-    if not is_denser(observed, predicted, min_density) { return none }
+    prove observed == member_count(description, records) * value_count(records, column)
+    prove identical(F64(observed) / F64(predicted), density_in(description, records, column))
+    prove is_denser(observed, predicted, standard.min_density)
+      == earns_place(description, records, column, standard.min_density)
+    if not is_denser(observed, predicted, standard.min_density) { return none }
     density = min(density, F64(observed) / F64(predicted))
   }
 
-  Group { description, columns: columns.values(), members, density }
+  Group { description, columns: columns.map(column => names[column]), members, density }
 }
 
-fn names_by_column(description: Description) -> Map<Size, Text> {
-  claim every ranges in description.alternatives {
-    every range in ranges { result.has(range.column) }
-  }
+fn columns_of(description: Description, column_count: Size) -> List<Int> {
+  claim result == used_columns(description, column_count)
 
-  var names = Map<Size, Text>()
-  for ranges in description.alternatives {
-    for range in ranges { names[range.column] = range.name }
-  }
-
-  names
+  List.filled_by(column_count, column => column).filter(column => {
+    description.alternatives.any(ranges => ranges.any(range => range.column == column))
+  })
 }
 
 fn has_value(record: [F64?], column: Size) -> Bool {
@@ -115,20 +137,88 @@ Group is Shown {
 
 // The claims are written in these terms, which share nothing with the code above.
 
-pub spec fn keeps_rules(group: Group, records: [List<F64?>]) -> Bool {
-  are_members(group.members, group.description, records)
-    and every ranges in group.description.alternatives {
-      every range in ranges { beats_shuffling(group, records, range.column) }
+pub spec fn keeps_rules(
+  group: Group,
+  names: [Text],
+  records: [List<F64?>],
+  min_members: Int,
+  min_density: F64,
+) -> Bool {
+  description = group.description
+  columns = used_columns(description, names.size)
+  is_in_terms_of(description, names)
+    and qualifies(description, names, records, min_members, min_density)
+    and are_members(group.members, description, records)
+    and group.members.size == member_count(description, records)
+    and group.columns == columns.map(column => names[column])
+    and (every column in columns { group.density <= density_in(description, records, column) })
+    and (any column in columns { group.density == density_in(description, records, column) })
+}
+
+// Whether each range is on one of the table's columns, and has that column's name.
+pub spec fn is_in_terms_of(description: Description, names: [Text]) -> Bool {
+  every ranges in description.alternatives {
+    every range in ranges {
+      range.column < names.size and range.name == names[range.column]
     }
+  }
 }
 
-// Whether a group has more members than it would on average if a column's values were shuffled.
-spec fn beats_shuffling(group: Group, records: [List<F64?>], column: Size) -> Bool {
-  group.members.size * records.count(record => is_present(record, column))
-    > pairs_that_fit(group.description, records, column)
+pub spec fn qualifies(
+  description: Description,
+  names: [Text],
+  records: [List<F64?>],
+  min_members: Int,
+  min_density: F64,
+) -> Bool {
+  columns = used_columns(description, names.size)
+  columns.size >= 2
+    and member_count(description, records) >= min_members
+    and every column in columns { earns_place(description, records, column, min_density) }
 }
 
-spec fn pairs_that_fit(description: Description, records: [List<F64?>], column: Size) -> Int {
+spec fn earns_place(
+  description: Description,
+  records: [List<F64?>],
+  column: Int,
+  min_density: F64,
+) -> Bool {
+  beats_shuffling(description, records, column)
+    and density_in(description, records, column) >= min_density
+}
+
+spec fn used_columns(description: Description, column_count: Int) -> [Int] {
+  range_list(0, column_count).filter(column => any ranges in description.alternatives {
+    any range in ranges { range.column == column }
+  })
+}
+
+spec fn member_count(description: Description, records: [List<F64?>]) -> Int {
+  records.count(record => is_described(description, record))
+}
+
+spec fn value_count(records: [List<F64?>], column: Int) -> Int {
+  records.count(record => is_present(record, column))
+}
+
+// Whether there are more members than there would be on average if a column's values were shuffled.
+spec fn beats_shuffling(description: Description, records: [List<F64?>], column: Int) -> Bool {
+  member_count(description, records) * value_count(records, column)
+    > pairs_that_fit(description, records, column)
+}
+
+// How many times more, to the precision of a float.
+spec fn density_in(description: Description, records: [List<F64?>], column: Int) -> F64 {
+  as_float(member_count(description, records) * value_count(records, column))
+    / as_float(pairs_that_fit(description, records, column))
+}
+
+// No claim holds of a count that's too large for the code.
+spec fn as_float(count: Int) -> F64 {
+  if 0 <= count <= Int.max_value() { F64(count) } else { F64.nan() }
+}
+
+spec fn pairs_that_fit(description: Description, records: [List<F64?>], column: Int) -> Int {
   records.sum(record => donors(description, record, records, column))
 }
 
@@ -137,7 +227,7 @@ spec fn donors(
   description: Description,
   record: [F64?],
   records: [List<F64?>],
-  column: Size,
+  column: Int,
 ) -> Int {
   if not is_present(record, column) { return 0 }
   records.count(
@@ -145,7 +235,7 @@ spec fn donors(
   )
 }
 
-spec fn fits_with(description: Description, record: [F64?], donor: [F64?], column: Size) -> Bool {
+spec fn fits_with(description: Description, record: [F64?], donor: [F64?], column: Int) -> Bool {
   any ranges in description.alternatives {
     every range in ranges {
       if range.column == column { satisfies(donor, range) } else { satisfies(record, range) }
@@ -153,22 +243,17 @@ spec fn fits_with(description: Description, record: [F64?], donor: [F64?], colum
   }
 }
 
-spec fn is_present(record: [F64?], column: Size) -> Bool {
-  column < record.size and record[column] is some(number) and not number.is_nan()
+spec fn is_present(record: [F64?], column: Int) -> Bool {
+  0 <= column < record.size and record[column] is some(number) and not number.is_nan()
 }
 
 // Only the proof of `fitting_pairs` needs these two.
 
-spec fn allowed(
-  description: Description,
-  open: [Bool],
-  records: [List<F64?>],
-  column: Size,
-) -> Int {
+spec fn allowed(description: Description, open: [Bool], records: [List<F64?>], column: Int) -> Int {
   records.count(donor => is_present(donor, column) and is_allowed(description, open, donor, column))
 }
 
-spec fn is_allowed(description: Description, open: [Bool], donor: [F64?], column: Size) -> Bool {
+spec fn is_allowed(description: Description, open: [Bool], donor: [F64?], column: Int) -> Bool {
   any i, ranges in description.alternatives {
     i < open.size
       and open[i]

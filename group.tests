@@ -15,20 +15,35 @@ fn points(count: Size, point: fn(Int) -> (F64?, F64?)) -> List<List<F64?>> {
   })
 }
 
+fn group_of(
+  description: Description,
+  records: [List<F64?>],
+  min_density: F64,
+  min_members: Int = 0,
+) -> Group? {
+  Group.of(description, ["x", "y"], records, Standard {
+    min_members,
+    min_density,
+    min_surprise: 0.0,
+  })
+}
+
 fn corner() -> Description { Description { alternatives: [square(0.0, 0.0, 1.0)] } }
 
 test "a group has its columns, members and density" {
   diagonal = points(10, i => (F64(i), F64(i)))
-  group = Group.of(corner(), diagonal, 1.5) else panic("it's dense")
+  group = group_of(corner(), diagonal, 1.5) else panic("it's dense")
   expect group.columns == ["x", "y"] and group.members == [0, 1] and group.density == 5.0
   expect "{group}" == "2 records with 0 <= x <= 1 and 0 <= y <= 1"
-  expect Group.of(corner(), diagonal, 5.1) is none
+  expect group_of(corner(), diagonal, 5.1) is none
+  expect group_of(corner(), diagonal, 5.0, min_members: 2) is not none
+  expect group_of(corner(), diagonal, 5.0, min_members: 3) is none
 }
 
 test "independent columns make no group, even if they're missing together" {
   count = each(100, 1000)
   lattice = points(count, i => if i < 100 { (F64(i / 10), F64(i % 10)) } else { (none, none) })
-  expect Group.of(corner(), lattice, 1.0) is none
+  expect group_of(corner(), lattice, 1.0) is none
 }
 
 type Digit = u8 where it <= 4
@@ -46,7 +61,7 @@ test "density is what shuffling a column would show" (
     model.expected_members(description, records, 1),
   )
 
-  group = Group.of(description, records, 1.0)
+  group = group_of(description, records, 1.0)
   expect (group is not none) == (F64(members.size) > expected)
   if group is some(found) {
     expect found.members == members and found.density.is_near(F64(members.size) / expected, 1e-9)

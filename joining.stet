@@ -3,27 +3,32 @@
 import ./description { Description }
 import ./finds { Find }
 import ./grid { Grid }
-import ./group { Group, keeps_rules }
+import ./group { Group, is_in_terms_of, keeps_rules }
+import ./independence { Standard }
 
 // Makes a group of each set of pieces.
 pub fn groups_of(
   sets: [List<Find>],
   grid: Grid,
+  names: [Text],
   records: [List<F64?>],
-  min_density: F64,
+  standard: Standard,
 ) -> List<Group> {
-  claim every group in result { keeps_rules(group, records) }
+  proved require grid.names() == names
+  claim every group in result {
+    keeps_rules(group, names, records, standard.min_members, standard.min_density)
+  }
 
   var groups = List<Group>()
   for pieces in sets {
-    if Group.of(describe(pieces, grid), records, min_density) is some(group) {
+    if Group.of(describe(pieces, grid), names, records, standard) is some(group) {
       groups.push(group)
       continue
     }
 
     // Dense pieces can make a whole that isn't, and then they stay apart.
     for piece in pieces {
-      group = Group.of(describe([piece], grid), records, min_density)
+      group = Group.of(describe([piece], grid), names, records, standard)
       groups.push(group else panic("a find is as dense among the records as on the grid"))
     }
   }
@@ -59,6 +64,8 @@ fn touches(find: Find, pieces: [Find], grid: Grid) -> Bool {
 
 // The alternatives go from low values to high.
 fn describe(finds: [Find], grid: Grid) -> Description {
+  claim is_in_terms_of(result, grid.names())
+
   ordered = finds.sorted_by(find => find.block.map(span => span.first))
   Description { alternatives: ordered.map(find => find.block.map(span => grid.range(span))) }
 }

@@ -19,7 +19,9 @@ fn cell(x: Size, y: Size) -> Find { find_of((x, x), (y, y)) }
 
 fn joined(finds: [Find], records: [List<F64?>], min_density: F64) -> List<Text> {
   grid = Grid.new(["x", "y"], records, 50)
-  groups_of(join(finds, [], grid), grid, records, min_density).map(group => "{group.description}")
+  standard = Standard { min_members: 1, min_density, min_surprise: 0.0 }
+  groups = groups_of(join(finds, [], grid), grid, ["x", "y"], records, standard)
+  groups.map(group => "{group.description}")
 }
 
 test "a find joins two that don't touch each other" {

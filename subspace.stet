@@ -57,7 +57,9 @@ Problem is Shown {
 pub fn find_groups(names: [Text], records: [List<F64?>], options: Options = Options {}) -> Outcome
     fails Problem {
   claim if succeeds and result is :complete(groups) | :cut_short(groups) {
-    every found in groups { group.keeps_rules(found, records) }
+    every found in groups {
+      group.keeps_rules(found, names, records, options.min_members, options.min_density)
+    }
   }
 
   claim if succeeds {
@@ -76,7 +78,7 @@ pub fn find_groups(names: [Text], records: [List<F64?>], options: Options = Opti
 
   findings = search(cells, standard, options.max_steps)
   sets = join(prune(findings.finds, cells, standard), findings.finds + findings.spares, cells)
-  groups = groups_of(sets, cells, records, options.min_density)
+  groups = groups_of(sets, cells, names, records, standard)
   if findings.is_complete { :complete(groups) } else { :cut_short(groups) }
 }
 
