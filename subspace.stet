@@ -56,6 +56,7 @@ Problem is Shown {
 // Each record has an entry for each name. An entry that's none or NaN is a missing value.
 pub fn find_groups(names: [Text], records: [List<F64?>], options: Options = Options {}) -> Outcome
     fails Problem {
+  claim succeeds == (are_sensible(options) and is_table(names, records))
   claim if succeeds and result is :complete(groups) | :cut_short(groups) {
     every found in groups {
       group.keeps_rules(found, names, records, options.min_members, options.min_density)
@@ -83,12 +84,16 @@ pub fn find_groups(names: [Text], records: [List<F64?>], options: Options = Opti
 }
 
 fn check_options(options: Options) fails Problem {
+  claim succeeds == are_sensible(options)
+
   if options.min_density.is_nan() or options.min_density < 1.0 { fail :bad_min_density }
   if not (0.0 < options.false_alarm_rate <= 1.0) { fail :bad_false_alarm_rate }
   if options.resolution is some(parts) and parts < 2 { fail :bad_resolution }
 }
 
 fn check_table(names: [Text], records: [List<F64?>]) fails Problem {
+  claim succeeds == is_table(names, records)
+
   var seen = Set<Text>()
   for name in names {
     if not seen.add(name) { fail :repeated_name(name) }
@@ -102,4 +107,22 @@ fn check_table(names: [Text], records: [List<F64?>]) fails Problem {
       }
     }
   }
+}
+
+// The claims are written in these terms, which share nothing with the code above.
+
+spec fn are_sensible(options: Options) -> Bool {
+  options.min_density >= 1.0
+    and 0.0 < options.false_alarm_rate <= 1.0
+    and (options.resolution else 2) >= 2
+}
+
+spec fn is_table(names: [Text], records: [List<F64?>]) -> Bool {
+  names.all_distinct(name => name) and every record in records {
+    record.size == names.size and every value in record { not is_infinite(value) }
+  }
+}
+
+spec fn is_infinite(value: F64?) -> Bool {
+  value is some(number) and (number > F64.max_value() or number < F64.min_value())
 }

@@ -273,3 +273,12 @@ test "options that make no sense are refused" {
   expect find_groups([], [], Options { false_alarm_rate: rate }) fails :bad_false_alarm_rate
   expect find_groups([], [], Options { resolution: 1 }) fails :bad_resolution
 }
+
+test "a problem says what's wrong" {
+  expect "{Problem.repeated_name("age")}" == "two columns are named age"
+  expect "{Problem.wrong_size(3)}" == "record 3 doesn't have one entry for each column"
+  expect "{Problem.infinite_value(3, 1)}" == "record 3 is infinite in column 1"
+  expect "{Problem.bad_min_density}" == "min_density has to be at least 1"
+  expect "{Problem.bad_false_alarm_rate}" == "false_alarm_rate has to be above 0 and at most 1"
+  expect "{Problem.bad_resolution}" == "resolution has to be at least 2"
+}
