@@ -26,6 +26,7 @@
 - A column that keeps at least three quarters of a group's members replaces that group with the
   narrower one. If it keeps fewer, both can be reported.
 - Cells that meet only at a corner, or across an empty stretch of a column, don't touch.
-- Groups that touch stay apart if their whole wouldn't be dense enough.
+- Groups that touch stay apart if their whole wouldn't be dense enough. Cells that only linked them
+  are then left out.
 - A record that's too short to have a column doesn't fit a range on it. `find_groups` refuses one.
 - The same table and options always give the same groups, whatever the order of the records.

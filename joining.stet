@@ -6,9 +6,12 @@ import ./grid { Grid }
 import ./group { Group, is_in_terms_of, keeps_rules }
 import ./independence { Standard }
 
-// Makes a group of each set of pieces.
+// Finds that touch. The links were pruned or passed over, and are only here to fill gaps.
+pub data Chain { finds: List<Find>, links: List<Find> }
+
+// Makes a group of each chain.
 pub fn groups_of(
-  sets: [List<Find>],
+  chains: [Chain],
   grid: Grid,
   names: [Text],
   records: [List<F64?>],
@@ -20,15 +23,16 @@ pub fn groups_of(
   }
 
   var groups = List<Group>()
-  for pieces in sets {
-    if Group.of(describe(pieces, grid), names, records, standard) is some(group) {
+  for chain in chains {
+    whole = describe(chain.finds + chain.links, grid)
+    if Group.of(whole, names, records, standard) is some(group) {
       groups.push(group)
       continue
     }
 
     // Dense pieces can make a whole that isn't, and then they stay apart.
-    for piece in pieces {
-      group = Group.of(describe([piece], grid), names, records, standard)
+    for find in chain.finds {
+      group = Group.of(describe([find], grid), names, records, standard)
       groups.push(group else panic("a find is as dense among the records as on the grid"))
     }
   }
@@ -36,30 +40,37 @@ pub fn groups_of(
   groups
 }
 
-// Puts two finds in the same set if a chain of finds that touch leads from one to the other. The
-// sets come in the order of their first finds. A spare is only used if it links two sets, as one
-// that was pruned for adding few members still may.
-pub fn join(finds: [Find], spares: [Find], grid: Grid) -> List<List<Find>> {
-  var sets = List<List<Find>>()
-  for find in finds { merge(edit sets, find, grid) }
-  for spare in spares {
-    if sets.count(pieces => touches(spare, pieces, grid)) >= 2 { merge(edit sets, spare, grid) }
+// Puts two finds in the same chain if finds that touch lead from one to the other. The chains come
+// in the order of their first finds. A spare is only used if it links two chains, as one that was
+// pruned for adding few members still may.
+pub fn join(finds: [Find], spares: [Find], grid: Grid) -> List<Chain> {
+  var chains = List<Chain>()
+  for find in finds {
+    merge(edit chains, find, Chain { finds: [find], links: [] }, grid)
   }
 
-  sets
+  for spare in spares {
+    if chains.count(chain => touches(spare, chain, grid)) >= 2 {
+      merge(edit chains, spare, Chain { finds: [], links: [spare] }, grid)
+    }
+  }
+
+  chains
 }
 
-// Makes one set of a find and all the sets that it touches.
-fn merge(edit sets: List<List<Find>>, find: Find, grid: Grid) {
-  place = sets.find_where(pieces => touches(find, pieces, grid)) else sets.size
-  merged = sets.filter(pieces => touches(find, pieces, grid)).flat_map(pieces => pieces) + [find]
-  sets.retain(pieces => not touches(find, pieces, grid))
-  sets.insert(place, merged)
+// Makes one chain of a new piece and all the chains that it touches. `alone` holds just that piece.
+fn merge(edit chains: List<Chain>, piece: Find, alone: Chain, grid: Grid) {
+  place = chains.find_where(chain => touches(piece, chain, grid)) else chains.size
+  parts = chains.filter(chain => touches(piece, chain, grid)) + [alone]
+  chains.retain(chain => not touches(piece, chain, grid))
+  finds = parts.flat_map(part => part.finds)
+  chains.insert(place, Chain { finds, links: parts.flat_map(part => part.links) })
 }
 
 // The fringes of two separate groups can meet, so only their cores count.
-fn touches(find: Find, pieces: [Find], grid: Grid) -> Bool {
-  pieces.any(piece => grid.touch(find.core, piece.core))
+fn touches(find: Find, chain: Chain, grid: Grid) -> Bool {
+  chain.finds.any(other => grid.touch(find.core, other.core))
+    or chain.links.any(other => grid.touch(find.core, other.core))
 }
 
 // The alternatives go from low values to high.

@@ -17,10 +17,15 @@ fn find_of(x: (Size, Size), y: (Size, Size)) -> Find {
 
 fn cell(x: Size, y: Size) -> Find { find_of((x, x), (y, y)) }
 
-fn joined(finds: [Find], records: [List<F64?>], min_density: F64) -> List<Text> {
+fn joined(
+  finds: [Find],
+  records: [List<F64?>],
+  min_density: F64,
+  spares: [Find] = [],
+) -> List<Text> {
   grid = Grid.new(["x", "y"], records, 50)
   standard = Standard { min_members: 1, min_density, min_surprise: 0.0 }
-  groups = groups_of(join(finds, [], grid), grid, ["x", "y"], records, standard)
+  groups = groups_of(join(finds, spares, grid), grid, ["x", "y"], records, standard)
   groups.map(group => "{group.description}")
 }
 
@@ -37,8 +42,15 @@ test "finds stay apart if their whole wouldn't be dense enough" {
   expect joined(arms, records, 1.5) == ["x = 1 and 0 <= y <= 1", "0 <= x <= 1 and y = 1"]
 }
 
-test "a spare is used only where it links two sets" {
+test "a spare is used only where it links two chains" {
   grid = Grid.new(["x", "y"], table_of([[1; 3]; 3]), 50)
-  sets = join([cell(0, 0), cell(0, 2)], [cell(1, 0), cell(0, 1), cell(2, 2)], grid)
-  expect sets == [[cell(0, 0), cell(0, 2), cell(0, 1)]]
+  chains = join([cell(0, 0), cell(0, 2)], [cell(1, 0), cell(0, 1), cell(2, 2)], grid)
+  expect chains == [Chain { finds: [cell(0, 0), cell(0, 2)], links: [cell(0, 1)] }]
+}
+
+test "a link isn't a group of its own when its chain stays apart" {
+  records = table_of([[20, 0, 10], [0, 20, 0], [10, 0, 40]])
+  (finds, spares) = ([cell(0, 0), cell(1, 1)], [find_of((1, 1), (0, 1))])
+  expect joined(finds, records, 1.2, spares).size == 1
+  expect joined(finds, records, 2.2, spares) == ["x = 0 and y = 0", "x = 1 and y = 1"]
 }

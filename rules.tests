@@ -146,3 +146,13 @@ test "tangled shapes give groups that are grown, nested and joined" {
 
   expect grown >= 10 and nested >= 3 and joined >= 3
 }
+
+test "a find that was pruned doesn't come back when the groups that it links stay apart" {
+  groups = checked_groups(Sample.tangle(3729), Options { min_density: 3.0 })
+  expect groups.size >= 3
+  for at, found in groups {
+    for stronger in groups[..at] {
+      expect found.members.count(row => stronger.members.has(row)) * 4 < found.members.size * 3
+    }
+  }
+}

@@ -78,8 +78,8 @@ pub fn find_groups(names: [Text], records: [List<F64?>], options: Options = Opti
   }
 
   findings = search(cells, standard, options.max_steps)
-  sets = join(prune(findings.finds, cells, standard), findings.finds + findings.spares, cells)
-  groups = groups_of(sets, cells, names, records, standard)
+  chains = join(prune(findings.finds, cells, standard), findings.finds + findings.spares, cells)
+  groups = groups_of(chains, cells, names, records, standard)
   if findings.is_complete { :complete(groups) } else { :cut_short(groups) }
 }
 
