@@ -6,13 +6,17 @@
 - **How much denser is "denser than independence would predict"?** Half of all cells in pure noise
   are a little denser. So a column has to beat the prediction by a margin, and by more than chance
   would. Both are options.
+- **When do simpler groups "explain" one?** Here it's when the group is little more than their
+  overlap (rule 4). That goes even for an overlap that's larger than chance would make it.
 
 ## Rules that must always hold
 1. A record is a member of a group exactly when it fits the group's description.
 2. A missing value never satisfies a range.
 3. Every column of a group earns its place: the group has more members than it would if that column
    were independent of the rest.
-4. A group that simpler ones explain isn't reported.
+4. A group that simpler ones explain isn't reported. Its *hosts* are the reported groups that have
+   only some of its columns, and at least three quarters of its members. They explain it if they have
+   all of its columns between them, and it has at least three quarters of the records that they share.
 5. A search that was cut short by its budget says so. One that says it's complete gives the answer
    that any larger budget would.
 6. Records that agree closely on a few columns are found, and pure noise gives no groups.
@@ -25,6 +29,8 @@
   of the column. So a group with soft edges loses a few of its records.
 - A column that keeps at least three quarters of a group's members replaces that group with the
   narrower one. If it keeps fewer, both can be reported.
+- A box is also dropped if, for each of its ranges, a simpler box that holds three quarters of it has
+  more than `1 / min_density` of its own members in that range.
 - Cells that meet only at a corner, or across an empty stretch of a column, don't touch.
 - Groups that touch stay apart if their whole wouldn't be dense enough. Cells that only linked them
   are then left out.

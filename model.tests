@@ -1,6 +1,7 @@
 // The rules in slow and obvious form. Nothing here calls the package's code.
 
 import ./description { Description }
+import ./group { Group }
 
 fn fits(description: Description, record: [F64?]) -> Bool {
   for ranges in description.alternatives {
@@ -36,4 +37,26 @@ pub fn expected_members(description: Description, records: [List<F64?>], column:
   }
 
   F64(fitting) / F64(present.size)
+}
+
+fn common(a: [Size], b: [Size]) -> List<Size> { a.filter(row => b.has(row)) }
+
+// Returns the groups that have only some of this one's columns, and three quarters of its members.
+pub fn hosts_of(found: Group, groups: [Group]) -> List<Group> {
+  groups.filter(other => {
+    other.columns != found.columns
+      and other.columns.all(name => found.columns.has(name))
+      and F64(common(found.members, other.members).size) >= 0.75 * F64(found.members.size)
+  })
+}
+
+pub fn is_explained(found: Group, groups: [Group], record_count: Size) -> Bool {
+  var columns = Set<Text>(), shared = List.filled_by(record_count, row => Size(row))
+  for host in hosts_of(found, groups) {
+    columns.extend(host.columns)
+    shared = common(shared, host.members)
+  }
+
+  columns.size == found.columns.size
+    and F64(common(shared, found.members).size) >= 0.75 * F64(shared.size)
 }

@@ -11,7 +11,12 @@ fn checked_groups(sample: Sample, options: Options) -> List<Group> {
     :complete(found) | :cut_short(found) => found
   }
 
-  for found in groups { expect_rules(found, sample, options) }
+  for found in groups {
+    expect_rules(found, sample, options)
+    expect not model.is_explained(found, groups, sample.records.size)
+    expect not is_implied(found, groups, sample, options.min_density)
+  }
+
   groups
 }
 
@@ -34,6 +39,18 @@ fn expect_rules(found: Group, sample: Sample, options: Options) {
   }
 
   expect found.density.is_near(weakest, 1e-9) and found.density >= options.min_density
+}
+
+// Pruning asks more of a box than rule 4 does: some range has to pick out something denser among
+// the members of every simpler box that it lies in.
+fn is_implied(found: Group, groups: [Group], sample: Sample, min_density: F64) -> Bool {
+  [ranges] = found.description.alternatives else return false
+  hosts = model.hosts_of(found, groups).filter(host => host.description.alternatives.size == 1)
+  ranges.all(range => hosts.any(host => {
+    inside = host.members.count(row => range.has(sample.records[row][range.column]))
+    host.columns.has(range.name)
+      and (inside == host.members.size or F64(host.members.size) / F64(inside) < min_density)
+  }))
 }
 
 // Odd values, and few of them, so that records often agree.
@@ -155,4 +172,10 @@ test "a find that was pruned doesn't come back when the groups that it links sta
       expect found.members.count(row => stronger.members.has(row)) * 4 < found.members.size * 3
     }
   }
+}
+
+test "the overlap of an L and a box isn't a third group" {
+  groups = checked_groups(Sample.tangle(4816, 3000), Options {})
+  columns = groups.map(found => found.columns.join(" "))
+  expect columns.has("c0 c2") and columns.has("c1 c4") and not columns.has("c0 c1 c2 c4")
 }

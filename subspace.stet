@@ -7,6 +7,7 @@ import ./grid { Grid }
 import ./group
 import ./independence { Standard }
 import ./joining { groups_of, join }
+import ./overlaps { is_explained, without_explained }
 import ./pruning { prune }
 import ./search { Findings, search }
 
@@ -60,6 +61,7 @@ pub fn find_groups(names: [Text], records: [List<F64?>], options: Options = Opti
   claim if succeeds and result is :complete(groups) | :cut_short(groups) {
     every found in groups {
       group.keeps_rules(found, names, records, options.min_members, options.min_density)
+        and not is_explained(found, groups)
     }
   }
 
@@ -79,7 +81,7 @@ pub fn find_groups(names: [Text], records: [List<F64?>], options: Options = Opti
 
   findings = search(cells, standard, options.max_steps)
   chains = join(prune(findings.finds, cells, standard), findings.finds + findings.spares, cells)
-  groups = groups_of(chains, cells, names, records, standard)
+  groups = without_explained(groups_of(chains, cells, names, records, standard))
   if findings.is_complete { :complete(groups) } else { :cut_short(groups) }
 }
 
