@@ -1,16 +1,20 @@
 // Tries the rules of NOTES.md on generated tables and options, against the model.
 
+import random
 import sim
 import ./model
 import ./samples { Sample }
-import ./subspace { Group, Options, find_groups }
+import ./subspace { Group, Options, Outcome, find_groups }
+
+fn groups_in(outcome: Outcome) -> List<Group> {
+  match outcome {
+    :complete(groups) | :cut_short(groups) => groups
+  }
+}
 
 // Returns the groups of a search, complete or not, once they've been checked against the model.
 fn checked_groups(sample: Sample, options: Options) -> List<Group> {
-  groups = match find_groups(sample.names, sample.records, options) {
-    :complete(found) | :cut_short(found) => found
-  }
-
+  groups = groups_in(find_groups(sample.names, sample.records, options))
   for found in groups {
     expect_rules(found, sample, options)
     expect not model.is_explained(found, groups, sample.records.size)
@@ -178,4 +182,68 @@ test "the overlap of an L and a box isn't a third group" {
   groups = checked_groups(Sample.tangle(4816, 3000), Options {})
   columns = groups.map(found => found.columns.join(" "))
   expect columns.has("c0 c2") and columns.has("c1 c4") and not columns.has("c0 c1 c2 c4")
+}
+
+test "the order of the records doesn't matter, whatever the table and options" (seed: u32) {
+  sample = if seed % 2 == 0 { Sample.tangle(seed) } else { odd_table() }
+  options = any_options()
+  var order = List.filled_by(sample.records.size, row => Size(row)), rng = random.new(seed)
+  rng.shuffle(edit order)
+
+  plain = find_groups(sample.names, sample.records, options)
+  shuffled = find_groups(sample.names, order.map(row => sample.records[row]), options)
+  expect (shuffled is :complete(_)) == (plain is :complete(_))
+  expect groups_in(shuffled).map(found => {
+    ("{found}", found.density, found.members.map(row => order[row]).sorted())
+  }) == groups_in(plain).map(found => ("{found}", found.density, found.members))
+}
+
+// Chance gives a group at the rate that the options allow, and generated tests try many tables.
+const hardly_ever = Options { false_alarm_rate: 1e-6 }
+
+test "records that agree closely on a few columns are found, wherever they are" (seed: u32) {
+  var rng = random.new(Int(seed) + 1)
+  var sample = Sample.noise(rng.between(300, 800), rng.between(3, 12), seed)
+  var columns = List.filled_by(sample.names.size, column => Size(column))
+  rng.shuffle(edit columns)
+
+  // A second group, if there are columns to spare, shares a tenth of the first one's records.
+  var planted = List<(List<Text>, Int, Int)>(), from = 0
+  while columns.size >= 2 and planted.size < 2 {
+    own = columns.split_off(columns.size - rng.between(2, min(columns.size, 5))).sorted()
+    size = rng.between(80, sample.records.size / 3)
+    centers = own.map(column => (column, 100.0 * rng.float()))
+    sample.plant(from, from + size, centers, 0.1 + 0.9 * rng.float())
+    planted.push((own.map(column => sample.names[column]), from, from + size))
+    from += size * 9 / 10
+  }
+
+  :complete(groups) = find_groups(sample.names, sample.records, hardly_ever) else {
+    panic("the search was cut short")
+  }
+
+  expect groups.size == planted.size
+  for (names, first, end) in planted {
+    expect groups.any(found => {
+      hits = found.members.count(row => first <= row < end)
+      found.columns == names and hits * 4 >= max(end - first, found.members.size) * 3
+    })
+  }
+}
+
+test "independent columns give no groups, whatever their shapes" (seed: u32) {
+  sample = Sample.mixed_noise(seed, 1000)
+  expect find_groups(sample.names, sample.records, hardly_ever) == :complete([])
+}
+
+test "noise gives a group no more often than false_alarm_rate says" {
+  per_cent = each(1, 10)
+  options = Options { false_alarm_rate: F64(per_cent) / 100.0, min_members: 2 }
+  var alarms = 0
+  for seed in 0..500 {
+    sample = Sample.mixed_noise(seed, 200)
+    if find_groups(sample.names, sample.records, options) != :complete([]) { alarms += 1 }
+  }
+
+  expect alarms <= 5 * per_cent
 }

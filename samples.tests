@@ -87,3 +87,27 @@ pub fn Sample.plant_arms(edit self, from: Size, to: Size, corner: [(Size, F64)],
     }
   }
 }
+
+type Distribution = even | bell | skewed | two_humps | ratings | flags
+
+// Independent columns of different shapes, of which some are missing together.
+pub fn Sample.mixed_noise(seed: Int, max_records: Size) -> Sample {
+  var rng = random.new(seed)
+  count = rng.between(20, max_records)
+  var sample = Sample.noise(count, rng.between(2, 8), seed + 1)
+  for column in 0..sample.names.size {
+    distribution = Distribution.all[rng.below(Distribution.all.size)]
+    sample.fill(0, count, column, (edit values) => match distribution {
+      :even => values.float()
+      :bell => values.normal()
+      :skewed => (2.0 * values.normal()).exp()
+      :two_humps => values.normal() + if values.chance(0.3) { 20.0 } else { 0.0 }
+      :ratings => F64(values.below(5))
+      :flags => if values.chance(0.3) { 1.0 } else { 0.0 }
+    })
+
+    if rng.chance(0.3) { sample.fill(0, count / 2, column, (edit _values) => none) }
+  }
+
+  sample
+}
