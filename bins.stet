@@ -4,13 +4,14 @@
 // gets narrow bins, an outlier can't squeeze the other values into one bin, and values that are
 // far apart don't share one.
 
+must not panic
+
 import ./rounding { roundest }
 
 pub data Bin {
   // Round numbers that enclose this bin's values and no others.
   low: F64,
   high: F64,
-  count: Size,
   least: F64,
   greatest: F64,
   // False for the first bin, and for one that follows an empty stretch.
@@ -18,9 +19,12 @@ pub data Bin {
 }
 
 pub type Scale { pub readonly bins: List<Bin>, usual: Spread }
+  claim @bins.size == 0 or not @bins[0].touches_previous
 
 // Returns the width of some bins as a share of the column's usual spread, from 0 to 1.
 pub fn Scale.width(self, first: Size, last: Size) -> F64 {
+  require first <= last < @bins.size
+
   length = @usual.half_length()
   if length == 0.0 { return 0.0 }
   min(half_distance(@bins[first].least, @bins[last].greatest) / length, 1.0)
@@ -30,6 +34,10 @@ pub fn Scale.width(self, first: Size, last: Size) -> F64 {
 // Otherwise a bin has at most one part in `parts` of the values, and of their spread.
 pub fn divide(take values: List<F64>, parts: Int) -> Scale {
   require parts >= 1
+  proved require every value in values { is_finite(value) }
+  claim result.bins.size <= (old values).size
+  claim are_ascending(result.bins)
+  claim every value in old values { is_placed(value, result.bins) }
 
   if values.is_empty() {
     return Scale { bins: [], usual: Spread { low: 0.0, high: 0.0 } }
@@ -37,34 +45,61 @@ pub fn divide(take values: List<F64>, parts: Int) -> Scale {
 
   values.sort()
   ruler = Ruler.new(values, parts)
+  capacity = values.size.ceil_div(parts)
   var bins = List<Bin>(), from = 0
   while from < values.size {
     decreases values.size - from
+    invariant bins.size <= from <= values.size and (bins.size == 0) == (from == 0)
+    invariant from == 0 or from == values.size or bins[bins.size - 1].high < values[from]
+    invariant from == 0 or values[from - 1] <= bins[bins.size - 1].high
+    invariant from == 0 or (bins[0].low <= values[0] and not bins[0].touches_previous)
+    invariant are_ascending(bins)
+    invariant every value in values { has_one_side(value, bins) }
 
-    count = first_bin_size(values[from..], values.size.ceil_div(parts), ruler)
-    bins.push(bin_of(values, from, from + count, ruler))
-    from += count
+    to = end_of_ties(values, from + first_bin_size(values[from..], capacity, ruler))
+    bins.push(bin_of(values, from, to, ruler))
+    from = to
   }
 
   Scale { bins, usual: ruler.usual }
 }
 
-// Returns how many of the sorted values go in the next bin.
+// Returns how many of the sorted values go in the next bin, unless more of them equal its last.
 fn first_bin_size(values: [F64], capacity: Int, ruler: Ruler) -> Int {
-  first = values[0]
-  room = values.first_items(capacity).partition_point(value => not ruler.are_far(first, value))
+  require values.size >= 1, capacity >= 1
+  claim 1 <= result <= values.size
+
+  (first, rest) = (values[0], values[1..])
+  room =
+    1 + rest.first_items(capacity - 1).partition_point(value => not ruler.are_far(first, value))
   if room == values.size { return room }
   if ruler.are_far(values[room - 1], values[room]) { return room }
 
   // Give up as much as a third of the room, to end at a round number.
   kept = values[(room - 1) * 2 / 3]
   next = values[room]
-  if next == first { return values.partition_point(value => value == first) }
-  cut = if kept == next { next } else { roundest(just_above(kept), next) }
-  values.partition_point(value => value < cut)
+  cut = if kept < next { roundest(step_up(kept, next), next) } else { next }
+  1 + rest.partition_point(value => value < cut)
+}
+
+// Moves the end of a bin past the values that equal its last.
+fn end_of_ties(values: [F64], end: Int) -> Int {
+  require 1 <= end <= values.size
+  claim end <= result <= values.size
+  claim result == values.size or values[result - 1] != values[result]
+
+  end + values[end..].partition_point(value => value == values[end - 1])
 }
 
 fn bin_of(values: [F64], from: Size, to: Size, ruler: Ruler) -> Bin {
+  require from < to <= values.size
+  proved require every value in values { is_finite(value) }
+  proved require from == 0 or values[from - 1] < values[from]
+  proved require to == values.size or values[to - 1] < values[to]
+  claim result.low <= values[from] and (from == 0 or values[from - 1] < result.low)
+  claim values[to - 1] <= result.high and (to == values.size or result.high < values[to])
+  claim if result.touches_previous { from > 0 }
+
   least = values[from]
   greatest = values[to - 1]
 
@@ -73,12 +108,12 @@ fn bin_of(values: [F64], from: Size, to: Size, ruler: Ruler) -> Bin {
   is_step = least == greatest and to - from > 1
   half_width = max(half_distance(least, greatest), ruler.usual.half_length() / F64(ruler.parts))
   slack = if is_step { 0.0 } else { half_width }
-  floor = if from == 0 { -F64.max_value() } else { just_above(values[from - 1]) }
-  ceiling = if to == values.size { F64.max_value() } else { just_below(values[to]) }
+  floor = if from == 0 { -F64.max_value() } else { step_up(values[from - 1], least) }
+  ceiling = if to == values.size { F64.max_value() } else { step_down(values[to], greatest) }
+  (below, above) = (least - slack, greatest + slack)
   Bin {
-    low: roundest(max(floor, least - slack), least),
-    high: roundest(greatest, min(ceiling, greatest + slack)),
-    count: to - from,
+    low: roundest(if floor < below <= least { below } else { floor }, least),
+    high: roundest(greatest, if greatest <= above < ceiling { above } else { ceiling }),
     least,
     greatest,
     touches_previous: from > 0 and ruler.are_neighbors(values[from - 1], least),
@@ -94,6 +129,8 @@ type Ruler {
 }
 
 fn Ruler.new(values: [F64], parts: Int) -> Ruler {
+  require values.size >= 1
+
   var half_step = F64.infinity()
   for i in 1..values.size {
     if values[i - 1] < values[i] {
@@ -130,5 +167,34 @@ fn Spread.share(self, low: F64, high: F64) -> F64 {
 // The whole distance between two finite numbers can overflow.
 fn half_distance(low: F64, high: F64) -> F64 { high / 2.0 - low / 2.0 }
 
-fn just_above(number: F64) -> F64 { number.nextafter(F64.infinity()) }
-fn just_below(number: F64) -> F64 { number.nextafter(-F64.infinity()) }
+fn step_up(number: F64, limit: F64) -> F64 {
+  claim if number < limit { number < result <= limit }
+
+  number.nextafter(limit)
+}
+
+fn step_down(number: F64, limit: F64) -> F64 {
+  claim if limit < number { limit <= result < number }
+
+  number.nextafter(limit)
+}
+
+// The claims are written in these terms.
+
+pub spec fn is_finite(value: F64) -> Bool { F64.min_value() <= value <= F64.max_value() }
+
+pub spec fn are_ascending(bins: [Bin]) -> Bool {
+  every j in 0..bins.size {
+    every i in 0..=j { bins[i].high <= bins[j].high }
+  }
+}
+
+// Whether a value is within the bins' edges, and on the same side of both edges wherever two bins
+// meet. So it's in exactly one bin.
+pub spec fn is_placed(value: F64, bins: [Bin]) -> Bool {
+  bins.size > 0 and bins[0].low <= value <= bins[bins.size - 1].high and has_one_side(value, bins)
+}
+
+spec fn has_one_side(value: F64, bins: [Bin]) -> Bool {
+  every i in 1..bins.size { (bins[i - 1].high < value) == (bins[i].low <= value) }
+}

@@ -29,8 +29,9 @@ test "bins don't touch across an empty stretch" {
 }
 
 test "an outlier gets its own bin, and doesn't squeeze the others" {
-  bins = divide(whole_numbers(1000) + [1e12], 10).bins
-  expect bins.all(bin => bin.count <= 101)
+  values = whole_numbers(1000) + [1e12]
+  bins = divide(values, 10).bins
+  expect bins.all(bin => values.count(value => bin.low <= value <= bin.high) <= 101)
   expect edges(bins).last() == (1e12, 1e12)
 }
 
@@ -49,8 +50,8 @@ fn expect_partition(values: [F64], parts: Int) {
   for value in values { expect bins.count(bin => bin.low <= value <= bin.high) == 1 }
   for i, bin in bins {
     inside = values.filter(value => bin.low <= value <= bin.high)
-    expect inside.size == bin.count and bin.count > 0
-    expect bin.count <= values.size.ceil_div(parts) or inside.all(value => value == inside[0])
+    expect inside.min() == bin.least and inside.max() == bin.greatest
+    expect inside.size <= values.size.ceil_div(parts) or inside.all(value => value == inside[0])
     expect 0.0 <= scale.width(i, i) <= scale.width(0, i) <= 1.0
     expect i == 0 or bins[i - 1].high <= bin.low
   }
@@ -65,7 +66,7 @@ test "every value is in exactly one bin, among many ties" (values: List<u8>, par
 }
 
 test "the most extreme numbers can be divided" {
-  (huge, tiny) = (F64.max_value(), just_above(0.0))
-  expect_partition([-huge, -tiny, -0.0, 0.0, tiny, 1.0, just_above(1.0), huge], each(1..10))
+  (huge, tiny) = (F64.max_value(), 5e-324)
+  expect_partition([-huge, -tiny, -0.0, 0.0, tiny, 1.0, 1.0 + F64.epsilon(), huge], each(1..10))
   expect_partition([-tiny, -0.0, 0.0, tiny, 2.0 * tiny, 3.0 * tiny], each(1..10))
 }

@@ -1,6 +1,6 @@
 // The records, with each value replaced by its bin. The search only sees them in this form.
 
-import ./bins { Scale, divide }
+import ./bins { Scale, divide, is_finite }
 import ./description { Range }
 import ./independence { Tally, is_denser }
 
@@ -39,8 +39,8 @@ pub type Column {
   rows_by_bin: List<List<Size>>,
 }
 
-// Every record needs an entry for each name, and none may be infinite.
 pub fn Grid.new(names: [Text], records: [List<F64?>], parts: Int) -> Grid {
+  proved require are_records_of(names, records)
   claim result.names() == names
 
   columns = List.filled_by(names.size, column => {
@@ -50,10 +50,21 @@ pub fn Grid.new(names: [Text], records: [List<F64?>], parts: Int) -> Grid {
   Grid { record_count: records.size, columns }
 }
 
+// Whether every record has an entry for each name, and none is infinite.
+pub spec fn are_records_of(names: [Text], records: [List<F64?>]) -> Bool {
+  every record in records {
+    record.size == names.size and every value in record {
+      if value is some(number) { number.is_nan() or is_finite(number) }
+    }
+  }
+}
+
 pub spec fn Grid.names(self) -> [Text] { @columns.map(column => column.name) }
 
 // A NaN is a missing value.
 fn Column.new(name: Str, values: [F64], parts: Int) -> Column {
+  proved require every value in values { value.is_nan() or is_finite(value) }
+
   present = values.filter(value => not value.is_nan())
   population = present.size
   scale = divide(present, parts)
@@ -94,7 +105,7 @@ pub fn Grid.pair_block_count(self) -> F64 {
 
 // Returns how many records are in a span.
 pub fn Grid.count(self, span: Span) -> Int {
-  @columns[span.column].scale.bins[span.first..=span.last].sum(bin => bin.count)
+  @columns[span.column].rows_by_bin[span.first..=span.last].sum(rows => rows.size)
 }
 
 // Returns the records in a block, in no particular order. It needs at least one span.

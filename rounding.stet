@@ -1,9 +1,14 @@
 // Picks numbers that are easy to read.
 
+must not panic
+
+// No float needs more significant digits.
+const max_digits = 17
+
 // Returns a number from `low` to `high` that has as few significant digits as any there.
-// Both have to be finite.
 pub fn roundest(low: F64, high: F64) -> F64 {
   require low <= high
+  claim low <= result <= high
 
   if low > 0.0 { return shortened(high, low) }
   if high < 0.0 { return -shortened(-low, -high) }
@@ -12,14 +17,17 @@ pub fn roundest(low: F64, high: F64) -> F64 {
 
 // Drops the last digits of a positive number, for as long as it stays at or above `least`.
 fn shortened(number: F64, least: F64) -> F64 {
-  (all_digits, exponent) = number.decimal_digits() else panic("the number is finite")
-  var digits = all_digits, dropped = 0
-  while digits >= 10 and F64.from_decimal(digits / 10, exponent + dropped + 1) >= least {
-    decreases digits
+  require least <= number
+  claim least <= result <= number
 
+  (all_digits, exponent) = number.decimal_digits() else return number
+  var digits = all_digits, shortest = number
+  for dropped in 1..=max_digits {
     digits /= 10
-    dropped += 1
+    shorter = F64.from_decimal(digits, exponent + dropped)
+    if not least <= shorter <= number { break }
+    shortest = shorter
   }
 
-  F64.from_decimal(digits, exponent + dropped)
+  shortest
 }

@@ -3,7 +3,7 @@
 pub module
 
 import ./description
-import ./grid { Grid }
+import ./grid { Grid, are_records_of }
 import ./group
 import ./independence { Standard }
 import ./joining { groups_of, join }
@@ -120,11 +120,5 @@ spec fn are_sensible(options: Options) -> Bool {
 }
 
 spec fn is_table(names: [Text], records: [List<F64?>]) -> Bool {
-  names.all_distinct(name => name) and every record in records {
-    record.size == names.size and every value in record { not is_infinite(value) }
-  }
-}
-
-spec fn is_infinite(value: F64?) -> Bool {
-  value is some(number) and (number > F64.max_value() or number < F64.min_value())
+  names.all_distinct(name => name) and are_records_of(names, records)
 }
