@@ -1,6 +1,6 @@
 // The records, with each value replaced by its bin. The search only sees them in this form.
 
-import ./bins { Scale, divide, is_finite }
+import ./bins { Bin, Scale, divide, is_finite }
 import ./description { Range }
 import ./independence { Tally, is_denser }
 
@@ -34,9 +34,9 @@ pub type Grid { pub readonly record_count: Size, pub readonly columns: List<Colu
 pub type Column {
   name: Text,
   scale: Scale,
-  pub readonly population: Size,  // How many records have a value here.
-  bin_at: List<u32>,              // For each record. A missing value is one past the last bin.
-  rows_by_bin: List<List<Size>>,
+  bin_at: List<u32>,   // For each record. A missing value is one past the last bin.
+  rows: List<Size>,    // The records that have a value here, in the order of their bins.
+  starts: List<Size>,  // Where each bin starts among those rows, and then where the last one ends.
 }
 
 pub fn Grid.new(names: [Text], records: [List<F64?>], parts: Int) -> Grid {
@@ -65,20 +65,28 @@ pub spec fn Grid.names(self) -> [Text] { @columns.map(column => column.name) }
 fn Column.new(name: Str, values: [F64], parts: Int) -> Column {
   proved require every value in values { value.is_nan() or is_finite(value) }
 
-  present = values.filter(value => not value.is_nan())
-  population = present.size
-  scale = divide(present, parts)
-  bins = scale.bins
-  var bin_at = List.filled(values.size, u32(bins.size))
-  var rows_by_bin = List.filled(bins.size, List<Size>())
-  for row, value in values {
-    if value.is_nan() { continue }
-    bin = bins.partition_point(each => each.high < value)
-    bin_at[row] = u32(bin)
-    rows_by_bin[bin].push(row)
+  scale = divide(values.filter(value => not value.is_nan()), parts)
+  bin_at = values.map(value => u32(bin_of(value, scale.bins)))
+  var rows = List<Size>(), starts: List<Size> = [0]
+  for in_bin in rows_by_bin(bin_at, scale.bins.size) {
+    rows.extend(in_bin)
+    starts.push(rows.size)
   }
 
-  Column { name, scale, population, bin_at, rows_by_bin }
+  Column { name, scale, bin_at, rows, starts }
+}
+
+fn bin_of(value: F64, bins: [Bin]) -> Size {
+  if value.is_nan() { bins.size } else { bins.partition_point(bin => bin.high < value) }
+}
+
+fn rows_by_bin(bin_at: [u32], bin_count: Size) -> List<List<Size>> {
+  var rows = List.filled(bin_count, List<Size>())
+  for row, bin in bin_at {
+    if bin < bin_count { rows[bin].push(row) }
+  }
+
+  rows
 }
 
 pub fn Grid.bin_count(self, column: Size) -> Size { @columns[column].scale.bins.size }
@@ -105,18 +113,16 @@ pub fn Grid.pair_block_count(self) -> F64 {
 
 // Returns how many records are in a span.
 pub fn Grid.count(self, span: Span) -> Int {
-  @columns[span.column].rows_by_bin[span.first..=span.last].sum(rows => rows.size)
+  starts = @columns[span.column].starts
+  starts[span.last + 1] - starts[span.first]
 }
 
 // Returns the records in a block, in no particular order. It needs at least one span.
 pub fn Grid.rows_in(self, block: [Span]) -> List<Size> {
   spans = block.sorted_by(span => @count(span))
   narrowest = spans[0]
-  var rows = List<Size>()
-  for bin in narrowest.first..=narrowest.last {
-    rows.extend(@columns[narrowest.column].rows_by_bin[bin])
-  }
-
+  column = @columns[narrowest.column]
+  var rows = copy column.rows[column.starts[narrowest.first]..column.starts[narrowest.last + 1]]
   for span in spans[1..] {
     bin_at = @columns[span.column].bin_at
     rows.retain(row => span.first <= bin_at[row] <= span.last)
@@ -161,23 +167,29 @@ fn Grid.follows(self, span: Span, previous: Span) -> Bool {
 }
 
 // How some records are spread over the bins of one column.
-pub type Histogram { column: Size, counts: List<Int>, total: Int }
+pub type Histogram {
+  column: Size,
+  below: List<Int>,  // How many are in the bins before each bin, and then in all of them.
+}
 
 pub fn Grid.histogram(self, rows: [Size], column: Size) -> Histogram {
   bin_at = @columns[column].bin_at
   var counts = List.filled(@bin_count(column) + 1, 0)
   for row in rows { counts[bin_at[row]] += 1 }
-  missing = counts.pop() else panic("the last count is for missing values")
-  Histogram { column, counts, total: rows.size - missing }
+
+  // The last count is for missing values, so it's in no total.
+  var total = 0
+  for edit count in counts { total += replace(edit count, total) }
+  Histogram { column, below: counts }
 }
 
 // Takes the histogram's records as the candidates for a span of the same column.
 pub fn Grid.tally(self, histogram: Histogram, span: Span) -> Tally {
   Tally {
-    population: @columns[span.column].population,
+    population: @columns[span.column].rows.size,
     in_range: @count(span),
-    candidates: histogram.total,
-    members: histogram.counts[span.first..=span.last].sum(),
+    candidates: histogram.below[@bin_count(span.column)],
+    members: histogram.below[span.last + 1] - histogram.below[span.first],
   }
 }
 

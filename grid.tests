@@ -13,6 +13,13 @@ fn sample_grid() -> Grid {
 fn x(first: Size, last: Size) -> Span { Span { column: 0, first, last } }
 fn y(first: Size, last: Size) -> Span { Span { column: 1, first, last } }
 
+// Picks this many records from each bin of x.
+fn histogram_of_x(counts: [Size]) -> Histogram {
+  var rows = List<Size>()
+  for bin, count in counts { rows.extend(sample_grid().rows_in([x(bin, bin)])[..count]) }
+  sample_grid().histogram(rows, 0)
+}
+
 expect with_span([y(1, 2)], x(3, 4)) == [x(3, 4), y(1, 2)]
 expect with_span([x(3, 4), y(1, 2)], x(5, 5)) == [x(5, 5), y(1, 2)]
 
@@ -30,7 +37,7 @@ test "crowded cells are joined only where they touch" {
 }
 
 test "a cell that's only a little above the prediction links crowded ones, but doesn't end a span" {
-  histogram = Histogram { column: 0, counts: [5, 9, 5, 9, 5, 0, 0, 7, 0, 0], total: 40 }
+  histogram = histogram_of_x([5, 9, 5, 9, 5, 0, 0, 7, 0, 0])
   expect sample_grid().crowded_spans(histogram, 1.5) == [x(1, 3), x(7, 7)]
 }
 
@@ -52,7 +59,7 @@ test "blocks touch at a cell or a face, but not at a corner" {
 }
 
 test "a fringe takes in the cells that stand out from the rest of the column" {
-  histogram = Histogram { column: 0, counts: [0, 1, 0, 4, 10, 10, 1, 1, 0, 1], total: 28 }
+  histogram = histogram_of_x([0, 1, 0, 4, 10, 10, 1, 1, 0, 1])
   expect sample_grid().with_fringe(histogram, x(4, 5)) == x(3, 5)
 }
 
