@@ -49,8 +49,8 @@ The strongest groups come first.
 | `density` | How many times more members it has than independence predicts, in its weakest column. |
 
 `find_groups` fails with a `Problem` if a name is repeated, a record has the wrong size, a value is
-infinite or an option is out of range. Its third argument is optional, as in
-`subspace.Options { min_members: 50 }`.
+infinite, an option is out of range or there are over three billion records. Its third argument is
+optional, as in `subspace.Options { min_members: 50 }`.
 
 | Option | Default | What it sets |
 |-|-|-|

@@ -1,5 +1,7 @@
 // Describes a group in ranges, and decides which records fit it.
 
+must not panic
+
 // Both ends are included. `column` is a position in a record, and `name` is that column's name.
 pub data Range { column: Size, name: Text, low: F64, high: F64 }
 

@@ -1,8 +1,10 @@
 // A group as the user gets it. It's worked out from the records themselves and not from the grid,
 // so its rules hold whatever the search proposes.
 
+must not panic
+
 import ./description { Description, Range, are_members, is_described, satisfies, value_at }
-import ./independence { Standard, is_denser }
+import ./independence { Standard, is_denser, max_records }
 
 pub type Group {
   pub readonly description: Description,
@@ -20,6 +22,7 @@ internal fn Group.of(
   records: [List<F64?>],
   standard: Standard,
 ) -> Group? {
+  require records.size <= max_records
   proved require is_in_terms_of(description, names)
   claim (result is not none)
     == qualifies(description, names, records, standard.min_members, standard.min_density)
@@ -73,12 +76,14 @@ fn has_value(record: [F64?], column: Size) -> Bool {
 // it had the second's value. Divided by the number of those records, that's how many members to
 // expect if the column were shuffled.
 fn fitting_pairs(description: Description, records: [List<F64?>], column: Size) -> Int {
+  require records.size <= max_records
   claim result == pairs_that_fit(description, records, column)
 
   // Records that leave the same alternatives open can take the same values.
   var known = Map<List<Bool>, Int>(), pairs = 0
   for row, record in records {
     invariant pairs == records[..row].sum(each => donors(description, each, records, column))
+    invariant 0 <= pairs <= row * max_records
     invariant every open, count in known { count == allowed(description, open, records, column) }
 
     if not has_value(record, column) { continue }

@@ -1,13 +1,20 @@
 // Decides whether a group is denser in one column than independence would predict.
 
+must not panic
+
+// The test multiplies two counts of records, and their product has to fit in an Int.
+pub const max_records = 3_000_000_000
+
+pub type Count = Int where 0 <= it <= max_records
+
 // Counts only the records that have a value in the column. Otherwise two columns that tend to be
 // missing together would look as if their values were related.
 pub data Tally {
-  population: Int,
-  in_range: Int,    // Those that satisfy this column's range.
-  candidates: Int,  // Those that satisfy the group's other ranges.
-  members: Int,     // Those that satisfy both.
-} where 0 <= members <= min(in_range, candidates) and max(in_range, candidates) <= population
+  population: Count,
+  in_range: Count,    // Those that satisfy this column's range.
+  candidates: Count,  // Those that satisfy the group's other ranges.
+  members: Count,     // Those that satisfy both.
+} where members <= min(in_range, candidates) and max(in_range, candidates) <= population
 
 // Returns the tally as it would be if this many of its members had never existed.
 pub fn Tally.without_members(self, count: Int) -> Tally {
@@ -63,5 +70,5 @@ pub fn Tally.surprise(self) -> F64 {
   max((1.0 - ratio).ln() - ln_exactly, 0.0)
 }
 
-fn ln_choose(n: Int, k: Int) -> F64 { ln_factorial(n) - ln_factorial(k) - ln_factorial(n - k) }
-fn ln_factorial(n: Int) -> F64 { F64(n + 1).ln_gamma() }
+fn ln_choose(n: Count, k: Count) -> F64 { ln_factorial(n) - ln_factorial(k) - ln_factorial(n - k) }
+fn ln_factorial(n: Int) -> F64 { (F64(n) + 1.0).ln_gamma() }

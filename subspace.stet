@@ -5,7 +5,7 @@ pub module
 import ./description
 import ./grid { Grid, are_records_of }
 import ./group
-import ./independence { Standard }
+import ./independence { Standard, max_records }
 import ./joining { groups_of, join }
 import ./overlaps { is_explained, without_explained }
 import ./pruning { prune }
@@ -35,6 +35,7 @@ pub type Outcome = complete(List<Group>) | cut_short(List<Group>)
 // Rows and columns are counted from 0.
 pub type Problem =
   | repeated_name(Text)
+  | too_many_records
   | wrong_size(row: Size)
   | infinite_value(row: Size, column: Size)
   | bad_min_density
@@ -45,6 +46,7 @@ Problem is Shown {
   fn text(self) -> Text {
     match self {
       :repeated_name(name) => "two columns are named {name}"
+      :too_many_records => "a table can have at most {max_records.with_commas()} records"
       :wrong_size(row) => "record {row} doesn't have one entry for each column"
       :infinite_value(row, column) => "record {row} is infinite in column {column}"
       :bad_min_density => "min_density has to be at least 1"
@@ -101,6 +103,7 @@ fn check_table(names: [Text], records: [List<F64?>]) fails Problem {
     if not seen.add(name) { fail :repeated_name(name) }
   }
 
+  if records.size > max_records { fail :too_many_records }
   for row, record in records {
     if record.size != names.size { fail :wrong_size(row) }
     for column, value in record {
@@ -120,5 +123,7 @@ spec fn are_sensible(options: Options) -> Bool {
 }
 
 spec fn is_table(names: [Text], records: [List<F64?>]) -> Bool {
-  names.all_distinct(name => name) and are_records_of(names, records)
+  names.all_distinct(name => name)
+    and records.size <= max_records
+    and are_records_of(names, records)
 }

@@ -276,6 +276,7 @@ test "options that make no sense are refused" {
 
 test "a problem says what's wrong" {
   expect "{Problem.repeated_name("age")}" == "two columns are named age"
+  expect "{Problem.too_many_records}" == "a table can have at most 3,000,000,000 records"
   expect "{Problem.wrong_size(3)}" == "record 3 doesn't have one entry for each column"
   expect "{Problem.infinite_value(3, 1)}" == "record 3 is infinite in column 1"
   expect "{Problem.bad_min_density}" == "min_density has to be at least 1"
