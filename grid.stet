@@ -1,6 +1,7 @@
 // The records, with each value replaced by its bin. The search only sees them in this form.
 
-import ./bins { Bin, Scale, divide, is_finite }
+import ./bins { is_finite }
+import ./column { Column }
 import ./description { Range }
 import ./independence { Tally, is_denser }
 
@@ -31,14 +32,6 @@ pub fn without_column(block: [Span], column: Size) -> Block {
 
 pub type Grid { pub readonly record_count: Size, pub readonly columns: List<Column> }
 
-pub type Column {
-  name: Text,
-  scale: Scale,
-  bin_at: List<u32>,   // For each record. A missing value is one past the last bin.
-  rows: List<Size>,    // The records that have a value here, in the order of their bins.
-  starts: List<Size>,  // Where each bin starts among those rows, and then where the last one ends.
-}
-
 pub fn Grid.new(names: [Text], records: [List<F64?>], parts: Int) -> Grid {
   proved require are_records_of(names, records)
   claim result.names() == names
@@ -60,34 +53,6 @@ pub spec fn are_records_of(names: [Text], records: [List<F64?>]) -> Bool {
 }
 
 pub spec fn Grid.names(self) -> [Text] { @columns.map(column => column.name) }
-
-// A NaN is a missing value.
-fn Column.new(name: Str, values: [F64], parts: Int) -> Column {
-  proved require every value in values { value.is_nan() or is_finite(value) }
-
-  scale = divide(values.filter(value => not value.is_nan()), parts)
-  bin_at = values.map(value => u32(bin_of(value, scale.bins)))
-  var rows = List<Size>(), starts: List<Size> = [0]
-  for in_bin in rows_by_bin(bin_at, scale.bins.size) {
-    rows.extend(in_bin)
-    starts.push(rows.size)
-  }
-
-  Column { name, scale, bin_at, rows, starts }
-}
-
-fn bin_of(value: F64, bins: [Bin]) -> Size {
-  if value.is_nan() { bins.size } else { bins.partition_point(bin => bin.high < value) }
-}
-
-fn rows_by_bin(bin_at: [u32], bin_count: Size) -> List<List<Size>> {
-  var rows = List.filled(bin_count, List<Size>())
-  for row, bin in bin_at {
-    if bin < bin_count { rows[bin].push(row) }
-  }
-
-  rows
-}
 
 pub fn Grid.bin_count(self, column: Size) -> Size { @columns[column].scale.bins.size }
 
@@ -113,16 +78,14 @@ pub fn Grid.pair_block_count(self) -> F64 {
 
 // Returns how many records are in a span.
 pub fn Grid.count(self, span: Span) -> Int {
-  starts = @columns[span.column].starts
-  starts[span.last + 1] - starts[span.first]
+  @columns[span.column].rows_in(span.first, span.last).size
 }
 
 // Returns the records in a block, in no particular order. It needs at least one span.
 pub fn Grid.rows_in(self, block: [Span]) -> List<Size> {
   spans = block.sorted_by(span => @count(span))
   narrowest = spans[0]
-  column = @columns[narrowest.column]
-  var rows = copy column.rows[column.starts[narrowest.first]..column.starts[narrowest.last + 1]]
+  var rows = copy @columns[narrowest.column].rows_in(narrowest.first, narrowest.last)
   for span in spans[1..] {
     bin_at = @columns[span.column].bin_at
     rows.retain(row => span.first <= bin_at[row] <= span.last)
@@ -186,7 +149,7 @@ pub fn Grid.histogram(self, rows: [Size], column: Size) -> Histogram {
 // Takes the histogram's records as the candidates for a span of the same column.
 pub fn Grid.tally(self, histogram: Histogram, span: Span) -> Tally {
   Tally {
-    population: @columns[span.column].rows.size,
+    population: @columns[span.column].population(),
     in_range: @count(span),
     candidates: histogram.below[@bin_count(span.column)],
     members: histogram.below[span.last + 1] - histogram.below[span.first],
