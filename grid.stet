@@ -1,9 +1,14 @@
 // The records, with each value replaced by its bin. The search only sees them in this form.
 
+must not panic
+
+part proofs/grid
+
 import ./bins { is_finite }
-import ./column { Column }
+import ./column { Column, bin_in, count_below, is_bin_of }
 import ./description { Range }
-import ./independence { Tally, is_denser }
+import ./independence { Count, Tally, is_denser, max_records }
+import ./proofs/lists { are_rows, count_rows, is_among }
 
 // A cell is on a span's fringe if it's this many times as dense as the rest of the column. Most of
 // its records then belong with the span's.
@@ -23,16 +28,26 @@ pub fn has_column(block: [Span], column: Size) -> Bool { block.any(span => span.
 
 // Returns the block with this span added, in place of any that it had for the same column.
 pub fn with_span(block: [Span], span: Span) -> Block {
+  claim every each in result { each == span or block.has(each) }
+  claim if has_own_columns(block) { has_own_columns(result) }
+  claim if not has_column(block, span.column) { result.size == block.size + 1 }
+
   (without_column(block, span.column) + [span]).sorted_by(each => each.column)
 }
 
 pub fn without_column(block: [Span], column: Size) -> Block {
+  claim identical(result, block.filter(span => span.column != column))
+  claim if block.size >= 2 and has_own_columns(block) { result.size >= 1 }
+
+  prove block.size < 2 or not has_own_columns(block) or block[0].column != block[1].column
   block.filter(span => span.column != column)
 }
 
-pub type Grid { pub readonly record_count: Size, pub readonly columns: List<Column> }
+pub type Grid { pub readonly record_count: Count, pub readonly columns: List<Column> }
+  claim every column in @columns { column.bin_at.size == @record_count }
 
 pub fn Grid.new(names: [Text], records: [List<F64?>], parts: Int) -> Grid {
+  require parts >= 1, records.size <= max_records
   proved require are_records_of(names, records)
   claim result.names() == names
 
@@ -43,21 +58,16 @@ pub fn Grid.new(names: [Text], records: [List<F64?>], parts: Int) -> Grid {
   Grid { record_count: records.size, columns }
 }
 
-// Whether every record has an entry for each name, and none is infinite.
-pub spec fn are_records_of(names: [Text], records: [List<F64?>]) -> Bool {
-  every record in records {
-    record.size == names.size and every value in record {
-      if value is some(number) { number.is_nan() or is_finite(number) }
-    }
-  }
+pub fn Grid.bin_count(self, column: Size) -> Count {
+  require column < @columns.size
+
+  @columns[column].scale.bins.size
 }
-
-pub spec fn Grid.names(self) -> [Text] { @columns.map(column => column.name) }
-
-pub fn Grid.bin_count(self, column: Size) -> Size { @columns[column].scale.bins.size }
 
 // Returns the range that exactly the records in this span satisfy.
 pub fn Grid.range(self, span: Span) -> Range {
+  proved require @has_span(span)
+
   column = @columns[span.column]
   (low, high) = (column.scale.bins[span.first].low, column.scale.bins[span.last].high)
   Range { column: span.column, name: column.name, low, high }
@@ -77,30 +87,53 @@ pub fn Grid.pair_block_count(self) -> F64 {
 }
 
 // Returns how many records are in a span.
-pub fn Grid.count(self, span: Span) -> Int {
+pub fn Grid.count(self, span: Span) -> Count {
+  proved require @has_span(span)
+  claim result == @records_in(span)
+
   @columns[span.column].rows_in(span.first, span.last).size
 }
 
-// Returns the records in a block, in no particular order. It needs at least one span.
+// Returns the records in a block, in no particular order.
 pub fn Grid.rows_in(self, block: [Span]) -> List<Size> {
+  proved require block.size >= 1 and @has_spans(block)
+  claim @are_rows_in(result, block)
+
   spans = block.sorted_by(span => @count(span))
+  prove @has_spans(spans)
   narrowest = spans[0]
   var rows = copy @columns[narrowest.column].rows_in(narrowest.first, narrowest.last)
-  for span in spans[1..] {
+  for at in 1..spans.size {
+    invariant @are_rows_in(rows, spans[..at])
+
+    span = spans[at]
     bin_at = @columns[span.column].bin_at
+    spec before = rows
     rows.retain(row => span.first <= bin_at[row] <= span.last)
+    prove every row in 0..@record_count {
+      is_among(row, rows) == (is_among(row, before) and @is_in(row, span))
+    }
+
+    prove every row in 0..@record_count {
+      @is_within(row, spans[..at + 1]) == (@is_within(row, spans[..at]) and @is_in(row, span))
+    }
   }
 
+  prove every row in 0..@record_count { @is_within(row, spans) == @is_within(row, block) }
   rows
 }
 
 // Counts the records among `rows` that are in one of the blocks, or might be but for missing
 // values.
 pub fn Grid.count_possible(self, rows: [Size], blocks: [Block]) -> Int {
+  proved require are_rows(rows, @record_count) and every block in blocks { @has_spans(block) }
+
   rows.count(row => blocks.any(block => @may_be_in(row, block)))
 }
 
 fn Grid.may_be_in(self, row: Size, block: [Span]) -> Bool {
+  proved require row < @record_count and @has_spans(block)
+
   block.all(span => {
     column = @columns[span.column]
     span.first <= column.bin_at[row] <= span.last or column.bin_at[row] == column.scale.bins.size
@@ -109,11 +142,15 @@ fn Grid.may_be_in(self, row: Size, block: [Span]) -> Bool {
 
 // Counts the records among `rows` that are in a block.
 pub fn Grid.count_within(self, rows: [Size], block: [Span]) -> Int {
+  proved require are_rows(rows, @record_count) and @has_spans(block)
+
   rows.count(row => block.all(span => span.first <= @columns[span.column].bin_at[row] <= span.last))
 }
 
 // Whether two blocks have the same columns, and share a cell or a face. A corner isn't enough.
 pub fn Grid.touch(self, a: [Span], b: [Span]) -> Bool {
+  proved require @has_spans(a) and @has_spans(b)
+
   if a.map(span => span.column) != b.map(span => span.column) { return false }
   var faces = 0
   for at, span in a {
@@ -126,28 +163,60 @@ pub fn Grid.touch(self, a: [Span], b: [Span]) -> Bool {
 }
 
 fn Grid.follows(self, span: Span, previous: Span) -> Bool {
+  proved require @has_span(span)
+
   span.first == previous.last + 1 and @columns[span.column].scale.bins[span.first].touches_previous
 }
 
 // How some records are spread over the bins of one column.
 pub type Histogram {
-  column: Size,
-  below: List<Int>,  // How many are in the bins before each bin, and then in all of them.
+  pub readonly column: Size,
+  // How many are in the bins before each bin, and then in all of them.
+  pub readonly below: List<Int>,
 }
 
 pub fn Grid.histogram(self, rows: [Size], column: Size) -> Histogram {
+  proved require column < @columns.size and are_rows(rows, @record_count)
+  claim result.column == column and @could_have(result)
+  claim @is_spread_of(result, rows)
+
   bin_at = @columns[column].bin_at
   var counts = List.filled(@bin_count(column) + 1, 0)
-  for row in rows { counts[bin_at[row]] += 1 }
+  for at, row in rows {
+    invariant counts.size == @bin_count(column) + 1
+    invariant every bin, count in counts {
+      count == rows[..at].count(done => @bin(done, column) == bin)
+    }
+
+    counts[bin_at[row]] += 1
+  }
 
   // The last count is for missing values, so it's in no total.
-  var total = 0
-  for edit count in counts { total += replace(edit count, total) }
-  Histogram { column, below: counts }
+  var below = List<Int>(), total = 0
+  for bin, count in counts {
+    invariant below.size == bin and total == rows.count(row => @bin(row, column) < bin)
+    invariant every at, each in below { each == rows.count(row => @bin(row, column) < at) }
+
+    below.push(total)
+    total += count
+  }
+
+  prove every j in 0..below.size {
+    every i in 0..=j {
+      0 <= below[j] - below[i] <= count_below(bin_at, j) - count_below(bin_at, i)
+    }
+  } by {
+    no_more_than_all(bin_at, rows, j)
+  }
+
+  Histogram { column, below }
 }
 
 // Takes the histogram's records as the candidates for a span of the same column.
 pub fn Grid.tally(self, histogram: Histogram, span: Span) -> Tally {
+  proved require @could_have(histogram) and @has_span(span) and span.column == histogram.column
+  claim @is_tally_from(result, histogram, span)
+
   Tally {
     population: @columns[span.column].population(),
     in_range: @count(span),
@@ -159,9 +228,11 @@ pub fn Grid.tally(self, histogram: Histogram, span: Span) -> Tally {
 // The same, but a span counts as holding at least what an even spread would put there. So being
 // dense by this tally means being close together too, and not just sharing a long, empty stretch.
 pub fn Grid.crowding(self, histogram: Histogram, span: Span) -> Tally {
+  proved require @could_have(histogram) and @has_span(span) and span.column == histogram.column
+
   tally = @tally(histogram, span)
   width = @columns[span.column].scale.width(span.first, span.last)
-  evenly = (width * F64(tally.population)).to_int() else panic("a width is from 0 to 1")
+  evenly = (width * F64(tally.population)).to_int_clamped(0, tally.population)
   Tally { ..tally, in_range: max(tally.in_range, evenly) }
 }
 
@@ -169,8 +240,17 @@ pub fn Grid.crowding(self, histogram: Histogram, span: Span) -> Tally {
 // alone thins out some cells of a group, so one that's at all above the prediction still links its
 // neighbors.
 pub fn Grid.crowded_spans(self, histogram: Histogram, min_density: F64) -> List<Span> {
+  proved require @could_have(histogram)
+  claim every span in result { @has_span(span) and span.column == histogram.column }
+  claim result.size <= @bin_count(histogram.column)
+
   var spans = List<Span>(), is_linked = false
   for at, bin in @columns[histogram.column].scale.bins {
+    invariant spans.size <= at and (spans.size > 0 or not is_linked)
+    invariant every span in spans {
+      span.column == histogram.column and span.first <= span.last < at
+    }
+
     cell = Span { column: histogram.column, first: at, last: at }
     tally = @crowding(histogram, cell)
     is_linked = is_linked and bin.touches_previous and tally.is_dense(1.0)
@@ -184,6 +264,9 @@ pub fn Grid.crowded_spans(self, histogram: Histogram, min_density: F64) -> List<
 
 // Widens a span over the cells beside it where the histogram's records thin out.
 pub fn Grid.with_fringe(self, histogram: Histogram, span: Span) -> Span {
+  proved require @could_have(histogram) and @has_span(span) and span.column == histogram.column
+  claim @has_span(result) and result.column == span.column
+
   bins = @columns[span.column].scale.bins
   core = @tally(histogram, span)
   var (first, last) = (span.first, span.last)
@@ -197,7 +280,118 @@ pub fn Grid.with_fringe(self, histogram: Histogram, span: Span) -> Span {
 }
 
 fn Grid.is_fringe(self, histogram: Histogram, bin: Size, core: Tally) -> Bool {
+  proved require @could_have(histogram) and bin < @bin_count(histogram.column)
+
   cell = @tally(histogram, Span { column: histogram.column, first: bin, last: bin })
   observed = cell.members * (core.population - core.in_range)
   is_denser(observed, (core.candidates - core.members) * cell.in_range, fringe_density)
+}
+
+// The claims are written in these terms.
+
+// Whether every record has an entry for each name, and none is infinite.
+pub spec fn are_records_of(names: [Text], records: [List<F64?>]) -> Bool {
+  every record in records {
+    record.size == names.size and every value in record {
+      if value is some(number) { number.is_nan() or is_finite(number) }
+    }
+  }
+}
+
+pub spec fn Grid.names(self) -> [Text] { @columns.map(column => column.name) }
+
+pub spec fn Grid.has_span(self, span: Span) -> Bool {
+  span.column < @columns.size and span.first <= span.last < @columns[span.column].scale.bins.size
+}
+
+pub spec fn Grid.has_spans(self, spans: [Span]) -> Bool {
+  every span in spans { @has_span(span) }
+}
+
+pub spec fn has_own_columns(spans: [Span]) -> Bool { spans.all_distinct(span => span.column) }
+
+// Whether these are spans of two or more different columns.
+pub spec fn Grid.is_block(self, spans: [Span]) -> Bool {
+  spans.size >= 2 and @has_spans(spans) and has_own_columns(spans)
+}
+
+pub spec fn Grid.has_value(self, row: Int, column: Size) -> Bool {
+  column < @columns.size and @bin(row, column) < @columns[column].scale.bins.size
+}
+
+pub spec fn Grid.bin(self, row: Int, column: Size) -> Int {
+  if column < @columns.size { bin_in(@columns[column].bin_at, row) } else { 0 }
+}
+
+pub spec fn Grid.is_in(self, row: Int, span: Span) -> Bool {
+  span.first <= @bin(row, span.column) <= span.last
+}
+
+pub spec fn Grid.is_within(self, row: Int, block: [Span]) -> Bool {
+  every span in block { @is_in(row, span) }
+}
+
+pub spec fn Grid.records_in(self, span: Span) -> Int {
+  range_list(0, @record_count).count(row => @is_in(row, span))
+}
+
+pub spec fn Grid.are_rows_in(self, rows: [Size], block: [Span]) -> Bool {
+  are_rows(rows, @record_count)
+    and every row in 0..@record_count { is_among(row, rows) == @is_within(row, block) }
+}
+
+// Whether a histogram has no more records in any stretch of its column than the grid does.
+pub spec fn Grid.could_have(self, histogram: Histogram) -> Bool {
+  if histogram.column >= @columns.size { return false }
+  (below, bin_at) = (histogram.below, @columns[histogram.column].bin_at)
+  below.size == @columns[histogram.column].scale.bins.size + 1
+    and below[0] == 0
+    and every j in 0..below.size {
+      every i in 0..=j {
+        0 <= below[j] - below[i] <= count_below(bin_at, j) - count_below(bin_at, i)
+      }
+    }
+}
+
+pub spec fn Grid.is_spread_of(self, histogram: Histogram, rows: [Size]) -> Bool {
+  every bin, count in histogram.below {
+    count == rows.count(row => @bin(row, histogram.column) < bin)
+  }
+}
+
+// Whether a record is in all the spans of a block that aren't in this column.
+pub spec fn Grid.is_candidate(self, row: Int, block: [Span], column: Size) -> Bool {
+  every span in block { span.column == column or @is_in(row, span) }
+}
+
+pub spec fn Grid.is_across(self, histogram: Histogram, block: [Span]) -> Bool {
+  every bin, count in histogram.below { count == @candidates_below(block, histogram.column, bin) }
+}
+
+spec fn Grid.candidates_below(self, block: [Span], column: Size, bin: Int) -> Int {
+  range_list(0, @record_count)
+    .count(row => @is_candidate(row, block, column) and @bin(row, column) < bin)
+}
+
+pub spec fn Grid.records_with(self, column: Size) -> Int {
+  range_list(0, @record_count).count(row => @has_value(row, column))
+}
+
+pub spec fn Grid.is_tally_from(self, tally: Tally, histogram: Histogram, span: Span) -> Bool {
+  below = histogram.below
+  span.first <= span.last < below.size - 1
+    and tally.population == @records_with(span.column)
+    and tally.in_range == @records_in(span)
+    and tally.candidates == below[below.size - 1]
+    and tally.members == below[span.last + 1] - below[span.first]
+}
+
+// Whether a tally has the true counts for one span of a block.
+pub spec fn Grid.is_tally_of(self, tally: Tally, block: [Span], span: Span) -> Bool {
+  all = range_list(0, @record_count)
+  tally.population == @records_with(span.column)
+    and tally.in_range == @records_in(span)
+    and tally.candidates
+      == all.count(row => @is_candidate(row, block, span.column) and @has_value(row, span.column))
+    and tally.members == all.count(row => @is_within(row, block))
 }

@@ -1,13 +1,17 @@
 // Turns finds into groups, and joins those whose cells touch, such as the two arms of an L.
 
+must only panic explicitly
+
 import ./description { Description }
-import ./finds { Find }
+import ./finds { Find, are_on }
 import ./grid { Grid }
 import ./group { Group, is_in_terms_of, keeps_rules }
-import ./independence { Standard }
+import ./independence { Standard, max_records }
 
 // Finds that touch. The links were pruned or passed over, and are only here to fill gaps.
 pub data Chain { finds: List<Find>, links: List<Find> }
+
+pub spec fn Chain.is_on(self, grid: Grid) -> Bool { are_on(@finds, grid) and are_on(@links, grid) }
 
 // Makes a group of each chain.
 pub fn groups_of(
@@ -17,7 +21,8 @@ pub fn groups_of(
   records: [List<F64?>],
   standard: Standard,
 ) -> List<Group> {
-  proved require grid.names() == names
+  proved require grid.names() == names and records.size <= max_records
+  proved require every chain in chains { chain.is_on(grid) }
   claim every group in result {
     keeps_rules(group, names, records, standard.min_members, standard.min_density)
   }
@@ -44,6 +49,9 @@ pub fn groups_of(
 // in the order of their first finds. A spare is only used if it links two chains, as one that was
 // pruned for adding few members still may.
 pub fn join(finds: [Find], spares: [Find], grid: Grid) -> List<Chain> {
+  proved require are_on(finds, grid) and are_on(spares, grid)
+  claim every chain in result { chain.is_on(grid) }
+
   var chains = List<Chain>()
   for find in finds {
     merge(edit chains, find, Chain { finds: [find], links: [] }, grid)
@@ -60,21 +68,33 @@ pub fn join(finds: [Find], spares: [Find], grid: Grid) -> List<Chain> {
 
 // Makes one chain of a new piece and all the chains that it touches. `alone` holds just that piece.
 fn merge(edit chains: List<Chain>, piece: Find, alone: Chain, grid: Grid) {
+  proved require piece.is_on(grid) and alone.is_on(grid)
+  proved require every chain in chains { chain.is_on(grid) }
+  claim every chain in chains { chain.is_on(grid) }
+
   place = chains.find_where(chain => touches(piece, chain, grid)) else chains.size
-  parts = chains.filter(chain => touches(piece, chain, grid)) + [alone]
-  chains.retain(chain => not touches(piece, chain, grid))
+  later = chains.split_off(place)
+  parts = later.filter(chain => touches(piece, chain, grid)) + [alone]
   finds = parts.flat_map(part => part.finds)
-  chains.insert(place, Chain { finds, links: parts.flat_map(part => part.links) })
+  links = parts.flat_map(part => part.links)
+  prove every part in parts { part.is_on(grid) }
+  prove are_on(finds, grid)
+  prove are_on(links, grid)
+  chains.push(Chain { finds, links })
+  chains.append(later.filter(chain => not touches(piece, chain, grid)))
 }
 
 // The fringes of two separate groups can meet, so only their cores count.
 fn touches(find: Find, chain: Chain, grid: Grid) -> Bool {
+  proved require find.is_on(grid) and chain.is_on(grid)
+
   chain.finds.any(other => grid.touch(find.core, other.core))
     or chain.links.any(other => grid.touch(find.core, other.core))
 }
 
 // The alternatives go from low values to high.
 fn describe(finds: [Find], grid: Grid) -> Description {
+  proved require are_on(finds, grid)
   claim is_in_terms_of(result, grid.names())
 
   ordered = finds.sorted_by(find => find.block.map(span => span.first))

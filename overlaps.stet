@@ -1,6 +1,8 @@
 // Drops the groups that simpler ones explain. Pruning has done that for single boxes, but joining
 // then makes groups that it never saw, such as an L. So this has the last word.
 
+must not panic
+
 part proofs/overlaps
 
 import bitset { BitSet }

@@ -1,26 +1,39 @@
 // Drops the finds that others explain.
 
+must not panic
+
 import bitset { BitSet }
-import ./finds { Find, is_most }
-import ./grid { Grid, Span, has_column, without_column }
+import ./finds { Find, are_on, is_most }
+import ./grid { Grid, Span, has_column, room_for_both, without_column }
 import ./independence { Standard, Tally, is_denser }
+import ./proofs/lists { are_rows }
 
 // Returns the finds that have something of their own to say, strongest first.
 pub fn prune(finds: [Find], grid: Grid, standard: Standard) -> List<Find> {
+  proved require are_on(finds, grid)
+  claim every find in result { finds.has(find) }
+
   var distinct = List<Find>()
   for find in finds.sorted_by(each => -strength(each, grid)) {
+    invariant every each in distinct { finds.has(each) }
+
     if not repeats(find, distinct, grid, standard) { distinct.push(find) }
   }
 
+  prove are_on(distinct, grid)
   tight = distinct.filter(find => {
     not find.block.any(span => is_left_over(find, span, distinct, grid, standard))
   })
 
+  prove every each in tight { finds.has(each) }
+  prove are_on(tight, grid)
   tight.filter(find => not is_explained_by_simpler(find, tight, grid, standard))
 }
 
 // Weighs a find's members by how unlikely they'd be if all of its columns were independent.
 fn strength(find: Find, grid: Grid) -> F64 {
+  proved require find.is_on(grid)
+
   records = F64(grid.record_count)
   ln_predicted = records.ln() + find.tallies.sum(tally => (F64(tally.in_range) / records).ln())
   F64(find.size()) * (F64(find.size()).ln() - ln_predicted)
@@ -28,6 +41,8 @@ fn strength(find: Find, grid: Grid) -> F64 {
 
 // Whether a find is just stronger ones again, seen in fewer columns or with other edges.
 fn repeats(find: Find, stronger: [Find], grid: Grid, standard: Standard) -> Bool {
+  proved require find.is_on(grid) and are_on(stronger, grid)
+
   rows = grid.rows_in(find.block)
   related = stronger.filter(other => may_account_for(other, find, rows, grid))
   find.is_echo(grid.count_possible(rows, related.map(other => other.block)), standard)
@@ -35,6 +50,8 @@ fn repeats(find: Find, stronger: [Find], grid: Grid, standard: Standard) -> Bool
 
 // Sharing members isn't enough, since a record may belong to unrelated groups.
 fn may_account_for(other: Find, find: Find, rows: [Size], grid: Grid) -> Bool {
+  proved require other.is_on(grid) and are_rows(rows, grid.record_count)
+
   // A find may lie wholly within a simpler one, since it has a column that the other lacks.
   if other.is_simpler_than(find) { return false }
 
@@ -45,6 +62,8 @@ fn may_account_for(other: Find, find: Find, rows: [Size], grid: Grid) -> Bool {
 
 // Whether a find is just where simpler ones overlap, so that they imply each of its ranges.
 fn is_explained_by_simpler(find: Find, others: [Find], grid: Grid, standard: Standard) -> Bool {
+  proved require find.is_on(grid) and are_on(others, grid)
+
   rows = grid.rows_in(find.block)
   hosts = others.filter(other => {
     other.is_simpler_than(find) and is_most(grid.count_within(rows, other.block), rows.size)
@@ -55,6 +74,8 @@ fn is_explained_by_simpler(find: Find, others: [Find], grid: Grid, standard: Sta
 
 // Whether so many of a find's members are in a span that it picks out nothing denser among them.
 fn implies(find: Find, span: Span, grid: Grid, standard: Standard) -> Bool {
+  proved require find.is_on(grid) and grid.has_span(span)
+
   has_column(find.block, span.column)
     and not is_denser(find.size(), grid.rows_in(find.block + [span]).size, standard.min_density)
 }
@@ -62,6 +83,8 @@ fn implies(find: Find, span: Span, grid: Grid, standard: Standard) -> Bool {
 // When a large group crowds into one part of a column, all the other records are denser in the rest
 // of it than independence predicts. Returns true if that's all there is to this span of a find.
 fn is_left_over(find: Find, span: Span, others: [Find], grid: Grid, standard: Standard) -> Bool {
+  proved require find.is_on(grid) and grid.has_span(span) and are_on(others, grid)
+
   tally = tally_without(grouped_elsewhere(span, others, grid), find, span, grid)
 
   // If the span has most of the remaining records, then they really are gathered there.
@@ -73,8 +96,15 @@ fn is_left_over(find: Find, span: Span, others: [Find], grid: Grid, standard: St
 
 // Returns the records that some find gathers in a span's column, but outside the span.
 fn grouped_elsewhere(span: Span, finds: [Find], grid: Grid) -> BitSet {
+  proved require grid.has_span(span) and are_on(finds, grid)
+  claim are_outside(result, span, grid)
+
   var rows = BitSet.new()
   for find in finds {
+    invariant every row: Size {
+      if rows.has(row) { row < grid.record_count and grid.has_value(row, span.column) }
+    }
+
     if has_column(find.block, span.column) { rows.add_all(BitSet.of(grid.rows_in(find.block))) }
   }
 
@@ -84,8 +114,24 @@ fn grouped_elsewhere(span: Span, finds: [Find], grid: Grid) -> BitSet {
 
 // Tallies a find's span again, without some records that lie outside it.
 fn tally_without(rows: BitSet, find: Find, span: Span, grid: Grid) -> Tally {
+  proved require find.is_on(grid) and grid.has_span(span) and are_outside(rows, span, grid)
+
   candidates = grid.rows_in(without_column(find.block, span.column))
-  histogram = grid.histogram(candidates.filter(row => not rows.has(row)), span.column)
+  others = candidates.filter(row => not rows.has(row))
+  histogram = grid.histogram(others, span.column)
   tally = grid.tally(histogram, span)
-  Tally { ..tally, population: tally.population - rows.count() }
+  dropped = rows.list()
+  prove are_rows(dropped, grid.record_count)
+  prove tally.candidates == others.count(row => grid.has_value(row, span.column))
+  proof room_for_both(grid, dropped, others, span)
+  Tally { ..tally, population: tally.population - dropped.size }
+}
+
+// Whether each of these records has a value in a span's column, but outside the span.
+spec fn are_outside(rows: BitSet, span: Span, grid: Grid) -> Bool {
+  every row: Size {
+    if rows.has(row) {
+      row < grid.record_count and grid.has_value(row, span.column) and not grid.is_in(row, span)
+    }
+  }
 }

@@ -6,9 +6,15 @@
 // way, by its best column each time. Trying every order instead would visit 2^n blocks for a group
 // of n columns.
 
-import ./finds { Find, is_most }
-import ./grid { Block, Grid, Histogram, Span, has_column, with_span, without_column }
+must not panic
+
+import ./finds { Find, are_on, is_most }
+import ./grid {
+  Block, Grid, Histogram, Span, across_other_spans, has_column, true_tally, with_span,
+  without_column,
+}
 import ./independence { Standard, Tally }
+import ./proofs/lists { are_rows }
 
 // A start holds only a slice of its group, so it's followed up on this share of the evidence that
 // the whole group will need.
@@ -22,6 +28,7 @@ pub data Findings { finds: List<Find>, spares: List<Find>, is_complete: Bool }
 
 // A step looks at one value of one record, or at one cell.
 pub fn search(grid: Grid, standard: Standard, max_steps: Size) -> Findings {
+  claim are_on(result.finds, grid) and are_on(result.spares, grid)
   claim result.is_complete == not (Search.spend failed _)
 
   var state = Search { grid, standard, steps_left: max_steps }
@@ -45,6 +52,10 @@ type Search {
   grown_pairs: List<Find> = [],
   visited: Set<Block> = Set(),
 }
+  claim are_on(@finds, @grid) and are_on(@spares, @grid) and are_on(@grown_pairs, @grid)
+  claim every _, cores in @pair_cores {
+    every core in cores { core.size >= 2 }
+  }
   // Nothing carries on as if work that the budget refused had been done.
   claim every method except [spend] { fails == (Search.spend failed _) }
 
@@ -58,6 +69,8 @@ fn Search.explore(edit self) {
 }
 
 fn Search.start_from(edit self, start: Span) {
+  proved require @grid.has_span(start)
+
   for lead in @leads_from([start]) {
     seed = with_span([start], lead.span)
     columns = (seed[0].column, seed[1].column)
@@ -79,10 +92,12 @@ fn Search.start_from(edit self, start: Span) {
 
 // A group shows in every pair of its columns, and only needs to be grown from one of them.
 fn Search.is_shadow(edit self, pair: Find, rows: [Size]) -> Bool {
+  proved require pair.is_on(@grid) and are_rows(rows, @grid.record_count)
+
   @spend(@finds.size)
   for at in 0..@finds.size {
     if not pair.is_simpler_than(@finds[at]) { continue }
-    @spend(rows.size * @finds[at].block.size)
+    @spend(rows.size, times: @finds[at].block.size)
     if pair.is_echo(@grid.count_possible(rows, [@finds[at].block]), @standard) { return true }
   }
 
@@ -91,7 +106,9 @@ fn Search.is_shadow(edit self, pair: Find, rows: [Size]) -> Bool {
 
 // Where many columns rise and fall together, their pairs keep picking out the same records.
 fn Search.were_grown(edit self, rows: [Size]) -> Bool {
-  @spend(@grown_pairs.size * rows.size)
+  proved require are_rows(rows, @grid.record_count)
+
+  @spend(rows.size, times: @grown_pairs.size)
   twins = @grown_pairs.filter(other => other.is_half_within(rows, @grid))
   is_most(@grid.count_possible(rows, twins.map(twin => twin.block)), rows.size)
 }
@@ -100,7 +117,13 @@ fn Search.were_grown(edit self, rows: [Size]) -> Bool {
 // members is a better account of the same group. Any other marks out a group within the group, so
 // both are kept.
 fn Search.grow(edit self, take find: Find) {
+  proved require find.is_on(@grid)
+
   while @visited.add(find.block) {
+    invariant find.is_on(@grid)
+    decreases @grid.columns.size - find.block.size
+
+    proof pigeonhole_in_range(find.block, span => span.column, 0, @grid.columns.size)
     grown = @extend(find.block) else {
       @finds.push(find)
       return
@@ -112,6 +135,9 @@ fn Search.grow(edit self, take find: Find) {
 }
 
 fn Search.extend(edit self, block: [Span]) -> Find? {
+  proved require @grid.is_block(block)
+  claim if succeeds and result is some(find) { find.is_on(@grid) and find.block.size > block.size }
+
   for lead in @leads_from(block) {
     if @fit(with_span(block, lead.span)) is some(find) { return find }
   }
@@ -121,6 +147,13 @@ fn Search.extend(edit self, block: [Span]) -> Find? {
 
 // Returns the leads in all the columns that a block doesn't have, strongest first.
 fn Search.leads_from(edit self, block: [Span]) -> List<Lead> {
+  proved require block.size >= 1 and @grid.has_spans(block)
+  claim if succeeds {
+    every lead in result {
+      @grid.has_span(lead.span) and not has_column(block, lead.span.column)
+    }
+  }
+
   rows = @rows_in(block)
   var leads = List<Lead>()
   for column in 0..@grid.columns.size {
@@ -134,18 +167,30 @@ fn Search.leads_from(edit self, block: [Span]) -> List<Lead> {
 }
 
 fn Search.leads_in(self, histogram: Histogram) -> List<Lead> {
+  proved require @grid.could_have(histogram)
+  claim every lead in result {
+    @grid.has_span(lead.span) and lead.span.column == histogram.column
+  }
+
   spans = @grid.crowded_spans(histogram, @standard.min_density)
   spans.map(span => Lead { span, surprise: @grid.crowding(histogram, span).surprise() })
 }
 
 // Fits a block to the records around it. Returns none unless every column then meets the standard.
 fn Search.fit(edit self, take block: Block) -> Find? {
+  proved require @grid.is_block(block)
+  claim if succeeds and result is some(find) {
+    find.is_on(@grid) and find.block.size == (old block).size
+  }
+
   core = try @settle(block)
   if not @is_crowded(core) { return none }
   @check(@widen(core), core) else @check(core, core)
 }
 
 fn Search.is_crowded(edit self, block: [Span]) -> Bool {
+  proved require @grid.is_block(block)
+
   for span in block {
     histogram = @histogram_across(block, span.column)
     if not @standard.accepts(@grid.crowding(histogram, span)) { return false }
@@ -156,6 +201,11 @@ fn Search.is_crowded(edit self, block: [Span]) -> Bool {
 
 // Moves each span to where the records that fit the other spans are crowded.
 fn Search.settle(edit self, take block: Block) -> Block? {
+  proved require @grid.is_block(block)
+  claim if succeeds and result is some(moved) {
+    @grid.is_block(moved) and moved.size == (old block).size
+  }
+
   for _ in 0..max_fitting_rounds {
     var has_moved = false
     for at in 0..block.size {
@@ -175,6 +225,9 @@ fn Search.settle(edit self, take block: Block) -> Block? {
 
 // Crowded cells leave out a few members in each column, which adds up over many columns.
 fn Search.widen(edit self, take block: Block) -> Block {
+  proved require @grid.is_block(block)
+  claim if succeeds { @grid.is_block(result) and result.size == (old block).size }
+
   for at in 0..block.size {
     histogram = @histogram_across(block, block[at].column)
     block[at] = @grid.with_fringe(histogram, block[at])
@@ -184,10 +237,17 @@ fn Search.widen(edit self, take block: Block) -> Block {
 }
 
 fn Search.check(edit self, block: Block, core: Block) -> Find? {
+  proved require @grid.is_block(block) and @grid.is_block(core)
+  claim if succeeds and result is some(find) { find.is_on(@grid) and find.block == block }
+
   var tallies = List<Tally>()
-  for span in block {
+  for at, span in block {
+    invariant tallies.size == at
+    invariant every i in 0..at { @grid.is_tally_of(tallies[i], block, block[i]) }
+
     histogram = @histogram_across(block, span.column)
     tally = @grid.tally(histogram, span)
+    proof true_tally(@grid, histogram, tally, block, span)
     if not @standard.accepts(tally) { return none }
     tallies.push(tally)
   }
@@ -197,24 +257,41 @@ fn Search.check(edit self, block: Block, core: Block) -> Find? {
 
 // Returns the histogram, in one of a block's columns, of the records that fit its other spans.
 fn Search.histogram_across(edit self, block: [Span], column: Size) -> Histogram {
-  @histogram(@rows_in(without_column(block, column)), column)
+  proved require @grid.is_block(block) and column < @grid.columns.size
+  claim if succeeds {
+    result.column == column and @grid.could_have(result) and @grid.is_across(result, block)
+  }
+
+  rows = @rows_in(without_column(block, column))
+  histogram = @histogram(rows, column)
+  proof across_other_spans(@grid, histogram, rows, block)
+  histogram
 }
 
 fn Search.histogram(edit self, rows: [Size], column: Size) -> Histogram {
+  proved require column < @grid.columns.size and are_rows(rows, @grid.record_count)
+  claim if succeeds {
+    result.column == column and @grid.could_have(result) and @grid.is_spread_of(result, rows)
+  }
+
   @spend(rows.size + @grid.bin_count(column))
   @grid.histogram(rows, column)
 }
 
 fn Search.rows_in(edit self, block: [Span]) -> List<Size> {
+  proved require block.size >= 1 and @grid.has_spans(block)
+  claim if succeeds { @grid.are_rows_in(result, block) }
+
   narrowest = block.map(span => @grid.count(span)).min() else panic("a block has a span")
-  @spend(narrowest * block.size)
+  @spend(narrowest, times: block.size)
   @grid.rows_in(block)
 }
 
 // Work is paid for before it's done, so the budget is never overrun.
-fn Search.spend(edit self, steps: Size) {
-  claim fails == (steps > old @steps_left)
+fn Search.spend(edit self, steps: Size, times: Size = 1) {
+  claim fails == (steps * times > old @steps_left)
 
-  if steps > @steps_left { fail OutOfSteps {} }
-  @steps_left -= steps
+  total = steps.checked_mul(times) else fail OutOfSteps {}
+  if total > @steps_left { fail OutOfSteps {} }
+  @steps_left -= total
 }

@@ -2,6 +2,9 @@
 
 pub module
 
+must only panic explicitly
+must terminate
+
 import ./description
 import ./grid { Grid, are_records_of }
 import ./group

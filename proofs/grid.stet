@@ -1,0 +1,104 @@
+part of grid
+
+proof fn no_more_than_all(bin_at: [u32], rows: [Size], to: Int) {
+  require are_rows(rows, bin_at.size)
+  claim every from in 0..=to {
+    0
+      <= rows.count(row => bin_in(bin_at, row) < to) - rows.count(row => bin_in(bin_at, row) < from)
+      <= count_below(bin_at, to) - count_below(bin_at, from)
+  } by {
+    no_more_between(bin_at, rows, from, to)
+  }
+}
+
+proof fn no_more_between(bin_at: [u32], rows: [Size], from: Int, to: Int) {
+  require are_rows(rows, bin_at.size), from <= to
+  claim 0
+    <= rows.count(row => bin_in(bin_at, row) < to) - rows.count(row => bin_in(bin_at, row) < from)
+    <= count_below(bin_at, to) - count_below(bin_at, from)
+
+  all = range_list(0, bin_at.size)
+  prove rows.count(row => bin_in(bin_at, row) < to) - rows.count(row => bin_in(bin_at, row) < from)
+    == rows.count(row => from <= bin_in(bin_at, row) < to)
+  prove count_below(bin_at, to) - count_below(bin_at, from)
+    == all.count(row => from <= bin_in(bin_at, row) < to)
+  prove all.count(row => is_among(row, rows) and from <= bin_in(bin_at, row) < to)
+    <= all.count(row => from <= bin_in(bin_at, row) < to)
+  count_rows(
+    rows,
+    bin_at.size,
+    row => from <= bin_in(bin_at, row) < to,
+    row => is_among(row, rows) and from <= bin_in(bin_at, row) < to,
+  )
+}
+
+pub proof fn across_other_spans(grid: Grid, histogram: Histogram, rows: [Size], block: [Span]) {
+  require grid.are_rows_in(rows, block.filter(span => span.column != histogram.column))
+  require grid.is_spread_of(histogram, rows)
+  claim grid.is_across(histogram, block)
+
+  column = histogram.column
+  prove every row in 0..grid.record_count {
+    is_among(row, rows) == grid.is_candidate(row, block, column)
+  }
+
+  prove every bin in 0..histogram.below.size {
+    rows.count(row => grid.bin(row, column) < bin) == grid.candidates_below(block, column, bin)
+  } by {
+    count_rows(
+      rows,
+      grid.record_count,
+      row => grid.bin(row, column) < bin,
+      row => grid.is_candidate(row, block, column) and grid.bin(row, column) < bin,
+    )
+  }
+}
+
+pub proof fn true_tally(grid: Grid, histogram: Histogram, tally: Tally, block: [Span], span: Span) {
+  require grid.is_block(block), block.has(span), histogram.column == span.column
+  require grid.could_have(histogram), grid.is_across(histogram, block)
+  require grid.is_tally_from(tally, histogram, span)
+  claim grid.is_tally_of(tally, block, span)
+
+  all = range_list(0, grid.record_count)
+  prove every row in all {
+    grid.is_within(row, block)
+      == (grid.is_candidate(row, block, span.column) and grid.is_in(row, span))
+  }
+
+  prove tally.members
+    == grid.candidates_below(block, span.column, span.last + 1)
+      - grid.candidates_below(block, span.column, span.first)
+  prove tally.members
+    == all.count(row => grid.is_candidate(row, block, span.column) and grid.is_in(row, span))
+  prove tally.candidates == grid.candidates_below(block, span.column, histogram.below.size - 1)
+}
+
+// A column's population has room for some records outside a span, beside the span's or any others.
+pub proof fn room_for_both(grid: Grid, outside: [Size], others: [Size], span: Span) {
+  require grid.has_span(span),
+    are_rows(outside, grid.record_count),
+    are_rows(others, grid.record_count)
+  require every row in outside {
+    grid.has_value(row, span.column) and not grid.is_in(row, span) and not is_among(row, others)
+  }
+
+  claim outside.size + grid.records_in(span) <= grid.records_with(span.column)
+  claim outside.size + others.count(row => grid.has_value(row, span.column))
+    <= grid.records_with(span.column)
+
+  all = range_list(0, grid.record_count)
+  count_rows(outside, grid.record_count, _ => true, row => is_among(row, outside))
+  count_rows(
+    others,
+    grid.record_count,
+    row => grid.has_value(row, span.column),
+    row => is_among(row, others) and grid.has_value(row, span.column),
+  )
+  prove outside.size == all.count(row => is_among(row, outside))
+  prove all.count(row => is_among(row, outside)) + grid.records_in(span)
+    <= grid.records_with(span.column)
+  prove all.count(row => is_among(row, outside))
+      + all.count(row => is_among(row, others) and grid.has_value(row, span.column))
+    <= grid.records_with(span.column)
+}
