@@ -51,6 +51,20 @@ pub spec fn are_on(finds: [Find], grid: Grid) -> Bool {
   every find in finds { find.is_on(grid) }
 }
 
+// Whether each of a find's columns has its true tally, which is large and dense enough.
+pub spec fn Find.meets(self, standard: Standard, grid: Grid) -> Bool {
+  @tallies.size == @block.size and every at, tally in @tallies {
+    grid.is_tally_of(tally, @block, @block[at]) and is_enough(tally, standard)
+  }
+}
+
+pub spec fn is_enough(tally: Tally, standard: Standard) -> Bool {
+  (observed, predicted) = (tally.members * tally.population, tally.candidates * tally.in_range)
+  tally.members >= standard.min_members
+    and observed > predicted
+    and F64(observed) / F64(predicted) >= standard.min_density
+}
+
 spec fn Find.has_one_size(self) -> Bool {
   @tallies.size >= 1 and every tally in @tallies { tally.members == @tallies[0].members }
 }

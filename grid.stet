@@ -49,11 +49,17 @@ pub type Grid { pub readonly record_count: Count, pub readonly columns: List<Col
 pub fn Grid.new(names: [Text], records: [List<F64?>], parts: Int) -> Grid {
   require parts >= 1, records.size <= max_records
   proved require are_records_of(names, records)
-  claim result.names() == names
+  claim result.names() == names and result.is_of(records)
 
-  columns = List.filled_by(names.size, column => {
-    Column.new(names[column], records.map(record => record[column] else F64.nan()), parts)
-  })
+  var columns = List<Column>()
+  for at, name in names {
+    invariant columns.size == at
+    invariant every done, column in columns {
+      column.name == names[done] and is_column_of(column, records, done)
+    }
+
+    columns.push(Column.new(name, records.map(record => record[at] else F64.nan()), parts))
+  }
 
   Grid { record_count: records.size, columns }
 }
@@ -299,6 +305,26 @@ pub spec fn are_records_of(names: [Text], records: [List<F64?>]) -> Bool {
 }
 
 pub spec fn Grid.names(self) -> [Text] { @columns.map(column => column.name) }
+
+// Whether each of the records' values has the bin that its edges say.
+pub spec fn Grid.is_of(self, records: [List<F64?>]) -> Bool {
+  @record_count == records.size
+    and every at, column in @columns { is_column_of(column, records, at) }
+}
+
+spec fn is_column_of(column: Column, records: [List<F64?>], at: Int) -> Bool {
+  column.bin_at.size == records.size and every row, record in records {
+    0 <= at < record.size
+      and is_bin_of(record[at] else F64.nan(), column.bin_at[row], column.scale.bins)
+  }
+}
+
+pub spec fn Grid.is_range_of(self, range: Range, span: Span) -> Bool {
+  @has_span(span)
+    and range.column == span.column
+    and identical(range.low, @columns[span.column].scale.bins[span.first].low)
+    and identical(range.high, @columns[span.column].scale.bins[span.last].high)
+}
 
 pub spec fn Grid.has_span(self, span: Span) -> Bool {
   span.column < @columns.size and span.first <= span.last < @columns[span.column].scale.bins.size

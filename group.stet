@@ -182,7 +182,7 @@ pub spec fn qualifies(
     and every column in columns { earns_place(description, records, column, min_density) }
 }
 
-spec fn earns_place(
+pub spec fn earns_place(
   description: Description,
   records: [List<F64?>],
   column: Int,
@@ -192,17 +192,17 @@ spec fn earns_place(
     and density_in(description, records, column) >= min_density
 }
 
-spec fn used_columns(description: Description, column_count: Int) -> [Int] {
+pub spec fn used_columns(description: Description, column_count: Int) -> [Int] {
   range_list(0, column_count).filter(column => any ranges in description.alternatives {
     any range in ranges { range.column == column }
   })
 }
 
-spec fn member_count(description: Description, records: [List<F64?>]) -> Int {
+pub spec fn member_count(description: Description, records: [List<F64?>]) -> Int {
   records.count(record => is_described(description, record))
 }
 
-spec fn value_count(records: [List<F64?>], column: Int) -> Int {
+pub spec fn value_count(records: [List<F64?>], column: Int) -> Int {
   records.count(record => is_present(record, column))
 }
 
@@ -223,12 +223,12 @@ spec fn as_float(count: Int) -> F64 {
   if 0 <= count <= Int.max_value() { F64(count) } else { F64.nan() }
 }
 
-spec fn pairs_that_fit(description: Description, records: [List<F64?>], column: Int) -> Int {
+pub spec fn pairs_that_fit(description: Description, records: [List<F64?>], column: Int) -> Int {
   records.sum(record => donors(description, record, records, column))
 }
 
 // Counts the records whose value in a column would make `record` fit, in place of its own.
-spec fn donors(
+pub spec fn donors(
   description: Description,
   record: [F64?],
   records: [List<F64?>],
@@ -240,7 +240,12 @@ spec fn donors(
   )
 }
 
-spec fn fits_with(description: Description, record: [F64?], donor: [F64?], column: Int) -> Bool {
+pub spec fn fits_with(
+  description: Description,
+  record: [F64?],
+  donor: [F64?],
+  column: Int,
+) -> Bool {
   any ranges in description.alternatives {
     every range in ranges {
       if range.column == column { satisfies(donor, range) } else { satisfies(record, range) }
@@ -248,7 +253,7 @@ spec fn fits_with(description: Description, record: [F64?], donor: [F64?], colum
   }
 }
 
-spec fn is_present(record: [F64?], column: Int) -> Bool {
+pub spec fn is_present(record: [F64?], column: Int) -> Bool {
   0 <= column < record.size and record[column] is some(number) and not number.is_nan()
 }
 

@@ -1,12 +1,13 @@
 // Turns finds into groups, and joins those whose cells touch, such as the two arms of an L.
 
-must only panic explicitly
+must not panic
 
 import ./description { Description }
 import ./finds { Find, are_on }
 import ./grid { Grid }
 import ./group { Group, is_in_terms_of, keeps_rules }
-import ./independence { Standard, max_records }
+import ./independence { Standard }
+import ./proofs/agreement { find_qualifies, is_box_of }
 
 // Finds that touch. The links were pruned or passed over, and are only here to fill gaps.
 pub data Chain { finds: List<Find>, links: List<Find> }
@@ -21,8 +22,11 @@ pub fn groups_of(
   records: [List<F64?>],
   standard: Standard,
 ) -> List<Group> {
-  proved require grid.names() == names and records.size <= max_records
-  proved require every chain in chains { chain.is_on(grid) }
+  proved require grid.names() == names and grid.is_of(records)
+  proved require every chain in chains {
+    chain.is_on(grid) and every find in chain.finds { find.meets(standard, grid) }
+  }
+
   claim every group in result {
     keeps_rules(group, names, records, standard.min_members, standard.min_density)
   }
@@ -37,7 +41,9 @@ pub fn groups_of(
 
     // Dense pieces can make a whole that isn't, and then they stay apart.
     for find in chain.finds {
-      group = Group.of(describe([find], grid), names, records, standard)
+      box = describe([find], grid)
+      proof find_qualifies(find, box, grid, names, records, standard)
+      group = Group.of(box, names, records, standard)
       groups.push(group else panic("a find is as dense among the records as on the grid"))
     }
   }
@@ -50,7 +56,9 @@ pub fn groups_of(
 // pruned for adding few members still may.
 pub fn join(finds: [Find], spares: [Find], grid: Grid) -> List<Chain> {
   proved require are_on(finds, grid) and are_on(spares, grid)
-  claim every chain in result { chain.is_on(grid) }
+  claim every chain in result {
+    chain.is_on(grid) and every find in chain.finds { finds.has(find) }
+  }
 
   var chains = List<Chain>()
   for find in finds {
@@ -71,6 +79,9 @@ fn merge(edit chains: List<Chain>, piece: Find, alone: Chain, grid: Grid) {
   proved require piece.is_on(grid) and alone.is_on(grid)
   proved require every chain in chains { chain.is_on(grid) }
   claim every chain in chains { chain.is_on(grid) }
+  claim every chain in chains {
+    every find in chain.finds { has_find(old chains + [alone], find) }
+  }
 
   place = chains.find_where(chain => touches(piece, chain, grid)) else chains.size
   later = chains.split_off(place)
@@ -80,6 +91,17 @@ fn merge(edit chains: List<Chain>, piece: Find, alone: Chain, grid: Grid) {
   prove every part in parts { part.is_on(grid) }
   prove are_on(finds, grid)
   prove are_on(links, grid)
+  prove every part in parts { (old chains + [alone]).has(part) }
+  prove every find in finds { has_find(parts, find) }
+  prove every find in finds { has_find(old chains + [alone], find) }
+  prove every chain in chains {
+    every find in chain.finds { has_find(old chains + [alone], find) }
+  }
+
+  prove every chain in later {
+    every find in chain.finds { has_find(old chains + [alone], find) }
+  }
+
   chains.push(Chain { finds, links })
   chains.append(later.filter(chain => not touches(piece, chain, grid)))
 }
@@ -96,7 +118,12 @@ fn touches(find: Find, chain: Chain, grid: Grid) -> Bool {
 fn describe(finds: [Find], grid: Grid) -> Description {
   proved require are_on(finds, grid)
   claim is_in_terms_of(result, grid.names())
+  claim if finds.size == 1 { is_box_of(result, finds[0].block, grid) }
 
   ordered = finds.sorted_by(find => find.block.map(span => span.first))
   Description { alternatives: ordered.map(find => find.block.map(span => grid.range(span))) }
+}
+
+spec fn has_find(chains: [Chain], find: Find) -> Bool {
+  any chain in chains { chain.finds.has(find) }
 }

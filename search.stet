@@ -8,7 +8,7 @@
 
 must not panic
 
-import ./finds { Find, are_on, is_most }
+import ./finds { Find, are_on, is_enough, is_most }
 import ./grid {
   Block, Grid, Histogram, Span, across_other_spans, has_column, true_tally, with_span,
   without_column,
@@ -28,6 +28,7 @@ pub data Findings { finds: List<Find>, spares: List<Find>, is_complete: Bool }
 
 // A step looks at one value of one record, or at one cell.
 pub fn search(grid: Grid, standard: Standard, max_steps: Size) -> Findings {
+  claim every find in result.finds { find.meets(standard, grid) }
   claim are_on(result.finds, grid) and are_on(result.spares, grid)
   claim result.is_complete == not (Search.spend failed _)
 
@@ -53,11 +54,16 @@ type Search {
   visited: Set<Block> = Set(),
 }
   claim are_on(@finds, @grid) and are_on(@spares, @grid) and are_on(@grown_pairs, @grid)
+  claim every find in @finds { find.meets(@standard, @grid) }
   claim every _, cores in @pair_cores {
     every core in cores { core.size >= 2 }
   }
   // Nothing carries on as if work that the budget refused had been done.
   claim every method except [spend] { fails == (Search.spend failed _) }
+
+spec fn Search.is_sound(self, find: Find) -> Bool {
+  find.is_on(@grid) and find.meets(@standard, @grid)
+}
 
 // A span where a block's records crowd together.
 type Lead { span: Span, surprise: F64 }
@@ -117,10 +123,10 @@ fn Search.were_grown(edit self, rows: [Size]) -> Bool {
 // members is a better account of the same group. Any other marks out a group within the group, so
 // both are kept.
 fn Search.grow(edit self, take find: Find) {
-  proved require find.is_on(@grid)
+  proved require @is_sound(find)
 
   while @visited.add(find.block) {
-    invariant find.is_on(@grid)
+    invariant @is_sound(find)
     decreases @grid.columns.size - find.block.size
 
     proof pigeonhole_in_range(find.block, span => span.column, 0, @grid.columns.size)
@@ -136,7 +142,7 @@ fn Search.grow(edit self, take find: Find) {
 
 fn Search.extend(edit self, block: [Span]) -> Find? {
   proved require @grid.is_block(block)
-  claim if succeeds and result is some(find) { find.is_on(@grid) and find.block.size > block.size }
+  claim if succeeds and result is some(find) { @is_sound(find) and find.block.size > block.size }
 
   for lead in @leads_from(block) {
     if @fit(with_span(block, lead.span)) is some(find) { return find }
@@ -180,7 +186,7 @@ fn Search.leads_in(self, histogram: Histogram) -> List<Lead> {
 fn Search.fit(edit self, take block: Block) -> Find? {
   proved require @grid.is_block(block)
   claim if succeeds and result is some(find) {
-    find.is_on(@grid) and find.block.size == (old block).size
+    @is_sound(find) and find.block.size == (old block).size
   }
 
   core = try @settle(block)
@@ -238,12 +244,14 @@ fn Search.widen(edit self, take block: Block) -> Block {
 
 fn Search.check(edit self, block: Block, core: Block) -> Find? {
   proved require @grid.is_block(block) and @grid.is_block(core)
-  claim if succeeds and result is some(find) { find.is_on(@grid) and find.block == block }
+  claim if succeeds and result is some(find) { @is_sound(find) and find.block == block }
 
   var tallies = List<Tally>()
   for at, span in block {
     invariant tallies.size == at
-    invariant every i in 0..at { @grid.is_tally_of(tallies[i], block, block[i]) }
+    invariant every i in 0..at {
+      @grid.is_tally_of(tallies[i], block, block[i]) and is_enough(tallies[i], @standard)
+    }
 
     histogram = @histogram_across(block, span.column)
     tally = @grid.tally(histogram, span)

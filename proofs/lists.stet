@@ -47,3 +47,14 @@ proof fn count_among(rows: [Size], count: Int, test: fn(Int) -> Bool) {
     )
   }
 }
+
+pub proof fn count_by_position<T: Exact>(
+  xs: [T],
+  of_item: fn(T) -> Bool,
+  of_position: fn(Int) -> Bool,
+) {
+  require every at, x in xs { of_item(x) == of_position(at) }
+  claim xs.count(of_item) == range_list(0, xs.size).count(of_position)
+
+  if xs.size > 0 { count_by_position(xs[..xs.size - 1], of_item, of_position) }
+}
