@@ -198,6 +198,35 @@ test "the order of the records doesn't matter, whatever the table and options" (
   }) == groups_in(plain).map(found => ("{found}", found.density, found.members))
 }
 
+fn within(max_steps: Size, sample: Sample, options: Options) -> Outcome {
+  find_groups(sample.names, sample.records, Options { ..options, max_steps })
+}
+
+test "a complete search gives the answer that any larger budget would" (seed: u32) {
+  sample = if seed % 2 == 0 { Sample.tangle(seed, 150) } else { odd_table() }
+  options = any_options()
+  full = within(1 << 56, sample, options)
+  expect full is :complete(_)
+
+  // This closes in on the least budget that's enough, which is the likeliest to go wrong.
+  var (too_few, enough) = (-1, 1 << 30)
+  while enough - too_few > 1 {
+    steps = (too_few + enough) / 2
+    outcome = within(steps, sample, options)
+    if outcome is :cut_short(_) {
+      too_few = steps
+    } else {
+      expect outcome == full
+      enough = steps
+    }
+  }
+
+  expect within(enough + Sim.below(1000), sample, options) == full
+  if enough > 0 {
+    expect within(Sim.below(enough), sample, options) is :cut_short(_)
+  }
+}
+
 // Chance gives a group at the rate that the options allow, and generated tests try many tables.
 const hardly_ever = Options { false_alarm_rate: 1e-6 }
 

@@ -8,6 +8,7 @@
 
 must not panic
 
+import ./budget { Budget, OutOfSteps }
 import ./finds { Find, are_on, is_enough, is_most }
 import ./grid {
   Block, Grid, Histogram, Span, across_other_spans, has_column, true_tally, with_span,
@@ -27,12 +28,12 @@ const max_fitting_rounds = 4
 pub data Findings { finds: List<Find>, spares: List<Find>, is_complete: Bool }
 
 // A step looks at one value of one record, or at one cell.
-pub fn search(grid: Grid, standard: Standard, max_steps: Size) -> Findings {
+pub fn search(grid: Grid, standard: Standard, take budget: Budget) -> Findings {
   claim every find in result.finds { find.meets(standard, grid) }
   claim are_on(result.finds, grid) and are_on(result.spares, grid)
-  claim result.is_complete == not (Search.spend failed _)
+  claim result.is_complete == not (Budget.spend failed _)
 
-  var state = Search { grid, standard, steps_left: max_steps }
+  var state = Search { grid, standard, budget }
   state.explore() catch OutOfSteps(_) {
     return Findings { finds: state.finds, spares: state.spares, is_complete: false }
   }
@@ -40,12 +41,10 @@ pub fn search(grid: Grid, standard: Standard, max_steps: Size) -> Findings {
   Findings { finds: state.finds, spares: state.spares, is_complete: true }
 }
 
-type OutOfSteps {}
-
 type Search {
   grid: read Grid,
   standard: Standard,
-  steps_left: Size,
+  budget: Budget,
   finds: List<Find> = [],
   spares: List<Find> = [],
   // These save doing the same work twice.
@@ -59,7 +58,7 @@ type Search {
     every core in cores { core.size >= 2 }
   }
   // Nothing carries on as if work that the budget refused had been done.
-  claim every method except [spend] { fails == (Search.spend failed _) }
+  claim every method { fails == (Budget.spend failed _) }
 
 spec fn Search.is_sound(self, find: Find) -> Bool {
   find.is_on(@grid) and find.meets(@standard, @grid)
@@ -100,10 +99,10 @@ fn Search.start_from(edit self, start: Span) {
 fn Search.is_shadow(edit self, pair: Find, rows: [Size]) -> Bool {
   proved require pair.is_on(@grid) and are_rows(rows, @grid.record_count)
 
-  @spend(@finds.size)
+  @budget.spend(@finds.size)
   for at in 0..@finds.size {
     if not pair.is_simpler_than(@finds[at]) { continue }
-    @spend(rows.size, times: @finds[at].block.size)
+    @budget.spend(rows.size, times: @finds[at].block.size)
     if pair.is_echo(@grid.count_possible(rows, [@finds[at].block]), @standard) { return true }
   }
 
@@ -114,7 +113,7 @@ fn Search.is_shadow(edit self, pair: Find, rows: [Size]) -> Bool {
 fn Search.were_grown(edit self, rows: [Size]) -> Bool {
   proved require are_rows(rows, @grid.record_count)
 
-  @spend(rows.size, times: @grown_pairs.size)
+  @budget.spend(rows.size, times: @grown_pairs.size)
   twins = @grown_pairs.filter(other => other.is_half_within(rows, @grid))
   is_most(@grid.count_possible(rows, twins.map(twin => twin.block)), rows.size)
 }
@@ -282,7 +281,7 @@ fn Search.histogram(edit self, rows: [Size], column: Size) -> Histogram {
     result.column == column and @grid.could_have(result) and @grid.is_spread_of(result, rows)
   }
 
-  @spend(rows.size + @grid.bin_count(column))
+  @budget.spend(rows.size + @grid.bin_count(column))
   @grid.histogram(rows, column)
 }
 
@@ -291,15 +290,6 @@ fn Search.rows_in(edit self, block: [Span]) -> List<Size> {
   claim if succeeds { @grid.are_rows_in(result, block) }
 
   narrowest = block.map(span => @grid.count(span)).min() else panic("a block has a span")
-  @spend(narrowest, times: block.size)
+  @budget.spend(narrowest, times: block.size)
   @grid.rows_in(block)
-}
-
-// Work is paid for before it's done, so the budget is never overrun.
-fn Search.spend(edit self, steps: Size, times: Size = 1) {
-  claim fails == (steps * times > old @steps_left)
-
-  total = steps.checked_mul(times) else fail OutOfSteps {}
-  if total > @steps_left { fail OutOfSteps {} }
-  @steps_left -= total
 }

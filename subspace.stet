@@ -5,6 +5,7 @@ pub module
 must not panic
 must terminate
 
+import ./budget { Budget }
 import ./description
 import ./grid { Grid, are_records_of }
 import ./group
@@ -74,6 +75,10 @@ pub fn find_groups(names: [Text], records: [List<F64?>], options: Options = Opti
     (result is :complete(_)) == (search returned Findings { is_complete: true, .. })
   }
 
+  // The search has the budget that was asked for, and there's no other.
+  claim before Budget.new(steps) { steps == options.max_steps }
+  claim Budget.new.calls.size <= 1
+
   check_options(options)
   check_table(names, records)
 
@@ -84,7 +89,7 @@ pub fn find_groups(names: [Text], records: [List<F64?>], options: Options = Opti
     min_surprise: cells.pair_block_count().ln() - options.false_alarm_rate.ln(),
   }
 
-  findings = search(cells, standard, options.max_steps)
+  findings = search(cells, standard, Budget.new(options.max_steps))
   chains = join(prune(findings.finds, cells, standard), findings.finds + findings.spares, cells)
   groups = without_explained(groups_of(chains, cells, names, records, standard))
   if findings.is_complete { :complete(groups) } else { :cut_short(groups) }
