@@ -44,8 +44,14 @@ pub fn Find.is_echo(self, accounted_for: Size, standard: Standard) -> Bool {
 // The claims are written in these terms.
 
 pub spec fn Find.is_on(self, grid: Grid) -> Bool {
-  grid.is_block(@block) and grid.is_block(@core) and @has_one_size()
+  grid.is_block(@block)
+    and grid.is_block(@core)
+    and @has_one_size()
+    and @core.size == @block.size
+    and @tallies.size == @block.size
 }
+
+pub spec fn Find.is_pair_on(self, grid: Grid) -> Bool { @is_on(grid) and @block.size == 2 }
 
 pub spec fn are_on(finds: [Find], grid: Grid) -> Bool {
   every find in finds { find.is_on(grid) }

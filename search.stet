@@ -8,10 +8,11 @@
 
 must not panic
 
+import cost
 import ./budget { Budget, OutOfSteps }
 import ./finds { Find, are_on, is_enough, is_most }
 import ./grid {
-  Block, Grid, Histogram, Span, across_other_spans, has_column, true_tally, with_span,
+  Block, Grid, Histogram, Span, across_other_spans, has_column, span_count, true_tally, with_span,
   without_column,
 }
 import ./independence { Standard, Tally }
@@ -24,6 +25,13 @@ const hint_share = 0.25
 // Two columns can pull each other's spans to and fro, so fitting doesn't always settle.
 const max_fitting_rounds = 4
 
+// The proof counts work in much smaller units than steps. A step may take this many of them, which
+// leaves room for a sort or a logarithm, but not for a loop that grows with the table.
+const work_per_step = 10_000
+
+// What a method may do before it has paid for anything.
+const work_to_ask = 1000
+
 // The spares were passed over for having few new members, but may still link other finds.
 pub data Findings { finds: List<Find>, spares: List<Find>, is_complete: Bool }
 
@@ -31,6 +39,7 @@ pub data Findings { finds: List<Find>, spares: List<Find>, is_complete: Bool }
 pub fn search(grid: Grid, standard: Standard, take budget: Budget) -> Findings {
   claim every find in result.finds { find.meets(standard, grid) }
   claim are_on(result.finds, grid) and are_on(result.spares, grid)
+  claim cost.steps() <= work_per_step * ((old budget).left() + 1)
   claim result.is_complete == not (Budget.spend failed _)
 
   var state = Search { grid, standard, budget }
@@ -52,13 +61,18 @@ type Search {
   grown_pairs: List<Find> = [],
   visited: Set<Block> = Set(),
 }
-  claim are_on(@finds, @grid) and are_on(@spares, @grid) and are_on(@grown_pairs, @grid)
+  claim are_on(@finds, @grid) and are_on(@spares, @grid)
+  claim every pair in @grown_pairs { pair.is_pair_on(@grid) }
   claim every find in @finds { find.meets(@standard, @grid) }
   claim every _, cores in @pair_cores {
     every core in cores { core.size >= 2 }
   }
   // Nothing carries on as if work that the budget refused had been done.
   claim every method { fails == (Budget.spend failed _) }
+  // Each method pays for its own work, so a loop that forgets to won't be proved.
+  claim every method {
+    cost.steps() <= work_per_step * ((old self).budget.left() - @budget.left()) + work_to_ask
+  }
 
 spec fn Search.is_sound(self, find: Find) -> Bool {
   find.is_on(@grid) and find.meets(@standard, @grid)
@@ -69,6 +83,7 @@ type Lead { span: Span, surprise: F64 }
 
 fn Search.explore(edit self) {
   for column in 0..@grid.columns.size {
+    @budget.spend(1 + @grid.bin_count(column))
     for bin in 0..@grid.bin_count(column) { @start_from(Span { column, first: bin, last: bin }) }
   }
 }
@@ -76,10 +91,13 @@ fn Search.explore(edit self) {
 fn Search.start_from(edit self, start: Span) {
   proved require @grid.has_span(start)
 
+  @budget.spend(1)
   for lead in @leads_from([start]) {
+    @budget.spend(1)
     seed = with_span([start], lead.span)
     columns = (seed[0].column, seed[1].column)
     earlier = @pair_cores.get_or_insert(columns, [])
+    @budget.spend(earlier.size)
     if earlier.any(core => core[0].overlaps(seed[0]) and core[1].overlaps(seed[1])) { continue }
     pair = @fit(seed) else continue
     @pair_cores.get_or_insert(columns, []).push(pair.core)
@@ -97,10 +115,10 @@ fn Search.start_from(edit self, start: Span) {
 
 // A group shows in every pair of its columns, and only needs to be grown from one of them.
 fn Search.is_shadow(edit self, pair: Find, rows: [Size]) -> Bool {
-  proved require pair.is_on(@grid) and are_rows(rows, @grid.record_count)
+  proved require pair.is_pair_on(@grid) and are_rows(rows, @grid.record_count)
 
-  @budget.spend(@finds.size)
   for at in 0..@finds.size {
+    @budget.spend(@finds[at].block.size)
     if not pair.is_simpler_than(@finds[at]) { continue }
     @budget.spend(rows.size, times: @finds[at].block.size)
     if pair.is_echo(@grid.count_possible(rows, [@finds[at].block]), @standard) { return true }
@@ -113,9 +131,19 @@ fn Search.is_shadow(edit self, pair: Find, rows: [Size]) -> Bool {
 fn Search.were_grown(edit self, rows: [Size]) -> Bool {
   proved require are_rows(rows, @grid.record_count)
 
-  @budget.spend(rows.size, times: @grown_pairs.size)
-  twins = @grown_pairs.filter(other => other.is_half_within(rows, @grid))
-  is_most(@grid.count_possible(rows, twins.map(twin => twin.block)), rows.size)
+  @budget.spend(rows.size + 1, times: @grown_pairs.size + 1)
+  var twins = List<Block>()
+  for at, other in @grown_pairs {
+    invariant twins.size <= at and every twin in twins { @grid.has_spans(twin) and twin.size == 2 }
+    invariant cost.steps() <= 100 * (rows.size + 1) * (at + 1)
+
+    prove other.block.size == 2
+    if other.is_half_within(rows, @grid) { twins.push(other.block) }
+  }
+
+  prove span_count(twins) == 3 * twins.size
+  prove (rows.size + 1) * (span_count(twins) + 1) <= 3 * (rows.size + 1) * (@grown_pairs.size + 1)
+  is_most(@grid.count_possible(rows, twins), rows.size)
 }
 
 // Adds one column at a time, for as long as one meets the standard. A column that keeps most of the
@@ -124,11 +152,11 @@ fn Search.were_grown(edit self, rows: [Size]) -> Bool {
 fn Search.grow(edit self, take find: Find) {
   proved require @is_sound(find)
 
-  while @visited.add(find.block) {
-    invariant @is_sound(find)
-    decreases @grid.columns.size - find.block.size
+  for added in 0..@grid.columns.size {
+    invariant @is_sound(find) and find.block.size > added
 
-    proof pigeonhole_in_range(find.block, span => span.column, 0, @grid.columns.size)
+    @budget.spend(find.block.size)
+    if not @visited.add(find.block) { return }
     grown = @extend(find.block) else {
       @finds.push(find)
       return
@@ -137,13 +165,18 @@ fn Search.grow(edit self, take find: Find) {
     if not is_most(grown.size(), find.size()) { @finds.push(find) }
     find = grown
   }
+
+  proof pigeonhole_in_range(find.block, span => span.column, 0, @grid.columns.size)
+  panic("a block can't have more columns than the grid")
 }
 
 fn Search.extend(edit self, block: [Span]) -> Find? {
   proved require @grid.is_block(block)
   claim if succeeds and result is some(find) { @is_sound(find) and find.block.size > block.size }
 
+  @budget.spend(1)
   for lead in @leads_from(block) {
+    @budget.spend(block.size)
     if @fit(with_span(block, lead.span)) is some(find) { return find }
   }
 
@@ -159,24 +192,32 @@ fn Search.leads_from(edit self, block: [Span]) -> List<Lead> {
     }
   }
 
+  @budget.spend(1)
   rows = @rows_in(block)
   var leads = List<Lead>()
   for column in 0..@grid.columns.size {
+    @budget.spend(block.size)
     if has_column(block, column) { continue }
     histogram = @histogram(rows, column)
-    leads.append(@leads_in(histogram))
+    more = @leads_in(histogram)
+    @budget.spend(more.size)
+    leads.append(more)
   }
 
-  leads.retain(lead => lead.surprise >= hint_share * @standard.min_surprise)
-  leads.sorted_by(lead => -lead.surprise)
+  @budget.spend(leads.size + 1)
+  least = hint_share * @standard.min_surprise
+  leads.filter(lead => lead.surprise >= least).sorted_by(lead => -lead.surprise)
 }
 
-fn Search.leads_in(self, histogram: Histogram) -> List<Lead> {
+fn Search.leads_in(edit self, histogram: Histogram) -> List<Lead> {
   proved require @grid.could_have(histogram)
-  claim every lead in result {
-    @grid.has_span(lead.span) and lead.span.column == histogram.column
+  claim if succeeds {
+    every lead in result {
+      @grid.has_span(lead.span) and lead.span.column == histogram.column
+    }
   }
 
+  @budget.spend(histogram.below.size)
   spans = @grid.crowded_spans(histogram, @standard.min_density)
   spans.map(span => Lead { span, surprise: @grid.crowding(histogram, span).surprise() })
 }
@@ -188,6 +229,7 @@ fn Search.fit(edit self, take block: Block) -> Find? {
     @is_sound(find) and find.block.size == (old block).size
   }
 
+  @budget.spend(block.size)
   core = try @settle(block)
   if not @is_crowded(core) { return none }
   @check(@widen(core), core) else @check(core, core)
@@ -196,6 +238,7 @@ fn Search.fit(edit self, take block: Block) -> Find? {
 fn Search.is_crowded(edit self, block: [Span]) -> Bool {
   proved require @grid.is_block(block)
 
+  @budget.spend(block.size)
   for span in block {
     histogram = @histogram_across(block, span.column)
     if not @standard.accepts(@grid.crowding(histogram, span)) { return false }
@@ -212,11 +255,14 @@ fn Search.settle(edit self, take block: Block) -> Block? {
   }
 
   for _ in 0..max_fitting_rounds {
+    @budget.spend(block.size)
     var has_moved = false
     for at in 0..block.size {
       span = block[at]
       histogram = @histogram_across(block, span.column)
-      nearby = @leads_in(histogram).filter(lead => lead.span.overlaps(span))
+      leads = @leads_in(histogram)
+      @budget.spend(leads.size)
+      nearby = leads.filter(lead => lead.span.overlaps(span))
       best = try nearby.max_by(lead => lead.surprise)
       if best.span != span { has_moved = true }
       block[at] = best.span
@@ -234,6 +280,7 @@ fn Search.widen(edit self, take block: Block) -> Block {
   claim if succeeds { @grid.is_block(result) and result.size == (old block).size }
 
   for at in 0..block.size {
+    @budget.spend(1 + @grid.bin_count(block[at].column))
     histogram = @histogram_across(block, block[at].column)
     block[at] = @grid.with_fringe(histogram, block[at])
   }
@@ -242,9 +289,10 @@ fn Search.widen(edit self, take block: Block) -> Block {
 }
 
 fn Search.check(edit self, block: Block, core: Block) -> Find? {
-  proved require @grid.is_block(block) and @grid.is_block(core)
+  proved require @grid.is_block(block) and @grid.is_block(core) and block.size == core.size
   claim if succeeds and result is some(find) { @is_sound(find) and find.block == block }
 
+  @budget.spend(block.size)
   var tallies = List<Tally>()
   for at, span in block {
     invariant tallies.size == at
@@ -269,6 +317,7 @@ fn Search.histogram_across(edit self, block: [Span], column: Size) -> Histogram 
     result.column == column and @grid.could_have(result) and @grid.is_across(result, block)
   }
 
+  @budget.spend(block.size)
   rows = @rows_in(without_column(block, column))
   histogram = @histogram(rows, column)
   proof across_other_spans(@grid, histogram, rows, block)
@@ -289,6 +338,7 @@ fn Search.rows_in(edit self, block: [Span]) -> List<Size> {
   proved require block.size >= 1 and @grid.has_spans(block)
   claim if succeeds { @grid.are_rows_in(result, block) }
 
+  @budget.spend(block.size)
   narrowest = block.map(span => @grid.count(span)).min() else panic("a block has a span")
   @budget.spend(narrowest, times: block.size)
   @grid.rows_in(block)

@@ -75,6 +75,8 @@ pub fn find_groups(names: [Text], records: [List<F64?>], options: Options = Opti
     (result is :complete(_)) == (search returned Findings { is_complete: true, .. })
   }
 
+  claim if succeeds { (result is :cut_short(_)) == (Budget.spend failed _) }
+
   // The search has the budget that was asked for, and there's no other.
   claim before Budget.new(steps) { steps == options.max_steps }
   claim Budget.new.calls.size <= 1
