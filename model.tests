@@ -1,6 +1,6 @@
 // The rules in slow and obvious form. Nothing here calls the package's code.
 
-import ./description { Description }
+import ./description { Description, Range }
 import ./group { Group }
 
 fn fits(description: Description, record: [F64?]) -> Bool {
@@ -37,6 +37,33 @@ pub fn expected_members(description: Description, records: [List<F64?>], column:
   }
 
   F64(fitting) / F64(present.size)
+}
+
+// Reads a description back from how it prints.
+pub fn parse(text: Str, names: [Text]) -> Description {
+  alternatives = text.split_text(" or ").map(box => {
+    box.trim_prefix("(")
+      .trim_suffix(")")
+      .split_text(" and ")
+      .map(clause => parse_range(clause, names))
+  })
+
+  Description { alternatives }
+}
+
+fn parse_range(clause: Str, names: [Text]) -> Range {
+  (low, name, high) = match clause.words().list() {
+    [from, "<=", middle, "<=", to] => (from, middle, to)
+    [left, "=", value] => (value, left, value)
+    else => panic("it's a range")
+  }
+
+  Range {
+    column: names.find(name) else panic("it names a column"),
+    name,
+    low: low.to_float() else panic("it starts with a number"),
+    high: high.to_float() else panic("it ends with a number"),
+  }
 }
 
 fn common(a: [Size], b: [Size]) -> List<Size> { a.filter(row => b.has(row)) }

@@ -26,6 +26,7 @@ fn checked_groups(sample: Sample, options: Options) -> List<Group> {
 
 fn expect_rules(found: Group, sample: Sample, options: Options) {
   expect found.members == model.members(found.description, sample.records)
+  expect model.parse("{found.description}", sample.names) == found.description
   expect found.members.size >= options.min_members
   expect found.columns.size >= 2
   expect found.columns == sample.names.filter(name => found.columns.has(name))
