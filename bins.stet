@@ -53,7 +53,6 @@ pub fn divide(take values: List<F64>, parts: Int) -> Scale {
     invariant from == 0 or from == values.size or bins[bins.size - 1].high < values[from]
     invariant from == 0 or values[from - 1] <= bins[bins.size - 1].high
     invariant from == 0 or (bins[0].low <= values[0] and not bins[0].touches_previous)
-    invariant are_ascending(bins)
     invariant every value in values { has_one_side(value, bins) }
 
     to = end_of_ties(values, from + first_bin_size(values[from..], capacity, ruler))

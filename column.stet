@@ -27,9 +27,7 @@ pub fn Column.new(name: Str, values: [F64], parts: Int) -> Column {
   claim every row, value in values { is_bin_of(value, result.bin_at[row], result.scale.bins) }
 
   present = values.filter(value => not value.is_nan())
-  prove every value in values { value.is_nan() or present.has(value) }
   scale = divide(present, parts)
-  prove every value in values { value.is_nan() or is_placed(value, scale.bins) }
   bin_at = bins_of(values, scale.bins)
   (rows, starts) = index_by_bin(bin_at, scale.bins.size)
   Column { name, scale, bin_at, rows, starts }
@@ -76,9 +74,6 @@ fn rows_by_bin(bin_at: [u32], bin_count: Size) -> List<List<Size>> {
 
   var by_bin = List.filled(bin_count, List<Size>())
   for row, own in bin_at {
-    invariant by_bin.size == bin_count
-    invariant every bin, rows in by_bin { are_rows_of_bin(rows, bin, bin_at, row) }
-
     if own < bin_count { by_bin[own].push(row) }
   }
 

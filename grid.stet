@@ -41,7 +41,6 @@ pub fn without_column(block: [Span], column: Size) -> Block {
   claim identical(result, block.filter(span => span.column != column))
   claim if block.size >= 2 and has_own_columns(block) { result.size >= 1 }
 
-  prove block.size < 2 or not has_own_columns(block) or block[0].column != block[1].column
   block.filter(span => span.column != column)
 }
 
@@ -55,11 +54,6 @@ pub fn Grid.new(names: [Text], records: [List<F64?>], parts: Int) -> Grid {
 
   var columns = List<Column>()
   for at, name in names {
-    invariant columns.size == at
-    invariant every done, column in columns {
-      column.name == names[done] and is_column_of(column, records, done)
-    }
-
     columns.push(Column.new(name, records.map(record => record[at] else F64.nan()), parts))
   }
 
@@ -155,7 +149,6 @@ fn Grid.may_be_in_any(self, row: Size, blocks: [Block]) -> Bool {
   for at, block in blocks {
     invariant cost.steps() <= 10 * span_count(blocks[..at])
 
-    prove span_count(blocks[..at + 1]) <= span_count(blocks)
     if @may_be_in(row, block) { return true }
   }
 
@@ -277,7 +270,6 @@ pub fn Grid.crowded_spans(self, histogram: Histogram, min_density: F64) -> List<
 
   var spans = List<Span>(), is_linked = false
   for at, bin in @columns[histogram.column].scale.bins {
-    invariant spans.size <= at and (spans.size > 0 or not is_linked)
     invariant every span in spans {
       span.column == histogram.column and span.first <= span.last < at
     }

@@ -51,8 +51,6 @@ internal fn Group.of(
     predicted = fitting_pairs(description, records, column)
     prove observed == member_count(description, records) * value_count(records, column)
     prove identical(F64(observed) / F64(predicted), density_in(description, records, column))
-    prove is_denser(observed, predicted, standard.min_density)
-      == earns_place(description, records, column, standard.min_density)
     if not is_denser(observed, predicted, standard.min_density) { return none }
     density = min(density, F64(observed) / F64(predicted))
   }

@@ -20,13 +20,11 @@ pub fn prune(finds: [Find], grid: Grid, standard: Standard) -> List<Find> {
     if not repeats(find, distinct, grid, standard) { distinct.push(find) }
   }
 
-  prove are_on(distinct, grid)
   tight = distinct.filter(find => {
     not find.block.any(span => is_left_over(find, span, distinct, grid, standard))
   })
 
   prove every each in tight { finds.has(each) }
-  prove are_on(tight, grid)
   tight.filter(find => not is_explained_by_simpler(find, tight, grid, standard))
 }
 
@@ -115,6 +113,7 @@ fn grouped_elsewhere(span: Span, finds: [Find], grid: Grid) -> BitSet {
 // Tallies a find's span again, without some records that lie outside it.
 fn tally_without(rows: BitSet, find: Find, span: Span, grid: Grid) -> Tally {
   proved require find.is_on(grid) and grid.has_span(span) and are_outside(rows, span, grid)
+  claim result.population + rows.list().size == grid.records_with(span.column)
 
   candidates = grid.rows_in(without_column(find.block, span.column))
   others = candidates.filter(row => not rows.has(row))

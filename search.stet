@@ -137,12 +137,9 @@ fn Search.were_grown(edit self, rows: [Size]) -> Bool {
     invariant twins.size <= at and every twin in twins { @grid.has_spans(twin) and twin.size == 2 }
     invariant cost.steps() <= 100 * (rows.size + 1) * (at + 1)
 
-    prove other.block.size == 2
     if other.is_half_within(rows, @grid) { twins.push(other.block) }
   }
 
-  prove span_count(twins) == 3 * twins.size
-  prove (rows.size + 1) * (span_count(twins) + 1) <= 3 * (rows.size + 1) * (@grown_pairs.size + 1)
   is_most(@grid.count_possible(rows, twins), rows.size)
 }
 

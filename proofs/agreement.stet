@@ -37,7 +37,6 @@ pub proof fn find_qualifies(
   } by {
     same_values(span, grid, records)
     same_prediction(box, block, at, grid, records)
-    prove grid.is_tally_of(find.tallies[at], block, span) and is_enough(find.tallies[at], standard)
   }
 
   columns = used_columns(box, names.size)
@@ -48,16 +47,12 @@ pub proof fn find_qualifies(
   is_used(box, 0, names.size)
   is_used(box, 1, names.size)
   prove columns.size >= 2
-  prove grid.is_tally_of(find.tallies[0], block, block[0]) and is_enough(find.tallies[0], standard)
 }
 
 proof fn is_used(box: Description, at: Int, column_count: Int) {
   require box.alternatives.size == 1, 0 <= at < box.alternatives[0].size
   require box.alternatives[0][at].column < column_count
   claim any column in used_columns(box, column_count) { column == box.alternatives[0][at].column }
-
-  own: Int = box.alternatives[0][at].column
-  prove range_list(0, column_count)[own] == own
 }
 
 proof fn same_range(range: Range, span: Span, grid: Grid, records: [List<F64?>]) {
@@ -72,25 +67,12 @@ proof fn same_values(span: Span, grid: Grid, records: [List<F64?>]) {
   }
 
   claim value_count(records, span.column) == grid.records_with(span.column)
-
-  count_by_position(
-    records,
-    record => is_present(record, span.column),
-    row => grid.has_value(row, span.column),
-  )
 }
 
 proof fn same_members(box: Description, block: [Span], grid: Grid, records: [List<F64?>]) {
   require grid.is_of(records), is_box_of(box, block, grid)
   claim member_count(box, records)
     == range_list(0, grid.record_count).count(row => grid.is_within(row, block))
-
-  ranges = box.alternatives[0]
-  prove every at, span in block {
-    every row, record in records { satisfies(record, ranges[at]) == grid.is_in(row, span) }
-  } by {
-    same_range(ranges[at], span, grid, records)
-  }
 
   count_by_position(records, record => is_described(box, record), row => grid.is_within(row, block))
 }
@@ -153,19 +135,6 @@ proof fn pairs_of_box(box: Description, at: Int, records: [List<F64?>]) {
       * records.count(record => satisfies(record, own))
 
   in_range = records.count(record => satisfies(record, own))
-  prove every record in records {
-    donors(box, record, records, own.column)
-      == in_range * Int(is_candidate(record, ranges, own.column))
-  } by {
-    prove if is_present(record, own.column) {
-      every donor in records {
-        (is_present(donor, own.column) and fits_with(box, record, donor, own.column))
-          == (is_candidate(record, ranges, own.column) and satisfies(donor, own))
-      }
-    }
-
-    cases is_candidate(record, ranges, own.column)
-  }
 
   sum_scaled(
     records,

@@ -15,11 +15,5 @@ proof fn one_more_bin(
   require more_starts[bin + 1] == more_rows.size
   claim is_index(more_rows, more_starts, bin_at, bin + 1)
 
-  prove every row in rows { bin_in(bin_at, row) < bin }
-  prove every row in in_bin { bin_in(bin_at, row) == bin }
-  prove are_rows(more_rows, bin_at.size)
-  prove every row in 0..bin_at.size { is_among(row, more_rows) == (bin_in(bin_at, row) < bin + 1) }
-
   count_rows(more_rows, bin_at.size, _ => true, row => bin_in(bin_at, row) < bin + 1)
-  prove more_rows.size == count_below(bin_at, bin + 1)
 }

@@ -17,13 +17,9 @@ proof fn no_more_between(bin_at: [u32], rows: [Size], from: Int, to: Int) {
     <= rows.count(row => bin_in(bin_at, row) < to) - rows.count(row => bin_in(bin_at, row) < from)
     <= count_below(bin_at, to) - count_below(bin_at, from)
 
-  all = range_list(0, bin_at.size)
   prove rows.count(row => bin_in(bin_at, row) < to) - rows.count(row => bin_in(bin_at, row) < from)
     == rows.count(row => from <= bin_in(bin_at, row) < to)
-  prove count_below(bin_at, to) - count_below(bin_at, from)
-    == all.count(row => from <= bin_in(bin_at, row) < to)
-  prove all.count(row => is_among(row, rows) and from <= bin_in(bin_at, row) < to)
-    <= all.count(row => from <= bin_in(bin_at, row) < to)
+
   count_rows(
     rows,
     bin_at.size,
@@ -38,9 +34,6 @@ pub proof fn across_other_spans(grid: Grid, histogram: Histogram, rows: [Size], 
   claim grid.is_across(histogram, block)
 
   column = histogram.column
-  prove every row in 0..grid.record_count {
-    is_among(row, rows) == grid.is_candidate(row, block, column)
-  }
 
   prove every bin in 0..histogram.below.size {
     rows.count(row => grid.bin(row, column) < bin) == grid.candidates_below(block, column, bin)

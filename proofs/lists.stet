@@ -28,7 +28,6 @@ pub proof fn count_rows(rows: [Size], count: Int, test: fn(Int) -> Bool, both: f
   claim rows.count(row => test(row)) == range_list(0, count).count(both)
 
   count_among(rows, count, test)
-  count_same(range_list(0, count), both, row => is_among(row, rows) and test(row))
 }
 
 proof fn count_among(rows: [Size], count: Int, test: fn(Int) -> Bool) {

@@ -47,12 +47,4 @@ proof fn one_more_host(hosts: [Group], at: Int, rows: [Size]) {
   require 0 <= at < hosts.size
   claim shared_by(hosts[..at + 1], rows)
     == shared_by(hosts[..at], rows).filter(row => hosts[at].members.has(row))
-
-  (done, next, all) = (hosts[..at], hosts[at], hosts[..at + 1])
-  filter_twice(
-    rows,
-    row => every host in done { host.members.has(row) },
-    row => next.members.has(row),
-    row => every host in all { host.members.has(row) },
-  )
 }
