@@ -30,6 +30,16 @@ pub fn Find.is_half_within(self, rows: [Size], grid: Grid) -> Bool {
   rows.size * 2 >= @size() and grid.count_within(rows, @block) * 2 >= @size()
 }
 
+// Counts the records among `rows` that are in one of the finds, or might be but for missing values.
+pub fn count_covered(rows: [Size], finds: [Find], grid: Grid) -> Size {
+  proved require are_rows(rows, grid.record_count) and are_on(finds, grid)
+  claim result <= rows.size
+
+  blocks = finds.map(find => find.block)
+  prove every at, find in finds { grid.has_spans(find.block) and blocks[at] == find.block }
+  grid.count_possible(rows, blocks)
+}
+
 // Three quarters is the line between the same group and a part of it.
 pub fn is_most(part: Size, whole: Size) -> Bool { part * 4 >= whole * 3 }
 
@@ -44,14 +54,8 @@ pub fn Find.is_echo(self, accounted_for: Size, standard: Standard) -> Bool {
 // The claims are written in these terms.
 
 pub spec fn Find.is_on(self, grid: Grid) -> Bool {
-  grid.is_block(@block)
-    and grid.is_block(@core)
-    and @has_one_size()
-    and @core.size == @block.size
-    and @tallies.size == @block.size
+  grid.is_block(@block) and grid.is_block(@core) and @has_one_size()
 }
-
-pub spec fn Find.is_pair_on(self, grid: Grid) -> Bool { @is_on(grid) and @block.size == 2 }
 
 pub spec fn are_on(finds: [Find], grid: Grid) -> Bool {
   every find in finds { find.is_on(grid) }

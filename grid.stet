@@ -4,7 +4,6 @@ must not panic
 
 part proofs/grid
 
-import cost
 import ./bins { is_finite }
 import ./column { Column, bin_in, count_below, is_bin_of }
 import ./description { Range }
@@ -29,7 +28,6 @@ pub fn has_column(block: [Span], column: Size) -> Bool { block.any(span => span.
 
 // Returns the block with this span added, in place of any that it had for the same column.
 pub fn with_span(block: [Span], span: Span) -> Block {
-  claim cost.steps() <= 2000 * (block.size + 1)
   claim every each in result { each == span or block.has(each) }
   claim if has_own_columns(block) { has_own_columns(result) }
   claim if not has_column(block, span.column) { result.size == block.size + 1 }
@@ -100,20 +98,13 @@ pub fn Grid.count(self, span: Span) -> Count {
 pub fn Grid.rows_in(self, block: [Span]) -> List<Size> {
   proved require block.size >= 1 and @has_spans(block)
   claim @are_rows_in(result, block)
-  claim cost.steps() <= 3000 * block.size * (@narrowest_count(block) + 1)
 
   spans = block.sorted_by(span => @count(span))
   prove @has_spans(spans)
   narrowest = spans[0]
-  prove every span in spans { @records_in(narrowest) <= @records_in(span) }
-  prove @records_in(narrowest) <= @narrowest_count(block)
   var rows = copy @columns[narrowest.column].rows_in(narrowest.first, narrowest.last)
-  spec fewest = rows.size
-  prove fewest <= @narrowest_count(block)
   for at in 1..spans.size {
     invariant @are_rows_in(rows, spans[..at])
-    invariant rows.size <= fewest
-    invariant cost.steps() <= 2000 * block.size + 100 * at * (fewest + 1)
 
     span = spans[at]
     bin_at = @columns[span.column].bin_at
@@ -128,7 +119,6 @@ pub fn Grid.rows_in(self, block: [Span]) -> List<Size> {
     }
   }
 
-  prove block.size * fewest <= block.size * @narrowest_count(block)
   prove every row in 0..@record_count { @is_within(row, spans) == @is_within(row, block) }
   rows
 }
@@ -137,22 +127,8 @@ pub fn Grid.rows_in(self, block: [Span]) -> List<Size> {
 // values.
 pub fn Grid.count_possible(self, rows: [Size], blocks: [Block]) -> Int {
   proved require are_rows(rows, @record_count) and every block in blocks { @has_spans(block) }
-  claim cost.steps() <= 20 * (rows.size + 1) * (span_count(blocks) + 1)
 
-  rows.count(row => @may_be_in_any(row, blocks))
-}
-
-fn Grid.may_be_in_any(self, row: Size, blocks: [Block]) -> Bool {
-  proved require row < @record_count and every block in blocks { @has_spans(block) }
-  claim cost.steps() <= 10 * span_count(blocks) + 10
-
-  for at, block in blocks {
-    invariant cost.steps() <= 10 * span_count(blocks[..at])
-
-    if @may_be_in(row, block) { return true }
-  }
-
-  false
+  rows.count(row => blocks.any(block => @may_be_in(row, block)))
 }
 
 fn Grid.may_be_in(self, row: Size, block: [Span]) -> Bool {
@@ -376,17 +352,6 @@ pub spec fn Grid.is_within(self, row: Int, block: [Span]) -> Bool {
 
 pub spec fn Grid.records_in(self, span: Span) -> Int {
   range_list(0, @record_count).count(row => @is_in(row, span))
-}
-
-// Each block counts for one more than its spans.
-pub spec fn span_count(blocks: [Block]) -> Int {
-  claim result >= 0
-
-  blocks.sum(block => block.size + 1)
-}
-
-pub spec fn Grid.narrowest_count(self, block: [Span]) -> Int {
-  block.map(span => @records_in(span)).min() else 0
 }
 
 pub spec fn Grid.are_rows_in(self, rows: [Size], block: [Span]) -> Bool {

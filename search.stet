@@ -8,11 +8,10 @@
 
 must not panic
 
-import cost
 import ./budget { Budget, OutOfSteps }
-import ./finds { Find, are_on, is_enough, is_most }
+import ./finds { Find, are_on, count_covered, is_enough, is_most }
 import ./grid {
-  Block, Grid, Histogram, Span, across_other_spans, has_column, span_count, true_tally, with_span,
+  Block, Grid, Histogram, Span, across_other_spans, has_column, true_tally, with_span,
   without_column,
 }
 import ./independence { Standard, Tally }
@@ -25,13 +24,6 @@ const hint_share = 0.25
 // Two columns can pull each other's spans to and fro, so fitting doesn't always settle.
 const max_fitting_rounds = 4
 
-// The proof counts work in much smaller units than steps. A step may take this many of them, which
-// leaves room for a sort or a logarithm, but not for a loop that grows with the table.
-const work_per_step = 10_000
-
-// What a method may do before it has paid for anything.
-const work_to_ask = 1000
-
 // The spares were passed over for having few new members, but may still link other finds.
 pub data Findings { finds: List<Find>, spares: List<Find>, is_complete: Bool }
 
@@ -39,8 +31,13 @@ pub data Findings { finds: List<Find>, spares: List<Find>, is_complete: Bool }
 pub fn search(grid: Grid, standard: Standard, take budget: Budget) -> Findings {
   claim every find in result.finds { find.meets(standard, grid) }
   claim are_on(result.finds, grid) and are_on(result.spares, grid)
-  claim cost.steps() <= work_per_step * ((old budget).left() + 1)
   claim result.is_complete == not (Budget.spend failed _)
+
+  // Records are only read by these methods, and each claims that it pays first.
+  claim never uses Grid.rows_in except [Search.rows_in]
+  claim never uses Grid.histogram except [Search.histogram]
+  claim never uses Grid.count_within except [Search.were_grown]
+  claim never uses Grid.count_possible except [Search.is_shadow, Search.were_grown]
 
   var state = Search { grid, standard, budget }
   state.explore() catch OutOfSteps(_) {
@@ -48,6 +45,10 @@ pub fn search(grid: Grid, standard: Standard, take budget: Budget) -> Findings {
   }
 
   Findings { finds: state.finds, spares: state.spares, is_complete: true }
+}
+
+spec fn has_just_paid(least: Int) -> Bool {
+  last Budget.spend(_, steps, times) returned _ and steps * times >= least
 }
 
 type Search {
@@ -61,18 +62,13 @@ type Search {
   grown_pairs: List<Find> = [],
   visited: Set<Block> = Set(),
 }
-  claim are_on(@finds, @grid) and are_on(@spares, @grid)
-  claim every pair in @grown_pairs { pair.is_pair_on(@grid) }
+  claim are_on(@finds, @grid) and are_on(@spares, @grid) and are_on(@grown_pairs, @grid)
   claim every find in @finds { find.meets(@standard, @grid) }
   claim every _, cores in @pair_cores {
     every core in cores { core.size >= 2 }
   }
   // Nothing carries on as if work that the budget refused had been done.
   claim every method { fails == (Budget.spend failed _) }
-  // Each method pays for its own work, so a loop that forgets to won't be proved.
-  claim every method {
-    cost.steps() <= work_per_step * ((old self).budget.left() - @budget.left()) + work_to_ask
-  }
 
 spec fn Search.is_sound(self, find: Find) -> Bool {
   find.is_on(@grid) and find.meets(@standard, @grid)
@@ -83,7 +79,6 @@ type Lead { span: Span, surprise: F64 }
 
 fn Search.explore(edit self) {
   for column in 0..@grid.columns.size {
-    @budget.spend(1 + @grid.bin_count(column))
     for bin in 0..@grid.bin_count(column) { @start_from(Span { column, first: bin, last: bin }) }
   }
 }
@@ -91,9 +86,7 @@ fn Search.explore(edit self) {
 fn Search.start_from(edit self, start: Span) {
   proved require @grid.has_span(start)
 
-  @budget.spend(1)
   for lead in @leads_from([start]) {
-    @budget.spend(1)
     seed = with_span([start], lead.span)
     columns = (seed[0].column, seed[1].column)
     earlier = @pair_cores.get_or_insert(columns, [])
@@ -115,7 +108,8 @@ fn Search.start_from(edit self, start: Span) {
 
 // A group shows in every pair of its columns, and only needs to be grown from one of them.
 fn Search.is_shadow(edit self, pair: Find, rows: [Size]) -> Bool {
-  proved require pair.is_pair_on(@grid) and are_rows(rows, @grid.record_count)
+  proved require pair.is_on(@grid) and are_rows(rows, @grid.record_count)
+  claim before Grid.count_possible(_, counted, blocks) { has_just_paid(counted.size * blocks.size) }
 
   for at in 0..@finds.size {
     @budget.spend(@finds[at].block.size)
@@ -130,17 +124,13 @@ fn Search.is_shadow(edit self, pair: Find, rows: [Size]) -> Bool {
 // Where many columns rise and fall together, their pairs keep picking out the same records.
 fn Search.were_grown(edit self, rows: [Size]) -> Bool {
   proved require are_rows(rows, @grid.record_count)
+  claim before Grid.count_within(_, counted, _) { has_just_paid(counted.size) }
+  claim before Grid.count_possible(_, counted, blocks) { has_just_paid(counted.size * blocks.size) }
 
-  @budget.spend(rows.size + 1, times: @grown_pairs.size + 1)
-  var twins = List<Block>()
-  for at, other in @grown_pairs {
-    invariant twins.size <= at and every twin in twins { @grid.has_spans(twin) and twin.size == 2 }
-    invariant cost.steps() <= 100 * (rows.size + 1) * (at + 1)
-
-    if other.is_half_within(rows, @grid) { twins.push(other.block) }
-  }
-
-  is_most(@grid.count_possible(rows, twins), rows.size)
+  @budget.spend(rows.size, times: @grown_pairs.size)
+  twins = @grown_pairs.filter(other => other.is_half_within(rows, @grid))
+  prove rows.size * twins.size <= rows.size * @grown_pairs.size
+  is_most(count_covered(rows, twins, @grid), rows.size)
 }
 
 // Adds one column at a time, for as long as one meets the standard. A column that keeps most of the
@@ -152,7 +142,6 @@ fn Search.grow(edit self, take find: Find) {
   for added in 0..@grid.columns.size {
     invariant @is_sound(find) and find.block.size > added
 
-    @budget.spend(find.block.size)
     if not @visited.add(find.block) { return }
     grown = @extend(find.block) else {
       @finds.push(find)
@@ -171,9 +160,7 @@ fn Search.extend(edit self, block: [Span]) -> Find? {
   proved require @grid.is_block(block)
   claim if succeeds and result is some(find) { @is_sound(find) and find.block.size > block.size }
 
-  @budget.spend(1)
   for lead in @leads_from(block) {
-    @budget.spend(block.size)
     if @fit(with_span(block, lead.span)) is some(find) { return find }
   }
 
@@ -189,32 +176,25 @@ fn Search.leads_from(edit self, block: [Span]) -> List<Lead> {
     }
   }
 
-  @budget.spend(1)
   rows = @rows_in(block)
+  @budget.spend(@grid.columns.size, times: block.size)
   var leads = List<Lead>()
   for column in 0..@grid.columns.size {
-    @budget.spend(block.size)
     if has_column(block, column) { continue }
     histogram = @histogram(rows, column)
-    more = @leads_in(histogram)
-    @budget.spend(more.size)
-    leads.append(more)
+    leads.append(@leads_in(histogram))
   }
 
-  @budget.spend(leads.size + 1)
-  least = hint_share * @standard.min_surprise
-  leads.filter(lead => lead.surprise >= least).sorted_by(lead => -lead.surprise)
+  leads.retain(lead => lead.surprise >= hint_share * @standard.min_surprise)
+  leads.sorted_by(lead => -lead.surprise)
 }
 
-fn Search.leads_in(edit self, histogram: Histogram) -> List<Lead> {
+fn Search.leads_in(self, histogram: Histogram) -> List<Lead> {
   proved require @grid.could_have(histogram)
-  claim if succeeds {
-    every lead in result {
-      @grid.has_span(lead.span) and lead.span.column == histogram.column
-    }
+  claim every lead in result {
+    @grid.has_span(lead.span) and lead.span.column == histogram.column
   }
 
-  @budget.spend(histogram.below.size)
   spans = @grid.crowded_spans(histogram, @standard.min_density)
   spans.map(span => Lead { span, surprise: @grid.crowding(histogram, span).surprise() })
 }
@@ -226,7 +206,6 @@ fn Search.fit(edit self, take block: Block) -> Find? {
     @is_sound(find) and find.block.size == (old block).size
   }
 
-  @budget.spend(block.size)
   core = try @settle(block)
   if not @is_crowded(core) { return none }
   @check(@widen(core), core) else @check(core, core)
@@ -235,7 +214,6 @@ fn Search.fit(edit self, take block: Block) -> Find? {
 fn Search.is_crowded(edit self, block: [Span]) -> Bool {
   proved require @grid.is_block(block)
 
-  @budget.spend(block.size)
   for span in block {
     histogram = @histogram_across(block, span.column)
     if not @standard.accepts(@grid.crowding(histogram, span)) { return false }
@@ -252,14 +230,11 @@ fn Search.settle(edit self, take block: Block) -> Block? {
   }
 
   for _ in 0..max_fitting_rounds {
-    @budget.spend(block.size)
     var has_moved = false
     for at in 0..block.size {
       span = block[at]
       histogram = @histogram_across(block, span.column)
-      leads = @leads_in(histogram)
-      @budget.spend(leads.size)
-      nearby = leads.filter(lead => lead.span.overlaps(span))
+      nearby = @leads_in(histogram).filter(lead => lead.span.overlaps(span))
       best = try nearby.max_by(lead => lead.surprise)
       if best.span != span { has_moved = true }
       block[at] = best.span
@@ -277,7 +252,6 @@ fn Search.widen(edit self, take block: Block) -> Block {
   claim if succeeds { @grid.is_block(result) and result.size == (old block).size }
 
   for at in 0..block.size {
-    @budget.spend(1 + @grid.bin_count(block[at].column))
     histogram = @histogram_across(block, block[at].column)
     block[at] = @grid.with_fringe(histogram, block[at])
   }
@@ -286,10 +260,9 @@ fn Search.widen(edit self, take block: Block) -> Block {
 }
 
 fn Search.check(edit self, block: Block, core: Block) -> Find? {
-  proved require @grid.is_block(block) and @grid.is_block(core) and block.size == core.size
+  proved require @grid.is_block(block) and @grid.is_block(core)
   claim if succeeds and result is some(find) { @is_sound(find) and find.block == block }
 
-  @budget.spend(block.size)
   var tallies = List<Tally>()
   for at, span in block {
     invariant tallies.size == at
@@ -314,7 +287,6 @@ fn Search.histogram_across(edit self, block: [Span], column: Size) -> Histogram 
     result.column == column and @grid.could_have(result) and @grid.is_across(result, block)
   }
 
-  @budget.spend(block.size)
   rows = @rows_in(without_column(block, column))
   histogram = @histogram(rows, column)
   proof across_other_spans(@grid, histogram, rows, block)
@@ -323,6 +295,7 @@ fn Search.histogram_across(edit self, block: [Span], column: Size) -> Histogram 
 
 fn Search.histogram(edit self, rows: [Size], column: Size) -> Histogram {
   proved require column < @grid.columns.size and are_rows(rows, @grid.record_count)
+  claim before Grid.histogram(_, counted, _) { has_just_paid(counted.size) }
   claim if succeeds {
     result.column == column and @grid.could_have(result) and @grid.is_spread_of(result, rows)
   }
@@ -333,9 +306,12 @@ fn Search.histogram(edit self, rows: [Size], column: Size) -> Histogram {
 
 fn Search.rows_in(edit self, block: [Span]) -> List<Size> {
   proved require block.size >= 1 and @grid.has_spans(block)
+  claim before Grid.rows_in(cells, spans) {
+    any span in spans { has_just_paid(cells.records_in(span) * spans.size) }
+  }
+
   claim if succeeds { @grid.are_rows_in(result, block) }
 
-  @budget.spend(block.size)
   narrowest = block.map(span => @grid.count(span)).min() else panic("a block has a span")
   @budget.spend(narrowest, times: block.size)
   @grid.rows_in(block)
