@@ -15,24 +15,27 @@
 3. Every column of a group earns its place: the group has more members than it would if that column
    were independent of the rest.
 4. A group that simpler ones explain isn't reported. Its *hosts* are the reported groups that have
-   only some of its columns, and at least three quarters of its members. They explain it if they have
-   all of its columns between them, and it has at least three quarters of the records that they share.
+   only some of its columns, and at least three quarters of its members. They explain it if they
+   have all of its columns between them, and it has at least three quarters of the records that they
+   share.
 5. A search that was cut short by its budget says so. One that says it's complete gives the answer
    that any larger budget would.
 6. Records that agree closely on a few columns are found, and pure noise gives no groups.
 
 ## Other rules
-- A group that holds more than `1 / min_density` of the records can't be dense enough, so isn't found.
+- A group that holds more than `1 / min_density` of the records can't be dense enough, so isn't
+  found.
 - A range is only tight if its records are also denser than an even spread over the column would be.
   The spread leaves out the lowest and highest 1% of the values.
 - A range takes in a cell at its edge if candidates are three times as common there as in the rest
   of the column. So a group with soft edges loses a few of its records.
 - A column that keeps at least three quarters of a group's members replaces that group with the
   narrower one. If it keeps fewer, both can be reported.
-- A box is also dropped if, for each of its ranges, a simpler box that holds three quarters of it has
-  more than `1 / min_density` of its own members in that range.
+- A box is also dropped if, for each of its ranges, a simpler box that holds three quarters of it
+  has more than `1 / min_density` of its own members in that range.
 - Cells that meet only at a corner, or across an empty stretch of a column, don't touch.
 - Groups that touch stay apart if their whole wouldn't be dense enough. Cells that only linked them
   are then left out.
 - A record that's too short to have a column doesn't fit a range on it. `find_groups` refuses one.
+- Noise can still give a group by chance, in at most about `false_alarm_rate` of tables.
 - The same table and options always give the same groups, whatever the order of the records.

@@ -43,7 +43,7 @@ The strongest groups come first.
 
 | Part of a `Group` | What it is |
 |-|-|
-| `columns` | The names of the columns that matter. There are at least two. |
+| `columns` | The names of the columns that matter, in the table's order. There are at least two. |
 | `description` | It prints as ranges, which are also in its `alternatives`. `fits(record)` tests any record, even a new one. A group that isn't a box, such as an L, has a few boxes joined by `or`. |
 | `members` | The positions of the records that fit, in ascending order. |
 | `density` | How many times more members it has than independence predicts, in its weakest column. |
@@ -68,6 +68,7 @@ optional, as in `subspace.Options { min_members: 50 }`.
 3. It drops groups that repeat stronger ones, are only the overlap of simpler ones, or are only
    what a large group leaves behind (pruning.stet).
 4. Groups that touch in the same columns become one (joining.stet).
+5. Any group that's then only the overlap of simpler ones is dropped (overlaps.stet).
 
 The search is greedy, so `:complete` means that it finished, and not that no other group exists. A
 group has to show in some pair of its columns, and needs a few dozen records to stand out from
@@ -78,14 +79,39 @@ On one core, 10,000 records of forty columns take about 0.3 s, and a million tak
 1 GB with the records. Time grows with the square of the number of columns.
 
 ## What's proved, and what isn't
-Proved, for every call that returns groups:
-- A group's members are exactly the records that fit its description.
-- A missing value never satisfies a range.
+The rules are in NOTES.md. These are proved for every call of `find_groups`:
+- It ends, and doesn't panic. Running out of memory isn't covered, and nor is how long it takes.
+- It fails exactly when the table or the options have one of the problems above.
+- A group's members are exactly the records that fit its description, and a missing value never
+  satisfies a range.
+- A group has at least `min_members` members and two columns. Its `columns` are those that its
+  description uses, and each range has its column's name.
 - A group has more members than it would on average if any one of its columns were shuffled among
-  the records that have a value there. This holds because it's checked on every call, before a group
-  is reported.
-- The outcome is `:cut_short` exactly when the search asked for more steps than it had left.
+  the records that have a value there. Its `density` is the least of those ratios, as a float, and
+  is at least `min_density`. This and the two minimums are checked on every call, before a group is
+  reported. A single box that the search accepted is proved to pass that check.
+- No group that's returned is explained by the others, as rule 4 defines it. This is checked on
+  every call too, after joining, and that check is proved to drop nothing else.
+- The search has one budget, of `max_steps`, and the outcome is `:cut_short` exactly when that
+  refused a step.
+- Whenever the search has the grid list or count some records, it has just paid at least a step for
+  each. The proof doesn't stop one payment from being used for several such calls.
 
-Only tested: that planted groups are found and noise gives none, that explained groups are dropped
-and touching ones joined, that the options are obeyed, that a group's `columns` and `density` are
-right, and that printed ranges are exact. Some indexes and arithmetic are checked at run time.
+The proofs assume that Stet's libraries do what they say. They'd all still hold if no group were
+ever found, so much is only tested:
+- **Finding groups.** Generated tables have one or two groups planted in them, and each has to be
+  found with at least three quarters of its records. Harder shapes have hand-picked examples.
+- **Noise.** Generated tables of independent columns give no groups at a `false_alarm_rate` of one
+  in a million, and 500 fixed ones stay within the rate at 0.01 and 0.1.
+- **A larger budget gives the same answer** as a complete search. The compiler keeps the search from
+  seeing how many steps are left (budget.stet), and generated tables are tried around the least
+  budget that's enough.
+- **The rest of the search's work is paid for.** test/work.py measures the work for each step on six
+  tables. It would miss a new unpaid loop that added less than about a third to each of them.
+- **The order of the records doesn't matter,** and **printed ranges are exact,** on generated
+  tables.
+- Which `Problem` is reported, the order of the groups, joining, the rest of pruning, the test
+  against chance and the sizes of the bins.
+
+rules.tests has the generated tables, which include extreme values and options, and compares their
+groups with the slow model in model.tests. proofs/ has the lemmas.

@@ -1,9 +1,9 @@
 #!/usr/bin/env python3
 """Checks that the search pays for its work, on the tables in search.tests.
 
-`stet eval --cost` counts the work of a call, and gives the same count on every run. Each search here
-runs out of steps, so it has used its whole budget. A long loop that isn't paid for shows as more work
-for each step.
+`stet eval --cost` counts the work of a call, and gives the same count on every run. Each search
+here runs out of steps, so it has used its whole budget. A long loop that isn't paid for shows as
+more work for each step.
 """
 import re
 import subprocess
