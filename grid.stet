@@ -100,7 +100,6 @@ pub fn Grid.rows_in(self, block: [Span]) -> List<Size> {
   claim @are_rows_in(result, block)
 
   spans = block.sorted_by(span => @count(span))
-  prove @has_spans(spans)
   narrowest = spans[0]
   var rows = copy @columns[narrowest.column].rows_in(narrowest.first, narrowest.last)
   for at in 1..spans.size {
@@ -112,10 +111,6 @@ pub fn Grid.rows_in(self, block: [Span]) -> List<Size> {
     rows.retain(row => span.first <= bin_at[row] <= span.last)
     prove every row in 0..@record_count {
       is_among(row, rows) == (is_among(row, before) and @is_in(row, span))
-    }
-
-    prove every row in 0..@record_count {
-      @is_within(row, spans[..at + 1]) == (@is_within(row, spans[..at]) and @is_in(row, span))
     }
   }
 

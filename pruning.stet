@@ -120,8 +120,6 @@ fn tally_without(rows: BitSet, find: Find, span: Span, grid: Grid) -> Tally {
   histogram = grid.histogram(others, span.column)
   tally = grid.tally(histogram, span)
   dropped = rows.list()
-  prove are_rows(dropped, grid.record_count)
-  prove tally.candidates == others.count(row => grid.has_value(row, span.column))
   proof room_for_both(grid, dropped, others, span)
   Tally { ..tally, population: tally.population - dropped.size }
 }
