@@ -110,6 +110,21 @@ test "a group with missing values is reported once, without the records that lac
   expect found.members.all(row => row % 10 >= 4)
 }
 
+test "a column that few records have doesn't hide a group in the others" {
+  var sample = Sample.noise(3000, 8)
+  sparse = each(0, 7)
+  sample.plant(0, 600, [(3, 20.0), (4, 70.0), (sparse, 40.0)])
+  sample.fill(60, 2760, sparse, (edit _rng) => none)
+  expect groups_in(sample).any(found => found.columns == ["c3", "c4"] and recovers(found, 0, 600))
+}
+
+test "columns that each keep most of a group don't whittle it away" {
+  var sample = Sample.noise(3000, 8)
+  sample.plant(0, 600, [(0, 20.0), (1, 70.0)])
+  for at, size in [500, 410, 340, 280, 230, 190] { sample.plant(0, size, [(at + 2, 50.0)]) }
+  expect groups_in(sample).any(found => found.members.count(row => row < 600) >= 300)
+}
+
 test "two blobs that make up the whole table are two groups, tails and all" {
   size = each(300, 20_000)
   var sample = Sample.noise(2 * size, 3)
