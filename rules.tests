@@ -261,6 +261,31 @@ test "records that agree closely on a few columns are found, wherever they are" 
   }
 }
 
+// A narrower group may stand in for this one with half of its members, less a few at its edges.
+test "a group isn't lost, whatever its records have or lack in other columns" (seed: u32) {
+  var rng = random.new(Int(seed) + 1)
+  var sample = Sample.noise(1500, rng.between(3, 10), seed)
+  var columns = List.filled_by(sample.names.size, column => Size(column))
+  rng.shuffle(edit columns)
+  size = rng.between(200, 400)
+  sample.plant(0, size, columns[..2].map(column => (column, 100.0 * rng.float())))
+  for column in columns[2..] {
+    (center, gathered) = (100.0 * rng.float(), rng.float().sqrt())
+    sample.fill(0, size, column, (edit values) => {
+      if values.chance(gathered) { center + values.normal() } else { 100.0 * values.float() }
+    })
+
+    lacking = if rng.chance(0.5) { rng.float() } else { 0.0 }
+    for edit record in sample.records {
+      if rng.chance(lacking) { record[column] = none }
+    }
+  }
+
+  groups = groups_in(find_groups(sample.names, sample.records))
+  reported = Set.of(groups.flat_map(found => found.members.filter(row => row < size)))
+  expect reported.size * 5 >= size * 2
+}
+
 test "independent columns give no groups, whatever their shapes" (seed: u32) {
   sample = Sample.mixed_noise(seed, 1000)
   expect find_groups(sample.names, sample.records, hardly_ever) == :complete([])
