@@ -29,8 +29,9 @@
   The spread leaves out the lowest and highest 1% of the values.
 - A range takes in a cell at its edge if candidates are three times as common there as in the rest
   of the column. So a group with soft edges loses a few of its records.
-- A column that keeps at least three quarters of a group's members replaces that group with the
-  narrower one. If it keeps fewer, both can be reported.
+- Further columns that together keep at least three quarters of a group's members replace that group
+  with the narrower one. If they keep fewer, both can be reported.
+- A member that only lacks a value in those columns counts as kept, if at least half really are.
 - A box is also dropped if, for each of its ranges, a simpler box that holds three quarters of it
   has more than `1 / min_density` of its own members in that range.
 - Cells that meet only at a corner, or across an empty stretch of a column, don't touch.

@@ -30,14 +30,13 @@ pub fn Find.is_half_within(self, rows: [Size], grid: Grid) -> Bool {
   rows.size * 2 >= @size() and grid.count_within(rows, @block) * 2 >= @size()
 }
 
-// Counts the records among `rows` that are in one of the finds, or might be but for missing values.
-pub fn count_covered(rows: [Size], finds: [Find], grid: Grid) -> Size {
-  proved require are_rows(rows, grid.record_count) and are_on(finds, grid)
-  claim result <= rows.size
+pub fn blocks_of(finds: [Find], grid: Grid) -> List<Block> {
+  proved require are_on(finds, grid)
+  claim result.size == finds.size and every block in result { grid.has_spans(block) }
 
   blocks = finds.map(find => find.block)
   prove every at, find in finds { grid.has_spans(find.block) and blocks[at] == find.block }
-  grid.count_possible(rows, blocks)
+  blocks
 }
 
 // Three quarters is the line between the same group and a part of it.

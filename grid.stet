@@ -118,12 +118,22 @@ pub fn Grid.rows_in(self, block: [Span]) -> List<Size> {
   rows
 }
 
-// Counts the records among `rows` that are in one of the blocks, or might be but for missing
-// values.
+// Counts the records among `rows` that are in one of the blocks. If at least half of them are, so
+// do those that might be but for missing values. Otherwise a block with a column that few records
+// have would pass for all the records that lack it.
 pub fn Grid.count_possible(self, rows: [Size], blocks: [Block]) -> Int {
   proved require are_rows(rows, @record_count) and every block in blocks { @has_spans(block) }
+  claim 0 <= result <= rows.size
 
+  surely = @count_within_any(rows, blocks)
+  if surely * 2 < rows.size { return surely }
   rows.count(row => blocks.any(block => @may_be_in(row, block)))
+}
+
+fn Grid.holds(self, row: Size, block: [Span]) -> Bool {
+  proved require row < @record_count and @has_spans(block)
+
+  block.all(span => span.first <= @columns[span.column].bin_at[row] <= span.last)
 }
 
 fn Grid.may_be_in(self, row: Size, block: [Span]) -> Bool {
@@ -139,7 +149,14 @@ fn Grid.may_be_in(self, row: Size, block: [Span]) -> Bool {
 pub fn Grid.count_within(self, rows: [Size], block: [Span]) -> Int {
   proved require are_rows(rows, @record_count) and @has_spans(block)
 
-  rows.count(row => block.all(span => span.first <= @columns[span.column].bin_at[row] <= span.last))
+  rows.count(row => @holds(row, block))
+}
+
+pub fn Grid.count_within_any(self, rows: [Size], blocks: [Block]) -> Int {
+  proved require are_rows(rows, @record_count) and every block in blocks { @has_spans(block) }
+  claim 0 <= result <= rows.size
+
+  rows.count(row => blocks.any(block => @holds(row, block)))
 }
 
 // Whether two blocks have the same columns, and share a cell or a face. A corner isn't enough.

@@ -3,7 +3,7 @@
 must not panic
 
 import bitset { BitSet }
-import ./finds { Find, are_on, count_covered, is_most }
+import ./finds { Find, are_on, blocks_of, is_most }
 import ./grid { Grid, Span, has_column, room_for_both, without_column }
 import ./independence { Standard, Tally, is_denser }
 import ./proofs/lists { are_rows }
@@ -43,7 +43,7 @@ fn repeats(find: Find, stronger: [Find], grid: Grid, standard: Standard) -> Bool
 
   rows = grid.rows_in(find.block)
   related = stronger.filter(other => may_account_for(other, find, rows, grid))
-  find.is_echo(count_covered(rows, related, grid), standard)
+  find.is_echo(grid.count_possible(rows, blocks_of(related, grid)), standard)
 }
 
 // Sharing members isn't enough, since a record may belong to unrelated groups.

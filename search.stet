@@ -9,7 +9,7 @@
 must not panic
 
 import ./budget { Budget, OutOfSteps }
-import ./finds { Find, are_on, count_covered, is_enough, is_most }
+import ./finds { Find, are_on, blocks_of, is_enough, is_most }
 import ./grid {
   Block, Grid, Histogram, Span, across_other_spans, has_column, true_tally, with_span,
   without_column,
@@ -37,7 +37,8 @@ pub fn search(grid: Grid, standard: Standard, take budget: Budget) -> Findings {
   claim never uses Grid.rows_in except [Search.rows_in]
   claim never uses Grid.histogram except [Search.histogram]
   claim never uses Grid.count_within except [Search.were_grown]
-  claim never uses Grid.count_possible except [Search.is_shadow, Search.were_grown]
+  claim never uses Grid.count_within_any except [Search.is_shadow, Search.were_grown]
+  claim never uses Grid.count_possible except [Search.is_shadow]
 
   var state = Search { grid, standard, budget }
   state.explore() catch OutOfSteps(_) {
@@ -125,22 +126,25 @@ fn Search.is_shadow(edit self, pair: Find, rows: [Size]) -> Bool {
 fn Search.were_grown(edit self, rows: [Size]) -> Bool {
   proved require are_rows(rows, @grid.record_count)
   claim before Grid.count_within(_, counted, _) { has_just_paid(counted.size) }
-  claim before Grid.count_possible(_, counted, blocks) { has_just_paid(counted.size * blocks.size) }
+  claim before Grid.count_within_any(_, counted, blocks) {
+    has_just_paid(counted.size * blocks.size)
+  }
 
   @budget.spend(rows.size, times: @grown_pairs.size)
   twins = @grown_pairs.filter(other => other.is_half_within(rows, @grid))
   prove rows.size * twins.size <= rows.size * @grown_pairs.size
-  is_most(count_covered(rows, twins, @grid), rows.size)
+  is_most(@grid.count_within_any(rows, blocks_of(twins, @grid)), rows.size)
 }
 
 // Adds one column at a time, for as long as one meets the standard. A column that keeps most of the
 // members is a better account of the same group. Any other marks out a group within the group, so
-// both are kept.
+// both are kept. The same goes for several columns whose small losses add up.
 fn Search.grow(edit self, take find: Find) {
   proved require @is_sound(find)
 
+  var widest = find  // The largest account of the group that `find` describes.
   for added in 0..@grid.columns.size {
-    invariant @is_sound(find) and find.block.size > added
+    invariant @is_sound(find) and @is_sound(widest) and find.block.size > added
 
     if not @visited.add(find.block) { return }
     grown = @extend(find.block) else {
@@ -148,7 +152,13 @@ fn Search.grow(edit self, take find: Find) {
       return
     }
 
-    if not is_most(grown.size(), find.size()) { @finds.push(find) }
+    if not is_most(grown.size(), widest.size()) {
+      @finds.push(if is_most(grown.size(), find.size()) { widest } else { find })
+      widest = grown
+    } else if grown.size() >= widest.size() {
+      widest = grown
+    }
+
     find = grown
   }
 
