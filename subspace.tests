@@ -175,6 +175,22 @@ test "finds a group among flags and ratings" {
   expect groups_in(sample).map(found => "{found.description}") == ["c0 = 1 and c5 = 4 and c7 = 2"]
 }
 
+test "one value between two ratings doesn't break up a group" {
+  var sample = Sample.noise(5000, 5)
+  for column in 0..5 {
+    sample.fill(0, 5000, column, (edit rng) => F64(rng.between(1, 20)))
+  }
+
+  for column in 0..3 {
+    sample.fill(0, 500, column, (edit rng) => F64(rng.between(8, 10)))
+  }
+
+  // It's beside the group's ranges, or within them.
+  sample.records[4999] = List.filled(5, some(each(15.5, 8.5)))
+  expect groups_in(sample).map(found => "{found.description}")
+    == ["8 <= c0 <= 10 and 8 <= c1 <= 10 and 8 <= c2 <= 10"]
+}
+
 test "finds a group among skewed columns with wild outliers" {
   var sample = Sample.noise(3000, 8, each(1..=3))
   for column in 0..8 {
