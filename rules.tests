@@ -261,6 +261,34 @@ test "records that agree closely on a few columns are found, wherever they are" 
   }
 }
 
+test "a group is found whole on any coarse scale, despite values between its steps" (seed: u32) {
+  var rng = random.new(Int(seed) + 1)
+  var sample = Sample.noise(3000, 4, seed)
+  for column in 0..4 {
+    (levels, step) = (rng.between(10, 20), [1.0, 0.1, 0.25, 5.0][rng.below(4)])
+    sample.fill(0, 3000, column, (edit values) => step * F64(values.below(levels)))
+    lowest = rng.below(levels - 2)
+    if column < 3 {
+      sample.fill(0, 400, column, (edit values) => step * F64(lowest + values.below(3)))
+    }
+
+    // Either gaps were filled in with one value, or a few records are off the scale.
+    from = 400 + 600 * column
+    filler = step * (F64(rng.below(levels - 1)) + 0.05 + 0.9 * rng.float())
+    if rng.chance(0.5) {
+      sample.fill(from, from + rng.between(1, 300), column, (edit _values) => filler)
+    } else {
+      top = step * F64(levels - 1)
+      sample.fill(from, from + rng.between(1, 30), column, (edit values) => top * values.float())
+    }
+  }
+
+  groups = groups_in(find_groups(sample.names, sample.records, hardly_ever))
+  expect groups.any(found => {
+    found.columns == ["c0", "c1", "c2"] and found.members.count(row => row < 400) == 400
+  })
+}
+
 // The search may grow a pair of columns that has three quarters of the group, and then report a
 // narrower group that has half of that, if the rest lack a value. A few are lost at the edges too.
 test "a group isn't lost, whatever its records have or lack in other columns" (seed: u32) {
