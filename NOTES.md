@@ -35,6 +35,8 @@
 - A box is also dropped if, for each of its ranges, a simpler box that holds three quarters of it
   has more than `1 / min_density` of its own members in that range.
 - Cells that meet only at a corner, or across an empty stretch of a column, don't touch.
+- On a coarse scale, such as ratings, values one step apart do touch, even with a few others between
+  them. The step is the commonest distance between common values, or else the smallest distance.
 - Groups that touch stay apart if their whole wouldn't be dense enough. Cells that only linked them
   are then left out.
 - A record that's too short to have a column doesn't fit a range on it. `find_groups` refuses one.

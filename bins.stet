@@ -6,7 +6,8 @@
 
 must not panic
 
-import ./rounding { roundest }
+import ./ratings { Ratings }
+import ./rounding { half_distance, roundest }
 
 pub data Bin {
   // Round numbers that enclose this bin's values and no others.
@@ -16,6 +17,7 @@ pub data Bin {
   greatest: F64,
   // False for the first bin, and for one that follows an empty stretch.
   touches_previous: Bool,
+  is_between_ratings: Bool,  // Such a bin doesn't keep those on either side of it apart.
 }
 
 pub type Scale { pub readonly bins: List<Bin>, usual: Spread }
@@ -116,6 +118,7 @@ fn bin_of(values: [F64], from: Size, to: Size, ruler: Ruler) -> Bin {
     least,
     greatest,
     touches_previous: from > 0 and ruler.are_neighbors(values[from - 1], least),
+    is_between_ratings: ruler.ratings is some(ratings) and ratings.are_between(least, greatest),
   }
 }
 
@@ -123,12 +126,14 @@ fn bin_of(values: [F64], from: Size, to: Size, ruler: Ruler) -> Bin {
 type Ruler {
   parts: Int,
   whole: Spread,
-  usual: Spread,   // This leaves out the lowest and highest 1% of the values.
-  half_step: F64,  // Half the smallest distance between two different values.
+  usual: Spread,  // This leaves out the lowest and highest 1% of the values.
+  ratings: Ratings?,
+  // Half a step of the ratings, or else of the smallest distance between two different values.
+  half_step: F64,
 }
 
 fn Ruler.new(values: [F64], parts: Int) -> Ruler {
-  require values.size >= 1
+  require values.size >= 1, parts >= 1
 
   var half_step = F64.infinity()
   for i in 1..values.size {
@@ -137,10 +142,15 @@ fn Ruler.new(values: [F64], parts: Int) -> Ruler {
     }
   }
 
+  // A rating has at least a tenth of what a bin can hold.
+  ratings = Ratings.of(values, max(values.size / parts / 10, 2))
+  if ratings is some(scale) { half_step = scale.half_step }
+
   last = values.size - 1
   tail = values.size / 100
   whole = Spread { low: values[0], high: values[last] }
-  Ruler { parts, whole, usual: Spread { low: values[tail], high: values[last - tail] }, half_step }
+  usual = Spread { low: values[tail], high: values[last - tail] }
+  Ruler { parts, whole, usual, ratings, half_step }
 }
 
 // Whether two values are too far apart to share a bin.
@@ -162,9 +172,6 @@ fn Spread.share(self, low: F64, high: F64) -> F64 {
   if @half_length() == 0.0 { return 0.0 }
   half_distance(low.clamp(@low, @high), high.clamp(@low, @high)) / @half_length()
 }
-
-// The whole distance between two finite numbers can overflow.
-fn half_distance(low: F64, high: F64) -> F64 { high / 2.0 - low / 2.0 }
 
 fn step_up(number: F64, limit: F64) -> F64 {
   claim if number < limit { number < result <= limit }

@@ -264,7 +264,8 @@ pub fn Grid.crowded_spans(self, histogram: Histogram, min_density: F64) -> List<
 
     cell = Span { column: histogram.column, first: at, last: at }
     tally = @crowding(histogram, cell)
-    is_linked = is_linked and bin.touches_previous and tally.is_dense(1.0)
+    can_link = bin.is_between_ratings or tally.is_dense(1.0)
+    is_linked = is_linked and bin.touches_previous and can_link
     if not tally.is_dense(min_density) { continue }
     if is_linked { spans[spans.size - 1].last = at } else { spans.push(cell) }
     is_linked = true

@@ -1,4 +1,4 @@
-// Picks numbers that are easy to read.
+// Picks numbers that are easy to read, and measures between numbers of any size.
 
 must not panic
 
@@ -31,3 +31,6 @@ fn shortened(number: F64, least: F64) -> F64 {
 
   shortest
 }
+
+// The whole distance between two finite numbers can overflow.
+pub fn half_distance(low: F64, high: F64) -> F64 { high / 2.0 - low / 2.0 }

@@ -283,7 +283,9 @@ test "a group is found whole on any coarse scale, despite values between its ste
     }
   }
 
-  groups = groups_in(find_groups(sample.names, sample.records, hardly_ever))
+  // With ten steps, a pair of the group's columns is only about 1.4 times as dense as predicted.
+  options = Options { ..hardly_ever, min_density: 1.25 }
+  groups = groups_in(find_groups(sample.names, sample.records, options))
   expect groups.any(found => {
     found.columns == ["c0", "c1", "c2"] and found.members.count(row => row < 400) == 400
   })
