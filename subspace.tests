@@ -239,6 +239,13 @@ test "each option can rule a group out" {
   expect groups_in(sample, Options { resolution: 2 }).is_empty()
 }
 
+test "min_members applies to a whole group, and not to each of its boxes" {
+  var sample = Sample.noise(3000, 3)
+  sample.follow(1, 0, 2.0)
+  [found] = groups_in(sample, Options { min_members: 1500 }) else panic("there's one group")
+  expect recovers(found, 0, 3000)
+}
+
 test "a group is reported down to exactly its own density, and no further" {
   var sample = Sample.noise(0, 2)
   (inside, outside) = (each(31..=45), each(50..=60))
