@@ -199,6 +199,16 @@ test "the order of the records doesn't matter, whatever the table and options" (
   }) == groups_in(plain).map(found => ("{found}", found.density, found.members))
 }
 
+test "raising min_members only rules out the groups that have fewer" (seed: u32) {
+  sample = if seed % 2 == 0 { Sample.tangle(seed) } else { odd_table() }
+  options = Options { ..any_options(), min_members: 10, max_steps: 1 << 56 }
+  groups = groups_in(find_groups(sample.names, sample.records, options))
+  for found in groups {
+    stricter = Options { ..options, min_members: found.members.size }
+    expect groups_in(find_groups(sample.names, sample.records, stricter)).has(found)
+  }
+}
+
 fn within(max_steps: Size, sample: Sample, options: Options) -> Outcome {
   find_groups(sample.names, sample.records, Options { ..options, max_steps })
 }
