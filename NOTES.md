@@ -25,6 +25,7 @@
 ## Other rules
 - A group that holds more than `1 / min_density` of the records can't be dense enough, so isn't
   found.
+- Above 10, `min_members` only leaves out the groups that have fewer. It doesn't change the search.
 - A range is only tight if its records are also denser than an even spread over the column would be.
   The spread leaves out the lowest and highest 1% of the values.
 - A range takes in a cell at its edge if candidates are three times as common there as in the rest

@@ -19,6 +19,9 @@ pub type Range = description.Range
 pub type Description = description.Description
 pub type Group = group.Group
 
+// A group can be made of many small boxes, so the search doesn't ask more than this of one.
+const enough_for_a_box = 10
+
 pub data Options {
   // Each column has to make a group this many times as dense as independence predicts. At least 1.
   min_density: F64 = 1.5,
@@ -86,14 +89,15 @@ pub fn find_groups(names: [Text], records: [List<F64?>], options: Options = Opti
 
   cells = Grid.new(names, records, options.resolution else records.size.isqrt().clamp(4, 50))
   standard = Standard {
-    min_members: options.min_members,
+    min_members: min(options.min_members, enough_for_a_box),
     min_density: options.min_density,
     min_surprise: cells.pair_block_count().ln() - options.false_alarm_rate.ln(),
   }
 
   findings = search(cells, standard, Budget.new(options.max_steps))
   chains = join(prune(findings.finds, cells, standard), findings.finds + findings.spares, cells)
-  groups = without_explained(groups_of(chains, cells, names, records, standard))
+  joined = groups_of(chains, cells, names, records, standard)
+  groups = without_explained(joined.filter(found => found.members.size >= options.min_members))
   if findings.is_complete { :complete(groups) } else { :cut_short(groups) }
 }
 
