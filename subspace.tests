@@ -204,6 +204,15 @@ test "finds a group among skewed columns with wild outliers" {
   expect found.columns == ["c0", "c6", "c7"] and recovers(found, 0, 150)
 }
 
+test "finds a small group that's far beyond all the other records" {
+  var sample = Sample.noise(10_000, 4)
+  sample.plant(0, 10_000, List.filled_by(4, column => (column, 0.0)))
+  sample.plant(0, 90, [(0, 100.0), (1, 100.0), (2, 100.0)])
+  if each(false, true) { sample.records[9999] = List.filled(4, some(99_999.0)) }
+  [found] = groups_in(sample) else panic("there's one group")
+  expect found.columns == ["c0", "c1", "c2"] and recovers(found, 0, 90)
+}
+
 test "the printed ranges pick out exactly the members" {
   var sample = Sample.noise(2000, 5)
   sample.plant(0, 200, [(1, -0.000031), (3, 0.000072)], 0.000001)
