@@ -271,6 +271,23 @@ test "records that agree closely on a few columns are found, wherever they are" 
   }
 }
 
+test "a group is found however far it is from the rest, whatever its share" (seed: u32) {
+  var rng = random.new(Int(seed) + 1)
+  var sample = Sample.noise(8000, 3, seed)
+  size = rng.between(40, 120)
+  for column in 0..2 {
+    distance = (if rng.chance(0.5) { 1.0 } else { -1.0 }) * 10.0.pow(2.5 + 4.0 * rng.float())
+    sample.plant(0, size, [(column, distance)], distance.abs() * 0.02 * rng.float())
+    if rng.chance(0.5) { sample.records[size + column][column] = distance * 1000.0 }
+  }
+
+  groups = groups_in(find_groups(sample.names, sample.records, hardly_ever))
+  expect groups.any(found => {
+    hits = found.members.count(row => row < size)
+    found.columns == ["c0", "c1"] and hits * 4 >= max(size, found.members.size) * 3
+  })
+}
+
 test "a group is found whole on any coarse scale, despite values between its steps" (seed: u32) {
   var rng = random.new(Int(seed) + 1)
   var sample = Sample.noise(3000, 4, seed)
