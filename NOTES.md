@@ -27,7 +27,7 @@
   found.
 - Above 10, `min_members` only leaves out the groups that have fewer. It doesn't change the search.
 - A range is only tight if its records are also denser than an even spread over the column would be.
-  The spread leaves out the lowest and highest 1% of the values.
+  The spread leaves out the lowest and highest 1% of the values, but always reaches the range.
 - A range takes in a cell at its edge if candidates are three times as common there as in the rest
   of the column. So a group with soft edges loses a few of its records.
 - Further columns that together keep at least three quarters of a group's members replace that group

@@ -23,13 +23,13 @@ pub data Bin {
 pub type Scale { pub readonly bins: List<Bin>, usual: Spread }
   claim @bins.size == 0 or not @bins[0].touches_previous
 
-// Returns the width of some bins as a share of the column's usual spread, from 0 to 1.
+// Returns the width of some bins, from 0 to 1, as a share of the column's usual spread when that's
+// stretched to reach them.
 pub fn Scale.width(self, first: Size, last: Size) -> F64 {
   require first <= last < @bins.size
 
-  length = @usual.half_length()
-  if length == 0.0 { return 0.0 }
-  min(half_distance(@bins[first].least, @bins[last].greatest) / length, 1.0)
+  if @usual.half_length() == 0.0 { return 0.0 }
+  @usual.stretched_share(@bins[first].least, @bins[last].greatest)
 }
 
 // Divides some finite values into bins, in ascending order. Equal values always share a bin.
@@ -153,9 +153,11 @@ fn Ruler.new(values: [F64], parts: Int) -> Ruler {
   Ruler { parts, whole, usual, ratings, half_step }
 }
 
-// Whether two values are too far apart to share a bin.
+// Whether two values are too far apart to share a bin. The last test is for the tails, where one
+// wild outlier makes any other distance a small share of the whole.
 fn Ruler.are_far(self, low: F64, high: F64) -> Bool {
   max(@usual.share(low, high), @whole.share(low, high)) > 1.0 / F64(@parts)
+    or @usual.stretched_share(low, high) > 0.5
 }
 
 // Values on a coarse scale, such as ratings from 1 to 5, are neighbors if they're one step apart.
@@ -171,6 +173,11 @@ fn Spread.half_length(self) -> F64 { half_distance(@low, @high) }
 fn Spread.share(self, low: F64, high: F64) -> F64 {
   if @half_length() == 0.0 { return 0.0 }
   half_distance(low.clamp(@low, @high), high.clamp(@low, @high)) / @half_length()
+}
+
+// The same, once the spread has been stretched to reach both values.
+fn Spread.stretched_share(self, low: F64, high: F64) -> F64 {
+  Spread { low: min(@low, low), high: max(@high, high) }.share(low, high)
 }
 
 fn step_up(number: F64, limit: F64) -> F64 {

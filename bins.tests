@@ -41,7 +41,7 @@ test "a lone value in a tail gets short edges too" {
 
 test "a sparse tail is as wide as it looks" {
   scale = divide(whole_numbers(1000) + [1200.0, 1400.0, 1600.0], 10)
-  expect scale.width(scale.bins.size - 3, scale.bins.size - 1).is_near(0.4, 0.01)
+  expect scale.width(scale.bins.size - 3, scale.bins.size - 1).is_near(400.0 / 1590.0, 0.01)
 }
 
 fn expect_partition(values: [F64], parts: Int) {
