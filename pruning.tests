@@ -1,0 +1,23 @@
+import ./budget { Budget }
+import ./samples { Sample }
+import ./search { search }
+
+type Stage = search | pruning
+
+// Returns how many groups there are after a stage, in a table that has many small ones.
+// test/many_groups.py measures the work that each stage adds.
+fn count_after(stage: Stage, group_count: Size) -> Int {
+  var sample = Sample.noise(10_000, 3)
+  for at in 0..group_count {
+    (x, y) = (5.0 * F64(at % 20), 5.0 * F64(at / 20))
+    sample.plant(20 * at, 20 * at + 20, [(0, x), (1, y), (2, 5.0 * F64(at * 7 % 19))], 0.0)
+  }
+
+  grid = Grid.new(sample.names, sample.records, 100)
+  standard = Standard { min_members: 10, min_density: 1.5, min_surprise: 10.0 }
+  finds = search(grid, standard, Budget.new(1 << 56)).finds
+  if stage is :search { return finds.size }
+  prune(finds, grid, standard).size
+}
+
+test "pruning keeps many small groups" { expect count_after(:pruning, 40) >= 40 }
