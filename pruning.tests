@@ -1,8 +1,10 @@
 import ./budget { Budget }
+import ./joining { groups_of, join }
+import ./overlaps { without_explained }
 import ./samples { Sample }
 import ./search { search }
 
-type Stage = search | pruning
+type Stage = search | pruning | reporting
 
 // Returns how many groups there are after a stage, in a table that has many small ones.
 // test/many_groups.py measures the work that each stage adds.
@@ -17,7 +19,10 @@ fn count_after(stage: Stage, group_count: Size) -> Int {
   standard = Standard { min_members: 10, min_density: 1.5, min_surprise: 10.0 }
   finds = search(grid, standard, Budget.new(1 << 56)).finds
   if stage is :search { return finds.size }
-  prune(finds, grid, standard).size
+  kept = prune(finds, grid, standard)
+  if stage is :pruning { return kept.size }
+  chains = join(kept, finds, grid)
+  without_explained(groups_of(chains, grid, sample.names, sample.records, standard)).size
 }
 
-test "pruning keeps many small groups" { expect count_after(:pruning, 40) >= 40 }
+test "every stage keeps many small groups" { expect count_after(each(Stage.all), 40) >= 40 }

@@ -19,7 +19,7 @@ def work(groups, stage):
 
 
 failed = False
-for earlier, stage in [("search", "pruning")]:
+for earlier, stage in [("search", "pruning"), ("pruning", "reporting")]:
     few, many = ((work(n, stage) - work(n, earlier)) // n for n in (FEW, MANY))
     print(f"{stage}: {few} units of work for each of {FEW} groups, and {many} for each of {MANY}")
     failed = failed or many > 2 * few
