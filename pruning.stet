@@ -20,8 +20,9 @@ pub fn prune(finds: [Find], grid: Grid, standard: Standard) -> List<Find> {
     if not repeats(find, distinct, grid, standard) { distinct.push(find) }
   }
 
+  grouped = grouped_by_column(distinct, grid)
   tight = distinct.filter(find => {
-    not find.block.any(span => is_left_over(find, span, distinct, grid, standard))
+    not find.block.any(span => is_left_over(find, span, grouped[span.column], grid, standard))
   })
 
   prove every each in tight { finds.has(each) }
@@ -53,6 +54,11 @@ fn may_account_for(other: Find, find: Find, rows: [Size], grid: Grid) -> Bool {
   // A find may lie wholly within a simpler one, since it has a column that the other lacks.
   if other.is_simpler_than(find) { return false }
 
+  // This saves looking at the records of most pairs of finds, which can't have any in common.
+  if other.block.any(a => find.block.any(b => a.column == b.column and not a.overlaps(b))) {
+    return false
+  }
+
   // The two have to rest on the same columns, or else be largely the same records.
   other.block.count(span => has_column(find.block, span.column)) >= 2
     or other.is_half_within(rows, grid)
@@ -80,10 +86,12 @@ fn implies(find: Find, span: Span, grid: Grid, standard: Standard) -> Bool {
 
 // When a large group crowds into one part of a column, all the other records are denser in the rest
 // of it than independence predicts. Returns true if that's all there is to this span of a find.
-fn is_left_over(find: Find, span: Span, others: [Find], grid: Grid, standard: Standard) -> Bool {
-  proved require find.is_on(grid) and grid.has_span(span) and are_on(others, grid)
+fn is_left_over(find: Find, span: Span, grouped: BitSet, grid: Grid, standard: Standard) -> Bool {
+  proved require find.is_on(grid)
+    and grid.has_span(span)
+    and have_values(grouped, span.column, grid)
 
-  tally = tally_without(grouped_elsewhere(span, others, grid), find, span, grid)
+  tally = tally_without(outside(span, grouped, grid), find, span, grid)
 
   // If the span has most of the remaining records, then they really are gathered there.
   if is_most(tally.in_range, tally.population) { return false }
@@ -92,19 +100,32 @@ fn is_left_over(find: Find, span: Span, others: [Find], grid: Grid, standard: St
   not tally.stands_out(standard.min_density) or tally.surprise() < standard.min_surprise / 2.0
 }
 
-// Returns the records that some find gathers in a span's column, but outside the span.
-fn grouped_elsewhere(span: Span, finds: [Find], grid: Grid) -> BitSet {
-  proved require grid.has_span(span) and are_on(finds, grid)
-  claim are_outside(result, span, grid)
+// Returns, for each column, the records that some find gathers in it.
+fn grouped_by_column(finds: [Find], grid: Grid) -> List<BitSet> {
+  proved require are_on(finds, grid)
+  claim result.size == grid.columns.size
+  claim every column, rows in result { have_values(rows, column, grid) }
+
+  List.filled_by(grid.columns.size, column => grouped_in(column, finds, grid))
+}
+
+fn grouped_in(column: Size, finds: [Find], grid: Grid) -> BitSet {
+  proved require are_on(finds, grid)
+  claim have_values(result, column, grid)
 
   var rows = BitSet.new()
   for find in finds {
-    invariant every row: Size {
-      if rows.has(row) { row < grid.record_count and grid.has_value(row, span.column) }
-    }
+    invariant have_values(rows, column, grid)
 
-    if has_column(find.block, span.column) { rows.add_all(BitSet.of(grid.rows_in(find.block))) }
+    if has_column(find.block, column) { rows.add_all(BitSet.of(grid.rows_in(find.block))) }
   }
+
+  rows
+}
+
+fn outside(span: Span, take rows: BitSet, grid: Grid) -> BitSet {
+  proved require grid.has_span(span) and have_values(rows, span.column, grid)
+  claim are_outside(result, span, grid)
 
   rows.remove_all(BitSet.of(grid.rows_in([span])))
   rows
@@ -130,5 +151,11 @@ spec fn are_outside(rows: BitSet, span: Span, grid: Grid) -> Bool {
     if rows.has(row) {
       row < grid.record_count and grid.has_value(row, span.column) and not grid.is_in(row, span)
     }
+  }
+}
+
+spec fn have_values(rows: BitSet, column: Size, grid: Grid) -> Bool {
+  every row: Size {
+    if rows.has(row) { row < grid.record_count and grid.has_value(row, column) }
   }
 }

@@ -6,13 +6,14 @@ import ./search { search }
 
 type Stage = search | pruning | reporting
 
-// Returns how many groups there are after a stage, in a table that has many small ones.
+// Returns how many groups there are after a stage, in a table where they share out 2,000 records.
 // test/many_groups.py measures the work that each stage adds.
 fn count_after(stage: Stage, group_count: Size) -> Int {
   var sample = Sample.noise(10_000, 3)
+  size = 2000 / group_count
   for at in 0..group_count {
     (x, y) = (5.0 * F64(at % 20), 5.0 * F64(at / 20))
-    sample.plant(20 * at, 20 * at + 20, [(0, x), (1, y), (2, 5.0 * F64(at * 7 % 19))], 0.0)
+    sample.plant(size * at, size * (at + 1), [(0, x), (1, y), (2, 5.0 * F64(at * 7 % 19))], 0.0)
   }
 
   grid = Grid.new(sample.names, sample.records, 100)

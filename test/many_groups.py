@@ -1,5 +1,5 @@
 #!/usr/bin/env python3
-"""Checks that the work after the search grows no faster than the number of groups.
+"""Checks that the work after the search grows about as the number of groups does.
 
 No budget covers that work. `stet eval --cost` counts it, on the tables in pruning.tests.
 """
@@ -22,6 +22,6 @@ failed = False
 for earlier, stage in [("search", "pruning"), ("pruning", "reporting")]:
     few, many = ((work(n, stage) - work(n, earlier)) // n for n in (FEW, MANY))
     print(f"{stage}: {few} units of work for each of {FEW} groups, and {many} for each of {MANY}")
-    failed = failed or many > 2 * few
+    failed = failed or many > 1.25 * few
 
 sys.exit(failed)
