@@ -35,6 +35,13 @@ test "a find joins two that don't touch each other" {
     == ["(x = 0 and y = 0) or (x = 0 and y = 1) or (x = 1 and y = 1)", "x = 2 and y = 2"]
 }
 
+test "a description leaves out a box that lies within another" {
+  records = table_of([[9, 9, 1], [9, 9, 1], [1, 1, 90]])
+  square = find_of((0, 1), (0, 1))
+  inner = each(cell(0, 0), cell(1, 1), square)
+  expect joined([inner, square], records, 1.2) == ["0 <= x <= 1 and 0 <= y <= 1"]
+}
+
 test "finds stay apart if their whole wouldn't be dense enough" {
   records = table_of([[20, 5, 10], [5, 20, 0], [10, 0, 30]])
   arms = [find_of((1, 1), (0, 1)), find_of((0, 1), (1, 1))]
