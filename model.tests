@@ -39,6 +39,12 @@ pub fn expected_members(description: Description, records: [List<F64?>], column:
   F64(fitting) / F64(present.size)
 }
 
+pub fn lies_within(box: [Range], other: [Range]) -> Bool {
+  other.all(outer => box.any(inner => {
+    inner.column == outer.column and outer.low <= inner.low and inner.high <= outer.high
+  }))
+}
+
 // Reads a description back from how it prints.
 pub fn parse(text: Str, names: [Text]) -> Description {
   alternatives = text.split_text(" or ").map(box => {

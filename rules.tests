@@ -33,6 +33,7 @@ fn expect_rules(found: Group, sample: Sample, options: Options) {
   for ranges in found.description.alternatives {
     expect ranges.map(range => sample.names[range.column]) == found.columns
     expect ranges.map(range => range.name) == found.columns
+    expect found.description.alternatives.count(other => model.lies_within(ranges, other)) == 1
   }
 
   var weakest = F64.infinity()
