@@ -26,6 +26,12 @@ pub fn Span.overlaps(self, other: Span) -> Bool {
 
 pub fn has_column(block: [Span], column: Size) -> Bool { block.any(span => span.column == column) }
 
+pub fn lies_within(block: [Span], other: [Span]) -> Bool {
+  other.all(outer => block.any(span => {
+    span.column == outer.column and outer.first <= span.first and span.last <= outer.last
+  }))
+}
+
 // Returns the block with this span added, in place of any that it had for the same column.
 pub fn with_span(block: [Span], span: Span) -> Block {
   claim every each in result { each == span or block.has(each) }

@@ -4,7 +4,7 @@ must not panic
 
 import ./description { Description }
 import ./finds { Find, are_on }
-import ./grid { Grid }
+import ./grid { Grid, lies_within }
 import ./group { Group, is_in_terms_of, keeps_rules }
 import ./independence { Standard }
 import ./proofs/agreement { find_qualifies, is_box_of }
@@ -33,7 +33,7 @@ pub fn groups_of(
 
   var groups = List<Group>()
   for chain in chains {
-    whole = describe(chain.finds + chain.links, grid)
+    whole = describe(outermost(chain.finds + chain.links), grid)
     if Group.of(whole, names, records, standard) is some(group) {
       groups.push(group)
       continue
@@ -112,6 +112,22 @@ fn touches(find: Find, chain: Chain, grid: Grid) -> Bool {
 
   chain.finds.any(other => grid.touch(find.core, other.core))
     or chain.links.any(other => grid.touch(find.core, other.core))
+}
+
+// Leaves out each find that lies within another, since it would only lengthen a description.
+fn outermost(finds: [Find]) -> List<Find> {
+  claim every find in result { finds.has(find) }
+
+  var kept = List<Find>()
+  for find in finds {
+    invariant every each in kept { finds.has(each) }
+
+    if kept.any(other => lies_within(find.block, other.block)) { continue }
+    kept.retain(other => not lies_within(other.block, find.block))
+    kept.push(find)
+  }
+
+  kept
 }
 
 // The alternatives go from low values to high.
