@@ -37,7 +37,7 @@ pub fn search(grid: Grid, standard: Standard, take budget: Budget) -> Findings {
   claim never uses Grid.rows_in except [Search.rows_in]
   claim never uses Grid.histogram except [Search.histogram]
   claim never uses Grid.count_within except [Search.were_grown]
-  claim never uses Grid.count_within_any except [Search.is_shadow, Search.were_grown]
+  claim never uses Grid.count_within_any except [Grid.count_possible, Search.were_grown]
   claim never uses Grid.count_possible except [Search.is_shadow]
 
   var state = Search { grid, standard, budget }
