@@ -8,6 +8,14 @@
   would. Both are options.
 - **When do simpler groups "explain" one?** Here it's when the group is little more than their
   overlap (rule 4). That goes even for an overlap that's larger than chance would make it.
+- **Should a group that's most of the table be found?** One with over `1 / min_density` of the
+  records isn't dense enough. Worse, chance lumps within it can be reported in its place. A lower
+  `min_density` finds it whole, but lets in weaker groups everywhere.
+- **Is a narrower group enough?** One that keeps three quarters of a group's members replaces it, so
+  two groups that share 80% of their records come back as just their overlap. The other choice is to
+  report all three.
+- **Should copies of a record count once?** Here each counts, so a table of noise that's been loaded
+  twice has groups. But on flags and ratings, equal records are real evidence.
 
 ## Rules that must always hold
 1. A record is a member of a group exactly when it fits the group's description.
@@ -23,8 +31,6 @@
 6. Records that agree closely on a few columns are found, and pure noise gives no groups.
 
 ## Other rules
-- A group that holds more than `1 / min_density` of the records can't be dense enough, so isn't
-  found.
 - Above 10, `min_members` only leaves out the groups that have fewer. It doesn't change the search.
 - A range is only tight if its records are also denser than an even spread over the column would be.
   The spread leaves out the lowest and highest 1% of the values, but always reaches the range.
@@ -32,7 +38,7 @@
   of the column. So a group with soft edges loses a few of its records.
 - Further columns that together keep at least three quarters of a group's members replace that group
   with the narrower one. If they keep fewer, both can be reported.
-- A member that only lacks a value in those columns counts as kept, if at least half really are.
+  A member that only lacks a value there counts as kept, as long as half of the members really are.
 - A box is also dropped if, for each of its ranges, a simpler box that holds three quarters of it
   has more than `1 / min_density` of its own members in that range.
 - Cells that meet only at a corner, or across an empty stretch of a column, don't touch.

@@ -57,7 +57,7 @@ optional, as in `subspace.Options { min_members: 50 }`.
 | `min_density` | 1.5 | Each column has to make a group this many times as dense as independence predicts. |
 | `false_alarm_rate` | 0.01 | Roughly how often pure noise may give a group. Raise it, as far as 1, for a small table. |
 | `min_members` | 10 | The smallest group to report. |
-| `resolution` | √records, from 4 to 50 | A bin holds at most one part in this many of a column's values, and of their spread. |
+| `resolution` | √records, from 4 to 50 | A bin holds at most one part in this many of a column's values, and of their spread. With only ten or so records to a bin, even a large group can be missed. |
 | `max_steps` | 10 billion | The search's budget. A step looks at one value or one cell. Binning, pruning and listing members aren't counted. |
 
 ## How it works
@@ -73,10 +73,13 @@ optional, as in `subspace.Options { min_members: 50 }`.
 The search is greedy, so `:complete` means that it finished, and not that no other group exists. A
 group has to show in some pair of its columns, and needs a few dozen records to stand out from
 chance. Many columns that rise and fall together give a few dozen overlapping groups and use up the
-budget quickly, so keep just one or two of them.
+budget quickly, and even a column and its copy can give dozens. Keep just one of them. Remove
+records that were entered twice too, since copies pass for groups. A group that's over two thirds of
+the table needs a lower `min_density`, or only stray pieces of it are reported.
 
 On one core, 10,000 records of forty columns take about 0.3 s, and a million take 12 s and about
-1 GB with the records. Time grows with the square of the number of columns.
+1 GB with the records. Time grows with the square of the number of columns, so 2,000 records of a
+thousand take about three minutes. Each group that's found also takes a few passes over the records.
 
 ## What's proved, and what isn't
 The rules are in NOTES.md. These are proved for every call of `find_groups`:
@@ -89,7 +92,8 @@ The rules are in NOTES.md. These are proved for every call of `find_groups`:
 - A group has more members than it would on average if any one of its columns were shuffled among
   the records that have a value there. Its `density` is the least of those ratios, as a float, and
   is at least `min_density`. This and the two minimums are checked on every call, before a group is
-  reported. A single box that the search accepted is proved to pass that check.
+  reported. A single box that the search accepted is proved to pass that check, unless it has too
+  few members.
 - No group that's returned is explained by the others, as rule 4 defines it. This is checked on
   every call too, after joining, and that check is proved to drop nothing else.
 - The search has one budget, of `max_steps`, and the outcome is `:cut_short` exactly when that
@@ -100,7 +104,10 @@ The rules are in NOTES.md. These are proved for every call of `find_groups`:
 The proofs assume that Stet's libraries do what they say. They'd all still hold if no group were
 ever found, so much is only tested:
 - **Finding groups.** Generated tables have one or two groups planted in them, and each has to be
-  found with at least three quarters of its records. Harder shapes have hand-picked examples.
+  found with at least three quarters of its records. Others have a group on a coarse scale, or far
+  from the other records. Where narrower groups and missing values cut into a group, only a third of
+  its records have to be reported. Harder shapes have hand-picked examples.
+- **Raising `min_members`** from 10 keeps every group that's large enough, on generated tables.
 - **Noise.** Generated tables of independent columns give no groups at a `false_alarm_rate` of one
   in a million, and 500 fixed ones stay within the rate at 0.01 and 0.1.
 - **A larger budget gives the same answer** as a complete search. The compiler keeps the search from
@@ -108,6 +115,7 @@ ever found, so much is only tested:
   budget that's enough.
 - **The rest of the search's work is paid for.** test/work.py measures the work for each step on six
   tables. It would miss a new unpaid loop that added less than about a third to each of them.
+  test/many_groups.py checks that the work after the search grows about as the groups do.
 - **The order of the records doesn't matter,** and **printed ranges are exact,** on generated
   tables.
 - Which `Problem` is reported, the order of the groups, joining, the rest of pruning, the test
