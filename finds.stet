@@ -34,9 +34,7 @@ pub fn blocks_of(finds: [Find], grid: Grid) -> List<Block> {
   proved require are_on(finds, grid)
   claim result.size == finds.size and every block in result { grid.has_spans(block) }
 
-  blocks = finds.map(find => find.block)
-  prove every at, find in finds { grid.has_spans(find.block) and blocks[at] == find.block }
-  blocks
+  finds.map(find => find.block)
 }
 
 // Three quarters is the line between the same group and a part of it.

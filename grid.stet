@@ -113,11 +113,7 @@ pub fn Grid.rows_in(self, block: [Span]) -> List<Size> {
 
     span = spans[at]
     bin_at = @columns[span.column].bin_at
-    spec before = rows
     rows.retain(row => span.first <= bin_at[row] <= span.last)
-    prove every row in 0..@record_count {
-      is_among(row, rows) == (is_among(row, before) and @is_in(row, span))
-    }
   }
 
   prove every row in 0..@record_count { @is_within(row, spans) == @is_within(row, block) }

@@ -120,8 +120,6 @@ fn outermost(finds: [Find]) -> List<Find> {
 
   var kept = List<Find>()
   for find in finds {
-    invariant every each in kept { finds.has(each) }
-
     if kept.any(other => lies_within(find.block, other.block)) { continue }
     kept.retain(other => not lies_within(other.block, find.block))
     kept.push(find)

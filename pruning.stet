@@ -115,8 +115,6 @@ fn grouped_in(column: Size, finds: [Find], grid: Grid) -> BitSet {
 
   var rows = BitSet.new()
   for find in finds {
-    invariant have_values(rows, column, grid)
-
     if has_column(find.block, column) { rows.add_all(BitSet.of(grid.rows_in(find.block))) }
   }
 
