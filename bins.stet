@@ -177,7 +177,8 @@ fn Spread.share(self, low: F64, high: F64) -> F64 {
 
 // The same, once the spread has been stretched to reach both values.
 fn Spread.stretched_share(self, low: F64, high: F64) -> F64 {
-  Spread { low: min(@low, low), high: max(@high, high) }.share(low, high)
+  length = half_distance(min(@low, low), max(@high, high))
+  if length == 0.0 { 0.0 } else { half_distance(low, high) / length }
 }
 
 fn step_up(number: F64, limit: F64) -> F64 {
