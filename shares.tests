@@ -1,0 +1,76 @@
+// Groups that have most of a table, or most of another group.
+
+import ./samples { Sample }
+import ./subspace { Group, find_groups }
+
+// Ten columns of whole numbers. Each cell gets the next x of a fixed sequence, and is x mod 100
+// unless `cell` gives a value for its row and column.
+fn table_of(record_count: Size, cell: fn(Int, Int, Int) -> Int?) -> Sample {
+  var sample = Sample.noise(record_count, 10), x = 1
+  for row in 0..record_count {
+    for column in 0..10 {
+      x = 48271 * x % 2147483647
+      sample.records[row][column] = F64(cell(row, column, x) else x % 100)
+    }
+  }
+
+  sample
+}
+
+// The records from `from` up to `to`, and where their values start in some columns.
+data Planted { from: Int, to: Int, starts: List<(Int, Int)> }
+
+fn Planted.start(self, row: Int, column: Int) -> Int? {
+  if not (@from <= row < @to) { return none }
+  (try @starts.first_where(((own, _)) => own == column)).1
+}
+
+fn table_with(record_count: Size, planted: [Planted], width: Int = 10) -> Sample {
+  table_of(record_count, (row, column, x) => {
+    planted.filter_map(one => one.start(row, column)).first().map(start => start + x % width)
+  })
+}
+
+fn groups_in(sample: Sample) -> List<Group> {
+  :complete(groups) = find_groups(sample.names, sample.records) else {
+    panic("the search was cut short")
+  }
+
+  groups
+}
+
+// Expects just these groups, each with 95% of its planted records and about this many members.
+fn expect_groups(sample: Sample, expected: [(Planted, Int)]) {
+  groups = groups_in(sample)
+  expect groups.size == expected.size
+  for (planted, size) in expected {
+    columns = planted.starts.map(((column, _)) => "c{column}")
+    expect groups.any(found => {
+      hits = found.members.count(row => planted.from <= row < planted.to)
+      found.columns == columns
+        and hits * 100 >= (planted.to - planted.from) * 95
+        and (found.members.size - size).abs() * 100 <= size * 5
+    })
+  }
+}
+
+test "two groups that share most of their records are reported, and their overlap isn't" {
+  first = Planted { from: 0, to: 500, starts: [(1, 20), (2, 50)] }
+  second = Planted { from: 100, to: 600, starts: [(5, 10), (6, 70)] }
+  expect_groups(table_with(3000, [first, second]), [(first, 528), (second, 517)])
+}
+
+test "a group is reported beside a narrower one that has most of its records" {
+  simpler = Planted { from: 0, to: 500, starts: [(1, 20), (2, 50)] }
+  narrower = Planted { from: 100, to: 500, starts: [(1, 20), (2, 50), (5, 10)] }
+  expect_groups(table_with(3000, [simpler, narrower]), [(simpler, 528), (narrower, 415)])
+}
+
+test "a group with soft edges is one group" {
+  soft = Planted { from: 0, to: 500, starts: [(1, 20), (2, 50), (5, 10), (6, 70)] }
+  sample = table_of(3000, (row, column, x) => {
+    soft.start(row, column).map(start => start + x % 10 + x / 10 % 10)
+  })
+
+  expect_groups(sample, [(soft, 505)])
+}
