@@ -11,9 +11,6 @@
 - **Should a group that's most of the table be found?** One with over `1 / min_density` of the
   records isn't dense enough. Worse, chance lumps within it can be reported in its place. A lower
   `min_density` finds it whole, but lets in weaker groups everywhere.
-- **Is a narrower group enough?** One that keeps three quarters of a group's members replaces it, so
-  two groups that share 80% of their records come back as just their overlap. The other choice is to
-  report all three.
 - **Should copies of a record count once?** Here each counts, so a table of noise that's been loaded
   twice has groups. But on flags and ratings, equal records are real evidence.
 
@@ -28,7 +25,8 @@
    share.
 5. A search that was cut short by its budget says so. One that says it's complete gives the answer
    that any larger budget would.
-6. Records that agree closely on a few columns are found, and pure noise gives no groups.
+6. Records that agree closely on a few columns are found, also when most of them are in another
+   group too. Pure noise gives no groups.
 
 ## Other rules
 - Above 10, `min_members` only leaves out the groups that have fewer. It doesn't change the search.
@@ -36,9 +34,13 @@
   The spread leaves out the lowest and highest 1% of the values, but always reaches the range.
 - A range takes in a cell at its edge if candidates are three times as common there as in the rest
   of the column. So a group with soft edges loses a few of its records.
-- Further columns that together keep at least three quarters of a group's members replace that group
-  with the narrower one. If they keep fewer, both can be reported.
-  A member that only lacks a value there counts as kept, as long as half of the members really are.
+- A narrower group replaces a simpler one only if the members that it leaves out wouldn't be a group
+  by themselves. Otherwise both are reported, unless rule 4 drops the narrower. Several narrower
+  groups can replace one between them.
+- A member that only lacks a value, or lies just past a soft edge, doesn't count as left out, as long
+  as the narrower group really has half of the members. An edge is soft for as far as candidates are
+  one and a half times as common there as in the column beyond.
+- A box that has three quarters of its members in stronger boxes of the same columns is dropped.
 - A box is also dropped if, for each of its ranges, a simpler box that holds three quarters of it
   has more than `1 / min_density` of its own members in that range.
 - Cells that meet only at a corner, or across an empty stretch of a column, don't touch.

@@ -60,6 +60,16 @@ optional, as in `subspace.Options { min_members: 50 }`.
 | `resolution` | √records, from 4 to 50 | A bin holds at most one part in this many of a column's values, and of their spread. With only ten or so records to a bin, even a large group can be missed. |
 | `max_steps` | 10 billion | The search's budget. A step looks at one value or one cell. Binning, pruning and listing members aren't counted. |
 
+### Groups that share records
+A narrower group replaces a simpler one only if the members that it leaves out wouldn't be a group by
+themselves, in the table without the rest. Otherwise the simpler one is reported too, and the
+narrower one goes if it's only the overlap of simpler ones. Members that lack a value, or lie just
+past a soft edge, don't count as left out, as long as the narrower group really has half of them all.
+
+If too few are left out to tell from chance, they count as no group. They need half the evidence that
+a new group does. For two ranges that are each a tenth of their column, in 3,000 records, that's
+about 50 records. Tighter ranges need fewer, down to 10.
+
 ## How it works
 1. Each column is divided into bins with round edges (bins.stet).
 2. From each bin, it looks for crowded cells in every other column, and joins those that touch. It
@@ -105,8 +115,10 @@ The proofs assume that Stet's libraries do what they say. They'd all still hold 
 ever found, so much is only tested:
 - **Finding groups.** Generated tables have one or two groups planted in them, and each has to be
   found with at least three quarters of its records. Others have a group on a coarse scale, or far
-  from the other records. Where narrower groups and missing values cut into a group, only a third of
-  its records have to be reported. Harder shapes have hand-picked examples.
+  from the other records. Others have two groups that share most of their records, or one with soft
+  edges that has to stay one. Where narrower groups and missing values cut into a group, nearly half
+  of its records have to be reported, and all but a few dozen of those that lack no value. Harder
+  shapes have hand-picked examples.
 - **Raising `min_members`** from 10 keeps every group that's large enough, on generated tables.
 - **Noise.** Generated tables of independent columns give no groups at a `false_alarm_rate` of one
   in a million, and 500 fixed ones stay within the rate at 0.01 and 0.1.

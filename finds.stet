@@ -9,6 +9,7 @@ import ./proofs/lists { are_rows }
 pub data Find {
   block: Block,
   core: Block,           // The block's crowded cells, without their fringe.
+  reach: Block,          // The block and what lies just past its soft edges.
   tallies: List<Tally>,  // One for each of the block's spans.
 }
 
@@ -23,11 +24,24 @@ pub fn Find.is_simpler_than(self, other: Find) -> Bool {
   @block.size < other.block.size and @block.all(span => has_column(other.block, span.column))
 }
 
+// Whether two finds' ranges rule out a common member. This saves looking at the records of most
+// pairs of finds.
+pub fn Find.is_apart_from(self, other: Find) -> Bool {
+  @block.any(a => other.block.any(b => a.column == b.column and not a.overlaps(b)))
+}
+
 // Whether at least half of a find's members are among these records.
 pub fn Find.is_half_within(self, rows: [Size], grid: Grid) -> Bool {
   proved require @is_on(grid) and are_rows(rows, grid.record_count)
 
   rows.size * 2 >= @size() and grid.count_within(rows, @block) * 2 >= @size()
+}
+
+// Whether at least half of these records are a find's members.
+pub fn Find.has_half_of(self, rows: [Size], grid: Grid) -> Bool {
+  proved require @is_on(grid) and are_rows(rows, grid.record_count)
+
+  @size() * 2 >= rows.size and grid.count_within(rows, @block) * 2 >= rows.size
 }
 
 pub fn blocks_of(finds: [Find], grid: Grid) -> List<Block> {
@@ -37,21 +51,47 @@ pub fn blocks_of(finds: [Find], grid: Grid) -> List<Block> {
   finds.map(find => find.block)
 }
 
+pub fn reaches_of(finds: [Find], grid: Grid) -> List<Block> {
+  proved require are_on(finds, grid)
+  claim result.size == finds.size and every block in result { grid.has_spans(block) }
+
+  finds.map(find => find.reach)
+}
+
 // Three quarters is the line between the same group and a part of it.
 pub fn is_most(part: Size, whole: Size) -> Bool { part * 4 >= whole * 3 }
 
-// Whether most of a find's members are accounted for elsewhere, or the rest wouldn't make a group.
-pub fn Find.is_echo(self, accounted_for: Size, standard: Standard) -> Bool {
+// Whether a find, whose members are `rows`, is only an echo of some others: the members that they
+// leave out wouldn't be a group by themselves.
+pub fn Find.is_echo(self, rows: [Size], others: [Find], grid: Grid, standard: Standard) -> Bool {
+  proved require @is_on(grid) and are_on(others, grid) and are_rows(rows, grid.record_count)
+
+  // Boxes in the same columns differ only in their edges.
+  alike = others.filter(other => @has_columns_of(other))
+  if is_most(grid.count_within_any(rows, blocks_of(alike, grid)), rows.size) { return true }
+
+  // A member that only lacks a value, or is just past a soft edge, isn't left out. But that takes a
+  // find that really has half of them, or a column that few records have would pass for the rest.
+  holders = others.filter(other => not @has_columns_of(other) and other.has_half_of(rows, grid))
+  kept = grid.count_possible(rows, blocks_of(others, grid), reaches_of(holders, grid))
+  not @is_group_without(kept, standard)
+}
+
+// Whether a find would meet a standard if this many of its members had never existed.
+pub fn Find.is_group_without(self, count: Size, standard: Standard) -> Bool {
   proved require @has_one_size()
 
-  is_most(accounted_for, @size())
-    or @tallies.any(tally => not standard.accepts(tally.without_members(accounted_for)))
+  count < @size() and @tallies.all(tally => standard.accepts(tally.without_members(count)))
+}
+
+fn Find.has_columns_of(self, other: Find) -> Bool {
+  @block.size == other.block.size and @block.all(span => has_column(other.block, span.column))
 }
 
 // The claims are written in these terms.
 
 pub spec fn Find.is_on(self, grid: Grid) -> Bool {
-  grid.is_block(@block) and grid.is_block(@core) and @has_one_size()
+  grid.is_block(@block) and grid.is_block(@core) and grid.has_spans(@reach) and @has_one_size()
 }
 
 pub spec fn are_on(finds: [Find], grid: Grid) -> Bool {

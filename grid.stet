@@ -7,12 +7,15 @@ part proofs/grid
 import ./bins { is_finite }
 import ./column { Column, bin_in, count_below, is_bin_of }
 import ./description { Range }
-import ./independence { Count, Tally, is_denser, max_records }
+import ./independence { Count, Tally, max_records }
 import ./proofs/lists { are_rows, count_rows, is_among }
 
 // A cell is on a span's fringe if it's this many times as dense as the rest of the column. Most of
 // its records then belong with the span's.
 const fringe_density = 3.0
+
+// Past the fringe, an edge is soft for as long as it's this many times as dense.
+const soft_edge_density = 1.5
 
 // The bins from `first` to `last` of one column.
 pub data Span { column: Size, first: Size, last: Size }
@@ -120,16 +123,16 @@ pub fn Grid.rows_in(self, block: [Span]) -> List<Size> {
   rows
 }
 
-// Counts the records among `rows` that are in one of the blocks. If at least half of them are, so
-// do those that might be but for missing values. Otherwise a block with a column that few records
-// have would pass for all the records that lack it.
-pub fn Grid.count_possible(self, rows: [Size], blocks: [Block]) -> Int {
+// Counts the records among `rows` that are in one of the blocks, or might be in one of the `loose`
+// ones but for missing values.
+pub fn Grid.count_possible(self, rows: [Size], blocks: [Block], loose: [Block]) -> Int {
   proved require are_rows(rows, @record_count) and every block in blocks { @has_spans(block) }
+  proved require every block in loose { @has_spans(block) }
   claim 0 <= result <= rows.size
 
-  surely = @count_within_any(rows, blocks)
-  if surely * 2 < rows.size { return surely }
-  rows.count(row => blocks.any(block => @may_be_in(row, block)))
+  rows.count(row => {
+    blocks.any(block => @holds(row, block)) or loose.any(block => @may_be_in(row, block))
+  })
 }
 
 fn Grid.holds(self, row: Size, block: [Span]) -> Bool {
@@ -297,8 +300,39 @@ fn Grid.is_fringe(self, histogram: Histogram, bin: Size, core: Tally) -> Bool {
   proved require @could_have(histogram) and bin < @bin_count(histogram.column)
 
   cell = @tally(histogram, Span { column: histogram.column, first: bin, last: bin })
-  observed = cell.members * (core.population - core.in_range)
-  is_denser(observed, (core.candidates - core.members) * cell.in_range, fringe_density)
+  cell.outdoes_rest(core, fringe_density)
+}
+
+// Widens a span for as long as the histogram's records keep thinning out on either side of it.
+pub fn Grid.with_soft_edges(self, histogram: Histogram, span: Span) -> Span {
+  proved require @could_have(histogram) and @has_span(span) and span.column == histogram.column
+  claim @has_span(result) and result.column == span.column
+
+  width = @columns[span.column].scale.width(span.first, span.last)
+  var reach = span
+  for distance in 1..@bin_count(span.column) {
+    if distance <= span.first {
+      below = Span { ..span, first: span.first - distance, last: reach.first - 1 }
+      if @is_soft_edge(histogram, below, reach, width) { reach.first = below.first }
+    }
+
+    if span.last + distance < @bin_count(span.column) {
+      above = Span { ..span, first: reach.last + 1, last: span.last + distance }
+      if @is_soft_edge(histogram, above, reach, width) { reach.last = above.last }
+    }
+  }
+
+  reach
+}
+
+// Stragglers are sparse, so cells may be judged together, up to the width of the span itself.
+fn Grid.is_soft_edge(self, histogram: Histogram, cells: Span, reach: Span, width: F64) -> Bool {
+  proved require @could_have(histogram) and @has_span(cells) and @has_span(reach)
+  proved require cells.column == histogram.column and reach.column == histogram.column
+
+  scale = @columns[cells.column].scale
+  (cells.first == cells.last or scale.width(cells.first, cells.last) <= width)
+    and @tally(histogram, cells).outdoes_rest(@tally(histogram, reach), soft_edge_density)
 }
 
 // The claims are written in these terms.

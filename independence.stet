@@ -37,6 +37,12 @@ pub fn Standard.accepts(self, tally: Tally) -> Bool {
     and tally.surprise() >= @min_surprise
 }
 
+// A second look is at fewer records, and isn't one of a search's many tries. So half the evidence
+// will do.
+pub fn Standard.for_second_look(self) -> Standard {
+  Standard { ..self, min_surprise: @min_surprise / 2.0 }
+}
+
 // Whether there are `min_density` times the members that independence predicts.
 pub fn Tally.is_dense(self, min_density: F64) -> Bool {
   is_denser(@members * @population, @candidates * @in_range, min_density)
@@ -44,8 +50,12 @@ pub fn Tally.is_dense(self, min_density: F64) -> Bool {
 
 // Whether candidates are `min_density` times as common inside the range as outside it. Unlike
 // `is_dense`, this doesn't get harder as the range comes to hold more of the population.
-pub fn Tally.stands_out(self, min_density: F64) -> Bool {
-  is_denser(@members * (@population - @in_range), (@candidates - @members) * @in_range, min_density)
+pub fn Tally.stands_out(self, min_density: F64) -> Bool { @outdoes_rest(self, min_density) }
+
+// Whether candidates are `density` times as common in this range as outside another one.
+pub fn Tally.outdoes_rest(self, other: Tally, density: F64) -> Bool {
+  observed = @members * (other.population - other.in_range)
+  is_denser(observed, (other.candidates - other.members) * @in_range, density)
 }
 
 // Callers multiply both sides by their denominators, which keeps them whole. It divides as a

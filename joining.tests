@@ -12,7 +12,7 @@ fn table_of(counts: [[Size; 3]]) -> List<List<F64?>> {
 
 fn find_of(x: (Size, Size), y: (Size, Size)) -> Find {
   block = [Span { column: 0, first: x.0, last: x.1 }, Span { column: 1, first: y.0, last: y.1 }]
-  Find { block, core: block, tallies: [] }
+  Find { block, core: block, reach: block, tallies: [] }
 }
 
 fn cell(x: Size, y: Size) -> Find { find_of((x, x), (y, y)) }

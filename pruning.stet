@@ -3,7 +3,7 @@
 must not panic
 
 import bitset { BitSet }
-import ./finds { Find, are_on, blocks_of, is_most }
+import ./finds { Find, are_on, is_most }
 import ./grid { Grid, Span, has_column, room_for_both, without_column }
 import ./independence { Standard, Tally, is_denser }
 import ./proofs/lists { are_rows }
@@ -44,7 +44,7 @@ fn repeats(find: Find, stronger: [Find], grid: Grid, standard: Standard) -> Bool
 
   rows = grid.rows_in(find.block)
   related = stronger.filter(other => may_account_for(other, find, rows, grid))
-  find.is_echo(grid.count_possible(rows, blocks_of(related, grid)), standard)
+  find.is_echo(rows, related, grid, standard.for_second_look())
 }
 
 // Sharing members isn't enough, since a record may belong to unrelated groups.
@@ -52,12 +52,7 @@ fn may_account_for(other: Find, find: Find, rows: [Size], grid: Grid) -> Bool {
   proved require other.is_on(grid) and are_rows(rows, grid.record_count)
 
   // A find may lie wholly within a simpler one, since it has a column that the other lacks.
-  if other.is_simpler_than(find) { return false }
-
-  // This saves looking at the records of most pairs of finds, which can't have any in common.
-  if other.block.any(a => find.block.any(b => a.column == b.column and not a.overlaps(b))) {
-    return false
-  }
+  if other.is_simpler_than(find) or other.is_apart_from(find) { return false }
 
   // The two have to rest on the same columns, or else be largely the same records.
   other.block.count(span => has_column(find.block, span.column)) >= 2
@@ -96,8 +91,8 @@ fn is_left_over(find: Find, span: Span, grouped: BitSet, grid: Grid, standard: S
   // If the span has most of the remaining records, then they really are gathered there.
   if is_most(tally.in_range, tally.population) { return false }
 
-  // This is a second look at fewer records, so half the evidence will do.
-  not tally.stands_out(standard.min_density) or tally.surprise() < standard.min_surprise / 2.0
+  not tally.stands_out(standard.min_density)
+    or tally.surprise() < standard.for_second_look().min_surprise
 }
 
 // Returns, for each column, the records that some find gathers in it.

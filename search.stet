@@ -9,12 +9,12 @@
 must not panic
 
 import ./budget { Budget, OutOfSteps }
-import ./finds { Find, are_on, blocks_of, is_enough, is_most }
+import ./finds { Find, are_on, blocks_of, is_enough, is_most, reaches_of }
 import ./grid {
   Block, Grid, Histogram, Span, across_other_spans, has_column, true_tally, with_span,
   without_column,
 }
-import ./independence { Standard, Tally }
+import ./independence { Count, Standard, Tally }
 import ./proofs/lists { are_rows }
 
 // A start holds only a slice of its group, so it's followed up on this share of the evidence that
@@ -36,9 +36,9 @@ pub fn search(grid: Grid, standard: Standard, take budget: Budget) -> Findings {
   // Records are only read by these methods, and each claims that it pays first.
   claim never uses Grid.rows_in except [Search.rows_in]
   claim never uses Grid.histogram except [Search.histogram]
-  claim never uses Grid.count_within except [Search.were_grown]
-  claim never uses Grid.count_within_any except [Grid.count_possible, Search.were_grown]
-  claim never uses Grid.count_possible except [Search.is_shadow]
+  claim never uses Grid.count_within except [Search.is_echo, Search.were_grown]
+  claim never uses Grid.count_within_any except [Search.count_within_any, Search.is_echo]
+  claim never uses Grid.count_possible except [Search.is_echo]
 
   var state = Search { grid, standard, budget }
   state.explore() catch OutOfSteps(_) {
@@ -76,7 +76,7 @@ spec fn Search.is_sound(self, find: Find) -> Bool {
 }
 
 // A span where a block's records crowd together.
-type Lead { span: Span, surprise: F64 }
+type Lead { span: Span, members: Count, surprise: F64 }
 
 fn Search.explore(edit self) {
   for column in 0..@grid.columns.size {
@@ -96,8 +96,8 @@ fn Search.start_from(edit self, start: Span) {
     pair = @fit(seed) else continue
     @pair_cores.get_or_insert(columns, []).push(pair.core)
     rows = @rows_in(pair.block)
-    if @is_shadow(pair, rows) { continue }
-    if @were_grown(rows) {
+    if @is_shadow(pair, rows, @hint_standard()) { continue }
+    if @were_grown(pair, rows) {
       @spares.push(pair)
       continue
     }
@@ -107,70 +107,93 @@ fn Search.start_from(edit self, start: Span) {
   }
 }
 
-// A group shows in every pair of its columns, and only needs to be grown from one of them.
-fn Search.is_shadow(edit self, pair: Find, rows: [Size]) -> Bool {
-  proved require pair.is_on(@grid) and are_rows(rows, @grid.record_count)
-  claim before Grid.count_possible(_, counted, blocks) { has_just_paid(counted.size * blocks.size) }
+// The members that a narrower find leaves out of a pair may only stand out in further columns. So a
+// hint of them is reason enough to grow it.
+fn Search.hint_standard(self) -> Standard {
+  Standard { ..@standard, min_density: 1.0, min_surprise: hint_share * @standard.min_surprise }
+}
 
-  for at in 0..@finds.size {
+// Whether a narrower find leaves out nothing of this one that would meet a standard. A group shows
+// in every subset of its columns, and only needs to be grown and reported once.
+fn Search.is_shadow(edit self, find: Find, rows: [Size], standard: Standard) -> Bool {
+  proved require find.is_on(@grid) and are_rows(rows, @grid.record_count)
+
+  for at in reverse 0..@finds.size {
     @budget.spend(@finds[at].block.size)
-    if not pair.is_simpler_than(@finds[at]) { continue }
-    @budget.spend(rows.size, times: @finds[at].block.size)
-    if pair.is_echo(@grid.count_possible(rows, [@finds[at].block]), @standard) { return true }
+    if not find.is_simpler_than(@finds[at]) or find.is_apart_from(@finds[at]) { continue }
+    if @is_echo(find, rows, [@finds[at]], standard) { return true }
   }
 
   false
 }
 
-// Where many columns rise and fall together, their pairs keep picking out the same records.
-fn Search.were_grown(edit self, rows: [Size]) -> Bool {
-  proved require are_rows(rows, @grid.record_count)
+fn Search.is_echo(edit self, find: Find, rows: [Size], others: [Find], standard: Standard) -> Bool {
+  proved require find.is_on(@grid) and are_on(others, @grid) and are_rows(rows, @grid.record_count)
   claim before Grid.count_within(_, counted, _) { has_just_paid(counted.size) }
-  claim before Grid.count_within_any(_, counted, blocks) {
-    has_just_paid(counted.size * blocks.size)
-  }
+  claim before Grid.count_within_any(_, counted, all) { has_just_paid(counted.size * all.size) }
+  claim before Grid.count_possible(_, counted, all, _) { has_just_paid(counted.size * all.size) }
+
+  // The rows are read twice: for the finds that hold half of them, and for what all of them keep.
+  for other in others { @budget.spend(rows.size, times: other.block.size) }
+  @budget.spend(rows.size, times: others.size)
+  find.is_echo(rows, others, @grid, standard)
+}
+
+// Where many columns rise and fall together, their pairs keep picking out the same records.
+fn Search.were_grown(edit self, pair: Find, rows: [Size]) -> Bool {
+  proved require pair.is_on(@grid) and are_rows(rows, @grid.record_count)
+  claim before Grid.count_within(_, counted, _) { has_just_paid(counted.size) }
 
   @budget.spend(rows.size, times: @grown_pairs.size)
   twins = @grown_pairs.filter(other => other.is_half_within(rows, @grid))
-  prove rows.size * twins.size <= rows.size * @grown_pairs.size
-  is_most(@grid.count_within_any(rows, blocks_of(twins, @grid)), rows.size)
+  if not is_most(@count_within_any(rows, blocks_of(twins, @grid)), rows.size) { return false }
+
+  // If half of them were grown in this pair's own columns, what counts is what that left out.
+  narrower = @finds.filter(find => pair.is_simpler_than(find) and not pair.is_apart_from(find))
+  @budget.spend(rows.size, times: narrower.size)
+  if narrower.any(find => find.has_half_of(rows, @grid)) {
+    return @is_echo(pair, rows, narrower, @hint_standard())
+  }
+
+  not pair.is_group_without(@count_within_any(rows, reaches_of(twins, @grid)), @hint_standard())
 }
 
-// Adds one column at a time, for as long as one meets the standard. A column that keeps most of the
-// members is a better account of the same group. Any other marks out a group within the group, so
-// both are kept. The same goes for several columns whose small losses add up.
+// Adds one column at a time, for as long as one meets the standard. Each stage on the way is kept
+// too, unless a narrower find is a better account of the same group.
 fn Search.grow(edit self, take find: Find) {
   proved require @is_sound(find)
 
-  var widest = find  // The largest account of the group that `find` describes.
-  for added in 0..@grid.columns.size {
-    invariant @is_sound(find) and @is_sound(widest) and find.block.size > added
+  var stages = List<Find>()
+  while @visited.add(find.block) {
+    decreases @grid.columns.size - find.block.size
+    invariant @is_sound(find) and every stage in stages { @is_sound(stage) }
 
-    if not @visited.add(find.block) { return }
     grown = @extend(find.block) else {
       @finds.push(find)
-      return
+      break
     }
 
-    if not is_most(grown.size(), widest.size()) {
-      @finds.push(if is_most(grown.size(), find.size()) { widest } else { find })
-      widest = grown
-    } else if grown.size() >= widest.size() {
-      widest = grown
-    }
-
-    find = grown
+    proof pigeonhole_in_range(grown.block, span => span.column, 0, @grid.columns.size)
+    stages.push(replace(edit find, grown))
   }
 
-  proof pigeonhole_in_range(find.block, span => span.column, 0, @grid.columns.size)
-  panic("a block can't have more columns than the grid")
+  var last_kept = find.size()
+  for stage in stages.reversed() {
+    is_replaced = last_kept * 2 >= stage.size()
+      and @is_shadow(stage, @rows_in(stage.block), @standard.for_second_look())
+    if is_replaced { continue }
+    last_kept = stage.size()
+    @finds.push(stage)
+  }
 }
 
+// The column that keeps the most members goes first, so that a group has all of its own columns
+// before it's narrowed to its overlap with another.
 fn Search.extend(edit self, block: [Span]) -> Find? {
   proved require @grid.is_block(block)
   claim if succeeds and result is some(find) { @is_sound(find) and find.block.size > block.size }
 
-  for lead in @leads_from(block) {
+  for lead in @leads_from(block).sorted_by(lead => -lead.members) {
     if @fit(with_span(block, lead.span)) is some(find) { return find }
   }
 
@@ -206,7 +229,10 @@ fn Search.leads_in(self, histogram: Histogram) -> List<Lead> {
   }
 
   spans = @grid.crowded_spans(histogram, @standard.min_density)
-  spans.map(span => Lead { span, surprise: @grid.crowding(histogram, span).surprise() })
+  spans.map(span => {
+    tally = @grid.crowding(histogram, span)
+    Lead { span, members: tally.members, surprise: tally.surprise() }
+  })
 }
 
 // Fits a block to the records around it. Returns none unless every column then meets the standard.
@@ -273,7 +299,7 @@ fn Search.check(edit self, block: Block, core: Block) -> Find? {
   proved require @grid.is_block(block) and @grid.is_block(core)
   claim if succeeds and result is some(find) { @is_sound(find) and find.block == block }
 
-  var tallies = List<Tally>()
+  var tallies = List<Tally>(), reach = Block()
   for at, span in block {
     invariant tallies.size == at
     invariant every i in 0..at {
@@ -285,9 +311,10 @@ fn Search.check(edit self, block: Block, core: Block) -> Find? {
     proof true_tally(@grid, histogram, tally, block, span)
     if not @standard.accepts(tally) { return none }
     tallies.push(tally)
+    reach.push(@grid.with_soft_edges(histogram, span))
   }
 
-  Find { block, core, tallies }
+  Find { block, core, reach, tallies }
 }
 
 // Returns the histogram, in one of a block's columns, of the records that fit its other spans.
@@ -312,6 +339,16 @@ fn Search.histogram(edit self, rows: [Size], column: Size) -> Histogram {
 
   @budget.spend(rows.size + @grid.bin_count(column))
   @grid.histogram(rows, column)
+}
+
+fn Search.count_within_any(edit self, rows: [Size], blocks: [Block]) -> Int {
+  proved require are_rows(rows, @grid.record_count)
+  proved require every block in blocks { @grid.has_spans(block) }
+  claim before Grid.count_within_any(_, counted, all) { has_just_paid(counted.size * all.size) }
+  claim if succeeds { 0 <= result <= rows.size }
+
+  @budget.spend(rows.size, times: blocks.size)
+  @grid.count_within_any(rows, blocks)
 }
 
 fn Search.rows_in(edit self, block: [Span]) -> List<Size> {

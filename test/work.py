@@ -16,7 +16,7 @@ CASES = [
     ("bins", 20_000_000, 95),
     ("columns", 6_000_000, 180),
     ("width", 25_000_000, 16),
-    ("finds", 4_000_000, 55),
+    ("finds", 2_400_000, 55),
     ("pairs", 30_000_000, 12),
 ]
 
