@@ -54,6 +54,46 @@ fn expect_groups(sample: Sample, expected: [(Planted, Int)]) {
   }
 }
 
+fn first_records(count: Int) -> Planted {
+  Planted { from: 0, to: count, starts: [(1, 20), (2, 50), (3, 80)] }
+}
+
+test "the tables are filled in as the owner's were" {
+  record = table_with(1, [first_records(1)]).records[0]
+  expect record.filter_map(value => value)
+    == [71.0, 24.0, 56.0, 87.0, 41.0, 83.0, 61.0, 5.0, 91.0, 31.0]
+}
+
+test "a group that's most of the table is reported whole, with its true density" {
+  (count, size, density) = each((1300, 1302, 1.45), (1800, 1800, 1.1))
+  sample = table_with(2000, [first_records(count)])
+  expect_groups(sample, [(first_records(count), size)])
+  expect (groups_in(sample)[0].density - density).abs() < 0.02
+}
+
+test "a large group is reported beside a small one that it overlaps" {
+  small = Planted { from: 1300, to: 1500, starts: [(5, 10), (6, 70)] }
+  sample = table_with(2000, [first_records(1400), small])
+  expect_groups(sample, [(first_records(1400), 1400), (small, 217)])
+}
+
+test "a wide group that's just short of min_density is reported whole" {
+  wide = Planted { from: 0, to: 800, starts: [(1, 20), (2, 50)] }
+  sample = table_with(2000, [wide], width: 25)
+  expect_groups(sample, [(wide, 871)])
+  expect (groups_in(sample)[0].density - 1.47).abs() < 0.02
+}
+
+test "most of the table isn't a group if independence predicts it" {
+  sample = table_of(2000, (row, column, x) => match column {
+    1 if row % 10 < 7 => 20 + x % 10
+    2 if row % 100 < 70 => 50 + x % 10
+    else => none
+  })
+
+  expect_groups(sample, [])
+}
+
 test "two groups that share most of their records are reported, and their overlap isn't" {
   first = Planted { from: 0, to: 500, starts: [(1, 20), (2, 50)] }
   second = Planted { from: 100, to: 600, starts: [(5, 10), (6, 70)] }
