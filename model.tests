@@ -39,6 +39,29 @@ pub fn expected_members(description: Description, records: [List<F64?>], column:
   F64(fitting) / F64(present.size)
 }
 
+// Counts the records that have values in all of a description's columns.
+pub fn complete_count(description: Description, records: [List<F64?>]) -> Int {
+  records.count(record => description.alternatives[0].all(range => {
+    record[range.column] is some(value) and not value.is_nan()
+  }))
+}
+
+// A group may fall below `min_density` if it's over a third of the records that have values in all
+// of its columns. Its odds among those then have to be `min_density` times what's predicted.
+pub fn is_dense_enough(
+  description: Description,
+  records: [List<F64?>],
+  column: Size,
+  min_density: F64,
+) -> Bool {
+  size = F64(members(description, records).size)
+  expected = expected_members(description, records, column)
+  complete = F64(complete_count(description, records))
+  odds = size / (complete - size) / (expected / (complete - expected))
+  size >= min_density * expected * (1.0 - 1e-12)
+    or (complete < 3.0 * size and size < complete and odds >= min_density * (1.0 - 1e-12))
+}
+
 pub fn lies_within(box: [Range], other: [Range]) -> Bool {
   other.all(outer => box.any(inner => {
     inner.column == outer.column and outer.low <= inner.low and inner.high <= outer.high

@@ -40,11 +40,19 @@ fn expect_rules(found: Group, sample: Sample, options: Options) {
   for range in found.description.alternatives[0] {
     expected = model.expected_members(found.description, sample.records, range.column)
     expect F64(found.members.size) > expected
+    expect model.is_dense_enough(
+      found.description, sample.records, range.column, options.min_density,
+    )
     weakest = min(weakest, F64(found.members.size) / expected)
     expect found.members.all(row => sample.records[row][range.column] is some(v) and not v.is_nan())
   }
 
-  expect found.density.is_near(weakest, 1e-9) and found.density >= options.min_density
+  expect found.density.is_near(weakest, 1e-9)
+  expect found.density >= options.min_density or is_large(found, sample)
+}
+
+fn is_large(found: Group, sample: Sample) -> Bool {
+  found.members.size * 3 > model.complete_count(found.description, sample.records)
 }
 
 // Pruning asks more of a box than rule 4 does: some range has to pick out something denser among
@@ -91,7 +99,7 @@ test "the groups of any table keep the rules" (
   for found in checked_groups(sample, options) {
     for range in found.description.alternatives[0] {
       expected = model.expected_members(found.description, sample.records, range.column)
-      expect F64(found.members.size) >= min_density * expected
+      expect F64(found.members.size) >= min_density * expected or is_large(found, sample)
     }
   }
 }
@@ -317,6 +325,60 @@ test "a group is found whole on any coarse scale, despite values between its ste
   expect groups.any(found => {
     found.columns == ["c0", "c1", "c2"] and found.members.count(row => row < 400) == 400
   })
+}
+
+// Each column of the large group may lack some values. The small one may lie within it or outside.
+test "a group is reported whole and alone, whatever its share of the table" (seed: u32) {
+  var rng = random.new(Int(seed) + 1)
+  var sample = Sample.noise(1200, 7, seed)
+  var columns = List.filled_by(7, column => Size(column))
+  rng.shuffle(edit columns)
+  (size, small) = (rng.between(400, 1080), rng.below(1100))
+  var planted = List<(List<Size>, Int, Int)>()
+  planted.push((columns[..rng.between(2, 4)].sorted(), 0, size))
+
+  // Within a smaller host, a group is dense enough in the host's columns to gain those too.
+  if size >= 840 and rng.chance(0.5) { planted.push((columns[4..6].sorted(), small, small + 100)) }
+  for (own, from, to) in planted {
+    for column in own {
+      (start, width, is_soft) = (90.0 * rng.float(), 10.0 * rng.float(), rng.chance(0.5))
+      sample.fill(from, to, column, (edit values) => {
+        start + width * if is_soft { 0.5 + values.normal() / 4.0 } else { values.float() }
+      })
+    }
+  }
+
+  lacking = if rng.chance(0.5) { 0.1 * rng.float() } else { 0.0 }
+  for edit record in sample.records {
+    for column in planted[0].0 {
+      if rng.chance(lacking) { record[column] = none }
+    }
+  }
+
+  groups = groups_in(find_groups(sample.names, sample.records, hardly_ever))
+  expect groups.size == planted.size
+  for (own, from, to) in planted {
+    complete =
+      sample.records[from..to].count(record => own.all(column => record[column] is not none))
+    expect groups.any(found => {
+      found.columns == own.map(column => sample.names[column])
+        and found.members.count(row => from <= row < to) * 4 >= complete * 3
+    })
+  }
+}
+
+test "independent columns give no groups, however sharply each is peaked" (seed: u32) {
+  var rng = random.new(Int(seed) + 1)
+  var sample = Sample.noise(rng.between(50, 1500), 4, seed)
+  for column in 0..4 {
+    (share, start) = (rng.float().sqrt(), 90.0 * rng.float())
+    width = [0.0, 0.01, 1.0, 10.0][rng.below(4)]
+    sample.fill(0, sample.records.size, column, (edit values) => {
+      if values.chance(share) { start + width * values.float() } else { 100.0 * values.float() }
+    })
+  }
+
+  expect find_groups(sample.names, sample.records, hardly_ever) == :complete([])
 }
 
 // The two may have some columns in common, or the second may have all of the first one's.
