@@ -87,6 +87,17 @@ pub fn Column.population(self) -> Count {
   @rows.size
 }
 
+// Returns the first and last bins of the values from one rank to another, counting from 0.
+pub fn Column.bins_between(self, low: Size, high: Size) -> (Size, Size) {
+  require low <= high < @population()
+  claim result.0 <= result.1 < @scale.bins.size
+
+  (first, last) = (@bin_at[@rows[low]], @bin_at[@rows[high]])
+  prove last < @scale.bins.size
+  prove high < @starts[last + 1]
+  (first, last)
+}
+
 // Returns the records in the bins from `first` to `last`.
 pub fn Column.rows_in(self, first: Size, last: Size) -> [Size] {
   require first <= last < @scale.bins.size

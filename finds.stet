@@ -3,14 +3,18 @@
 must not panic
 
 import ./grid { Block, Grid, has_column }
-import ./independence { Count, Standard, Tally }
+import ./independence { Count, Standard, Tally, is_large, least_density }
 import ./proofs/lists { are_rows }
+
+// Below this many times `min_density`, chance makes some of a group's cells crowded and others not.
+const clearly_crowded = 1.25
 
 pub data Find {
   block: Block,
   core: Block,           // The block's crowded cells, without their fringe.
   reach: Block,          // The block and what lies just past its soft edges.
   tallies: List<Tally>,  // One for each of the block's spans.
+  complete: Count,       // How many records have values in all of its columns.
 }
 
 pub fn Find.size(self) -> Count {
@@ -19,9 +23,30 @@ pub fn Find.size(self) -> Count {
   @tallies[0].members
 }
 
+pub fn Find.is_large(self) -> Bool {
+  proved require @tallies.size >= 1
+
+  is_large(@size(), @complete)
+}
+
+// Whether a find has so many of the records that its cells aren't clearly crowded.
+pub fn Find.is_dominant(self, standard: Standard) -> Bool {
+  proved require @tallies.size >= 1
+
+  @is_large() and not @is_dense(clearly_crowded * standard.min_density)
+}
+
+pub fn Find.is_dense(self, min_density: F64) -> Bool {
+  @tallies.all(tally => tally.is_dense(min_density))
+}
+
 // Whether `other` has all of this find's columns, and more.
 pub fn Find.is_simpler_than(self, other: Find) -> Bool {
-  @block.size < other.block.size and @block.all(span => has_column(other.block, span.column))
+  @block.size < other.block.size and @has_only_columns_of(other)
+}
+
+pub fn Find.has_only_columns_of(self, other: Find) -> Bool {
+  @block.all(span => has_column(other.block, span.column))
 }
 
 // Whether two finds' ranges rule out a common member. This saves looking at the records of most
@@ -81,11 +106,13 @@ pub fn Find.is_echo(self, rows: [Size], others: [Find], grid: Grid, standard: St
 pub fn Find.is_group_without(self, count: Size, standard: Standard) -> Bool {
   proved require @has_one_size()
 
-  count < @size() and @tallies.all(tally => standard.accepts(tally.without_members(count)))
+  if count >= @size() { return false }
+  own = standard.for_group(@size() - count, @complete - count)
+  @tallies.all(tally => own.accepts(tally.without_members(count)))
 }
 
 fn Find.has_columns_of(self, other: Find) -> Bool {
-  @block.size == other.block.size and @block.all(span => has_column(other.block, span.column))
+  @block.size == other.block.size and @has_only_columns_of(other)
 }
 
 // The claims are written in these terms.
@@ -98,20 +125,28 @@ pub spec fn are_on(finds: [Find], grid: Grid) -> Bool {
   every find in finds { find.is_on(grid) }
 }
 
-// Whether each of a find's columns has its true tally, which is large and dense enough.
-pub spec fn Find.meets(self, standard: Standard, grid: Grid) -> Bool {
-  @tallies.size == @block.size and every at, tally in @tallies {
-    grid.is_tally_of(tally, @block, @block[at]) and is_enough(tally, standard)
-  }
+// Whether a find has its true counts.
+pub spec fn Find.is_true_to(self, grid: Grid) -> Bool {
+  @tallies.size == @block.size
+    and @complete == grid.records_with_all(@block.map(span => span.column))
+    and every at, tally in @tallies { grid.is_tally_of(tally, @block, @block[at]) }
 }
 
-pub spec fn is_enough(tally: Tally, standard: Standard) -> Bool {
+// Whether it's also large and dense enough in each of its columns.
+pub spec fn Find.meets(self, standard: Standard, grid: Grid) -> Bool {
+  @is_true_to(grid) and every tally in @tallies { is_enough(tally, @complete, standard) }
+}
+
+pub spec fn is_enough(tally: Tally, complete: Int, standard: Standard) -> Bool {
   (observed, predicted) = (tally.members * tally.population, tally.candidates * tally.in_range)
+  least = least_density(standard.min_density, tally.members, complete)
   tally.members >= standard.min_members
     and observed > predicted
-    and F64(observed) / F64(predicted) >= standard.min_density
+    and F64(observed) / F64(predicted) >= least
 }
 
 spec fn Find.has_one_size(self) -> Bool {
-  @tallies.size >= 1 and every tally in @tallies { tally.members == @tallies[0].members }
+  @tallies.size >= 1
+    and @tallies[0].members <= @complete
+    and every tally in @tallies { tally.members == @tallies[0].members }
 }

@@ -17,6 +17,10 @@ const fringe_density = 3.0
 // Past the fringe, an edge is soft for as long as it's this many times as dense.
 const soft_edge_density = 1.5
 
+// A large group is hardly above the prediction, so chance would cut off its ends if they had to
+// reach all of it. This share of it is still well above the rest of the column.
+const large_baseline = 0.8
+
 // The bins from `first` to `last` of one column.
 pub data Span { column: Size, first: Size, last: Size }
 
@@ -101,6 +105,60 @@ pub fn Grid.count(self, span: Span) -> Count {
   claim result == @records_in(span)
 
   @columns[span.column].rows_in(span.first, span.last).size
+}
+
+// Whether a span has `min_density` times the records that an even spread would put there.
+pub fn Grid.is_peak(self, span: Span, min_density: F64) -> Bool {
+  proved require @has_span(span)
+
+  column = @columns[span.column]
+  evenly = column.scale.width(span.first, span.last) * F64(column.population())
+  F64(@count(span)) >= min_density * evenly
+}
+
+// Returns the bins around a column's quartiles, where those are peaks. Any range that has over a
+// third of the values takes in a quartile. A span has up to `size` values, apart from ties.
+pub fn Grid.quartile_peaks(self, column: Size, size: Size, min_density: F64) -> List<Span> {
+  require column < @columns.size
+  claim @has_spans(result)
+
+  population = @columns[column].population()
+  var peaks = List<Span>()
+  if population == 0 { return peaks }
+  for quarters in 1..4 {
+    invariant @has_spans(peaks)
+
+    // The wide span may reach out of a peak that its middle is in.
+    rank = population * quarters / 4
+    wide = @span_around(column, rank, min(population / 4, size) / 2)
+    span = if @is_peak(wide, min_density) { wide } else { @span_around(column, rank, 0) }
+    if @is_peak(span, min_density) { peaks.push_unique(span) }
+  }
+
+  peaks
+}
+
+fn Grid.span_around(self, column: Size, rank: Size, radius: Size) -> Span {
+  require column < @columns.size, radius <= rank, rank + radius < @columns[column].population()
+  claim @has_span(result)
+
+  (first, last) = @columns[column].bins_between(rank - radius, rank + radius)
+  Span { column, first, last }
+}
+
+// Counts the records that have values in all of these columns.
+pub fn Grid.count_complete(self, columns: [Size]) -> Count {
+  proved require every column in columns { column < @columns.size }
+  claim result == @records_with_all(columns)
+
+  var count = 0
+  for row in 0..@record_count {
+    invariant count == range_list(0, row).count(done => @has_values(done, columns))
+
+    if columns.all(at => @columns[at].bin_at[row] < @bin_count(at)) { count += 1 }
+  }
+
+  count
 }
 
 // Returns the records in a block, in no particular order.
@@ -253,6 +311,16 @@ pub fn Grid.crowding(self, histogram: Histogram, span: Span) -> Tally {
   Tally { ..tally, in_range: max(tally.in_range, evenly) }
 }
 
+// Tallies a span among just the records of a wider one.
+pub fn Grid.tally_within(self, histogram: Histogram, span: Span, wider: Span) -> Tally {
+  proved require @could_have(histogram) and @has_span(span) and @has_span(wider)
+  proved require span.column == histogram.column and wider.column == histogram.column
+  proved require wider.first <= span.first and span.last <= wider.last
+
+  whole = @tally(histogram, wider)
+  Tally { ..@tally(histogram, span), population: whole.in_range, candidates: whole.members }
+}
+
 // Finds the cells where the histogram's records are crowded, and joins those that touch. Chance
 // alone thins out some cells of a group, so one that's at all above the prediction still links its
 // neighbors.
@@ -277,6 +345,46 @@ pub fn Grid.crowded_spans(self, histogram: Histogram, min_density: F64) -> List<
   }
 
   spans
+}
+
+// Finds the spans that have over a third of the histogram's records. A large group can't be told
+// cell by cell, so each is the run with the most excess before the next valley or empty stretch.
+pub fn Grid.large_spans(self, histogram: Histogram, min_surprise: F64) -> List<Span> {
+  proved require @could_have(histogram)
+  claim every span in result { @has_span(span) and span.column == histogram.column }
+
+  column = histogram.column
+  var spans = List<Span>(), best: Span? = none, most = 0.0, first = 0
+  for at, bin in @columns[column].scale.bins {
+    invariant first <= at
+    invariant every span in spans { span.column == column and span.first <= span.last < at }
+    invariant if best is some(span) { span.column == column and span.first <= span.last < at }
+
+    if best is some(span)
+        and (not bin.touches_previous or @has_valley(histogram, span, at, min_surprise)) {
+      spans.push(span)
+      (best, most, first) = (none, 0.0, at)
+    }
+
+    run = Span { column, first, last: at }
+    excess = @tally(histogram, run).excess(large_baseline)
+    if excess > most { (best, most) = (run, excess) }
+    if excess <= 0.0 { first = at + 1 }
+  }
+
+  if best is some(span) { spans.push(span) }
+  prove every span in spans { @has_span(span) and span.column == column }
+  spans.filter(span => @tally(histogram, span).has_over_a_third())
+}
+
+// Whether the cells after a span, up to `last`, are thin, and thinner than it by more than chance.
+fn Grid.has_valley(self, histogram: Histogram, span: Span, last: Size, min_surprise: F64) -> Bool {
+  proved require @could_have(histogram) and span.column == histogram.column
+  proved require span.first <= span.last < last < @bin_count(span.column)
+
+  not @columns[span.column].scale.bins[last].is_between_ratings
+    and @tally(histogram, Span { ..span, first: span.last + 1, last }).excess(large_baseline) < 0.0
+    and @tally_within(histogram, span, Span { ..span, last }).surprise() >= min_surprise
 }
 
 // Widens a span over the cells beside it where the histogram's records thin out.
@@ -322,7 +430,9 @@ pub fn Grid.with_soft_edges(self, histogram: Histogram, span: Span) -> Span {
     }
   }
 
-  reach
+  // A span that would gain half as many records again has cut through them, and isn't at an edge.
+  is_cut = @tally(histogram, reach).members * 2 > @tally(histogram, span).members * 3
+  if is_cut { span } else { reach }
 }
 
 // Stragglers are sparse, so cells may be judged together, up to the width of the span itself.
@@ -443,6 +553,14 @@ spec fn Grid.candidates_below(self, block: [Span], column: Size, bin: Int) -> In
 
 pub spec fn Grid.records_with(self, column: Size) -> Int {
   range_list(0, @record_count).count(row => @has_value(row, column))
+}
+
+pub spec fn Grid.has_values(self, row: Int, columns: [Size]) -> Bool {
+  every column in columns { @has_value(row, column) }
+}
+
+pub spec fn Grid.records_with_all(self, columns: [Size]) -> Int {
+  range_list(0, @record_count).count(row => @has_values(row, columns))
 }
 
 pub spec fn Grid.is_tally_from(self, tally: Tally, histogram: Histogram, span: Span) -> Bool {

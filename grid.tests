@@ -41,6 +41,12 @@ test "a cell that's only a little above the prediction links crowded ones, but d
   expect sample_grid().crowded_spans(histogram, 1.5) == [x(1, 3), x(7, 7)]
 }
 
+test "a large span crosses a cell that's thin by chance, but not a valley" {
+  expect sample_grid().large_spans(histogram_of_x([0, 9, 9, 4, 9, 9, 9, 0, 1, 0]), 8.0) == [x(1, 6)]
+  expect sample_grid().large_spans(histogram_of_x([9, 9, 9, 0, 0, 9, 9, 9, 0, 0]), 8.0)
+    == [x(0, 2), x(5, 7)]
+}
+
 test "crowded cells aren't joined across an empty stretch" {
   values = [0.0, 1.0, 2.0, 50.0, 51.0, 52.0]
   grid = Grid.new(["x"], values.map(value => List.filled(1, some(value))), 6)

@@ -4,7 +4,7 @@
 must not panic
 
 import ./description { Description, Range, are_members, is_described, satisfies, value_at }
-import ./independence { Standard, is_denser, max_records }
+import ./independence { Standard, as_float, is_denser, least_density, max_records }
 
 pub type Group {
   pub readonly description: Description,
@@ -15,7 +15,7 @@ pub type Group {
 }
 
 // Returns none unless the description has two columns and `min_members` members, and each of its
-// columns makes it `min_density` times as dense as independence would predict.
+// columns makes it denser than independence would predict, by the margin for a group of its size.
 internal fn Group.of(
   take description: Description,
   names: [Text],
@@ -34,10 +34,13 @@ internal fn Group.of(
   members = description.members(records)
   columns = columns_of(description, names.size)
   if members.size < standard.min_members or columns.size < 2 { return none }
+  complete = records.count(record => columns.all(column => has_value(record, column)))
+  least = standard.for_group(members.size, complete).min_density
+  prove identical(least, needed_density(description, names, records, standard.min_density))
   var density = F64.infinity()
   for at, column in columns {
     invariant every done in columns[..at] {
-      earns_place(description, records, done, standard.min_density)
+      earns_place(description, records, done, least)
         and density <= density_in(description, records, done)
     }
 
@@ -51,7 +54,7 @@ internal fn Group.of(
     predicted = fitting_pairs(description, records, column)
     prove observed == member_count(description, records) * value_count(records, column)
     prove identical(F64(observed) / F64(predicted), density_in(description, records, column))
-    if not is_denser(observed, predicted, standard.min_density) { return none }
+    if not is_denser(observed, predicted, least) { return none }
     density = min(density, F64(observed) / F64(predicted))
   }
 
@@ -158,6 +161,11 @@ pub spec fn keeps_rules(
     and (any column in columns { group.density == density_in(description, records, column) })
 }
 
+// Whether a group is over a third of the records that have values in all of its columns.
+pub spec fn has_over_a_third(group: Group, names: [Text], records: [List<F64?>]) -> Bool {
+  3 * group.members.size > complete_count(records, used_columns(group.description, names.size))
+}
+
 // Whether each range is on one of the table's columns, and has that column's name.
 pub spec fn is_in_terms_of(description: Description, names: [Text]) -> Bool {
   every ranges in description.alternatives {
@@ -175,9 +183,20 @@ pub spec fn qualifies(
   min_density: F64,
 ) -> Bool {
   columns = used_columns(description, names.size)
+  least = needed_density(description, names, records, min_density)
   columns.size >= 2
     and member_count(description, records) >= min_members
-    and every column in columns { earns_place(description, records, column, min_density) }
+    and every column in columns { earns_place(description, records, column, least) }
+}
+
+pub spec fn needed_density(
+  description: Description,
+  names: [Text],
+  records: [List<F64?>],
+  min_density: F64,
+) -> F64 {
+  complete = complete_count(records, used_columns(description, names.size))
+  least_density(min_density, member_count(description, records), complete)
 }
 
 pub spec fn earns_place(
@@ -204,6 +223,10 @@ pub spec fn value_count(records: [List<F64?>], column: Int) -> Int {
   records.count(record => is_present(record, column))
 }
 
+pub spec fn complete_count(records: [List<F64?>], columns: [Int]) -> Int {
+  records.count(record => every column in columns { is_present(record, column) })
+}
+
 // Whether there are more members than there would be on average if a column's values were shuffled.
 spec fn beats_shuffling(description: Description, records: [List<F64?>], column: Int) -> Bool {
   member_count(description, records) * value_count(records, column)
@@ -214,11 +237,6 @@ spec fn beats_shuffling(description: Description, records: [List<F64?>], column:
 spec fn density_in(description: Description, records: [List<F64?>], column: Int) -> F64 {
   as_float(member_count(description, records) * value_count(records, column))
     / as_float(pairs_that_fit(description, records, column))
-}
-
-// No claim holds of a count that's too large for the code.
-spec fn as_float(count: Int) -> F64 {
-  if 0 <= count <= Int.max_value() { F64(count) } else { F64.nan() }
 }
 
 pub spec fn pairs_that_fit(description: Description, records: [List<F64?>], column: Int) -> Int {

@@ -37,6 +37,21 @@ pub fn Standard.accepts(self, tally: Tally) -> Bool {
     and tally.surprise() >= @min_surprise
 }
 
+// A large group can't be much denser than predicted, since it makes the prediction itself. So its
+// margin shrinks with the share of the records that it leaves out. `complete` counts those that
+// have values in all of its columns.
+pub fn Standard.for_group(self, members: Count, complete: Count) -> Standard {
+  claim result.min_members == @min_members
+  claim identical(result.min_density, least_density(@min_density, members, complete))
+
+  if not is_large(members, complete) { return self }
+  left_out = F64(complete - members) / F64(complete)
+  Standard { ..self, min_density: 1.0 + (@min_density - 1.0) * left_out }
+}
+
+// A group that left out no records would have no margin at all.
+pub fn is_large(members: Count, complete: Count) -> Bool { members < complete < members * 3 }
+
 // A second look is at fewer records, and isn't one of a search's many tries. So half the evidence
 // will do.
 pub fn Standard.for_second_look(self) -> Standard {
@@ -51,6 +66,13 @@ pub fn Tally.is_dense(self, min_density: F64) -> Bool {
 // Whether candidates are `min_density` times as common inside the range as outside it. Unlike
 // `is_dense`, this doesn't get harder as the range comes to hold more of the population.
 pub fn Tally.stands_out(self, min_density: F64) -> Bool { @outdoes_rest(self, min_density) }
+
+pub fn Tally.has_over_a_third(self) -> Bool { @members * 3 > @candidates }
+
+// Returns how many more members there are than a share of the prediction.
+pub fn Tally.excess(self, share: F64) -> F64 {
+  F64(@members) - share * F64(@candidates * @in_range) / F64(@population)
+}
 
 // Whether candidates are `density` times as common in this range as outside another one.
 pub fn Tally.outdoes_rest(self, other: Tally, density: F64) -> Bool {
@@ -82,3 +104,16 @@ pub fn Tally.surprise(self) -> F64 {
 
 fn ln_choose(n: Count, k: Count) -> F64 { ln_factorial(n) - ln_factorial(k) - ln_factorial(n - k) }
 fn ln_factorial(n: Int) -> F64 { (F64(n) + 1.0).ln_gamma() }
+
+// The claims are written in these terms, which share nothing with the code above.
+
+// Rule 3 of NOTES.md, for a group that has this many of the records with values in all its columns.
+pub spec fn least_density(min_density: F64, members: Int, complete: Int) -> F64 {
+  if 3 * members <= complete or members >= complete { return min_density }
+  1.0 + (min_density - 1.0) * (as_float(complete - members) / as_float(complete))
+}
+
+// No claim holds of a count that's too large for the code.
+pub spec fn as_float(count: Int) -> F64 {
+  if 0 <= count <= Int.max_value() { F64(count) } else { F64.nan() }
+}

@@ -15,6 +15,13 @@ test "each part of the standard can refuse a column" {
   expect not Standard { ..standard, min_surprise: 20.0 }.accepts(of_thousand(40))
 }
 
+test "only a group that has over a third of the records, and not all, gets a lower margin" {
+  standard = Standard { min_members: 10, min_density: 2.0, min_surprise: 10.0 }
+  expect standard.for_group(each(0, 100, 300), 300) == standard
+  expect standard.for_group(101, 300).min_density.is_near(1.0 + 199.0 / 300.0, 1e-12)
+  expect standard.for_group(270, 300).min_density.is_near(1.1, 1e-12)
+}
+
 // Fisher's lady picks all four of the cups that had milk first, which 1 guess in 70 would.
 test "the lady tasting tea" {
   tally = Tally { population: 8, in_range: 4, candidates: 4, members: 4 }

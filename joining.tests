@@ -12,7 +12,7 @@ fn table_of(counts: [[Size; 3]]) -> List<List<F64?>> {
 
 fn find_of(x: (Size, Size), y: (Size, Size)) -> Find {
   block = [Span { column: 0, first: x.0, last: x.1 }, Span { column: 1, first: y.0, last: y.1 }]
-  Find { block, core: block, reach: block, tallies: [] }
+  Find { block, core: block, reach: block, tallies: [], complete: 0 }
 }
 
 fn cell(x: Size, y: Size) -> Find { find_of((x, x), (y, y)) }
@@ -49,6 +49,12 @@ test "finds stay apart if their whole wouldn't be dense enough" {
   expect joined(arms, records, 1.5) == ["x = 1 and 0 <= y <= 1", "0 <= x <= 1 and y = 1"]
 }
 
+test "a whole that's over a third of the records needs less" {
+  records = table_of([[20, 0, 10], [0, 20, 0], [10, 0, 40]])
+  (finds, spares) = ([cell(0, 0), cell(1, 1)], [find_of((1, 1), (0, 1))])
+  expect joined(finds, records, 2.2, spares) == ["(x = 0 and y = 0) or (x = 1 and 0 <= y <= 1)"]
+}
+
 test "a spare is used only where it links two chains" {
   grid = Grid.new(["x", "y"], table_of([[1; 3]; 3]), 50)
   chains = join([cell(0, 0), cell(0, 2)], [cell(1, 0), cell(0, 1), cell(2, 2)], grid)
@@ -56,8 +62,8 @@ test "a spare is used only where it links two chains" {
 }
 
 test "a link isn't a group of its own when its chain stays apart" {
-  records = table_of([[20, 0, 10], [0, 20, 0], [10, 0, 40]])
+  records = table_of([[20, 0, 10], [0, 20, 0], [10, 0, 70]])
   (finds, spares) = ([cell(0, 0), cell(1, 1)], [find_of((1, 1), (0, 1))])
   expect joined(finds, records, 1.2, spares).size == 1
-  expect joined(finds, records, 2.2, spares) == ["x = 0 and y = 0", "x = 1 and y = 1"]
+  expect joined(finds, records, 2.8, spares) == ["x = 0 and y = 0", "x = 1 and y = 1"]
 }

@@ -3,30 +3,46 @@
 must not panic
 
 import bitset { BitSet }
-import ./finds { Find, are_on, is_most }
+import ./finds { Find, are_on, blocks_of, is_most }
 import ./grid { Grid, Span, has_column, room_for_both, without_column }
 import ./independence { Standard, Tally, is_denser }
 import ./proofs/lists { are_rows }
 
-// Returns the finds that have something of their own to say, strongest first.
-pub fn prune(finds: [Find], grid: Grid, standard: Standard) -> List<Find> {
-  proved require are_on(finds, grid)
-  claim every find in result { finds.has(find) }
+// Returns the finds that have something of their own to say, strongest first. A shadow only comes
+// back if the find that replaced it is dropped.
+pub fn prune(finds: [Find], shadows: [Find], grid: Grid, standard: Standard) -> List<Find> {
+  proved require are_on(finds, grid) and are_on(shadows, grid)
+  claim every find in result { finds.has(find) or shadows.has(find) }
 
   var distinct = List<Find>()
-  for find in finds.sorted_by(each => -strength(each, grid)) {
+  for find in strongest_first(finds, grid) {
     invariant every each in distinct { finds.has(each) }
 
     if not repeats(find, distinct, grid, standard) { distinct.push(find) }
   }
 
   grouped = grouped_by_column(distinct, grid)
-  tight = distinct.filter(find => {
-    not find.block.any(span => is_left_over(find, span, grouped[span.column], grid, standard))
-  })
+  var tight = distinct.filter(find => not has_left_over(find, grouped, grid, standard))
 
-  prove every each in tight { finds.has(each) }
-  tight.filter(find => not is_explained_by_simpler(find, tight, grid, standard))
+  // A find that was left over no longer stands for others, as when a group took in one such range.
+  if tight.size < distinct.size {
+    for find in strongest_first(finds + shadows, grid) {
+      invariant every each in tight { finds.has(each) or shadows.has(each) }
+
+      if not is_lost(find, tight, grid, standard) { continue }
+      if not has_left_over(find, grouped, grid, standard) { tight.push(find) }
+    }
+  }
+
+  strongest_first(tight, grid)
+    .filter(find => not is_explained_by_simpler(find, tight, grid, standard))
+}
+
+fn strongest_first(finds: [Find], grid: Grid) -> List<Find> {
+  proved require are_on(finds, grid)
+  claim every find in result { finds.has(find) }
+
+  finds.sorted_by(find => -strength(find, grid))
 }
 
 // Weighs a find's members by how unlikely they'd be if all of its columns were independent.
@@ -43,16 +59,29 @@ fn repeats(find: Find, stronger: [Find], grid: Grid, standard: Standard) -> Bool
   proved require find.is_on(grid) and are_on(stronger, grid)
 
   rows = grid.rows_in(find.block)
-  related = stronger.filter(other => may_account_for(other, find, rows, grid))
+  related = stronger.filter(other => may_account_for(other, find, rows, grid, standard))
   find.is_echo(rows, related, grid, standard.for_second_look())
 }
 
+// Whether others have under half of a find, and leave a group out of it.
+fn is_lost(find: Find, others: [Find], grid: Grid, standard: Standard) -> Bool {
+  proved require find.is_on(grid) and are_on(others, grid)
+
+  rows = grid.rows_in(find.block)
+  near = others.filter(other => not other.is_apart_from(find))
+  kept = grid.count_within_any(rows, blocks_of(near, grid))
+  kept * 2 < rows.size and find.is_group_without(kept, standard)
+}
+
 // Sharing members isn't enough, since a record may belong to unrelated groups.
-fn may_account_for(other: Find, find: Find, rows: [Size], grid: Grid) -> Bool {
+fn may_account_for(other: Find, find: Find, rows: [Size], grid: Grid, standard: Standard) -> Bool {
   proved require other.is_on(grid) and are_rows(rows, grid.record_count)
 
   // A find may lie wholly within a simpler one, since it has a column that the other lacks.
   if other.is_simpler_than(find) or other.is_apart_from(find) { return false }
+
+  // A find that has most of the table has most of an unrelated group too.
+  if other.is_dominant(standard) { return find.has_only_columns_of(other) }
 
   // The two have to rest on the same columns, or else be largely the same records.
   other.block.count(span => has_column(find.block, span.column)) >= 2
@@ -79,6 +108,13 @@ fn implies(find: Find, span: Span, grid: Grid, standard: Standard) -> Bool {
     and not is_denser(find.size(), grid.rows_in(find.block + [span]).size, standard.min_density)
 }
 
+fn has_left_over(find: Find, grouped: [BitSet], grid: Grid, standard: Standard) -> Bool {
+  proved require find.is_on(grid) and grouped.size == grid.columns.size
+  proved require every column, rows in grouped { have_values(rows, column, grid) }
+
+  find.block.any(span => is_left_over(find, span, grouped[span.column], grid, standard))
+}
+
 // When a large group crowds into one part of a column, all the other records are denser in the rest
 // of it than independence predicts. Returns true if that's all there is to this span of a find.
 fn is_left_over(find: Find, span: Span, grouped: BitSet, grid: Grid, standard: Standard) -> Bool {
@@ -88,9 +124,15 @@ fn is_left_over(find: Find, span: Span, grouped: BitSet, grid: Grid, standard: S
 
   tally = tally_without(outside(span, grouped, grid), find, span, grid)
 
-  // If the span has most of the remaining records, then they really are gathered there.
-  if is_most(tally.in_range, tally.population) { return false }
+  // If the span has most of the remaining records, then they really are gathered there. A find
+  // that's short of `min_density` needs nearly all, or the bulk of any skewed column would do.
+  is_gathered = if find.is_dense(standard.min_density) {
+    is_most(tally.in_range, tally.population)
+  } else {
+    tally.in_range * 20 >= tally.population * 19
+  }
 
+  if is_gathered { return false }
   not tally.stands_out(standard.min_density)
     or tally.surprise() < standard.for_second_look().min_surprise
 }

@@ -20,7 +20,7 @@ fn count_after(stage: Stage, group_count: Size) -> Int {
   standard = Standard { min_members: 10, min_density: 1.5, min_surprise: 10.0 }
   finds = search(grid, standard, Budget.new(1 << 56)).finds
   if stage is :search { return finds.size }
-  kept = prune(finds, grid, standard)
+  kept = prune(finds, [], grid, standard)
   if stage is :pruning { return kept.size }
   chains = join(kept, finds, grid)
   without_explained(groups_of(chains, grid, sample.names, sample.records, standard)).size

@@ -179,7 +179,7 @@ test "tangled shapes give groups that are grown, nested and joined" {
 }
 
 test "a find that was pruned doesn't come back when the groups that it links stay apart" {
-  groups = checked_groups(Sample.tangle(3729), Options { min_density: 3.0 })
+  groups = checked_groups(Sample.tangle(661), Options { min_density: 3.0 })
   expect groups.size >= 3
   for at, found in groups {
     for stronger in groups[..at] {

@@ -5,11 +5,14 @@
 // they crowd together, the block of those cells is fitted to them. The block then grows in the same
 // way, by its best column each time. Trying every order instead would visit 2^n blocks for a group
 // of n columns.
+//
+// A group that has most of the table doesn't crowd any one cell, and a bin has too few records to
+// show it. So a first pass starts from wider spans, and judges each range as a whole.
 
 must not panic
 
 import ./budget { Budget, OutOfSteps }
-import ./finds { Find, are_on, blocks_of, is_enough, is_most, reaches_of }
+import ./finds { Find, are_on, blocks_of, is_most, reaches_of }
 import ./grid {
   Block, Grid, Histogram, Span, across_other_spans, has_column, true_tally, with_span,
   without_column,
@@ -21,31 +24,42 @@ import ./proofs/lists { are_rows }
 // the whole group will need.
 const hint_share = 0.25
 
+// A wide start with this many records is enough to show a group that has nearly all of a table.
+const wide_start_size = 2000
+
 // Two columns can pull each other's spans to and fro, so fitting doesn't always settle.
 const max_fitting_rounds = 4
 
-// The spares were passed over for having few new members, but may still link other finds.
-pub data Findings { finds: List<Find>, spares: List<Find>, is_complete: Bool }
+// The shadows were replaced by narrower finds. The spares were passed over for having few new
+// members, but may still link other finds.
+pub data Findings { finds: List<Find>, shadows: List<Find>, spares: List<Find>, is_complete: Bool }
 
 // A step looks at one value of one record, or at one cell.
 pub fn search(grid: Grid, standard: Standard, take budget: Budget) -> Findings {
   claim every find in result.finds { find.meets(standard, grid) }
+  claim every find in result.shadows { find.is_on(grid) and find.meets(standard, grid) }
   claim are_on(result.finds, grid) and are_on(result.spares, grid)
   claim result.is_complete == not (Budget.spend failed _)
 
   // Records are only read by these methods, and each claims that it pays first.
   claim never uses Grid.rows_in except [Search.rows_in]
   claim never uses Grid.histogram except [Search.histogram]
-  claim never uses Grid.count_within except [Search.is_echo, Search.were_grown]
+  claim never uses Grid.count_within except [Search.is_echo, Search.is_half_in_one, Search.twins_of]
   claim never uses Grid.count_within_any except [Search.count_within_any, Search.is_echo]
   claim never uses Grid.count_possible except [Search.is_echo]
+  claim never uses Grid.count_complete except [Search.count_complete]
 
   var state = Search { grid, standard, budget }
   state.explore() catch OutOfSteps(_) {
-    return Findings { finds: state.finds, spares: state.spares, is_complete: false }
+    return Findings {
+      finds: state.finds,
+      shadows: state.shadows,
+      spares: state.spares,
+      is_complete: false,
+    }
   }
 
-  Findings { finds: state.finds, spares: state.spares, is_complete: true }
+  Findings { finds: state.finds, shadows: state.shadows, spares: state.spares, is_complete: true }
 }
 
 spec fn has_just_paid(least: Int) -> Bool {
@@ -57,14 +71,20 @@ type Search {
   standard: Standard,
   budget: Budget,
   finds: List<Find> = [],
+  shadows: List<Find> = [],
   spares: List<Find> = [],
+  dominant_spans: List<Span> = [],  // The ranges of the groups that have most of the table.
   // These save doing the same work twice.
-  pair_cores: Map<(Size, Size), List<Block>> = Map(),
+  complete_counts: Map<List<Size>, Count> = Map(),
+  pair_cores: Map<(Size, Size, Aim), List<Block>> = Map(),
   grown_pairs: List<Find> = [],
   visited: Set<Block> = Set(),
 }
   claim are_on(@finds, @grid) and are_on(@spares, @grid) and are_on(@grown_pairs, @grid)
   claim every find in @finds { find.meets(@standard, @grid) }
+  claim every find in @shadows { find.is_on(@grid) and find.meets(@standard, @grid) }
+  claim @grid.has_spans(@dominant_spans)
+  claim every columns, count in @complete_counts { count == @grid.records_with_all(columns) }
   claim every _, cores in @pair_cores {
     every core in cores { core.size >= 2 }
   }
@@ -75,34 +95,66 @@ spec fn Search.is_sound(self, find: Find) -> Bool {
   find.is_on(@grid) and find.meets(@standard, @grid)
 }
 
-// A span where a block's records crowd together.
-type Lead { span: Span, members: Count, surprise: F64 }
+// What to look for: crowded cells, or a group that has too many of the records to crowd them.
+type Aim = crowded | dominant
 
-fn Search.explore(edit self) {
-  for column in 0..@grid.columns.size {
-    for bin in 0..@grid.bin_count(column) { @start_from(Span { column, first: bin, last: bin }) }
+// A span where a block's records crowd together.
+type Lead { span: Span, aim: Aim, members: Count, surprise: F64 }
+
+spec fn are_leads(leads: [Lead], block: [Span], grid: Grid) -> Bool {
+  every lead in leads {
+    grid.has_span(lead.span) and not has_column(block, lead.span.column)
   }
 }
 
-fn Search.start_from(edit self, start: Span) {
-  proved require @grid.has_span(start)
+fn Search.explore(edit self) {
+  // A peak that's a single bin is a start in both passes, and its records are only read once.
+  var saved = Map<Span, List<Lead>>()
+  for column in 0..@grid.columns.size {
+    invariant every start, leads in saved { are_leads(leads, [start], @grid) }
 
-  for lead in @leads_from([start]) {
+    for peak in @grid.quartile_peaks(column, wide_start_size, @standard.min_density) {
+      invariant every start, leads in saved { are_leads(leads, [start], @grid) }
+
+      aims: List<Aim> = if peak.first == peak.last { [:dominant, :crowded] } else { [:dominant] }
+      leads = @leads_from([peak], aims)
+      @start_from(peak, leads.filter(lead => lead.aim is :dominant))
+      saved[peak] = leads.filter(lead => lead.aim is :crowded)
+    }
+  }
+
+  for column in 0..@grid.columns.size {
+    for bin in 0..@grid.bin_count(column) {
+      start = Span { column, first: bin, last: bin }
+      @start_from(start, saved.get(start) else @leads_from([start], [:crowded]))
+    }
+  }
+}
+
+fn Search.start_from(edit self, start: Span, leads: [Lead]) {
+  proved require @grid.has_span(start) and are_leads(leads, [start], @grid)
+
+  for lead in leads {
     seed = with_span([start], lead.span)
-    columns = (seed[0].column, seed[1].column)
-    earlier = @pair_cores.get_or_insert(columns, [])
+    key = (seed[0].column, seed[1].column, lead.aim)
+    earlier = @pair_cores.get_or_insert(key, [])
     @budget.spend(earlier.size)
     if earlier.any(core => core[0].overlaps(seed[0]) and core[1].overlaps(seed[1])) { continue }
-    pair = @fit(seed) else continue
-    @pair_cores.get_or_insert(columns, []).push(pair.core)
+    pair = @fit(seed, lead.aim) else continue
+    @pair_cores.get_or_insert(key, []).push(pair.core)
     rows = @rows_in(pair.block)
-    if @is_shadow(pair, rows, @hint_standard()) { continue }
+    if @is_shadow(pair, rows, @hint_standard()) {
+      @shadows.push(pair)
+      continue
+    }
+
     if @were_grown(pair, rows) {
       @spares.push(pair)
       continue
     }
 
-    @grown_pairs.push(pair)
+    // A pair that has most of the table has most of any unrelated pair too.
+    if not pair.is_dominant(@standard) { @grown_pairs.push(pair) }
     @grow(pair)
   }
 }
@@ -120,11 +172,20 @@ fn Search.is_shadow(edit self, find: Find, rows: [Size], standard: Standard) -> 
 
   for at in reverse 0..@finds.size {
     @budget.spend(@finds[at].block.size)
-    if not find.is_simpler_than(@finds[at]) or find.is_apart_from(@finds[at]) { continue }
+    if not @may_replace(@finds[at], find) { continue }
     if @is_echo(find, rows, [@finds[at]], standard) { return true }
   }
 
   false
+}
+
+// Pruning may yet find that a dominant find is only left over, so it doesn't stand for small ones.
+fn Search.may_replace(self, narrower: Find, find: Find) -> Bool {
+  proved require narrower.is_on(@grid) and find.is_on(@grid)
+
+  find.is_simpler_than(narrower)
+    and not find.is_apart_from(narrower)
+    and (find.is_large() or not narrower.is_dominant(@standard))
 }
 
 fn Search.is_echo(edit self, find: Find, rows: [Size], others: [Find], standard: Standard) -> Bool {
@@ -142,20 +203,33 @@ fn Search.is_echo(edit self, find: Find, rows: [Size], others: [Find], standard:
 // Where many columns rise and fall together, their pairs keep picking out the same records.
 fn Search.were_grown(edit self, pair: Find, rows: [Size]) -> Bool {
   proved require pair.is_on(@grid) and are_rows(rows, @grid.record_count)
-  claim before Grid.count_within(_, counted, _) { has_just_paid(counted.size) }
 
-  @budget.spend(rows.size, times: @grown_pairs.size)
-  twins = @grown_pairs.filter(other => other.is_half_within(rows, @grid))
+  twins = @twins_of(rows)
   if not is_most(@count_within_any(rows, blocks_of(twins, @grid)), rows.size) { return false }
 
   // If half of them were grown in this pair's own columns, what counts is what that left out.
-  narrower = @finds.filter(find => pair.is_simpler_than(find) and not pair.is_apart_from(find))
-  @budget.spend(rows.size, times: narrower.size)
-  if narrower.any(find => find.has_half_of(rows, @grid)) {
-    return @is_echo(pair, rows, narrower, @hint_standard())
-  }
+  narrower = @finds.filter(find => @may_replace(find, pair))
+  if @is_half_in_one(rows, narrower) { return @is_echo(pair, rows, narrower, @hint_standard()) }
 
   not pair.is_group_without(@count_within_any(rows, reaches_of(twins, @grid)), @hint_standard())
+}
+
+// Returns the pairs that were grown, and have at least half of their members among these rows.
+fn Search.twins_of(edit self, rows: [Size]) -> List<Find> {
+  proved require are_rows(rows, @grid.record_count)
+  claim before Grid.count_within(_, counted, _) { has_just_paid(counted.size) }
+  claim if succeeds { are_on(result, @grid) }
+
+  @budget.spend(rows.size, times: @grown_pairs.size)
+  @grown_pairs.filter(other => other.is_half_within(rows, @grid))
+}
+
+fn Search.is_half_in_one(edit self, rows: [Size], finds: [Find]) -> Bool {
+  proved require are_rows(rows, @grid.record_count) and are_on(finds, @grid)
+  claim before Grid.count_within(_, counted, _) { has_just_paid(counted.size) }
+
+  @budget.spend(rows.size, times: finds.size)
+  finds.any(find => find.has_half_of(rows, @grid))
 }
 
 // Adds one column at a time, for as long as one meets the standard. Each stage on the way is kept
@@ -168,7 +242,8 @@ fn Search.grow(edit self, take find: Find) {
     decreases @grid.columns.size - find.block.size
     invariant @is_sound(find) and every stage in stages { @is_sound(stage) }
 
-    grown = @extend(find.block) else {
+    aims: List<Aim> = if find.is_large() { [:dominant, :crowded] } else { [:crowded] }
+    grown = @extend(find.block, aims) else {
       @finds.push(find)
       break
     }
@@ -181,33 +256,32 @@ fn Search.grow(edit self, take find: Find) {
   for stage in stages.reversed() {
     is_replaced = last_kept * 2 >= stage.size()
       and @is_shadow(stage, @rows_in(stage.block), @standard.for_second_look())
-    if is_replaced { continue }
-    last_kept = stage.size()
-    @finds.push(stage)
+    if is_replaced {
+      @shadows.push(stage)
+    } else {
+      last_kept = stage.size()
+      @finds.push(stage)
+    }
   }
 }
 
 // The column that keeps the most members goes first, so that a group has all of its own columns
 // before it's narrowed to its overlap with another.
-fn Search.extend(edit self, block: [Span]) -> Find? {
+fn Search.extend(edit self, block: [Span], aims: [Aim]) -> Find? {
   proved require @grid.is_block(block)
   claim if succeeds and result is some(find) { @is_sound(find) and find.block.size > block.size }
 
-  for lead in @leads_from(block).sorted_by(lead => -lead.members) {
-    if @fit(with_span(block, lead.span)) is some(find) { return find }
+  for lead in @leads_from(block, aims).sorted_by(lead => (lead.aim is :crowded, -lead.members)) {
+    if @fit(with_span(block, lead.span), lead.aim) is some(find) { return find }
   }
 
   none
 }
 
 // Returns the leads in all the columns that a block doesn't have, strongest first.
-fn Search.leads_from(edit self, block: [Span]) -> List<Lead> {
+fn Search.leads_from(edit self, block: [Span], aims: [Aim]) -> List<Lead> {
   proved require block.size >= 1 and @grid.has_spans(block)
-  claim if succeeds {
-    every lead in result {
-      @grid.has_span(lead.span) and not has_column(block, lead.span.column)
-    }
-  }
+  claim if succeeds { are_leads(result, block, @grid) }
 
   rows = @rows_in(block)
   @budget.spend(@grid.columns.size, times: block.size)
@@ -215,51 +289,66 @@ fn Search.leads_from(edit self, block: [Span]) -> List<Lead> {
   for column in 0..@grid.columns.size {
     if has_column(block, column) { continue }
     histogram = @histogram(rows, column)
-    leads.append(@leads_in(histogram))
+    for aim in aims { leads.append(@leads_in(histogram, aim)) }
   }
 
   leads.retain(lead => lead.surprise >= hint_share * @standard.min_surprise)
   leads.sorted_by(lead => -lead.surprise)
 }
 
-fn Search.leads_in(self, histogram: Histogram) -> List<Lead> {
+fn Search.leads_in(self, histogram: Histogram, aim: Aim) -> List<Lead> {
   proved require @grid.could_have(histogram)
   claim every lead in result {
     @grid.has_span(lead.span) and lead.span.column == histogram.column
   }
 
-  spans = @grid.crowded_spans(histogram, @standard.min_density)
+  spans = match aim {
+    :crowded => @grid.crowded_spans(histogram, @standard.min_density)
+    :dominant => @grid.large_spans(histogram, @standard.for_second_look().min_surprise)
+  }
+
   spans.map(span => {
     tally = @grid.crowding(histogram, span)
-    Lead { span, members: tally.members, surprise: tally.surprise() }
+    Lead { span, aim, members: tally.members, surprise: tally.surprise() }
   })
 }
 
 // Fits a block to the records around it. Returns none unless every column then meets the standard.
-fn Search.fit(edit self, take block: Block) -> Find? {
+fn Search.fit(edit self, take block: Block, aim: Aim) -> Find? {
   proved require @grid.is_block(block)
   claim if succeeds and result is some(find) {
     @is_sound(find) and find.block.size == (old block).size
   }
 
-  core = try @settle(block)
-  if not @is_crowded(core) { return none }
-  @check(@widen(core), core) else @check(core, core)
+  core = try @settle(block, aim)
+  min_density = if aim is :dominant { 1.0 } else { @standard.min_density }
+  if not @is_crowded(core, Standard { ..@standard, min_density }) { return none }
+  wide = @measure(@widen(core), core)
+  if aim is :dominant {
+    are_peaks = wide.block.all(span => @grid.is_peak(span, @standard.min_density))
+    if not (are_peaks and wide.is_dominant(@standard)) { return none }
+
+    // Its chance lumps aren't groups, even if it's short of the margin itself.
+    @budget.spend(@dominant_spans.size, times: wide.block.size)
+    for span in wide.block { @dominant_spans.push_unique(span) }
+  }
+
+  @check(wide) else @check(@measure(core, core))
 }
 
-fn Search.is_crowded(edit self, block: [Span]) -> Bool {
+fn Search.is_crowded(edit self, block: [Span], standard: Standard) -> Bool {
   proved require @grid.is_block(block)
 
   for span in block {
     histogram = @histogram_across(block, span.column)
-    if not @standard.accepts(@grid.crowding(histogram, span)) { return false }
+    if not standard.accepts(@grid.crowding(histogram, span)) { return false }
   }
 
   true
 }
 
 // Moves each span to where the records that fit the other spans are crowded.
-fn Search.settle(edit self, take block: Block) -> Block? {
+fn Search.settle(edit self, take block: Block, aim: Aim) -> Block? {
   proved require @grid.is_block(block)
   claim if succeeds and result is some(moved) {
     @grid.is_block(moved) and moved.size == (old block).size
@@ -270,16 +359,35 @@ fn Search.settle(edit self, take block: Block) -> Block? {
     for at in 0..block.size {
       span = block[at]
       histogram = @histogram_across(block, span.column)
-      nearby = @leads_in(histogram).filter(lead => lead.span.overlaps(span))
+      nearby = @leads_in(histogram, aim).filter(lead => lead.span.overlaps(span))
       best = try nearby.max_by(lead => lead.surprise)
-      if best.span != span { has_moved = true }
-      block[at] = best.span
+      block[at] = if aim is :crowded { @without_lump(histogram, best.span) } else { best.span }
+      if block[at] != span { has_moved = true }
     }
 
     if not has_moved { break }
   }
 
   block
+}
+
+// Chance alone crowds some of the cells in a dominant group's range. So a span there has to stand
+// out from the rest of that range, or else take in all of it.
+fn Search.without_lump(edit self, histogram: Histogram, span: Span) -> Span {
+  proved require @grid.could_have(histogram)
+  proved require @grid.has_span(span) and span.column == histogram.column
+  claim if succeeds { @grid.has_span(result) and result.column == span.column }
+
+  @budget.spend(@dominant_spans.size)
+  for range in @dominant_spans {
+    if not range.overlaps(span) { continue }
+    whole = Span { ..span, first: min(range.first, span.first), last: max(range.last, span.last) }
+    if @grid.tally_within(histogram, span, whole).surprise() < @standard.min_surprise {
+      return whole
+    }
+  }
+
+  span
 }
 
 // Crowded cells leave out a few members in each column, which adds up over many columns.
@@ -295,26 +403,33 @@ fn Search.widen(edit self, take block: Block) -> Block {
   block
 }
 
-fn Search.check(edit self, block: Block, core: Block) -> Find? {
+fn Search.measure(edit self, block: Block, core: Block) -> Find {
   proved require @grid.is_block(block) and @grid.is_block(core)
-  claim if succeeds and result is some(find) { @is_sound(find) and find.block == block }
+  claim if succeeds {
+    result.is_on(@grid) and result.is_true_to(@grid) and result.block == block
+  }
 
   var tallies = List<Tally>(), reach = Block()
   for at, span in block {
     invariant tallies.size == at
-    invariant every i in 0..at {
-      @grid.is_tally_of(tallies[i], block, block[i]) and is_enough(tallies[i], @standard)
-    }
+    invariant every i in 0..at { @grid.is_tally_of(tallies[i], block, block[i]) }
 
     histogram = @histogram_across(block, span.column)
     tally = @grid.tally(histogram, span)
     proof true_tally(@grid, histogram, tally, block, span)
-    if not @standard.accepts(tally) { return none }
     tallies.push(tally)
     reach.push(@grid.with_soft_edges(histogram, span))
   }
 
-  Find { block, core, reach, tallies }
+  Find { block, core, reach, tallies, complete: @count_complete(block) }
+}
+
+fn Search.check(self, take find: Find) -> Find? {
+  proved require find.is_on(@grid) and find.is_true_to(@grid)
+  claim if result is some(same) { @is_sound(same) and same.block == (old find).block }
+
+  standard = @standard.for_group(find.size(), find.complete)
+  if find.tallies.all(tally => standard.accepts(tally)) { find } else { none }
 }
 
 // Returns the histogram, in one of a block's columns, of the records that fit its other spans.
@@ -349,6 +464,21 @@ fn Search.count_within_any(edit self, rows: [Size], blocks: [Block]) -> Int {
 
   @budget.spend(rows.size, times: blocks.size)
   @grid.count_within_any(rows, blocks)
+}
+
+fn Search.count_complete(edit self, block: [Span]) -> Count {
+  proved require @grid.has_spans(block)
+  claim before Grid.count_complete(cells, all) { has_just_paid(cells.record_count * all.size) }
+  claim if succeeds {
+    result == @grid.records_with_all(block.map(span => span.column))
+  }
+
+  columns = block.map(span => span.column)
+  if @complete_counts.get(columns) is some(known) { return known }
+  @budget.spend(@grid.record_count, times: columns.size)
+  count = @grid.count_complete(columns)
+  @complete_counts[columns] = count
+  count
 }
 
 fn Search.rows_in(edit self, block: [Span]) -> List<Size> {

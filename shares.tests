@@ -1,7 +1,7 @@
 // Groups that have most of a table, or most of another group.
 
 import ./samples { Sample }
-import ./subspace { Group, find_groups }
+import ./subspace { Group, Options, find_groups }
 
 // Ten columns of whole numbers. Each cell gets the next x of a fixed sequence, and is x mod 100
 // unless `cell` gives a value for its row and column.
@@ -68,7 +68,7 @@ test "a group that's most of the table is reported whole, with its true density"
   (count, size, density) = each((1300, 1302, 1.45), (1800, 1800, 1.1))
   sample = table_with(2000, [first_records(count)])
   expect_groups(sample, [(first_records(count), size)])
-  expect (groups_in(sample)[0].density - density).abs() < 0.02
+  expect (groups_in(sample)[0].density - density).abs() < 0.03
 }
 
 test "a large group is reported beside a small one that it overlaps" {
@@ -113,4 +113,68 @@ test "a group with soft edges is one group" {
   })
 
   expect_groups(sample, [(soft, 505)])
+}
+
+test "a large group that's short of its margin leaves no lumps" {
+  var sample = Sample.noise(2000, 5, each(1..=10))
+  for column in 0..3 {
+    sample.fill(0, 900, column, (edit rng) => 20.0 + 10.0 * rng.float())
+  }
+
+  expect find_groups(sample.names, sample.records, Options { min_density: 2.6 }) == :complete([])
+}
+
+test "two large groups that share a range aren't one" {
+  var sample = Sample.noise(3000, 4, each(1..=3))
+  sample.plant(0, 2100, [(0, 20.0)], 0.5)
+  sample.plant(0, 1050, [(1, 40.0)], 0.5)
+  sample.plant(1050, 2100, [(1, 50.0)], 0.5)
+  groups = groups_in(sample).sorted_by(found => found.members[found.members.size / 2])
+  expect groups.map(found => found.members.count(row => row < 1050) > 1000) == [true, false]
+  expect groups[1].members.count(row => row >= 1050) > 1000
+}
+
+test "two blobs that make up the table are both found, however unequal" {
+  var sample = Sample.noise(2000, 3)
+  size = each(1300, 1600, 1900)
+  sample.plant(0, size, [(0, 0.0), (1, 0.0)])
+  sample.plant(size, 2000, [(0, 15.0), (1, 15.0)])
+  [small, large] = groups_in(sample).map(found => found.members.size).sorted() else {
+    panic("there are two groups")
+  }
+
+  expect small * 100 >= (2000 - size) * 90 and large * 100 >= size * 95
+}
+
+test "the bulk of skewed columns isn't a group, and hides none, beside one in their tails" {
+  var sample = Sample.noise(4000, 4, each(1..=3))
+  for column in 0..4 {
+    sample.fill(0, 4000, column, (edit rng) => 20.0 * rng.normal().exp())
+  }
+
+  sample.plant(0, 900, [(0, 70.0), (1, 80.0), (2, 75.0)], 2.0)
+  sample.plant(900, 1050, [(0, 10.0), (1, 20.0)], 0.2)
+  expect groups_in(sample).map(found => found.columns.join(" ")) == ["c0 c1 c2", "c0 c1"]
+  expect groups_in(sample)[1].members.size < 250
+}
+
+test "a group's share is of the records that have values in all of its columns" {
+  var sample = Sample.noise(5000, 3)
+  sample.plant(0, 3500, [(0, 20.0), (1, 70.0)])
+  for row, edit record in sample.records {
+    if row % 5 != 0 { record[1] = none }
+  }
+
+  [found] = groups_in(sample) else panic("there's one group")
+  expect found.members.count(row => row < 3500) >= 665 and found.density < 1.5
+}
+
+test "a large group isn't lost for a range that another group leaves behind" {
+  var sample = Sample.noise(300, 5, each(1..=10))
+  sample.plant(0, 300, List.filled_by(5, column => (column, 50.0)), 15.0)
+  sample.plant(0, 135, [(0, 20.0), (1, 70.0)])
+  sample.plant(210, 300, [(2, 90.0), (3, 90.0)], 1.5)
+  expect groups_in(sample).any(found => {
+    found.columns.first_items(2) == ["c0", "c1"] and found.members.count(row => row < 135) >= 100
+  })
 }

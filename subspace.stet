@@ -24,6 +24,7 @@ const enough_for_a_box = 10
 
 pub data Options {
   // Each column has to make a group this many times as dense as independence predicts. At least 1.
+  // A group that's over a third of the records needs less, as README.md says.
   min_density: F64 = 1.5,
   // About how often pure noise may give a group. It's above 0, and at most 1.
   false_alarm_rate: F64 = 0.01,
@@ -74,6 +75,13 @@ pub fn find_groups(names: [Text], records: [List<F64?>], options: Options = Opti
     }
   }
 
+  // Whatever the margin for a large group, no smaller one gets it.
+  claim if succeeds and result is :complete(groups) | :cut_short(groups) {
+    every found in groups {
+      found.density >= options.min_density or group.has_over_a_third(found, names, records)
+    }
+  }
+
   claim if succeeds {
     (result is :complete(_)) == (search returned Findings { is_complete: true, .. })
   }
@@ -95,7 +103,8 @@ pub fn find_groups(names: [Text], records: [List<F64?>], options: Options = Opti
   }
 
   findings = search(cells, standard, Budget.new(options.max_steps))
-  chains = join(prune(findings.finds, cells, standard), findings.finds + findings.spares, cells)
+  kept = prune(findings.finds, findings.shadows, cells, standard)
+  chains = join(kept, findings.finds + findings.spares, cells)
   joined = groups_of(chains, cells, names, records, standard)
   groups = without_explained(joined.filter(found => found.members.size >= options.min_members))
   if findings.is_complete { :complete(groups) } else { :cut_short(groups) }

@@ -255,14 +255,30 @@ test "min_members applies to a whole group, and not to each of its boxes" {
   expect recovers(found, 0, 3000)
 }
 
-test "a group is reported down to exactly its own density, and no further" {
+// A table of two points.
+fn points(inside: Size, outside: Size) -> Sample {
   var sample = Sample.noise(0, 2)
-  (inside, outside) = (each(31..=45), each(50..=60))
   sample.records.grow_by(inside, [1.0, 1.0])
   sample.records.grow_by(outside, [0.0, 0.0])
+  sample
+}
+
+test "a group of up to a third is reported down to exactly its own density, and no further" {
+  sample = points(each(31..=45), each(90..=100))
   density = groups_in(sample)[0].density
   expect groups_in(sample, Options { min_density: density }).size == 1
   expect groups_in(sample, Options { min_density: density.nextafter(9.0) }).is_empty()
+}
+
+// A point that has the share s of a table of two has the density 1 / s.
+test "a larger group is reported down to its own margin, and no further" {
+  inside = each(46, 60, 90, 110)
+  sample = points(inside, 135 - inside)
+  limit = 1.0 + 135.0 / F64(inside)
+  for (min_density, is_reported) in [(limit - 1e-6, true), (limit + 1e-6, false)] {
+    groups = groups_in(sample, Options { min_density })
+    expect groups.any(found => found.members.has(0)) == is_reported
+  }
 }
 
 test "columns that are skewed, or missing together, aren't taken for a group" {

@@ -5,8 +5,8 @@ import ../description { Description, Range, is_described, satisfies }
 import ../finds { Find, is_enough }
 import ../grid { Grid, Span }
 import ../group {
-  donors, earns_place, fits_with, is_present, member_count, pairs_that_fit, qualifies, used_columns,
-  value_count,
+  complete_count, needed_density, donors, earns_place, fits_with, is_present, member_count,
+  pairs_that_fit, qualifies, used_columns, value_count,
 }
 import ../independence { Standard }
 import ./lists { count_by_position }
@@ -32,9 +32,9 @@ pub proof fn find_qualifies(
 
   block = find.block
   same_members(box, block, grid, records)
-  prove every at, span in block {
-    earns_place(box, records, span.column, standard.min_density)
-  } by {
+  same_complete(box, block, grid, records)
+  least = needed_density(box, names, records, standard.min_density)
+  prove every at, span in block { earns_place(box, records, span.column, least) } by {
     same_values(span, grid, records)
     same_prediction(box, block, at, grid, records)
   }
@@ -75,6 +75,47 @@ proof fn same_members(box: Description, block: [Span], grid: Grid, records: [Lis
     == range_list(0, grid.record_count).count(row => grid.is_within(row, block))
 
   count_by_position(records, record => is_described(box, record), row => grid.is_within(row, block))
+}
+
+proof fn same_complete(box: Description, block: [Span], grid: Grid, records: [List<F64?>]) {
+  require grid.is_of(records), is_box_of(box, block, grid)
+
+  spec used = used_columns(box, grid.columns.size)
+  spec columns = block.map(span => span.column)
+  claim complete_count(records, used) == grid.records_with_all(columns)
+
+  prove every at, span in block {
+    any column in used { column == span.column }
+  } by {
+    is_used(box, at, grid.columns.size)
+  }
+
+  prove every column in used {
+    any span in block { span.column == column }
+  }
+
+  prove every span in block {
+    every row, record in records {
+      is_present(record, span.column) == grid.has_value(row, span.column)
+    }
+  } by {
+    same_values(span, grid, records)
+  }
+
+  prove every record in records {
+    (every column in used { is_present(record, column) })
+      == every span in block { is_present(record, span.column) }
+  }
+
+  prove every row in 0..records.size {
+    grid.has_values(row, columns) == every span in block { grid.has_value(row, span.column) }
+  }
+
+  count_by_position(
+    records,
+    record => every column in used { is_present(record, column) },
+    row => grid.has_values(row, columns),
+  )
 }
 
 // In a box, each candidate can take any value that's in range, so the pairs are a product.
