@@ -62,12 +62,16 @@ pub fn join(finds: [Find], spares: [Find], grid: Grid) -> List<Chain> {
 
   var chains = List<Chain>()
   for find in finds {
-    merge(edit chains, find, Chain { finds: [find], links: [] }, grid)
+    invariant every chain in chains { chain.is_made_of(finds, grid) }
+
+    merge(edit chains, find, Chain { finds: [find], links: [] }, finds, grid)
   }
 
   for spare in spares {
+    invariant every chain in chains { chain.is_made_of(finds, grid) }
+
     if chains.count(chain => touches(spare, chain, grid)) >= 2 {
-      merge(edit chains, spare, Chain { finds: [], links: [spare] }, grid)
+      merge(edit chains, spare, Chain { finds: [], links: [spare] }, finds, grid)
     }
   }
 
@@ -75,33 +79,21 @@ pub fn join(finds: [Find], spares: [Find], grid: Grid) -> List<Chain> {
 }
 
 // Makes one chain of a new piece and all the chains that it touches. `alone` holds just that piece.
-fn merge(edit chains: List<Chain>, piece: Find, alone: Chain, grid: Grid) {
-  proved require piece.is_on(grid) and alone.is_on(grid)
-  proved require every chain in chains { chain.is_on(grid) }
-  claim every chain in chains { chain.is_on(grid) }
-  claim every chain in chains {
-    every find in chain.finds { has_find(old chains + [alone], find) }
-  }
+// Only the claims use `all`, which has every find that's being joined.
+fn merge(edit chains: List<Chain>, piece: Find, alone: Chain, all: [Find], grid: Grid) {
+  proved require piece.is_on(grid) and alone.is_made_of(all, grid)
+  proved require every chain in chains { chain.is_made_of(all, grid) }
+  claim every chain in chains { chain.is_made_of(all, grid) }
 
   place = chains.find_where(chain => touches(piece, chain, grid)) else chains.size
   later = chains.split_off(place)
   parts = later.filter(chain => touches(piece, chain, grid)) + [alone]
+  prove every part in parts { part.is_made_of(all, grid) }
   finds = parts.flat_map(part => part.finds)
   links = parts.flat_map(part => part.links)
-  prove every part in parts { part.is_on(grid) }
   prove are_on(finds, grid)
   prove are_on(links, grid)
-  prove every part in parts { (old chains + [alone]).has(part) }
-  prove every find in finds { has_find(parts, find) }
-  prove every find in finds { has_find(old chains + [alone], find) }
-  prove every chain in chains {
-    every find in chain.finds { has_find(old chains + [alone], find) }
-  }
-
-  prove every chain in later {
-    every find in chain.finds { has_find(old chains + [alone], find) }
-  }
-
+  prove every find in finds { all.has(find) }
   chains.push(Chain { finds, links })
   chains.append(later.filter(chain => not touches(piece, chain, grid)))
 }
@@ -138,6 +130,6 @@ fn describe(finds: [Find], grid: Grid) -> Description {
   Description { alternatives: ordered.map(find => find.block.map(span => grid.range(span))) }
 }
 
-spec fn has_find(chains: [Chain], find: Find) -> Bool {
-  any chain in chains { chain.finds.has(find) }
+spec fn Chain.is_made_of(self, all: [Find], grid: Grid) -> Bool {
+  @is_on(grid) and every find in @finds { all.has(find) }
 }
