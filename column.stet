@@ -93,7 +93,6 @@ pub fn Column.bins_between(self, low: Size, high: Size) -> (Size, Size) {
   claim result.0 <= result.1 < @scale.bins.size
 
   (first, last) = (@bin_at[@rows[low]], @bin_at[@rows[high]])
-  prove last < @scale.bins.size
   prove high < @starts[last + 1]
   (first, last)
 }

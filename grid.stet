@@ -126,8 +126,6 @@ pub fn Grid.quartile_peaks(self, column: Size, size: Size, min_density: F64) -> 
   var peaks = List<Span>()
   if population == 0 { return peaks }
   for quarters in 1..4 {
-    invariant @has_spans(peaks)
-
     // The wide span may reach out of a peak that its middle is in.
     rank = population * quarters / 4
     wide = @span_around(column, rank, min(population / 4, size) / 2)
@@ -153,8 +151,6 @@ pub fn Grid.count_complete(self, columns: [Size]) -> Count {
 
   var count = 0
   for row in 0..@record_count {
-    invariant count == range_list(0, row).count(done => @has_values(done, columns))
-
     if columns.all(at => @columns[at].bin_at[row] < @bin_count(at)) { count += 1 }
   }
 
@@ -356,7 +352,6 @@ pub fn Grid.large_spans(self, histogram: Histogram, min_surprise: F64) -> List<S
   column = histogram.column
   var spans = List<Span>(), best: Span? = none, most = 0.0, first = 0
   for at, bin in @columns[column].scale.bins {
-    invariant first <= at
     invariant every span in spans { span.column == column and span.first <= span.last < at }
     invariant if best is some(span) { span.column == column and span.first <= span.last < at }
 
@@ -373,7 +368,6 @@ pub fn Grid.large_spans(self, histogram: Histogram, min_surprise: F64) -> List<S
   }
 
   if best is some(span) { spans.push(span) }
-  prove every span in spans { @has_span(span) and span.column == column }
   spans.filter(span => @tally(histogram, span).has_over_a_third())
 }
 

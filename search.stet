@@ -114,8 +114,6 @@ fn Search.explore(edit self) {
     invariant every start, leads in saved { are_leads(leads, [start], @grid) }
 
     for peak in @grid.quartile_peaks(column, wide_start_size, @standard.min_density) {
-      invariant every start, leads in saved { are_leads(leads, [start], @grid) }
-
       aims: List<Aim> = if peak.first == peak.last { [:dominant, :crowded] } else { [:dominant] }
       leads = @leads_from([peak], aims)
       @start_from(peak, leads.filter(lead => lead.aim is :dominant))

@@ -98,17 +98,6 @@ proof fn same_complete(box: Description, block: [Span], grid: Grid, records: [Li
     every row, record in records {
       is_present(record, span.column) == grid.has_value(row, span.column)
     }
-  } by {
-    same_values(span, grid, records)
-  }
-
-  prove every record in records {
-    (every column in used { is_present(record, column) })
-      == every span in block { is_present(record, span.column) }
-  }
-
-  prove every row in 0..records.size {
-    grid.has_values(row, columns) == every span in block { grid.has_value(row, span.column) }
   }
 
   count_by_position(
