@@ -1,13 +1,11 @@
 # Notes
 
 ## Open questions
-- **Are missing values ever a reason to report a simpler group?** Here they are, but only if the
-  narrower group has under half of its members. Otherwise a column that few records have would hide
-  most of a group, against rule 6.
+None.
 
 ## Rules that must always hold
 1. A record is a member of a group exactly when it fits the group's description.
-2. A missing value never satisfies a range.
+2. A missing value never satisfies a range or fits a set.
 3. Every column of a group earns its place: the group has more members than it would if that column
    were independent of the rest, by more than chance and by a margin. The margin is `min_density`,
    unless the group is over a third of the records that have values in all of its columns. README.md
@@ -19,7 +17,15 @@
 5. A search that was cut short by its budget says so. One that says it's complete gives the answer
    that any larger budget would.
 6. Records that agree closely on a few columns are found, also when they're most of the table, or
-   most of them are in another group too. Independent columns give no groups, however peaked.
+   most of them are in another group too. Independent columns give no groups, however peaked, and
+   however many labels they have.
+7. Listing a column's labels in another order, with the entries changed to match, never changes the
+   groups, their order or how they print. Nor does listing a label that no record has.
+8. Every label of a set earns its place: among the records that fit the rest of its box, it's more
+   common than in its whole column, by more than chance.
+9. Labels whose records agree in a group's other columns share one box, and those whose records
+   gather in different places are in different groups. The labels that a group leaves over aren't a
+   group for that reason alone.
 
 ## Other rules
 - Above 10, `min_members` only leaves out the groups that have fewer. It doesn't change the search.
@@ -37,9 +43,9 @@
   by themselves. Otherwise both are reported, unless rule 4 drops the narrower. Several narrower
   groups can replace one between them.
 - A member that only lacks a value, or lies just past a soft edge, doesn't count as left out, as
-  long as the narrower group really has half of the members. An edge is soft for as far as
-  candidates are one and a half times as common there as in the column beyond, unless that would add
-  half as many members again.
+  long as the narrower group really has half of the members. Otherwise a column that few records
+  have would hide most of a group. An edge is soft for as far as candidates are one and a half times
+  as common there as in the column beyond, unless that would add half as many members again.
 - A box that has three quarters of its members in stronger boxes of the same columns is dropped.
 - A box is also dropped if, for each of its ranges, a simpler box that holds three quarters of it
   has more than `1 / min_density` of its own members in that range.
@@ -48,6 +54,7 @@
   them. The step is the commonest distance between common values, or else the smallest distance.
 - Groups that touch stay apart if their whole wouldn't be dense enough. Cells that only linked them
   are then left out.
-- A record that's too short to have a column doesn't fit a range on it. `find_groups` refuses one.
+- A record that's too short to have a column doesn't fit a range or a set on it. `find_groups`
+  refuses one.
 - Noise can still give a group by chance, in at most about `false_alarm_rate` of tables.
 - The same table and options always give the same groups, whatever the order of the records.
