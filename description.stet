@@ -1,18 +1,32 @@
-// Describes a group in ranges, and decides which records fit it.
+// Describes a group in ranges and sets of labels, and decides which records fit it.
 
 must not panic
 
 // Both ends are included. `column` is a position in a record, and `name` is that column's name.
 pub data Range { column: Size, name: Text, low: F64, high: F64 }
 
-// A record fits if it satisfies every range of at least one alternative.
-pub data Description { alternatives: List<List<Range>> }
+// `position` is the label's place in its column's list, and so the entry of a record that has it.
+pub data Label { position: Size, text: Text }
+
+// What a column of categories has in place of a range.
+pub data LabelSet { column: Size, name: Text, labels: List<Label> }
+
+// A record fits if it fits every set, and satisfies every range of at least one alternative. So
+// each box is an alternative together with the sets, and an alternative may be empty.
+pub data Description { alternatives: List<List<Range>>, sets: List<LabelSet> = [] }
 
 pub fn Range.has(self, value: F64?) -> Bool {
   claim if value is none { not result }
   claim if value is some(number) and number.is_nan() { not result }
 
   value is some(number) and @low <= number <= @high
+}
+
+pub fn LabelSet.has(self, value: F64?) -> Bool {
+  claim if value is none { not result }
+  claim if value is some(number) and number.is_nan() { not result }
+
+  value is some(number) and @labels.any(label => F64(label.position) == number)
 }
 
 // A record that's too short to have a column is missing its value.
@@ -24,6 +38,7 @@ pub fn Description.fits(self, record: [F64?]) -> Bool {
   claim result == is_described(self, record)
 
   @alternatives.any(ranges => ranges.all(range => range.has(value_at(record, range.column))))
+    and @sets.all(set => set.has(value_at(record, set.column)))
 }
 
 // Returns the positions of the records that fit, in ascending order.
@@ -45,11 +60,33 @@ Range is Shown {
   }
 }
 
+LabelSet is Shown {
+  fn text(self) -> Text {
+    texts = @labels.map(label => label.text).sorted().map(text => quoted(text))
+    if texts.size == 1 { "{@name} = {texts[0]}" } else { "{@name} in \{{texts.join(", ")}}" }
+  }
+}
+
+fn quoted(text: Str) -> Text {
+  "\"" + text.replace("\\", "\\\\").replace("\"", "\\\"") + "\""
+}
+
 Description is Shown {
   fn text(self) -> Text {
-    parts = @alternatives.map(ranges => ranges.map(range => range.text()).join(" and "))
+    parts = @alternatives.map(ranges => box_text(ranges, @sets))
     if parts.size == 1 { parts[0] } else { parts.map(part => "({part})").join(" or ") }
   }
+}
+
+// Puts each set before the ranges of later columns.
+fn box_text(ranges: [Range], sets: [LabelSet]) -> Text {
+  var clauses = ranges.map(range => (range.column, range.text()))
+  for set in sets {
+    place = clauses.find_where(((column, _)) => column > set.column) else clauses.size
+    clauses.insert(place, (set.column, set.text()))
+  }
+
+  clauses.map(((_, text)) => text).join(" and ")
 }
 
 // The claims are written in these terms, which share nothing with the code above.
@@ -60,10 +97,17 @@ pub spec fn satisfies(record: [F64?], range: Range) -> Bool {
     and range.low <= number <= range.high
 }
 
+pub spec fn is_labeled(record: [F64?], set: LabelSet) -> Bool {
+  set.column < record.size
+    and record[set.column] is some(number)
+    and any label in set.labels { number == F64(label.position) }
+}
+
 pub spec fn is_described(description: Description, record: [F64?]) -> Bool {
-  any ranges in description.alternatives {
-    every range in ranges { satisfies(record, range) }
-  }
+  (every set in description.sets { is_labeled(record, set) })
+    and any ranges in description.alternatives {
+      every range in ranges { satisfies(record, range) }
+    }
 }
 
 // Whether `members` lists exactly the records that fit, each once and in order.

@@ -30,3 +30,30 @@ test "a description reads as ranges" {
   two = Description { alternatives: [[age(1.0, 2.0)], [age(-4.0, -3.0)]] }
   expect "{two}" == "(1 <= age <= 2) or (-4 <= age <= -3)"
 }
+
+// The labels are at the positions 0, 2, 4 and so on.
+fn region(texts: [Text]) -> LabelSet {
+  labels = List.filled_by(texts.size, at => Label { position: 2 * at, text: texts[at] })
+  LabelSet { column: 1, name: "region", labels }
+}
+
+test "a record fits a set only if its entry is the position of one of the labels" {
+  description = Description { alternatives: [[]], sets: [region(["east", "north"])] }
+  expect description.fits([none, each(0.0, -0.0, 2.0)])
+  expect not description.fits([0.0, each(1.0, 2.5, -2.0, 4.0, F64.infinity(), F64.nan())])
+  expect not description.fits([0.0, none]) and not description.fits([0.0])
+}
+
+test "a set reads as its labels, in order of their code points" {
+  expect "{region(["north"])}" == `region = "north"`
+  expect "{region(["north", "east"])}" == `region in {"east", "north"}`
+  expect "{region(["😀", "ｚ", "é", "a", "Z", ""])}" == `region in {"", "Z", "a", "é", "ｚ", "😀"}`
+  expect "{region([`a\b`, `#`, `"x"`])}" == `region in {"\"x\"", "#", "a\\b"}`
+}
+
+test "each box has the sets, in the order of the columns" {
+  sleep = Range { column: 2, name: "sleep", low: 7.0, high: 8.0 }
+  alternatives: List<List<Range>> = [[age(1.0, 2.0), sleep], [age(3.0, 3.0)]]
+  expect "{Description { alternatives, sets: [region(["east"])] }}"
+    == `(1 <= age <= 2 and region = "east" and 7 <= sleep <= 8) or (age = 3 and region = "east")`
+}

@@ -3,7 +3,9 @@
 
 must not panic
 
-import ./description { Description, Range, are_members, is_described, satisfies, value_at }
+import ./description {
+  Description, LabelSet, Range, are_members, is_described, is_labeled, satisfies, value_at,
+}
 import ./independence { Standard, as_float, is_denser, least_density, max_records }
 
 pub type Group {
@@ -66,6 +68,7 @@ fn columns_of(description: Description, column_count: Size) -> List<Int> {
 
   List.filled_by(column_count, column => column).filter(column => {
     description.alternatives.any(ranges => ranges.any(range => range.column == column))
+      or description.sets.any(set => set.column == column)
   })
 }
 
@@ -88,7 +91,9 @@ fn fitting_pairs(description: Description, records: [List<F64?>], column: Size) 
     invariant every open, count in known { count == allowed(description, open, records, column) }
 
     if not has_value(record, column) { continue }
-    if not description.alternatives.any(ranges => fits_elsewhere(ranges, record, column)) {
+    is_candidate = description.alternatives.any(ranges => fits_elsewhere(ranges, record, column))
+      and fits_other_sets(description.sets, record, column)
+    if not is_candidate {
       prove every donor in records { not fits_with(description, record, donor, column) }
       continue
     }
@@ -110,6 +115,12 @@ fn fits_elsewhere(ranges: [Range], record: [F64?], column: Size) -> Bool {
   ranges.all(range => range.column == column or range.has(value_at(record, range.column)))
 }
 
+fn fits_other_sets(sets: [LabelSet], record: [F64?], column: Size) -> Bool {
+  claim result == every set in sets { set.column == column or is_labeled(record, set) }
+
+  sets.all(set => set.column == column or set.has(value_at(record, set.column)))
+}
+
 // Counts the column's values that one of the open alternatives allows.
 fn count_values(
   description: Description,
@@ -128,6 +139,7 @@ fn allows(description: Description, open: [Bool], record: [F64?], column: Size) 
   claim result == is_allowed(description, open, record, column)
 
   value = value_at(record, column)
+  if not description.sets.all(set => set.column != column or set.has(value)) { return false }
   for i, ranges in description.alternatives {
     if open[i] and ranges.all(range => range.column != column or range.has(value)) { return true }
   }
@@ -166,13 +178,14 @@ pub spec fn has_over_a_third(group: Group, names: [Text], records: [List<F64?>])
   3 * group.members.size > complete_count(records, used_columns(group.description, names.size))
 }
 
-// Whether each range is on one of the table's columns, and has that column's name.
+// Whether each range and set is on one of the table's columns, and has that column's name.
 pub spec fn is_in_terms_of(description: Description, names: [Text]) -> Bool {
-  every ranges in description.alternatives {
-    every range in ranges {
-      range.column < names.size and range.name == names[range.column]
+  (every set in description.sets { set.column < names.size and set.name == names[set.column] })
+    and every ranges in description.alternatives {
+      every range in ranges {
+        range.column < names.size and range.name == names[range.column]
+      }
     }
-  }
 }
 
 pub spec fn qualifies(
@@ -210,9 +223,13 @@ pub spec fn earns_place(
 }
 
 pub spec fn used_columns(description: Description, column_count: Int) -> [Int] {
-  range_list(0, column_count).filter(column => any ranges in description.alternatives {
+  range_list(0, column_count).filter(column => is_used(description, column))
+}
+
+pub spec fn is_used(description: Description, column: Int) -> Bool {
+  (any set in description.sets { set.column == column }) or any ranges in description.alternatives {
     any range in ranges { range.column == column }
-  })
+  }
 }
 
 pub spec fn member_count(description: Description, records: [List<F64?>]) -> Int {
@@ -262,11 +279,14 @@ pub spec fn fits_with(
   donor: [F64?],
   column: Int,
 ) -> Bool {
-  any ranges in description.alternatives {
-    every range in ranges {
-      if range.column == column { satisfies(donor, range) } else { satisfies(record, range) }
+  (every set in description.sets {
+    if set.column == column { is_labeled(donor, set) } else { is_labeled(record, set) }
+  })
+    and any ranges in description.alternatives {
+      every range in ranges {
+        if range.column == column { satisfies(donor, range) } else { satisfies(record, range) }
+      }
     }
-  }
 }
 
 pub spec fn is_present(record: [F64?], column: Int) -> Bool {
@@ -280,9 +300,10 @@ spec fn allowed(description: Description, open: [Bool], records: [List<F64?>], c
 }
 
 spec fn is_allowed(description: Description, open: [Bool], donor: [F64?], column: Int) -> Bool {
-  any i, ranges in description.alternatives {
-    i < open.size
-      and open[i]
-      and every range in ranges { range.column != column or satisfies(donor, range) }
-  }
+  (every set in description.sets { set.column != column or is_labeled(donor, set) })
+    and any i, ranges in description.alternatives {
+      i < open.size
+        and open[i]
+        and every range in ranges { range.column != column or satisfies(donor, range) }
+    }
 }

@@ -1,3 +1,4 @@
+import ./description { Label }
 import ./model
 
 fn square(x: F64, y: F64, side: F64) -> List<Range> {
@@ -51,10 +52,22 @@ type Digit = u8 where it <= 4
 test "density is what shuffling a column would show" (
   pairs: List<(Digit?, Digit?)>,
   corners: List<(Digit, Digit)>,
+  set_column: Bool?,
 ) {
   if corners.is_empty() { return }
   records = points(pairs.size, i => (pairs[i].0.map(x => F64(x)), pairs[i].1.map(y => F64(y))))
-  description = Description { alternatives: corners.map(((x, y)) => square(F64(x), F64(y), 1.0)) }
+  var description = Description {
+    alternatives: corners.map(((x, y)) => square(F64(x), F64(y), 1.0)),
+  }
+
+  // One of the columns may have a set in place of its ranges.
+  if set_column is some(is_y) {
+    column = if is_y { 1 } else { 0 }
+    labels = corners.first_items(2).map(((x, _)) => Label { position: x, text: "{x}" })
+    description.sets.push(LabelSet { column, name: if is_y { "y" } else { "x" }, labels })
+    for edit ranges in description.alternatives { ranges.retain(range => range.column != column) }
+  }
+
   members = model.members(description, records)
   expected = max(
     model.expected_members(description, records, 0),

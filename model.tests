@@ -4,6 +4,11 @@ import ./description { Description, Range }
 import ./group { Group }
 
 fn fits(description: Description, record: [F64?]) -> Bool {
+  for set in description.sets {
+    entries = set.labels.map(label => some(F64(label.position)))
+    if not entries.has(record[set.column]) { return false }
+  }
+
   for ranges in description.alternatives {
     satisfied = ranges.count(range => {
       record[range.column] is some(value) and value >= range.low and value <= range.high
@@ -39,11 +44,17 @@ pub fn expected_members(description: Description, records: [List<F64?>], column:
   F64(fitting) / F64(present.size)
 }
 
+pub fn columns_of(description: Description) -> List<Size> {
+  ranged = description.alternatives[0].map(range => range.column)
+  (ranged + description.sets.map(set => set.column)).sorted()
+}
+
 // Counts the records that have values in all of a description's columns.
 pub fn complete_count(description: Description, records: [List<F64?>]) -> Int {
-  records.count(record => description.alternatives[0].all(range => {
-    record[range.column] is some(value) and not value.is_nan()
-  }))
+  columns = columns_of(description)
+  records.count(
+    record => columns.all(column => record[column] is some(value) and not value.is_nan())
+  )
 }
 
 // A group may fall below `min_density` if it's over a third of the records that have values in all

@@ -16,6 +16,8 @@ import ./pruning { prune }
 import ./search { Findings, search }
 
 pub type Range = description.Range
+pub type Label = description.Label
+pub type LabelSet = description.LabelSet
 pub type Description = description.Description
 pub type Group = group.Group
 
