@@ -5,32 +5,103 @@ must not panic
 part proofs/column
 
 import ./bins { Bin, Scale, are_ascending, divide, is_finite, is_placed }
+import ./categories { are_listed, is_position, position_among }
+import ./description { Label }
 import ./independence { Count, max_records }
 import ./proofs/lists { are_rows, count_rows, is_among }
 
+// A column of numbers has no labels, and a column of categories has an empty scale.
 pub type Column {
   pub readonly name: Text,
   pub readonly scale: Scale,
+  // Each label that some record has is a bin. They're in the order of their texts, so nothing after
+  // this can depend on how they were listed.
+  pub readonly labels: List<Label>,
   pub readonly bin_at: List<u32>,  // For each record. A missing value is one past the last bin.
   rows: List<Size>,  // The records that have a value here, in the order of their bins.
   starts: List<Size>,  // Where each bin starts among those rows, and then where the last one ends.
 }
-  claim @scale.bins.size <= @bin_at.size <= max_records
-  claim every bin in @bin_at { bin <= @scale.bins.size }
-  claim is_index(@rows, @starts, @bin_at, @scale.bins.size)
+  claim @scale.bins.size == 0 or @labels.size == 0
+  claim @scale.bins.size + @labels.size <= @bin_at.size <= max_records
+  claim every bin in @bin_at { bin <= @scale.bins.size + @labels.size }
+  claim is_index(@rows, @starts, @bin_at, @scale.bins.size + @labels.size)
 
 // A NaN is a missing value.
 pub fn Column.new(name: Str, values: [F64], parts: Int) -> Column {
   require parts >= 1, values.size <= max_records
   proved require every value in values { value.is_nan() or is_finite(value) }
-  claim result.name == name and result.bin_at.size == values.size
+  claim result.name == name and result.bin_at.size == values.size and result.labels.size == 0
   claim every row, value in values { is_bin_of(value, result.bin_at[row], result.scale.bins) }
 
   present = values.filter(value => not value.is_nan())
   scale = divide(present, parts)
   bin_at = bins_of(values, scale.bins)
   (rows, starts) = index_by_bin(bin_at, scale.bins.size)
-  Column { name, scale, bin_at, rows, starts }
+  Column { name, scale, labels: [], bin_at, rows, starts }
+}
+
+// Each value is the position of one of the texts, or else NaN.
+pub fn Column.of_labels(name: Str, values: [F64], texts: [Text]) -> Column {
+  require values.size <= max_records
+  proved require every value in values { value.is_nan() or is_position(value, texts) }
+  claim result.name == name and result.bin_at.size == values.size and result.scale.bins.size == 0
+  claim are_listed(result.labels, texts)
+  claim every row, value in values { is_label_of(value, result.bin_at[row], result.labels) }
+
+  positions = values.map(value => position_among(texts, value))
+  labels = labels_at(positions, texts)
+  bin_at = bins_among(positions, labels)
+  (rows, starts) = index_by_bin(bin_at, labels.size)
+  Column { name, scale: divide([], 1), labels, bin_at, rows, starts }
+}
+
+// Returns the labels that are at any of these positions, in the order of their texts.
+fn labels_at(positions: [Size?], texts: [Text]) -> List<Label> {
+  proved require every each in positions {
+    if each is some(position) { position < texts.size }
+  }
+
+  claim result.size <= positions.size and are_listed(result, texts)
+  claim result.all_distinct(label => label.position)
+  claim every each in positions {
+    if each is some(position) {
+      any label in result { label.position == position }
+    }
+  }
+
+  var seen = Set<Size>(), labels = List<Label>()
+  for each in positions {
+    if each is some(position) and seen.add(position) {
+      labels.push(Label { position, text: texts[position] })
+    }
+  }
+
+  labels.sorted_by(label => label.text[..])
+}
+
+fn bins_among(positions: [Size?], labels: [Label]) -> List<u32> {
+  require labels.size <= max_records
+  proved require every each in positions {
+    if each is some(position) {
+      any label in labels { label.position == position }
+    }
+  }
+
+  claim result.size == positions.size
+  claim every row, each in positions {
+    if each is some(position) {
+      result[row] < labels.size and labels[result[row]].position == position
+    } else {
+      result[row] == labels.size
+    }
+  }
+
+  var bins = Map<Size, u32>()
+  for bin, label in labels { bins[label.position] = u32(bin) }
+  positions.map(each => {
+    position = each else return u32(labels.size)
+    bins.get(position) else panic("each position has a label")
+  })
 }
 
 fn bins_of(values: [F64], bins: [Bin]) -> List<u32> {
@@ -80,9 +151,11 @@ fn rows_by_bin(bin_at: [u32], bin_count: Size) -> List<List<Size>> {
   by_bin
 }
 
+pub fn Column.bin_count(self) -> Count { @scale.bins.size + @labels.size }
+
 // How many records have a value here.
 pub fn Column.population(self) -> Count {
-  claim result == count_below(@bin_at, @scale.bins.size)
+  claim result == count_below(@bin_at, @bin_count())
 
   @rows.size
 }
@@ -90,7 +163,7 @@ pub fn Column.population(self) -> Count {
 // Returns the first and last bins of the values from one rank to another, counting from 0.
 pub fn Column.bins_between(self, low: Size, high: Size) -> (Size, Size) {
   require low <= high < @population()
-  claim result.0 <= result.1 < @scale.bins.size
+  claim result.0 <= result.1 < @bin_count()
 
   (first, last) = (@bin_at[@rows[low]], @bin_at[@rows[high]])
   prove high < @starts[last + 1]
@@ -99,7 +172,7 @@ pub fn Column.bins_between(self, low: Size, high: Size) -> (Size, Size) {
 
 // Returns the records in the bins from `first` to `last`.
 pub fn Column.rows_in(self, first: Size, last: Size) -> [Size] {
-  require first <= last < @scale.bins.size
+  require first <= last < @bin_count()
   claim result.size == count_below(@bin_at, last + 1) - count_below(@bin_at, first)
   claim are_rows(result, @bin_at.size)
   claim every row in 0..@bin_at.size { is_among(row, result) == (first <= @bin_at[row] <= last) }
@@ -116,6 +189,12 @@ pub spec fn is_bin_of(value: F64, own: Int, bins: [Bin]) -> Bool {
   own < bins.size and every at, bin in bins {
     (bin.low <= value) == (at <= own) and (value <= bin.high) == (own <= at)
   }
+}
+
+// Whether a value is the position of its own bin's label, and of no other.
+pub spec fn is_label_of(value: F64, own: Int, labels: [Label]) -> Bool {
+  if value.is_nan() { return own == labels.size }
+  own < labels.size and every at, label in labels { (value == F64(label.position)) == (at == own) }
 }
 
 pub spec fn bin_in(bin_at: [u32], row: Int) -> Int {

@@ -67,7 +67,7 @@ LabelSet is Shown {
   }
 }
 
-fn quoted(text: Str) -> Text {
+pub fn quoted(text: Str) -> Text {
   "\"" + text.replace("\\", "\\\\").replace("\"", "\\\"") + "\""
 }
 

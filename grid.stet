@@ -5,7 +5,8 @@ must not panic
 part proofs/grid
 
 import ./bins { is_finite }
-import ./column { Column, bin_in, count_below, is_bin_of }
+import ./categories { Category, has_known_labels }
+import ./column { Column, bin_in, count_below, is_bin_of, is_label_of }
 import ./description { Range }
 import ./independence { Count, Tally, max_records }
 import ./proofs/lists { are_rows, count_rows, is_among }
@@ -58,14 +59,24 @@ pub fn without_column(block: [Span], column: Size) -> Block {
 pub type Grid { pub readonly record_count: Count, pub readonly columns: List<Column> }
   claim every column in @columns { column.bin_at.size == @record_count }
 
-pub fn Grid.new(names: [Text], records: [List<F64?>], parts: Int) -> Grid {
+pub fn Grid.new(
+  names: [Text],
+  records: [List<F64?>],
+  parts: Int,
+  categories: [Category] = [],
+) -> Grid {
   require parts >= 1, records.size <= max_records
   proved require are_records_of(names, records)
+  proved require every category in categories { has_known_labels(names, records, category) }
   claim result.names() == names and result.is_of(records)
 
   var columns = List<Column>()
   for at, name in names {
-    columns.push(Column.new(name, records.map(record => record[at] else F64.nan()), parts))
+    values = records.map(record => record[at] else F64.nan())
+    columns.push(match categories.first_where(category => category.name == name) {
+      some(category) => Column.of_labels(name, values, category.labels)
+      none => Column.new(name, values, parts)
+    })
   }
 
   Grid { record_count: records.size, columns }
@@ -74,7 +85,7 @@ pub fn Grid.new(names: [Text], records: [List<F64?>], parts: Int) -> Grid {
 pub fn Grid.bin_count(self, column: Size) -> Count {
   require column < @columns.size
 
-  @columns[column].scale.bins.size
+  @columns[column].bin_count()
 }
 
 // Returns the range that exactly the records in this span satisfy.
@@ -124,7 +135,7 @@ pub fn Grid.quartile_peaks(self, column: Size, size: Size, min_density: F64) -> 
 
   population = @columns[column].population()
   var peaks = List<Span>()
-  if population == 0 { return peaks }
+  if population == 0 or @columns[column].scale.bins.is_empty() { return peaks }
   for quarters in 1..4 {
     // The wide span may reach out of a peak that its middle is in.
     rank = population * quarters / 4
@@ -138,6 +149,7 @@ pub fn Grid.quartile_peaks(self, column: Size, size: Size, min_density: F64) -> 
 
 fn Grid.span_around(self, column: Size, rank: Size, radius: Size) -> Span {
   require column < @columns.size, radius <= rank, rank + radius < @columns[column].population()
+  require @columns[column].labels.is_empty()
   claim @has_span(result)
 
   (first, last) = @columns[column].bins_between(rank - radius, rank + radius)
@@ -200,7 +212,7 @@ fn Grid.may_be_in(self, row: Size, block: [Span]) -> Bool {
 
   block.all(span => {
     column = @columns[span.column]
-    span.first <= column.bin_at[row] <= span.last or column.bin_at[row] == column.scale.bins.size
+    span.first <= column.bin_at[row] <= span.last or column.bin_at[row] == column.bin_count()
   })
 }
 
@@ -460,8 +472,15 @@ pub spec fn Grid.is_of(self, records: [List<F64?>]) -> Bool {
 
 spec fn is_column_of(column: Column, records: [List<F64?>], at: Int) -> Bool {
   column.bin_at.size == records.size and every row, record in records {
-    0 <= at < record.size
-      and is_bin_of(record[at] else F64.nan(), column.bin_at[row], column.scale.bins)
+    0 <= at < record.size and is_binned(record[at] else F64.nan(), column.bin_at[row], column)
+  }
+}
+
+spec fn is_binned(value: F64, own: Int, column: Column) -> Bool {
+  if column.labels.size == 0 {
+    is_bin_of(value, own, column.scale.bins)
+  } else {
+    is_label_of(value, own, column.labels)
   }
 }
 
@@ -488,7 +507,7 @@ pub spec fn Grid.is_block(self, spans: [Span]) -> Bool {
 }
 
 pub spec fn Grid.has_value(self, row: Int, column: Size) -> Bool {
-  column < @columns.size and @bin(row, column) < @columns[column].scale.bins.size
+  column < @columns.size and @bin(row, column) < @columns[column].bin_count()
 }
 
 pub spec fn Grid.bin(self, row: Int, column: Size) -> Int {
@@ -516,7 +535,7 @@ pub spec fn Grid.are_rows_in(self, rows: [Size], block: [Span]) -> Bool {
 pub spec fn Grid.could_have(self, histogram: Histogram) -> Bool {
   if histogram.column >= @columns.size { return false }
   (below, bin_at) = (histogram.below, @columns[histogram.column].bin_at)
-  below.size == @columns[histogram.column].scale.bins.size + 1
+  below.size == @columns[histogram.column].bin_count() + 1
     and below[0] == 0
     and every j in 0..below.size {
       every i in 0..=j {

@@ -83,3 +83,12 @@ test "a block holds the records that fit its ranges" (pairs: List<(i8?, i8?)>, p
   description = Description { alternatives: [block.map(span => grid.range(span))] }
   expect grid.rows_in(block).sorted() == description.members(records)
 }
+
+test "each label that a record has is a bin, in the order of the texts, whatever the resolution" {
+  records: List<List<F64?>> = [[3.0], [0.0], [none], [2.0], [F64.nan()], [-0.0]]
+  category = Category { name: "x", labels: ["west", "unused", "north", "east"] }
+  column = Grid.new(["x"], records, each(2, 50), [category]).columns[0]
+  expect column.labels.map(label => (label.position, label.text))
+    == [(3, "east"), (2, "north"), (0, "west")]
+  expect column.bin_at == [0, 2, 3, 1, 3, 2] and column.population() == 4
+}

@@ -122,7 +122,7 @@ fn Search.explore(edit self) {
   }
 
   for column in 0..@grid.columns.size {
-    for bin in 0..@grid.bin_count(column) {
+    for bin in 0..@grid.columns[column].scale.bins.size {
       start = Span { column, first: bin, last: bin }
       @start_from(start, saved.get(start) else @leads_from([start], [:crowded]))
     }

@@ -6,6 +6,7 @@ must not panic
 must terminate
 
 import ./budget { Budget }
+import ./categories as categorical { are_categories_of, has_known_labels, position_among }
 import ./description
 import ./grid { Grid, are_records_of }
 import ./group
@@ -15,6 +16,7 @@ import ./overlaps { is_explained, without_explained }
 import ./pruning { prune }
 import ./search { Findings, search }
 
+pub type Category = categorical.Category
 pub type Range = description.Range
 pub type Label = description.Label
 pub type LabelSet = description.LabelSet
@@ -37,6 +39,8 @@ pub data Options {
   // The budget of the search. A step looks at one value of one record, or at one cell. Binning
   // before the search, and pruning and listing members after it, aren't counted.
   max_steps: Size = 10_000_000_000,
+  // The columns whose entries are the positions of labels, and not measurements.
+  categories: List<Category> = [],
 }
 
 // A search that ran out of steps has the groups that it had found by then. Others may be missing.
@@ -51,6 +55,10 @@ pub type Problem =
   | bad_min_density
   | bad_false_alarm_rate
   | bad_resolution
+  | unknown_category(name: Text)
+  | repeated_category(name: Text)
+  | repeated_label(name: Text, label: Text)
+  | not_a_label(row: Size, name: Text)
 
 Problem is Shown {
   fn text(self) -> Text {
@@ -62,6 +70,12 @@ Problem is Shown {
       :bad_min_density => "min_density has to be at least 1"
       :bad_false_alarm_rate => "false_alarm_rate has to be above 0 and at most 1"
       :bad_resolution => "resolution has to be at least 2"
+      :unknown_category(name) => "categories names {name}, which isn't a column"
+      :repeated_category(name) => "categories names {name} twice"
+      :repeated_label(name, label) =>
+        "column {name} lists the label {description.quoted(label)} twice"
+      :not_a_label(row, name) =>
+        "record {row} has an entry in column {name} that isn't the position of a label"
     }
   }
 }
@@ -69,7 +83,10 @@ Problem is Shown {
 // Each record has an entry for each name. An entry that's none or NaN is a missing value.
 pub fn find_groups(names: [Text], records: [List<F64?>], options: Options = Options {}) -> Outcome
     fails Problem {
-  claim succeeds == (are_sensible(options) and is_table(names, records))
+  claim succeeds
+    == (are_sensible(options)
+      and is_table(names, records)
+      and are_sound(options.categories, names, records))
   claim if succeeds and result is :complete(groups) | :cut_short(groups) {
     every found in groups {
       group.keeps_rules(found, names, records, options.min_members, options.min_density)
@@ -96,8 +113,10 @@ pub fn find_groups(names: [Text], records: [List<F64?>], options: Options = Opti
 
   check_options(options)
   check_table(names, records)
+  check_categories(options.categories, names, records)
 
-  cells = Grid.new(names, records, options.resolution else records.size.isqrt().clamp(4, 50))
+  parts = options.resolution else records.size.isqrt().clamp(4, 50)
+  cells = Grid.new(names, records, parts, options.categories)
   standard = Standard {
     min_members: min(options.min_members, enough_for_a_box),
     min_density: options.min_density,
@@ -139,6 +158,38 @@ fn check_table(names: [Text], records: [List<F64?>]) fails Problem {
   }
 }
 
+fn check_categories(categories: [Category], names: [Text], records: [List<F64?>]) fails Problem {
+  proved require is_table(names, records)
+  claim succeeds == are_sound(categories, names, records)
+
+  var seen = Set<Text>()
+  for category in categories {
+    if not seen.add(category.name) { fail :repeated_category(category.name) }
+    check_category(category, names, records)
+  }
+}
+
+fn check_category(category: Category, names: [Text], records: [List<F64?>]) fails Problem {
+  proved require is_table(names, records)
+  claim succeeds
+    == (names.has(category.name)
+      and category.labels.all_distinct(label => label)
+      and has_known_labels(names, records, category))
+
+  column = names.find(category.name) else fail :unknown_category(category.name)
+  var seen = Set<Text>()
+  for label in category.labels {
+    if not seen.add(label) { fail :repeated_label(category.name, label) }
+  }
+
+  for row, record in records {
+    entry = record[column] else continue
+    if not entry.is_nan() and position_among(category.labels, entry) is none {
+      fail :not_a_label(row, category.name)
+    }
+  }
+}
+
 // The claims are written in these terms, which share nothing with the code above.
 
 spec fn are_sensible(options: Options) -> Bool {
@@ -151,4 +202,9 @@ spec fn is_table(names: [Text], records: [List<F64?>]) -> Bool {
   names.all_distinct(name => name)
     and records.size <= max_records
     and are_records_of(names, records)
+}
+
+spec fn are_sound(categories: [Category], names: [Text], records: [List<F64?>]) -> Bool {
+  are_categories_of(names, categories)
+    and every category in categories { has_known_labels(names, records, category) }
 }
