@@ -180,6 +180,32 @@ pub fn Column.rows_in(self, first: Size, last: Size) -> [Size] {
   @rows[@starts[first]..@starts[last + 1]]
 }
 
+// Returns the records in any of some bins.
+pub fn Column.rows_among(self, bins: [Size]) -> List<Size> {
+  proved require bins.all_distinct(bin => bin) and every bin in bins { bin < @bin_count() }
+  claim are_rows(result, @bin_at.size)
+  claim every row in 0..@bin_at.size { is_among(row, result) == is_among(@bin_at[row], bins) }
+
+  var rows = List<Size>()
+  for bin in bins { rows.extend(@rows_in(bin, bin)) }
+  rows
+}
+
+pub fn Column.count_among(self, bins: [Size]) -> Count {
+  proved require bins.all_distinct(bin => bin) and every bin in bins { bin < @bin_count() }
+  claim result == range_list(0, @bin_at.size).count(row => is_among(bin_in(@bin_at, row), bins))
+
+  var count = 0
+  for at, bin in bins {
+    invariant count
+      == range_list(0, @bin_at.size).count(row => is_among(bin_in(@bin_at, row), bins[..at]))
+
+    count += @rows_in(bin, bin).size
+  }
+
+  count
+}
+
 // The claims are written in these terms.
 
 // Whether a value is at or above the low edge of just the bins up to its own, and at or below the

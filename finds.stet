@@ -2,7 +2,8 @@
 
 must not panic
 
-import ./grid { Block, Grid, has_column }
+import ./blocks { Block, has_column }
+import ./grid { Grid }
 import ./independence { Count, Standard, Tally, is_large, least_density }
 import ./proofs/lists { are_rows }
 
@@ -13,7 +14,7 @@ pub data Find {
   block: Block,
   core: Block,           // The block's crowded cells, without their fringe.
   reach: Block,          // The block and what lies just past its soft edges.
-  tallies: List<Tally>,  // One for each of the block's spans.
+  tallies: List<Tally>,  // One for each of the block's sides.
   complete: Count,       // How many records have values in all of its columns.
 }
 
@@ -46,13 +47,13 @@ pub fn Find.is_simpler_than(self, other: Find) -> Bool {
 }
 
 pub fn Find.has_only_columns_of(self, other: Find) -> Bool {
-  @block.all(span => has_column(other.block, span.column))
+  @block.all(side => has_column(other.block, side.column()))
 }
 
-// Whether two finds' ranges rule out a common member. This saves looking at the records of most
+// Whether two finds' sides rule out a common member. This saves looking at the records of most
 // pairs of finds.
 pub fn Find.is_apart_from(self, other: Find) -> Bool {
-  @block.any(a => other.block.any(b => a.column == b.column and not a.overlaps(b)))
+  @block.any(a => other.block.any(b => a.column() == b.column() and not a.overlaps(b)))
 }
 
 // Whether at least half of a find's members are among these records.
@@ -71,14 +72,14 @@ pub fn Find.has_half_of(self, rows: [Size], grid: Grid) -> Bool {
 
 pub fn blocks_of(finds: [Find], grid: Grid) -> List<Block> {
   proved require are_on(finds, grid)
-  claim result.size == finds.size and every block in result { grid.has_spans(block) }
+  claim result.size == finds.size and every block in result { grid.has_sides(block) }
 
   finds.map(find => find.block)
 }
 
 pub fn reaches_of(finds: [Find], grid: Grid) -> List<Block> {
   proved require are_on(finds, grid)
-  claim result.size == finds.size and every block in result { grid.has_spans(block) }
+  claim result.size == finds.size and every block in result { grid.has_sides(block) }
 
   finds.map(find => find.reach)
 }
@@ -118,7 +119,7 @@ fn Find.has_columns_of(self, other: Find) -> Bool {
 // The claims are written in these terms.
 
 pub spec fn Find.is_on(self, grid: Grid) -> Bool {
-  grid.is_block(@block) and grid.is_block(@core) and grid.has_spans(@reach) and @has_one_size()
+  grid.is_block(@block) and grid.is_block(@core) and grid.has_sides(@reach) and @has_one_size()
 }
 
 pub spec fn are_on(finds: [Find], grid: Grid) -> Bool {
@@ -128,7 +129,7 @@ pub spec fn are_on(finds: [Find], grid: Grid) -> Bool {
 // Whether a find has its true counts.
 pub spec fn Find.is_true_to(self, grid: Grid) -> Bool {
   @tallies.size == @block.size
-    and @complete == grid.records_with_all(@block.map(span => span.column))
+    and @complete == grid.records_with_all(@block.map(side => side.column()))
     and every at, tally in @tallies { grid.is_tally_of(tally, @block, @block[at]) }
 }
 

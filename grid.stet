@@ -5,9 +5,10 @@ must not panic
 part proofs/grid
 
 import ./bins { is_finite }
+import ./blocks { Block, Side, Span, Subset, has_own_columns }
 import ./categories { Category, has_known_labels }
 import ./column { Column, bin_in, count_below, is_bin_of, is_label_of }
-import ./description { Range }
+import ./description { LabelSet, Range }
 import ./independence { Count, Tally, max_records }
 import ./proofs/lists { are_rows, count_rows, is_among }
 
@@ -21,40 +22,6 @@ const soft_edge_density = 1.5
 // A large group is hardly above the prediction, so chance would cut off its ends if they had to
 // reach all of it. This share of it is still well above the rest of the column.
 const large_baseline = 0.8
-
-// The bins from `first` to `last` of one column.
-pub data Span { column: Size, first: Size, last: Size }
-
-// A box of cells that touch, with a span for each of its columns, in the order of the columns.
-pub type Block = List<Span>
-
-pub fn Span.overlaps(self, other: Span) -> Bool {
-  @column == other.column and @first <= other.last and other.first <= @last
-}
-
-pub fn has_column(block: [Span], column: Size) -> Bool { block.any(span => span.column == column) }
-
-pub fn lies_within(block: [Span], other: [Span]) -> Bool {
-  other.all(outer => block.any(span => {
-    span.column == outer.column and outer.first <= span.first and span.last <= outer.last
-  }))
-}
-
-// Returns the block with this span added, in place of any that it had for the same column.
-pub fn with_span(block: [Span], span: Span) -> Block {
-  claim every each in result { each == span or block.has(each) }
-  claim if has_own_columns(block) { has_own_columns(result) }
-  claim if not has_column(block, span.column) { result.size == block.size + 1 }
-
-  (without_column(block, span.column) + [span]).sorted_by(each => each.column)
-}
-
-pub fn without_column(block: [Span], column: Size) -> Block {
-  claim identical(result, block.filter(span => span.column != column))
-  claim if block.size >= 2 and has_own_columns(block) { result.size >= 1 }
-
-  block.filter(span => span.column != column)
-}
 
 pub type Grid { pub readonly record_count: Count, pub readonly columns: List<Column> }
   claim every column in @columns { column.bin_at.size == @record_count }
@@ -97,6 +64,18 @@ pub fn Grid.range(self, span: Span) -> Range {
   Range { column: span.column, name: column.name, low, high }
 }
 
+// Returns the set that exactly the records in this subset fit.
+pub fn Grid.label_set(self, subset: Subset) -> LabelSet {
+  proved require @has_subset(subset)
+
+  column = @columns[subset.column]
+  LabelSet {
+    column: subset.column,
+    name: column.name,
+    labels: subset.bins.map(bin => column.labels[bin]),
+  }
+}
+
 // Returns how many blocks of two columns there are. Each is a chance for noise to look like a
 // group.
 pub fn Grid.pair_block_count(self) -> F64 {
@@ -110,10 +89,20 @@ pub fn Grid.pair_block_count(self) -> F64 {
   blocks
 }
 
-// Returns how many records are in a span.
-pub fn Grid.count(self, span: Span) -> Count {
+// Returns how many records are in a side.
+pub fn Grid.count(self, side: Side) -> Count {
+  proved require @has_side(side)
+  claim result == @records_in(side)
+
+  match side {
+    :span(span) => @count_in_span(span)
+    :subset(subset) => @columns[subset.column].count_among(subset.bins)
+  }
+}
+
+fn Grid.count_in_span(self, span: Span) -> Count {
   proved require @has_span(span)
-  claim result == @records_in(span)
+  claim result == @records_in(:span(span))
 
   @columns[span.column].rows_in(span.first, span.last).size
 }
@@ -124,7 +113,7 @@ pub fn Grid.is_peak(self, span: Span, min_density: F64) -> Bool {
 
   column = @columns[span.column]
   evenly = column.scale.width(span.first, span.last) * F64(column.population())
-  F64(@count(span)) >= min_density * evenly
+  F64(@count_in_span(span)) >= min_density * evenly
 }
 
 // Returns the bins around a column's quartiles, where those are peaks. Any range that has over a
@@ -170,30 +159,40 @@ pub fn Grid.count_complete(self, columns: [Size]) -> Count {
 }
 
 // Returns the records in a block, in no particular order.
-pub fn Grid.rows_in(self, block: [Span]) -> List<Size> {
-  proved require block.size >= 1 and @has_spans(block)
+pub fn Grid.rows_in(self, block: [Side]) -> List<Size> {
+  proved require block.size >= 1 and @has_sides(block)
   claim @are_rows_in(result, block)
 
-  spans = block.sorted_by(span => @count(span))
-  narrowest = spans[0]
-  var rows = copy @columns[narrowest.column].rows_in(narrowest.first, narrowest.last)
-  for at in 1..spans.size {
-    invariant @are_rows_in(rows, spans[..at])
+  sides = block.sorted_by(side => @count(side))
+  var rows = @rows_in_side(sides[0])
+  for at in 1..sides.size {
+    invariant @are_rows_in(rows, sides[..at])
 
-    span = spans[at]
-    bin_at = @columns[span.column].bin_at
-    rows.retain(row => span.first <= bin_at[row] <= span.last)
+    side = sides[at]
+    bin_at = @columns[side.column()].bin_at
+    rows.retain(row => side.has(bin_at[row]))
   }
 
-  prove every row in 0..@record_count { @is_within(row, spans) == @is_within(row, block) }
+  prove every row in 0..@record_count { @is_within(row, sides) == @is_within(row, block) }
   rows
+}
+
+fn Grid.rows_in_side(self, side: Side) -> List<Size> {
+  proved require @has_side(side)
+  claim are_rows(result, @record_count)
+  claim every row in 0..@record_count { is_among(row, result) == @is_in(row, side) }
+
+  match side {
+    :span(span) => copy @columns[span.column].rows_in(span.first, span.last)
+    :subset(subset) => @columns[subset.column].rows_among(subset.bins)
+  }
 }
 
 // Counts the records among `rows` that are in one of the blocks, or might be in one of the `loose`
 // ones but for missing values.
 pub fn Grid.count_possible(self, rows: [Size], blocks: [Block], loose: [Block]) -> Int {
-  proved require are_rows(rows, @record_count) and every block in blocks { @has_spans(block) }
-  proved require every block in loose { @has_spans(block) }
+  proved require are_rows(rows, @record_count) and every block in blocks { @has_sides(block) }
+  proved require every block in loose { @has_sides(block) }
   claim 0 <= result <= rows.size
 
   rows.count(row => {
@@ -201,44 +200,48 @@ pub fn Grid.count_possible(self, rows: [Size], blocks: [Block], loose: [Block]) 
   })
 }
 
-fn Grid.holds(self, row: Size, block: [Span]) -> Bool {
-  proved require row < @record_count and @has_spans(block)
+fn Grid.holds(self, row: Size, block: [Side]) -> Bool {
+  proved require row < @record_count and @has_sides(block)
 
-  block.all(span => span.first <= @columns[span.column].bin_at[row] <= span.last)
+  block.all(side => side.has(@columns[side.column()].bin_at[row]))
 }
 
-fn Grid.may_be_in(self, row: Size, block: [Span]) -> Bool {
-  proved require row < @record_count and @has_spans(block)
+fn Grid.may_be_in(self, row: Size, block: [Side]) -> Bool {
+  proved require row < @record_count and @has_sides(block)
 
-  block.all(span => {
-    column = @columns[span.column]
-    span.first <= column.bin_at[row] <= span.last or column.bin_at[row] == column.bin_count()
+  block.all(side => {
+    column = @columns[side.column()]
+    side.has(column.bin_at[row]) or column.bin_at[row] == column.bin_count()
   })
 }
 
 // Counts the records among `rows` that are in a block.
-pub fn Grid.count_within(self, rows: [Size], block: [Span]) -> Int {
-  proved require are_rows(rows, @record_count) and @has_spans(block)
+pub fn Grid.count_within(self, rows: [Size], block: [Side]) -> Int {
+  proved require are_rows(rows, @record_count) and @has_sides(block)
 
   rows.count(row => @holds(row, block))
 }
 
 pub fn Grid.count_within_any(self, rows: [Size], blocks: [Block]) -> Int {
-  proved require are_rows(rows, @record_count) and every block in blocks { @has_spans(block) }
+  proved require are_rows(rows, @record_count) and every block in blocks { @has_sides(block) }
   claim 0 <= result <= rows.size
 
   rows.count(row => blocks.any(block => @holds(row, block)))
 }
 
 // Whether two blocks have the same columns, and share a cell or a face. A corner isn't enough.
-pub fn Grid.touch(self, a: [Span], b: [Span]) -> Bool {
-  proved require @has_spans(a) and @has_spans(b)
+// Labels have no neighbors, so the two also need the same ones.
+pub fn Grid.touch(self, a: [Side], b: [Side]) -> Bool {
+  proved require @has_sides(a) and @has_sides(b)
 
-  if a.map(span => span.column) != b.map(span => span.column) { return false }
+  if a.map(side => side.column()) != b.map(side => side.column()) { return false }
   var faces = 0
-  for at, span in a {
-    if span.overlaps(b[at]) { continue }
-    if not @follows(span, b[at]) and not @follows(b[at], span) { return false }
+  for at, side in a {
+    if side == b[at] { continue }
+    :span(span) = side else return false
+    :span(other) = b[at] else return false
+    if span.overlaps(other) { continue }
+    if not @follows(span, other) and not @follows(other, span) { return false }
     faces += 1
   }
 
@@ -302,14 +305,29 @@ pub fn Grid.tally(self, histogram: Histogram, span: Span) -> Tally {
 
   Tally {
     population: @columns[span.column].population(),
-    in_range: @count(span),
+    in_range: @count_in_span(span),
     candidates: histogram.below[@bin_count(span.column)],
     members: histogram.below[span.last + 1] - histogram.below[span.first],
   }
 }
 
-// The same, but a span counts as holding at least what an even spread would put there. So being
-// dense by this tally means being close together too, and not just sharing a long, empty stretch.
+// Takes some records as the candidates for a subset.
+pub fn Grid.tally_subset(self, rows: [Size], subset: Subset) -> Tally {
+  proved require @has_subset(subset) and are_rows(rows, @record_count)
+  claim @is_tally_among(result, rows, :subset(subset))
+
+  column = @columns[subset.column]
+  proof within_column(self, rows, :subset(subset))
+  Tally {
+    population: column.population(),
+    in_range: column.count_among(subset.bins),
+    candidates: rows.count(row => column.bin_at[row] < column.bin_count()),
+    members: rows.count(row => subset.has(column.bin_at[row])),
+  }
+}
+
+// A tally in which a span counts as holding at least what an even spread would put there. So being
+// dense by it means being close together too, and not just sharing a long, empty stretch.
 pub fn Grid.crowding(self, histogram: Histogram, span: Span) -> Tally {
   proved require @could_have(histogram) and @has_span(span) and span.column == histogram.column
 
@@ -491,6 +509,13 @@ pub spec fn Grid.is_range_of(self, range: Range, span: Span) -> Bool {
     and identical(range.high, @columns[span.column].scale.bins[span.last].high)
 }
 
+pub spec fn Grid.is_set_of(self, set: LabelSet, subset: Subset) -> Bool {
+  @has_subset(subset)
+    and set.column == subset.column
+    and set.labels.size == subset.bins.size
+    and every at, bin in subset.bins { set.labels[at] == @columns[subset.column].labels[bin] }
+}
+
 pub spec fn Grid.has_span(self, span: Span) -> Bool {
   span.column < @columns.size and span.first <= span.last < @columns[span.column].scale.bins.size
 }
@@ -499,11 +524,25 @@ pub spec fn Grid.has_spans(self, spans: [Span]) -> Bool {
   every span in spans { @has_span(span) }
 }
 
-pub spec fn has_own_columns(spans: [Span]) -> Bool { spans.all_distinct(span => span.column) }
+pub spec fn Grid.has_subset(self, subset: Subset) -> Bool {
+  subset.column < @columns.size
+    and every bin in subset.bins { bin < @columns[subset.column].labels.size }
+}
 
-// Whether these are spans of two or more different columns.
-pub spec fn Grid.is_block(self, spans: [Span]) -> Bool {
-  spans.size >= 2 and @has_spans(spans) and has_own_columns(spans)
+pub spec fn Grid.has_side(self, side: Side) -> Bool {
+  match side {
+    :span(span) => @has_span(span)
+    :subset(subset) => @has_subset(subset)
+  }
+}
+
+pub spec fn Grid.has_sides(self, sides: [Side]) -> Bool {
+  every side in sides { @has_side(side) }
+}
+
+// Whether these are sides in two or more different columns.
+pub spec fn Grid.is_block(self, sides: [Side]) -> Bool {
+  sides.size >= 2 and @has_sides(sides) and has_own_columns(sides)
 }
 
 pub spec fn Grid.has_value(self, row: Int, column: Size) -> Bool {
@@ -514,19 +553,22 @@ pub spec fn Grid.bin(self, row: Int, column: Size) -> Int {
   if column < @columns.size { bin_in(@columns[column].bin_at, row) } else { 0 }
 }
 
-pub spec fn Grid.is_in(self, row: Int, span: Span) -> Bool {
-  span.first <= @bin(row, span.column) <= span.last
+pub spec fn Grid.is_in(self, row: Int, side: Side) -> Bool {
+  match side {
+    :span(span) => span.first <= @bin(row, span.column) <= span.last
+    :subset(subset) => any bin in subset.bins { bin == @bin(row, subset.column) }
+  }
 }
 
-pub spec fn Grid.is_within(self, row: Int, block: [Span]) -> Bool {
-  every span in block { @is_in(row, span) }
+pub spec fn Grid.is_within(self, row: Int, block: [Side]) -> Bool {
+  every side in block { @is_in(row, side) }
 }
 
-pub spec fn Grid.records_in(self, span: Span) -> Int {
-  range_list(0, @record_count).count(row => @is_in(row, span))
+pub spec fn Grid.records_in(self, side: Side) -> Int {
+  range_list(0, @record_count).count(row => @is_in(row, side))
 }
 
-pub spec fn Grid.are_rows_in(self, rows: [Size], block: [Span]) -> Bool {
+pub spec fn Grid.are_rows_in(self, rows: [Size], block: [Side]) -> Bool {
   are_rows(rows, @record_count)
     and every row in 0..@record_count { is_among(row, rows) == @is_within(row, block) }
 }
@@ -550,16 +592,16 @@ pub spec fn Grid.is_spread_of(self, histogram: Histogram, rows: [Size]) -> Bool 
   }
 }
 
-// Whether a record is in all the spans of a block that aren't in this column.
-pub spec fn Grid.is_candidate(self, row: Int, block: [Span], column: Size) -> Bool {
-  every span in block { span.column == column or @is_in(row, span) }
+// Whether a record is in all the sides of a block that aren't in this column.
+pub spec fn Grid.is_candidate(self, row: Int, block: [Side], column: Size) -> Bool {
+  every side in block { side.column() == column or @is_in(row, side) }
 }
 
-pub spec fn Grid.is_across(self, histogram: Histogram, block: [Span]) -> Bool {
+pub spec fn Grid.is_across(self, histogram: Histogram, block: [Side]) -> Bool {
   every bin, count in histogram.below { count == @candidates_below(block, histogram.column, bin) }
 }
 
-spec fn Grid.candidates_below(self, block: [Span], column: Size, bin: Int) -> Int {
+spec fn Grid.candidates_below(self, block: [Side], column: Size, bin: Int) -> Int {
   range_list(0, @record_count)
     .count(row => @is_candidate(row, block, column) and @bin(row, column) < bin)
 }
@@ -580,17 +622,24 @@ pub spec fn Grid.is_tally_from(self, tally: Tally, histogram: Histogram, span: S
   below = histogram.below
   span.first <= span.last < below.size - 1
     and tally.population == @records_with(span.column)
-    and tally.in_range == @records_in(span)
+    and tally.in_range == @records_in(:span(span))
     and tally.candidates == below[below.size - 1]
     and tally.members == below[span.last + 1] - below[span.first]
 }
 
-// Whether a tally has the true counts for one span of a block.
-pub spec fn Grid.is_tally_of(self, tally: Tally, block: [Span], span: Span) -> Bool {
-  all = range_list(0, @record_count)
-  tally.population == @records_with(span.column)
-    and tally.in_range == @records_in(span)
+pub spec fn Grid.is_tally_among(self, tally: Tally, rows: [Size], side: Side) -> Bool {
+  tally.population == @records_with(side.column())
+    and tally.in_range == @records_in(side)
+    and tally.candidates == rows.count(row => @has_value(row, side.column()))
+    and tally.members == rows.count(row => @is_in(row, side))
+}
+
+// Whether a tally has the true counts for one side of a block.
+pub spec fn Grid.is_tally_of(self, tally: Tally, block: [Side], side: Side) -> Bool {
+  (all, column) = (range_list(0, @record_count), side.column())
+  tally.population == @records_with(column)
+    and tally.in_range == @records_in(side)
     and tally.candidates
-      == all.count(row => @is_candidate(row, block, span.column) and @has_value(row, span.column))
+      == all.count(row => @is_candidate(row, block, column) and @has_value(row, column))
     and tally.members == all.count(row => @is_within(row, block))
 }

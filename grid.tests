@@ -1,3 +1,4 @@
+import ./blocks { spans_of, with_side }
 import ./description { Description }
 
 // Column x counts from 0 to 9, and y is missing where x is 9.
@@ -13,26 +14,32 @@ fn sample_grid() -> Grid {
 fn x(first: Size, last: Size) -> Span { Span { column: 0, first, last } }
 fn y(first: Size, last: Size) -> Span { Span { column: 1, first, last } }
 
+fn block_of(spans: [Span]) -> Block { spans.map(span => Side.span(span)) }
+
 // Picks this many records from each bin of x.
 fn histogram_of_x(counts: [Size]) -> Histogram {
   var rows = List<Size>()
-  for bin, count in counts { rows.extend(sample_grid().rows_in([x(bin, bin)])[..count]) }
+  for bin, count in counts {
+    rows.extend(sample_grid().rows_in(block_of([x(bin, bin)]))[..count])
+  }
+
   sample_grid().histogram(rows, 0)
 }
 
-expect with_span([y(1, 2)], x(3, 4)) == [x(3, 4), y(1, 2)]
-expect with_span([x(3, 4), y(1, 2)], x(5, 5)) == [x(5, 5), y(1, 2)]
+expect with_side(block_of([y(1, 2)]), :span(x(3, 4))) == block_of([x(3, 4), y(1, 2)])
+expect with_side(block_of([x(3, 4), y(1, 2)]), :span(x(5, 5))) == block_of([x(5, 5), y(1, 2)])
 
 test "a tally leaves out the records that have no value" {
   grid = sample_grid()
-  histogram = grid.histogram(grid.rows_in([x(8, 9)]), 1)
+  histogram = grid.histogram(grid.rows_in(block_of([x(8, 9)])), 1)
   expect grid.tally(histogram, y(0, 1))
     == Tally { population: 90, in_range: 18, candidates: 10, members: 2 }
 }
 
 test "crowded cells are joined only where they touch" {
   grid = sample_grid()
-  histogram = grid.histogram(grid.rows_in([x(1, 2)]) + grid.rows_in([x(4, 4)]), 0)
+  histogram =
+    grid.histogram(grid.rows_in(block_of([x(1, 2)])) + grid.rows_in(block_of([x(4, 4)])), 0)
   expect grid.crowded_spans(histogram, 1.5) == [x(1, 2), x(4, 4)]
 }
 
@@ -55,13 +62,14 @@ test "crowded cells aren't joined across an empty stretch" {
 
 test "blocks touch at a cell or a face, but not at a corner" {
   grid = sample_grid()
-  block = [x(2, 3), y(2, 3)]
+  block = block_of([x(2, 3), y(2, 3)])
   for other in [[x(3, 5), y(3, 5)], [x(4, 5), y(0, 2)], [x(0, 9), y(1, 1)]] {
-    expect grid.touch(block, other) and grid.touch(other, block)
+    expect grid.touch(block, block_of(other)) and grid.touch(block_of(other), block)
   }
 
-  expect not grid.touch(block, [x(4, 5), y(4, 5)]) and not grid.touch(block, [x(5, 6), y(2, 3)])
-  expect not grid.touch(block, [x(2, 3)])
+  expect not grid.touch(block, block_of([x(4, 5), y(4, 5)]))
+    and not grid.touch(block, block_of([x(5, 6), y(2, 3)]))
+  expect not grid.touch(block, block_of([x(2, 3)]))
 }
 
 test "a fringe takes in the cells that stand out from the rest of the column" {
@@ -77,10 +85,10 @@ test "a block holds the records that fit its ranges" (pairs: List<(i8?, i8?)>, p
     size = grid.bin_count(column)
     if size == 0 { return }
     (a, b) = (Int(picks[column]) % size, Int(picks[column + 2]) % size)
-    block.push(Span { column, first: min(a, b), last: max(a, b) })
+    block.push(:span(Span { column, first: min(a, b), last: max(a, b) }))
   }
 
-  description = Description { alternatives: [block.map(span => grid.range(span))] }
+  description = Description { alternatives: [spans_of(block).map(span => grid.range(span))] }
   expect grid.rows_in(block).sorted() == description.members(records)
 }
 
@@ -91,4 +99,21 @@ test "each label that a record has is a bin, in the order of the texts, whatever
   expect column.labels.map(label => (label.position, label.text))
     == [(3, "east"), (2, "north"), (0, "west")]
   expect column.bin_at == [0, 2, 3, 1, 3, 2] and column.population() == 4
+}
+
+test "a subset holds the records that fit its set" (entries: List<u8?>, picks: List<u8>) {
+  records = entries.map(entry => List.filled(1, entry.map(n => F64(n % 5))))
+  grid = Grid.new(["x"], records, 4, [Category { name: "x", labels: ["c", "a", "e", "d", "b"] }])
+  if grid.bin_count(0) == 0 { return }
+  subset = Subset(0, picks.map(pick => Size(Int(pick) % grid.bin_count(0))))
+  members = Description { alternatives: [[]], sets: [grid.label_set(subset)] }.members(records)
+  expect grid.rows_in([:subset(subset)]).sorted() == members
+
+  half = entries.size / 2
+  expect grid.tally_subset(List.filled_by(half, row => Size(row)), subset) == Tally {
+    population: entries.count(entry => entry is not none),
+    in_range: members.size,
+    candidates: entries[..half].count(entry => entry is not none),
+    members: members.count(row => row < half),
+  }
 }

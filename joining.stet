@@ -2,9 +2,10 @@
 
 must not panic
 
+import ./blocks { lies_within, spans_of, subsets_of }
 import ./description { Description }
 import ./finds { Find, are_on }
-import ./grid { Grid, lies_within }
+import ./grid { Grid }
 import ./group { Group, is_in_terms_of, keeps_rules }
 import ./independence { Standard }
 import ./proofs/agreement { find_qualifies, is_box_of }
@@ -96,12 +97,19 @@ fn merge(edit chains: List<Chain>, piece: Find, alone: Chain, all: [Find], grid:
   chains.append(later.filter(chain => not touches(piece, chain, grid)))
 }
 
-// The fringes of two separate groups can meet, so only their cores count.
 fn touches(find: Find, chain: Chain, grid: Grid) -> Bool {
   proved require find.is_on(grid) and chain.is_on(grid)
 
-  chain.finds.any(other => grid.touch(find.core, other.core))
-    or chain.links.any(other => grid.touch(find.core, other.core))
+  chain.finds.any(other => are_touching(find, other, grid))
+    or chain.links.any(other => are_touching(find, other, grid))
+}
+
+// The fringes of two separate groups can meet, so only their cores count. But the boxes of a group
+// share all of its labels.
+fn are_touching(find: Find, other: Find, grid: Grid) -> Bool {
+  proved require find.is_on(grid) and other.is_on(grid)
+
+  grid.touch(find.core, other.core) and subsets_of(find.block) == subsets_of(other.block)
 }
 
 // Leaves out each find that lies within another, since it would only lengthen a description.
@@ -118,14 +126,19 @@ fn outermost(finds: [Find]) -> List<Find> {
   kept
 }
 
-// The alternatives go from low values to high.
+// The alternatives go from low values to high. Finds that touch have the same labels.
 fn describe(finds: [Find], grid: Grid) -> Description {
   proved require are_on(finds, grid)
   claim is_in_terms_of(result, grid.names())
   claim if finds.size == 1 { is_box_of(result, finds[0].block, grid) }
 
-  ordered = finds.sorted_by(find => find.block.map(span => span.first))
-  Description { alternatives: ordered.map(find => find.block.map(span => grid.range(span))) }
+  ordered =
+    finds.map(find => spans_of(find.block)).sorted_by(spans => spans.map(span => span.first))
+  subsets = finds.first_items(1).flat_map(find => subsets_of(find.block))
+  Description {
+    alternatives: ordered.map(spans => spans.map(span => grid.range(span))),
+    sets: subsets.map(subset => grid.label_set(subset)),
+  }
 }
 
 spec fn Chain.is_made_of(self, all: [Find], grid: Grid) -> Bool {

@@ -1,4 +1,5 @@
-import ./grid { Span }
+import ./blocks { Block, Span, Subset }
+import ./categories { Category }
 
 // A table with `counts[x][y]` records at each point.
 fn table_of(counts: [[Size; 3]]) -> List<List<F64?>> {
@@ -11,7 +12,10 @@ fn table_of(counts: [[Size; 3]]) -> List<List<F64?>> {
 }
 
 fn find_of(x: (Size, Size), y: (Size, Size)) -> Find {
-  block = [Span { column: 0, first: x.0, last: x.1 }, Span { column: 1, first: y.0, last: y.1 }]
+  block: Block = [
+    :span(Span { column: 0, first: x.0, last: x.1 }),
+    :span(Span { column: 1, first: y.0, last: y.1 }),
+  ]
   Find { block, core: block, reach: block, tallies: [], complete: 0 }
 }
 
@@ -66,4 +70,20 @@ test "a link isn't a group of its own when its chain stays apart" {
   (finds, spares) = ([cell(0, 0), cell(1, 1)], [find_of((1, 1), (0, 1))])
   expect joined(finds, records, 1.2, spares).size == 1
   expect joined(finds, records, 2.8, spares) == ["x = 0 and y = 0", "x = 1 and y = 1"]
+}
+
+fn labeled(x: [Size], y: Size) -> Find {
+  block: Block = [:subset(Subset(0, x)), :span(Span { column: 1, first: y, last: y })]
+  Find { block, core: block, reach: block, tallies: [], complete: 0 }
+}
+
+test "finds only join if they have the same labels" {
+  records = table_of([[9, 9, 1], [1, 1, 90], [9, 9, 1]])
+  grid = Grid.new(["x", "y"], records, 50, [Category { name: "x", labels: ["a", "b", "c"] }])
+  expect join([labeled([0], 0), labeled([1], 0), labeled([0, 2], 1)], [], grid).size == 3
+
+  chains = join([labeled([0, 2], 1), labeled([0, 2], 0)], [], grid)
+  standard = Standard { min_members: 1, min_density: 1.5, min_surprise: 0.0 }
+  expect groups_of(chains, grid, ["x", "y"], records, standard).map(group => "{group}")
+    == [`36 records with (x in {"a", "c"} and y = 0) or (x in {"a", "c"} and y = 1)`]
 }

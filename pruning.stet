@@ -3,8 +3,9 @@
 must not panic
 
 import bitset { BitSet }
+import ./blocks { Side, Span, has_column, spans_of, without_column }
 import ./finds { Find, are_on, blocks_of, is_most }
-import ./grid { Grid, Span, has_column, room_for_both, without_column }
+import ./grid { Grid, room_for_both }
 import ./independence { Standard, Tally, is_denser }
 import ./proofs/lists { are_rows }
 
@@ -84,11 +85,11 @@ fn may_account_for(other: Find, find: Find, rows: [Size], grid: Grid, standard: 
   if other.is_dominant(standard) { return find.has_only_columns_of(other) }
 
   // The two have to rest on the same columns, or else be largely the same records.
-  other.block.count(span => has_column(find.block, span.column)) >= 2
+  other.block.count(side => has_column(find.block, side.column())) >= 2
     or other.is_half_within(rows, grid)
 }
 
-// Whether a find is just where simpler ones overlap, so that they imply each of its ranges.
+// Whether a find is just where simpler ones overlap, so that they imply each of its sides.
 fn is_explained_by_simpler(find: Find, others: [Find], grid: Grid, standard: Standard) -> Bool {
   proved require find.is_on(grid) and are_on(others, grid)
 
@@ -97,22 +98,22 @@ fn is_explained_by_simpler(find: Find, others: [Find], grid: Grid, standard: Sta
     other.is_simpler_than(find) and is_most(grid.count_within(rows, other.block), rows.size)
   })
 
-  find.block.all(span => hosts.any(host => implies(host, span, grid, standard)))
+  find.block.all(side => hosts.any(host => implies(host, side, grid, standard)))
 }
 
-// Whether so many of a find's members are in a span that it picks out nothing denser among them.
-fn implies(find: Find, span: Span, grid: Grid, standard: Standard) -> Bool {
-  proved require find.is_on(grid) and grid.has_span(span)
+// Whether so many of a find's members are in a side that it picks out nothing denser among them.
+fn implies(find: Find, side: Side, grid: Grid, standard: Standard) -> Bool {
+  proved require find.is_on(grid) and grid.has_side(side)
 
-  has_column(find.block, span.column)
-    and not is_denser(find.size(), grid.rows_in(find.block + [span]).size, standard.min_density)
+  has_column(find.block, side.column())
+    and not is_denser(find.size(), grid.rows_in(find.block + [side]).size, standard.min_density)
 }
 
 fn has_left_over(find: Find, grouped: [BitSet], grid: Grid, standard: Standard) -> Bool {
   proved require find.is_on(grid) and grouped.size == grid.columns.size
   proved require every column, rows in grouped { have_values(rows, column, grid) }
 
-  find.block.any(span => is_left_over(find, span, grouped[span.column], grid, standard))
+  spans_of(find.block).any(span => is_left_over(find, span, grouped[span.column], grid, standard))
 }
 
 // When a large group crowds into one part of a column, all the other records are denser in the rest
@@ -162,7 +163,7 @@ fn outside(span: Span, take rows: BitSet, grid: Grid) -> BitSet {
   proved require grid.has_span(span) and have_values(rows, span.column, grid)
   claim are_outside(result, span, grid)
 
-  rows.remove_all(BitSet.of(grid.rows_in([span])))
+  rows.remove_all(BitSet.of(grid.rows_in([:span(span)])))
   rows
 }
 
@@ -184,7 +185,9 @@ fn tally_without(rows: BitSet, find: Find, span: Span, grid: Grid) -> Tally {
 spec fn are_outside(rows: BitSet, span: Span, grid: Grid) -> Bool {
   every row: Size {
     if rows.has(row) {
-      row < grid.record_count and grid.has_value(row, span.column) and not grid.is_in(row, span)
+      row < grid.record_count
+        and grid.has_value(row, span.column)
+        and not grid.is_in(row, :span(span))
     }
   }
 }

@@ -11,12 +11,10 @@
 
 must not panic
 
+import ./blocks { Block, Side, Span, Subset, has_column, spans_of, with_side, without_column }
 import ./budget { Budget, OutOfSteps }
 import ./finds { Find, are_on, blocks_of, is_most, reaches_of }
-import ./grid {
-  Block, Grid, Histogram, Span, across_other_spans, has_column, true_tally, with_span,
-  without_column,
-}
+import ./grid { Grid, Histogram, across_other_spans, true_tally, true_tally_among }
 import ./independence { Count, Standard, Tally }
 import ./proofs/lists { are_rows }
 
@@ -44,6 +42,7 @@ pub fn search(grid: Grid, standard: Standard, take budget: Budget) -> Findings {
   // Records are only read by these methods, and each claims that it pays first.
   claim never uses Grid.rows_in except [Search.rows_in]
   claim never uses Grid.histogram except [Search.histogram]
+  claim never uses Grid.tally_subset except [Search.tally_across]
   claim never uses Grid.count_within except [Search.is_echo, Search.is_half_in_one, Search.twins_of]
   claim never uses Grid.count_within_any except [Search.count_within_any, Search.is_echo]
   claim never uses Grid.count_possible except [Search.is_echo]
@@ -98,43 +97,44 @@ spec fn Search.is_sound(self, find: Find) -> Bool {
 // What to look for: crowded cells, or a group that has too many of the records to crowd them.
 type Aim = crowded | dominant
 
-// A span where a block's records crowd together.
-type Lead { span: Span, aim: Aim, members: Count, surprise: F64 }
+// A side where a block's records crowd together.
+type Lead { side: Side, aim: Aim, members: Count, surprise: F64 }
 
-spec fn are_leads(leads: [Lead], block: [Span], grid: Grid) -> Bool {
+spec fn are_leads(leads: [Lead], block: [Side], grid: Grid) -> Bool {
   every lead in leads {
-    grid.has_span(lead.span) and not has_column(block, lead.span.column)
+    grid.has_side(lead.side) and not has_column(block, lead.side.column())
   }
 }
 
 fn Search.explore(edit self) {
   // A peak that's a single bin is a start in both passes, and its records are only read once.
-  var saved = Map<Span, List<Lead>>()
+  var saved = Map<Side, List<Lead>>()
   for column in 0..@grid.columns.size {
     invariant every start, leads in saved { are_leads(leads, [start], @grid) }
 
     for peak in @grid.quartile_peaks(column, wide_start_size, @standard.min_density) {
       aims: List<Aim> = if peak.first == peak.last { [:dominant, :crowded] } else { [:dominant] }
-      leads = @leads_from([peak], aims)
-      @start_from(peak, leads.filter(lead => lead.aim is :dominant))
-      saved[peak] = leads.filter(lead => lead.aim is :crowded)
+      start = Side.span(peak)
+      leads = @leads_from([start], aims)
+      @start_from(start, leads.filter(lead => lead.aim is :dominant))
+      saved[start] = leads.filter(lead => lead.aim is :crowded)
     }
   }
 
   for column in 0..@grid.columns.size {
     for bin in 0..@grid.columns[column].scale.bins.size {
-      start = Span { column, first: bin, last: bin }
+      start = Side.span(Span { column, first: bin, last: bin })
       @start_from(start, saved.get(start) else @leads_from([start], [:crowded]))
     }
   }
 }
 
-fn Search.start_from(edit self, start: Span, leads: [Lead]) {
-  proved require @grid.has_span(start) and are_leads(leads, [start], @grid)
+fn Search.start_from(edit self, start: Side, leads: [Lead]) {
+  proved require @grid.has_side(start) and are_leads(leads, [start], @grid)
 
   for lead in leads {
-    seed = with_span([start], lead.span)
-    key = (seed[0].column, seed[1].column, lead.aim)
+    seed = with_side([start], lead.side)
+    key = (seed[0].column(), seed[1].column(), lead.aim)
     earlier = @pair_cores.get_or_insert(key, [])
     @budget.spend(earlier.size)
     if earlier.any(core => core[0].overlaps(seed[0]) and core[1].overlaps(seed[1])) { continue }
@@ -246,7 +246,7 @@ fn Search.grow(edit self, take find: Find) {
       break
     }
 
-    proof pigeonhole_in_range(grown.block, span => span.column, 0, @grid.columns.size)
+    proof pigeonhole_in_range(grown.block, side => side.column(), 0, @grid.columns.size)
     stages.push(replace(edit find, grown))
   }
 
@@ -265,20 +265,20 @@ fn Search.grow(edit self, take find: Find) {
 
 // The column that keeps the most members goes first, so that a group has all of its own columns
 // before it's narrowed to its overlap with another.
-fn Search.extend(edit self, block: [Span], aims: [Aim]) -> Find? {
+fn Search.extend(edit self, block: [Side], aims: [Aim]) -> Find? {
   proved require @grid.is_block(block)
   claim if succeeds and result is some(find) { @is_sound(find) and find.block.size > block.size }
 
   for lead in @leads_from(block, aims).sorted_by(lead => (lead.aim is :crowded, -lead.members)) {
-    if @fit(with_span(block, lead.span), lead.aim) is some(find) { return find }
+    if @fit(with_side(block, lead.side), lead.aim) is some(find) { return find }
   }
 
   none
 }
 
 // Returns the leads in all the columns that a block doesn't have, strongest first.
-fn Search.leads_from(edit self, block: [Span], aims: [Aim]) -> List<Lead> {
-  proved require block.size >= 1 and @grid.has_spans(block)
+fn Search.leads_from(edit self, block: [Side], aims: [Aim]) -> List<Lead> {
+  proved require block.size >= 1 and @grid.has_sides(block)
   claim if succeeds { are_leads(result, block, @grid) }
 
   rows = @rows_in(block)
@@ -297,18 +297,23 @@ fn Search.leads_from(edit self, block: [Span], aims: [Aim]) -> List<Lead> {
 fn Search.leads_in(self, histogram: Histogram, aim: Aim) -> List<Lead> {
   proved require @grid.could_have(histogram)
   claim every lead in result {
-    @grid.has_span(lead.span) and lead.span.column == histogram.column
+    lead.side is :span(span) and @grid.has_span(span) and span.column == histogram.column
   }
 
-  spans = match aim {
+  @spans_in(histogram, aim).map(span => {
+    tally = @grid.crowding(histogram, span)
+    Lead { side: :span(span), aim, members: tally.members, surprise: tally.surprise() }
+  })
+}
+
+fn Search.spans_in(self, histogram: Histogram, aim: Aim) -> List<Span> {
+  proved require @grid.could_have(histogram)
+  claim every span in result { @grid.has_span(span) and span.column == histogram.column }
+
+  match aim {
     :crowded => @grid.crowded_spans(histogram, @standard.min_density)
     :dominant => @grid.large_spans(histogram, @standard.for_second_look().min_surprise)
   }
-
-  spans.map(span => {
-    tally = @grid.crowding(histogram, span)
-    Lead { span, aim, members: tally.members, surprise: tally.surprise() }
-  })
 }
 
 // Fits a block to the records around it. Returns none unless every column then meets the standard.
@@ -323,29 +328,37 @@ fn Search.fit(edit self, take block: Block, aim: Aim) -> Find? {
   if not @is_crowded(core, Standard { ..@standard, min_density }) { return none }
   wide = @measure(@widen(core), core)
   if aim is :dominant {
-    are_peaks = wide.block.all(span => @grid.is_peak(span, @standard.min_density))
+    spans = spans_of(wide.block)
+    are_peaks = spans.all(span => @grid.is_peak(span, @standard.min_density))
     if not (are_peaks and wide.is_dominant(@standard)) { return none }
 
     // Its chance lumps aren't groups, even if it's short of the margin itself.
     @budget.spend(@dominant_spans.size, times: wide.block.size)
-    for span in wide.block { @dominant_spans.push_unique(span) }
+    for span in spans { @dominant_spans.push_unique(span) }
   }
 
   @check(wide) else @check(@measure(core, core))
 }
 
-fn Search.is_crowded(edit self, block: [Span], standard: Standard) -> Bool {
+fn Search.is_crowded(edit self, block: [Side], standard: Standard) -> Bool {
   proved require @grid.is_block(block)
 
-  for span in block {
-    histogram = @histogram_across(block, span.column)
-    if not standard.accepts(@grid.crowding(histogram, span)) { return false }
+  for side in block {
+    tally = match side {
+      :span(span) => {
+        histogram = @histogram_across(block, span.column)
+        @grid.crowding(histogram, span)
+      }
+      :subset(subset) => @tally_across(block, subset)
+    }
+
+    if not standard.accepts(tally) { return false }
   }
 
   true
 }
 
-// Moves each span to where the records that fit the other spans are crowded.
+// Moves each span to where the records that fit the other sides are crowded.
 fn Search.settle(edit self, take block: Block, aim: Aim) -> Block? {
   proved require @grid.is_block(block)
   claim if succeeds and result is some(moved) {
@@ -355,18 +368,28 @@ fn Search.settle(edit self, take block: Block, aim: Aim) -> Block? {
   for _ in 0..max_fitting_rounds {
     var has_moved = false
     for at in 0..block.size {
-      span = block[at]
-      histogram = @histogram_across(block, span.column)
-      nearby = @leads_in(histogram, aim).filter(lead => lead.span.overlaps(span))
-      best = try nearby.max_by(lead => lead.surprise)
-      block[at] = if aim is :crowded { @without_lump(histogram, best.span) } else { best.span }
-      if block[at] != span { has_moved = true }
+      :span(span) = block[at] else continue
+      moved = try @moved_span(block, span, aim)
+      block[at] = :span(moved)
+      if moved != span { has_moved = true }
     }
 
     if not has_moved { break }
   }
 
   block
+}
+
+fn Search.moved_span(edit self, block: [Side], span: Span, aim: Aim) -> Span? {
+  proved require @grid.is_block(block) and @grid.has_span(span)
+  claim if succeeds and result is some(moved) {
+    @grid.has_span(moved) and moved.column == span.column
+  }
+
+  histogram = @histogram_across(block, span.column)
+  nearby = @spans_in(histogram, aim).filter(other => other.overlaps(span))
+  best = try nearby.max_by(other => @grid.crowding(histogram, other).surprise())
+  if aim is :crowded { @without_lump(histogram, best) } else { best }
 }
 
 // Chance alone crowds some of the cells in a dominant group's range. So a span there has to stand
@@ -394,8 +417,9 @@ fn Search.widen(edit self, take block: Block) -> Block {
   claim if succeeds { @grid.is_block(result) and result.size == (old block).size }
 
   for at in 0..block.size {
-    histogram = @histogram_across(block, block[at].column)
-    block[at] = @grid.with_fringe(histogram, block[at])
+    :span(span) = block[at] else continue
+    histogram = @histogram_across(block, span.column)
+    block[at] = :span(@grid.with_fringe(histogram, span))
   }
 
   block
@@ -408,15 +432,23 @@ fn Search.measure(edit self, block: Block, core: Block) -> Find {
   }
 
   var tallies = List<Tally>(), reach = Block()
-  for at, span in block {
+  for at, side in block {
     invariant tallies.size == at
     invariant every i in 0..at { @grid.is_tally_of(tallies[i], block, block[i]) }
 
-    histogram = @histogram_across(block, span.column)
-    tally = @grid.tally(histogram, span)
-    proof true_tally(@grid, histogram, tally, block, span)
-    tallies.push(tally)
-    reach.push(@grid.with_soft_edges(histogram, span))
+    match side {
+      :span(span) => {
+        histogram = @histogram_across(block, span.column)
+        tally = @grid.tally(histogram, span)
+        proof true_tally(@grid, histogram, tally, block, span)
+        tallies.push(tally)
+        reach.push(:span(@grid.with_soft_edges(histogram, span)))
+      }
+      :subset(subset) => {
+        tallies.push(@tally_across(block, subset))
+        reach.push(side)
+      }
+    }
   }
 
   Find { block, core, reach, tallies, complete: @count_complete(block) }
@@ -430,8 +462,8 @@ fn Search.check(self, take find: Find) -> Find? {
   if find.tallies.all(tally => standard.accepts(tally)) { find } else { none }
 }
 
-// Returns the histogram, in one of a block's columns, of the records that fit its other spans.
-fn Search.histogram_across(edit self, block: [Span], column: Size) -> Histogram {
+// Returns the histogram, in one of a block's columns, of the records that fit its other sides.
+fn Search.histogram_across(edit self, block: [Side], column: Size) -> Histogram {
   proved require @grid.is_block(block) and column < @grid.columns.size
   claim if succeeds {
     result.column == column and @grid.could_have(result) and @grid.is_across(result, block)
@@ -441,6 +473,19 @@ fn Search.histogram_across(edit self, block: [Span], column: Size) -> Histogram 
   histogram = @histogram(rows, column)
   proof across_other_spans(@grid, histogram, rows, block)
   histogram
+}
+
+// Tallies one of a block's subsets, among the records that fit its other sides.
+fn Search.tally_across(edit self, block: [Side], subset: Subset) -> Tally {
+  proved require @grid.is_block(block) and block.has(:subset(subset))
+  claim before Grid.tally_subset(_, counted, _) { has_just_paid(counted.size) }
+  claim if succeeds { @grid.is_tally_of(result, block, :subset(subset)) }
+
+  rows = @rows_in(without_column(block, subset.column))
+  @budget.spend(rows.size + subset.bins.size)
+  tally = @grid.tally_subset(rows, subset)
+  proof true_tally_among(@grid, rows, tally, block, :subset(subset))
+  tally
 }
 
 fn Search.histogram(edit self, rows: [Size], column: Size) -> Histogram {
@@ -456,7 +501,7 @@ fn Search.histogram(edit self, rows: [Size], column: Size) -> Histogram {
 
 fn Search.count_within_any(edit self, rows: [Size], blocks: [Block]) -> Int {
   proved require are_rows(rows, @grid.record_count)
-  proved require every block in blocks { @grid.has_spans(block) }
+  proved require every block in blocks { @grid.has_sides(block) }
   claim before Grid.count_within_any(_, counted, all) { has_just_paid(counted.size * all.size) }
   claim if succeeds { 0 <= result <= rows.size }
 
@@ -464,14 +509,14 @@ fn Search.count_within_any(edit self, rows: [Size], blocks: [Block]) -> Int {
   @grid.count_within_any(rows, blocks)
 }
 
-fn Search.count_complete(edit self, block: [Span]) -> Count {
-  proved require @grid.has_spans(block)
+fn Search.count_complete(edit self, block: [Side]) -> Count {
+  proved require @grid.has_sides(block)
   claim before Grid.count_complete(cells, all) { has_just_paid(cells.record_count * all.size) }
   claim if succeeds {
-    result == @grid.records_with_all(block.map(span => span.column))
+    result == @grid.records_with_all(block.map(side => side.column()))
   }
 
-  columns = block.map(span => span.column)
+  columns = block.map(side => side.column())
   if @complete_counts.get(columns) is some(known) { return known }
   @budget.spend(@grid.record_count, times: columns.size)
   count = @grid.count_complete(columns)
@@ -479,15 +524,15 @@ fn Search.count_complete(edit self, block: [Span]) -> Count {
   count
 }
 
-fn Search.rows_in(edit self, block: [Span]) -> List<Size> {
-  proved require block.size >= 1 and @grid.has_spans(block)
-  claim before Grid.rows_in(cells, spans) {
-    any span in spans { has_just_paid(cells.records_in(span) * spans.size) }
+fn Search.rows_in(edit self, block: [Side]) -> List<Size> {
+  proved require block.size >= 1 and @grid.has_sides(block)
+  claim before Grid.rows_in(cells, sides) {
+    any side in sides { has_just_paid(cells.records_in(side) * sides.size) }
   }
 
   claim if succeeds { @grid.are_rows_in(result, block) }
 
-  narrowest = block.map(span => @grid.count(span)).min() else panic("a block has a span")
+  narrowest = block.map(side => @grid.count(side)).min() else panic("a block has a side")
   @budget.spend(narrowest, times: block.size)
   @grid.rows_in(block)
 }

@@ -1,21 +1,38 @@
 // Shows that the grid and the records agree: a find that's dense enough by the grid's tallies is
 // dense enough when Group.of works it out again from the records.
 
-import ../description { Description, Range, is_described, satisfies }
+import ../blocks { Side, Span, Subset }
+import ../description { Description, LabelSet, Range, is_described, is_labeled, satisfies }
 import ../finds { Find, is_enough }
-import ../grid { Grid, Span }
+import ../grid { Grid }
 import ../group {
-  complete_count, needed_density, donors, earns_place, fits_with, is_present, member_count,
+  complete_count, needed_density, donors, earns_place, fits_with, is_present, is_used, member_count,
   pairs_that_fit, qualifies, used_columns, value_count,
 }
 import ../independence { Standard }
 import ./lists { count_by_position }
 
-// Whether a description is just the ranges of a block's spans.
-pub spec fn is_box_of(box: Description, block: [Span], grid: Grid) -> Bool {
+// Whether a description is just the ranges and sets of a block's sides.
+pub spec fn is_box_of(box: Description, block: [Side], grid: Grid) -> Bool {
   box.alternatives.size == 1
-    and box.alternatives[0].size == block.size
-    and every at, span in block { grid.is_range_of(box.alternatives[0][at], span) }
+    and (every range in box.alternatives[0] {
+      any side in block { is_as_range(side, range, grid) }
+    })
+    and (every set in box.sets {
+      any side in block { is_as_set(side, set, grid) }
+    })
+    and every side in block {
+      (any range in box.alternatives[0] { is_as_range(side, range, grid) })
+        or any set in box.sets { is_as_set(side, set, grid) }
+    }
+}
+
+spec fn is_as_range(side: Side, range: Range, grid: Grid) -> Bool {
+  side is :span(span) and grid.is_range_of(range, span)
+}
+
+spec fn is_as_set(side: Side, set: LabelSet, grid: Grid) -> Bool {
+  side is :subset(subset) and grid.is_set_of(set, subset)
 }
 
 pub proof fn find_qualifies(
@@ -34,70 +51,100 @@ pub proof fn find_qualifies(
   same_members(box, block, grid, records)
   same_complete(box, block, grid, records)
   least = needed_density(box, names, records, standard.min_density)
-  prove every at, span in block { earns_place(box, records, span.column, least) } by {
-    same_values(span, grid, records)
+  prove every at, side in block { earns_place(box, records, side.column(), least) } by {
+    same_values(side, grid, records)
     same_prediction(box, block, at, grid, records)
   }
 
   columns = used_columns(box, names.size)
-  prove every column in columns {
-    any span in block { span.column == column }
-  }
-
-  is_used(box, 0, names.size)
-  is_used(box, 1, names.size)
+  same_columns(box, block, grid)
+  prove any column in columns { column == block[0].column() }
+  prove any column in columns { column == block[1].column() }
   prove columns.size >= 2
 }
 
-proof fn is_used(box: Description, at: Int, column_count: Int) {
-  require box.alternatives.size == 1, 0 <= at < box.alternatives[0].size
-  require box.alternatives[0][at].column < column_count
-  claim any column in used_columns(box, column_count) { column == box.alternatives[0][at].column }
-}
+proof fn same_columns(box: Description, block: [Side], grid: Grid) {
+  require is_box_of(box, block, grid)
 
-proof fn same_range(range: Range, span: Span, grid: Grid, records: [List<F64?>]) {
-  require grid.is_of(records), grid.is_range_of(range, span)
-  claim every row, record in records { satisfies(record, range) == grid.is_in(row, span) }
-}
-
-proof fn same_values(span: Span, grid: Grid, records: [List<F64?>]) {
-  require grid.is_of(records), grid.has_span(span)
-  claim every row, record in records {
-    is_present(record, span.column) == grid.has_value(row, span.column)
+  spec used = used_columns(box, grid.columns.size)
+  claim every side in block {
+    any column in used { column == side.column() }
+  } by {
+    prove is_used(box, side.column())
   }
 
-  claim value_count(records, span.column) == grid.records_with(span.column)
+  claim every column in used {
+    any side in block { side.column() == column }
+  }
 }
 
-proof fn same_members(box: Description, block: [Span], grid: Grid, records: [List<F64?>]) {
+proof fn same_range(range: Range, side: Side, grid: Grid, records: [List<F64?>]) {
+  require grid.is_of(records)
+  claim if is_as_range(side, range, grid) {
+    every row, record in records { satisfies(record, range) == grid.is_in(row, side) }
+  }
+}
+
+proof fn same_set(set: LabelSet, side: Side, grid: Grid, records: [List<F64?>]) {
+  require grid.is_of(records)
+  claim if is_as_set(side, set, grid) {
+    every row, record in records { is_labeled(record, set) == grid.is_in(row, side) }
+  }
+}
+
+// Whether the same records fit each of a block's sides and the range or set that describes it.
+spec fn agrees(box: Description, block: [Side], grid: Grid, records: [List<F64?>]) -> Bool {
+  box.alternatives.size == 1 and every side in block {
+    (every range in box.alternatives[0] {
+      if is_as_range(side, range, grid) {
+        every row, record in records { satisfies(record, range) == grid.is_in(row, side) }
+      }
+    })
+      and every set in box.sets {
+        if is_as_set(side, set, grid) {
+          every row, record in records { is_labeled(record, set) == grid.is_in(row, side) }
+        }
+      }
+  }
+}
+
+proof fn same_sides(box: Description, block: [Side], grid: Grid, records: [List<F64?>]) {
+  require grid.is_of(records), box.alternatives.size == 1
+  claim agrees(box, block, grid, records)
+}
+
+proof fn same_values(side: Side, grid: Grid, records: [List<F64?>]) {
+  require grid.is_of(records), grid.has_side(side)
+  claim every row, record in records {
+    is_present(record, side.column()) == grid.has_value(row, side.column())
+  }
+
+  claim value_count(records, side.column()) == grid.records_with(side.column())
+}
+
+proof fn same_members(box: Description, block: [Side], grid: Grid, records: [List<F64?>]) {
   require grid.is_of(records), is_box_of(box, block, grid)
   claim member_count(box, records)
     == range_list(0, grid.record_count).count(row => grid.is_within(row, block))
 
+  same_sides(box, block, grid, records)
   count_by_position(records, record => is_described(box, record), row => grid.is_within(row, block))
 }
 
-proof fn same_complete(box: Description, block: [Span], grid: Grid, records: [List<F64?>]) {
+proof fn same_complete(box: Description, block: [Side], grid: Grid, records: [List<F64?>]) {
   require grid.is_of(records), is_box_of(box, block, grid)
 
   spec used = used_columns(box, grid.columns.size)
-  spec columns = block.map(span => span.column)
+  spec columns = block.map(side => side.column())
   claim complete_count(records, used) == grid.records_with_all(columns)
 
-  prove every at, span in block {
-    any column in used { column == span.column }
-  } by {
-    is_used(box, at, grid.columns.size)
-  }
-
-  prove every column in used {
-    any span in block { span.column == column }
-  }
-
-  prove every span in block {
+  same_columns(box, block, grid)
+  prove every side in block {
     every row, record in records {
-      is_present(record, span.column) == grid.has_value(row, span.column)
+      is_present(record, side.column()) == grid.has_value(row, side.column())
     }
+  } by {
+    same_values(side, grid, records)
   }
 
   count_by_position(
@@ -107,10 +154,10 @@ proof fn same_complete(box: Description, block: [Span], grid: Grid, records: [Li
   )
 }
 
-// In a box, each candidate can take any value that's in range, so the pairs are a product.
+// In a box, each candidate can take any value that fits the side, so the pairs are a product.
 proof fn same_prediction(
   box: Description,
-  block: [Span],
+  block: [Side],
   at: Int,
   grid: Grid,
   records: [List<F64?>],
@@ -120,56 +167,52 @@ proof fn same_prediction(
     is_box_of(box, block, grid),
     0 <= at < block.size
 
-  spec span = block[at]
-  claim pairs_that_fit(box, records, span.column)
+  spec side = block[at]
+  claim pairs_that_fit(box, records, side.column())
     == range_list(0, grid.record_count).count(
-      row => grid.is_candidate(row, block, span.column) and grid.has_value(row, span.column)
-    ) * grid.records_in(span)
+      row => grid.is_candidate(row, block, side.column()) and grid.has_value(row, side.column())
+    ) * grid.records_in(side)
 
-  ranges = box.alternatives[0]
-  (own, column) = (ranges[at], span.column)
-  own_span = block[at]
-  same_values(span, grid, records)
-  prove every i, each in block {
-    every row, record in records { satisfies(record, ranges[i]) == grid.is_in(row, each) }
-  } by {
-    same_range(ranges[i], each, grid, records)
-  }
-
-  prove every i, range in ranges { (range.column == column) == (i == at) }
-  count_by_position(records, record => satisfies(record, own), row => grid.is_in(row, own_span))
+  own = block[at]
+  column = own.column()
+  same_values(own, grid, records)
+  same_sides(box, block, grid, records)
+  count_by_position(records, record => is_donor(record, box, column), row => grid.is_in(row, own))
   count_by_position(
     records,
-    record => is_candidate(record, ranges, column),
+    record => is_candidate(record, box, column),
     row => grid.is_candidate(row, block, column) and grid.has_value(row, column),
   )
 
-  pairs_of_box(box, at, records)
+  pairs_of_box(box, column, records)
 }
 
-spec fn is_candidate(record: [F64?], ranges: [Range], column: Size) -> Bool {
+spec fn is_candidate(record: [F64?], box: Description, column: Size) -> Bool {
   is_present(record, column)
-    and every range in ranges { range.column == column or satisfies(record, range) }
+    and box.alternatives.size == 1
+    and (every range in box.alternatives[0] { range.column == column or satisfies(record, range) })
+    and every set in box.sets { set.column == column or is_labeled(record, set) }
 }
 
-proof fn pairs_of_box(box: Description, at: Int, records: [List<F64?>]) {
-  require box.alternatives.size == 1, 0 <= at < box.alternatives[0].size
+spec fn is_donor(record: [F64?], box: Description, column: Size) -> Bool {
+  is_present(record, column)
+    and box.alternatives.size == 1
+    and (every range in box.alternatives[0] { range.column != column or satisfies(record, range) })
+    and every set in box.sets { set.column != column or is_labeled(record, set) }
+}
 
-  spec ranges = box.alternatives[0]
-  spec own = ranges[at]
+proof fn pairs_of_box(box: Description, column: Size, records: [List<F64?>]) {
+  require box.alternatives.size == 1
+  claim pairs_that_fit(box, records, column)
+    == records.count(record => is_candidate(record, box, column))
+      * records.count(record => is_donor(record, box, column))
 
-  require every i, range in ranges { (range.column == own.column) == (i == at) }
-
-  claim pairs_that_fit(box, records, own.column)
-    == records.count(record => is_candidate(record, ranges, own.column))
-      * records.count(record => satisfies(record, own))
-
-  in_range = records.count(record => satisfies(record, own))
+  in_side = records.count(record => is_donor(record, box, column))
 
   sum_scaled(
     records,
-    in_range,
-    record => Int(is_candidate(record, ranges, own.column)),
-    record => donors(box, record, records, own.column),
+    in_side,
+    record => Int(is_candidate(record, box, column)),
+    record => donors(box, record, records, column),
   )
 }

@@ -28,8 +28,8 @@ proof fn no_more_between(bin_at: [u32], rows: [Size], from: Int, to: Int) {
   )
 }
 
-pub proof fn across_other_spans(grid: Grid, histogram: Histogram, rows: [Size], block: [Span]) {
-  require grid.are_rows_in(rows, block.filter(span => span.column != histogram.column))
+pub proof fn across_other_spans(grid: Grid, histogram: Histogram, rows: [Size], block: [Side]) {
+  require grid.are_rows_in(rows, block.filter(side => side.column() != histogram.column))
   require grid.is_spread_of(histogram, rows)
   claim grid.is_across(histogram, block)
 
@@ -47,24 +47,70 @@ pub proof fn across_other_spans(grid: Grid, histogram: Histogram, rows: [Size], 
   }
 }
 
-pub proof fn true_tally(grid: Grid, histogram: Histogram, tally: Tally, block: [Span], span: Span) {
-  require grid.is_block(block), block.has(span), histogram.column == span.column
+pub proof fn true_tally(grid: Grid, histogram: Histogram, tally: Tally, block: [Side], span: Span) {
+  require grid.is_block(block), block.has(:span(span)), histogram.column == span.column
   require grid.could_have(histogram), grid.is_across(histogram, block)
   require grid.is_tally_from(tally, histogram, span)
-  claim grid.is_tally_of(tally, block, span)
+  claim grid.is_tally_of(tally, block, :span(span))
 
   all = range_list(0, grid.record_count)
   prove every row in all {
     grid.is_within(row, block)
-      == (grid.is_candidate(row, block, span.column) and grid.is_in(row, span))
+      == (grid.is_candidate(row, block, span.column) and grid.is_in(row, :span(span)))
   }
 
   prove tally.members
     == grid.candidates_below(block, span.column, span.last + 1)
       - grid.candidates_below(block, span.column, span.first)
   prove tally.members
-    == all.count(row => grid.is_candidate(row, block, span.column) and grid.is_in(row, span))
+    == all.count(row => grid.is_candidate(row, block, span.column) and grid.is_in(row, :span(span)))
   prove tally.candidates == grid.candidates_below(block, span.column, histogram.below.size - 1)
+}
+
+pub proof fn true_tally_among(grid: Grid, rows: [Size], tally: Tally, block: [Side], side: Side) {
+  require grid.is_block(block), block.has(side), grid.is_tally_among(tally, rows, side)
+  require grid.are_rows_in(rows, block.filter(other => other.column() != side.column()))
+  claim grid.is_tally_of(tally, block, side)
+
+  column = side.column()
+  count_rows(
+    rows,
+    grid.record_count,
+    row => grid.is_in(row, side),
+    row => grid.is_within(row, block),
+  )
+  count_rows(
+    rows,
+    grid.record_count,
+    row => grid.has_value(row, column),
+    row => grid.is_candidate(row, block, column) and grid.has_value(row, column),
+  )
+}
+
+// Some records have no more in a side, or in its column, than the grid does.
+proof fn within_column(grid: Grid, rows: [Size], side: Side) {
+  require grid.has_side(side), are_rows(rows, grid.record_count)
+
+  spec column = side.column()
+  claim rows.count(row => grid.is_in(row, side))
+    <= grid.records_in(side)
+    <= grid.records_with(column)
+  claim rows.count(row => grid.is_in(row, side))
+    <= rows.count(row => grid.has_value(row, column))
+    <= grid.records_with(column)
+
+  count_rows(
+    rows,
+    grid.record_count,
+    row => grid.is_in(row, side),
+    row => is_among(row, rows) and grid.is_in(row, side),
+  )
+  count_rows(
+    rows,
+    grid.record_count,
+    row => grid.has_value(row, column),
+    row => is_among(row, rows) and grid.has_value(row, column),
+  )
 }
 
 // A column's population has room for some records outside a span, beside the span's or any others.
@@ -73,10 +119,12 @@ pub proof fn room_for_both(grid: Grid, outside: [Size], others: [Size], span: Sp
     are_rows(outside, grid.record_count),
     are_rows(others, grid.record_count)
   require every row in outside {
-    grid.has_value(row, span.column) and not grid.is_in(row, span) and not is_among(row, others)
+    grid.has_value(row, span.column)
+      and not grid.is_in(row, :span(span))
+      and not is_among(row, others)
   }
 
-  claim outside.size + grid.records_in(span) <= grid.records_with(span.column)
+  claim outside.size + grid.records_in(:span(span)) <= grid.records_with(span.column)
   claim outside.size + others.count(row => grid.has_value(row, span.column))
     <= grid.records_with(span.column)
 
@@ -89,7 +137,7 @@ pub proof fn room_for_both(grid: Grid, outside: [Size], others: [Size], span: Sp
     row => is_among(row, others) and grid.has_value(row, span.column),
   )
   prove outside.size == all.count(row => is_among(row, outside))
-  prove all.count(row => is_among(row, outside)) + grid.records_in(span)
+  prove all.count(row => is_among(row, outside)) + grid.records_in(:span(span))
     <= grid.records_with(span.column)
   prove all.count(row => is_among(row, outside))
       + all.count(row => is_among(row, others) and grid.has_value(row, span.column))
