@@ -8,6 +8,7 @@ import ./bins { Bin, Scale, are_ascending, divide, is_finite, is_placed }
 import ./categories { are_listed, is_position, position_among }
 import ./description { Label }
 import ./independence { Count, max_records }
+import ./labels { min_label_members }
 import ./proofs/lists { are_rows, count_rows, is_among }
 
 // A column of numbers has no labels, and a column of categories has an empty scale.
@@ -17,6 +18,7 @@ pub type Column {
   // Each label that some record has is a bin. They're in the order of their texts, so nothing after
   // this can depend on how they were listed.
   pub readonly labels: List<Label>,
+  pub readonly choices: Size,  // How many of those have enough records to be in a set.
   pub readonly bin_at: List<u32>,  // For each record. A missing value is one past the last bin.
   rows: List<Size>,  // The records that have a value here, in the order of their bins.
   starts: List<Size>,  // Where each bin starts among those rows, and then where the last one ends.
@@ -37,7 +39,7 @@ pub fn Column.new(name: Str, values: [F64], parts: Int) -> Column {
   scale = divide(present, parts)
   bin_at = bins_of(values, scale.bins)
   (rows, starts) = index_by_bin(bin_at, scale.bins.size)
-  Column { name, scale, labels: [], bin_at, rows, starts }
+  Column { name, scale, labels: [], choices: 0, bin_at, rows, starts }
 }
 
 // Each value is the position of one of the texts, or else NaN.
@@ -52,7 +54,10 @@ pub fn Column.of_labels(name: Str, values: [F64], texts: [Text]) -> Column {
   labels = labels_at(positions, texts)
   bin_at = bins_among(positions, labels)
   (rows, starts) = index_by_bin(bin_at, labels.size)
-  Column { name, scale: divide([], 1), labels, bin_at, rows, starts }
+  choices = List
+    .filled_by(labels.size, bin => starts[bin + 1] - starts[bin])
+    .count(size => size >= min_label_members)
+  Column { name, scale: divide([], 1), labels, choices, bin_at, rows, starts }
 }
 
 // Returns the labels that are at any of these positions, in the order of their texts.

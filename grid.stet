@@ -5,11 +5,12 @@ must not panic
 part proofs/grid
 
 import ./bins { is_finite }
-import ./blocks { Block, Side, Span, Subset, has_own_columns }
+import ./blocks { Block, Side, Span, Subset, has_own_columns, subsets_of }
 import ./categories { Category, has_known_labels }
 import ./column { Column, bin_in, count_below, is_bin_of, is_label_of }
 import ./description { LabelSet, Range }
 import ./independence { Count, Tally, max_records }
+import ./labels { Census, Share }
 import ./proofs/lists { are_rows, count_rows, is_among }
 
 // A cell is on a span's fringe if it's this many times as dense as the rest of the column. Most of
@@ -77,16 +78,25 @@ pub fn Grid.label_set(self, subset: Subset) -> LabelSet {
 }
 
 // Returns how many blocks of two columns there are. Each is a chance for noise to look like a
-// group.
+// group. This only counts subsets of one label, and `ln_choices` allows for the rest.
 pub fn Grid.pair_block_count(self) -> F64 {
-  var blocks = 0.0, earlier_spans = 0.0
+  var blocks = 0.0, earlier_sides = 0.0
   for column in @columns {
     spans = F64(column.scale.bins.size) * F64(column.scale.bins.size + 1) / 2.0
-    blocks += spans * earlier_spans
-    earlier_spans += spans
+    sides = spans + F64(column.choices)
+    blocks += sides * earlier_sides
+    earlier_sides += sides
   }
 
   blocks
+}
+
+// Returns ln of the number of ways to choose a block's labels, after the first of each subset.
+pub fn Grid.ln_choices(self, block: [Side]) -> F64 {
+  proved require @has_sides(block)
+
+  subsets_of(block)
+    .sum(subset => F64(subset.bins.size - 1) * F64(@columns[subset.column].choices).ln())
 }
 
 // Returns how many records are in a side.
@@ -143,6 +153,18 @@ fn Grid.span_around(self, column: Size, rank: Size, radius: Size) -> Span {
 
   (first, last) = @columns[column].bins_between(rank - radius, rank + radius)
   Span { column, first, last }
+}
+
+// Returns the bins of a column's labels that have at least this many records, commonest first.
+pub fn Grid.commonest_labels(self, column: Size, min_count: Int) -> List<Size> {
+  require column < @columns.size
+  claim every bin in result { bin < @columns[column].labels.size }
+
+  own = @columns[column]
+  List
+    .filled_by(own.labels.size, bin => Size(bin))
+    .filter(bin => own.rows_in(bin, bin).size >= min_count)
+    .sorted_by(bin => -own.rows_in(bin, bin).size)
 }
 
 // Counts the records that have values in all of these columns.
@@ -296,6 +318,28 @@ pub fn Grid.histogram(self, rows: [Size], column: Size) -> Histogram {
   }
 
   Histogram { column, below }
+}
+
+// Takes some records as the candidates for the labels of a column.
+pub fn Grid.census(self, rows: [Size], column: Size) -> Census {
+  proved require column < @columns.size and are_rows(rows, @record_count)
+  claim @is_census_of(result, column)
+
+  own = @columns[column]
+  var shares = Map<Size, Share>(), candidates = 0.0
+  for row in rows {
+    bin = Size(own.bin_at[row])
+    if bin >= own.labels.size { continue }
+    edit share = shares.get_or_insert_by(bin, () => {
+      Share { candidates: 0.0, records: F64(own.rows_in(bin, bin).size) }
+    })
+
+    share.candidates += 1.0
+    candidates += 1.0
+  }
+
+  whole = Share { candidates, records: F64(own.population()) }
+  Census { column, choices: own.choices, whole, shares }
 }
 
 // Takes the histogram's records as the candidates for a span of the same column.
@@ -584,6 +628,12 @@ pub spec fn Grid.could_have(self, histogram: Histogram) -> Bool {
         0 <= below[j] - below[i] <= count_below(bin_at, j) - count_below(bin_at, i)
       }
     }
+}
+
+pub spec fn Grid.is_census_of(self, census: Census, column: Size) -> Bool {
+  column < @columns.size and every bin: Size {
+    if census.shares.has(bin) { bin < @columns[column].labels.size }
+  }
 }
 
 pub spec fn Grid.is_spread_of(self, histogram: Histogram, rows: [Size]) -> Bool {

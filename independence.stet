@@ -29,7 +29,12 @@ pub fn Tally.without_members(self, count: Int) -> Tally {
 }
 
 // What a column has to show to belong in a group.
-pub data Standard { min_members: Int, min_density: F64, min_surprise: F64 }
+pub data Standard {
+  min_members: Int,
+  min_density: F64,
+  min_surprise: F64,
+  min_label_surprise: F64 = 0.0,  // What each label has to show to belong in a set.
+}
 
 pub fn Standard.accepts(self, tally: Tally) -> Bool {
   tally.members >= @min_members
@@ -90,20 +95,23 @@ pub fn is_denser(observed: Int, predicted: Int, min_density: F64) -> Bool {
 // among the records. That's Fisher's exact test, except that the chance is slightly overstated.
 pub fn Tally.surprise(self) -> F64 {
   if not @is_dense(1.0) { return 0.0 }
+  surprise_of(F64(@population), F64(@in_range), F64(@candidates), F64(@members))
+}
 
-  outside = @population - @in_range
-  misses = @candidates - @members
-  ln_exactly = ln_choose(@in_range, @members)
-    + ln_choose(outside, misses)
-    - ln_choose(@population, @candidates)
+// The same, for the four counts of a tally that has more members than predicted.
+pub fn surprise_of(population: F64, in_range: F64, candidates: F64, members: F64) -> F64 {
+  outside = population - in_range
+  misses = candidates - members
+  ln_exactly =
+    ln_choose(in_range, members) + ln_choose(outside, misses) - ln_choose(population, candidates)
 
   // Each larger count is at most this many times as likely as the one before it.
-  ratio = F64((@in_range - @members) * misses) / F64((@members + 1) * (outside - misses + 1))
+  ratio = (in_range - members) * misses / ((members + 1.0) * (outside - misses + 1.0))
   max((1.0 - ratio).ln() - ln_exactly, 0.0)
 }
 
-fn ln_choose(n: Count, k: Count) -> F64 { ln_factorial(n) - ln_factorial(k) - ln_factorial(n - k) }
-fn ln_factorial(n: Int) -> F64 { (F64(n) + 1.0).ln_gamma() }
+fn ln_choose(n: F64, k: F64) -> F64 { ln_factorial(n) - ln_factorial(k) - ln_factorial(n - k) }
+fn ln_factorial(n: F64) -> F64 { (n + 1.0).ln_gamma() }
 
 // The claims are written in these terms, which share nothing with the code above.
 

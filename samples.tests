@@ -1,8 +1,14 @@
 // Random tables with groups planted in them.
 
 import random
+import ./categories { Category }
 
-pub type Sample { pub names: List<Text>, pub records: List<List<F64?>>, rng: random.Rng }
+pub type Sample {
+  pub names: List<Text>,
+  pub records: List<List<F64?>>,
+  pub categories: List<Category> = [],
+  rng: random.Rng,
+}
 
 // Columns c0, c1 and so on, with values spread evenly from 0 to 100.
 pub fn Sample.noise(record_count: Size, column_count: Size, seed: Int = 1) -> Sample {
@@ -17,6 +23,26 @@ pub fn Sample.noise(record_count: Size, column_count: Size, seed: Int = 1) -> Sa
   }
 
   sample
+}
+
+// Ten columns of whole numbers. Each cell gets the next x of a fixed sequence, and is x mod 100
+// unless `cell` gives a value for its row and column.
+pub fn table_of(record_count: Size, cell: fn(Int, Int, Int) -> Int?) -> Sample {
+  var sample = Sample.noise(record_count, 10), x = 1
+  for row in 0..record_count {
+    for column in 0..10 {
+      x = 48271 * x % 2147483647
+      sample.records[row][column] = F64(cell(row, column, x) else x % 100)
+    }
+  }
+
+  sample
+}
+
+// Says that a column's entries stand for the labels s0, s1 and so on.
+pub fn Sample.declare(edit self, column: Size, label_count: Size) {
+  labels = List.filled_by(label_count, position => "s{position}")
+  @categories.push(Category { name: @names[column], labels })
 }
 
 // Replaces one column's values in the rows from `from` up to `to`.

@@ -11,11 +11,16 @@
 
 must not panic
 
-import ./blocks { Block, Side, Span, Subset, has_column, spans_of, with_side, without_column }
+part label_search
+
+import ./blocks {
+  Block, Side, Span, Subset, has_column, spans_of, subsets_of, with_side, without_column,
+}
 import ./budget { Budget, OutOfSteps }
 import ./finds { Find, are_on, blocks_of, is_most, reaches_of }
 import ./grid { Grid, Histogram, across_other_spans, true_tally, true_tally_among }
-import ./independence { Count, Standard, Tally }
+import ./independence { Count, Standard, Tally, max_records }
+import ./labels { Census, min_label_members }
 import ./proofs/lists { are_rows }
 
 // A start holds only a slice of its group, so it's followed up on this share of the evidence that
@@ -42,6 +47,7 @@ pub fn search(grid: Grid, standard: Standard, take budget: Budget) -> Findings {
   // Records are only read by these methods, and each claims that it pays first.
   claim never uses Grid.rows_in except [Search.rows_in]
   claim never uses Grid.histogram except [Search.histogram]
+  claim never uses Grid.census except [Search.census]
   claim never uses Grid.tally_subset except [Search.tally_across]
   claim never uses Grid.count_within except [Search.is_echo, Search.is_half_in_one, Search.twins_of]
   claim never uses Grid.count_within_any except [Search.count_within_any, Search.is_echo]
@@ -119,6 +125,11 @@ fn Search.explore(edit self) {
       @start_from(start, leads.filter(lead => lead.aim is :dominant))
       saved[start] = leads.filter(lead => lead.aim is :crowded)
     }
+  }
+
+  // A label shows all of its place at once, and a bin only shows a slice of it.
+  for column in 0..@grid.columns.size {
+    for start in @label_starts(column) { @start_from(start, @leads_from([start], [:crowded])) }
   }
 
   for column in 0..@grid.columns.size {
@@ -286,6 +297,11 @@ fn Search.leads_from(edit self, block: [Side], aims: [Aim]) -> List<Lead> {
   var leads = List<Lead>()
   for column in 0..@grid.columns.size {
     if has_column(block, column) { continue }
+    if not @grid.columns[column].labels.is_empty() {
+      if aims.has(:crowded) { leads.append(@label_leads(rows, column, block.size == 1)) }
+      continue
+    }
+
     histogram = @histogram(rows, column)
     for aim in aims { leads.append(@leads_in(histogram, aim)) }
   }
@@ -325,7 +341,8 @@ fn Search.fit(edit self, take block: Block, aim: Aim) -> Find? {
 
   core = try @settle(block, aim)
   min_density = if aim is :dominant { 1.0 } else { @standard.min_density }
-  if not @is_crowded(core, Standard { ..@standard, min_density }) { return none }
+  min_surprise = @standard.min_surprise + @grid.ln_choices(core)
+  if not @is_crowded(core, Standard { ..@standard, min_density, min_surprise }) { return none }
   wide = @measure(@widen(core), core)
   if aim is :dominant {
     spans = spans_of(wide.block)
@@ -358,7 +375,8 @@ fn Search.is_crowded(edit self, block: [Side], standard: Standard) -> Bool {
   true
 }
 
-// Moves each span to where the records that fit the other sides are crowded.
+// Moves each side to where the records that fit the other sides are crowded. The spans go first,
+// so that a seed's label has found its own place before others are asked to share it.
 fn Search.settle(edit self, take block: Block, aim: Aim) -> Block? {
   proved require @grid.is_block(block)
   claim if succeeds and result is some(moved) {
@@ -372,6 +390,13 @@ fn Search.settle(edit self, take block: Block, aim: Aim) -> Block? {
       moved = try @moved_span(block, span, aim)
       block[at] = :span(moved)
       if moved != span { has_moved = true }
+    }
+
+    for at in 0..block.size {
+      :subset(subset) = block[at] else continue
+      moved = try @moved_subset(block, subset, @standard.min_density)
+      if moved != subset { has_moved = true }
+      block[at] = :subset(moved)
     }
 
     if not has_moved { break }
@@ -422,6 +447,12 @@ fn Search.widen(edit self, take block: Block) -> Block {
     block[at] = :span(@grid.with_fringe(histogram, span))
   }
 
+  // A subset's fringe is the labels that earn a place, but are short of `min_density`.
+  for at in 0..block.size {
+    :subset(subset) = block[at] else continue
+    if @moved_subset(block, subset, 1.0) is some(wider) { block[at] = :subset(wider) }
+  }
+
   block
 }
 
@@ -454,12 +485,13 @@ fn Search.measure(edit self, block: Block, core: Block) -> Find {
   Find { block, core, reach, tallies, complete: @count_complete(block) }
 }
 
-fn Search.check(self, take find: Find) -> Find? {
+fn Search.check(edit self, take find: Find) -> Find? {
   proved require find.is_on(@grid) and find.is_true_to(@grid)
-  claim if result is some(same) { @is_sound(same) and same.block == (old find).block }
+  claim if succeeds and result is some(same) { @is_sound(same) and same.block == (old find).block }
 
   standard = @standard.for_group(find.size(), find.complete)
-  if find.tallies.all(tally => standard.accepts(tally)) { find } else { none }
+  if not find.tallies.all(tally => standard.accepts(tally)) { return none }
+  if @do_labels_earn_places(find.block) { find } else { none }
 }
 
 // Returns the histogram, in one of a block's columns, of the records that fit its other sides.

@@ -1,21 +1,7 @@
 // Groups that have most of a table, or most of another group.
 
-import ./samples { Sample }
+import ./samples { Sample, table_of }
 import ./subspace { Group, Options, find_groups }
-
-// Ten columns of whole numbers. Each cell gets the next x of a fixed sequence, and is x mod 100
-// unless `cell` gives a value for its row and column.
-fn table_of(record_count: Size, cell: fn(Int, Int, Int) -> Int?) -> Sample {
-  var sample = Sample.noise(record_count, 10), x = 1
-  for row in 0..record_count {
-    for column in 0..10 {
-      x = 48271 * x % 2147483647
-      sample.records[row][column] = F64(cell(row, column, x) else x % 100)
-    }
-  }
-
-  sample
-}
 
 // The records from `from` up to `to`, and where their values start in some columns.
 data Planted { from: Int, to: Int, starts: List<(Int, Int)> }

@@ -121,6 +121,7 @@ pub fn find_groups(names: [Text], records: [List<F64?>], options: Options = Opti
     min_members: min(options.min_members, enough_for_a_box),
     min_density: options.min_density,
     min_surprise: cells.pair_block_count().ln() - options.false_alarm_rate.ln(),
+    min_label_surprise: -options.false_alarm_rate.ln(),
   }
 
   findings = search(cells, standard, Budget.new(options.max_steps))

@@ -1,0 +1,82 @@
+// How the search picks the labels of a block, in a column of categories.
+
+part of search
+
+// Each label with enough records for a group is a start. The commonest show their groups best.
+fn Search.label_starts(self, column: Size) -> List<Side> {
+  require column < @grid.columns.size
+  claim @grid.has_sides(result)
+
+  bins = @grid.commonest_labels(column, max(@standard.min_members, min_label_members))
+  bins.map(bin => Side.subset(Subset(column, [bin])))
+}
+
+// A start only follows up its best label, and fitting then finds the others.
+fn Search.label_leads(edit self, rows: [Size], column: Size, is_start: Bool) -> List<Lead> {
+  proved require column < @grid.columns.size and are_rows(rows, @grid.record_count)
+  claim if succeeds {
+    every lead in result { @grid.has_side(lead.side) and lead.side.column() == column }
+  }
+
+  if @grid.columns[column].choices == 0 { return [] }
+  census = @census(rows, column)
+  bins = if is_start {
+    hints = census.earners(@standard.min_density, @hint_standard().min_surprise)
+    copy hints.sorted_by(bin => -census.surprise([bin])).first_items(1)
+  } else {
+    census.crowded(@standard.min_density, @standard)
+  }
+
+  if bins.is_empty() { return [] }
+  members = census.share_of(bins).candidates.to_int_clamped(0, max_records)
+  [
+    Lead {
+      side: :subset(Subset(column, bins)),
+      aim: :crowded,
+      members,
+      surprise: census.surprise(bins),
+    },
+  ]
+}
+
+// Returns the labels that are crowded among the records that fit a block's other sides, or none if
+// those are all different from the ones that it has.
+fn Search.moved_subset(edit self, block: [Side], subset: Subset, density: F64) -> Subset? {
+  proved require @grid.is_block(block) and @grid.has_subset(subset)
+  claim if succeeds and result is some(moved) {
+    @grid.has_subset(moved) and moved.column == subset.column
+  }
+
+  census = @census_across(block, subset.column)
+  bins = census.crowded(density, @standard)
+  if bins.any(bin => subset.has(bin)) { Subset(subset.column, bins) } else { none }
+}
+
+// Labels were picked before the last of the other sides had moved, so this has the last word.
+fn Search.do_labels_earn_places(edit self, block: [Side]) -> Bool {
+  proved require @grid.is_block(block)
+
+  for subset in subsets_of(block) {
+    census = @census_across(block, subset.column)
+    earners = Subset(subset.column, census.earners(1.0, @standard.min_label_surprise))
+    if not subset.bins.all(bin => earners.has(bin)) { return false }
+  }
+
+  true
+}
+
+fn Search.census_across(edit self, block: [Side], column: Size) -> Census {
+  proved require @grid.is_block(block) and column < @grid.columns.size
+  claim if succeeds { @grid.is_census_of(result, column) }
+
+  @census(@rows_in(without_column(block, column)), column)
+}
+
+fn Search.census(edit self, rows: [Size], column: Size) -> Census {
+  proved require column < @grid.columns.size and are_rows(rows, @grid.record_count)
+  claim before Grid.census(_, counted, _) { has_just_paid(counted.size) }
+  claim if succeeds { @grid.is_census_of(result, column) }
+
+  @budget.spend(rows.size)
+  @grid.census(rows, column)
+}

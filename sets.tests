@@ -1,0 +1,190 @@
+// Groups in columns of categories. Each table has 3,000 records, unless it says otherwise.
+
+import ./model
+import ./samples { Sample, table_of }
+import ./subspace { Category, Group, Options, find_groups }
+
+const alphabet = "abcdefghijklmnopqrst"
+
+fn letters() -> List<Text> { alphabet.char_list().map(letter => "{letter}") }
+
+// Returns the position of one of some letters.
+fn among(choices: Str, x: Int) -> Int { Int(choices[x % choices.size] - 'a') }
+
+fn at(start: Int, x: Int) -> Int { start + x % 10 }
+
+// Column c0 has the labels "a" to "t", and is x mod 20 unless `cell` gives an entry.
+fn lettered(cell: fn(Int, Int, Int) -> Int?, record_count: Size = 3000) -> Sample {
+  var sample = table_of(record_count, (row, column, x) => {
+    cell(row, column, x) else if column == 0 { x % 20 } else { x % 100 }
+  })
+
+  sample.categories.push(Category { name: "c0", labels: letters() })
+  sample
+}
+
+fn groups_in(sample: Sample) -> List<Group> {
+  outcome = find_groups(sample.names, sample.records, Options { categories: sample.categories })
+  :complete(groups) = outcome else panic("the search was cut short")
+  for found in groups {
+    expect found.members == model.members(found.description, sample.records)
+  }
+
+  groups
+}
+
+// Prints a group's sets, and then names the columns of its ranges.
+fn outline(found: Group) -> Text {
+  [ranges] = found.description.alternatives else panic("it's one box")
+  (found.description.sets.map(set => "{set}") + ranges.map(range => range.name)).join(", ")
+}
+
+fn outlines(sample: Sample) -> List<Text> {
+  groups_in(sample).map(found => outline(found)).sorted()
+}
+
+// Expects a group of about this size, with 95% of the planted records that lack no value.
+fn expect_holds(found: Group, sample: Sample, from: Size, to: Size, size: Int) {
+  complete = sample.records[from..to].count(record => record.all(entry => entry is not none))
+  expect found.members.count(row => from <= row < to) * 100 >= complete * 95
+  expect (found.members.size - size).abs() * 100 <= size * 5
+}
+
+fn only_group(sample: Sample) -> Group {
+  [found] = groups_in(sample) else panic("there's one group")
+  found
+}
+
+fn three_regions() -> Sample {
+  lettered((row, column, x) => match column {
+    0 if row < 300 => among("cjp", x)
+    1 if row < 300 => at(20, x)
+    2 if row < 300 => at(50, x)
+    else => none
+  })
+}
+
+test "labels that agree in the other columns are one group with one box" {
+  sample = three_regions()
+  expect sample.records[0].filter_map(entry => entry)
+    == [9.0, 24.0, 56.0, 37.0, 41.0, 83.0, 61.0, 5.0, 91.0, 31.0]
+
+  found = only_group(sample)
+  expect "{found}" == `302 records with c0 in {"c", "j", "p"} and 20 <= c1 <= 29 and 50 <= c2 <= 59`
+  expect found.columns == ["c0", "c1", "c2"] and (found.density - 4.0).abs() < 0.1
+  expect_holds(found, sample, 0, 300, 302)
+  expect found.description.sets[0].labels.map(label => (label.position, label.text))
+    == [(2, "c"), (9, "j"), (15, "p")]
+
+  expect found.description.fits([9.0, 25.0, 55.0])
+  for entry in [some(5.0), some(9.5), some(20.0), some(F64.nan()), none] {
+    expect not found.description.fits([entry, 25.0, 55.0])
+  }
+}
+
+test "without the option, the same entries are numbers" {
+  var sample = three_regions()
+  sample.categories = []
+  expect outlines(sample) == ["c0, c1, c2", "c0, c1, c2", "c0, c1, c2"]
+}
+
+test "listing the labels backward, and one that no record has, changes nothing" {
+  var sample = three_regions()
+  sample.categories[0].labels = letters().reversed() + ["zz"]
+  for edit record in sample.records { record[0] = record[0].map(entry => 19.0 - entry) }
+  (found, plain) = (only_group(sample), only_group(three_regions()))
+  expect ("{found}", found.members, found.density) == ("{plain}", plain.members, plain.density)
+}
+
+test "labels that gather in different places are different groups" {
+  sample = lettered((row, column, x) => match column {
+    0 if row < 600 => among(if row < 400 { "dq" } else { "e" }, x)
+    1 if row < 600 => at(if row < 400 { 20 } else { 60 }, x)
+    else => none
+  })
+
+  groups = groups_in(sample)
+  expect groups.map(found => outline(found)) == [`c0 in {"d", "q"}, c1`, `c0 = "e", c1`]
+  expect_holds(groups[0], sample, 0, 400, 421)
+  expect_holds(groups[1], sample, 400, 600, 217)
+}
+
+// Column c3 is "yes" for a tenth of the records, and for the first few, which have "b" or "m".
+fn with_answers(planted: Int) -> Sample {
+  var sample = lettered((row, column, x) => match column {
+    0 if row < planted => among("bm", x)
+    3 => if row < planted or x % 10 == 0 { 1 } else { 0 }
+    else => none
+  })
+
+  sample.categories.push(Category { name: "c3", labels: ["no", "yes"] })
+  sample
+}
+
+test "a group may have only sets" {
+  found = only_group(with_answers(200))
+  expect "{found}" == `228 records with c0 in {"b", "m"} and c3 = "yes"`
+  expect_holds(found, with_answers(200), 0, 200, 228)
+}
+
+test "a set may have ten labels of two hundred" {
+  var sample = table_of(3000, (row, column, x) => match column {
+    0 => if row < 300 { 7 + 20 * (x % 10) } else { x % 200 }
+    1 if row < 300 => at(20, x)
+    2 if row < 300 => at(50, x)
+    else => none
+  })
+
+  sample.declare(0, 200)
+  found = only_group(sample)
+  expect outline(found)
+    == `c0 in {"s107", "s127", "s147", "s167", "s187", "s27", "s47", "s67", "s7", "s87"}, c1, c2`
+  expect_holds(found, sample, 0, 300, 301)
+}
+
+test "lucky labels don't attach themselves to a group, even with one for each record" {
+  var sample = table_of(3000, (row, column, x) => match column {
+    0 => row
+    1 if row < 300 => at(20, x)
+    2 if row < 300 => at(50, x)
+    3 => x % 1000
+    4 => x % 300
+    else => none
+  })
+
+  for (column, count) in [(0, 3000), (3, 1000), (4, 300)] { sample.declare(column, count) }
+  found = only_group(sample)
+  expect outline(found) == "c1, c2"
+  expect_holds(found, sample, 0, 300, 330)
+}
+
+test "a missing value never fits a set" {
+  var sample = three_regions()
+  missing = each(none, some(F64.nan()))
+  for row in 0..3000 by 10 { sample.records[row][0] = missing }
+  found = only_group(sample)
+  expect outline(found) == `c0 in {"c", "j", "p"}, c1, c2`
+  expect found.members.all(row => row % 10 != 0) and found.members.size == 272
+  expect found.members.count(row => row < 300) == 270
+}
+
+test "an entry that's no label's position is refused" {
+  var sample = three_regions()
+  sample.records[5][0] = each(20.0, 1.5, -1.0)
+  expect find_groups(sample.names, sample.records, Options {
+    categories: sample.categories,
+  }) fails :not_a_label(5, "c0")
+}
+
+// Only the planted records have "t".
+test "a rare label earns its place beside common ones, or alone" {
+  (rare, planted) = each((6, 300), (20, 20))
+  sample = lettered((row, column, x) => match column {
+    0 => if row < rare { 19 } else if row < planted { among("cj", x) } else { x % 4 * 3 }
+    1 if row < planted => at(20, x)
+    else => none
+  })
+
+  expect outlines(sample)
+    == [if rare < planted { `c0 in {"c", "j", "t"}, c1` } else { `c0 = "t", c1` }]
+}
