@@ -10,7 +10,7 @@ import ./categories { Category, has_known_labels }
 import ./column { Column, bin_in, count_below, is_bin_of, is_label_of }
 import ./description { LabelSet, Range }
 import ./independence { Count, Tally, max_records }
-import ./labels { Census, Share }
+import ./labels { Census, Share, min_label_members }
 import ./proofs/lists { are_rows, count_rows, is_among }
 
 // A cell is on a span's fringe if it's this many times as dense as the rest of the column. Most of
@@ -165,6 +165,26 @@ pub fn Grid.commonest_labels(self, column: Size, min_count: Int) -> List<Size> {
     .filled_by(own.labels.size, bin => Size(bin))
     .filter(bin => own.rows_in(bin, bin).size >= min_count)
     .sorted_by(bin => -own.rows_in(bin, bin).size)
+}
+
+// Shares out a column's commonest labels among three subsets, each with about a quarter of its
+// records. Any set that has over a third of the records has labels in one of them.
+pub fn Grid.label_quarters(self, column: Size) -> List<Subset> {
+  require column < @columns.size
+  claim every subset in result { @has_subset(subset) }
+
+  own = @columns[column]
+  var quarters = List<Subset>(), bins = List<Size>(), share = 0.0
+  for bin in @commonest_labels(column, min_label_members) {
+    bins.push(bin)
+    share += F64(own.rows_in(bin, bin).size) / F64(own.population())
+    if share * 4.0 >= F64(quarters.size + 1) and quarters.size < 3 {
+      quarters.push(Subset(column, replace(edit bins, [])))
+    }
+  }
+
+  if quarters.size < 3 and not bins.is_empty() { quarters.push(Subset(column, bins)) }
+  quarters
 }
 
 // Counts the records that have values in all of these columns.

@@ -11,8 +11,13 @@ fn Search.label_starts(self, column: Size) -> List<Side> {
   bins.map(bin => Side.subset(Subset(column, [bin])))
 }
 
-// A start only follows up its best label, and fitting then finds the others.
-fn Search.label_leads(edit self, rows: [Size], column: Size, is_start: Bool) -> List<Lead> {
+fn Search.label_leads(
+  edit self,
+  rows: [Size],
+  column: Size,
+  aims: [Aim],
+  is_start: Bool,
+) -> List<Lead> {
   proved require column < @grid.columns.size and are_rows(rows, @grid.record_count)
   claim if succeeds {
     every lead in result { @grid.has_side(lead.side) and lead.side.column() == column }
@@ -20,23 +25,29 @@ fn Search.label_leads(edit self, rows: [Size], column: Size, is_start: Bool) -> 
 
   if @grid.columns[column].choices == 0 { return [] }
   census = @census(rows, column)
-  bins = if is_start {
-    hints = census.earners(@standard.min_density, @hint_standard().min_surprise)
-    copy hints.sorted_by(bin => -census.surprise([bin])).first_items(1)
-  } else {
-    census.crowded(@standard.min_density, @standard)
+  var leads = List<Lead>()
+  for aim in aims {
+    bins = @leading_labels(census, aim, is_start)
+    if bins.is_empty() { continue }
+    members = census.share_of(bins).candidates.to_int_clamped(0, max_records)
+    side = Side.subset(Subset(column, bins))
+    leads.push(Lead { side, aim, members, surprise: census.surprise(bins) })
   }
 
-  if bins.is_empty() { return [] }
-  members = census.share_of(bins).candidates.to_int_clamped(0, max_records)
-  [
-    Lead {
-      side: :subset(Subset(column, bins)),
-      aim: :crowded,
-      members,
-      surprise: census.surprise(bins),
-    },
-  ]
+  leads
+}
+
+fn Search.leading_labels(self, census: Census, aim: Aim, is_start: Bool) -> List<Size> {
+  claim every bin in result { census.shares.has(bin) }
+
+  // A crowded start only follows up its best label, and fitting then finds the others.
+  if is_start and aim is :crowded {
+    hints = census.earners(@standard.min_density, @hint_standard().min_surprise)
+    return copy hints.sorted_by(bin => -census.surprise([bin])).first_items(1)
+  }
+
+  bins = census.crowded(@least_density(aim), @standard)
+  if aim is :crowded or census.has_over_a_third(bins) { bins } else { [] }
 }
 
 // Returns the labels that are crowded among the records that fit a block's other sides, or none if

@@ -42,6 +42,10 @@ pub fn Census.share_of(self, bins: [Size]) -> Share {
   }
 }
 
+pub fn Census.has_over_a_third(self, bins: [Size]) -> Bool {
+  @share_of(bins).candidates * 3.0 > @whole.candidates
+}
+
 pub fn Census.surprise(self, bins: [Size]) -> F64 {
   share = @share_of(bins)
   share.surprise_over(@whole.without(share))

@@ -125,6 +125,11 @@ fn Search.explore(edit self) {
       @start_from(start, leads.filter(lead => lead.aim is :dominant))
       saved[start] = leads.filter(lead => lead.aim is :crowded)
     }
+
+    for quarter in @grid.label_quarters(column) {
+      start = Side.subset(quarter)
+      @start_from(start, @leads_from([start], [:dominant]))
+    }
   }
 
   // A label shows all of its place at once, and a bin only shows a slice of it.
@@ -298,7 +303,7 @@ fn Search.leads_from(edit self, block: [Side], aims: [Aim]) -> List<Lead> {
   for column in 0..@grid.columns.size {
     if has_column(block, column) { continue }
     if not @grid.columns[column].labels.is_empty() {
-      if aims.has(:crowded) { leads.append(@label_leads(rows, column, block.size == 1)) }
+      leads.append(@label_leads(rows, column, aims, block.size == 1))
       continue
     }
 
@@ -340,7 +345,7 @@ fn Search.fit(edit self, take block: Block, aim: Aim) -> Find? {
   }
 
   core = try @settle(block, aim)
-  min_density = if aim is :dominant { 1.0 } else { @standard.min_density }
+  min_density = @least_density(aim)
   min_surprise = @standard.min_surprise + @grid.ln_choices(core)
   if not @is_crowded(core, Standard { ..@standard, min_density, min_surprise }) { return none }
   wide = @measure(@widen(core), core)
@@ -355,6 +360,11 @@ fn Search.fit(edit self, take block: Block, aim: Aim) -> Find? {
   }
 
   @check(wide) else @check(@measure(core, core))
+}
+
+// The margin of a large group depends on its size, so it's only checked once that's known.
+fn Search.least_density(self, aim: Aim) -> F64 {
+  if aim is :dominant { 1.0 } else { @standard.min_density }
 }
 
 fn Search.is_crowded(edit self, block: [Side], standard: Standard) -> Bool {
@@ -394,7 +404,7 @@ fn Search.settle(edit self, take block: Block, aim: Aim) -> Block? {
 
     for at in 0..block.size {
       :subset(subset) = block[at] else continue
-      moved = try @moved_subset(block, subset, @standard.min_density)
+      moved = try @moved_subset(block, subset, @least_density(aim))
       if moved != subset { has_moved = true }
       block[at] = :subset(moved)
     }

@@ -188,3 +188,24 @@ test "a rare label earns its place beside common ones, or alone" {
   expect outlines(sample)
     == [if rare < planted { `c0 in {"c", "j", "t"}, c1` } else { `c0 = "t", c1` }]
 }
+
+// The first records have one of some labels, and c1 at 20.
+fn large_group(planted: Int, labels: Str) -> Sample {
+  lettered((row, column, x) => match column {
+    0 if row < planted => among(labels, x)
+    1 if row < planted => at(20, x)
+    else => none
+  })
+}
+
+test "a group that's most of the table is reported whole, with its true density" {
+  sample = large_group(2100, "cj")
+  found = only_group(sample)
+  expect outline(found) == `c0 in {"c", "j"}, c1` and (found.density - 1.33).abs() < 0.01
+  expect_holds(found, sample, 0, 2100, 2106)
+}
+
+test "a large group is found though none of its labels is large" {
+  expect outlines(large_group(each(1200, 1800, 2400, 2850), "acegi"))
+    == [`c0 in {"a", "c", "e", "g", "i"}, c1`]
+}
