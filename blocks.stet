@@ -57,6 +57,23 @@ pub fn Side.overlaps(self, other: Side) -> Bool {
   }
 }
 
+// Returns a span's two halves, or each of a subset's bins. A single bin has no parts.
+pub fn Side.parts(self) -> List<Side> {
+  claim every part in result { is_part_of(part, self) }
+
+  match self {
+    :span(span) => {
+      if span.first >= span.last { return [] }
+      middle = span.first + (span.last - span.first) / 2
+      [:span(Span { ..span, last: middle }), :span(Span { ..span, first: middle + 1 })]
+    }
+    :subset(subset) => {
+      if subset.bins.size < 2 { return [] }
+      subset.bins.map(bin => Side.subset(Subset(subset.column, [bin])))
+    }
+  }
+}
+
 fn Side.lies_within(self, other: Side) -> Bool {
   @column() == other.column() and match self {
     :span(span) => other.has(span.first) and other.has(span.last)
@@ -109,3 +126,10 @@ pub fn without_column(block: [Side], column: Size) -> Block {
 // The claims are written in these terms.
 
 pub spec fn has_own_columns(sides: [Side]) -> Bool { sides.all_distinct(side => side.column()) }
+
+spec fn is_part_of(part: Side, whole: Side) -> Bool {
+  part.column() == whole.column() and match whole {
+    :span(span) => part is :span(inner) and span.first <= inner.first <= inner.last <= span.last
+    :subset(subset) => part is :subset(inner) and every bin in inner.bins { subset.bins.has(bin) }
+  }
+}

@@ -50,8 +50,8 @@ fn Search.leading_labels(self, census: Census, aim: Aim, is_start: Bool) -> List
   if aim is :crowded or census.has_over_a_third(bins) { bins } else { [] }
 }
 
-// Returns the labels that are crowded among the records that fit a block's other sides, or none if
-// those are all different from the ones that it has.
+// Returns the labels that are crowded throughout a block's other sides, or none if those are all
+// different from the ones that it has.
 fn Search.moved_subset(edit self, block: [Side], subset: Subset, density: F64) -> Subset? {
   proved require @grid.is_block(block) and @grid.has_subset(subset)
   claim if succeeds and result is some(moved) {
@@ -59,8 +59,43 @@ fn Search.moved_subset(edit self, block: [Side], subset: Subset, density: F64) -
   }
 
   census = @census_across(block, subset.column)
-  bins = census.crowded(density, @standard)
+  bins = @filling(census.crowded(density, @standard), census, block)
   if bins.any(bin => subset.has(bin)) { Subset(subset.column, bins) } else { none }
+}
+
+// Leaves out each label that's absent from a part of one of a block's other sides. Otherwise one
+// that's in two places would draw the labels of both into its box.
+fn Search.filling(edit self, take bins: List<Size>, census: Census, block: [Side]) -> List<Size> {
+  proved require @grid.has_sides(block) and census.column < @grid.columns.size
+  claim if succeeds {
+    every bin in result { (old bins).has(bin) }
+  }
+
+  if bins.size < 2 { return bins }
+  others = without_column(block, census.column)
+  for side in others {
+    for part in side.parts() {
+      within = @census(@rows_in(with_side(others, part)), census.column)
+      @budget.spend(bins.size)
+      bins.retain(bin => not census.is_absent_from(within, bin, @standard))
+    }
+  }
+
+  bins
+}
+
+// Whether a span can take the place of a block's own, with all of its labels still filling it.
+fn Search.can_move(edit self, block: [Side], span: Span) -> Bool {
+  proved require @grid.is_block(block) and @grid.has_span(span)
+
+  for subset in subsets_of(block) {
+    if subset.bins.size < 2 { continue }
+    moved = with_side(block, :span(span))
+    census = @census_across(moved, subset.column)
+    if @filling(copy subset.bins, census, moved).size < subset.bins.size { return false }
+  }
+
+  true
 }
 
 // Labels were picked before the last of the other sides had moved, so this has the last word.

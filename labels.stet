@@ -7,6 +7,9 @@ import ./independence { Standard, surprise_of }
 // Any one or two records have much in common by luck.
 pub const min_label_members = 3
 
+// A label only counts as absent from part of a box if it's this many times as common in the rest.
+const lopsided_density = 2.0
+
 // How many of some records are candidates. These are floats, since they're only used for odds.
 pub data Share { candidates: F64, records: F64 }
 
@@ -77,6 +80,18 @@ pub fn Census.crowded(self, density: F64, standard: Standard) -> List<Size> {
     share = @share_of([bin])
     share.outdoes(rest, standard.min_density) and share.surprise_over(rest) >= @luck(standard)
   })
+}
+
+// Whether a label's records keep out of a part of the candidates: it's no more common there than in
+// the whole column, and far more common among the others.
+pub fn Census.is_absent_from(self, part: Census, bin: Size, standard: Standard) -> Bool {
+  own = @share_of([bin])
+  in_column = Share { candidates: own.records, records: @whole.records }
+  in_part = Share { candidates: part.share_of([bin]).candidates, records: part.whole.candidates }
+  elsewhere = Share { candidates: own.candidates, records: @whole.candidates }.without(in_part)
+  not in_part.outdoes(in_column, 1.0)
+    and elsewhere.outdoes(in_part, lopsided_density)
+    and elsewhere.surprise_over(in_part) >= @luck(standard)
 }
 
 // The surprise that one of the column's labels reaches by luck, at the false alarm rate.

@@ -398,8 +398,9 @@ fn Search.settle(edit self, take block: Block, aim: Aim) -> Block? {
     for at in 0..block.size {
       :span(span) = block[at] else continue
       moved = try @moved_span(block, span, aim)
+      if moved == span or not @can_move(block, moved) { continue }
       block[at] = :span(moved)
-      if moved != span { has_moved = true }
+      has_moved = true
     }
 
     for at in 0..block.size {
@@ -454,7 +455,8 @@ fn Search.widen(edit self, take block: Block) -> Block {
   for at in 0..block.size {
     :span(span) = block[at] else continue
     histogram = @histogram_across(block, span.column)
-    block[at] = :span(@grid.with_fringe(histogram, span))
+    wider = @grid.with_fringe(histogram, span)
+    if wider != span and @can_move(block, wider) { block[at] = :span(wider) }
   }
 
   // A subset's fringe is the labels that earn a place, but are short of `min_density`.

@@ -209,3 +209,57 @@ test "a large group is found though none of its labels is large" {
   expect outlines(large_group(each(1200, 1800, 2400, 2850), "acegi"))
     == [`c0 in {"a", "c", "e", "g", "i"}, c1`]
 }
+
+// Each of these has the next 150 records, with one of its labels, and c1 from `low` to `high`.
+// The values 39 and 40 share a bin.
+fn placed(places: [(Str, Int, Int)]) -> List<Text> {
+  sample = lettered((row, column, x) => {
+    (labels, low, high) = try places.get(row / 150)
+    match column {
+      0 => among(labels, x)
+      1 => low + x % (high - low + 1)
+      else => none
+    }
+  })
+
+  groups_in(sample).map(found => "{found.description}").sorted()
+}
+
+test "places that only touch don't bring their labels together" {
+  expect placed([("ab", 20, 29), ("cd", 30, 39)])
+    == [`c0 in {"a", "b"} and 20 <= c1 <= 29`, `c0 in {"c", "d"} and 30 <= c1 <= 40`]
+}
+
+test "nor does a label that's in both" {
+  expect placed([("ab", 20, 29), ("bc", 30, 39)])
+    == [`c0 in {"a", "b"} and 20 <= c1 <= 29`, `c0 in {"b", "c"} and 30 <= c1 <= 40`]
+}
+
+test "labels whose places overlap by half each keep their own" {
+  expect placed([("a", 20, 29), ("b", 25, 34), ("c", 30, 39)])
+    == [`c0 = "a" and 20 <= c1 <= 29`, `c0 = "b" and 25 <= c1 <= 34`, `c0 = "c" and 30 <= c1 <= 40`]
+}
+
+test "labels whose places nearly agree share a box" {
+  expect placed([("a", 20, 29), ("b", 22, 31)]) == [`c0 in {"a", "b"} and 20 <= c1 <= 31`]
+}
+
+// Column c1 has the same labels as c0. Each of these has the next `size` records.
+fn paired(pairs: [(Str, Str)], size: Int, record_count: Size = 3000) -> Sample {
+  var sample = lettered(
+    (row, column, x) => match column {
+      0 => pairs.get(row / size).map(((labels, _)) => among(labels, x))
+      1 => pairs.get(row / size).map(((_, labels)) => among(labels, x)) else x % 20
+      else => none
+    },
+    record_count,
+  )
+
+  sample.categories.push(Category { name: "c1", labels: letters() })
+  sample
+}
+
+test "two groups of sets may have a label in common" {
+  expect outlines(paired([("ab", "kl"), ("bc", "mn")], 250))
+    == [`c0 in {"a", "b"}, c1 in {"k", "l"}`, `c0 in {"b", "c"}, c1 in {"m", "n"}`]
+}
