@@ -99,6 +99,15 @@ pub fn Grid.ln_choices(self, block: [Side]) -> F64 {
     .sum(subset => F64(subset.bins.size - 1) * F64(@columns[subset.column].choices).ln())
 }
 
+// Returns the largest share of a column's labels that a block has.
+pub fn Grid.label_share(self, block: [Side]) -> F64 {
+  proved require @has_sides(block)
+
+  shares =
+    subsets_of(block).map(subset => F64(subset.bins.size) / F64(@columns[subset.column].choices))
+  shares.max() else 0.0
+}
+
 // Returns how many records are in a side.
 pub fn Grid.count(self, side: Side) -> Count {
   proved require @has_side(side)

@@ -110,7 +110,7 @@ pub fn surprise_of(population: F64, in_range: F64, candidates: F64, members: F64
   max((1.0 - ratio).ln() - ln_exactly, 0.0)
 }
 
-fn ln_choose(n: F64, k: F64) -> F64 { ln_factorial(n) - ln_factorial(k) - ln_factorial(n - k) }
+pub fn ln_choose(n: F64, k: F64) -> F64 { ln_factorial(n) - ln_factorial(k) - ln_factorial(n - k) }
 fn ln_factorial(n: F64) -> F64 { (n + 1.0).ln_gamma() }
 
 // The claims are written in these terms, which share nothing with the code above.

@@ -2,10 +2,93 @@
 
 part of search
 
+// A start, with the leads that it gave.
+type Start { side: Side, leads: List<Lead> }
+
+spec fn are_starts(starts: [Start], grid: Grid) -> Bool {
+  every start in starts {
+    grid.has_side(start.side) and are_leads(start.leads, [start.side], grid)
+  }
+}
+
+// Returns the starts in all the columns of categories, with those for large groups first.
+fn Search.starts_in_labels(edit self) -> List<Start> {
+  claim if succeeds { are_starts(result, @grid) }
+
+  var starts = List<Start>()
+  for aim in [Aim.dominant, Aim.crowded] {
+    for column in 0..@grid.columns.size {
+      for side in @label_starts(column, aim) {
+        leads = @leads_from([side], [aim])
+        if not leads.is_empty() { starts.push(Start { side, leads }) }
+      }
+    }
+  }
+
+  starts
+}
+
+// Notes which records are gathered in each column of categories, so that the search proper knows
+// which labels are left over, whatever order it finds the groups in.
+fn Search.survey(edit self, starts: [Start]) {
+  proved require are_starts(starts, @grid)
+
+  // A small group may only show once a large one's left-over labels are known.
+  if @survey_once(starts) { _ = @survey_once(starts) }
+}
+
+// Returns whether it found any pairs.
+fn Search.survey_once(edit self, starts: [Start]) -> Bool {
+  proved require are_starts(starts, @grid)
+
+  var pairs = List<Find>()
+  for start in starts {
+    for lead in start.leads {
+      if @new_pair(start.side, lead) is some(pair) { pairs.push(pair) }
+    }
+  }
+
+  // A group and what it leaves over can each pass for the other's. The one with fewer labels wins.
+  @grouped = @grid.columns.map(_ => Grouped())
+  for pair in pairs.sorted_by(pair => (@grid.label_share(pair.core), pair.size())) {
+    if not @has_left_over(pair.block) { @note_grouped(pair.block) }
+  }
+
+  @pair_cores.clear()
+  @dominant_spans.clear()
+  not pairs.is_empty()
+}
+
+fn Search.has_left_over(edit self, block: [Side]) -> Bool {
+  proved require @grid.is_block(block)
+
+  for subset in subsets_of(block) {
+    census = @census_across(block, subset.column)
+    if @without_left_over(subset.bins, census, block).is_empty() { return true }
+  }
+
+  false
+}
+
+fn Search.note_grouped(edit self, block: [Side]) {
+  proved require @grid.is_block(block)
+
+  for subset in subsets_of(block) {
+    var rows = @rows_in(block)
+    rows.retain(row => not @grouped[subset.column].has(row))
+    census = @census(rows, subset.column)
+    @grouped[subset.column].add(rows, census)
+  }
+}
+
 // Each label with enough records for a group is a start. The commonest show their groups best.
-fn Search.label_starts(self, column: Size) -> List<Side> {
+fn Search.label_starts(self, column: Size, aim: Aim) -> List<Side> {
   require column < @grid.columns.size
   claim @grid.has_sides(result)
+
+  if aim is :dominant {
+    return @grid.label_quarters(column).map(quarter => Side.subset(quarter))
+  }
 
   bins = @grid.commonest_labels(column, max(@standard.min_members, min_label_members))
   bins.map(bin => Side.subset(Subset(column, [bin])))
@@ -59,8 +142,26 @@ fn Search.moved_subset(edit self, block: [Side], subset: Subset, density: F64) -
   }
 
   census = @census_across(block, subset.column)
-  bins = @filling(census.crowded(density, @standard), census, block)
+  crowded = census.crowded(density, @standard)
+  if crowded.is_empty() { return none }
+  bins = @filling(@without_left_over(crowded, census, block), census, block)
   if bins.any(bin => subset.has(bin)) { Subset(subset.column, bins) } else { none }
+}
+
+// Here and below, the census is of the records that fit the block's other sides.
+fn Search.without_left_over(edit self, bins: [Size], census: Census, block: [Side]) -> List<Size> {
+  proved require @grid.is_block(block) and census.column < @grid.columns.size
+  claim if succeeds {
+    every bin in result { bins.has(bin) }
+  }
+
+  others = without_column(block, census.column)
+  var rows = @rows_in(others)
+  rows.retain(row => @grouped[census.column].has(row))
+  overlap = @census(rows, census.column)
+  remaining = @grouped[census.column].set_aside(census, overlap, bins)
+  if remaining.whole == census.whole { return copy bins }
+  remaining.not_left_over(bins, not spans_of(others).is_empty(), @standard)
 }
 
 // Leaves out each label that's absent from a part of one of a block's other sides. Otherwise one

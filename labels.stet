@@ -2,7 +2,10 @@
 
 must not panic
 
-import ./independence { Standard, surprise_of }
+part leftovers
+
+import bitset { BitSet }
+import ./independence { Standard, ln_choose, surprise_of }
 
 // Any one or two records have much in common by luck.
 pub const min_label_members = 3

@@ -109,6 +109,7 @@ fn implies(find: Find, side: Side, grid: Grid, standard: Standard) -> Bool {
     and not is_denser(find.size(), grid.rows_in(find.block + [side]).size, standard.min_density)
 }
 
+// The search has already left out the labels that are only left over.
 fn has_left_over(find: Find, grouped: [BitSet], grid: Grid, standard: Standard) -> Bool {
   proved require find.is_on(grid) and grouped.size == grid.columns.size
   proved require every column, rows in grouped { have_values(rows, column, grid) }

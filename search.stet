@@ -20,7 +20,7 @@ import ./budget { Budget, OutOfSteps }
 import ./finds { Find, are_on, blocks_of, is_most, reaches_of }
 import ./grid { Grid, Histogram, across_other_spans, true_tally, true_tally_among }
 import ./independence { Count, Standard, Tally, max_records }
-import ./labels { Census, min_label_members }
+import ./labels { Census, Grouped, min_label_members }
 import ./proofs/lists { are_rows }
 
 // A start holds only a slice of its group, so it's followed up on this share of the evidence that
@@ -54,7 +54,7 @@ pub fn search(grid: Grid, standard: Standard, take budget: Budget) -> Findings {
   claim never uses Grid.count_possible except [Search.is_echo]
   claim never uses Grid.count_complete except [Search.count_complete]
 
-  var state = Search { grid, standard, budget }
+  var state = Search { grid, standard, budget, grouped: grid.columns.map(_ => Grouped()) }
   state.explore() catch OutOfSteps(_) {
     return Findings {
       finds: state.finds,
@@ -79,6 +79,7 @@ type Search {
   shadows: List<Find> = [],
   spares: List<Find> = [],
   dominant_spans: List<Span> = [],  // The ranges of the groups that have most of the table.
+  grouped: List<Grouped>,  // For each column, though only those of categories have any records.
   // These save doing the same work twice.
   complete_counts: Map<List<Size>, Count> = Map(),
   pair_cores: Map<(Size, Size, Aim), List<Block>> = Map(),
@@ -88,7 +89,7 @@ type Search {
   claim are_on(@finds, @grid) and are_on(@spares, @grid) and are_on(@grown_pairs, @grid)
   claim every find in @finds { find.meets(@standard, @grid) }
   claim every find in @shadows { find.is_on(@grid) and find.meets(@standard, @grid) }
-  claim @grid.has_spans(@dominant_spans)
+  claim @grid.has_spans(@dominant_spans) and @grouped.size == @grid.columns.size
   claim every columns, count in @complete_counts { count == @grid.records_with_all(columns) }
   claim every _, cores in @pair_cores {
     every core in cores { core.size >= 2 }
@@ -113,6 +114,9 @@ spec fn are_leads(leads: [Lead], block: [Side], grid: Grid) -> Bool {
 }
 
 fn Search.explore(edit self) {
+  label_starts = @starts_in_labels()
+  @survey(label_starts)
+
   // A peak that's a single bin is a start in both passes, and its records are only read once.
   var saved = Map<Side, List<Lead>>()
   for column in 0..@grid.columns.size {
@@ -125,17 +129,10 @@ fn Search.explore(edit self) {
       @start_from(start, leads.filter(lead => lead.aim is :dominant))
       saved[start] = leads.filter(lead => lead.aim is :crowded)
     }
-
-    for quarter in @grid.label_quarters(column) {
-      start = Side.subset(quarter)
-      @start_from(start, @leads_from([start], [:dominant]))
-    }
   }
 
   // A label shows all of its place at once, and a bin only shows a slice of it.
-  for column in 0..@grid.columns.size {
-    for start in @label_starts(column) { @start_from(start, @leads_from([start], [:crowded])) }
-  }
+  for start in label_starts { @start_from(start.side, start.leads) }
 
   for column in 0..@grid.columns.size {
     for bin in 0..@grid.columns[column].scale.bins.size {
@@ -149,13 +146,7 @@ fn Search.start_from(edit self, start: Side, leads: [Lead]) {
   proved require @grid.has_side(start) and are_leads(leads, [start], @grid)
 
   for lead in leads {
-    seed = with_side([start], lead.side)
-    key = (seed[0].column(), seed[1].column(), lead.aim)
-    earlier = @pair_cores.get_or_insert(key, [])
-    @budget.spend(earlier.size)
-    if earlier.any(core => core[0].overlaps(seed[0]) and core[1].overlaps(seed[1])) { continue }
-    pair = @fit(seed, lead.aim) else continue
-    @pair_cores.get_or_insert(key, []).push(pair.core)
+    pair = @new_pair(start, lead) else continue
     rows = @rows_in(pair.block)
     if @is_shadow(pair, rows, @hint_standard()) {
       @shadows.push(pair)
@@ -171,6 +162,22 @@ fn Search.start_from(edit self, start: Side, leads: [Lead]) {
     if not pair.is_dominant(@standard) { @grown_pairs.push(pair) }
     @grow(pair)
   }
+}
+
+// Fits the pair of a start and a lead, unless an earlier one has some of its cells.
+fn Search.new_pair(edit self, start: Side, lead: Lead) -> Find? {
+  proved require @grid.has_side(start) and @grid.has_side(lead.side)
+  proved require start.column() != lead.side.column()
+  claim if succeeds and result is some(pair) { @is_sound(pair) }
+
+  seed = with_side([start], lead.side)
+  key = (seed[0].column(), seed[1].column(), lead.aim)
+  earlier = @pair_cores.get_or_insert(key, [])
+  @budget.spend(earlier.size)
+  if earlier.any(core => core[0].overlaps(seed[0]) and core[1].overlaps(seed[1])) { return none }
+  pair = try @fit(seed, lead.aim)
+  @pair_cores.get_or_insert(key, []).push(pair.core)
+  pair
 }
 
 // The members that a narrower find leaves out of a pair may only stand out in further columns. So a

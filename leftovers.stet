@@ -1,0 +1,65 @@
+// When groups gather in some of a column's labels, all the other labels are more common everywhere
+// else than in the whole column. This tells those from labels that have a group of their own.
+
+part of labels
+
+// The records that groups gather in one column of categories.
+pub type Grouped { rows: BitSet = BitSet.new(), counts: Map<Size, F64> = Map(), total: F64 = 0.0 }
+
+pub fn Grouped.new() -> Grouped { Grouped {} }
+
+pub fn Grouped.has(self, row: Size) -> Bool { @rows.has(row) }
+
+// Adds some records that it doesn't have yet. The census is of just those.
+pub fn Grouped.add(edit self, rows: [Size], census: Census) {
+  for row in rows { @rows.add(row) }
+  for bin, share in census.shares { @counts.get_or_insert(bin, 0.0) += share.candidates }
+  @total += census.whole.candidates
+}
+
+// Returns a census of just some labels, as it would be if the grouped records of all the others had
+// never existed. `overlap` is a census of the candidates that are grouped.
+pub fn Grouped.set_aside(self, census: Census, overlap: Census, bins: [Size]) -> Census {
+  gone = Share {
+    candidates: overlap.whole.candidates - overlap.share_of(bins).candidates,
+    records: @total - bins.filter_map(bin => @counts.get(bin)).sum(),
+  }
+
+  Census {
+    column: census.column,
+    choices: census.choices,
+    whole: census.whole.without(gone),
+    shares: Map.of(bins, bin => (bin, census.share_of([bin]))),
+  }
+}
+
+// Returns those of some labels that are more than left over, given such a census of them.
+pub fn Census.not_left_over(self, bins: [Size], has_range: Bool, standard: Standard) -> List<Size> {
+  claim every bin in result { bins.has(bin) }
+
+  if @is_gathered(bins, has_range, standard) { return copy bins }
+
+  // A wide set makes the prediction itself, so its labels may only stand out together.
+  standouts = Set.of(@crowded(1.0, standard))
+  rest = bins.filter(bin => not standouts.has(bin))
+  (together, others) = (@share_of(rest), @whole.without(@share_of(bins)))
+  are_real = together.outdoes(others, standard.min_density)
+    and together.surprise_over(others) >= @luck_of_set(rest.size, standard)
+  bins.filter(bin => are_real or standouts.has(bin))
+}
+
+// Where groups make up the table between them, little is left for a set to stand out from. It's
+// then taken for a group if any two of these hold.
+fn Census.is_gathered(self, bins: [Size], has_range: Bool, standard: Standard) -> Bool {
+  own = @share_of(bins)
+  others = Share { candidates: 0.0, records: @whole.records - own.records }
+  are_others_too_few =
+    others.records < own.records and own.surprise_over(others) < @luck_of_set(bins.size, standard)
+  is_narrow = bins.size * 2 <= @choices
+  has_most_in_range = has_range and own.candidates * 4.0 >= @whole.records * 3.0
+  [are_others_too_few, is_narrow, has_most_in_range].count(holds => holds) >= 2
+}
+
+fn Census.luck_of_set(self, size: Size, standard: Standard) -> F64 {
+  standard.min_label_surprise + ln_choose(F64(@choices), F64(size))
+}
