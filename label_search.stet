@@ -48,15 +48,23 @@ fn Search.survey_once(edit self, starts: [Start]) -> Bool {
     }
   }
 
-  // A group and what it leaves over can each pass for the other's. The one with fewer labels wins.
   @grouped = @grid.columns.map(_ => Grouped())
-  for pair in pairs.sorted_by(pair => (@grid.label_share(pair.core), pair.size())) {
+  for pair in pairs.sorted_by(pair => @precedence(pair)) {
     if not @has_left_over(pair.block) { @note_grouped(pair.block) }
   }
 
   @pair_cores.clear()
   @dominant_spans.clear()
   not pairs.is_empty()
+}
+
+// A group and what it leaves over can each pass for the other's, so their order decides. If one is
+// just the rest of both columns, they're equally surprising, and the narrower goes first.
+fn Search.precedence(self, pair: Find) -> (Bool, F64, F64, Int) {
+  proved require pair.is_on(@grid)
+
+  label_share = @grid.label_share(pair.block)
+  (label_share > 0.5, -pair.tallies[0].surprise().round(), label_share, pair.size())
 }
 
 fn Search.has_left_over(edit self, block: [Side]) -> Bool {
@@ -159,9 +167,20 @@ fn Search.without_left_over(edit self, bins: [Size], census: Census, block: [Sid
   var rows = @rows_in(others)
   rows.retain(row => @grouped[census.column].has(row))
   overlap = @census(rows, census.column)
-  remaining = @grouped[census.column].set_aside(census, overlap, bins)
-  if remaining.whole == census.whole { return copy bins }
-  remaining.not_left_over(bins, not spans_of(others).is_empty(), @standard)
+  has_range = not spans_of(others).is_empty()
+
+  // A label that's dropped may have a group too, which is then set aside as well.
+  var kept = copy bins
+  loop {
+    decreases kept.size
+
+    @budget.spend(kept.size)
+    remaining = @grouped[census.column].set_aside(census, overlap, kept)
+    if remaining.whole == census.whole { return kept }
+    fewer = remaining.not_left_over(kept, has_range, @standard)
+    if fewer.is_empty() or fewer.size >= kept.size { return fewer }
+    kept = fewer
+  }
 }
 
 // Leaves out each label that's absent from a part of one of a block's other sides. Otherwise one

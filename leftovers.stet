@@ -44,8 +44,11 @@ pub fn Census.not_left_over(self, bins: [Size], has_range: Bool, standard: Stand
   rest = bins.filter(bin => not standouts.has(bin))
   (together, others) = (@share_of(rest), @whole.without(@share_of(bins)))
   are_real = together.outdoes(others, standard.min_density)
-    and together.surprise_over(others) >= @luck_of_set(rest.size, standard)
-  bins.filter(bin => are_real or standouts.has(bin))
+    and together.surprise_over(others) >= standard.min_label_surprise + @ln_sets(rest.size)
+  kept = bins.filter(bin => are_real or standouts.has(bin))
+
+  // Luck among the remaining records gets no help from those that were set aside.
+  if @surprise(kept) >= @least_surprise(kept.size, standard) { kept } else { [] }
 }
 
 // Where groups make up the table between them, little is left for a set to stand out from. It's
@@ -53,13 +56,16 @@ pub fn Census.not_left_over(self, bins: [Size], has_range: Bool, standard: Stand
 fn Census.is_gathered(self, bins: [Size], has_range: Bool, standard: Standard) -> Bool {
   own = @share_of(bins)
   others = Share { candidates: 0.0, records: @whole.records - own.records }
-  are_others_too_few =
-    others.records < own.records and own.surprise_over(others) < @luck_of_set(bins.size, standard)
+  are_others_too_few = others.records < own.records
+    and own.surprise_over(others) < @least_surprise(bins.size, standard)
   is_narrow = bins.size * 2 <= @choices
   has_most_in_range = has_range and own.candidates * 4.0 >= @whole.records * 3.0
   [are_others_too_few, is_narrow, has_most_in_range].count(holds => holds) >= 2
 }
 
-fn Census.luck_of_set(self, size: Size, standard: Standard) -> F64 {
-  standard.min_label_surprise + ln_choose(F64(@choices), F64(size))
+// The standard already allows for the choice of one label.
+fn Census.least_surprise(self, size: Size, standard: Standard) -> F64 {
+  standard.min_surprise + @ln_sets(size) - @ln_sets(1)
 }
+
+fn Census.ln_sets(self, size: Size) -> F64 { ln_choose(F64(@choices), F64(size)) }

@@ -325,3 +325,30 @@ test "groups that make up the table between them are all reported" {
   expect outlines(paired([("a", "k"), ("b", "l"), ("cd", "m")], 1000))
     == [`c0 = "a", c1 = "k"`, `c0 = "b", c1 = "l"`, `c0 in {"c", "d"}, c1 = "m"`]
 }
+
+test "nor are the labels that two groups leave over between them" {
+  var sample = table_of(20_000, (row, column, x) => match (row / 1000, column) {
+    (0..=13, 0 | 1) => 2
+    (0..=13, 2) => at(50, x)
+    (14..=15, 0 | 1) => 0
+    (_, 0 | 1) => x % 4
+    else => none
+  })
+
+  for column in 0..2 { sample.declare(column, 4) }
+  expect outlines(sample) == [`c0 = "s0", c1 = "s0"`, `c0 = "s2", c1 = "s2", c2`]
+}
+
+// Labels that are about 1.5 times as common as in the whole column only pass for crowded by turns.
+test "nor are some of them, where a group of numbers has none of the large group's records" {
+  var sample = table_of(20_000, (row, column, x) => match (row / 1000, column) {
+    (0..=9, 0) => 1
+    (0..=9, 1) => at(20, x)
+    (10..=11, 2 | 3) => at(50, x)
+    (_, 0) => [0, 0, 0, 0, 1, 1, 1, 2, 2, 3][x % 10]
+    else => none
+  })
+
+  sample.declare(0, 4)
+  expect outlines(sample) == [`c0 = "s1", c1`, "c2, c3"]
+}
