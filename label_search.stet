@@ -2,6 +2,9 @@
 
 part of search
 
+// Luck may give about this many leads between a column of categories and any other.
+const lucky_leads = 5.0
+
 // A start, with the leads that it gave.
 type Start { side: Side, leads: List<Lead> }
 
@@ -29,17 +32,11 @@ fn Search.starts_in_labels(edit self) -> List<Start> {
 }
 
 // Notes which records are gathered in each column of categories, so that the search proper knows
-// which labels are left over, whatever order it finds the groups in.
-fn Search.survey(edit self, starts: [Start]) {
+// which labels are left over, whatever order it finds the groups in. Returns the starts with the
+// leads that are worth fitting again, since those between columns with no groups came to nothing.
+fn Search.survey(edit self, starts: [Start]) -> List<Start> {
   proved require are_starts(starts, @grid)
-
-  // A small group may only show once a large one's left-over labels are known.
-  if @survey_once(starts) { _ = @survey_once(starts) }
-}
-
-// Returns whether it found any pairs.
-fn Search.survey_once(edit self, starts: [Start]) -> Bool {
-  proved require are_starts(starts, @grid)
+  claim if succeeds { are_starts(result, @grid) }
 
   var pairs = List<Find>()
   for start in starts {
@@ -55,7 +52,16 @@ fn Search.survey_once(edit self, starts: [Start]) -> Bool {
 
   @pair_cores.clear()
   @dominant_spans.clear()
-  not pairs.is_empty()
+  starts.map(start => {
+    leads = start.leads.filter(lead => @has_groups(start.side) or @has_groups(lead.side))
+    Start { side: start.side, leads }
+  })
+}
+
+fn Search.has_groups(self, side: Side) -> Bool {
+  proved require @grid.has_side(side)
+
+  not @grouped[side.column()].is_empty()
 }
 
 // A group and what it leaves over can each pass for the other's, so their order decides. If one is
@@ -100,6 +106,20 @@ fn Search.label_starts(self, column: Size, aim: Aim) -> List<Side> {
 
   bins = @grid.commonest_labels(column, max(@standard.min_members, min_label_members))
   bins.map(bin => Side.subset(Subset(column, [bin])))
+}
+
+// A column with thousands of labels gives thousands of hints, which are slow to rule out. So a pair
+// of columns only follows up those that luck would seldom give it.
+fn Search.is_worth_fitting(self, start: Side, lead: Lead) -> Bool {
+  proved require @grid.has_side(start) and @grid.has_side(lead.side)
+
+  if start is :span(_) and lead.side is :span(_) { return true }
+  cells = [start, lead.side].map(side => {
+    column = @grid.columns[side.column()]
+    F64(column.scale.bins.size) + F64(column.choices)
+  })
+
+  lead.surprise >= (cells[0] * cells[1] / lucky_leads).ln()
 }
 
 fn Search.label_leads(
@@ -154,6 +174,40 @@ fn Search.moved_subset(edit self, block: [Side], subset: Subset, density: F64) -
   if crowded.is_empty() { return none }
   bins = @filling(@without_left_over(crowded, census, block), census, block)
   if bins.any(bin => subset.has(bin)) { Subset(subset.column, bins) } else { none }
+}
+
+// A seed's label may be too small to show any other by itself. So this takes in every label that
+// there's a hint of, in each column in turn, and leaves it to fitting to weed them out.
+fn Search.with_hints(edit self, take block: Block, aim: Aim) -> Block {
+  proved require @grid.is_block(block)
+  claim if succeeds { @grid.is_block(result) and result.size == (old block).size }
+
+  for at in 0..block.size {
+    :subset(subset) = block[at] else continue
+    census = @census_across(block, subset.column)
+    hinted = census.hinted(@least_density(aim), hint_share, @standard)
+    own = @without_left_over(hinted, census, block)
+    bins = @filling(if own.is_empty() { hinted } else { own }, census, block)
+    if not bins.is_empty() { block[at] = :subset(Subset(subset.column, bins)) }
+  }
+
+  block
+}
+
+// A subset's fringe is the labels that earn a place, but are short of `min_density`. Those of one
+// subset may only show once another has its own.
+fn Search.with_label_fringes(edit self, take block: Block) -> Block {
+  proved require @grid.is_block(block)
+  claim if succeeds { @grid.is_block(result) and result.size == (old block).size }
+
+  for _ in 0..min(subsets_of(block).size, 2) {
+    for at in 0..block.size {
+      :subset(subset) = block[at] else continue
+      if @moved_subset(block, subset, 1.0) is some(wider) { block[at] = :subset(wider) }
+    }
+  }
+
+  block
 }
 
 // Here and below, the census is of the records that fit the block's other sides.

@@ -85,6 +85,13 @@ pub fn Census.crowded(self, density: F64, standard: Standard) -> List<Size> {
   })
 }
 
+// Returns the labels that have a share of the evidence that they'll need.
+pub fn Census.hinted(self, density: F64, share: F64, standard: Standard) -> List<Size> {
+  claim every bin in result { @shares.has(bin) }
+
+  @earners(density, share * @luck(standard))
+}
+
 // Whether a label's records keep out of a part of the candidates: it's no more common there than in
 // the whole column, and far more common among the others.
 pub fn Census.is_absent_from(self, part: Census, bin: Size, standard: Standard) -> Bool {

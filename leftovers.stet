@@ -8,6 +8,8 @@ pub type Grouped { rows: BitSet = BitSet.new(), counts: Map<Size, F64> = Map(), 
 
 pub fn Grouped.new() -> Grouped { Grouped {} }
 
+pub fn Grouped.is_empty(self) -> Bool { @counts.is_empty() }
+
 pub fn Grouped.has(self, row: Size) -> Bool { @rows.has(row) }
 
 // Adds some records that it doesn't have yet. The census is of just those.

@@ -114,8 +114,8 @@ spec fn are_leads(leads: [Lead], block: [Side], grid: Grid) -> Bool {
 }
 
 fn Search.explore(edit self) {
-  label_starts = @starts_in_labels()
-  @survey(label_starts)
+  // It takes two surveys, as a small group may only show once a large one's labels are known.
+  label_starts = @survey(@survey(@starts_in_labels()))
 
   // A peak that's a single bin is a start in both passes, and its records are only read once.
   var saved = Map<Side, List<Lead>>()
@@ -306,6 +306,7 @@ fn Search.leads_from(edit self, block: [Side], aims: [Aim]) -> List<Lead> {
 
   rows = @rows_in(block)
   @budget.spend(@grid.columns.size, times: block.size)
+  min_members = if block is [:subset(_)] { min_label_members } else { 0 }
   var leads = List<Lead>()
   for column in 0..@grid.columns.size {
     if has_column(block, column) { continue }
@@ -315,21 +316,23 @@ fn Search.leads_from(edit self, block: [Side], aims: [Aim]) -> List<Lead> {
     }
 
     histogram = @histogram(rows, column)
-    for aim in aims { leads.append(@leads_in(histogram, aim)) }
+    for aim in aims { leads.append(@leads_in(histogram, aim, min_members)) }
   }
 
   leads.retain(lead => lead.surprise >= hint_share * @standard.min_surprise)
+  if block is [start] { leads.retain(lead => @is_worth_fitting(start, lead)) }
   leads.sorted_by(lead => -lead.surprise)
 }
 
-fn Search.leads_in(self, histogram: Histogram, aim: Aim) -> List<Lead> {
+fn Search.leads_in(self, histogram: Histogram, aim: Aim, min_members: Int) -> List<Lead> {
   proved require @grid.could_have(histogram)
   claim every lead in result {
     lead.side is :span(span) and @grid.has_span(span) and span.column == histogram.column
   }
 
-  @spans_in(histogram, aim).map(span => {
+  @spans_in(histogram, aim).filter_map(span => {
     tally = @grid.crowding(histogram, span)
+    if tally.members < min_members { return none }
     Lead { side: :span(span), aim, members: tally.members, surprise: tally.surprise() }
   })
 }
@@ -400,7 +403,7 @@ fn Search.settle(edit self, take block: Block, aim: Aim) -> Block? {
     @grid.is_block(moved) and moved.size == (old block).size
   }
 
-  for _ in 0..max_fitting_rounds {
+  for round in 0..max_fitting_rounds {
     var has_moved = false
     for at in 0..block.size {
       :span(span) = block[at] else continue
@@ -408,6 +411,11 @@ fn Search.settle(edit self, take block: Block, aim: Aim) -> Block? {
       if moved == span or not @can_move(block, moved) { continue }
       block[at] = :span(moved)
       has_moved = true
+    }
+
+    if round == 0 and block.size == 2 and not subsets_of(block).is_empty() {
+      block = @with_hints(block, aim)
+      continue
     }
 
     for at in 0..block.size {
@@ -466,13 +474,7 @@ fn Search.widen(edit self, take block: Block) -> Block {
     if wider != span and @can_move(block, wider) { block[at] = :span(wider) }
   }
 
-  // A subset's fringe is the labels that earn a place, but are short of `min_density`.
-  for at in 0..block.size {
-    :subset(subset) = block[at] else continue
-    if @moved_subset(block, subset, 1.0) is some(wider) { block[at] = :subset(wider) }
-  }
-
-  block
+  @with_label_fringes(block)
 }
 
 fn Search.measure(edit self, block: Block, core: Block) -> Find {

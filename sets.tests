@@ -352,3 +352,9 @@ test "nor are some of them, where a group of numbers has none of the large group
   sample.declare(0, 4)
   expect outlines(sample) == [`c0 = "s1", c1`, "c2, c3"]
 }
+
+// With 300 records, such a group is short of `min_density`.
+test "a group of sets is found though no two of its labels show it by themselves" {
+  expect outlines(paired([("abcde", "klmno")], each(400, 500, 600)))
+    == [`c0 in {"a", "b", "c", "d", "e"}, c1 in {"k", "l", "m", "n", "o"}`]
+}
