@@ -3,7 +3,7 @@
 must not panic
 
 import bitset { BitSet }
-import ./blocks { Side, Span, has_column, spans_of, without_column }
+import ./blocks { Side, Span, has_column, spans_of, subsets_of, without_column }
 import ./finds { Find, are_on, blocks_of, is_most }
 import ./grid { Grid, room_for_both }
 import ./independence { Standard, Tally, is_denser }
@@ -35,8 +35,9 @@ pub fn prune(finds: [Find], shadows: [Find], grid: Grid, standard: Standard) -> 
     }
   }
 
-  strongest_first(tight, grid)
+  unexplained = strongest_first(tight, grid)
     .filter(find => not is_explained_by_simpler(find, tight, grid, standard))
+  unexplained.filter(find => not is_split_by_narrower(find, unexplained, grid, standard))
 }
 
 fn strongest_first(finds: [Find], grid: Grid) -> List<Find> {
@@ -87,6 +88,17 @@ fn may_account_for(other: Find, find: Find, rows: [Size], grid: Grid, standard: 
   // The two have to rest on the same columns, or else be largely the same records.
   other.block.count(side => has_column(find.block, side.column())) >= 2
     or other.is_half_within(rows, grid)
+}
+
+// Groups that share a range always make a find of all their labels, and it may be stronger than any
+// one of them. Returns true if that's all there is to this find.
+fn is_split_by_narrower(find: Find, others: [Find], grid: Grid, standard: Standard) -> Bool {
+  proved require find.is_on(grid) and are_on(others, grid)
+
+  if subsets_of(find.block).all(subset => subset.bins.size < 2) { return false }
+  narrower = others.filter(other => find.is_simpler_than(other) and not find.is_apart_from(other))
+  narrower.size >= 2
+    and find.is_echo(grid.rows_in(find.block), narrower, grid, standard.for_second_look())
 }
 
 // Whether a find is just where simpler ones overlap, so that they imply each of its sides.

@@ -358,3 +358,26 @@ test "a group of sets is found though no two of its labels show it by themselves
   expect outlines(paired([("abcde", "klmno")], each(400, 500, 600)))
     == [`c0 in {"a", "b", "c", "d", "e"}, c1 in {"k", "l", "m", "n", "o"}`]
 }
+
+test "labels that share a range, but gather apart in another column, stay in different groups" {
+  count = each(2, 3, 5)
+  sample = lettered((row, column, x) => match column {
+    0 if row < 150 * count => row / 150
+    1 if row < 150 * count => at(20, x)
+    2 if row < 150 * count => at(row / 150 * 20, x)
+    else => none
+  })
+
+  expect outlines(sample) == letters()[..count].map(letter => "c0 = \"{letter}\", c1, c2")
+}
+
+test "but they're a group too if that leaves some of them out" {
+  sample = lettered((row, column, x) => match column {
+    0 if row < 600 => row / 150
+    1 if row < 600 => at(20, x)
+    2 if row < 150 => at(50, x)
+    else => none
+  })
+
+  expect outlines(sample) == [`c0 = "a", c1, c2`, `c0 in {"a", "b", "c", "d"}, c1`]
+}
