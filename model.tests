@@ -1,6 +1,7 @@
 // The rules in slow and obvious form. Nothing here calls the package's code.
 
-import ./description { Description, Range }
+import ./categories { Category }
+import ./description { Description, Label, LabelSet, Range }
 import ./group { Group }
 
 fn fits(description: Description, record: [F64?]) -> Bool {
@@ -73,6 +74,35 @@ pub fn is_dense_enough(
     or (complete < 3.0 * size and size < complete and odds >= min_density * (1.0 - 1e-12))
 }
 
+// Whether a label is more common among the records that fit the rest of a box than in its whole
+// column, and a shuffled column would do as well no more often than `chance`.
+pub fn earns_place(
+  label: Label,
+  column: Size,
+  box: Description,
+  records: [List<F64?>],
+  chance: F64,
+) -> Bool {
+  present = records.filter(record => record[column] is some(value) and not value.is_nan())
+  rest = Description { ..box, sets: box.sets.filter(set => set.column != column) }
+  candidates = present.filter(record => fits(rest, record))
+  in_column = present.count(record => record[column] == F64(label.position))
+  in_box = candidates.count(record => record[column] == F64(label.position))
+  var as_well = 0.0
+  for count in in_box..=min(in_column, candidates.size) {
+    ways = ln_ways(in_column, count) + ln_ways(present.size - in_column, candidates.size - count)
+    as_well += (ways - ln_ways(present.size, candidates.size)).exp()
+  }
+
+  in_box * present.size > in_column * candidates.size and as_well <= chance * (1.0 + 1e-6)
+}
+
+fn ln_ways(n: Int, k: Int) -> F64 {
+  var sum = 0.0
+  for i in 0..k { sum += (F64(n - i) / F64(i + 1)).ln() }
+  sum
+}
+
 pub fn lies_within(box: [Range], other: [Range]) -> Bool {
   other.all(outer => box.any(inner => {
     inner.column == outer.column and outer.low <= inner.low and inner.high <= outer.high
@@ -80,15 +110,34 @@ pub fn lies_within(box: [Range], other: [Range]) -> Bool {
 }
 
 // Reads a description back from how it prints.
-pub fn parse(text: Str, names: [Text]) -> Description {
-  alternatives = text.split_text(" or ").map(box => {
-    box.trim_prefix("(")
-      .trim_suffix(")")
-      .split_text(" and ")
-      .map(clause => parse_range(clause, names))
+pub fn parse(text: Str, names: [Text], categories: [Category]) -> Description {
+  var description = Description { alternatives: [] }
+  for box in text.split_text(" or ") {
+    clauses = box.trim_prefix("(").trim_suffix(")").split_text(" and ").list()
+    ranges = clauses.filter(clause => not clause.has('"')).map(clause => parse_range(clause, names))
+    sets =
+      clauses.filter(clause => clause.has('"')).map(clause => parse_set(clause, names, categories))
+    if not description.alternatives.is_empty() and sets != description.sets {
+      panic("the boxes have the same sets")
+    }
+
+    description.alternatives.push(ranges)
+    description.sets = sets
+  }
+
+  description
+}
+
+// The labels have no spaces or quotes in them.
+fn parse_set(clause: Str, names: [Text], categories: [Category]) -> LabelSet {
+  words = clause.words().list()
+  listed = categories.first_where(category => category.name == words[0]) else panic("it's declared")
+  labels = words[2..].map(word => {
+    text = word.split('"').get(1) else panic("it's in quotes")
+    Label { position: listed.labels.find(text) else panic("it's a label"), text }
   })
 
-  Description { alternatives }
+  LabelSet { column: names.find(words[0]) else panic("it names a column"), name: words[0], labels }
 }
 
 fn parse_range(clause: Str, names: [Text]) -> Range {

@@ -2,6 +2,7 @@
 
 import random
 import sim
+import ./description { Description }
 import ./model
 import ./samples { Sample }
 import ./subspace { Group, Options, Outcome, find_groups }
@@ -12,9 +13,13 @@ fn groups_in(outcome: Outcome) -> List<Group> {
   }
 }
 
+fn outcome_of(sample: Sample, options: Options) -> Outcome {
+  find_groups(sample.names, sample.records, Options { ..options, categories: sample.categories })
+}
+
 // Returns the groups of a search, complete or not, once they've been checked against the model.
 fn checked_groups(sample: Sample, options: Options) -> List<Group> {
-  groups = groups_in(find_groups(sample.names, sample.records, options))
+  groups = groups_in(outcome_of(sample, options))
   for found in groups {
     expect_rules(found, sample, options)
     expect not model.is_explained(found, groups, sample.records.size)
@@ -26,25 +31,32 @@ fn checked_groups(sample: Sample, options: Options) -> List<Group> {
 
 fn expect_rules(found: Group, sample: Sample, options: Options) {
   expect found.members == model.members(found.description, sample.records)
-  expect model.parse("{found.description}", sample.names) == found.description
+  expect model.parse("{found.description}", sample.names, sample.categories) == found.description
   expect found.members.size >= options.min_members
   expect found.columns.size >= 2
   expect found.columns == sample.names.filter(name => found.columns.has(name))
+  labeled = found.columns.filter(name => sample.categories.any(category => category.name == name))
+  expect found.description.sets.map(set => set.name) == labeled
   for ranges in found.description.alternatives {
-    expect ranges.map(range => sample.names[range.column]) == found.columns
-    expect ranges.map(range => range.name) == found.columns
+    ranged = found.columns.filter(name => not labeled.has(name))
+    expect ranges.map(range => sample.names[range.column]) == ranged
+    expect ranges.map(range => range.name) == ranged
     expect found.description.alternatives.count(other => model.lies_within(ranges, other)) == 1
+    box = Description { alternatives: [ranges], sets: found.description.sets }
+    for set in box.sets {
+      expect set.labels.all(
+        label => model.earns_place(label, set.column, box, sample.records, options.false_alarm_rate)
+      )
+    }
   }
 
   var weakest = F64.infinity()
-  for range in found.description.alternatives[0] {
-    expected = model.expected_members(found.description, sample.records, range.column)
+  for column in model.columns_of(found.description) {
+    expected = model.expected_members(found.description, sample.records, column)
     expect F64(found.members.size) > expected
-    expect model.is_dense_enough(
-      found.description, sample.records, range.column, options.min_density,
-    )
+    expect model.is_dense_enough(found.description, sample.records, column, options.min_density)
     weakest = min(weakest, F64(found.members.size) / expected)
-    expect found.members.all(row => sample.records[row][range.column] is some(v) and not v.is_nan())
+    expect found.members.all(row => sample.records[row][column] is some(v) and not v.is_nan())
   }
 
   expect found.density.is_near(weakest, 1e-9)
@@ -55,14 +67,16 @@ fn is_large(found: Group, sample: Sample) -> Bool {
   found.members.size * 3 > model.complete_count(found.description, sample.records)
 }
 
-// Pruning asks more of a box than rule 4 does: some range has to pick out something denser among
-// the members of every simpler box that it lies in.
+// Pruning asks more of a box than rule 4 does: some range or set has to pick out something denser
+// among the members of every simpler box that it lies in.
 fn is_implied(found: Group, groups: [Group], sample: Sample, min_density: F64) -> Bool {
   [ranges] = found.description.alternatives else return false
   hosts = model.hosts_of(found, groups).filter(host => host.description.alternatives.size == 1)
-  ranges.all(range => hosts.any(host => {
-    inside = host.members.count(row => range.has(sample.records[row][range.column]))
-    host.columns.has(range.name)
+  sides = ranges.map(range => Description { alternatives: [[range]] })
+    + found.description.sets.map(set => Description { alternatives: [[]], sets: [set] })
+  sides.all(side => hosts.any(host => {
+    inside = host.members.count(row => side.fits(sample.records[row]))
+    host.columns.has(sample.names[model.columns_of(side)[0]])
       and (inside == host.members.size or F64(host.members.size) / F64(inside) < min_density)
   }))
 }
@@ -195,8 +209,11 @@ test "the overlap of an L and a box isn't a third group" {
 }
 
 test "the order of the records doesn't matter, whatever the table and options" (seed: u32) {
-  sample = if seed % 2 == 0 { Sample.tangle(seed) } else { odd_table() }
-  options = any_options()
+  expect_any_order(if seed % 2 == 0 { Sample.tangle(seed) } else { odd_table() }, seed)
+}
+
+fn expect_any_order(sample: Sample, seed: Int) {
+  options = Options { ..any_options(), categories: sample.categories }
   var order = List.filled_by(sample.records.size, row => Size(row)), rng = random.new(seed)
   rng.shuffle(edit order)
 
@@ -209,8 +226,17 @@ test "the order of the records doesn't matter, whatever the table and options" (
 }
 
 test "raising min_members only rules out the groups that have fewer" (seed: u32) {
-  sample = if seed % 2 == 0 { Sample.tangle(seed) } else { odd_table() }
-  options = Options { ..any_options(), min_members: 10, max_steps: 1 << 56 }
+  expect_same_but_for_size(if seed % 2 == 0 { Sample.tangle(seed) } else { odd_table() })
+}
+
+fn expect_same_but_for_size(sample: Sample) {
+  options = Options {
+    ..any_options(),
+    min_members: 10,
+    max_steps: 1 << 56,
+    categories: sample.categories,
+  }
+
   groups = groups_in(find_groups(sample.names, sample.records, options))
   for found in groups {
     stricter = Options { ..options, min_members: found.members.size }
@@ -219,11 +245,14 @@ test "raising min_members only rules out the groups that have fewer" (seed: u32)
 }
 
 fn within(max_steps: Size, sample: Sample, options: Options) -> Outcome {
-  find_groups(sample.names, sample.records, Options { ..options, max_steps })
+  outcome_of(sample, Options { ..options, max_steps })
 }
 
 test "a complete search gives the answer that any larger budget would" (seed: u32) {
-  sample = if seed % 2 == 0 { Sample.tangle(seed, 150) } else { odd_table() }
+  expect_any_larger_budget(if seed % 2 == 0 { Sample.tangle(seed, 150) } else { odd_table() })
+}
+
+fn expect_any_larger_budget(sample: Sample) {
   options = any_options()
   full = within(1 << 56, sample, options)
   expect full is :complete(_)
@@ -475,4 +504,105 @@ test "noise gives a group no more often than false_alarm_rate says" {
   }
 
   expect alarms <= 5 * per_cent
+}
+
+test "groups with sets keep the rules" (seed: u32) {
+  _ = checked_groups(Sample.labeled_tangle(seed, 300), any_options())
+}
+
+test "tangled shapes give groups with several labels, and with several sets" {
+  var (pooled, paired) = (0, 0)
+  for seed in 0..100 {
+    groups = checked_groups(Sample.labeled_tangle(seed, 300), Options { false_alarm_rate: 1.0 })
+    for found in groups {
+      sets = found.description.sets
+      if sets.any(set => set.labels.size >= 2) { pooled += 1 }
+      if sets.size >= 2 { paired += 1 }
+    }
+  }
+
+  expect pooled >= 20 and paired >= 20
+}
+
+test "with categories too, the order of the records doesn't matter" (seed: u32) {
+  expect_any_order(Sample.labeled_tangle(seed), seed)
+}
+
+test "with categories too, raising min_members only rules out smaller groups" (seed: u32) {
+  expect_same_but_for_size(Sample.labeled_tangle(seed, 300))
+}
+
+test "with categories too, a complete search gives the answer of any larger budget" (seed: u32) {
+  expect_any_larger_budget(Sample.labeled_tangle(seed, 120))
+}
+
+test "it doesn't matter how labels are listed, or if no record has some" (seed: u32) {
+  sample = Sample.labeled_tangle(seed)
+  var relisted = copy sample, rng = random.new(seed)
+  for edit category in relisted.categories {
+    before = copy category.labels
+    category.labels.append(List.filled_by(rng.below(500), at => "{at} unused"))
+    rng.shuffle(edit category.labels)
+    column = sample.names.find(category.name) else panic("it's a column")
+    positions = Map.of_pairs(List.filled_by(category.labels.size, at => (category.labels[at], at)))
+    for edit record in relisted.records {
+      record[column] =
+        record[column].map(entry => F64(positions[before[entry.to_int() else panic("it's whole")]]))
+    }
+  }
+
+  rng.shuffle(edit relisted.categories)
+  options = any_options()
+  (plain, changed) = (outcome_of(sample, options), outcome_of(relisted, options))
+  expect (changed is :complete(_)) == (plain is :complete(_))
+  expect groups_in(changed).map(found => ("{found}", found.density, found.members))
+    == groups_in(plain).map(found => ("{found}", found.density, found.members))
+}
+
+// The group has one or two sets, and as many ranges as make two or three columns.
+test "any labels may share a set, however they're spelled" (seed: u32) {
+  var rng = random.new(Int(seed) + 1)
+  var sample = Sample.noise(1500, 6, seed)
+  for column in 0..3 { sample.categorize(column, [20, 40, 200][rng.below(3)]) }
+  (size, set_count) = (rng.between(200, 1100), rng.between(1, 2))
+  var planted = List<List<Int>>()
+  for column in 0..set_count {
+    labels = rng.sample(List.filled_by(20, position => position), rng.between(1, 3)).sorted()
+    sample.fill(0, size, column, (edit values) => F64(labels[values.below(labels.size)]))
+    planted.push(labels)
+  }
+
+  ranged = copy sample.names[3..][..rng.between(2, 3) - set_count]
+  for at, _ in ranged { sample.plant(0, size, [(3 + at, 100.0 * rng.float())]) }
+  [found] = groups_in(outcome_of(sample, hardly_ever)) else panic("there's one group")
+  expect found.columns == sample.names[..set_count] + ranged
+  expect found.description.sets.map(set => set.labels.map(label => Int(label.position)).sorted())
+    == planted
+  expect found.members.count(row => row < size) * 10 >= size * 9
+}
+
+test "independent columns give no groups, however many labels they have" (seed: u32) {
+  expect outcome_of(Sample.labeled_noise(seed, 1000), hardly_ever) == :complete([])
+}
+
+test "noise with categories gives a group no more often than false_alarm_rate says" {
+  per_cent = each(1, 10)
+  options = Options { false_alarm_rate: F64(per_cent) / 100.0, min_members: 2 }
+  var alarms = 0
+  for seed in 0..500 {
+    if outcome_of(Sample.labeled_noise(seed, 200), options) != :complete([]) { alarms += 1 }
+  }
+
+  expect alarms <= 5 * per_cent
+}
+
+test "labels give an L the same groups as neighboring numbers do" {
+  var sample = Sample.noise(3000, 4, each(1..=3))
+  sample.categorize(0, 20)
+  sample.fill(0, 800, 0, (edit rng) => if rng.chance(0.5) { 3.0 } else { 4.0 })
+  sample.plant_arms(0, 800, [(1, 20.0), (2, 20.0)], 0.0)
+  as_numbers = groups_in(find_groups(sample.names, sample.records))
+  expect checked_groups(sample, Options {}).map(found => found.members)
+    == as_numbers.map(found => found.members)
+  expect not as_numbers.is_empty()
 }

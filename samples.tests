@@ -45,6 +45,17 @@ pub fn Sample.declare(edit self, column: Size, label_count: Size) {
   @categories.push(Category { name: @names[column], labels })
 }
 
+// Turns a column of values from about 0 to 100 into one of labels, each for an equal stretch.
+pub fn Sample.categorize(edit self, column: Size, label_count: Size) {
+  for edit record in @records {
+    record[column] = record[column].map(value => {
+      F64((value / 100.0 * F64(label_count)).to_int_clamped(0, label_count - 1))
+    })
+  }
+
+  @declare(column, label_count)
+}
+
 // Replaces one column's values in the rows from `from` up to `to`.
 pub fn Sample.fill(
   edit self,
@@ -103,6 +114,18 @@ pub fn Sample.tangle(seed: Int, max_records: Size = 500) -> Sample {
   sample
 }
 
+// The same, but the first column and about half of the others are of categories.
+pub fn Sample.labeled_tangle(seed: Int, max_records: Size = 500) -> Sample {
+  var sample = Sample.tangle(seed, max_records), rng = random.new(seed + 2)
+  for column in 0..sample.names.size {
+    if column == 0 or rng.chance(0.5) {
+      sample.categorize(column, [1, 2, 3, 6, 12, 12, 30, 1000][rng.below(8)])
+    }
+  }
+
+  sample
+}
+
 // Shares some rows among arms, one along each column. An arm is 30 long and 6 thick. With an
 // `offset` of 0 they meet at their ends, and with -0.5 at their middles.
 pub fn Sample.plant_arms(edit self, from: Size, to: Size, corner: [(Size, F64)], offset: F64) {
@@ -133,6 +156,24 @@ pub fn Sample.mixed_noise(seed: Int, max_records: Size) -> Sample {
     })
 
     if rng.chance(0.3) { sample.fill(0, count / 2, column, (edit _values) => none) }
+  }
+
+  sample
+}
+
+// The same, with some more columns of categories. Their labels may be as many as the records, and
+// a few may be far commoner than the rest.
+pub fn Sample.labeled_noise(seed: Int, max_records: Size) -> Sample {
+  var sample = Sample.mixed_noise(seed, max_records), rng = random.new(seed + 2)
+  count = sample.records.size
+  for _ in 0..rng.between(1, 4) {
+    column = sample.names.size
+    sample.names.push("c{column}")
+    for edit record in sample.records { record.push(none) }
+    (label_count, skew) = ([2, 5, 20, count / 8, count / 3, count][rng.below(6)], rng.between(1, 3))
+    from = if rng.chance(0.3) { count / 2 } else { 0 }
+    sample.fill(from, count, column, (edit values) => 100.0 * values.float().powi(skew))
+    sample.categorize(column, label_count)
   }
 
   sample

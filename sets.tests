@@ -381,3 +381,45 @@ test "but they're a group too if that leaves some of them out" {
 
   expect outlines(sample) == [`c0 = "a", c1, c2`, `c0 in {"a", "b", "c", "d"}, c1`]
 }
+
+// Seven records in ten are "a", and the other labels are ever rarer.
+test "a set may have all of a column's labels but its commonest" {
+  sample = lettered((row, column, x) => match column {
+    0 if row < 600 => among("bcd", x)
+    0 => if x % 100 < 70 { 0 } else { 1 + x / 100 % 15 / 10 + x / 100 % 15 / 14 }
+    1 if row < 600 => at(20, x)
+    else => none
+  })
+
+  expect outlines(sample) == [`c0 in {"b", "c", "d"}, c1`]
+}
+
+test "two groups with sets that share most of their records are reported, and their overlap isn't" {
+  var sample = lettered((row, column, x) => match column {
+    0 if row < 500 => among("cj", x)
+    1 if row < 500 => at(20, x)
+    5 => if 100 <= row < 600 { among("dq", x) } else { x % 20 }
+    6 if 100 <= row < 600 => at(70, x)
+    else => none
+  })
+
+  sample.categories.push(Category { name: "c5", labels: letters() })
+  expect outlines(sample) == [`c0 in {"c", "j"}, c1`, `c5 in {"d", "q"}, c6`]
+}
+
+test "a group is reported beside a narrower one that adds a set" {
+  sample = lettered((row, column, x) => match column {
+    0 if 100 <= row < 500 => among("cj", x)
+    1 if row < 500 => at(20, x)
+    2 if row < 500 => at(50, x)
+    else => none
+  })
+
+  expect outlines(sample) == [`c0 in {"c", "j"}, c1, c2`, "c1, c2"]
+}
+
+test "resolution never lumps labels together" {
+  sample = with_answers(200)
+  options = Options { categories: sample.categories, resolution: each(2, 1000) }
+  expect find_groups(sample.names, sample.records, options) == :complete(groups_in(sample))
+}
