@@ -36,14 +36,14 @@ pub fn Subset.has(self, bin: Int) -> Bool {
   at < @bins.size and @bins[at] == bin
 }
 
-pub fn Side.column(self) -> Size {
+pub inline fn Side.column(self) -> Size {
   match self {
     :span(span) => span.column
     :subset(subset) => subset.column
   }
 }
 
-pub fn Side.has(self, bin: Int) -> Bool {
+pub inline fn Side.has(self, bin: Int) -> Bool {
   match self {
     :span(span) => span.first <= bin <= span.last
     :subset(subset) => subset.has(bin)

@@ -19,14 +19,16 @@ pub type Column {
   // this can depend on how they were listed.
   pub readonly labels: List<Label>,
   pub readonly choices: Size,  // How many of those have enough records to be in a set.
+  pub readonly bin_count: Count,
   pub readonly bin_at: List<u32>,  // For each record. A missing value is one past the last bin.
   rows: List<Size>,  // The records that have a value here, in the order of their bins.
   starts: List<Size>,  // Where each bin starts among those rows, and then where the last one ends.
 }
   claim @scale.bins.size == 0 or @labels.size == 0
-  claim @scale.bins.size + @labels.size <= @bin_at.size <= max_records
-  claim every bin in @bin_at { bin <= @scale.bins.size + @labels.size }
-  claim is_index(@rows, @starts, @bin_at, @scale.bins.size + @labels.size)
+  claim @bin_count == @scale.bins.size + @labels.size
+  claim @bin_count <= @bin_at.size <= max_records
+  claim every bin in @bin_at { bin <= @bin_count }
+  claim is_index(@rows, @starts, @bin_at, @bin_count)
 
 // A NaN is a missing value.
 pub fn Column.new(name: Str, values: [F64], parts: Int) -> Column {
@@ -39,7 +41,7 @@ pub fn Column.new(name: Str, values: [F64], parts: Int) -> Column {
   scale = divide(present, parts)
   bin_at = bins_of(values, scale.bins)
   (rows, starts) = index_by_bin(bin_at, scale.bins.size)
-  Column { name, scale, labels: [], choices: 0, bin_at, rows, starts }
+  Column { name, scale, labels: [], choices: 0, bin_count: scale.bins.size, bin_at, rows, starts }
 }
 
 // Each value is the position of one of the texts, or else NaN.
@@ -57,7 +59,16 @@ pub fn Column.of_labels(name: Str, values: [F64], texts: [Text]) -> Column {
   choices = List
     .filled_by(labels.size, bin => starts[bin + 1] - starts[bin])
     .count(size => size >= min_label_members)
-  Column { name, scale: divide([], 1), labels, choices, bin_at, rows, starts }
+  Column {
+    name,
+    scale: divide([], 1),
+    labels,
+    choices,
+    bin_count: labels.size,
+    bin_at,
+    rows,
+    starts,
+  }
 }
 
 // Returns the labels that are at any of these positions, in the order of their texts.
@@ -156,11 +167,9 @@ fn rows_by_bin(bin_at: [u32], bin_count: Size) -> List<List<Size>> {
   by_bin
 }
 
-pub fn Column.bin_count(self) -> Count { @scale.bins.size + @labels.size }
-
 // How many records have a value here.
 pub fn Column.population(self) -> Count {
-  claim result == count_below(@bin_at, @bin_count())
+  claim result == count_below(@bin_at, @bin_count)
 
   @rows.size
 }
@@ -168,7 +177,7 @@ pub fn Column.population(self) -> Count {
 // Returns the first and last bins of the values from one rank to another, counting from 0.
 pub fn Column.bins_between(self, low: Size, high: Size) -> (Size, Size) {
   require low <= high < @population()
-  claim result.0 <= result.1 < @bin_count()
+  claim result.0 <= result.1 < @bin_count
 
   (first, last) = (@bin_at[@rows[low]], @bin_at[@rows[high]])
   prove high < @starts[last + 1]
@@ -177,7 +186,7 @@ pub fn Column.bins_between(self, low: Size, high: Size) -> (Size, Size) {
 
 // Returns the records in the bins from `first` to `last`.
 pub fn Column.rows_in(self, first: Size, last: Size) -> [Size] {
-  require first <= last < @bin_count()
+  require first <= last < @bin_count
   claim result.size == count_below(@bin_at, last + 1) - count_below(@bin_at, first)
   claim are_rows(result, @bin_at.size)
   claim every row in 0..@bin_at.size { is_among(row, result) == (first <= @bin_at[row] <= last) }
@@ -187,7 +196,7 @@ pub fn Column.rows_in(self, first: Size, last: Size) -> [Size] {
 
 // Returns the records in any of some bins.
 pub fn Column.rows_among(self, bins: [Size]) -> List<Size> {
-  proved require bins.all_distinct(bin => bin) and every bin in bins { bin < @bin_count() }
+  proved require bins.all_distinct(bin => bin) and every bin in bins { bin < @bin_count }
   claim are_rows(result, @bin_at.size)
   claim every row in 0..@bin_at.size { is_among(row, result) == is_among(@bin_at[row], bins) }
 
@@ -197,7 +206,7 @@ pub fn Column.rows_among(self, bins: [Size]) -> List<Size> {
 }
 
 pub fn Column.count_among(self, bins: [Size]) -> Count {
-  proved require bins.all_distinct(bin => bin) and every bin in bins { bin < @bin_count() }
+  proved require bins.all_distinct(bin => bin) and every bin in bins { bin < @bin_count }
   claim result == range_list(0, @bin_at.size).count(row => is_among(bin_in(@bin_at, row), bins))
 
   var count = 0

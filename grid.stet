@@ -53,7 +53,7 @@ pub fn Grid.new(
 pub fn Grid.bin_count(self, column: Size) -> Count {
   require column < @columns.size
 
-  @columns[column].bin_count()
+  @columns[column].bin_count
 }
 
 // Returns the range that exactly the records in this span satisfy.
@@ -221,7 +221,10 @@ pub fn Grid.rows_in(self, block: [Side]) -> List<Size> {
 
     side = sides[at]
     bin_at = @columns[side.column()].bin_at
-    rows.retain(row => side.has(bin_at[row]))
+    match side {
+      :span(span) => rows.retain(row => span.first <= bin_at[row] <= span.last)
+      :subset(subset) => rows.retain(row => subset.has(bin_at[row]))
+    }
   }
 
   prove every row in 0..@record_count { @is_within(row, sides) == @is_within(row, block) }
@@ -254,7 +257,10 @@ pub fn Grid.count_possible(self, rows: [Size], blocks: [Block], loose: [Block]) 
 fn Grid.holds(self, row: Size, block: [Side]) -> Bool {
   proved require row < @record_count and @has_sides(block)
 
-  block.all(side => side.has(@columns[side.column()].bin_at[row]))
+  block.all(side => match side {
+    :span(span) => span.first <= @columns[span.column].bin_at[row] <= span.last
+    :subset(subset) => subset.has(@columns[subset.column].bin_at[row])
+  })
 }
 
 fn Grid.may_be_in(self, row: Size, block: [Side]) -> Bool {
@@ -262,7 +268,7 @@ fn Grid.may_be_in(self, row: Size, block: [Side]) -> Bool {
 
   block.all(side => {
     column = @columns[side.column()]
-    side.has(column.bin_at[row]) or column.bin_at[row] == column.bin_count()
+    side.has(column.bin_at[row]) or column.bin_at[row] == column.bin_count
   })
 }
 
@@ -394,7 +400,7 @@ pub fn Grid.tally_subset(self, rows: [Size], subset: Subset) -> Tally {
   Tally {
     population: column.population(),
     in_range: column.count_among(subset.bins),
-    candidates: rows.count(row => column.bin_at[row] < column.bin_count()),
+    candidates: rows.count(row => column.bin_at[row] < column.bin_count),
     members: rows.count(row => subset.has(column.bin_at[row])),
   }
 }
@@ -619,7 +625,7 @@ pub spec fn Grid.is_block(self, sides: [Side]) -> Bool {
 }
 
 pub spec fn Grid.has_value(self, row: Int, column: Size) -> Bool {
-  column < @columns.size and @bin(row, column) < @columns[column].bin_count()
+  column < @columns.size and @bin(row, column) < @columns[column].bin_count
 }
 
 pub spec fn Grid.bin(self, row: Int, column: Size) -> Int {
@@ -650,7 +656,7 @@ pub spec fn Grid.are_rows_in(self, rows: [Size], block: [Side]) -> Bool {
 pub spec fn Grid.could_have(self, histogram: Histogram) -> Bool {
   if histogram.column >= @columns.size { return false }
   (below, bin_at) = (histogram.below, @columns[histogram.column].bin_at)
-  below.size == @columns[histogram.column].bin_count() + 1
+  below.size == @columns[histogram.column].bin_count + 1
     and below[0] == 0
     and every j in 0..below.size {
       every i in 0..=j {

@@ -1,7 +1,7 @@
 import ./samples { Sample }
 
 // Tables that each make a different loop of the search long.
-type Strain = records | bins | columns | width | finds | pairs
+type Strain = records | bins | columns | width | finds | pairs | labels | sets
 
 fn strained_grid(strain: Strain) -> Grid {
   var (sample, parts) = match strain {
@@ -11,6 +11,8 @@ fn strained_grid(strain: Strain) -> Grid {
     :width => (Sample.noise(200, 40), 8)
     :finds => (Sample.noise(2000, 3), 200)
     :pairs => (Sample.noise(1000, 20), 20)
+    :labels => (Sample.noise(20_000, 4), 4)
+    :sets => (Sample.noise(10_000, 3), 20)
   }
 
   match strain {
@@ -22,9 +24,14 @@ fn strained_grid(strain: Strain) -> Grid {
       sample.plant(10 * at, 10 * at + 10, [(0, place), (1, place), (2, place)], 0.0)
     }
     :pairs => for column in 1..20 { sample.follow(column, 0, 15.0) }
+    :labels => for column in 0..4 { sample.categorize(column, 1500) }
+    :sets => {
+      sample.follow(1, 0, 2.0)
+      for column in 0..2 { sample.categorize(column, 200) }
+    }
   }
 
-  Grid.new(sample.names, sample.records, parts)
+  Grid.new(sample.names, sample.records, parts, sample.categories)
 }
 
 // Returns whether the search finished. test/work.py measures the work that this takes.
