@@ -2,7 +2,7 @@
 
 must not panic
 
-import ./description { Label }
+import ./description { Description, Label }
 
 // An entry in the column of this name is the position of its label, counting from 0, or is missing.
 pub data Category { name: Text, labels: List<Text> }
@@ -45,4 +45,27 @@ pub spec fn are_listed(labels: [Label], texts: [Text]) -> Bool {
   every label in labels {
     label.position < texts.size and label.text == texts[label.position]
   }
+}
+
+// Whether a label is at its own position in the list that was given for a column.
+pub spec fn is_declared_label(label: Label, name: Text, categories: [Category]) -> Bool {
+  any category in categories {
+    category.name == name
+      and label.position < category.labels.size
+      and label.text == category.labels[label.position]
+  }
+}
+
+// Whether a description's sets only have their columns' own labels, and no category has a range.
+pub spec fn is_as_declared(description: Description, categories: [Category]) -> Bool {
+  opaque
+
+  (every set in description.sets {
+    every label in set.labels { is_declared_label(label, set.name, categories) }
+  })
+    and every ranges in description.alternatives {
+      every range in ranges {
+        every category in categories { category.name != range.name }
+      }
+    }
 }

@@ -113,7 +113,13 @@ fn bins_among(positions: [Size?], labels: [Label]) -> List<u32> {
   }
 
   var bins = Map<Size, u32>()
-  for bin, label in labels { bins[label.position] = u32(bin) }
+  for at, label in labels {
+    invariant every position, bin in bins { bin < labels.size and labels[bin].position == position }
+    invariant every done in labels[..at] { bins.has(done.position) }
+
+    bins[label.position] = u32(at)
+  }
+
   positions.map(each => {
     position = each else return u32(labels.size)
     bins.get(position) else panic("each position has a label")

@@ -6,9 +6,9 @@ part proofs/grid
 
 import ./bins { is_finite }
 import ./blocks { Block, Side, Span, Subset, has_own_columns, subsets_of }
-import ./categories { Category, has_known_labels }
+import ./categories { Category, has_known_labels, is_as_declared, is_declared_label }
 import ./column { Column, bin_in, count_below, is_bin_of, is_label_of }
-import ./description { LabelSet, Range }
+import ./description { Description, LabelSet, Range }
 import ./independence { Count, Tally, max_records }
 import ./labels { Census, Share, min_label_members }
 import ./proofs/lists { are_rows, count_rows, is_among }
@@ -37,6 +37,7 @@ pub fn Grid.new(
   proved require are_records_of(names, records)
   proved require every category in categories { has_known_labels(names, records, category) }
   claim result.names() == names and result.is_of(records)
+  claim result.follows_categories(categories)
 
   var columns = List<Column>()
   for at, name in names {
@@ -59,6 +60,7 @@ pub fn Grid.bin_count(self, column: Size) -> Count {
 // Returns the range that exactly the records in this span satisfy.
 pub fn Grid.range(self, span: Span) -> Range {
   proved require @has_span(span)
+  claim @is_range_of(result, span) and @has_scale_for(result)
 
   column = @columns[span.column]
   (low, high) = (column.scale.bins[span.first].low, column.scale.bins[span.last].high)
@@ -68,6 +70,7 @@ pub fn Grid.range(self, span: Span) -> Range {
 // Returns the set that exactly the records in this subset fit.
 pub fn Grid.label_set(self, subset: Subset) -> LabelSet {
   proved require @has_subset(subset)
+  claim @is_set_of(result, subset) and @has_labels_of(result)
 
   column = @columns[subset.column]
   LabelSet {
@@ -185,6 +188,9 @@ pub fn Grid.label_quarters(self, column: Size) -> List<Subset> {
   own = @columns[column]
   var quarters = List<Subset>(), bins = List<Size>(), share = 0.0
   for bin in @commonest_labels(column, min_label_members) {
+    invariant every subset in quarters { @has_subset(subset) }
+    invariant every each in bins { each < own.labels.size }
+
     bins.push(bin)
     share += F64(own.rows_in(bin, bin).size) / F64(own.population())
     if share * 4.0 >= F64(quarters.size + 1) and quarters.size < 3 {
@@ -214,7 +220,7 @@ pub fn Grid.rows_in(self, block: [Side]) -> List<Size> {
   proved require block.size >= 1 and @has_sides(block)
   claim @are_rows_in(result, block)
 
-  sides = block.sorted_by(side => @count(side))
+  sides = @narrowest_first(block)
   var rows = @rows_in_side(sides[0])
   for at in 1..sides.size {
     invariant @are_rows_in(rows, sides[..at])
@@ -229,6 +235,15 @@ pub fn Grid.rows_in(self, block: [Side]) -> List<Size> {
 
   prove every row in 0..@record_count { @is_within(row, sides) == @is_within(row, block) }
   rows
+}
+
+fn Grid.narrowest_first(self, block: [Side]) -> Block {
+  proved require @has_sides(block)
+  claim result.size == block.size and @has_sides(result)
+  claim every side in result { block.has(side) }
+  claim every side in block { result.has(side) }
+
+  block.sorted_by(side => @count(side))
 }
 
 fn Grid.rows_in_side(self, side: Side) -> List<Size> {
@@ -396,13 +411,14 @@ pub fn Grid.tally_subset(self, rows: [Size], subset: Subset) -> Tally {
   claim @is_tally_among(result, rows, :subset(subset))
 
   column = @columns[subset.column]
-  proof within_column(self, rows, :subset(subset))
-  Tally {
-    population: column.population(),
-    in_range: column.count_among(subset.bins),
-    candidates: rows.count(row => column.bin_at[row] < column.bin_count),
-    members: rows.count(row => subset.has(column.bin_at[row])),
-  }
+  candidates = rows.count(row => column.bin_at[row] < column.bin_count)
+  members = rows.count(row => subset.has(column.bin_at[row]))
+  side = Side.subset(subset)
+  prove candidates == rows.count(row => @has_value(row, side.column()))
+  prove members == rows.count(row => @is_in(row, side))
+  prove column.population() == @records_with(side.column())
+  proof within_column(self, rows, side)
+  Tally { population: column.population(), in_range: @count(side), candidates, members }
 }
 
 // A tally in which a span counts as holding at least what an even spread would put there. So being
@@ -483,7 +499,7 @@ pub fn Grid.large_spans(self, histogram: Histogram, min_surprise: F64) -> List<S
 // Whether the cells after a span, up to `last`, are thin, and thinner than it by more than chance.
 fn Grid.has_valley(self, histogram: Histogram, span: Span, last: Size, min_surprise: F64) -> Bool {
   proved require @could_have(histogram) and span.column == histogram.column
-  proved require span.first <= span.last < last < @bin_count(span.column)
+  proved require span.first <= span.last < last < @columns[span.column].scale.bins.size
 
   not @columns[span.column].scale.bins[last].is_between_ratings
     and @tally(histogram, Span { ..span, first: span.last + 1, last }).excess(large_baseline) < 0.0
@@ -508,7 +524,7 @@ pub fn Grid.with_fringe(self, histogram: Histogram, span: Span) -> Span {
 }
 
 fn Grid.is_fringe(self, histogram: Histogram, bin: Size, core: Tally) -> Bool {
-  proved require @could_have(histogram) and bin < @bin_count(histogram.column)
+  proved require @could_have(histogram) and bin < @columns[histogram.column].scale.bins.size
 
   cell = @tally(histogram, Span { column: histogram.column, first: bin, last: bin })
   cell.outdoes_rest(core, fringe_density)
@@ -581,6 +597,37 @@ spec fn is_binned(value: F64, own: Int, column: Column) -> Bool {
   }
 }
 
+pub spec fn Grid.follows_categories(self, categories: [Category]) -> Bool {
+  every column in @columns { is_declared_column(column, categories) }
+}
+
+// Whether a column has only its category's labels, or else no category.
+spec fn is_declared_column(column: Column, categories: [Category]) -> Bool {
+  (every label in column.labels { is_declared_label(label, column.name, categories) })
+    and (column.scale.bins.size == 0
+      or every category in categories { category.name != column.name })
+}
+
+// Whether a description only has sets of its columns' own labels, and ranges in those of numbers.
+pub spec fn Grid.is_source_of(self, description: Description) -> Bool {
+  (every set in description.sets { @has_labels_of(set) })
+    and every ranges in description.alternatives {
+      every range in ranges { @has_scale_for(range) }
+    }
+}
+
+pub spec fn Grid.has_labels_of(self, set: LabelSet) -> Bool {
+  set.column < @columns.size
+    and set.name == @columns[set.column].name
+    and every label in set.labels { @columns[set.column].labels.has(label) }
+}
+
+pub spec fn Grid.has_scale_for(self, range: Range) -> Bool {
+  range.column < @columns.size
+    and range.name == @columns[range.column].name
+    and @columns[range.column].scale.bins.size > 0
+}
+
 pub spec fn Grid.is_range_of(self, range: Range, span: Span) -> Bool {
   @has_span(span)
     and range.column == span.column
@@ -609,6 +656,8 @@ pub spec fn Grid.has_subset(self, subset: Subset) -> Bool {
 }
 
 pub spec fn Grid.has_side(self, side: Side) -> Bool {
+  opaque
+
   match side {
     :span(span) => @has_span(span)
     :subset(subset) => @has_subset(subset)
@@ -666,7 +715,7 @@ pub spec fn Grid.could_have(self, histogram: Histogram) -> Bool {
 }
 
 pub spec fn Grid.is_census_of(self, census: Census, column: Size) -> Bool {
-  column < @columns.size and every bin: Size {
+  census.column == column and column < @columns.size and every bin: Size {
     if census.shares.has(bin) { bin < @columns[column].labels.size }
   }
 }

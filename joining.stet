@@ -2,13 +2,13 @@
 
 must not panic
 
-import ./blocks { lies_within, spans_of, subsets_of }
-import ./description { Description }
+import ./blocks { Side, lies_within, spans_of, subsets_of }
+import ./description { Description, LabelSet, Range }
 import ./finds { Find, are_on }
 import ./grid { Grid }
 import ./group { Group, is_in_terms_of, keeps_rules }
 import ./independence { Standard }
-import ./proofs/agreement { find_qualifies, is_box_of }
+import ./proofs/agreement { are_ranges_of, are_sets_of, find_qualifies, is_box_of }
 
 // Finds that touch. The links were pruned or passed over, and are only here to fill gaps.
 pub data Chain { finds: List<Find>, links: List<Find> }
@@ -30,6 +30,7 @@ pub fn groups_of(
 
   claim every group in result {
     keeps_rules(group, names, records, standard.min_members, standard.min_density)
+      and grid.is_source_of(group.description)
   }
 
   var groups = List<Group>()
@@ -129,16 +130,26 @@ fn outermost(finds: [Find]) -> List<Find> {
 // The alternatives go from low values to high. Finds that touch have the same labels.
 fn describe(finds: [Find], grid: Grid) -> Description {
   proved require are_on(finds, grid)
-  claim is_in_terms_of(result, grid.names())
+  claim grid.is_source_of(result) and is_in_terms_of(result, grid.names())
   claim if finds.size == 1 { is_box_of(result, finds[0].block, grid) }
 
-  ordered =
-    finds.map(find => spans_of(find.block)).sorted_by(spans => spans.map(span => span.first))
-  subsets = finds.first_items(1).flat_map(find => subsets_of(find.block))
-  Description {
-    alternatives: ordered.map(spans => spans.map(span => grid.range(span))),
-    sets: subsets.map(subset => grid.label_set(subset)),
-  }
+  ordered = finds.sorted_by(find => spans_of(find.block).map(span => span.first))
+  sets = if finds.is_empty() { [] } else { sets_of(finds[0].block, grid) }
+  Description { alternatives: ordered.map(find => ranges_of(find.block, grid)), sets }
+}
+
+fn ranges_of(block: [Side], grid: Grid) -> List<Range> {
+  proved require grid.has_sides(block)
+  claim are_ranges_of(result, block, grid) and every range in result { grid.has_scale_for(range) }
+
+  spans_of(block).map(span => grid.range(span))
+}
+
+fn sets_of(block: [Side], grid: Grid) -> List<LabelSet> {
+  proved require grid.has_sides(block)
+  claim are_sets_of(result, block, grid) and every set in result { grid.has_labels_of(set) }
+
+  subsets_of(block).map(subset => grid.label_set(subset))
 }
 
 spec fn Chain.is_made_of(self, all: [Find], grid: Grid) -> Bool {

@@ -8,10 +8,12 @@ const lucky_leads = 5.0
 // A start, with the leads that it gave.
 type Start { side: Side, leads: List<Lead> }
 
+spec fn Start.is_on(self, grid: Grid) -> Bool {
+  grid.has_side(@side) and are_leads(@leads, [@side], grid)
+}
+
 spec fn are_starts(starts: [Start], grid: Grid) -> Bool {
-  every start in starts {
-    grid.has_side(start.side) and are_leads(start.leads, [start.side], grid)
-  }
+  every start in starts { start.is_on(grid) }
 }
 
 // Returns the starts in all the columns of categories, with those for large groups first.
@@ -38,24 +40,44 @@ fn Search.survey(edit self, starts: [Start]) -> List<Start> {
   proved require are_starts(starts, @grid)
   claim if succeeds { are_starts(result, @grid) }
 
+  pairs = in_precedence(@pairs_from(starts), @grid)
+  @grouped = @grid.columns.map(_ => Grouped())
+  for pair in pairs {
+    if not @has_left_over(pair.block) { @note_grouped(pair.block) }
+  }
+
+  var again = List<Start>()
+  for start in starts { again.push(@near_groups(start)) }
+  again
+}
+
+// The search proper fits these pairs again, so this leaves no trace of them.
+fn Search.pairs_from(edit self, starts: [Start]) -> List<Find> {
+  proved require are_starts(starts, @grid)
+  claim if succeeds { are_on(result, @grid) }
+
   var pairs = List<Find>()
   for start in starts {
+    invariant are_on(pairs, @grid) and are_starts(starts, @grid)
+
     for lead in start.leads {
+      invariant are_on(pairs, @grid) and are_starts(starts, @grid)
+
       if @new_pair(start.side, lead) is some(pair) { pairs.push(pair) }
     }
   }
 
-  @grouped = @grid.columns.map(_ => Grouped())
-  for pair in pairs.sorted_by(pair => @precedence(pair)) {
-    if not @has_left_over(pair.block) { @note_grouped(pair.block) }
-  }
-
   @pair_cores.clear()
   @dominant_spans.clear()
-  starts.map(start => {
-    leads = start.leads.filter(lead => @has_groups(start.side) or @has_groups(lead.side))
-    Start { side: start.side, leads }
-  })
+  pairs
+}
+
+fn Search.near_groups(self, start: Start) -> Start {
+  proved require start.is_on(@grid)
+  claim result.is_on(@grid)
+
+  leads = start.leads.filter(lead => @has_groups(start.side) or @has_groups(lead.side))
+  Start { side: start.side, leads }
 }
 
 fn Search.has_groups(self, side: Side) -> Bool {
@@ -66,10 +88,18 @@ fn Search.has_groups(self, side: Side) -> Bool {
 
 // A group and what it leaves over can each pass for the other's, so their order decides. If one is
 // just the rest of both columns, they're equally surprising, and the narrower goes first.
-fn Search.precedence(self, pair: Find) -> (Bool, F64, F64, Int) {
-  proved require pair.is_on(@grid)
+fn in_precedence(pairs: [Find], grid: Grid) -> List<Find> {
+  proved require are_on(pairs, grid)
+  claim are_on(result, grid)
 
-  label_share = @grid.label_share(pair.block)
+  keyed = pairs.map(pair => (precedence(pair, grid), pair))
+  keyed.sorted_by(((key, _)) => key).map(((_, pair)) => pair)
+}
+
+fn precedence(pair: Find, grid: Grid) -> (Bool, F64, F64, Int) {
+  proved require pair.is_on(grid)
+
+  label_share = grid.label_share(pair.block)
   (label_share > 0.5, -pair.tallies[0].surprise().round(), label_share, pair.size())
 }
 
@@ -183,6 +213,8 @@ fn Search.with_hints(edit self, take block: Block, aim: Aim) -> Block {
   claim if succeeds { @grid.is_block(result) and result.size == (old block).size }
 
   for at in 0..block.size {
+    invariant @grid.is_block(block) and block.size == (old block).size
+
     :subset(subset) = block[at] else continue
     census = @census_across(block, subset.column)
     hinted = census.hinted(@least_density(aim), hint_share, @standard)

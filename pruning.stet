@@ -37,7 +37,7 @@ pub fn prune(finds: [Find], shadows: [Find], grid: Grid, standard: Standard) -> 
 
   unexplained = strongest_first(tight, grid)
     .filter(find => not is_explained_by_simpler(find, tight, grid, standard))
-  unexplained.filter(find => not is_split_by_narrower(find, unexplained, grid, standard))
+  without_split(unexplained, grid, standard)
 }
 
 fn strongest_first(finds: [Find], grid: Grid) -> List<Find> {
@@ -88,6 +88,13 @@ fn may_account_for(other: Find, find: Find, rows: [Size], grid: Grid, standard: 
   // The two have to rest on the same columns, or else be largely the same records.
   other.block.count(side => has_column(find.block, side.column())) >= 2
     or other.is_half_within(rows, grid)
+}
+
+fn without_split(finds: [Find], grid: Grid, standard: Standard) -> List<Find> {
+  proved require are_on(finds, grid)
+  claim every find in result { finds.has(find) }
+
+  finds.filter(find => not is_split_by_narrower(find, finds, grid, standard))
 }
 
 // Groups that share a range always make a find of all their labels, and it may be stronger than any

@@ -309,6 +309,8 @@ fn Search.leads_from(edit self, block: [Side], aims: [Aim]) -> List<Lead> {
   min_members = if block is [:subset(_)] { min_label_members } else { 0 }
   var leads = List<Lead>()
   for column in 0..@grid.columns.size {
+    invariant are_leads(leads, block, @grid)
+
     if has_column(block, column) { continue }
     if not @grid.columns[column].labels.is_empty() {
       leads.append(@label_leads(rows, column, aims, block.size == 1))
@@ -404,8 +406,12 @@ fn Search.settle(edit self, take block: Block, aim: Aim) -> Block? {
   }
 
   for round in 0..max_fitting_rounds {
+    invariant @grid.is_block(block) and block.size == (old block).size
+
     var has_moved = false
     for at in 0..block.size {
+      invariant @grid.is_block(block) and block.size == (old block).size
+
       :span(span) = block[at] else continue
       moved = try @moved_span(block, span, aim)
       if moved == span or not @can_move(block, moved) { continue }
@@ -419,6 +425,8 @@ fn Search.settle(edit self, take block: Block, aim: Aim) -> Block? {
     }
 
     for at in 0..block.size {
+      invariant @grid.is_block(block) and block.size == (old block).size
+
       :subset(subset) = block[at] else continue
       moved = try @moved_subset(block, subset, @least_density(aim))
       if moved != subset { has_moved = true }

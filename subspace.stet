@@ -6,9 +6,11 @@ must not panic
 must terminate
 
 import ./budget { Budget }
-import ./categories as categorical { are_categories_of, has_known_labels, position_among }
+import ./categories as categorical {
+  are_categories_of, has_known_labels, is_as_declared, position_among,
+}
 import ./description
-import ./grid { Grid, are_records_of }
+import ./grid { Grid, are_records_of, described_as_declared }
 import ./group
 import ./independence { Standard, max_records }
 import ./joining { groups_of, join }
@@ -94,6 +96,10 @@ pub fn find_groups(names: [Text], records: [List<F64?>], options: Options = Opti
     }
   }
 
+  claim if succeeds and result is :complete(groups) | :cut_short(groups) {
+    every found in groups { is_as_declared(found.description, options.categories) }
+  }
+
   // Whatever the margin for a large group, no smaller one gets it.
   claim if succeeds and result is :complete(groups) | :cut_short(groups) {
     every found in groups {
@@ -128,6 +134,10 @@ pub fn find_groups(names: [Text], records: [List<F64?>], options: Options = Opti
   kept = prune(findings.finds, findings.shadows, cells, standard)
   chains = join(kept, findings.finds + findings.spares, cells)
   joined = groups_of(chains, cells, names, records, standard)
+  prove every found in joined { is_as_declared(found.description, options.categories) } by {
+    described_as_declared(cells, found.description, options.categories)
+  }
+
   groups = without_explained(joined.filter(found => found.members.size >= options.min_members))
   if findings.is_complete { :complete(groups) } else { :cut_short(groups) }
 }

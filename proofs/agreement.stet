@@ -15,15 +15,25 @@ import ./lists { count_by_position }
 // Whether a description is just the ranges and sets of a block's sides.
 pub spec fn is_box_of(box: Description, block: [Side], grid: Grid) -> Bool {
   box.alternatives.size == 1
-    and (every range in box.alternatives[0] {
-      any side in block { is_as_range(side, range, grid) }
-    })
-    and (every set in box.sets {
-      any side in block { is_as_set(side, set, grid) }
-    })
+    and are_ranges_of(box.alternatives[0], block, grid)
+    and are_sets_of(box.sets, block, grid)
+}
+
+pub spec fn are_ranges_of(ranges: [Range], block: [Side], grid: Grid) -> Bool {
+  (every range in ranges {
+    any side in block { is_as_range(side, range, grid) }
+  })
     and every side in block {
-      (any range in box.alternatives[0] { is_as_range(side, range, grid) })
-        or any set in box.sets { is_as_set(side, set, grid) }
+      side is :subset(_) or any range in ranges { is_as_range(side, range, grid) }
+    }
+}
+
+pub spec fn are_sets_of(sets: [LabelSet], block: [Side], grid: Grid) -> Bool {
+  (every set in sets {
+    any side in block { is_as_set(side, set, grid) }
+  })
+    and every side in block {
+      side is :span(_) or any set in sets { is_as_set(side, set, grid) }
     }
 }
 
@@ -71,6 +81,8 @@ proof fn same_columns(box: Description, block: [Side], grid: Grid) {
     any column in used { column == side.column() }
   } by {
     prove is_used(box, side.column())
+    prove side.column() < grid.columns.size
+    is_listed(box, side.column(), grid.columns.size)
   }
 
   claim every column in used {
@@ -78,18 +90,9 @@ proof fn same_columns(box: Description, block: [Side], grid: Grid) {
   }
 }
 
-proof fn same_range(range: Range, side: Side, grid: Grid, records: [List<F64?>]) {
-  require grid.is_of(records)
-  claim if is_as_range(side, range, grid) {
-    every row, record in records { satisfies(record, range) == grid.is_in(row, side) }
-  }
-}
-
-proof fn same_set(set: LabelSet, side: Side, grid: Grid, records: [List<F64?>]) {
-  require grid.is_of(records)
-  claim if is_as_set(side, set, grid) {
-    every row, record in records { is_labeled(record, set) == grid.is_in(row, side) }
-  }
+proof fn is_listed(box: Description, column: Int, column_count: Int) {
+  require 0 <= column < column_count, is_used(box, column)
+  claim any each in used_columns(box, column_count) { each == column }
 }
 
 // Whether the same records fit each of a block's sides and the range or set that describes it.

@@ -143,3 +143,8 @@ pub proof fn room_for_both(grid: Grid, outside: [Size], others: [Size], span: Sp
       + all.count(row => is_among(row, others) and grid.has_value(row, span.column))
     <= grid.records_with(span.column)
 }
+
+pub proof fn described_as_declared(grid: Grid, description: Description, categories: [Category]) {
+  require grid.follows_categories(categories), grid.is_source_of(description)
+  claim is_as_declared(description, categories)
+}
