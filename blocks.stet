@@ -127,7 +127,7 @@ pub fn without_column(block: [Side], column: Size) -> Block {
 
 pub spec fn has_own_columns(sides: [Side]) -> Bool { sides.all_distinct(side => side.column()) }
 
-spec fn is_part_of(part: Side, whole: Side) -> Bool {
+pub spec fn is_part_of(part: Side, whole: Side) -> Bool {
   part.column() == whole.column() and match whole {
     :span(span) => part is :span(inner) and span.first <= inner.first <= inner.last <= span.last
     :subset(subset) => part is :subset(inner) and every bin in inner.bins { subset.bins.has(bin) }

@@ -5,7 +5,7 @@ must not panic
 part proofs/grid
 
 import ./bins { is_finite }
-import ./blocks { Block, Side, Span, Subset, has_own_columns, subsets_of }
+import ./blocks { Block, Side, Span, Subset, has_own_columns, is_part_of, subsets_of }
 import ./categories { Category, has_known_labels, is_as_declared, is_declared_label }
 import ./column { Column, bin_in, count_below, is_bin_of, is_label_of }
 import ./description { Description, LabelSet, Range }

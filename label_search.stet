@@ -281,6 +281,7 @@ fn Search.filling(edit self, take bins: List<Size>, census: Census, block: [Side
   others = without_column(block, census.column)
   for side in others {
     for part in side.parts() {
+      proof part_is_on(@grid, part, side)
       within = @census(@rows_in(with_side(others, part)), census.column)
       @budget.spend(bins.size)
       bins.retain(bin => not census.is_absent_from(within, bin, @standard))

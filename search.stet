@@ -18,7 +18,10 @@ import ./blocks {
 }
 import ./budget { Budget, OutOfSteps }
 import ./finds { Find, are_on, blocks_of, is_most, reaches_of }
-import ./grid { Grid, Histogram, across_other_spans, true_tally, true_tally_among }
+import ./grid {
+  Grid, Histogram, across_other_spans, members_are_complete, part_is_on, true_tally,
+  true_tally_among,
+}
 import ./independence { Count, Standard, Tally, max_records }
 import ./labels { Census, Grouped, min_label_members }
 import ./proofs/lists { are_rows }
@@ -171,6 +174,7 @@ fn Search.new_pair(edit self, start: Side, lead: Lead) -> Find? {
   claim if succeeds and result is some(pair) { @is_sound(pair) }
 
   seed = with_side([start], lead.side)
+  prove seed.size == 2
   key = (seed[0].column(), seed[1].column(), lead.aim)
   earlier = @pair_cores.get_or_insert(key, [])
   @budget.spend(earlier.size)
@@ -363,15 +367,22 @@ fn Search.fit(edit self, take block: Block, aim: Aim) -> Find? {
   wide = @measure(@widen(core), core)
   if aim is :dominant {
     spans = spans_of(wide.block)
+    prove @grid.has_spans(spans)
     are_peaks = spans.all(span => @grid.is_peak(span, @standard.min_density))
     if not (are_peaks and wide.is_dominant(@standard)) { return none }
 
     // Its chance lumps aren't groups, even if it's short of the margin itself.
     @budget.spend(@dominant_spans.size, times: wide.block.size)
-    for span in spans { @dominant_spans.push_unique(span) }
+    @note_dominant(spans)
   }
 
   @check(wide) else @check(@measure(core, core))
+}
+
+fn Search.note_dominant(edit self, spans: [Span]) {
+  proved require @grid.has_spans(spans)
+
+  for span in spans { @dominant_spans.push_unique(span) }
 }
 
 // The margin of a large group depends on its size, so it's only checked once that's known.
@@ -493,25 +504,35 @@ fn Search.measure(edit self, block: Block, core: Block) -> Find {
 
   var tallies = List<Tally>(), reach = Block()
   for at, side in block {
-    invariant tallies.size == at
+    invariant tallies.size == at and @grid.has_sides(reach)
     invariant every i in 0..at { @grid.is_tally_of(tallies[i], block, block[i]) }
 
-    match side {
-      :span(span) => {
-        histogram = @histogram_across(block, span.column)
-        tally = @grid.tally(histogram, span)
-        proof true_tally(@grid, histogram, tally, block, span)
-        tallies.push(tally)
-        reach.push(:span(@grid.with_soft_edges(histogram, span)))
-      }
-      :subset(subset) => {
-        tallies.push(@tally_across(block, subset))
-        reach.push(side)
-      }
-    }
+    (tally, soft) = @measure_side(block, side)
+    tallies.push(tally)
+    reach.push(soft)
   }
 
+  proof members_are_complete(@grid, block)
   Find { block, core, reach, tallies, complete: @count_complete(block) }
+}
+
+// Returns the tally of one of a block's sides, and the side with what lies just past its soft
+// edges.
+fn Search.measure_side(edit self, block: [Side], side: Side) -> (Tally, Side) {
+  proved require @grid.is_block(block) and block.has(side)
+  claim if succeeds {
+    @grid.is_tally_of(result.0, block, side) and @grid.has_side(result.1)
+  }
+
+  match side {
+    :span(span) => {
+      histogram = @histogram_across(block, span.column)
+      tally = @grid.tally(histogram, span)
+      proof true_tally(@grid, histogram, tally, block, span)
+      (tally, :span(@grid.with_soft_edges(histogram, span)))
+    }
+    :subset(subset) => (@tally_across(block, subset), side)
+  }
 }
 
 fn Search.check(edit self, take find: Find) -> Find? {

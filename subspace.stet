@@ -119,6 +119,7 @@ pub fn find_groups(names: [Text], records: [List<F64?>], options: Options = Opti
 
   check_options(options)
   check_table(names, records)
+  prove records.size <= max_records
   check_categories(options.categories, names, records)
 
   parts = options.resolution else records.size.isqrt().clamp(4, 50)

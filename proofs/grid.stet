@@ -148,3 +148,22 @@ pub proof fn described_as_declared(grid: Grid, description: Description, categor
   require grid.follows_categories(categories), grid.is_source_of(description)
   claim is_as_declared(description, categories)
 }
+
+pub proof fn members_are_complete(grid: Grid, block: [Side]) {
+  require grid.has_sides(block)
+
+  spec columns = block.map(side => side.column())
+  claim range_list(0, grid.record_count).count(row => grid.is_within(row, block))
+    <= grid.records_with_all(columns)
+
+  prove every side in block {
+    every row in 0..grid.record_count {
+      if grid.is_in(row, side) { grid.has_value(row, side.column()) }
+    }
+  }
+}
+
+pub proof fn part_is_on(grid: Grid, part: Side, whole: Side) {
+  require grid.has_side(whole), is_part_of(part, whole)
+  claim grid.has_side(part)
+}
