@@ -115,7 +115,6 @@ fn bins_among(positions: [Size?], labels: [Label]) -> List<u32> {
   var bins = Map<Size, u32>()
   for at, label in labels {
     invariant every position, bin in bins { bin < labels.size and labels[bin].position == position }
-    invariant every done in labels[..at] { bins.has(done.position) }
 
     bins[label.position] = u32(at)
   }

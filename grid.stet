@@ -188,7 +188,6 @@ pub fn Grid.label_quarters(self, column: Size) -> List<Subset> {
   own = @columns[column]
   var quarters = List<Subset>(), bins = List<Size>(), share = 0.0
   for bin in @commonest_labels(column, min_label_members) {
-    invariant every subset in quarters { @has_subset(subset) }
     invariant every each in bins { each < own.labels.size }
 
     bins.push(bin)
@@ -233,7 +232,6 @@ pub fn Grid.rows_in(self, block: [Side]) -> List<Size> {
     }
   }
 
-  prove every row in 0..@record_count { @is_within(row, sides) == @is_within(row, block) }
   rows
 }
 

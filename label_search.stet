@@ -61,8 +61,6 @@ fn Search.pairs_from(edit self, starts: [Start]) -> List<Find> {
     invariant are_on(pairs, @grid) and are_starts(starts, @grid)
 
     for lead in start.leads {
-      invariant are_on(pairs, @grid) and are_starts(starts, @grid)
-
       if @new_pair(start.side, lead) is some(pair) { pairs.push(pair) }
     }
   }

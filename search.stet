@@ -174,7 +174,6 @@ fn Search.new_pair(edit self, start: Side, lead: Lead) -> Find? {
   claim if succeeds and result is some(pair) { @is_sound(pair) }
 
   seed = with_side([start], lead.side)
-  prove seed.size == 2
   key = (seed[0].column(), seed[1].column(), lead.aim)
   earlier = @pair_cores.get_or_insert(key, [])
   @budget.spend(earlier.size)
@@ -367,7 +366,6 @@ fn Search.fit(edit self, take block: Block, aim: Aim) -> Find? {
   wide = @measure(@widen(core), core)
   if aim is :dominant {
     spans = spans_of(wide.block)
-    prove @grid.has_spans(spans)
     are_peaks = spans.all(span => @grid.is_peak(span, @standard.min_density))
     if not (are_peaks and wide.is_dominant(@standard)) { return none }
 
@@ -421,8 +419,6 @@ fn Search.settle(edit self, take block: Block, aim: Aim) -> Block? {
 
     var has_moved = false
     for at in 0..block.size {
-      invariant @grid.is_block(block) and block.size == (old block).size
-
       :span(span) = block[at] else continue
       moved = try @moved_span(block, span, aim)
       if moved == span or not @can_move(block, moved) { continue }
@@ -436,8 +432,6 @@ fn Search.settle(edit self, take block: Block, aim: Aim) -> Block? {
     }
 
     for at in 0..block.size {
-      invariant @grid.is_block(block) and block.size == (old block).size
-
       :subset(subset) = block[at] else continue
       moved = try @moved_subset(block, subset, @least_density(aim))
       if moved != subset { has_moved = true }

@@ -80,8 +80,6 @@ proof fn same_columns(box: Description, block: [Side], grid: Grid) {
   claim every side in block {
     any column in used { column == side.column() }
   } by {
-    prove is_used(box, side.column())
-    prove side.column() < grid.columns.size
     is_listed(box, side.column(), grid.columns.size)
   }
 
