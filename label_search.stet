@@ -179,14 +179,22 @@ fn Search.label_leads(
 fn Search.leading_labels(self, census: Census, aim: Aim, is_start: Bool) -> List<Size> {
   claim every bin in result { census.shares.has(bin) }
 
-  // A crowded start only follows up its best label, and fitting then finds the others.
-  if is_start and aim is :crowded {
-    hints = census.earners(@standard.min_density, @hint_standard().min_surprise)
-    return copy hints.sorted_by(bin => -census.surprise([bin])).first_items(1)
+  // A start holds only a slice of its group, so a hint will do.
+  if aim is :dominant {
+    bins = if is_start {
+      census.hinted(1.0, hint_share, @standard)
+    } else {
+      census.crowded(1.0, @standard)
+    }
+
+    return if census.has_over_a_third(bins) { bins } else { [] }
   }
 
-  bins = census.crowded(@least_density(aim), @standard)
-  if aim is :crowded or census.has_over_a_third(bins) { bins } else { [] }
+  if not is_start { return census.crowded(@standard.min_density, @standard) }
+
+  // A crowded start only follows up its best label, and fitting then finds the others.
+  hints = census.earners(@standard.min_density, @hint_standard().min_surprise)
+  copy hints.sorted_by(bin => -census.surprise([bin])).first_items(1)
 }
 
 // Returns the labels that are crowded throughout a block's other sides, or none if those are all

@@ -559,9 +559,17 @@ test "it doesn't matter how labels are listed, or if no record has some" (seed: 
     == groups_in(plain).map(found => ("{found}", found.density, found.members))
 }
 
-// The group has one or two sets, and as many ranges as make two or three columns.
 test "any labels may share a set, however they're spelled" (seed: u32) {
-  var rng = random.new(Int(seed) + 1)
+  expect_planted_labels(seed)
+}
+
+test "large groups of two sets that were once missed are found" {
+  expect_planted_labels(each(3016, 3416, 4842))
+}
+
+// The group has one or two sets, and as many ranges as make two or three columns.
+fn expect_planted_labels(seed: Int) {
+  var rng = random.new(seed + 1)
   var sample = Sample.noise(1500, 6, seed)
   for column in 0..3 { sample.categorize(column, [20, 40, 200][rng.below(3)]) }
   (size, set_count) = (rng.between(200, 1100), rng.between(1, 2))

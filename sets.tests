@@ -423,3 +423,11 @@ test "resolution never lumps labels together" {
   options = Options { categories: sample.categories, resolution: each(2, 1000) }
   expect find_groups(sample.names, sample.records, options) == :complete(groups_in(sample))
 }
+
+test "a large group of sets is found though a quarter of the table only hints at it" {
+  sample = paired([("abc", "klm")], each(1050, 1100, 1150, 1200, 1250), 1500)
+  options = Options { categories: sample.categories, false_alarm_rate: 1e-6 }
+  :complete([found]) =
+    find_groups(sample.names, sample.records, options) else panic("there's one group")
+  expect outline(found) == `c0 in {"a", "b", "c"}, c1 in {"k", "l", "m"}`
+}

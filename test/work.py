@@ -18,8 +18,8 @@ CASES = [
     ("width", 25_000_000, 16),
     ("finds", 2_400_000, 55),
     ("pairs", 30_000_000, 12),
-    ("labels", 300_000, 200),
-    ("sets", 10_000_000, 135),
+    ("labels", 300_000, 130),
+    ("sets", 5_000_000, 115),
 ]
 
 
