@@ -54,6 +54,15 @@ None.
   them. The step is the commonest distance between common values, or else the smallest distance.
 - Groups that touch stay apart if their whole wouldn't be dense enough. Cells that only linked them
   are then left out.
+- Boxes only join into one group if they have the same labels.
+- A label that's short of `min_density` only joins a set that has others, and only if the whole is
+  still dense enough.
+- Where groups make up the table between them, a set that doesn't stand out from the remaining
+  labels is still reported if two of these hold: the other labels have too few records left to tell,
+  it has at most half of its column's labels, or its box has a range and three quarters of the
+  records that are left.
+- Several narrower groups replace one that only pools their labels, even if it's the stronger.
+- A label's spelling only breaks ties, such as which of two equally common labels is tried first.
 - A record that's too short to have a column doesn't fit a range or a set on it. `find_groups`
   refuses one.
 - Noise can still give a group by chance, in at most about `false_alarm_rate` of tables.

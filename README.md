@@ -2,7 +2,8 @@
 A Stet package that finds groups of records that are tight in only some of their many columns.
 Records with forty measurements may agree closely on three and be random in the rest, which hides
 them from ordinary clustering. Each group comes with its columns, a description in ranges and its
-members, and a record may be in several.
+members, and a record may be in several. Columns of [categories](#categories) get sets of labels in
+place of ranges.
 
 Add it to a program with `stet add PATH/TO/subspace local/subspace`, and then:
 
@@ -44,13 +45,15 @@ The strongest groups come first.
 | Part of a `Group` | What it is |
 |-|-|
 | `columns` | The names of the columns that matter, in the table's order. There are at least two. |
-| `description` | It prints as ranges, which are also in its `alternatives`. `fits(record)` tests any record, even a new one. A group that isn't a box, such as an L, has a few boxes joined by `or`. |
+| `description` | It prints as ranges and sets, which are also in its `alternatives` and its `sets`. `fits(record)` tests any record, even a new one. A group that isn't a box, such as an L, has a few boxes joined by `or`. |
 | `members` | The positions of the records that fit, in ascending order. |
 | `density` | How many times more members it has than independence predicts, in its weakest column. For a group that's most of the table, it's near 1. |
 
 `find_groups` fails with a `Problem` if a name is repeated, a record has the wrong size, a value is
-infinite, an option is out of range or there are over three billion records. Its third argument is
-optional, as in `subspace.Options { min_members: 50 }`.
+infinite, an option is out of range or there are over three billion records. It also fails if
+`categories` has a name that isn't a column or is given twice, a column lists a label twice, or an
+entry there is neither missing nor the position of a label. Its third argument is optional, as in
+`subspace.Options { min_members: 50 }`.
 
 | Option | Default | What it sets |
 |-|-|-|
@@ -59,6 +62,7 @@ optional, as in `subspace.Options { min_members: 50 }`.
 | `min_members` | 10 | The smallest group to report. |
 | `resolution` | √records, from 4 to 50 | A bin holds at most one part in this many of a column's values, and of their spread. With only ten or so records to a bin, even a large group can be missed. |
 | `max_steps` | 10 billion | The search's budget. A step looks at one value or one cell. Binning, pruning and listing members aren't counted. |
+| `categories` | none | The columns whose entries stand for labels, each by its name and with its list of labels. |
 
 ### Large groups
 A group that has most of the table makes the prediction itself, so it can't be much denser. Take its
@@ -86,12 +90,87 @@ If too few are left out to tell from chance, they count as no group. They need h
 that a new group does. For two ranges that are each a tenth of their column, in 3,000 records,
 that's about 50 records. Tighter ranges need fewer, down to 10.
 
+### Categories
+A record's entry in a column of categories is the position of its label, from 0, or is missing. If
+your records have the column as text, number the labels first:
+
+```stet
+import random
+import local/subspace
+
+data Customer { region: Text, age: F64 }
+
+fn main() {
+  // 2,000 random customers, of which the first 200 are in their thirties, in the east or the north.
+  regions: List<Text> = ["north", "south", "east", "west", "coast", "hills", "isles", "plains"]
+  var rng = random.new(1)
+  customers = List.filled_by(2000, row => if row < 200 {
+    Customer { region: regions[2 * rng.below(2)], age: F64(rng.between(30, 39)) }
+  } else {
+    Customer { region: regions[rng.below(8)], age: F64(rng.between(18, 90)) }
+  })
+
+  // Number the labels as they turn up. Any order gives the same groups.
+  var positions = Map<Text, Int>(), records = List<List<F64?>>()
+  for customer in customers {
+    position = positions.get_or_insert(customer.region, positions.size)
+    records.push([F64(position), customer.age])
+  }
+
+  region = subspace.Category { name: "region", labels: positions.keys() }
+  options = subspace.Options { categories: [region] }
+  :complete(groups) = subspace.find_groups(["region", "age"], records, options) else return
+  for group in groups {
+    Console.print("{group}")
+    Console.print("{group.description.sets[0].labels.map(label => label.text)}")
+  }
+}
+```
+```text
+252 records with region in {"east", "north"} and 30 <= age <= 39
+["east", "north"]
+```
+One label prints as `region = "north"`. Labels go in order of their code points, with a backslash
+before any quote or backslash. Each of a description's `sets` has a `column`, a `name` and `labels`,
+and each label has its `text` and its `position`. All the boxes of a group have the same sets, and a
+group with only sets has one empty alternative. Labels have no order, and `resolution` never lumps
+them together.
+
+**How many records a label needs.** Among the records that fit the rest of its box, it has to be
+more common than in its whole column, by more than chance. It also has to be `min_density` times as
+common there as the labels that aren't, by more than the luckiest label would be. It never counts
+with fewer than 3 records in the box. With the default options, in a group of 300 records of 3,000:
+
+| The label | Records that it needs in the group |
+|-|-|
+| Only the group has it, in a column of 20 labels | 3 or 4 |
+| Only the group has it, in a column of 1,000 labels | 5 or 6 |
+| A dozen other records have it too | about 10 |
+| 135 other records have it too | 30 to 40 |
+
+A label needs more in a large group, such as 50 or 60 in one that's 70% of the table. The group as a
+whole still needs a few dozen records, and a few more for each label. One with only sets needs some
+label that 10 records have. A lucky label joins a real set about as often as `false_alarm_rate`, at
+most.
+
+**Places that overlap in part.** Labels share a box only if each of them reaches both halves of each
+of its ranges, and each label of its other sets. A label fails that if it's no more common in such a
+part than in its whole column, and is at least twice as common in the rest, by more than chance. So
+labels at 20 to 29 and at 22 to 31 share a box, and those at 20 to 29 and at 25 to 34 each get their
+own. A label that's in two places can be in two groups.
+
+**Labels that are left over.** A group makes all the other labels of its column more common
+everywhere else. So a label also has to stand out once the grouped records of other labels are set
+aside. In two columns of yes and no, that usually leaves one of "both yes" and "both no", and it's
+the smaller.
+
 ## How it works
-1. Each column is divided into bins with round edges (bins.stet).
+1. Each column is divided into bins with round edges (bins.stet), or has a bin for each label.
 2. From each bin, it looks for crowded cells in every other column, and joins those that touch. It
    then adds one column at a time, while the group is denser than it would be with that column
    shuffled, and by more than chance. A first pass looks for large groups in the same way, from the
-   peaks of each column (search.stet).
+   peaks of each column (search.stet). In a column of categories it picks the crowded labels, after
+   a survey of which ones are only left over (label_search.stet).
 3. It drops groups that repeat stronger ones, are only the overlap of simpler ones, or are only
    what a large group leaves behind (pruning.stet).
 4. Groups that touch in the same columns become one (joining.stet).
@@ -103,20 +182,30 @@ chance. Many columns that rise and fall together give a few dozen overlapping gr
 budget quickly, and even a column and its copy can give dozens. Keep just one of them. Remove
 records that were entered twice too, since copies pass for groups. In bell-shaped or skewed columns,
 the records outside a large group can be reported as a group too. Now and then a cell that's thin by
-chance cuts a range in two, and a piece of a group is reported beside it.
+chance cuts a range in two, and a piece of a group is reported beside it. Beside a large group, a
+small one that shares two of its columns can be reported again without its others. And where three
+groups share columns of categories, one of them now and then gets labels that don't belong to it.
 
 On one core, 10,000 records of forty columns take about 0.3 s, and a million take 12 s and about
 1 GB with the records. Time grows with the square of the number of columns, so 2,000 records of a
 thousand take about three minutes. Each group that's found also takes a few passes over the records.
+
+Categories cost little unless they have thousands of labels. On a slower machine, 100,000 records of
+forty columns take 1 s. They take 4 s if ten of the columns have from 2 to 10,000 labels or one for
+each record, and 9 s if nine of those have 8,000. A column that another determines gives a group for
+each of its labels, and a thousand of those take half a minute.
 
 ## What's proved, and what isn't
 The rules are in NOTES.md. These are proved for every call of `find_groups`:
 - It ends, and doesn't panic. Running out of memory isn't covered, and nor is how long it takes.
 - It fails exactly when the table or the options have one of the problems above.
 - A group's members are exactly the records that fit its description, and a missing value never
-  satisfies a range.
+  satisfies a range or fits a set. A record fits a set exactly when its entry is the position of one
+  of the set's labels.
+- Each label of a set is at its own position in the list that was given for that column, and a
+  column of categories never gets a range.
 - A group has at least `min_members` members and two columns. Its `columns` are those that its
-  description uses, and each range has its column's name.
+  description uses, and each range and set has its column's name.
 - A group has more members than it would on average if any one of its columns were shuffled among
   the records that have a value there. Its `density` is the least of those ratios, as a float. It's
   at least `min_density`, or for a large group at least the margin above. This and the two minimums
@@ -133,8 +222,11 @@ The proofs assume that Stet's libraries do what they say. They'd all still hold 
 ever found, so much is only tested:
 - **Finding groups.** Generated tables have one or two groups planted in them, and each has to be
   found with at least three quarters of its records. Others have a group on a coarse scale, far from
-  the other records, or with up to nine tenths of the table. Harder shapes have hand-picked
-  examples.
+  the other records, with up to nine tenths of the table, or with sets whose labels have to be found
+  exactly. Harder shapes have hand-picked examples, as do labels that are left over or gather in
+  different places (sets.tests).
+- **Each label earns its place,** by Fisher's exact test, and **it doesn't matter how the labels are
+  listed,** on generated tables.
 - **Which of two groups replaces the other.** Generated tables have two groups that share most of
   their records, or one with soft edges that has to stay one. Where narrower groups and missing
   values cut into a group, nearly half of its records have to be reported, and all but a few dozen
@@ -142,14 +234,17 @@ ever found, so much is only tested:
 - **Raising `min_members`** from 10 keeps every group that's large enough, on generated tables.
 - **Noise.** Generated tables of independent columns, even sharply peaked ones, give no groups at a
   `false_alarm_rate` of one in a million, and 500 fixed ones stay within the rate at 0.01 and 0.1.
+  The same goes for tables with categories, which have up to as many labels as records.
 - **A larger budget gives the same answer** as a complete search. The compiler keeps the search from
   seeing how many steps are left (budget.stet), and generated tables are tried around the least
   budget that's enough.
-- **The rest of the search's work is paid for.** test/work.py measures the work for each step on six
-  tables. It would miss a new unpaid loop that added less than about a third to each of them.
+- **The rest of the search's work is paid for.** test/work.py measures the work for each step on
+  eight tables. It would miss a new unpaid loop that added less than about a third to each of them.
   test/many_groups.py checks that the work after the search grows about as the groups do.
-- **The order of the records doesn't matter,** and **printed ranges are exact,** on generated
-  tables.
+  test/categories.stet searches 100,000 records with ten columns of categories, on a tenth of the
+  default budget.
+- **The order of the records doesn't matter,** and **printed ranges and sets are exact,** on
+  generated tables.
 - Which `Problem` is reported, the order of the groups, joining, the rest of pruning, the test
   against chance and the sizes of the bins.
 
