@@ -16,9 +16,9 @@ None.
    share.
 5. A search that was cut short by its budget says so. One that says it's complete gives the answer
    that any larger budget would.
-6. Records that agree closely on a few columns are found, also when they're most of the table, or
-   most of them are in another group too. Independent columns give no groups, however peaked, and
-   however many labels they have.
+6. Records that agree closely on a few unrelated columns are found, also when they're most of the
+   table, or most of them are in another group too. Independent columns give no groups, however
+   peaked, and however many labels they have.
 7. Listing a column's labels in another order, with the entries changed to match, never changes the
    groups, their order or how they print. Nor does listing a label that no record has.
 8. Every label of a set earns its place: among the records that fit the rest of its box, it's more
@@ -26,6 +26,10 @@ None.
 9. Labels whose records agree in a group's other columns share one box, and those whose records
    gather in different places are in different groups. The labels that a group leaves over aren't a
    group for that reason alone.
+10. No reported group has two *related* columns, which are two that one list of `related` names.
+    Being related to the same column doesn't relate two others.
+11. The order of those lists, and of the names in each, never changes the groups, their order or how
+    they print. Lists that relate no two columns change nothing.
 
 ## Other rules
 - Above 10, `min_members` only leaves out the groups that have fewer. It doesn't change the search.
