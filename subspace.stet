@@ -16,6 +16,7 @@ import ./independence { Standard, max_records }
 import ./joining { groups_of, join }
 import ./overlaps { is_explained, without_explained }
 import ./pruning { prune }
+import ./related { are_lists_of }
 import ./search { Findings, search }
 
 pub type Category = categorical.Category
@@ -43,6 +44,8 @@ pub data Options {
   max_steps: Size = 10_000_000_000,
   // The columns whose entries are the positions of labels, and not measurements.
   categories: List<Category> = [],
+  // Lists of columns that are known to go together. No group has two columns that one list names.
+  related: List<List<Text>> = [],
 }
 
 // A search that ran out of steps has the groups that it had found by then. Others may be missing.
@@ -61,6 +64,8 @@ pub type Problem =
   | repeated_category(name: Text)
   | repeated_label(name: Text, label: Text)
   | not_a_label(row: Size, name: Text)
+  | unknown_related(name: Text)
+  | repeated_related(name: Text)
 
 Problem is Shown {
   fn text(self) -> Text {
@@ -78,6 +83,8 @@ Problem is Shown {
         "column {name} lists the label {description.quoted(label)} twice"
       :not_a_label(row, name) =>
         "record {row} has an entry in column {name} that isn't the position of a label"
+      :unknown_related(name) => "related names {name}, which isn't a column"
+      :repeated_related(name) => "a list in related names {name} twice"
     }
   }
 }
@@ -88,7 +95,8 @@ pub fn find_groups(names: [Text], records: [List<F64?>], options: Options = Opti
   claim succeeds
     == (are_sensible(options)
       and is_table(names, records)
-      and are_sound(options.categories, names, records))
+      and are_sound(options.categories, names, records)
+      and are_lists_of(names, options.related))
   claim if succeeds and result is :complete(groups) | :cut_short(groups) {
     every found in groups {
       group.keeps_rules(found, names, records, options.min_members, options.min_density)
@@ -121,6 +129,7 @@ pub fn find_groups(names: [Text], records: [List<F64?>], options: Options = Opti
   check_table(names, records)
   prove records.size <= max_records
   check_categories(options.categories, names, records)
+  check_related(options.related, names)
 
   parts = options.resolution else records.size.isqrt().clamp(4, 50)
   cells = Grid.new(names, records, parts, options.categories)
@@ -198,6 +207,19 @@ fn check_category(category: Category, names: [Text], records: [List<F64?>]) fail
     entry = record[column] else continue
     if not entry.is_nan() and position_among(category.labels, entry) is none {
       fail :not_a_label(row, category.name)
+    }
+  }
+}
+
+fn check_related(lists: [List<Text>], names: [Text]) fails Problem {
+  claim succeeds == are_lists_of(names, lists)
+
+  columns = Set.of(names)
+  for list in lists {
+    var seen = Set<Text>()
+    for name in list {
+      if not columns.has(name) { fail :unknown_related(name) }
+      if not seen.add(name) { fail :repeated_related(name) }
     }
   }
 }

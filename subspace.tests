@@ -372,4 +372,6 @@ test "a problem says what's wrong" {
   expect "{Problem.repeated_label("plan", "free")}" == `column plan lists the label "free" twice`
   expect "{Problem.not_a_label(5, "plan")}"
     == "record 5 has an entry in column plan that isn't the position of a label"
+  expect "{Problem.unknown_related("bmi")}" == "related names bmi, which isn't a column"
+  expect "{Problem.repeated_related("bmi")}" == "a list in related names bmi twice"
 }
