@@ -12,6 +12,7 @@ import ./description { Description, LabelSet, Range }
 import ./independence { Count, Tally, max_records }
 import ./labels { Census, Share, min_label_members }
 import ./proofs/lists { are_rows, count_rows, is_among }
+import ./related { Relations, are_lists_of }
 
 // A cell is on a span's fringe if it's this many times as dense as the rest of the column. Most of
 // its records then belong with the span's.
@@ -24,7 +25,11 @@ const soft_edge_density = 1.5
 // reach all of it. This share of it is still well above the rest of the column.
 const large_baseline = 0.8
 
-pub type Grid { pub readonly record_count: Count, pub readonly columns: List<Column> }
+pub type Grid {
+  pub readonly record_count: Count,
+  pub readonly columns: List<Column>,
+  relations: Relations,
+}
   claim every column in @columns { column.bin_at.size == @record_count }
 
 pub fn Grid.new(
@@ -32,9 +37,10 @@ pub fn Grid.new(
   records: [List<F64?>],
   parts: Int,
   categories: [Category] = [],
+  related: [List<Text>] = [],
 ) -> Grid {
   require parts >= 1, records.size <= max_records
-  proved require are_records_of(names, records)
+  proved require are_records_of(names, records) and are_lists_of(names, related)
   proved require every category in categories { has_known_labels(names, records, category) }
   claim result.names() == names and result.is_of(records)
   claim result.follows_categories(categories)
@@ -48,7 +54,12 @@ pub fn Grid.new(
     })
   }
 
-  Grid { record_count: records.size, columns }
+  Grid { record_count: records.size, columns, relations: Relations(names, related) }
+}
+
+// Whether a column is related to one of a block's.
+pub fn Grid.is_related_to(self, column: Size, block: [Side]) -> Bool {
+  block.any(side => @relations.has(column, side.column()))
 }
 
 pub fn Grid.bin_count(self, column: Size) -> Count {

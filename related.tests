@@ -1,7 +1,7 @@
 // Tables with columns that go together. Each has 3,000 records.
 
 import ./samples { Sample, table_of }
-import ./subspace { Group, Options, find_groups }
+import ./subspace { Category, Group, Options, find_groups }
 
 // The first 300 records agree on c1 and c2.
 fn planted(cell: fn(Int, Int) -> Int?) -> Sample {
@@ -35,9 +35,73 @@ fn groups_in(sample: Sample, related: [List<Text>]) -> List<Group> {
   groups
 }
 
+fn expect_planted(found: Group) {
+  expect found.columns == ["c1", "c2"] and found.description.alternatives.size == 1
+  expect found.members.count(row => row < 300) >= 285 and (found.members.size - 330).abs() <= 16
+}
+
+fn expect_only_planted(sample: Sample, related: [List<Text>]) {
+  [found] = groups_in(sample, related) else panic("there's one group")
+  expect_planted(found)
+}
+
 test "the tables are filled in as the owner's were" {
   expect in_two_units().records[0].filter_map(entry => entry)
     == [71.0, 24.0, 56.0, 37.0, 41.0, 83.0, 61.0, 5.0, 91.0, 214.0]
+}
+
+test "a column and its copy in other units give no groups" {
+  expect_only_planted(in_two_units(), [["c8", "c9"]])
+}
+
+test "one list relates all of its columns" {
+  var sample = planted((column, x) => match column {
+    8 => x % 10
+    9 => x % 20
+    else => none
+  })
+
+  for column in 8..10 { sample.derive(column, 7, (leading, own) => leading + own) }
+  [_, _, _, last] = groups_in(sample, []) else panic("there are four groups")
+  expect_planted(last)
+  expect_only_planted(sample, [["c7", "c8", "c9"]])
+}
+
+test "related columns may be categories" {
+  var sample = planted((column, x) => if column == 0 { x % 20 } else { none })
+  sample.derive(3, 0, (city, _) => city - 4.0 * (city / 4.0).floor())
+  sample.categories = [
+    Category { name: "c0", labels: "abcdefghijklmnopqrst".char_list().map(letter => "{letter}") },
+    Category { name: "c3", labels: ["east", "north", "south", "west"] },
+  ]
+
+  expect groups_in(sample, []).size == 5
+  expect_only_planted(sample, [["c0", "c3"]])
+}
+
+test "or a category and a number" {
+  var sample = planted((_, _) => none)
+  sample.follow(9, 8, 0.0)
+  sample.categorize(9, 10)
+  expect groups_in(sample, []).size > 1
+  expect_only_planted(sample, [["c8", "c9"]])
+}
+
+test "columns that are related to the same one aren't related to each other" {
+  expect_only_planted(in_two_units(), [["c9", "c8"], ["c1", "c5"], ["c5", "c2"]])
+}
+
+test "a real group isn't reported either, if its only two columns are related" {
+  expect groups_in(in_two_units(), [["c8", "c9"], ["c1", "c2"]]).is_empty()
+}
+
+test "columns that no list names still give their groups" {
+  var sample = in_two_units()
+  sample.follow(7, 6, 0.0)
+  groups = groups_in(sample, [["c8", "c9"]])
+  expect_planted(groups.first_where(found => found.columns.has("c1")) else panic("it's reported"))
+  expect groups.any(found => found.columns == ["c6", "c7"])
+  expect not groups.any(found => found.columns.has("c8") and found.columns.has("c9"))
 }
 
 test "lists of fewer than two names relate nothing" {

@@ -4,7 +4,7 @@
 // Each bin of each column is a start. Its records are spread over every other column, and wherever
 // they crowd together, the block of those cells is fitted to them. The block then grows in the same
 // way, by its best column each time. Trying every order instead would visit 2^n blocks for a group
-// of n columns.
+// of n columns. It never takes a column that's related to one of its own.
 //
 // A group that has most of the table doesn't crowd any one cell, and a bin has too few records to
 // show it. So a first pass starts from wider spans, and judges each range as a whole.
@@ -302,7 +302,7 @@ fn Search.extend(edit self, block: [Side], aims: [Aim]) -> Find? {
   none
 }
 
-// Returns the leads in all the columns that a block doesn't have, strongest first.
+// Returns the leads in all the columns that a block may still take, strongest first.
 fn Search.leads_from(edit self, block: [Side], aims: [Aim]) -> List<Lead> {
   proved require block.size >= 1 and @grid.has_sides(block)
   claim if succeeds { are_leads(result, block, @grid) }
@@ -314,7 +314,7 @@ fn Search.leads_from(edit self, block: [Side], aims: [Aim]) -> List<Lead> {
   for column in 0..@grid.columns.size {
     invariant are_leads(leads, block, @grid)
 
-    if has_column(block, column) { continue }
+    if has_column(block, column) or @grid.is_related_to(column, block) { continue }
     if not @grid.columns[column].labels.is_empty() {
       leads.append(@label_leads(rows, column, aims, block.size == 1))
       continue

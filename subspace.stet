@@ -132,7 +132,7 @@ pub fn find_groups(names: [Text], records: [List<F64?>], options: Options = Opti
   check_related(options.related, names)
 
   parts = options.resolution else records.size.isqrt().clamp(4, 50)
-  cells = Grid.new(names, records, parts, options.categories)
+  cells = Grid.new(names, records, parts, options.categories, options.related)
   standard = Standard {
     min_members: min(options.min_members, enough_for_a_box),
     min_density: options.min_density,
