@@ -225,6 +225,14 @@ pub fn Grid.count_complete(self, columns: [Size]) -> Count {
   count
 }
 
+// Returns those of some records that have a value in a column.
+pub fn Grid.with_values(self, rows: [Size], column: Size) -> List<Size> {
+  proved require column < @columns.size and are_rows(rows, @record_count)
+  claim every row in result { row < @record_count and @has_value(row, column) }
+
+  rows.filter(row => @columns[column].bin_at[row] < @bin_count(column))
+}
+
 // Returns the records in a block, in no particular order.
 pub fn Grid.rows_in(self, block: [Side]) -> List<Size> {
   proved require block.size >= 1 and @has_sides(block)

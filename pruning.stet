@@ -83,11 +83,22 @@ fn may_account_for(other: Find, find: Find, rows: [Size], grid: Grid, standard: 
   if other.is_simpler_than(find) or other.is_apart_from(find) { return false }
 
   // A find that has most of the table has most of an unrelated group too.
-  if other.is_dominant(standard) { return find.has_only_columns_of(other) }
+  if other.is_dominant(standard) {
+    return find.has_only_columns_of(other) or may_restate(find, rows, other, grid)
+  }
 
   // The two have to rest on the same columns, or else be largely the same records.
   other.block.count(side => has_column(find.block, side.column())) >= 2
     or other.is_half_within(rows, grid)
+}
+
+// A group shows again in the columns that are related to its own, since it can't take those too.
+fn may_restate(find: Find, rows: [Size], other: Find, grid: Grid) -> Bool {
+  proved require other.is_on(grid) and are_rows(rows, grid.record_count)
+
+  columns = find.block.map(side => side.column())
+  columns.all(column => has_column(other.block, column) or grid.is_related_to(column, other.block))
+    and other.is_half_within(rows, grid)
 }
 
 fn without_split(finds: [Find], grid: Grid, standard: Standard) -> List<Find> {
@@ -158,7 +169,7 @@ fn is_left_over(find: Find, span: Span, grouped: BitSet, grid: Grid, standard: S
     or tally.surprise() < standard.for_second_look().min_surprise
 }
 
-// Returns, for each column, the records that some find gathers in it.
+// Returns, for each column, the records that some find gathers in it, or in a related one.
 fn grouped_by_column(finds: [Find], grid: Grid) -> List<BitSet> {
   proved require are_on(finds, grid)
   claim result.size == grid.columns.size
@@ -173,7 +184,11 @@ fn grouped_in(column: Size, finds: [Find], grid: Grid) -> BitSet {
 
   var rows = BitSet.new()
   for find in finds {
-    if has_column(find.block, column) { rows.add_all(BitSet.of(grid.rows_in(find.block))) }
+    if has_column(find.block, column) {
+      rows.add_all(BitSet.of(grid.rows_in(find.block)))
+    } else if grid.is_related_to(column, find.block) {
+      rows.add_all(BitSet.of(grid.with_values(grid.rows_in(find.block), column)))
+    }
   }
 
   rows

@@ -116,3 +116,40 @@ test "a list is refused if it has a name that isn't a column, or has one twice" 
   expect groups_in(sample, [["c8", "c9", "c8"]]) fails :repeated_related("c8")
   expect groups_in(sample, [["c8", "c9"], [], ["c1", "c1"]]) fails :repeated_related("c1")
 }
+
+// Each of the first few columns gets a copy that it's related to, in as many columns after them.
+fn Sample.add_copies(edit self, count: Size) -> List<List<Text>> {
+  for column in 0..count { @follow(count + column, column, 0.0) }
+  List.filled_by(count, column => ["c{column}", "c{count + column}"])
+}
+
+test "a group is reported once, and not again for each copy of its columns" {
+  (size, width) = (each(300, 1350, 1800, 2400), each(2, 3))
+  var sample = Sample.noise(3000, 7)
+  sample.plant(0, size, List.filled_by(width, column => (column, 20.0 + 25.0 * F64(column))), 2.0)
+  related = sample.add_copies(width)
+  [found] = groups_in(sample, related) else panic("there's one group")
+  expect found.columns.size == width and found.members.count(row => row < size) * 10 >= size * 9
+}
+
+// In bell curves, a piece of those records is now and then reported even without any copies.
+test "the records that a group leaves behind aren't a group in the copies of its columns" {
+  size = each(900, 1200, 1500)
+  var sample = Sample.noise(3000, 6, each(1..=3))
+  sample.plant(0, 3000, List.filled_by(3, column => (column, 50.0)), 15.0)
+  sample.plant(0, size, [(0, 30.0), (1, 80.0), (2, 25.0)], 2.0)
+  plain = groups_in(sample, [])
+  related = sample.add_copies(3)
+  for row in 0..3000 by 50 { sample.records[row][3] = none }
+  groups = groups_in(sample, related)
+  expect groups.size == plain.size and groups[0].members.count(row => row < size) * 10 >= size * 9
+}
+
+test "a large group doesn't stand for another, small or large, in columns related to its own" {
+  (from, to) = each((0, 200), (2300, 2500), (600, 3000))
+  var sample = Sample.noise(3000, 4)
+  sample.plant(0, 2400, [(0, 20.0), (1, 70.0)], 2.0)
+  sample.plant(from, to, [(2, 40.0), (3, 90.0)], 2.0)
+  groups = groups_in(sample, [["c0", "c2"], ["c1", "c3"]])
+  expect groups.map(found => found.columns.join(" ")).sorted() == ["c0 c1", "c2 c3"]
+}
