@@ -50,6 +50,11 @@ pub fn Find.has_only_columns_of(self, other: Find) -> Bool {
   @block.all(side => has_column(other.block, side.column()))
 }
 
+// Whether any of this find's columns is related to one of another's.
+pub fn Find.is_related_to(self, other: Find, grid: Grid) -> Bool {
+  @block.any(side => grid.is_related_to(side.column(), other.block))
+}
+
 // Whether two finds' sides rule out a common member. This saves looking at the records of most
 // pairs of finds.
 pub fn Find.is_apart_from(self, other: Find) -> Bool {

@@ -132,17 +132,23 @@ test "a group is reported once, and not again for each copy of its columns" {
   expect found.columns.size == width and found.members.count(row => row < size) * 10 >= size * 9
 }
 
-// In bell curves, a piece of those records is now and then reported even without any copies.
+// In bell curves, a chance piece of those records is reported in about one table of fifteen, even
+// without any copies. If pruning ignored the copies, there'd be over one for each table.
 test "the records that a group leaves behind aren't a group in the copies of its columns" {
   size = each(900, 1200, 1500)
-  var sample = Sample.noise(3000, 6, each(1..=3))
-  sample.plant(0, 3000, List.filled_by(3, column => (column, 50.0)), 15.0)
-  sample.plant(0, size, [(0, 30.0), (1, 80.0), (2, 25.0)], 2.0)
-  plain = groups_in(sample, [])
-  related = sample.add_copies(3)
-  for row in 0..3000 by 50 { sample.records[row][3] = none }
-  groups = groups_in(sample, related)
-  expect groups.size == plain.size and groups[0].members.count(row => row < size) * 10 >= size * 9
+  var pieces = 0
+  for seed in 1..=10 {
+    var sample = Sample.noise(3000, 6, seed)
+    sample.plant(0, 3000, List.filled_by(3, column => (column, 50.0)), 15.0)
+    sample.plant(0, size, [(0, 30.0), (1, 80.0), (2, 25.0)], 2.0)
+    related = sample.add_copies(3)
+    for row in 0..3000 by 50 { sample.records[row][3] = none }
+    groups = groups_in(sample, related)
+    expect groups[0].members.count(row => row < size) * 10 >= size * 9
+    pieces += groups.size - 1
+  }
+
+  expect pieces <= 3
 }
 
 test "a large group doesn't stand for another, small or large, in columns related to its own" {
@@ -152,4 +158,35 @@ test "a large group doesn't stand for another, small or large, in columns relate
   sample.plant(from, to, [(2, 40.0), (3, 90.0)], 2.0)
   groups = groups_in(sample, [["c0", "c2"], ["c1", "c3"]])
   expect groups.map(found => found.columns.join(" ")).sorted() == ["c0 c1", "c2 c3"]
+}
+
+test "of related columns, a group gets the one that it's tightest in, wherever that is" {
+  var sample = planted((_, _) => none)
+  loose = each(0, 9)
+  sample.follow(loose, 1, each(3.0, 5.0))
+  expect_only_planted(sample, [["c1", "c{loose}"]])
+}
+
+test "a column doesn't keep a group from having two that it's related to" {
+  var sample = Sample.noise(3000, 5, each(1..=3))
+  sample.plant(0, 300, List.filled_by(4, column => (column, 20.0 * F64(column + 1))), 2.0)
+  middle = each(0..4)
+  others = sample.names[..4].filter(name => name != "c{middle}")
+  groups = groups_in(sample, [[others[1], "c{middle}"], ["c{middle}", others[2]]])
+  expect groups.map(found => found.columns) == [others]
+}
+
+// Column c0 is one of 24 cities, c3 is its region of 12, and c4 is its country of 4.
+test "a group in one city, region or country is reported once, without any others" {
+  (column, label_count) = each((0, 24), (3, 12), (4, 4))
+  size = each(300, 1800)
+  var sample = Sample.noise(3000, 6)
+  sample.fill(0, size, 0, (edit rng) => 100.0 / F64(label_count) * rng.float())
+  sample.plant(0, size, [(1, 35.0)], 2.0)
+  for wider in 3..5 { sample.follow(wider, 0, 0.0) }
+  for (place, count) in [(0, 24), (3, 12), (4, 4)] { sample.categorize(place, count) }
+  [found] = groups_in(sample, [["c0", "c3", "c4"]]) else panic("there's one group")
+  expect found.columns.size == 2 and found.columns.has("c1")
+  expect found.members.count(row => row < size) * 10 >= size * 9
+  expect found.members.all(row => sample.records[row][column] == 0.0)
 }

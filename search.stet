@@ -156,7 +156,7 @@ fn Search.start_from(edit self, start: Side, leads: [Lead]) {
       continue
     }
 
-    if @were_grown(pair, rows) {
+    if not @has_rival(pair, rows) and @were_grown(pair, rows) {
       @spares.push(pair)
       continue
     }
@@ -222,6 +222,20 @@ fn Search.is_echo(edit self, find: Find, rows: [Size], others: [Find], standard:
   for other in others { @budget.spend(rows.size, times: other.block.size) }
   @budget.spend(rows.size, times: others.size)
   find.is_echo(rows, others, @grid, standard)
+}
+
+// Whether a find has half of a pair's members, in a column that's related to one of the pair's. It
+// never tried the pair's own columns, which may describe the same records better.
+fn Search.has_rival(edit self, pair: Find, rows: [Size]) -> Bool {
+  proved require pair.is_on(@grid) and are_rows(rows, @grid.record_count)
+
+  // `is_shadow` has just paid for a look at each find.
+  for at in reverse 0..@finds.size {
+    if not pair.is_related_to(@finds[at], @grid) or pair.is_apart_from(@finds[at]) { continue }
+    if @is_half_in_one(rows, [@finds[at]]) { return true }
+  }
+
+  false
 }
 
 // Where many columns rise and fall together, their pairs keep picking out the same records.
