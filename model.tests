@@ -155,6 +155,11 @@ fn parse_range(clause: Str, names: [Text]) -> Range {
   }
 }
 
+// Whether one list names two of a group's columns.
+pub fn has_related(found: Group, related: [List<Text>]) -> Bool {
+  related.any(list => list.count(name => found.columns.has(name)) >= 2)
+}
+
 fn common(a: [Size], b: [Size]) -> List<Size> { a.filter(row => b.has(row)) }
 
 // Returns the groups that have only some of this one's columns, and three quarters of its members.

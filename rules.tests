@@ -33,7 +33,7 @@ fn expect_rules(found: Group, sample: Sample, options: Options) {
   expect found.members == model.members(found.description, sample.records)
   expect model.parse("{found.description}", sample.names, sample.categories) == found.description
   expect found.members.size >= options.min_members
-  expect found.columns.size >= 2
+  expect found.columns.size >= 2 and not model.has_related(found, options.related)
   expect found.columns == sample.names.filter(name => found.columns.has(name))
   labeled = found.columns.filter(name => sample.categories.any(category => category.name == name))
   expect found.description.sets.map(set => set.name) == labeled
@@ -252,8 +252,8 @@ test "a complete search gives the answer that any larger budget would" (seed: u3
   expect_any_larger_budget(if seed % 2 == 0 { Sample.tangle(seed, 150) } else { odd_table() })
 }
 
-fn expect_any_larger_budget(sample: Sample) {
-  options = any_options()
+fn expect_any_larger_budget(sample: Sample, related: [List<Text>] = []) {
+  options = Options { ..any_options(), related }
   full = within(1 << 56, sample, options)
   expect full is :complete(_)
 
@@ -613,4 +613,101 @@ test "labels give an L the same groups as neighboring numbers do" {
   expect checked_groups(sample, Options {}).map(found => found.members)
     == as_numbers.map(found => found.members)
   expect not as_numbers.is_empty()
+}
+
+fn any_tangle(seed: Int, max_records: Size) -> Sample {
+  if seed % 2 == 0 {
+    Sample.tangle(seed, max_records)
+  } else {
+    Sample.labeled_tangle(seed, max_records)
+  }
+}
+
+// A few lists of up to three names, which may overlap.
+fn any_lists(names: [Text], seed: Int) -> List<List<Text>> {
+  var rng = random.new(seed + 3)
+  List.filled_by(rng.between(1, 4), _ => rng.sample(names, rng.below(4)))
+}
+
+test "groups keep the rules, whichever columns are related" (seed: u32) {
+  sample = any_tangle(seed, 200)
+  _ = checked_groups(sample, Options { ..any_options(), related: any_lists(sample.names, seed) })
+}
+
+test "tangled shapes give groups that the lists rule out, and others in their place" {
+  var (ruled_out, grown) = (0, 0)
+  for seed in 0..60 {
+    sample = any_tangle(seed, 200)
+    options = Options { false_alarm_rate: 1.0, related: any_lists(sample.names, seed) }
+    plain = groups_in(outcome_of(sample, Options { ..options, related: [] }))
+    if not plain.any(found => model.has_related(found, options.related)) { continue }
+    ruled_out += 1
+    grown += checked_groups(sample, options).count(found => found.columns.size >= 3)
+  }
+
+  expect ruled_out >= 15 and grown >= 5
+}
+
+test "it doesn't matter how the same relations are listed" (seed: u32) {
+  sample = any_tangle(seed, 500)
+  options = Options { ..any_options(), related: any_lists(sample.names, seed) }
+  var shuffled = copy options.related, pairs = List<List<Text>>(), rng = random.new(seed)
+  rng.shuffle(edit shuffled)
+  for edit list in shuffled {
+    rng.shuffle(edit list)
+    for at, name in list { pairs.append(list[..at].map(earlier => [name, earlier])) }
+  }
+
+  for related in [shuffled, pairs] {
+    expect outcome_of(sample, Options { ..options, related }) == outcome_of(sample, options)
+  }
+}
+
+test "lists that relate nothing change nothing, on any budget" (seed: u32) {
+  (sample, options) = (any_tangle(seed, 500), any_options())
+  related = any_lists(sample.names, seed).map(list => copy list.first_items(1))
+  expect outcome_of(sample, Options { ..options, related }) == outcome_of(sample, options)
+}
+
+test "with related columns too, a complete search gives the answer of any larger budget" (
+  seed: u32,
+) {
+  sample = any_tangle(seed, 120)
+  expect_any_larger_budget(sample, any_lists(sample.names, seed))
+}
+
+test "a group is found, however many columns are related to its own" (seed: u32) {
+  expect_found_among_copies(seed)
+}
+
+test "and where it's repeated in those columns, nothing else is reported" {
+  expect_found_among_copies(each(35, 867, 1562153900))
+}
+
+// Four of the columns are copies of others, which may be a little off, or turned into labels.
+fn expect_found_among_copies(seed: Int) {
+  var rng = random.new(seed + 1)
+  var sample = Sample.noise(1200, 8, seed)
+  var columns = List.filled_by(8, column => Size(column))
+  rng.shuffle(edit columns)
+  (size, width) = (rng.between(150, 1000), rng.between(2, 3))
+  sample.plant(0, size, columns[..width].map(column => (column, 5.0 + 90.0 * rng.float())))
+  var related = columns[..4].map(column => List.filled(1, sample.names[column]))
+  for column in columns[4..] {
+    leader = rng.below(4)
+    sample.follow(column, columns[leader], if rng.chance(0.5) { 0.0 } else { rng.float() })
+    if rng.chance(0.3) { sample.categorize(column, 20) }
+    related[leader].push(sample.names[column])
+  }
+
+  groups = groups_in(outcome_of(sample, Options { ..hardly_ever, related }))
+  expect groups[0].columns.size == width
+    and groups[0].members.count(row => row < size) * 4 >= size * 3
+  for found in groups {
+    expect not model.has_related(found, related)
+    expect found.members.count(row => row < size) * 4 >= found.members.size * 3
+  }
+
+  // A label may cut off enough records for a group, and then the wider version is reported too.
+  expect groups.size == 1 or not groups[0].description.sets.is_empty()
 }
