@@ -15,11 +15,17 @@ pub fn prune(finds: [Find], shadows: [Find], grid: Grid, standard: Standard) -> 
   proved require are_on(finds, grid) and are_on(shadows, grid)
   claim every find in result { finds.has(find) or shadows.has(find) }
 
-  var distinct = List<Find>()
+  // A find that gave way to one in related columns still accounts for its own pieces.
+  var distinct = List<Find>(), restated = List<Find>()
   for find in strongest_first(finds, grid) {
-    invariant every each in distinct { finds.has(each) }
+    invariant are_on(restated, grid) and every each in distinct { finds.has(each) }
 
-    if not repeats(find, distinct, grid, standard) { distinct.push(find) }
+    if is_piece(find, restated, grid) { continue }
+    if not repeats(find, distinct, grid, standard) {
+      distinct.push(find)
+    } else if distinct.any(other => find.is_related_to(other, grid)) {
+      restated.push(find)
+    }
   }
 
   grouped = grouped_by_column(distinct, grid)
@@ -63,6 +69,18 @@ fn repeats(find: Find, stronger: [Find], grid: Grid, standard: Standard) -> Bool
   rows = grid.rows_in(find.block)
   related = stronger.filter(other => may_account_for(other, find, rows, grid, standard))
   find.is_echo(rows, related, grid, standard.for_second_look())
+}
+
+// Whether others in the same columns have most of a find.
+fn is_piece(find: Find, others: [Find], grid: Grid) -> Bool {
+  proved require find.is_on(grid) and are_on(others, grid)
+
+  alike = others.filter(other => find.has_columns_of(other))
+  not alike.is_empty()
+    and is_most(
+      grid.count_within_any(grid.rows_in(find.block), blocks_of(alike, grid)),
+      find.size(),
+    )
 }
 
 // Whether others have under half of a find, and leave a group out of it.

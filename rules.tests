@@ -684,6 +684,10 @@ test "and where it's repeated in those columns, nothing else is reported" {
   expect_found_among_copies(each(35, 867, 1562153900))
 }
 
+test "a chance piece of a group isn't reported in a copy of its column" {
+  expect_found_among_copies(each(101035, 302661, 307934, 402601))
+}
+
 // Four of the columns are copies of others, which may be a little off, or turned into labels.
 fn expect_found_among_copies(seed: Int) {
   var rng = random.new(seed + 1)
