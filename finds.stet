@@ -117,7 +117,7 @@ pub fn Find.is_group_without(self, count: Size, standard: Standard) -> Bool {
   @tallies.all(tally => own.accepts(tally.without_members(count)))
 }
 
-pub fn Find.has_columns_of(self, other: Find) -> Bool {
+fn Find.has_columns_of(self, other: Find) -> Bool {
   @block.size == other.block.size and @has_only_columns_of(other)
 }
 

@@ -20,7 +20,7 @@ pub fn prune(finds: [Find], shadows: [Find], grid: Grid, standard: Standard) -> 
   for find in strongest_first(finds, grid) {
     invariant are_on(restated, grid) and every each in distinct { finds.has(each) }
 
-    if is_piece(find, restated, grid) { continue }
+    if is_piece(find, restated, grid, standard) { continue }
     if not repeats(find, distinct, grid, standard) {
       distinct.push(find)
     } else if distinct.any(other => find.is_related_to(other, grid)) {
@@ -71,16 +71,12 @@ fn repeats(find: Find, stronger: [Find], grid: Grid, standard: Standard) -> Bool
   find.is_echo(rows, related, grid, standard.for_second_look())
 }
 
-// Whether others in the same columns have most of a find.
-fn is_piece(find: Find, others: [Find], grid: Grid) -> Bool {
-  proved require find.is_on(grid) and are_on(others, grid)
+// Whether a find only repeats stronger ones that have all of its columns.
+fn is_piece(find: Find, stronger: [Find], grid: Grid, standard: Standard) -> Bool {
+  proved require find.is_on(grid) and are_on(stronger, grid)
 
-  alike = others.filter(other => find.has_columns_of(other))
-  not alike.is_empty()
-    and is_most(
-      grid.count_within_any(grid.rows_in(find.block), blocks_of(alike, grid)),
-      find.size(),
-    )
+  wholes = stronger.filter(other => find.has_only_columns_of(other))
+  not wholes.is_empty() and repeats(find, wholes, grid, standard)
 }
 
 // Whether others have under half of a find, and leave a group out of it.

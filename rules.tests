@@ -685,7 +685,7 @@ test "and where it's repeated in those columns, nothing else is reported" {
 }
 
 test "a chance piece of a group isn't reported in a copy of its column" {
-  expect_found_among_copies(each(101035, 302661, 307934, 402601))
+  expect_found_among_copies(each(101035, 110537, 302661, 307934, 402601))
 }
 
 // Four of the columns are copies of others, which may be a little off, or turned into labels.
