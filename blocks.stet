@@ -127,6 +127,10 @@ pub fn without_column(block: [Side], column: Size) -> Block {
 
 pub spec fn has_own_columns(sides: [Side]) -> Bool { sides.all_distinct(side => side.column()) }
 
+pub spec fn have_same_columns(a: [Side], b: [Side]) -> Bool {
+  a.map(side => side.column()) == b.map(side => side.column())
+}
+
 pub spec fn is_part_of(part: Side, whole: Side) -> Bool {
   part.column() == whole.column() and match whole {
     :span(span) => part is :span(inner) and span.first <= inner.first <= inner.last <= span.last

@@ -2,7 +2,7 @@
 
 must not panic
 
-import ./blocks { Block, has_column }
+import ./blocks { Block, has_column, have_same_columns }
 import ./grid { Grid }
 import ./independence { Count, Standard, Tally, is_large, least_density }
 import ./proofs/lists { are_rows }
@@ -52,6 +52,8 @@ pub fn Find.has_only_columns_of(self, other: Find) -> Bool {
 
 // Whether any of this find's columns is related to one of another's.
 pub fn Find.is_related_to(self, other: Find, grid: Grid) -> Bool {
+  proved require @is_on(grid) and other.is_on(grid)
+
   @block.any(side => grid.is_related_to(side.column(), other.block))
 }
 
@@ -124,7 +126,24 @@ fn Find.has_columns_of(self, other: Find) -> Bool {
 // The claims are written in these terms.
 
 pub spec fn Find.is_on(self, grid: Grid) -> Bool {
-  grid.is_block(@block) and grid.is_block(@core) and grid.has_sides(@reach) and @has_one_size()
+  grid.is_block(@block)
+    and grid.is_block(@core)
+    and grid.has_sides(@reach)
+    and @has_one_size()
+    and @is_allowed(grid)
+}
+
+// Whether a find has no two related columns, and its core has no others.
+pub spec fn Find.is_allowed(self, grid: Grid) -> Bool {
+  opaque
+
+  grid.are_unrelated(@block) and have_same_columns(@block, @core)
+}
+
+pub spec fn Find.columns(self) -> [Size] {
+  opaque
+
+  @block.map(side => side.column())
 }
 
 pub spec fn are_on(finds: [Find], grid: Grid) -> Bool {

@@ -5,7 +5,9 @@ must not panic
 part proofs/grid
 
 import ./bins { is_finite }
-import ./blocks { Block, Side, Span, Subset, has_own_columns, is_part_of, subsets_of }
+import ./blocks {
+  Block, Side, Span, Subset, has_own_columns, have_same_columns, is_part_of, subsets_of,
+}
 import ./categories { Category, has_known_labels, is_as_declared, is_declared_label }
 import ./column { Column, bin_in, count_below, is_bin_of, is_label_of }
 import ./description { Description, LabelSet, Range }
@@ -28,9 +30,10 @@ const large_baseline = 0.8
 pub type Grid {
   pub readonly record_count: Count,
   pub readonly columns: List<Column>,
-  relations: Relations,
+  pub readonly relations: Relations,
 }
   claim every column in @columns { column.bin_at.size == @record_count }
+  claim @relations.column_count() == @columns.size
 
 pub fn Grid.new(
   names: [Text],
@@ -40,10 +43,11 @@ pub fn Grid.new(
   related: [List<Text>] = [],
 ) -> Grid {
   require parts >= 1, records.size <= max_records
-  proved require are_records_of(names, records) and are_lists_of(names, related)
+  proved require are_records_of(names, records)
+  proved require names.all_distinct(name => name) and are_lists_of(names, related)
   proved require every category in categories { has_known_labels(names, records, category) }
   claim result.names() == names and result.is_of(records)
-  claim result.follows_categories(categories)
+  claim result.follows_categories(categories) and result.relations.are_of(names, related)
 
   var columns = List<Column>()
   for at, name in names {
@@ -59,6 +63,9 @@ pub fn Grid.new(
 
 // Whether a column is related to one of a block's.
 pub fn Grid.is_related_to(self, column: Size, block: [Side]) -> Bool {
+  proved require column < @columns.size and @has_sides(block)
+  claim result == not @is_unrelated_to(column, block)
+
   block.any(side => @relations.has(column, side.column()))
 }
 
@@ -322,6 +329,7 @@ pub fn Grid.count_within_any(self, rows: [Size], blocks: [Block]) -> Int {
 // Labels have no neighbors, so the two also need the same ones.
 pub fn Grid.touch(self, a: [Side], b: [Side]) -> Bool {
   proved require @has_sides(a) and @has_sides(b)
+  claim if result { have_same_columns(a, b) }
 
   if a.map(side => side.column()) != b.map(side => side.column()) { return false }
   var faces = 0
@@ -688,6 +696,19 @@ pub spec fn Grid.has_sides(self, sides: [Side]) -> Bool {
 // Whether these are sides in two or more different columns.
 pub spec fn Grid.is_block(self, sides: [Side]) -> Bool {
   sides.size >= 2 and @has_sides(sides) and has_own_columns(sides)
+}
+
+pub spec fn Grid.is_unrelated_to(self, column: Int, sides: [Side]) -> Bool {
+  every side in sides {
+    not @relations.relates(column, side.column()) and not @relations.relates(side.column(), column)
+  }
+}
+
+// Whether no two sides are in related columns.
+pub spec fn Grid.are_unrelated(self, sides: [Side]) -> Bool {
+  opaque
+
+  every side in sides { @is_unrelated_to(side.column(), sides) }
 }
 
 pub spec fn Grid.has_value(self, row: Int, column: Size) -> Bool {

@@ -216,10 +216,12 @@ fn Search.moved_subset(edit self, block: [Side], subset: Subset, density: F64) -
 // there's a hint of, in each column in turn, and leaves it to fitting to weed them out.
 fn Search.with_hints(edit self, take block: Block, aim: Aim) -> Block {
   proved require @grid.is_block(block)
-  claim if succeeds { @grid.is_block(result) and result.size == (old block).size }
+  claim if succeeds {
+    @grid.is_block(result) and have_same_columns(result, old block)
+  }
 
   for at in 0..block.size {
-    invariant @grid.is_block(block) and block.size == (old block).size
+    invariant @grid.is_block(block) and have_same_columns(block, old block)
 
     :subset(subset) = block[at] else continue
     census = @census_across(block, subset.column)
@@ -236,7 +238,9 @@ fn Search.with_hints(edit self, take block: Block, aim: Aim) -> Block {
 // subset may only show once another has its own.
 fn Search.with_label_fringes(edit self, take block: Block) -> Block {
   proved require @grid.is_block(block)
-  claim if succeeds { @grid.is_block(result) and result.size == (old block).size }
+  claim if succeeds {
+    @grid.is_block(result) and have_same_columns(result, old block)
+  }
 
   for _ in 0..min(subsets_of(block).size, 2) {
     for at in 0..block.size {

@@ -91,7 +91,7 @@ fn is_lost(find: Find, others: [Find], grid: Grid, standard: Standard) -> Bool {
 
 // Sharing members isn't enough, since a record may belong to unrelated groups.
 fn may_account_for(other: Find, find: Find, rows: [Size], grid: Grid, standard: Standard) -> Bool {
-  proved require other.is_on(grid) and are_rows(rows, grid.record_count)
+  proved require find.is_on(grid) and other.is_on(grid) and are_rows(rows, grid.record_count)
 
   // A find may lie wholly within a simpler one, since it has a column that the other lacks.
   if other.is_simpler_than(find) or other.is_apart_from(find) { return false }
@@ -108,7 +108,7 @@ fn may_account_for(other: Find, find: Find, rows: [Size], grid: Grid, standard: 
 
 // A group shows again in the columns that are related to its own, since it can't take those too.
 fn may_restate(find: Find, rows: [Size], other: Find, grid: Grid) -> Bool {
-  proved require other.is_on(grid) and are_rows(rows, grid.record_count)
+  proved require find.is_on(grid) and other.is_on(grid) and are_rows(rows, grid.record_count)
 
   columns = find.block.map(side => side.column())
   columns.all(column => has_column(other.block, column) or grid.is_related_to(column, other.block))
@@ -193,7 +193,7 @@ fn grouped_by_column(finds: [Find], grid: Grid) -> List<BitSet> {
 }
 
 fn grouped_in(column: Size, finds: [Find], grid: Grid) -> BitSet {
-  proved require are_on(finds, grid)
+  proved require are_on(finds, grid) and column < grid.columns.size
   claim have_values(result, column, grid)
 
   var rows = BitSet.new()

@@ -14,7 +14,8 @@ must not panic
 part label_search
 
 import ./blocks {
-  Block, Side, Span, Subset, has_column, spans_of, subsets_of, with_side, without_column,
+  Block, Side, Span, Subset, has_column, have_same_columns, spans_of, subsets_of, with_side,
+  without_column,
 }
 import ./budget { Budget, OutOfSteps }
 import ./finds { Find, are_on, blocks_of, is_most, reaches_of }
@@ -112,7 +113,9 @@ type Lead { side: Side, aim: Aim, members: Count, surprise: F64 }
 
 spec fn are_leads(leads: [Lead], block: [Side], grid: Grid) -> Bool {
   every lead in leads {
-    grid.has_side(lead.side) and not has_column(block, lead.side.column())
+    grid.has_side(lead.side)
+      and not has_column(block, lead.side.column())
+      and grid.is_unrelated_to(lead.side.column(), block)
   }
 }
 
@@ -171,6 +174,7 @@ fn Search.start_from(edit self, start: Side, leads: [Lead]) {
 fn Search.new_pair(edit self, start: Side, lead: Lead) -> Find? {
   proved require @grid.has_side(start) and @grid.has_side(lead.side)
   proved require start.column() != lead.side.column()
+  proved require @grid.is_unrelated_to(lead.side.column(), [start])
   claim if succeeds and result is some(pair) { @is_sound(pair) }
 
   seed = with_side([start], lead.side)
@@ -306,7 +310,7 @@ fn Search.grow(edit self, take find: Find) {
 // The column that keeps the most members goes first, so that a group has all of its own columns
 // before it's narrowed to its overlap with another.
 fn Search.extend(edit self, block: [Side], aims: [Aim]) -> Find? {
-  proved require @grid.is_block(block)
+  proved require @grid.is_block(block) and @grid.are_unrelated(block)
   claim if succeeds and result is some(find) { @is_sound(find) and find.block.size > block.size }
 
   for lead in @leads_from(block, aims).sorted_by(lead => (lead.aim is :crowded, -lead.members)) {
@@ -368,7 +372,7 @@ fn Search.spans_in(self, histogram: Histogram, aim: Aim) -> List<Span> {
 
 // Fits a block to the records around it. Returns none unless every column then meets the standard.
 fn Search.fit(edit self, take block: Block, aim: Aim) -> Find? {
-  proved require @grid.is_block(block)
+  proved require @grid.is_block(block) and @grid.are_unrelated(block)
   claim if succeeds and result is some(find) {
     @is_sound(find) and find.block.size == (old block).size
   }
@@ -425,11 +429,11 @@ fn Search.is_crowded(edit self, block: [Side], standard: Standard) -> Bool {
 fn Search.settle(edit self, take block: Block, aim: Aim) -> Block? {
   proved require @grid.is_block(block)
   claim if succeeds and result is some(moved) {
-    @grid.is_block(moved) and moved.size == (old block).size
+    @grid.is_block(moved) and have_same_columns(moved, old block)
   }
 
   for round in 0..max_fitting_rounds {
-    invariant @grid.is_block(block) and block.size == (old block).size
+    invariant @grid.is_block(block) and have_same_columns(block, old block)
 
     var has_moved = false
     for at in 0..block.size {
@@ -492,7 +496,9 @@ fn Search.without_lump(edit self, histogram: Histogram, span: Span) -> Span {
 // Crowded cells leave out a few members in each column, which adds up over many columns.
 fn Search.widen(edit self, take block: Block) -> Block {
   proved require @grid.is_block(block)
-  claim if succeeds { @grid.is_block(result) and result.size == (old block).size }
+  claim if succeeds {
+    @grid.is_block(result) and have_same_columns(result, old block)
+  }
 
   for at in 0..block.size {
     :span(span) = block[at] else continue
@@ -506,6 +512,7 @@ fn Search.widen(edit self, take block: Block) -> Block {
 
 fn Search.measure(edit self, block: Block, core: Block) -> Find {
   proved require @grid.is_block(block) and @grid.is_block(core)
+  proved require @grid.are_unrelated(block) and have_same_columns(block, core)
   claim if succeeds {
     result.is_on(@grid) and result.is_true_to(@grid) and result.block == block
   }

@@ -13,10 +13,10 @@ import ./description
 import ./grid { Grid, are_records_of, described_as_declared }
 import ./group
 import ./independence { Standard, max_records }
-import ./joining { groups_of, join }
+import ./joining { groups_of, join, names_are_apart }
 import ./overlaps { is_explained, without_explained }
 import ./pruning { prune }
-import ./related { are_lists_of }
+import ./related { are_lists_of, has_no_related }
 import ./search { Findings, search }
 
 pub type Category = categorical.Category
@@ -108,6 +108,10 @@ pub fn find_groups(names: [Text], records: [List<F64?>], options: Options = Opti
     every found in groups { is_as_declared(found.description, options.categories) }
   }
 
+  claim if succeeds and result is :complete(groups) | :cut_short(groups) {
+    every found in groups { has_no_related(found.columns, options.related) }
+  }
+
   // Whatever the margin for a large group, no smaller one gets it.
   claim if succeeds and result is :complete(groups) | :cut_short(groups) {
     every found in groups {
@@ -146,6 +150,10 @@ pub fn find_groups(names: [Text], records: [List<F64?>], options: Options = Opti
   joined = groups_of(chains, cells, names, records, standard)
   prove every found in joined { is_as_declared(found.description, options.categories) } by {
     described_as_declared(cells, found.description, options.categories)
+  }
+
+  prove every found in joined { has_no_related(found.columns, options.related) } by {
+    names_are_apart(found, names, cells.relations, options.related)
   }
 
   groups = without_explained(joined.filter(found => found.members.size >= options.min_members))
