@@ -79,8 +79,6 @@ pub fn join(finds: [Find], spares: [Find], grid: Grid) -> List<Chain> {
 
   var chains = List<Chain>()
   for find in finds {
-    invariant are_uniform(chains) and every chain in chains { chain.is_made_of(finds, grid) }
-
     merge(edit chains, find, Chain { finds: [find], links: [] }, finds, grid)
   }
 

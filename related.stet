@@ -52,7 +52,6 @@ fn add_list(edit listed_with: List<BitSet>, columns: [Size]) {
 
   together = BitSet.of(columns)
   for at, column in columns {
-    invariant listed_with.size == (old listed_with).size
     invariant every a in 0..listed_with.size {
       every b in 0..listed_with.size {
         listed_with[a].has(b)

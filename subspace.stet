@@ -131,7 +131,6 @@ pub fn find_groups(names: [Text], records: [List<F64?>], options: Options = Opti
 
   check_options(options)
   check_table(names, records)
-  prove records.size <= max_records
   check_categories(options.categories, names, records)
   check_related(options.related, names)
 

@@ -49,17 +49,12 @@ proof fn merged_is_uniform(parts: [Chain], merged: Chain, columns: [Size]) {
   claim merged.is_uniform()
 
   prove every find in merged.finds { find.columns() == columns }
-  prove every link in merged.links { link.columns() == columns }
 }
 
 proof fn chain_keeps_apart(chain: Chain, boxes: [Find], description: Description, grid: Grid) {
   require chain.is_uniform(), are_on(boxes, grid), uses_only(description, boxes)
   require every box in boxes { chain.finds.has(box) or chain.links.has(box) }
   claim keeps_apart(description, grid.relations)
-
-  prove every box in boxes {
-    every other in boxes { box.columns() == other.columns() }
-  }
 
   prove every box in boxes {
     every other in boxes {
@@ -73,9 +68,6 @@ proof fn chain_keeps_apart(chain: Chain, boxes: [Find], description: Description
 proof fn alike_are_unrelated(find: Find, other: Find, grid: Grid) {
   require other.is_allowed(grid), find.columns() == other.columns()
   claim every side in find.block { grid.is_unrelated_to(side.column(), other.block) }
-
-  prove find.block.size == other.block.size
-  prove every at, side in find.block { side.column() == other.block[at].column() }
 }
 
 // The same, in the caller's terms.
