@@ -53,6 +53,13 @@ None.
 - A box that has three quarters of its members in stronger boxes of the same columns is dropped.
 - A box is also dropped if, for each of its ranges, a simpler box that holds three quarters of it
   has more than `1 / min_density` of its own members in that range.
+- A group that shows in several related columns is reported with the one that makes it strongest. A
+  weaker version is dropped if it has half of the stronger one's members, and those that only it has
+  wouldn't be a group. A box that's dropped like that still rules out its own pieces.
+- Records that a group gathers in one column count as gathered in the columns related to it, so what
+  they leave behind there is no more a group than in its own. Records that only agree in related
+  columns aren't a group, so they don't count as leaving anything behind.
+- Relating columns doesn't lower the evidence that a group needs, though fewer pairs are tried.
 - Cells that meet only at a corner, or across an empty stretch of a column, don't touch.
 - On a coarse scale, such as ratings, values one step apart do touch, even with a few others between
   them. The step is the commonest distance between common values, or else the smallest distance.

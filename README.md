@@ -52,8 +52,9 @@ The strongest groups come first.
 `find_groups` fails with a `Problem` if a name is repeated, a record has the wrong size, a value is
 infinite, an option is out of range or there are over three billion records. It also fails if
 `categories` has a name that isn't a column or is given twice, a column lists a label twice, or an
-entry there is neither missing nor the position of a label. Its third argument is optional, as in
-`subspace.Options { min_members: 50 }`.
+entry there is neither missing nor the position of a label. And it fails, giving the name, if a list
+in `related` has a name that isn't a column, or has the same name twice. Its third argument is
+optional, as in `subspace.Options { min_members: 50 }`.
 
 | Option | Default | What it sets |
 |-|-|-|
@@ -63,6 +64,7 @@ entry there is neither missing nor the position of a label. Its third argument i
 | `resolution` | √records, from 4 to 50 | A bin holds at most one part in this many of a column's values, and of their spread. With only ten or so records to a bin, even a large group can be missed. |
 | `max_steps` | 10 billion | The search's budget. A step looks at one value or one cell. Binning, pruning and listing members aren't counted. |
 | `categories` | none | The columns whose entries stand for labels, each by its name and with its list of labels. |
+| `related` | none | Lists of the names of [columns that go together](#related-columns). No group has two columns that one list names. |
 
 ### Large groups
 A group that has most of the table makes the prediction itself, so it can't be much denser. Take its
@@ -164,13 +166,31 @@ everywhere else. So a label also has to stand out once the grouped records of ot
 aside. In two columns of yes and no, that usually leaves one of "both yes" and "both no", and it's
 the smaller.
 
+### Related columns
+If you already know that some columns go together, the groups that say so only bury the others. List
+those columns, and no group will have two that one list names:
+
+```stet
+options = subspace.Options { related: [["weight", "bmi"], ["city", "region", "country"]] }
+```
+They may be numbers, categories or a mix. A column may be in several lists, and that doesn't relate
+the others to each other: with `["height", "weight"]` and `["weight", "bmi"]`, a group may still
+have height and bmi. A list with fewer than two names relates nothing. The order of the lists, and
+of their names, doesn't matter.
+
+Each of the columns can still be in a group with others. Records that agree on weight, bmi and age
+are reported with age and one of the first two, whichever makes the stronger group. They can be
+reported once with each if the two only go together loosely, or if one is a category whose labels
+cut off some of the records. Records that only agree on weight and bmi aren't reported.
+
 ## How it works
 1. Each column is divided into bins with round edges (bins.stet), or has a bin for each label.
 2. From each bin, it looks for crowded cells in every other column, and joins those that touch. It
    then adds one column at a time, while the group is denser than it would be with that column
    shuffled, and by more than chance. A first pass looks for large groups in the same way, from the
    peaks of each column (search.stet). In a column of categories it picks the crowded labels, after
-   a survey of which ones are only left over (label_search.stet).
+   a survey of which ones are only left over (label_search.stet). It never tries a column beside
+   one that it's related to (related.stet).
 3. It drops groups that repeat stronger ones, are only the overlap of simpler ones, or are only
    what a large group leaves behind (pruning.stet).
 4. Groups that touch in the same columns become one (joining.stet).
@@ -179,12 +199,13 @@ the smaller.
 The search is greedy, so `:complete` means that it finished, and not that no other group exists. A
 group has to show in some pair of its columns, and needs a few dozen records to stand out from
 chance. Many columns that rise and fall together give a few dozen overlapping groups and use up the
-budget quickly, and even a column and its copy can give dozens. Keep just one of them. Remove
-records that were entered twice too, since copies pass for groups. In bell-shaped or skewed columns,
-the records outside a large group can be reported as a group too. Now and then a cell that's thin by
-chance cuts a range in two, and a piece of a group is reported beside it. Beside a large group, a
-small one that shares two of its columns can be reported again without its others. And where three
-groups share columns of categories, one of them now and then gets labels that don't belong to it.
+budget quickly, and even a column and its copy can give dozens. List them in
+[`related`](#related-columns), or keep just one of them. Remove records that were entered twice,
+since copies pass for groups. In bell-shaped or skewed columns, the records outside a large group
+can be reported as a group too. Now and then a cell that's thin by chance cuts a range in two, and a
+piece of a group is reported beside it. Beside a large group, a small one that shares two of its
+columns can be reported again without its others. And where three groups share columns of
+categories, one of them now and then gets labels that don't belong to it.
 
 On one core, 10,000 records of forty columns take about 0.3 s, and a million take 12 s and about
 1 GB with the records. Time grows with the square of the number of columns, so 2,000 records of a
@@ -193,7 +214,11 @@ thousand take about three minutes. Each group that's found also takes a few pass
 Categories cost little unless they have thousands of labels. On a slower machine, 100,000 records of
 forty columns take 1 s. They take 4 s if ten of the columns have from 2 to 10,000 labels or one for
 each record, and 9 s if nine of those have 8,000. A column that another determines gives a group for
-each of its labels, and a thousand of those take half a minute.
+each of its labels, and a thousand of those take half a minute, unless the two are `related`.
+
+A group is grown again from each pair of columns that could describe it, so long lists in `related`
+cost time. With 100,000 records of forty columns, a group of four takes 6 s in place of 1 s if each
+of its columns is in a list of ten. With a million records, that uses up the default budget.
 
 ## What's proved, and what isn't
 The rules are in NOTES.md. These are proved for every call of `find_groups`:
@@ -206,6 +231,8 @@ The rules are in NOTES.md. These are proved for every call of `find_groups`:
   column of categories never gets a range.
 - A group has at least `min_members` members and two columns. Its `columns` are those that its
   description uses, and each range and set has its column's name.
+- No group has two columns that one list in `related` names, even if the search was cut short. The
+  search takes two columns as related exactly when one list names both.
 - A group has more members than it would on average if any one of its columns were shuffled among
   the records that have a value there. Its `density` is the least of those ratios, as a float. It's
   at least `min_density`, or for a large group at least the margin above. This and the two minimums
@@ -231,6 +258,10 @@ ever found, so much is only tested:
   their records, or one with soft edges that has to stay one. Where narrower groups and missing
   values cut into a group, nearly half of its records have to be reported, and all but a few dozen
   of those that lack no value.
+- **A group is still found among related columns.** Generated tables have one whose columns have
+  copies, as numbers or as labels. Which of the copies it gets has hand-picked examples
+  (related.tests). On generated tables, **it doesn't matter how the same relations are listed,** and
+  lists that relate nothing change nothing.
 - **Raising `min_members`** from 10 keeps every group that's large enough, on generated tables.
 - **Noise.** Generated tables of independent columns, even sharply peaked ones, give no groups at a
   `false_alarm_rate` of one in a million, and 500 fixed ones stay within the rate at 0.01 and 0.1.
