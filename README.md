@@ -227,23 +227,26 @@ The rules are in NOTES.md. These are proved for every call of `find_groups`:
 - A group's members are exactly the records that fit its description, and a missing value never
   satisfies a range or fits a set. A record fits a set exactly when its entry is the position of one
   of the set's labels.
-- Each label of a set is at its own position in the list that was given for that column, and a
-  column of categories never gets a range.
+- Each label of a set has the text and the position that it was given in `categories`, and a column
+  of categories never gets a range.
 - A group has at least `min_members` members and two columns. Its `columns` are those that its
   description uses, and each range and set has its column's name.
-- No group has two columns that one list in `related` names, even if the search was cut short. The
-  search takes two columns as related exactly when one list names both.
+- No group has two columns that one list in `related` names, even if the search was cut short. Two
+  columns only count as related if one list names both.
 - A group has more members than it would on average if any one of its columns were shuffled among
   the records that have a value there. Its `density` is the least of those ratios, as a float. It's
-  at least `min_density`, or for a large group at least the margin above. This and the two minimums
-  are checked on every call, before a group is reported. A single box that the search accepted is
-  proved to pass that check, unless it has too few members.
-- No group that's returned is explained by the others, as rule 4 defines it. This is checked on
-  every call too, after joining, and that check is proved to drop nothing else.
+  at least `min_density`, or for a large group at least the margin above. A group's density, size
+  and number of columns are checked on every call, before it's reported. A single box that the
+  search accepted is proved to pass that check, unless it has too few members.
+- No group is just the overlap of reported groups that each have only some of its columns (rule 4).
+  This is checked on every call too, as the last step, and that step is proved to drop nothing else.
+  The earlier steps that drop groups are only tested. If a column of one group is `related` to a
+  column of another, their overlap can't have both, and may still be reported.
 - The search has one budget, of `max_steps`, and the outcome is `:cut_short` exactly when that
   refused a step.
-- Whenever the search has the grid list or count some records, it has just paid at least a step for
-  each. The proof doesn't stop one payment from being used for several such calls.
+- Before the search lists or counts some records, it pays at least a step for each. The proof
+  doesn't stop one payment from covering several such passes, so `max_steps` isn't proved to limit
+  the work.
 
 The proofs assume that Stet's libraries do what they say. They'd all still hold if no group were
 ever found, so much is only tested:
@@ -251,7 +254,8 @@ ever found, so much is only tested:
   found with at least three quarters of its records. Others have a group on a coarse scale, far from
   the other records, with up to nine tenths of the table, or with sets whose labels have to be found
   exactly. Harder shapes have hand-picked examples, as do labels that are left over or gather in
-  different places (sets.tests).
+  different places (sets.tests). Groups can still be missed where several fill most of the table in
+  the same columns, or where one is close to a larger one. REVIEWS.md has examples.
 - **Each label earns its place,** by Fisher's exact test, and **it doesn't matter how the labels are
   listed,** on generated tables.
 - **Which of two groups replaces the other.** Generated tables have two groups that share most of
