@@ -27,8 +27,8 @@ pub fn Sample.noise(record_count: Size, column_count: Size, seed: Int = 1) -> Sa
 
 // Ten columns of whole numbers. Each cell gets the next x of a fixed sequence, and is x mod 100
 // unless `cell` gives a value for its row and column.
-pub fn table_of(record_count: Size, cell: fn(Int, Int, Int) -> Int?) -> Sample {
-  var sample = Sample.noise(record_count, 10), x = 1
+pub fn table_of(record_count: Size, cell: fn(Int, Int, Int) -> Int?, start: Int = 1) -> Sample {
+  var sample = Sample.noise(record_count, 10), x = start
   for row in 0..record_count {
     for column in 0..10 {
       x = 48271 * x % 2147483647
