@@ -1,5 +1,6 @@
 // Groups that are plain to see have to be found, whatever else the table has, and only once.
 
+import random
 import ./samples { Sample, table_of }
 import ./subspace { Group, Options, find_groups }
 
@@ -27,4 +28,19 @@ test "a large group in skewed columns is found in a large table" {
   })
 
   expect are_found(groups_in(sample), 0, 21_000)
+}
+
+// Each range has up to a fifth of the other records, as README.md allows, and is a peak.
+test "a large group is found wherever it is in skewed columns" (seed: u32) {
+  var rng = random.new(Int(seed) + 1)
+  var sample = Sample.noise(12_000, 2, seed)
+  size = rng.between(5000, 10_500)
+  for column in 0..2 {
+    start = if column == 0 { 150.0 + 150.0 * rng.float() } else { 200.0 * rng.float().powi(3) }
+    width = min(20.0 * (start / 100.0).exp(), 100.0) * (0.5 + 0.5 * rng.float())
+    sample.fill(0, size, column, (edit values) => start + width * values.float())
+    sample.fill(size, 12_000, column, (edit values) => -100.0 * (1.0 - values.float()).ln())
+  }
+
+  expect are_found(groups_in(sample), 0, size)
 }
