@@ -41,6 +41,8 @@ None.
   by more than chance. That holds even if the large group is short of its margin.
 - The records that other groups leave behind are only a group if they really are gathered: a range
   has three quarters of them, or 95% if they're short of `min_density`, or it stands out among them.
+- An *island* is a box that would gain at most a tenth more members if any one range were a quarter
+  wider on each side. Only other islands can leave one behind.
 - A range takes in a cell at its edge if candidates are three times as common there as in the rest
   of the column. So a group with soft edges loses a few of its records.
 - A narrower group replaces a simpler one only if the members that it leaves out wouldn't be a group

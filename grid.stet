@@ -23,6 +23,9 @@ const fringe_density = 3.0
 // Past the fringe, an edge is soft for as long as it's this many times as dense.
 const soft_edge_density = 1.5
 
+// A span's edges are sharp if its flanks have at most this many records for each of its own.
+const flank_share = 0.1
+
 // A large group is hardly above the prediction, so chance would cut off its ends if they had to
 // reach all of it. This share of it is still well above the rest of the column.
 const large_baseline = 0.8
@@ -553,6 +556,29 @@ fn Grid.is_fringe(self, histogram: Histogram, bin: Size, core: Tally) -> Bool {
 
   cell = @tally(histogram, Span { column: histogram.column, first: bin, last: bin })
   cell.outdoes_rest(core, fringe_density)
+}
+
+// Whether the histogram's records end where a span does, with few of them on its flanks.
+pub fn Grid.has_sharp_edges(self, histogram: Histogram, span: Span) -> Bool {
+  proved require @could_have(histogram) and @has_span(span) and span.column == histogram.column
+
+  (inside, flanked) = (@tally(histogram, span), @tally(histogram, @with_flanks(span)))
+  F64(flanked.members - inside.members) <= flank_share * F64(inside.members)
+}
+
+// Widens a span by a quarter of its width on each side, and at least by a cell that touches it.
+fn Grid.with_flanks(self, span: Span) -> Span {
+  proved require @has_span(span)
+  claim @has_span(result) and result.column == span.column
+
+  scale = @columns[span.column].scale
+  limit = 1.25 * scale.width(span.first, span.last)
+  var (first, last) = (span.first, span.last)
+  if scale.bins[first].touches_previous { first -= 1 }
+  if scale.bins.get(last + 1) is some(next) and next.touches_previous { last += 1 }
+  while first > 0 and scale.width(first - 1, span.last) < limit { first -= 1 }
+  while last + 1 < scale.bins.size and scale.width(span.first, last + 1) < limit { last += 1 }
+  Span { ..span, first, last }
 }
 
 // Widens a span for as long as the histogram's records keep thinning out on either side of it.

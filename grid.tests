@@ -77,6 +77,13 @@ test "a fringe takes in the cells that stand out from the rest of the column" {
   expect sample_grid().with_fringe(histogram, x(4, 5)) == x(3, 5)
 }
 
+test "flanks are a quarter as wide as their span, or one cell, but don't cross an empty stretch" {
+  values = List.filled_by(40, row => F64(if row < 30 { row } else { row + 50 }))
+  grid = Grid.new(["x"], values.map(value => List.filled(1, some(value))), 100)
+  expect grid.with_flanks(x(10, 20)) == x(8, 22) and grid.with_flanks(x(0, 1)) == x(0, 2)
+  expect grid.with_flanks(x(19, 29)) == x(17, 29)
+}
+
 test "a block holds the records that fit its ranges" (pairs: List<(i8?, i8?)>, picks: [u8; 4]) {
   records = pairs.map(((a, b)) => [a, b].map(value => value.map(n => F64(n) / 3.0)))
   grid = Grid.new(["x", "y"], records, 4)

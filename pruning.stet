@@ -29,7 +29,8 @@ pub fn prune(finds: [Find], shadows: [Find], grid: Grid, standard: Standard) -> 
   }
 
   grouped = grouped_by_column(distinct, grid)
-  var tight = distinct.filter(find => not has_left_over(find, grouped, grid, standard))
+  on_islands = grouped_by_column(distinct.filter(find => is_island(find, grid)), grid)
+  var tight = distinct.filter(find => not is_left_behind(find, grouped, on_islands, grid, standard))
 
   // A find that was left over no longer stands for others, as when a group took in one such range.
   if tight.size < distinct.size {
@@ -37,7 +38,7 @@ pub fn prune(finds: [Find], shadows: [Find], grid: Grid, standard: Standard) -> 
       invariant every each in tight { finds.has(each) or shadows.has(each) }
 
       if not is_lost(find, tight, grid, standard) { continue }
-      if not has_left_over(find, grouped, grid, standard) { tight.push(find) }
+      if not is_left_behind(find, grouped, on_islands, grid, standard) { tight.push(find) }
     }
   }
 
@@ -153,10 +154,37 @@ fn implies(find: Find, side: Side, grid: Grid, standard: Standard) -> Bool {
     and not is_denser(find.size(), grid.rows_in(find.block + [side]).size, standard.min_density)
 }
 
+// Whether a find is only what others leave behind. Those may be what it leaves behind itself, so an
+// island also has to pass for what just the other islands leave.
+fn is_left_behind(
+  find: Find,
+  grouped: [BitSet],
+  on_islands: [BitSet],
+  grid: Grid,
+  standard: Standard,
+) -> Bool {
+  proved require find.is_on(grid)
+    and are_by_column(grouped, grid)
+    and are_by_column(on_islands, grid)
+
+  has_left_over(find, grouped, grid, standard)
+    and (not is_island(find, grid) or has_left_over(find, on_islands, grid, standard))
+}
+
+// Whether a find's records end where its ranges do. What a group leaves behind carries on into that
+// group's ranges.
+fn is_island(find: Find, grid: Grid) -> Bool {
+  proved require find.is_on(grid)
+
+  spans_of(find.block).all(span => {
+    candidates = grid.rows_in(without_column(find.block, span.column))
+    grid.has_sharp_edges(grid.histogram(candidates, span.column), span)
+  })
+}
+
 // The search has already left out the labels that are only left over.
 fn has_left_over(find: Find, grouped: [BitSet], grid: Grid, standard: Standard) -> Bool {
-  proved require find.is_on(grid) and grouped.size == grid.columns.size
-  proved require every column, rows in grouped { have_values(rows, column, grid) }
+  proved require find.is_on(grid) and are_by_column(grouped, grid)
 
   spans_of(find.block).any(span => is_left_over(find, span, grouped[span.column], grid, standard))
 }
@@ -186,8 +214,7 @@ fn is_left_over(find: Find, span: Span, grouped: BitSet, grid: Grid, standard: S
 // Returns, for each column, the records that some find gathers in it, or in a related one.
 fn grouped_by_column(finds: [Find], grid: Grid) -> List<BitSet> {
   proved require are_on(finds, grid)
-  claim result.size == grid.columns.size
-  claim every column, rows in result { have_values(rows, column, grid) }
+  claim are_by_column(result, grid)
 
   List.filled_by(grid.columns.size, column => grouped_in(column, finds, grid))
 }
@@ -239,6 +266,11 @@ spec fn are_outside(rows: BitSet, span: Span, grid: Grid) -> Bool {
         and not grid.is_in(row, :span(span))
     }
   }
+}
+
+spec fn are_by_column(grouped: [BitSet], grid: Grid) -> Bool {
+  grouped.size == grid.columns.size
+    and every column, rows in grouped { have_values(rows, column, grid) }
 }
 
 spec fn have_values(rows: BitSet, column: Size, grid: Grid) -> Bool {
