@@ -44,3 +44,35 @@ test "a large group is found wherever it is in skewed columns" (seed: u32) {
 
   expect are_found(groups_in(sample), 0, size)
 }
+
+// Each run has `size` records, whose c1 and c2 start at its corner.
+fn squares(corners: [(Int, Int)], size: Int, start: Int) -> Sample {
+  table_of(3000, start: start, cell: (row, column, x) => {
+    (left, bottom) = try corners.get(row / size)
+    match column {
+      1 => left + x % 10
+      2 => bottom + x % 10
+      else => none
+    }
+  })
+}
+
+// The second has a density of 1.05.
+test "of three squares that fill most of the table, the two that are dense enough are found" {
+  groups = groups_in(squares([(20, 70), (60, 70), (65, 0)], 900, each(1..=10)))
+  expect are_found(groups, 0, 900) and are_found(groups, 1800, 2700)
+  expect groups.all(found => found.density >= 1.5) and not are_found(groups, 900, 1800)
+}
+
+// The fourth has a density of 1.34.
+test "of four squares that fill the table, the three that are dense enough are found" {
+  groups = groups_in(squares([(25, 75), (35, 30), (70, 50), (75, 75)], 750, each(1..=10)))
+  expect [0, 750, 1500].all(from => are_found(groups, from, from + 750))
+  expect groups.all(found => found.density >= 1.5) and not are_found(groups, 2250, 3000)
+}
+
+// The first has a density of 1.9, though it's under 1.5 where it shares a range with the second.
+test "a square is found whole, though others share parts of its ranges" {
+  corners: List<(Int, Int)> = [(45, 31), (52, 50), (27, 41), (62, 34), (88, 32), (75, 13)]
+  expect are_found(groups_in(squares(corners, 450, each(1..=10))), 0, 450)
+}
