@@ -181,3 +181,11 @@ pub fn is_explained(found: Group, groups: [Group], record_count: Size) -> Bool {
   columns.size == found.columns.size
     and F64(common(shared, found.members).size) >= 0.75 * F64(shared.size)
 }
+
+// Returns the density of a box of two ranges, in a table that has no missing values.
+pub fn pair_density(ranges: [Range], records: [List<F64?>]) -> F64 {
+  counts = [ranges, ranges[..1], ranges[1..]].map(
+    box => F64(members(Description { alternatives: [box] }, records).size)
+  )
+  counts[0] * F64(records.size) / (counts[1] * counts[2])
+}

@@ -1,6 +1,8 @@
 // Groups that are plain to see have to be found, whatever else the table has, and only once.
 
 import random
+import ./description { Range }
+import ./model
 import ./samples { Sample, table_of }
 import ./subspace { Group, Options, find_groups }
 
@@ -75,4 +77,27 @@ test "of four squares that fill the table, the three that are dense enough are f
 test "a square is found whole, though others share parts of its ranges" {
   corners: List<(Int, Int)> = [(45, 31), (52, 50), (27, 41), (62, 34), (88, 32), (75, 13)]
   expect are_found(groups_in(squares(corners, 450, each(1..=10))), 0, 450)
+}
+
+test "each square that's clearly dense enough is found, however many fill the table" (seed: u32) {
+  var rng = random.new(Int(seed) + 1)
+  var sample = Sample.noise(6000, 3, seed)
+  count = rng.between(3, 6)
+  size = [3600, 4800, 5400, 6000][rng.below(4)] / count
+  var planted = List<List<Range>>()
+  while planted.size < count {
+    corner = List.filled_by(2, _ => 90.0 * rng.float())
+    if planted.any(box => box.all(range => (range.low - corner[range.column]).abs() < 16.0)) {
+      continue
+    }
+
+    planted.push(sample.plant_square(planted.size * size, (planted.size + 1) * size, corner, 10.0))
+  }
+
+  groups = groups_in(sample)
+  for at, box in planted {
+    if model.pair_density(box, sample.records) >= 1.8 {
+      expect are_found(groups, at * size, (at + 1) * size)
+    }
+  }
 }

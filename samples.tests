@@ -2,6 +2,7 @@
 
 import random
 import ./categories { Category }
+import ./description { Range }
 
 pub type Sample {
   pub names: List<Text>,
@@ -72,6 +73,20 @@ pub fn Sample.plant(edit self, from: Size, to: Size, centers: [(Size, F64)], dev
   for (column, center) in centers {
     @fill(from, to, column, (edit rng) => center + deviation * rng.normal())
   }
+}
+
+// Spreads some rows evenly over a square of c0 and c1, and returns its ranges.
+pub fn Sample.plant_square(
+  edit self,
+  from: Size,
+  to: Size,
+  corner: [F64],
+  width: F64,
+) -> List<Range> {
+  List.filled_by(2, column => {
+    @fill(from, to, column, (edit values) => corner[column] + width * values.float())
+    Range { column, name: @names[column], low: corner[column], high: corner[column] + width }
+  })
 }
 
 // Makes a column follow another, give or take.
