@@ -42,9 +42,13 @@ None.
 - The records that other groups leave behind are only a group if they really are gathered: a range
   has three quarters of them, or 95% if they're short of `min_density`, or it stands out among them.
 - An *island* is a box that would gain at most a tenth more members if any one range were a quarter
-  wider on each side. Only other islands can leave one behind.
+  wider on each side. It only counts as left behind if, without the other islands, the records
+  around it predict its size to within a factor of two.
 - A range takes in a cell at its edge if candidates are three times as common there as in the rest
-  of the column. So a group with soft edges loses a few of its records.
+  of the column. Unless they're most of the cell, it also needs one and a half times as many of them
+  for its width. So a group with soft edges loses a few of its records.
+- A range also carries on through cells that are a quarter as full as it is, whatever other records
+  they have, if that makes an island that's dense enough.
 - A narrower group replaces a simpler one only if the members that it leaves out wouldn't be a group
   by themselves. Otherwise both are reported, unless rule 4 drops the narrower. Several narrower
   groups can replace one between them.

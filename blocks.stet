@@ -21,6 +21,11 @@ pub fn Span.overlaps(self, other: Span) -> Bool {
   @column == other.column and @first <= other.last and other.first <= @last
 }
 
+// Returns the least span that has both of these.
+pub fn Span.joined(self, other: Span) -> Span {
+  Span { ..self, first: min(@first, other.first), last: max(@last, other.last) }
+}
+
 pub fn Subset.new(column: Size, bins: [Size]) -> Subset {
   claim result.column == column and every bin in result.bins { bins.has(bin) }
 

@@ -4,9 +4,11 @@ must not panic
 
 part proofs/grid
 
+import bitset { BitSet }
 import ./bins { is_finite }
 import ./blocks {
   Block, Side, Span, Subset, has_own_columns, have_same_columns, is_part_of, subsets_of,
+  without_column,
 }
 import ./categories { Category, has_known_labels, is_as_declared, is_declared_label }
 import ./column { Column, bin_in, count_below, is_bin_of, is_label_of }
@@ -25,6 +27,9 @@ const soft_edge_density = 1.5
 
 // A span's edges are sharp if its flanks have at most this many records for each of its own.
 const flank_share = 0.1
+
+// A span's records carry on into a cell that's this share as full as the span, for its width.
+const sequel_share = 0.25
 
 // A large group is hardly above the prediction, so chance would cut off its ends if they had to
 // reach all of it. This share of it is still well above the rest of the column.
@@ -449,6 +454,24 @@ pub fn Grid.tally_subset(self, rows: [Size], subset: Subset) -> Tally {
   Tally { population: column.population(), in_range: @count(side), candidates, members }
 }
 
+// Tallies one of a block's sides as if some records had never existed.
+pub fn Grid.tally_among_rest(self, gone: BitSet, block: [Side], side: Side) -> Tally {
+  proved require @has_sides(block) and @has_side(side)
+
+  (column, others) = (@columns[side.column()], without_column(block, side.column()))
+  var (population, in_range, candidates, members) = (0, 0, 0, 0)
+  for row, bin in column.bin_at {
+    if bin == column.bin_count or gone.has(row) { continue }
+    (is_in_range, is_candidate) = (side.has(bin), @holds(row, others))
+    population += 1
+    if is_in_range { in_range += 1 }
+    if is_candidate { candidates += 1 }
+    if is_in_range and is_candidate { members += 1 }
+  }
+
+  Tally { population, in_range, candidates, members }
+}
+
 // A tally in which a span counts as holding at least what an even spread would put there. So being
 // dense by it means being close together too, and not just sharing a long, empty stretch.
 pub fn Grid.crowding(self, histogram: Histogram, span: Span) -> Tally {
@@ -534,36 +557,82 @@ fn Grid.has_valley(self, histogram: Histogram, span: Span, last: Size, min_surpr
     and @tally_within(histogram, span, Span { ..span, last }).surprise() >= min_surprise
 }
 
-// Widens a span over the cells beside it where the histogram's records thin out.
+// Widens a span over the cells beside it where the histogram's records thin out. Other groups make
+// those records common wherever they aren't. So unless they're most of a cell, it also has to have
+// more of them for its width than the rest of the column does.
 pub fn Grid.with_fringe(self, histogram: Histogram, span: Span) -> Span {
   proved require @could_have(histogram) and @has_span(span) and span.column == histogram.column
   claim @has_span(result) and result.column == span.column
 
-  bins = @columns[span.column].scale.bins
   core = @tally(histogram, span)
-  var (first, last) = (span.first, span.last)
-  while bins[first].touches_previous and @is_fringe(histogram, first - 1, core) { first -= 1 }
-  while bins.get(last + 1) is some(next) and next.touches_previous {
-    if not @is_fringe(histogram, last + 1, core) { break }
-    last += 1
-  }
-
-  Span { ..span, first, last }
+  elsewhere = F64(core.candidates - core.members) / (1.0 - @width(span))
+  @widened(span, (cell, width) => {
+    tally = @tally(histogram, cell)
+    is_full = F64(tally.members) >= soft_edge_density * elsewhere * width
+    tally.outdoes_rest(core, fringe_density) and (is_full or tally.members * 2 > tally.in_range)
+  })
 }
 
-fn Grid.is_fringe(self, histogram: Histogram, bin: Size, core: Tally) -> Bool {
-  proved require @could_have(histogram) and bin < @columns[histogram.column].scale.bins.size
+// Returns the stretches on either side of a span where the histogram's records carry on, however
+// many other records those cells have.
+pub fn Grid.sequels(self, histogram: Histogram, span: Span) -> List<Span> {
+  proved require @could_have(histogram) and @has_span(span) and span.column == histogram.column
+  claim every sequel in result { @has_span(sequel) and sequel.column == span.column }
 
-  cell = @tally(histogram, Span { column: histogram.column, first: bin, last: bin })
-  cell.outdoes_rest(core, fringe_density)
+  least = sequel_share * F64(@tally(histogram, span).members)
+  whole = @widened(span, (cell, width) => {
+    F64(@tally(histogram, cell).members) * (@width(span) + width) > least * width
+  })
+
+  var sequels = List<Span>()
+  if whole.first < span.first { sequels.push(Span { ..whole, last: span.first - 1 }) }
+  if whole.last > span.last { sequels.push(Span { ..whole, first: span.last + 1 }) }
+
+  // Chance alone fills a cell now and then, but not with more than lies beyond it.
+  beyond = @count_on_flanks(histogram, whole)
+  sequels.filter(sequel => @tally(histogram, sequel).members > beyond)
+}
+
+// Widens a span for as long as the next cell touches it and passes a test. That's also given the
+// width that the cell would add, which isn't 0 even if it has just one value.
+fn Grid.widened(self, span: Span, passes: fn(Span, F64) -> Bool) -> Span {
+  proved require @has_span(span)
+  claim @has_span(result) and result.column == span.column
+
+  bins = @columns[span.column].scale.bins
+  var whole = span
+  while bins[whole.first].touches_previous {
+    wider = Span { ..whole, first: whole.first - 1 }
+    if not passes(Span { ..wider, last: wider.first }, @width(wider) - @width(whole)) { break }
+    whole = wider
+  }
+
+  while bins.get(whole.last + 1) is some(next) and next.touches_previous {
+    wider = Span { ..whole, last: whole.last + 1 }
+    if not passes(Span { ..wider, first: wider.last }, @width(wider) - @width(whole)) { break }
+    whole = wider
+  }
+
+  whole
+}
+
+fn Grid.width(self, span: Span) -> F64 {
+  proved require @has_span(span)
+
+  @columns[span.column].scale.width(span.first, span.last)
 }
 
 // Whether the histogram's records end where a span does, with few of them on its flanks.
 pub fn Grid.has_sharp_edges(self, histogram: Histogram, span: Span) -> Bool {
   proved require @could_have(histogram) and @has_span(span) and span.column == histogram.column
 
-  (inside, flanked) = (@tally(histogram, span), @tally(histogram, @with_flanks(span)))
-  F64(flanked.members - inside.members) <= flank_share * F64(inside.members)
+  F64(@count_on_flanks(histogram, span)) <= flank_share * F64(@tally(histogram, span).members)
+}
+
+fn Grid.count_on_flanks(self, histogram: Histogram, span: Span) -> Int {
+  proved require @could_have(histogram) and @has_span(span) and span.column == histogram.column
+
+  @tally(histogram, @with_flanks(span)).members - @tally(histogram, span).members
 }
 
 // Widens a span by a quarter of its width on each side, and at least by a cell that touches it.

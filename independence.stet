@@ -72,6 +72,15 @@ pub fn Tally.is_dense(self, min_density: F64) -> Bool {
 // `is_dense`, this doesn't get harder as the range comes to hold more of the population.
 pub fn Tally.stands_out(self, min_density: F64) -> Bool { @outdoes_rest(self, min_density) }
 
+// Whether the records that aren't members would have predicted how many are, give or take a factor
+// of two. With only a few in neither range, that would be luck.
+pub fn Tally.is_foretold(self) -> Bool {
+  (only_in_range, only_candidates) = (@in_range - @members, @candidates - @members)
+  neither = @population - @in_range - only_candidates
+  (observed, predicted) = (F64(@members) * F64(neither), F64(only_in_range * only_candidates))
+  neither >= 10 and observed < 2.0 * predicted and predicted < 2.0 * observed
+}
+
 pub fn Tally.has_over_a_third(self) -> Bool { @members * 3 > @candidates }
 
 // Returns how many more members there are than a share of the prediction.

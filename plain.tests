@@ -101,3 +101,19 @@ test "each square that's clearly dense enough is found, however many fill the ta
     }
   }
 }
+
+// Each column is 0 in 60% of the other records, so those that are 0 in both make an island.
+test "the records that a large group leaves at a common value aren't a group" {
+  var sample = Sample.noise(3000, 3, each(1..=5))
+  for column in 0..2 {
+    sample.fill(0, 3000, column, (edit rng) => if rng.chance(0.6) {
+      0.0
+    } else {
+      100.0 * rng.float()
+    })
+  }
+
+  _ = sample.plant_square(0, 1500, [40.0, 70.0], 10.0)
+  groups = groups_in(sample)
+  expect groups.size == 1 and are_found(groups, 0, 1500)
+}

@@ -29,8 +29,8 @@ pub fn prune(finds: [Find], shadows: [Find], grid: Grid, standard: Standard) -> 
   }
 
   grouped = grouped_by_column(distinct, grid)
-  on_islands = grouped_by_column(distinct.filter(find => is_island(find, grid)), grid)
-  var tight = distinct.filter(find => not is_left_behind(find, grouped, on_islands, grid, standard))
+  islands = distinct.filter(find => is_island(find, grid))
+  var tight = distinct.filter(find => not is_left_behind(find, grouped, islands, grid, standard))
 
   // A find that was left over no longer stands for others, as when a group took in one such range.
   if tight.size < distinct.size {
@@ -38,7 +38,7 @@ pub fn prune(finds: [Find], shadows: [Find], grid: Grid, standard: Standard) -> 
       invariant every each in tight { finds.has(each) or shadows.has(each) }
 
       if not is_lost(find, tight, grid, standard) { continue }
-      if not is_left_behind(find, grouped, on_islands, grid, standard) { tight.push(find) }
+      if not is_left_behind(find, grouped, islands, grid, standard) { tight.push(find) }
     }
   }
 
@@ -154,21 +154,32 @@ fn implies(find: Find, side: Side, grid: Grid, standard: Standard) -> Bool {
     and not is_denser(find.size(), grid.rows_in(find.block + [side]).size, standard.min_density)
 }
 
-// Whether a find is only what others leave behind. Those may be what it leaves behind itself, so an
-// island also has to pass for what just the other islands leave.
+// Whether a find is only what others leave behind. An island may only fail to stand out from what
+// it leaves behind itself, or from groups that are short of their margin. So it stays, unless it's
+// just what independence predicts once the other islands are gone.
 fn is_left_behind(
   find: Find,
   grouped: [BitSet],
-  on_islands: [BitSet],
+  islands: [Find],
   grid: Grid,
   standard: Standard,
 ) -> Bool {
-  proved require find.is_on(grid)
-    and are_by_column(grouped, grid)
-    and are_by_column(on_islands, grid)
+  proved require find.is_on(grid) and are_by_column(grouped, grid) and are_on(islands, grid)
 
-  has_left_over(find, grouped, grid, standard)
-    and (not is_island(find, grid) or has_left_over(find, on_islands, grid, standard))
+  if not has_left_over(find, grouped, grid, standard) { return false }
+  if not is_island(find, grid) { return true }
+
+  // One that has many of the same records may be the same leftovers in other columns.
+  rows = grid.rows_in(find.block)
+  others = islands.filter(other => {
+    other.is_apart_from(find) or grid.count_within(rows, other.block) * 4 < rows.size
+  })
+
+  spans_of(find.block).any(span => {
+    var gone = grouped_in(span.column, others, grid)
+    gone.remove_all(BitSet.of(rows))
+    grid.tally_among_rest(gone, find.block, :span(span)).is_foretold()
+  })
 }
 
 // Whether a find's records end where its ranges do. What a group leaves behind carries on into that

@@ -392,7 +392,63 @@ fn Search.fit(edit self, take block: Block, aim: Aim) -> Find? {
     @note_dominant(spans)
   }
 
+  if @island_around(wide.block) is some(whole) and @check(@measure(whole, core)) is some(find) {
+    return find
+  }
+
   @check(wide) else @check(@measure(core, core))
+}
+
+// A group's cells aren't crowded where it shares a range with others. So this follows a block's
+// records to where they end. Returns none if that's no further, or if they only fade away.
+fn Search.island_around(edit self, block: [Side]) -> Block? {
+  proved require @grid.is_block(block)
+  claim if succeeds and result is some(whole) {
+    @grid.is_block(whole) and have_same_columns(whole, block)
+  }
+
+  var whole = copy block
+  for round in 0..max_fitting_rounds {
+    invariant @grid.is_block(whole) and have_same_columns(whole, block)
+
+    var (has_moved, is_island) = (false, true)
+    for at in 0..whole.size {
+      :span(span) = whole[at] else continue
+      histogram = @histogram_across(whole, span.column)
+      is_island = is_island and @grid.has_sharp_edges(histogram, span)
+      var wider = span
+      for sequel in @grid.sequels(histogram, span) {
+        if @is_filled(whole, sequel) { wider = wider.joined(sequel) }
+      }
+
+      if wider == span or not @can_move(whole, wider) { continue }
+      whole[at] = :span(wider)
+      has_moved = true
+    }
+
+    if not has_moved {
+      return if round > 0 and is_island { whole } else { none }
+    }
+  }
+
+  none
+}
+
+// Whether the records in a span beside a block are spread over its other sides much as its own are.
+// Those of a group at its corner aren't, and nor is the other arm of an L.
+fn Search.is_filled(edit self, block: [Side], beside: Span) -> Bool {
+  proved require @grid.is_block(block) and @grid.has_span(beside)
+
+  (own, added) = (@rows_in(block), @rows_in(with_side(block, :span(beside))))
+  for side in without_column(block, beside.column) {
+    for part in side.parts() {
+      proof part_is_on(@grid, part, side)
+      share = F64(@count_within_any(own, [[part]])) / F64(own.size)
+      if F64(@count_within_any(added, [[part]])) < 0.5 * share * F64(added.size) { return false }
+    }
+  }
+
+  true
 }
 
 fn Search.note_dominant(edit self, spans: [Span]) {
@@ -484,7 +540,7 @@ fn Search.without_lump(edit self, histogram: Histogram, span: Span) -> Span {
   @budget.spend(@dominant_spans.size)
   for range in @dominant_spans {
     if not range.overlaps(span) { continue }
-    whole = Span { ..span, first: min(range.first, span.first), last: max(range.last, span.last) }
+    whole = span.joined(range)
     if @grid.tally_within(histogram, span, whole).surprise() < @standard.min_surprise {
       return whole
     }
