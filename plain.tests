@@ -4,7 +4,7 @@ import random
 import ./description { Range }
 import ./model
 import ./samples { Sample, table_of }
-import ./subspace { Group, Options, find_groups }
+import ./subspace { Category, Group, Options, find_groups }
 
 fn groups_in(sample: Sample, options: Options = Options {}) -> List<Group> {
   outcome =
@@ -116,4 +116,33 @@ test "the records that a large group leaves at a common value aren't a group" {
   _ = sample.plant_square(0, 1500, [40.0, 70.0], 10.0)
   groups = groups_in(sample)
   expect groups.size == 1 and are_found(groups, 0, 1500)
+}
+
+// The second group's "l1" is no more common in its box than in the whole column, since half of the
+// first group has it too. So rule 8 keeps it out of the set, and the records that have it with it.
+test "two groups that share a label are reported, and the labels that they leave over aren't" {
+  var sample = table_of(
+    3000,
+    start: each(1..=10),
+    cell: (row, column, x) => match (row / 900, column) {
+      (0, 1) => 0
+      (0, 2) => x % 2
+      (1, 1) => 10 + x % 4
+      (1, 2) => 1 + x % 4
+      (_, 1 | 2) => x % 40
+      else => none
+    },
+  )
+
+  for name in ["c1", "c2"] {
+    sample.categories.push(Category { name, labels: List.filled_by(40, at => "l{at}") })
+  }
+
+  groups = groups_in(sample)
+  expect groups.map(found => "{found.description}") == [
+    `c1 = "l0" and c2 in {"l0", "l1"}`,
+    `c1 in {"l10", "l11", "l12", "l13"} and c2 in {"l2", "l3", "l4"}`,
+  ]
+
+  expect are_found(groups, 0, 900)
 }
