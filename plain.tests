@@ -146,3 +146,34 @@ test "two groups that share a label are reported, and the labels that they leave
 
   expect are_found(groups, 0, 900)
 }
+
+// A label that groups share may earn no place in one of them, so only the others have to be found.
+test "groups are found whichever labels they share, and what they leave over isn't one" (
+  seed: u32,
+) {
+  var rng = random.new(Int(seed) + 1)
+  var sample = Sample.noise(3000, 2, seed)
+  for column in 0..2 { sample.categorize(column, [20, 40, 100][rng.below(3)]) }
+  (count, shared_column) = (rng.between(2, 3), rng.below(2))
+  var end = 0
+  for at in 0..count {
+    size = rng.between(400, 2400 / count)
+    for column in 0..2 {
+      var labels = List.filled_by(rng.between(2, 4), nth => 1 + 4 * at + nth)
+      if column == shared_column { labels[0] = 0 }
+      sample.fill(end, end + size, column, (edit values) => F64(labels[values.below(labels.size)]))
+    }
+
+    end += size
+  }
+
+  groups = groups_in(sample, Options { false_alarm_rate: 1e-6 })
+  for found in groups {
+    expect found.members.count(row => row < end) * 10 >= found.members.size * 8
+  }
+
+  reported = Set.of(groups.flat_map(found => found.members))
+  for row in 0..end {
+    expect reported.has(row) or sample.records[row][shared_column] == 0.0
+  }
+}
