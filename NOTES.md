@@ -1,7 +1,12 @@
 # Notes
 
 ## Open questions
-None.
+- **May a set have a label that's no more common in its box than in its whole column?** Case 4 of
+  the ticket "Plain groups go missing" wants "l1" in its second group. There it has 20.0% of the
+  records that fit the rest of the box, against 22.0% of its column, since the first group has so
+  much of it. Rule 8 forbids that, and the ticket keeps every rule. So the rule stands, and that
+  group is reported with "l2" to "l4", and three quarters of its records. To have them all, rule 8
+  would have to compare with the column once the records of other groups are set aside.
 
 ## Rules that must always hold
 1. A record is a member of a group exactly when it fits the group's description.
@@ -78,6 +83,9 @@ None.
   labels is still reported if two of these hold: the other labels have too few records left to tell,
   it has at most half of its column's labels, or its box has a range and three quarters of the
   records that are left.
+- A box of only sets is left over if other labels have groups in each of its columns, and each set
+  has over half of its column's labels, or has several that are short of `min_density` times the
+  candidates of a typical other label.
 - Several narrower groups replace one that only pools their labels, even if it's the stronger.
 - A label's spelling only breaks ties, such as which of two equally common labels is tried first.
 - A record that's too short to have a column doesn't fit a range or a set on it. `find_groups`

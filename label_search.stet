@@ -43,7 +43,7 @@ fn Search.survey(edit self, starts: [Start]) -> List<Start> {
   pairs = in_precedence(@pairs_from(starts), @grid)
   @grouped = @grid.columns.map(_ => Grouped())
   for pair in pairs {
-    if not @has_left_over(pair.block) { @note_grouped(pair.block) }
+    if not @has_left_over(pair.block) { @note_group(pair.block) }
   }
 
   var again = List<Start>()
@@ -109,7 +109,34 @@ fn Search.has_left_over(edit self, block: [Side]) -> Bool {
     if @without_left_over(subset.bins, census, block).is_empty() { return true }
   }
 
-  false
+  @is_remainder(block)
+}
+
+// Whether a block is only the labels that groups don't have. Those stand out from any records of a
+// group that aren't set aside, as when it's short of its margin, so this doesn't ask that they do.
+fn Search.is_remainder(edit self, block: [Side]) -> Bool {
+  proved require @grid.is_block(block)
+
+  if not spans_of(block).is_empty() { return false }
+  for subset in subsets_of(block) {
+    if not @grouped[subset.column].has_labels_besides(subset.bins) { return false }
+    if not @census_across(block, subset.column).is_loose(subset.bins, @standard) { return false }
+  }
+
+  true
+}
+
+// Also notes the records that the group's sets can't have. They'd pass for noise otherwise, and the
+// real noise would stand out from them.
+fn Search.note_group(edit self, block: [Side]) {
+  proved require @grid.is_block(block)
+
+  @note_grouped(block)
+  for subset in subsets_of(block) {
+    heavy = @census_across(block, subset.column).heavy_besides(subset.bins)
+    if heavy.is_empty() { continue }
+    @note_grouped(with_side(block, :subset(Subset(subset.column, heavy))))
+  }
 }
 
 fn Search.note_grouped(edit self, block: [Side]) {

@@ -3,6 +3,11 @@
 
 part of labels
 
+// A label outside a group's set has records of some group if it has this many times the candidates
+// of a typical label, and this share of what each label of the set has.
+const heavy_density = 3.0
+const heavy_share = 0.1
+
 // The records that groups gather in one column of categories.
 pub type Grouped { rows: BitSet = BitSet.new(), counts: Map<Size, F64> = Map(), total: F64 = 0.0 }
 
@@ -11,6 +16,10 @@ pub fn Grouped.new() -> Grouped { Grouped {} }
 pub fn Grouped.is_empty(self) -> Bool { @counts.is_empty() }
 
 pub fn Grouped.has(self, row: Size) -> Bool { @rows.has(row) }
+
+pub fn Grouped.has_labels_besides(self, bins: [Size]) -> Bool {
+  bins.count(bin => @counts.has(bin)) < @counts.size
+}
 
 // Adds some records that it doesn't have yet. The census is of just those.
 pub fn Grouped.add(edit self, rows: [Size], census: Census) {
@@ -22,17 +31,53 @@ pub fn Grouped.add(edit self, rows: [Size], census: Census) {
 // Returns a census of just some labels, as it would be if the grouped records of all the others had
 // never existed. `overlap` is a census of the candidates that are grouped.
 pub fn Grouped.set_aside(self, census: Census, overlap: Census, bins: [Size]) -> Census {
+  // The heavy labels go whole, or the set would be measured against the rest of its own group.
+  heavy = if @has_labels_besides(bins) { census.heavy_besides(bins) } else { [] }
+  counted = bins + heavy
   gone = Share {
-    candidates: overlap.whole.candidates - overlap.share_of(bins).candidates,
-    records: @total - bins.filter_map(bin => @counts.get(bin)).sum(),
+    candidates: overlap.whole.candidates - overlap.share_of(counted).candidates,
+    records: @total - counted.filter_map(bin => @counts.get(bin)).sum(),
   }
 
   Census {
     column: census.column,
     choices: census.choices,
-    whole: census.whole.without(gone),
+    whole: census.whole.without(gone).without(census.share_of(heavy)),
     shares: Map.of(bins, bin => (bin, census.share_of([bin]))),
   }
+}
+
+// Returns the labels outside a set that have far more candidates than a typical one, and not far
+// fewer than its own. A label that groups share is like that, though it may earn no place in any.
+pub fn Census.heavy_besides(self, bins: [Size]) -> List<Size> {
+  claim every bin in result { @shares.has(bin) }
+
+  // Where most labels have no candidates, luck still gives some of them a few.
+  typical = @typical_besides(bins) + F64(min_label_members)
+  least = max(heavy_density * typical, heavy_share * @share_of(bins).candidates / F64(bins.size))
+  @besides(bins).filter(bin => @share_of([bin]).candidates >= least)
+}
+
+// Whether some labels could be just those that groups don't have: they're most of the column's, or
+// several that have hardly more candidates than the others do.
+pub fn Census.is_loose(self, bins: [Size], standard: Standard) -> Bool {
+  evenly = @typical_besides(bins) * F64(bins.size)
+  bins.size * 2 > @choices
+    or (bins.size >= 2 and @share_of(bins).candidates < standard.min_density * evenly)
+}
+
+// Returns the median number of candidates of the labels outside a set.
+fn Census.typical_besides(self, bins: [Size]) -> F64 {
+  counts = @besides(bins).map(bin => @share_of([bin]).candidates).sorted()
+  without_any = max(@choices - @shares.size, 0)
+  if counts.size <= without_any { 0.0 } else { counts[(counts.size - without_any - 1) / 2] }
+}
+
+fn Census.besides(self, bins: [Size]) -> List<Size> {
+  claim every bin in result { @shares.has(bin) }
+
+  own = Set.of(bins)
+  @shares.keys().filter(bin => not own.has(bin))
 }
 
 // Returns those of some labels that are more than left over, given such a census of them.

@@ -612,7 +612,7 @@ fn Search.check(edit self, take find: Find) -> Find? {
 
   standard = @standard.for_group(find.size(), find.complete)
   if not find.tallies.all(tally => standard.accepts(tally)) { return none }
-  if @do_labels_earn_places(find.block) { find } else { none }
+  if @do_labels_earn_places(find.block) and not @is_remainder(find.block) { find } else { none }
 }
 
 // Returns the histogram, in one of a block's columns, of the records that fit its other sides.
