@@ -177,3 +177,16 @@ test "groups are found whichever labels they share, and what they leave over isn
     expect reported.has(row) or sample.records[row][shared_column] == 0.0
   }
 }
+
+test "a group is found though a larger one is near its corner" {
+  sample = table_of(3000, start: each(1..=10), cell: (row, column, x) => match (row, column) {
+    (0..=299, 1) => 20 + x % 5
+    (0..=299, 2) => 50 + x % 5
+    (300..=449, 1) => 24 + x % 5
+    (300..=449, 2) => 56 + x % 5
+    else => none
+  })
+
+  groups = groups_in(sample)
+  expect groups.size == 2 and are_found(groups, 0, 300) and are_found(groups, 300, 450)
+}
