@@ -190,3 +190,24 @@ test "a group is found though a larger one is near its corner" {
   groups = groups_in(sample)
   expect groups.size == 2 and are_found(groups, 0, 300) and are_found(groups, 300, 450)
 }
+
+// The gap between the two may be hidden in a bin, and then they touch and are one group.
+test "no group is lost beside another, whichever corner it's near" (seed: u32) {
+  var rng = random.new(Int(seed) + 1)
+  var sample = Sample.noise(3000, 2, seed)
+  (large, small, width) = (rng.between(300, 500), rng.between(120, 200), rng.between(4, 6))
+  (apart, gap) = (rng.below(2), rng.between(1, 2))
+  for column in 0..2 {
+    start = rng.between(20, 70)
+    distance = if column == apart { width + gap } else { width - rng.between(1, 2) }
+    other = start + if rng.chance(0.5) { distance } else { -distance }
+    sample.fill(0, large, column, (edit values) => F64(start + values.below(width)))
+    sample.fill(large, large + small, column, (edit values) => F64(other + values.below(width)))
+    sample.fill(large + small, 3000, column, (edit values) => F64(values.below(100)))
+  }
+
+  groups = groups_in(sample)
+  for (from, to) in [(0, large), (large, large + small)] {
+    expect groups.any(found => found.members.count(row => from <= row < to) * 4 >= (to - from) * 3)
+  }
+}
