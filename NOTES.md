@@ -50,8 +50,8 @@
   wider on each side. It only counts as left behind if, without the other islands, the records
   around it predict its size to within a factor of two.
 - A range takes in a cell at its edge if candidates are three times as common there as in the rest
-  of the column. Unless they're most of the cell, it also needs one and a half times as many of them
-  for its width. So a group with soft edges loses a few of its records.
+  of the column. Past an island's edge, it also needs one and a half times as many of them for its
+  width, unless they're most of the cell. So a group with soft edges loses a few of its records.
 - A range also carries on through cells that are a quarter as full as it is, whatever other records
   they have, if that makes an island that's dense enough.
 - A narrower group replaces a simpler one only if the members that it leaves out wouldn't be a group
@@ -78,7 +78,7 @@
   are then left out.
 - Boxes only join into one group if they have the same labels.
 - A label that's short of `min_density` only joins a set that has others, and only if the whole is
-  still dense enough.
+  still dense enough and keeps all of them.
 - Where groups make up the table between them, a set that doesn't stand out from the remaining
   labels is still reported if two of these hold: the other labels have too few records left to tell,
   it has at most half of its column's labels, or its box has a range and three quarters of the

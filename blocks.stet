@@ -90,6 +90,11 @@ pub fn has_column(block: [Side], column: Size) -> Bool {
   block.any(side => side.column() == column)
 }
 
+// Whether two blocks of the same columns have a cell in common.
+pub fn overlap(block: [Side], other: [Side]) -> Bool {
+  block.all(side => other.any(second => side.overlaps(second)))
+}
+
 pub fn lies_within(block: [Side], other: [Side]) -> Bool {
   other.all(outer => block.any(side => side.lies_within(outer)))
 }

@@ -34,7 +34,11 @@ pub fn Find.is_large(self) -> Bool {
 pub fn Find.is_dominant(self, standard: Standard) -> Bool {
   proved require @tallies.size >= 1
 
-  @is_large() and not @is_dense(clearly_crowded * standard.min_density)
+  @is_large() and not @is_clearly_crowded(standard)
+}
+
+pub fn Find.is_clearly_crowded(self, standard: Standard) -> Bool {
+  @is_dense(clearly_crowded * standard.min_density)
 }
 
 pub fn Find.is_dense(self, min_density: F64) -> Bool {

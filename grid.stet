@@ -25,8 +25,8 @@ const fringe_density = 3.0
 // Past the fringe, an edge is soft for as long as it's this many times as dense.
 const soft_edge_density = 1.5
 
-// A span's edges are sharp if its flanks have at most this many records for each of its own.
-const flank_share = 0.1
+// The flanks of an island's span have at most this many records for each of its own.
+pub const island_flanks = 0.1
 
 // A span's records carry on into a cell that's this share as full as the span, for its width.
 const sequel_share = 0.25
@@ -548,28 +548,33 @@ pub fn Grid.large_spans(self, histogram: Histogram, min_surprise: F64) -> List<S
 }
 
 // Whether the cells after a span, up to `last`, are thin, and thinner than it by more than chance.
+// Between two groups there may be too few records to show that, and then it goes by their width.
 fn Grid.has_valley(self, histogram: Histogram, span: Span, last: Size, min_surprise: F64) -> Bool {
   proved require @could_have(histogram) and span.column == histogram.column
   proved require span.first <= span.last < last < @columns[span.column].scale.bins.size
 
+  cells = Span { ..span, first: span.last + 1, last }
   not @columns[span.column].scale.bins[last].is_between_ratings
-    and @tally(histogram, Span { ..span, first: span.last + 1, last }).excess(large_baseline) < 0.0
-    and @tally_within(histogram, span, Span { ..span, last }).surprise() >= min_surprise
+    and @tally(histogram, cells).excess(large_baseline) < 0.0
+    and (@tally_within(histogram, span, Span { ..span, last }).surprise() >= min_surprise
+      or not @carries_on(histogram, span, cells, span))
 }
 
 // Widens a span over the cells beside it where the histogram's records thin out. Other groups make
-// those records common wherever they aren't. So unless they're most of a cell, it also has to have
-// more of them for its width than the rest of the column does.
+// those records common in plain noise too. So past a sharp edge, a cell that's mostly other records
+// also needs more of them for its width than the rest of the column has.
 pub fn Grid.with_fringe(self, histogram: Histogram, span: Span) -> Span {
   proved require @could_have(histogram) and @has_span(span) and span.column == histogram.column
   claim @has_span(result) and result.column == span.column
 
   core = @tally(histogram, span)
+  is_sharp = @flank_share(histogram, span) <= island_flanks
   elsewhere = F64(core.candidates - core.members) / (1.0 - @width(span))
-  @widened(span, (cell, width) => {
+  @widened(span, (cell, so_far) => {
     tally = @tally(histogram, cell)
-    is_full = F64(tally.members) >= soft_edge_density * elsewhere * width
-    tally.outdoes_rest(core, fringe_density) and (is_full or tally.members * 2 > tally.in_range)
+    is_noise = tally.members * 2 <= tally.in_range
+      and F64(tally.members) < soft_edge_density * elsewhere * @width_beside(cell, so_far)
+    tally.outdoes_rest(core, fringe_density) and not (is_sharp and is_noise)
   })
 }
 
@@ -579,11 +584,7 @@ pub fn Grid.sequels(self, histogram: Histogram, span: Span) -> List<Span> {
   proved require @could_have(histogram) and @has_span(span) and span.column == histogram.column
   claim every sequel in result { @has_span(sequel) and sequel.column == span.column }
 
-  least = sequel_share * F64(@tally(histogram, span).members)
-  whole = @widened(span, (cell, width) => {
-    F64(@tally(histogram, cell).members) * (@width(span) + width) > least * width
-  })
-
+  whole = @widened(span, (cell, so_far) => @carries_on(histogram, span, cell, so_far))
   var sequels = List<Span>()
   if whole.first < span.first { sequels.push(Span { ..whole, last: span.first - 1 }) }
   if whole.last > span.last { sequels.push(Span { ..whole, first: span.last + 1 }) }
@@ -593,27 +594,59 @@ pub fn Grid.sequels(self, histogram: Histogram, span: Span) -> List<Span> {
   sequels.filter(sequel => @tally(histogram, sequel).members > beyond)
 }
 
-// Widens a span for as long as the next cell touches it and passes a test. That's also given the
-// width that the cell would add, which isn't 0 even if it has just one value.
-fn Grid.widened(self, span: Span, passes: fn(Span, F64) -> Bool) -> Span {
+// Leaves out a cell at either end of a span that its records don't carry on into.
+pub fn Grid.without_thin_ends(self, histogram: Histogram, take span: Span) -> Span {
+  proved require @could_have(histogram) and @has_span(span) and span.column == histogram.column
+  claim @has_span(result) and result.column == histogram.column
+
+  if span.first < span.last {
+    rest = Span { ..span, first: span.first + 1 }
+    if not @carries_on(histogram, rest, Span { ..span, last: span.first }, rest) { span = rest }
+  }
+
+  if span.first < span.last {
+    rest = Span { ..span, last: span.last - 1 }
+    if not @carries_on(histogram, rest, Span { ..span, first: span.last }, rest) { span = rest }
+  }
+
+  span
+}
+
+// Whether a span's records carry on into some cells that are next to another span.
+fn Grid.carries_on(self, histogram: Histogram, span: Span, cells: Span, beside: Span) -> Bool {
+  proved require @could_have(histogram) and @has_spans([span, cells, beside])
+  proved require every each in [span, cells, beside] { each.column == histogram.column }
+
+  width = @width_beside(cells, beside)
+  least = sequel_share * F64(@tally(histogram, span).members)
+  F64(@tally(histogram, cells).members) * (@width(span) + width) > least * width
+}
+
+// Widens a span for as long as the next cell touches it and passes a test, which is also given the
+// span so far.
+fn Grid.widened(self, take span: Span, passes: fn(Span, Span) -> Bool) -> Span {
   proved require @has_span(span)
-  claim @has_span(result) and result.column == span.column
+  claim @has_span(result) and result.column == (old span).column
 
   bins = @columns[span.column].scale.bins
-  var whole = span
-  while bins[whole.first].touches_previous {
-    wider = Span { ..whole, first: whole.first - 1 }
-    if not passes(Span { ..wider, last: wider.first }, @width(wider) - @width(whole)) { break }
-    whole = wider
+  while bins[span.first].touches_previous {
+    if not passes(Span { ..span, first: span.first - 1, last: span.first - 1 }, span) { break }
+    span.first -= 1
   }
 
-  while bins.get(whole.last + 1) is some(next) and next.touches_previous {
-    wider = Span { ..whole, last: whole.last + 1 }
-    if not passes(Span { ..wider, first: wider.last }, @width(wider) - @width(whole)) { break }
-    whole = wider
+  while bins.get(span.last + 1) is some(next) and next.touches_previous {
+    if not passes(Span { ..span, first: span.last + 1, last: span.last + 1 }, span) { break }
+    span.last += 1
   }
 
-  whole
+  span
+}
+
+// Returns the width that some cells add to a span, which isn't 0 even if they have just one value.
+fn Grid.width_beside(self, cells: Span, span: Span) -> F64 {
+  proved require @has_span(cells) and @has_span(span) and cells.column == span.column
+
+  @width(span.joined(cells)) - @width(span)
 }
 
 fn Grid.width(self, span: Span) -> F64 {
@@ -622,11 +655,11 @@ fn Grid.width(self, span: Span) -> F64 {
   @columns[span.column].scale.width(span.first, span.last)
 }
 
-// Whether the histogram's records end where a span does, with few of them on its flanks.
-pub fn Grid.has_sharp_edges(self, histogram: Histogram, span: Span) -> Bool {
+// Returns how many of the histogram's records are on a span's flanks, for each that's in it.
+pub fn Grid.flank_share(self, histogram: Histogram, span: Span) -> F64 {
   proved require @could_have(histogram) and @has_span(span) and span.column == histogram.column
 
-  F64(@count_on_flanks(histogram, span)) <= flank_share * F64(@tally(histogram, span).members)
+  F64(@count_on_flanks(histogram, span)) / F64(@tally(histogram, span).members)
 }
 
 fn Grid.count_on_flanks(self, histogram: Histogram, span: Span) -> Int {

@@ -262,21 +262,20 @@ fn Search.with_hints(edit self, take block: Block, aim: Aim) -> Block {
 }
 
 // A subset's fringe is the labels that earn a place, but are short of `min_density`. Those of one
-// subset may only show once another has its own.
-fn Search.with_label_fringes(edit self, take block: Block) -> Block {
+// subset may only show once another has its own. They aren't worth losing a crowded label for.
+fn Search.with_label_fringes(edit self, block: [Side]) -> Block {
   proved require @grid.is_block(block)
-  claim if succeeds {
-    @grid.is_block(result) and have_same_columns(result, old block)
-  }
+  claim if succeeds { @grid.is_block(result) and have_same_columns(result, block) }
 
+  var wide = copy block
   for _ in 0..min(subsets_of(block).size, 2) {
-    for at in 0..block.size {
-      :subset(subset) = block[at] else continue
-      if @moved_subset(block, subset, 1.0) is some(wider) { block[at] = :subset(wider) }
+    for at in 0..wide.size {
+      :subset(subset) = wide[at] else continue
+      if @moved_subset(wide, subset, 1.0) is some(wider) { wide[at] = :subset(wider) }
     }
   }
 
-  block
+  if lies_within(block, wide) { wide } else { copy block }
 }
 
 // Here and below, the census is of the records that fit the block's other sides.

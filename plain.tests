@@ -80,7 +80,15 @@ test "a square is found whole, though others share parts of its ranges" {
 }
 
 test "each square that's clearly dense enough is found, however many fill the table" (seed: u32) {
-  var rng = random.new(Int(seed) + 1)
+  expect_squares(seed)
+}
+
+test "squares with only a little noise between them aren't one group" {
+  expect_squares(each(656, 1035, 1112, 1288))
+}
+
+fn expect_squares(seed: Int) {
+  var rng = random.new(seed + 1)
   var sample = Sample.noise(6000, 3, seed)
   count = rng.between(3, 6)
   size = [3600, 4800, 5400, 6000][rng.below(4)] / count
@@ -151,7 +159,15 @@ test "two groups that share a label are reported, and the labels that they leave
 test "groups are found whichever labels they share, and what they leave over isn't one" (
   seed: u32,
 ) {
-  var rng = random.new(Int(seed) + 1)
+  expect_shared_labels(seed)
+}
+
+test "a shared label neither leads away from a group nor costs it another" {
+  expect_shared_labels(each(5, 103, 115, 1916700120))
+}
+
+fn expect_shared_labels(seed: Int) {
+  var rng = random.new(seed + 1)
   var sample = Sample.noise(3000, 2, seed)
   for column in 0..2 { sample.categorize(column, [20, 40, 100][rng.below(3)]) }
   (count, shared_column) = (rng.between(2, 3), rng.below(2))
@@ -193,7 +209,15 @@ test "a group is found though a larger one is near its corner" {
 
 // The gap between the two may be hidden in a bin, and then they touch and are one group.
 test "no group is lost beside another, whichever corner it's near" (seed: u32) {
-  var rng = random.new(Int(seed) + 1)
+  expect_both_at_corner(seed)
+}
+
+test "nor is one whose gap is filled by chance, or hidden in a bin" {
+  expect_both_at_corner(each(1555, 1683, 2528, 5784))
+}
+
+fn expect_both_at_corner(seed: Int) {
+  var rng = random.new(seed + 1)
   var sample = Sample.noise(3000, 2, seed)
   (large, small, width) = (rng.between(300, 500), rng.between(120, 200), rng.between(4, 6))
   (apart, gap) = (rng.below(2), rng.between(1, 2))

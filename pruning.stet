@@ -5,7 +5,7 @@ must not panic
 import bitset { BitSet }
 import ./blocks { Side, Span, has_column, spans_of, subsets_of, without_column }
 import ./finds { Find, are_on, blocks_of, is_most }
-import ./grid { Grid, room_for_both }
+import ./grid { Grid, island_flanks, room_for_both }
 import ./independence { Standard, Tally, is_denser }
 import ./proofs/lists { are_rows }
 
@@ -189,7 +189,7 @@ fn is_island(find: Find, grid: Grid) -> Bool {
 
   spans_of(find.block).all(span => {
     candidates = grid.rows_in(without_column(find.block, span.column))
-    grid.has_sharp_edges(grid.histogram(candidates, span.column), span)
+    grid.flank_share(grid.histogram(candidates, span.column), span) <= island_flanks
   })
 }
 

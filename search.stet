@@ -14,13 +14,13 @@ must not panic
 part label_search
 
 import ./blocks {
-  Block, Side, Span, Subset, has_column, have_same_columns, spans_of, subsets_of, with_side,
-  without_column,
+  Block, Side, Span, Subset, has_column, have_same_columns, lies_within, overlap, spans_of,
+  subsets_of, with_side, without_column,
 }
 import ./budget { Budget, OutOfSteps }
 import ./finds { Find, are_on, blocks_of, is_most, reaches_of }
 import ./grid {
-  Grid, Histogram, across_other_spans, members_are_complete, part_is_on, true_tally,
+  Grid, Histogram, across_other_spans, island_flanks, members_are_complete, part_is_on, true_tally,
   true_tally_among,
 }
 import ./independence { Count, Standard, Tally, max_records }
@@ -33,6 +33,9 @@ const hint_share = 0.25
 
 // A wide start with this many records is enough to show a group that has nearly all of a table.
 const wide_start_size = 2000
+
+// A group with another at its corner may have this many records on its flanks for each of its own.
+const crowded_flanks = 0.35
 
 // Two columns can pull each other's spans to and fro, so fitting doesn't always settle.
 const max_fitting_rounds = 4
@@ -181,8 +184,8 @@ fn Search.new_pair(edit self, start: Side, lead: Lead) -> Find? {
   key = (seed[0].column(), seed[1].column(), lead.aim)
   earlier = @pair_cores.get_or_insert(key, [])
   @budget.spend(earlier.size)
-  if earlier.any(core => core[0].overlaps(seed[0]) and core[1].overlaps(seed[1])) { return none }
-  pair = try @fit(seed, lead.aim)
+  if earlier.any(core => overlap(core, seed)) { return none }
+  pair = try @fit_seed(seed, lead)
   @pair_cores.get_or_insert(key, []).push(pair.core)
   pair
 }
@@ -378,9 +381,7 @@ fn Search.fit(edit self, take block: Block, aim: Aim) -> Find? {
   }
 
   core = try @settle(block, aim)
-  min_density = @least_density(aim)
-  min_surprise = @standard.min_surprise + @grid.ln_choices(core)
-  if not @is_crowded(core, Standard { ..@standard, min_density, min_surprise }) { return none }
+  if not @is_crowded(core, aim) { return none }
   wide = @measure(@widen(core), core)
   if aim is :dominant {
     spans = spans_of(wide.block)
@@ -392,30 +393,92 @@ fn Search.fit(edit self, take block: Block, aim: Aim) -> Find? {
     @note_dominant(spans)
   }
 
-  if @island_around(wide.block) is some(whole) and @check(@measure(whole, core)) is some(find) {
-    return find
+  if @island_around(wide.block, island_flanks) is some(whole) and whole != wide.block {
+    if @check(@measure(whole, core)) is some(find) { return find }
   }
 
   @check(wide) else @check(@measure(core, core))
 }
 
+// Fitting can follow the corner of a larger group, or a label that it shares, until nothing of the
+// seed is left. One that's more than a hint then gets a second try.
+fn Search.fit_seed(edit self, seed: [Side], lead: Lead) -> Find? {
+  proved require @grid.is_block(seed) and @grid.are_unrelated(seed)
+  claim if succeeds and result is some(find) { @is_sound(find) }
+
+  fitted = @fit(seed, lead.aim)
+  if fitted is some(find) and not @has_strayed(find, seed) { return fitted }
+  is_strong = lead.aim is :crowded and lead.surprise >= @standard.for_second_look().min_surprise
+  if not is_strong { return fitted }
+
+  // Cells that are hardly crowded lead away from the seed by chance, and would only give pieces.
+  if @fit_in_place(seed) is some(own) and own.is_clearly_crowded(@standard) { own } else { fitted }
+}
+
+// Whether a pair has left its seed, or is little more than an earlier pair that the seed isn't in.
+fn Search.has_strayed(edit self, pair: Find, seed: [Side]) -> Bool {
+  proved require pair.is_on(@grid)
+
+  @budget.spend(@grown_pairs.size)
+  not overlap(pair.block, seed) or @grown_pairs.any(other => {
+    is_most(other.size(), pair.size())
+      and lies_within(other.core, pair.block)
+      and not overlap(other.block, seed)
+  })
+}
+
+// Moves each side just once, to suit the seed's other one, and then out to where its records end.
+fn Search.fit_in_place(edit self, seed: [Side]) -> Find? {
+  proved require @grid.is_block(seed) and @grid.are_unrelated(seed)
+  claim if succeeds and result is some(find) { @is_sound(find) }
+
+  var core = copy seed
+  for at, side in seed {
+    invariant @grid.is_block(core) and have_same_columns(core, seed)
+
+    core[at] = match side {
+      :span(span) => :span(try @moved_span(seed, span, :crowded))
+      :subset(subset) => :subset(try @moved_subset(seed, subset, @standard.min_density))
+    }
+  }
+
+  if not @is_crowded(core, :crowded) { return none }
+  @check(@measure(try @island_around(core, crowded_flanks), @trimmed(core)))
+}
+
+// A cell between two groups may be crowded by chance, and mustn't make them touch.
+fn Search.trimmed(edit self, take block: Block) -> Block {
+  proved require @grid.is_block(block)
+  claim if succeeds {
+    @grid.is_block(result) and have_same_columns(result, old block)
+  }
+
+  for at in 0..block.size {
+    :span(span) = block[at] else continue
+    histogram = @histogram_across(block, span.column)
+    block[at] = :span(@grid.without_thin_ends(histogram, span))
+  }
+
+  block
+}
+
 // A group's cells aren't crowded where it shares a range with others. So this follows a block's
-// records to where they end. Returns none if that's no further, or if they only fade away.
-fn Search.island_around(edit self, block: [Side]) -> Block? {
+// records to where they end. Returns none if they only fade away.
+fn Search.island_around(edit self, block: [Side], max_flanks: F64) -> Block? {
   proved require @grid.is_block(block)
   claim if succeeds and result is some(whole) {
     @grid.is_block(whole) and have_same_columns(whole, block)
   }
 
   var whole = copy block
-  for round in 0..max_fitting_rounds {
+  for _ in 0..max_fitting_rounds {
     invariant @grid.is_block(whole) and have_same_columns(whole, block)
 
     var (has_moved, is_island) = (false, true)
     for at in 0..whole.size {
       :span(span) = whole[at] else continue
       histogram = @histogram_across(whole, span.column)
-      is_island = is_island and @grid.has_sharp_edges(histogram, span)
+      is_island = is_island and @grid.flank_share(histogram, span) <= max_flanks
       var wider = span
       for sequel in @grid.sequels(histogram, span) {
         if @is_filled(whole, sequel) { wider = wider.joined(sequel) }
@@ -427,7 +490,7 @@ fn Search.island_around(edit self, block: [Side]) -> Block? {
     }
 
     if not has_moved {
-      return if round > 0 and is_island { whole } else { none }
+      return if is_island { whole } else { none }
     }
   }
 
@@ -462,9 +525,11 @@ fn Search.least_density(self, aim: Aim) -> F64 {
   if aim is :dominant { 1.0 } else { @standard.min_density }
 }
 
-fn Search.is_crowded(edit self, block: [Side], standard: Standard) -> Bool {
+fn Search.is_crowded(edit self, block: [Side], aim: Aim) -> Bool {
   proved require @grid.is_block(block)
 
+  min_surprise = @standard.min_surprise + @grid.ln_choices(block)
+  standard = Standard { ..@standard, min_density: @least_density(aim), min_surprise }
   for side in block {
     tally = match side {
       :span(span) => {

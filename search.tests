@@ -45,6 +45,6 @@ test "a search with no steps is cut short" { expect not strained_search(each(Str
 // Some payments are too small for test/work.py to miss them. If you change the search and this
 // number falls, make sure that it's because less work is done.
 test "a known search takes a known number of steps" {
-  steps = 2_914_380
+  steps = 2_994_380
   expect strained_search(:finds, steps) and not strained_search(:finds, steps - 1)
 }
