@@ -235,3 +235,23 @@ fn expect_both_at_corner(seed: Int) {
     expect groups.any(found => found.members.count(row => from <= row < to) * 4 >= (to - from) * 3)
   }
 }
+
+test "groups of ten columns aren't reported again in fewer" {
+  (count, size) = each((5, 300), (3, 600))
+  sample = table_of(3000, start: each(1..=10), cell: (row, _, x) => {
+    if row < count * size { 10 + 20 * (row / size) + x % 10 } else { none }
+  })
+
+  groups = groups_in(sample)
+  expect groups.size == count and groups.all(found => found.columns == sample.names)
+  for at in 0..count { expect are_found(groups, at * size, (at + 1) * size) }
+}
+
+test "but one is, if the members that it gains are a real group" {
+  sample = table_of(3000, start: each(1..=10), cell: (row, column, x) => {
+    if row < 300 or (row < 500 and 1 <= column <= 2) { 10 + x % 10 } else { none }
+  })
+
+  groups = groups_in(sample)
+  expect groups.size == 2 and are_found(groups, 0, 300) and are_found(groups, 0, 500)
+}
