@@ -255,3 +255,28 @@ test "but one is, if the members that it gains are a real group" {
   groups = groups_in(sample)
   expect groups.size == 2 and are_found(groups, 0, 300) and are_found(groups, 0, 500)
 }
+
+// Two groups may overlap in any columns but the first three. The first may be of categories.
+test "each group is reported once, however many share their columns" (seed: u32) {
+  var rng = random.new(Int(seed) + 1)
+  var sample = Sample.noise(2000, rng.between(4, 7), seed)
+  count = rng.between(2, 5)
+  size = rng.between(1000, 1800) / count
+  for column in 0..sample.names.size {
+    places = rng.sample([0.0, 20.0, 40.0, 60.0, 80.0], count)
+    for at, place in places {
+      start = if column < 3 { place } else { 10.0 * F64(rng.below(10)) }
+      sample.fill(
+        at * size,
+        (at + 1) * size,
+        column,
+        (edit values) => start + 10.0 * values.float(),
+      )
+    }
+  }
+
+  if rng.chance(0.3) { sample.categorize(0, 20) }
+  groups = groups_in(sample, Options { false_alarm_rate: 1e-6 })
+  expect groups.size == count
+  for at in 0..count { expect are_found(groups, at * size, (at + 1) * size) }
+}
