@@ -57,6 +57,9 @@
 - A narrower group replaces a simpler one only if the members that it leaves out wouldn't be a group
   by themselves. Otherwise both are reported, unless rule 4 drops the narrower. Several narrower
   groups can replace one between them.
+- Where narrower islands have half of an island's members, the rest have to stand out even once the
+  records of all the groups in its columns are set aside. Slices of it in one more column don't
+  count, unless one has half of it.
 - A member that only lacks a value, or lies just past a soft edge, doesn't count as left out, as
   long as the narrower group really has half of the members. Otherwise a column that few records
   have would hide most of a group. An edge is soft for as far as candidates are one and a half times

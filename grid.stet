@@ -296,9 +296,14 @@ pub fn Grid.count_possible(self, rows: [Size], blocks: [Block], loose: [Block]) 
   proved require every block in loose { @has_sides(block) }
   claim 0 <= result <= rows.size
 
-  rows.count(row => {
-    blocks.any(block => @holds(row, block)) or loose.any(block => @may_be_in(row, block))
-  })
+  rows.count(row => @is_possible(row, blocks, loose))
+}
+
+pub fn Grid.is_possible(self, row: Size, blocks: [Block], loose: [Block]) -> Bool {
+  proved require row < @record_count and every block in blocks { @has_sides(block) }
+  proved require every block in loose { @has_sides(block) }
+
+  blocks.any(block => @holds(row, block)) or loose.any(block => @may_be_in(row, block))
 }
 
 fn Grid.holds(self, row: Size, block: [Side]) -> Bool {

@@ -256,27 +256,52 @@ test "but one is, if the members that it gains are a real group" {
   expect groups.size == 2 and are_found(groups, 0, 300) and are_found(groups, 0, 500)
 }
 
-// Two groups may overlap in any columns but the first three. The first may be of categories.
 test "each group is reported once, however many share their columns" (seed: u32) {
-  var rng = random.new(Int(seed) + 1)
+  expect_each_once(Int(seed))
+}
+
+test "and it stays whole, though slices of it are dense enough in a further column" {
+  expect_each_once(each(1493, 1805))
+}
+
+test "nor is one repeated where it shares a range with so many that it's at its margin" {
+  expect_each_once(each(165, 1695, 2098, 2573, 4704))
+}
+
+// Two groups may overlap in any columns but the first three. The first may be of categories.
+fn expect_each_once(seed: Int) {
+  var rng = random.new(seed + 1)
   var sample = Sample.noise(2000, rng.between(4, 7), seed)
   count = rng.between(2, 5)
   size = rng.between(1000, 1800) / count
+  var are_clear = true
   for column in 0..sample.names.size {
-    places = rng.sample([0.0, 20.0, 40.0, 60.0, 80.0], count)
+    places = rng.sample([0, 20, 40, 60, 80], count)
+    var sharers = List.filled(10, 0)
     for at, place in places {
-      start = if column < 3 { place } else { 10.0 * F64(rng.below(10)) }
-      sample.fill(
-        at * size,
-        (at + 1) * size,
-        column,
-        (edit values) => start + 10.0 * values.float(),
-      )
+      (from, start) = (at * size, if column < 3 { place } else { 10 * rng.below(10) })
+      sample.fill(from, from + size, column, (edit values) => F64(start) + 10.0 * values.float())
+      sharers[start / 10] += size
     }
+
+    // A range that has over half of the table may leave its groups short of their margin.
+    if sharers.any(records => records > 1000) { are_clear = false }
   }
 
   if rng.chance(0.3) { sample.categorize(0, 20) }
-  groups = groups_in(sample, Options { false_alarm_rate: 1e-6 })
-  expect groups.size == count
-  for at in 0..count { expect are_found(groups, at * size, (at + 1) * size) }
+  var groups = groups_in(sample, Options { false_alarm_rate: 1e-6 })
+  for at in 0..count {
+    wholes = groups.filter(found => are_found([found], at * size, (at + 1) * size))
+    expect wholes.size == 1 or (wholes.is_empty() and not are_clear)
+    whole = wholes.first() else continue
+
+    // A part of a range may be dense enough where the whole of it isn't.
+    groups.retain(found => {
+      is_part =
+        found.columns.size > whole.columns.size and found.members.all(row => whole.members.has(row))
+      found != whole and not is_part
+    })
+  }
+
+  expect groups.is_empty() or not are_clear
 }

@@ -4,7 +4,7 @@ must not panic
 
 import bitset { BitSet }
 import ./blocks { Side, Span, has_column, spans_of, subsets_of, without_column }
-import ./finds { Find, are_on, blocks_of, is_most }
+import ./finds { Find, are_on, blocks_of, is_most, reaches_of }
 import ./grid { Grid, island_flanks, room_for_both }
 import ./independence { Standard, Tally, is_denser }
 import ./proofs/lists { are_rows }
@@ -29,7 +29,7 @@ pub fn prune(finds: [Find], shadows: [Find], grid: Grid, standard: Standard) -> 
   }
 
   grouped = grouped_by_column(distinct, grid)
-  islands = distinct.filter(find => is_island(find, grid))
+  islands = islands_among(distinct, grid)
   var tight = distinct.filter(find => not is_left_behind(find, grouped, islands, grid, standard))
 
   // A find that was left over no longer stands for others, as when a group took in one such range.
@@ -42,8 +42,8 @@ pub fn prune(finds: [Find], shadows: [Find], grid: Grid, standard: Standard) -> 
     }
   }
 
-  unexplained = strongest_first(tight, grid)
-    .filter(find => not is_explained_by_simpler(find, tight, grid, standard))
+  own = without_padded(strongest_first(tight, grid), grouped, grid, standard)
+  unexplained = own.filter(find => not is_explained_by_simpler(find, own, grid, standard))
   without_split(unexplained, grid, standard)
 }
 
@@ -116,6 +116,87 @@ fn may_restate(find: Find, rows: [Size], other: Find, grid: Grid) -> Bool {
     and other.is_half_within(rows, grid)
 }
 
+// Where groups fill much of some columns, plain noise is denser there than independence predicts.
+// So it passes for a group when it's all that a find adds to narrower ones. This drops such finds.
+fn without_padded(finds: [Find], grouped: [BitSet], grid: Grid, standard: Standard) -> List<Find> {
+  proved require are_on(finds, grid) and are_by_column(grouped, grid)
+  claim every find in result { finds.has(find) }
+
+  islands = islands_among(finds, grid)
+  padded = islands.filter(find => is_padded(find, islands, grouped, grid, standard))
+  unpadded = finds.filter(find => not padded.has(find))
+  finds.filter(find => {
+    if not padded.has(find) { return true }
+    heirs = heirs_of(find, islands, unpadded, grid, standard)
+    not is_padded(find, heirs, grouped, grid, standard)
+  })
+}
+
+// Returns the narrower islands that could replace a find. It isn't shared out among its own
+// overlaps with others.
+fn heirs_of(
+  find: Find,
+  islands: [Find],
+  others: [Find],
+  grid: Grid,
+  standard: Standard,
+) -> List<Find> {
+  proved require find.is_on(grid) and are_on(islands, grid) and are_on(others, grid)
+  claim are_on(result, grid)
+
+  hosts = others + [find]
+  narrower_than(find, islands).filter(other => {
+    is_most(other.size(), find.size()) or not is_explained_by_simpler(other, hosts, grid, standard)
+  })
+}
+
+fn narrower_than(find: Find, others: [Find]) -> List<Find> {
+  claim every other in result { others.has(other) }
+
+  others.filter(other => find.is_simpler_than(other) and not find.is_apart_from(other))
+}
+
+// Whether narrower finds have half of a find's members, and the rest wouldn't be a group once the
+// records of all the groups are set aside.
+fn is_padded(
+  find: Find,
+  others: [Find],
+  grouped: [BitSet],
+  grid: Grid,
+  standard: Standard,
+) -> Bool {
+  proved require find.is_on(grid) and are_on(others, grid) and are_by_column(grouped, grid)
+
+  candidates = narrower_than(find, others)
+  if candidates.is_empty() { return false }
+  rows = grid.rows_in(find.block)
+  narrower = candidates.filter(other => not is_slice(other, find, rows, grid))
+  if grid.count_within_any(rows, blocks_of(narrower, grid)) * 2 < rows.size { return false }
+
+  // As for an echo, it takes one find with half of the members to excuse a missing value.
+  reaches = reaches_of(narrower, grid)
+  loose = reaches_of(narrower.filter(other => other.has_half_of(rows, grid)), grid)
+  left_out = BitSet.of(rows.filter(row => not grid.is_possible(row, reaches, loose)))
+  if left_out.count() < standard.min_members { return true }
+  find.block.any(side => {
+    var gone = BitSet.of(rows)
+    gone.add_all(grouped[side.column()])
+    gone.remove_all(left_out)
+    tally = grid.tally_among_rest(gone, find.block, side)
+    not is_most(tally.in_range, tally.population) and not stands_out(tally, standard)
+  })
+}
+
+// Slices of a group in one more column are no better an account of it, however many there are.
+fn is_slice(other: Find, find: Find, rows: [Size], grid: Grid) -> Bool {
+  proved require other.is_on(grid) and are_rows(rows, grid.record_count)
+
+  shared = other.block.filter(side => has_column(find.block, side.column()))
+  other.block.size == shared.size + 1
+    and not other.has_half_of(rows, grid)
+    and grid.count_within(rows, shared) * 10 >= rows.size * 9
+}
+
 fn without_split(finds: [Find], grid: Grid, standard: Standard) -> List<Find> {
   proved require are_on(finds, grid)
   claim every find in result { finds.has(find) }
@@ -129,7 +210,7 @@ fn is_split_by_narrower(find: Find, others: [Find], grid: Grid, standard: Standa
   proved require find.is_on(grid) and are_on(others, grid)
 
   if subsets_of(find.block).all(subset => subset.bins.size < 2) { return false }
-  narrower = others.filter(other => find.is_simpler_than(other) and not find.is_apart_from(other))
+  narrower = narrower_than(find, others)
   narrower.size >= 2
     and find.is_echo(grid.rows_in(find.block), narrower, grid, standard.for_second_look())
 }
@@ -175,11 +256,20 @@ fn is_left_behind(
     other.is_apart_from(find) or grid.count_within(rows, other.block) * 4 < rows.size
   })
 
-  spans_of(find.block).any(span => {
+  for span in spans_of(find.block) {
     var gone = grouped_in(span.column, others, grid)
     gone.remove_all(BitSet.of(rows))
-    grid.tally_among_rest(gone, find.block, :span(span)).is_foretold()
-  })
+    if grid.tally_among_rest(gone, find.block, :span(span)).is_foretold() { return true }
+  }
+
+  false
+}
+
+fn islands_among(finds: [Find], grid: Grid) -> List<Find> {
+  proved require are_on(finds, grid)
+  claim are_on(result, grid)
+
+  finds.filter(find => is_island(find, grid))
 }
 
 // Whether a find's records end where its ranges do. What a group leaves behind carries on into that
@@ -217,9 +307,12 @@ fn is_left_over(find: Find, span: Span, grouped: BitSet, grid: Grid, standard: S
     tally.in_range * 20 >= tally.population * 19
   }
 
-  if is_gathered { return false }
-  not tally.stands_out(standard.min_density)
-    or tally.surprise() < standard.for_second_look().min_surprise
+  not is_gathered and not stands_out(tally, standard)
+}
+
+fn stands_out(tally: Tally, standard: Standard) -> Bool {
+  tally.stands_out(standard.min_density)
+    and tally.surprise() >= standard.for_second_look().min_surprise
 }
 
 // Returns, for each column, the records that some find gathers in it, or in a related one.
