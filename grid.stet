@@ -629,22 +629,24 @@ fn Grid.carries_on(self, histogram: Histogram, span: Span, cells: Span, beside: 
 
 // Widens a span for as long as the next cell touches it and passes a test, which is also given the
 // span so far.
-fn Grid.widened(self, take span: Span, passes: fn(Span, Span) -> Bool) -> Span {
+inline fn Grid.widened(self, span: Span, passes: fn(Span, Span) -> Bool) -> Span {
   proved require @has_span(span)
-  claim @has_span(result) and result.column == (old span).column
 
   bins = @columns[span.column].scale.bins
-  while bins[span.first].touches_previous {
-    if not passes(Span { ..span, first: span.first - 1, last: span.first - 1 }, span) { break }
-    span.first -= 1
+  var (first, last) = (span.first, span.last)
+  while bins[first].touches_previous {
+    cell = Span { ..span, first: first - 1, last: first - 1 }
+    if not passes(cell, Span { ..span, first }) { break }
+    first -= 1
   }
 
-  while bins.get(span.last + 1) is some(next) and next.touches_previous {
-    if not passes(Span { ..span, first: span.last + 1, last: span.last + 1 }, span) { break }
-    span.last += 1
+  while bins.get(last + 1) is some(next) and next.touches_previous {
+    cell = Span { ..span, first: last + 1, last: last + 1 }
+    if not passes(cell, Span { ..span, first, last }) { break }
+    last += 1
   }
 
-  span
+  Span { ..span, first, last }
 }
 
 // Returns the width that some cells add to a span, which isn't 0 even if they have just one value.

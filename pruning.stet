@@ -42,8 +42,11 @@ pub fn prune(finds: [Find], shadows: [Find], grid: Grid, standard: Standard) -> 
     }
   }
 
+  prove every each in tight { finds.has(each) or shadows.has(each) }
   own = without_padded(strongest_first(tight, grid), grouped, grid, standard)
+  prove every each in own { tight.has(each) }
   unexplained = own.filter(find => not is_explained_by_simpler(find, own, grid, standard))
+  prove every each in unexplained { finds.has(each) or shadows.has(each) }
   without_split(unexplained, grid, standard)
 }
 
@@ -250,19 +253,28 @@ fn is_left_behind(
   if not has_left_over(find, grouped, grid, standard) { return false }
   if not is_island(find, grid) { return true }
 
-  // One that has many of the same records may be the same leftovers in other columns.
+  others = besides(find, islands, grid)
+  spans_of(find.block).any(span => is_foretold(find, span, others, grid))
+}
+
+// One that has many of a find's records may be the same leftovers in other columns.
+fn besides(find: Find, others: [Find], grid: Grid) -> List<Find> {
+  proved require find.is_on(grid) and are_on(others, grid)
+  claim are_on(result, grid)
+
   rows = grid.rows_in(find.block)
-  others = islands.filter(other => {
+  others.filter(other => {
     other.is_apart_from(find) or grid.count_within(rows, other.block) * 4 < rows.size
   })
+}
 
-  for span in spans_of(find.block) {
-    var gone = grouped_in(span.column, others, grid)
-    gone.remove_all(BitSet.of(rows))
-    if grid.tally_among_rest(gone, find.block, :span(span)).is_foretold() { return true }
-  }
+// Whether the records around one of a find's spans predict its size, without those of some others.
+fn is_foretold(find: Find, span: Span, others: [Find], grid: Grid) -> Bool {
+  proved require find.is_on(grid) and grid.has_span(span) and are_on(others, grid)
 
-  false
+  var gone = grouped_in(span.column, others, grid)
+  gone.remove_all(BitSet.of(grid.rows_in(find.block)))
+  grid.tally_among_rest(gone, find.block, :span(span)).is_foretold()
 }
 
 fn islands_among(finds: [Find], grid: Grid) -> List<Find> {
