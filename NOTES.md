@@ -22,8 +22,9 @@
 5. A search that was cut short by its budget says so. One that says it's complete gives the answer
    that any larger budget would.
 6. Records that agree closely on a few unrelated columns are found, also when they're most of the
-   table, or most of them are in another group too. Independent columns give no groups, however
-   peaked, and however many labels they have.
+   table, or most of them are in another group too. So is a tight group that's clearly above its
+   margin in a large table, near another group, or among others that fill the table. Independent
+   columns give no groups, however peaked, and however many labels they have.
 7. Listing a column's labels in another order, with the entries changed to match, never changes the
    groups, their order or how they print. Nor does listing a label that no record has.
 8. Every label of a set earns its place: among the records that fit the rest of its box, it's more
@@ -35,6 +36,7 @@
     Being related to the same column doesn't relate two others.
 11. The order of those lists, and of the names in each, never changes the groups, their order or how
     they print. Lists that relate no two columns change nothing.
+12. A group isn't reported again in fewer of its columns just for the sake of some noise.
 
 ## Other rules
 - Above 10, `min_members` only leaves out the groups that have fewer. It doesn't change the search.

@@ -92,6 +92,10 @@ If too few are left out to tell from chance, they count as no group. They need h
 that a new group does. For two ranges that are each a tenth of their column, in 3,000 records,
 that's about 50 records. Tighter ranges need fewer, down to 10.
 
+Where groups fill much of some columns, the noise beside them is denser than independence predicts.
+So if both groups have sharp edges, the members that are left out also have to stand out among the
+records that no group has in those columns.
+
 ### Categories
 A record's entry in a column of categories is the position of its label, from 0, or is missing. If
 your records have the column as text, number the labels first:
@@ -166,6 +170,9 @@ everywhere else. So a label also has to stand out once the grouped records of ot
 aside. In two columns of yes and no, that usually leaves one of "both yes" and "both no", and it's
 the smaller.
 
+**A label that two groups share.** One group can make it so common in its column that it's no more
+common in the other's box. It then stays out of that box, and so do the records that have it.
+
 ### Related columns
 If you already know that some columns go together, the groups that say so only bury the others. List
 those columns, and no group will have two that one list names:
@@ -185,14 +192,14 @@ cut off some of the records. Records that only agree on weight and bmi aren't re
 
 ## How it works
 1. Each column is divided into bins with round edges (bins.stet), or has a bin for each label.
-2. From each bin, it looks for crowded cells in every other column, and joins those that touch. It
-   then adds one column at a time, while the group is denser than it would be with that column
-   shuffled, and by more than chance. A first pass looks for large groups in the same way, from the
-   peaks of each column (search.stet). In a column of categories it picks the crowded labels, after
-   a survey of which ones are only left over (label_search.stet). It never tries a column beside
-   one that it's related to (related.stet).
-3. It drops groups that repeat stronger ones, are only the overlap of simpler ones, or are only
-   what a large group leaves behind (pruning.stet).
+2. From each bin, it looks for crowded cells in every other column, joins those that touch, and
+   follows their records out to where they end. It then adds one column at a time, while the group
+   is denser than it would be with that column shuffled, and by more than chance. A first pass looks
+   for large groups in the same way, from the peaks of each column (search.stet). In a column of
+   categories it picks the crowded labels, after a survey of which ones are only left over
+   (label_search.stet). It never tries a column beside one that it's related to (related.stet).
+3. It drops groups that repeat stronger ones, only add noise to narrower ones, are only the overlap
+   of simpler ones, or are only what a large group leaves behind (pruning.stet).
 4. Groups that touch in the same columns become one (joining.stet).
 5. Any group that's then only the overlap of simpler ones is dropped (overlaps.stet).
 
@@ -206,6 +213,21 @@ can be reported as a group too. Now and then a cell that's thin by chance cuts a
 piece of a group is reported beside it. Beside a large group, a small one that shares two of its
 columns can be reported again without its others. And where three groups share columns of
 categories, one of them now and then gets labels that don't belong to it.
+
+Where a table has several groups in the same columns, these limits remain:
+- **A group that shares a range with others** is less dense for it, and isn't reported if that
+  leaves it short of its margin. Near the margin, it may lose an edge or a column, or come in
+  pieces. In a table of 1,500 records that groups fill, one that's well above it is missed about
+  once in a hundred.
+- **Groups with less than a bin or two between them** may be reported as one. A higher `resolution`
+  gives narrower bins. Among close neighbors, a group with soft edges may lose up to a quarter of
+  its records.
+- **A group can still be reported again in fewer columns** if it has soft edges, overlaps another in
+  some columns, comes in pieces, or lies in skewed columns. So can one that's about a third of the
+  table and shares a range.
+- **The labels that are left over can still be reported** if the column's labels are very uneven, in
+  about one such table in fifty. And a real group of only sets is taken for leftovers if each set
+  has over half of its column's labels, and other groups have some of the rest.
 
 On one core, 10,000 records of forty columns take about 0.3 s, and a million take 12 s and about
 1 GB with the records. Time grows with the square of the number of columns, so 2,000 records of a
@@ -254,8 +276,11 @@ ever found, so much is only tested:
   found with at least three quarters of its records. Others have a group on a coarse scale, far from
   the other records, with up to nine tenths of the table, or with sets whose labels have to be found
   exactly. Harder shapes have hand-picked examples, as do labels that are left over or gather in
-  different places (sets.tests). Groups can still be missed where several fill most of the table in
-  the same columns, or where one is close to a larger one. REVIEWS.md has examples.
+  different places (sets.tests).
+- **A plain group is found beside others, and only once** (plain.tests). Generated tables have a
+  large group in skewed columns, up to six squares that fill the table, groups that share a label, a
+  group at the corner of a larger one, or up to five groups in the same columns. test/skewed.stet
+  has the first of those with 100,000 records.
 - **Each label earns its place,** by Fisher's exact test, and **it doesn't matter how the labels are
   listed,** on generated tables.
 - **Which of two groups replaces the other.** Generated tables have two groups that share most of
