@@ -61,7 +61,7 @@ optional, as in `subspace.Options { min_members: 50 }`.
 | `min_density` | 1.5 | Each column has to make a group this many times as dense as independence predicts. A large group needs less, as below. |
 | `false_alarm_rate` | 0.01 | Roughly how often pure noise may give a group. Raise it, as far as 1, for a small table. |
 | `min_members` | 10 | The smallest group to report. |
-| `resolution` | √records, from 4 to 50 | A bin holds at most one part in this many of a column's values, and of their spread. With only ten or so records to a bin, even a large group can be missed. |
+| `resolution` | √records, from 4 to 50 | A bin holds at most one part in this many of a column's values, and of their spread. |
 | `max_steps` | 10 billion | The search's budget. A step looks at one value or one cell. Binning, pruning and listing members aren't counted. |
 | `categories` | none | The columns whose entries stand for labels, each by its name and with its list of labels. |
 | `related` | none | Lists of the names of [columns that go together](#related-columns). No group has two columns that one list names. |
@@ -76,21 +76,12 @@ of them, each column only needs this density, and still has to beat chance:
 That's 1.25 for half of the records and 1.05 for nine tenths, by default. Put another way, the odds
 of being a member have to be `min_density` times what independence predicts.
 
-A group can have up to about 97% of the records, as long as 20 or so are left outside it. Its ranges
-may hold up to about a quarter of the other records each. In a table with no gaps, no group is
-denser than `1 / share`, so a `min_density` of 2 finds only the tightest, and one above 2 finds none
-with a share over `1 / (min_density - 1)`.
-
 ### Groups that share records
 A narrower group replaces a simpler one only if the members that it leaves out wouldn't be a group
 by themselves, in the table without the rest. Otherwise the simpler one is reported too, and the
 narrower one goes if it's only the overlap of simpler ones. Members that lack a value, or lie just
 past a soft edge, don't count as left out, as long as the narrower group really has half of them
 all.
-
-If too few are left out to tell from chance, they count as no group. They need half the evidence
-that a new group does. For two ranges that are each a tenth of their column, in 3,000 records,
-that's about 50 records. Tighter ranges need fewer, down to 10.
 
 Where groups fill much of some columns, the noise beside them is denser than independence predicts.
 So if both groups have sharp edges, the members that are left out also have to stand out among the
@@ -170,9 +161,6 @@ everywhere else. So a label also has to stand out once the grouped records of ot
 aside. In two columns of yes and no, that usually leaves one of "both yes" and "both no", and it's
 the smaller.
 
-**A label that two groups share.** One group can make it so common in its column that it's no more
-common in the other's box. It then stays out of that box, and so do the records that have it.
-
 ### Related columns
 If you already know that some columns go together, the groups that say so only bury the others. List
 those columns, and no group will have two that one list names:
@@ -186,9 +174,109 @@ have height and bmi. A list with fewer than two names relates nothing. The order
 of their names, doesn't matter.
 
 Each of the columns can still be in a group with others. Records that agree on weight, bmi and age
-are reported with age and one of the first two, whichever makes the stronger group. They can be
-reported once with each if the two only go together loosely, or if one is a category whose labels
-cut off some of the records. Records that only agree on weight and bmi aren't reported.
+are reported with age and one of the first two, whichever makes the stronger group. Records that
+only agree on weight and bmi aren't reported.
+
+## Limits
+The search is greedy, so `:complete` means that it finished, and not that no other group exists. Of
+the limits below, only a budget that runs out shows in the answer.
+
+### Groups that are missed
+- **A group needs a few dozen records** to stand out from chance. For a small table, raise
+  `false_alarm_rate`.
+- **A group has to show in some pair of its columns.** If you suspect that a sum or a ratio of
+  columns matters, add it as a column.
+- **With only ten or so records to a bin,** even a large group can be missed. Lower `resolution`, or
+  leave it at its default.
+- **A large group can have up to about 97% of the records,** as long as 20 or so are left outside
+  it. Its ranges may hold up to about a quarter of the other records each. If you expect a larger
+  one, search a table that has more of the other records.
+- **A high `min_density` rules out large groups.** In a table with no gaps, no group is denser than
+  `1 / share`. So a `min_density` of 2 finds only the tightest, and one above 2 finds none with a
+  share over `1 / (min_density - 1)`. Keep it under 2 to find them.
+- **A group that shares a range with others** is less dense for it, and isn't reported if that
+  leaves it short of its margin. Near the margin, it may lose an edge or a column, or come in
+  pieces. In a table of 1,500 records that groups fill, one that's well above it is missed about
+  once in a hundred. Lower `min_density`, or search again without the members of the other groups.
+- **A narrower group hides a simpler one if it leaves too few members out** to tell from chance.
+  They need half the evidence that a new group does. For two ranges that are each a tenth of their
+  column, in 3,000 records, that's about 50 records. Tighter ranges need fewer, down to 10. To see
+  the simpler group, search again without the narrower one's further columns.
+- **A real group of only sets is taken for leftovers** if each set has over half of its column's
+  labels, and other groups have some of the rest. If labels mean much the same, give them as one.
+
+### Groups with the wrong members
+- **Missing values add up.** A member needs a value in each of its group's columns, so a group on
+  ten columns that each lack 5% has under two thirds of its records. Leave out the columns with the
+  most gaps, or test the other records against just the ranges that they have values for.
+- **A range ends at the edge of a bin,** and may take in a bin or two of noise. A tenth of a group's
+  members can then be records that only lie beside it. A higher `resolution` gives narrower bins.
+- **Groups with less than a bin or two between them** may be reported as one. Among close neighbors,
+  a group with soft edges may lose up to a quarter of its records. Try a higher `resolution`, or
+  search again among just the records around them.
+- **A label that two groups share may stay out of one.** One group can make it so common in its
+  column that it's no more common in the other's box, and the records that have it then stay out
+  too. Search again without the first group's members.
+- **Where three groups share columns of categories,** one of them now and then gets labels that
+  don't belong to it. Check it by searching again without the members of the other two.
+
+### Groups that are repeated
+You can tell a repeat by its `members`, since most of them are in another group too. Keep the group
+that comes first, unless a line here says more.
+- **A group can be reported again in fewer columns** if it has soft edges, overlaps another in some
+  columns, comes in pieces, or lies in skewed columns. So can one that's about a third of the table
+  and shares a range.
+- **Beside a large group,** a small one that shares two of its columns can be reported again without
+  its others.
+- **Stray values give near copies.** A group of eight columns, with 2% of its values stray, comes
+  back as about three, each with some of its columns. Read them as one group with all the columns.
+- **A cell that's thin by chance** now and then cuts a range in two, and a piece of a group is
+  reported beside it. The two have the same columns, and ranges that nearly meet. Read them as one,
+  or try a lower `resolution`.
+- **Columns that rise and fall together** give a few dozen overlapping groups, and even a column and
+  its copy can give dozens. List them in [`related`](#related-columns), or keep just one of them.
+- **With `related`, an overlap can be reported as a third group.** That happens if a column of one
+  group is related to a column of the other, and also through an exact copy of a column. Drop a
+  group whose members are just those that two others share, and leave exact copies out of the table.
+- **A related copy can break a diagonal into pieces,** of which some have the column and some have
+  its copy. Leave the copy out of the table.
+- **A group can be reported with each of two related columns** if they only go together loosely, if
+  one is a category whose labels cut off some of the records, or if one is a copy that's missing in
+  over half of the records. A piece of it can also come back in a coarser category, such as the
+  region of a city. Keep just the fuller or finer of the two columns.
+
+### Groups that aren't real
+- **Records that were entered twice** pass for groups. Remove the copies.
+- **Codes for "no value" pass for groups.** If the same records have a code such as -9999 in two
+  columns, both they and all the others are reported as groups. Give such codes as missing.
+- **In bell-shaped or skewed columns, the records outside a large group** can be reported as a group
+  too. Search again without the large group's members, and see if it's still there.
+- **With several groups of many columns in skewed noise,** a broad box of that noise can be
+  reported. Taking the logarithm of the skewed columns makes that much rarer.
+- **The labels that are left over can be reported** if the column's labels are very uneven, in about
+  one such table in fifty. Search again without the other groups' members, and see if it's still
+  there.
+
+### Time and the budget
+On one core, 10,000 records of forty columns take about 0.3 s, and a million take 12 s and about
+1 GB with the records. Each group that's found also takes a few passes over the records. If a search
+is `:cut_short`, you can always raise `max_steps`, but it's often better to give it less to do.
+- **Time grows with the square of the number of columns,** so 2,000 records of a thousand take about
+  three minutes. Leave out the columns that can't matter.
+- **Groups of very many columns use up the default budget.** One group on 300 columns of 3,000
+  records does, and so do three on all forty columns of 100,000. Twenty times the budget may not be
+  enough for those, so search a few of the columns at a time.
+- **Many columns that rise and fall together** use it up quickly too. List them in `related`, or
+  keep just one of them.
+- **Long lists in `related` cost time,** since a group is grown again from each pair of columns that
+  could describe it. With 100,000 records of forty columns, a group of four takes 6 s in place of
+  1 s if each of its columns is in a list of ten. With a million records, that uses up the default
+  budget. Keep just a few columns of a long list.
+- **Categories cost little unless they have thousands of labels.** On a slower machine, 100,000
+  records of forty columns take 1 s. They take 4 s if ten of the columns have from 2 to 10,000
+  labels or one for each record, and 9 s if nine of those have 8,000. Leave out columns of ids.
+- **A column that another determines** gives a group for each of its labels, and a thousand of those
+  take half a minute. List the two in `related`.
 
 ## How it works
 1. Each column is divided into bins with round edges (bins.stet), or has a bin for each label.
@@ -202,45 +290,6 @@ cut off some of the records. Records that only agree on weight and bmi aren't re
    of simpler ones, or are only what a large group leaves behind (pruning.stet).
 4. Groups that touch in the same columns become one (joining.stet).
 5. Any group that's then only the overlap of simpler ones is dropped (overlaps.stet).
-
-The search is greedy, so `:complete` means that it finished, and not that no other group exists. A
-group has to show in some pair of its columns, and needs a few dozen records to stand out from
-chance. Many columns that rise and fall together give a few dozen overlapping groups and use up the
-budget quickly, and even a column and its copy can give dozens. List them in
-[`related`](#related-columns), or keep just one of them. Remove records that were entered twice,
-since copies pass for groups. In bell-shaped or skewed columns, the records outside a large group
-can be reported as a group too. Now and then a cell that's thin by chance cuts a range in two, and a
-piece of a group is reported beside it. Beside a large group, a small one that shares two of its
-columns can be reported again without its others. And where three groups share columns of
-categories, one of them now and then gets labels that don't belong to it.
-
-Where a table has several groups in the same columns, these limits remain:
-- **A group that shares a range with others** is less dense for it, and isn't reported if that
-  leaves it short of its margin. Near the margin, it may lose an edge or a column, or come in
-  pieces. In a table of 1,500 records that groups fill, one that's well above it is missed about
-  once in a hundred.
-- **Groups with less than a bin or two between them** may be reported as one. A higher `resolution`
-  gives narrower bins. Among close neighbors, a group with soft edges may lose up to a quarter of
-  its records.
-- **A group can still be reported again in fewer columns** if it has soft edges, overlaps another in
-  some columns, comes in pieces, or lies in skewed columns. So can one that's about a third of the
-  table and shares a range.
-- **The labels that are left over can still be reported** if the column's labels are very uneven, in
-  about one such table in fifty. And a real group of only sets is taken for leftovers if each set
-  has over half of its column's labels, and other groups have some of the rest.
-
-On one core, 10,000 records of forty columns take about 0.3 s, and a million take 12 s and about
-1 GB with the records. Time grows with the square of the number of columns, so 2,000 records of a
-thousand take about three minutes. Each group that's found also takes a few passes over the records.
-
-Categories cost little unless they have thousands of labels. On a slower machine, 100,000 records of
-forty columns take 1 s. They take 4 s if ten of the columns have from 2 to 10,000 labels or one for
-each record, and 9 s if nine of those have 8,000. A column that another determines gives a group for
-each of its labels, and a thousand of those take half a minute, unless the two are `related`.
-
-A group is grown again from each pair of columns that could describe it, so long lists in `related`
-cost time. With 100,000 records of forty columns, a group of four takes 6 s in place of 1 s if each
-of its columns is in a list of ten. With a million records, that uses up the default budget.
 
 ## What's proved, and what isn't
 The rules are in NOTES.md. These are proved for every call of `find_groups`:
