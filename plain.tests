@@ -1,17 +1,11 @@
 // Groups that are plain to see have to be found, whatever else the table has, and only once.
 
 import random
+import ./checks { groups_in }
 import ./description { Range }
 import ./model
 import ./samples { Sample, table_of }
-import ./subspace { Category, Group, Options, find_groups }
-
-fn groups_in(sample: Sample, options: Options = Options {}) -> List<Group> {
-  outcome =
-    find_groups(sample.names, sample.records, Options { ..options, categories: sample.categories })
-  :complete(groups) = outcome else panic("the search was cut short")
-  groups
-}
+import ./subspace { Category, Group, Options }
 
 // Whether one group has 90% of the records from `from` up to `to`, and they're 90% of its members.
 fn are_found(groups: [Group], from: Size, to: Size) -> Bool {

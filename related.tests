@@ -1,7 +1,8 @@
 // Tables with columns that go together. Each has 3,000 records.
 
+import ./checks { groups_in, only_group }
 import ./samples { Sample, table_of }
-import ./subspace { Category, Group, Options, find_groups }
+import ./subspace { Category, Group, Options }
 
 // The first 300 records agree on c1 and c2.
 fn planted(cell: fn(Int, Int) -> Int?) -> Sample {
@@ -26,22 +27,13 @@ fn in_two_units() -> Sample {
   sample
 }
 
-fn groups_in(sample: Sample, related: [List<Text>]) -> List<Group> {
-  options = Options { categories: sample.categories, related }
-  :complete(groups) = find_groups(sample.names, sample.records, options) else {
-    panic("the search was cut short")
-  }
-
-  groups
-}
-
 fn expect_planted(found: Group) {
   expect found.columns == ["c1", "c2"] and found.description.alternatives.size == 1
   expect found.members.count(row => row < 300) >= 285 and (found.members.size - 330).abs() <= 16
 }
 
 fn expect_only_planted(sample: Sample, related: [List<Text>]) {
-  [found] = groups_in(sample, related) else panic("there's one group")
+  found = only_group(sample, Options { related })
   expect_planted(found)
 }
 
@@ -62,7 +54,7 @@ test "one list relates all of its columns" {
   })
 
   for column in 8..10 { sample.derive(column, 7, (leading, own) => leading + own) }
-  [_, _, _, last] = groups_in(sample, []) else panic("there are four groups")
+  [_, _, _, last] = groups_in(sample) else panic("there are four groups")
   expect_planted(last)
   expect_only_planted(sample, [["c7", "c8", "c9"]])
 }
@@ -75,7 +67,7 @@ test "related columns may be categories" {
     Category { name: "c3", labels: ["east", "north", "south", "west"] },
   ]
 
-  expect groups_in(sample, []).size == 5
+  expect groups_in(sample).size == 5
   expect_only_planted(sample, [["c0", "c3"]])
 }
 
@@ -83,7 +75,7 @@ test "or a category and a number" {
   var sample = planted((_, _) => none)
   sample.follow(9, 8, 0.0)
   sample.categorize(9, 10)
-  expect groups_in(sample, []).size > 1
+  expect groups_in(sample).size > 1
   expect_only_planted(sample, [["c8", "c9"]])
 }
 
@@ -92,29 +84,32 @@ test "columns that are related to the same one aren't related to each other" {
 }
 
 test "a real group isn't reported either, if its only two columns are related" {
-  expect groups_in(in_two_units(), [["c8", "c9"], ["c1", "c2"]]).is_empty()
+  expect groups_in(in_two_units(), Options { related: [["c8", "c9"], ["c1", "c2"]] }).is_empty()
 }
 
 test "columns that no list names still give their groups" {
   var sample = in_two_units()
   sample.follow(7, 6, 0.0)
-  groups = groups_in(sample, [["c8", "c9"]])
+  groups = groups_in(sample, Options { related: [["c8", "c9"]] })
   expect_planted(groups.first_where(found => found.columns.has("c1")) else panic("it's reported"))
   expect groups.any(found => found.columns == ["c6", "c7"])
   expect not groups.any(found => found.columns.has("c8") and found.columns.has("c9"))
 }
 
 test "lists of fewer than two names relate nothing" {
-  groups = groups_in(in_two_units(), [])
-  expect groups.size == 71 and groups_in(in_two_units(), [[], ["c8"]]) == groups
+  groups = groups_in(in_two_units())
+  expect groups.size == 71
+    and groups_in(in_two_units(), Options { related: [[], ["c8"]] }) == groups
 }
 
 test "a list is refused if it has a name that isn't a column, or has one twice" {
   sample = in_two_units()
-  expect groups_in(sample, [["c8", "c10"]]) fails :unknown_related("c10")
-  expect groups_in(sample, [["c10"]]) fails :unknown_related("c10")
-  expect groups_in(sample, [["c8", "c9", "c8"]]) fails :repeated_related("c8")
-  expect groups_in(sample, [["c8", "c9"], [], ["c1", "c1"]]) fails :repeated_related("c1")
+  expect groups_in(sample, Options { related: [["c8", "c10"]] }) fails :unknown_related("c10")
+  expect groups_in(sample, Options { related: [["c10"]] }) fails :unknown_related("c10")
+  expect groups_in(sample, Options { related: [["c8", "c9", "c8"]] }) fails :repeated_related("c8")
+  expect groups_in(sample, Options {
+    related: [["c8", "c9"], [], ["c1", "c1"]],
+  }) fails :repeated_related("c1")
 }
 
 // Each of the first few columns gets a copy that it's related to, in as many columns after them.
@@ -128,7 +123,7 @@ test "a group is reported once, and not again for each copy of its columns" {
   var sample = Sample.noise(3000, 7)
   sample.plant(0, size, List.filled_by(width, column => (column, 20.0 + 25.0 * F64(column))), 2.0)
   related = sample.add_copies(width)
-  [found] = groups_in(sample, related) else panic("there's one group")
+  found = only_group(sample, Options { related })
   expect found.columns.size == width and found.members.count(row => row < size) * 10 >= size * 9
 }
 
@@ -143,7 +138,7 @@ test "the records that a group leaves behind aren't a group in the copies of its
     sample.plant(0, size, [(0, 30.0), (1, 80.0), (2, 25.0)], 2.0)
     related = sample.add_copies(3)
     for row in 0..3000 by 50 { sample.records[row][3] = none }
-    groups = groups_in(sample, related)
+    groups = groups_in(sample, Options { related })
     expect groups[0].members.count(row => row < size) * 10 >= size * 9
     pieces += groups.size - 1
   }
@@ -156,7 +151,7 @@ test "a large group doesn't stand for another, small or large, in columns relate
   var sample = Sample.noise(3000, 4)
   sample.plant(0, 2400, [(0, 20.0), (1, 70.0)], 2.0)
   sample.plant(from, to, [(2, 40.0), (3, 90.0)], 2.0)
-  groups = groups_in(sample, [["c0", "c2"], ["c1", "c3"]])
+  groups = groups_in(sample, Options { related: [["c0", "c2"], ["c1", "c3"]] })
   expect groups.map(found => found.columns.join(" ")).sorted() == ["c0 c1", "c2 c3"]
 }
 
@@ -172,7 +167,8 @@ test "a column doesn't keep a group from having two that it's related to" {
   sample.plant(0, 300, List.filled_by(4, column => (column, 20.0 * F64(column + 1))), 2.0)
   middle = each(0..4)
   others = sample.names[..4].filter(name => name != "c{middle}")
-  groups = groups_in(sample, [[others[1], "c{middle}"], ["c{middle}", others[2]]])
+  groups =
+    groups_in(sample, Options { related: [[others[1], "c{middle}"], ["c{middle}", others[2]]] })
   expect groups.map(found => found.columns) == [others]
 }
 
@@ -185,7 +181,7 @@ test "a group in one city, region or country is reported once, without any other
   sample.plant(0, size, [(1, 35.0)], 2.0)
   for wider in 3..5 { sample.follow(wider, 0, 0.0) }
   for (place, count) in [(0, 24), (3, 12), (4, 4)] { sample.categorize(place, count) }
-  [found] = groups_in(sample, [["c0", "c3", "c4"]]) else panic("there's one group")
+  found = only_group(sample, Options { related: [["c0", "c3", "c4"]] })
   expect found.columns.size == 2 and found.columns.has("c1")
   expect found.members.count(row => row < size) * 10 >= size * 9
   expect found.members.all(row => sample.records[row][column] == 0.0)

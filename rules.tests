@@ -2,24 +2,15 @@
 
 import random
 import sim
+import ./checks { groups_in, groups_so_far, only_group, outcome_of }
 import ./description { Description }
 import ./model
 import ./samples { Sample }
 import ./subspace { Group, Options, Outcome, find_groups }
 
-fn groups_in(outcome: Outcome) -> List<Group> {
-  match outcome {
-    :complete(groups) | :cut_short(groups) => groups
-  }
-}
-
-fn outcome_of(sample: Sample, options: Options) -> Outcome {
-  find_groups(sample.names, sample.records, Options { ..options, categories: sample.categories })
-}
-
 // Returns the groups of a search, complete or not, once they've been checked against the model.
 fn checked_groups(sample: Sample, options: Options) -> List<Group> {
-  groups = groups_in(outcome_of(sample, options))
+  groups = groups_so_far(outcome_of(sample, options))
   for found in groups {
     expect_rules(found, sample, options)
     expect not model.is_explained(found, groups, sample.records.size)
@@ -30,7 +21,6 @@ fn checked_groups(sample: Sample, options: Options) -> List<Group> {
 }
 
 fn expect_rules(found: Group, sample: Sample, options: Options) {
-  expect found.members == model.members(found.description, sample.records)
   expect model.parse("{found.description}", sample.names, sample.categories) == found.description
   expect found.members.size >= options.min_members
   expect found.columns.size >= 2 and not model.has_related(found, options.related)
@@ -220,9 +210,9 @@ fn expect_any_order(sample: Sample, seed: Int) {
   plain = find_groups(sample.names, sample.records, options)
   shuffled = find_groups(sample.names, order.map(row => sample.records[row]), options)
   expect (shuffled is :complete(_)) == (plain is :complete(_))
-  expect groups_in(shuffled).map(found => {
+  expect groups_so_far(shuffled).map(found => {
     ("{found}", found.density, found.members.map(row => order[row]).sorted())
-  }) == groups_in(plain).map(found => ("{found}", found.density, found.members))
+  }) == groups_so_far(plain).map(found => ("{found}", found.density, found.members))
 }
 
 test "raising min_members only rules out the groups that have fewer" (seed: u32) {
@@ -230,17 +220,11 @@ test "raising min_members only rules out the groups that have fewer" (seed: u32)
 }
 
 fn expect_same_but_for_size(sample: Sample) {
-  options = Options {
-    ..any_options(),
-    min_members: 10,
-    max_steps: 1 << 56,
-    categories: sample.categories,
-  }
-
-  groups = groups_in(find_groups(sample.names, sample.records, options))
+  options = Options { ..any_options(), min_members: 10, max_steps: 1 << 56 }
+  groups = groups_in(sample, options)
   for found in groups {
     stricter = Options { ..options, min_members: found.members.size }
-    expect groups_in(find_groups(sample.names, sample.records, stricter)).has(found)
+    expect groups_in(sample, stricter).has(found)
   }
 }
 
@@ -296,10 +280,7 @@ test "records that agree closely on a few columns are found, wherever they are" 
     from += size * 9 / 10
   }
 
-  :complete(groups) = find_groups(sample.names, sample.records, hardly_ever) else {
-    panic("the search was cut short")
-  }
-
+  groups = groups_in(sample, hardly_ever)
   expect groups.size == planted.size
   for (names, first, end) in planted {
     expect groups.any(found => {
@@ -319,7 +300,7 @@ test "a group is found however far it is from the rest, whatever its share" (see
     if rng.chance(0.5) { sample.records[size + column][column] = distance * 1000.0 }
   }
 
-  groups = groups_in(find_groups(sample.names, sample.records, hardly_ever))
+  groups = groups_in(sample, hardly_ever)
   expect groups.any(found => {
     hits = found.members.count(row => row < size)
     found.columns == ["c0", "c1"] and hits * 4 >= max(size, found.members.size) * 3
@@ -350,7 +331,7 @@ test "a group is found whole on any coarse scale, despite values between its ste
 
   // With ten steps, a pair of the group's columns is only about 1.4 times as dense as predicted.
   options = Options { ..hardly_ever, min_density: 1.25 }
-  groups = groups_in(find_groups(sample.names, sample.records, options))
+  groups = groups_in(sample, options)
   expect groups.any(found => {
     found.columns == ["c0", "c1", "c2"] and found.members.count(row => row < 400) == 400
   })
@@ -384,7 +365,7 @@ test "a group is reported whole and alone, whatever its share of the table" (see
     }
   }
 
-  groups = groups_in(find_groups(sample.names, sample.records, hardly_ever))
+  groups = groups_in(sample, hardly_ever)
   expect groups.size == planted.size
   for (own, from, to) in planted {
     complete =
@@ -407,7 +388,7 @@ test "independent columns give no groups, however sharply each is peaked" (seed:
     })
   }
 
-  expect find_groups(sample.names, sample.records, hardly_ever) == :complete([])
+  expect outcome_of(sample, hardly_ever) == :complete([])
 }
 
 // The two may have some columns in common, or the second may have all of the first one's.
@@ -429,7 +410,7 @@ test "a group is reported even if most of its records are in another" (seed: u32
     sample.fill(from, to, column, (edit values) => start + width * values.float())
   }
 
-  groups = groups_in(find_groups(sample.names, sample.records, hardly_ever))
+  groups = groups_in(sample, hardly_ever)
   expect groups.size == 2
   for (planted, from, to) in [(first.sorted(), 0, own + shared), (second.sorted(), own, end)] {
     expect groups.any(found => {
@@ -455,7 +436,7 @@ test "soft edges and missing values don't make two groups of one" (seed: u32) {
     }
   }
 
-  groups = groups_in(find_groups(sample.names, sample.records, hardly_ever))
+  groups = groups_in(sample, hardly_ever)
   expect groups.map(found => found.columns) == [sample.names]
 }
 
@@ -480,7 +461,7 @@ test "a group isn't lost, whatever its records have or lack in other columns" (s
     }
   }
 
-  groups = groups_in(find_groups(sample.names, sample.records))
+  groups = groups_in(sample)
   reported = Set.of(groups.flat_map(found => found.members.filter(row => row < size)))
   expect reported.size * 100 >= size * 45
 
@@ -491,7 +472,7 @@ test "a group isn't lost, whatever its records have or lack in other columns" (s
 
 test "independent columns give no groups, whatever their shapes" (seed: u32) {
   sample = Sample.mixed_noise(seed, 1000)
-  expect find_groups(sample.names, sample.records, hardly_ever) == :complete([])
+  expect outcome_of(sample, hardly_ever) == :complete([])
 }
 
 test "noise gives a group no more often than false_alarm_rate says" {
@@ -500,7 +481,7 @@ test "noise gives a group no more often than false_alarm_rate says" {
   var alarms = 0
   for seed in 0..500 {
     sample = Sample.mixed_noise(seed, 200)
-    if find_groups(sample.names, sample.records, options) != :complete([]) { alarms += 1 }
+    if outcome_of(sample, options) != :complete([]) { alarms += 1 }
   }
 
   expect alarms <= 5 * per_cent
@@ -555,8 +536,8 @@ test "it doesn't matter how labels are listed, or if no record has some" (seed: 
   options = any_options()
   (plain, changed) = (outcome_of(sample, options), outcome_of(relisted, options))
   expect (changed is :complete(_)) == (plain is :complete(_))
-  expect groups_in(changed).map(found => ("{found}", found.density, found.members))
-    == groups_in(plain).map(found => ("{found}", found.density, found.members))
+  expect groups_so_far(changed).map(found => ("{found}", found.density, found.members))
+    == groups_so_far(plain).map(found => ("{found}", found.density, found.members))
 }
 
 test "any labels may share a set, however they're spelled" (seed: u32) {
@@ -582,7 +563,7 @@ fn expect_planted_labels(seed: Int) {
 
   ranged = copy sample.names[3..][..rng.between(2, 3) - set_count]
   for at, _ in ranged { sample.plant(0, size, [(3 + at, 100.0 * rng.float())]) }
-  [found] = groups_in(outcome_of(sample, hardly_ever)) else panic("there's one group")
+  found = only_group(sample, hardly_ever)
   expect found.columns == sample.names[..set_count] + ranged
   expect found.description.sets.map(set => set.labels.map(label => Int(label.position)).sorted())
     == planted
@@ -609,7 +590,9 @@ test "labels give an L the same groups as neighboring numbers do" {
   sample.categorize(0, 20)
   sample.fill(0, 800, 0, (edit rng) => if rng.chance(0.5) { 3.0 } else { 4.0 })
   sample.plant_arms(0, 800, [(1, 20.0), (2, 20.0)], 0.0)
-  as_numbers = groups_in(find_groups(sample.names, sample.records))
+  var numbered = copy sample
+  numbered.categories = []
+  as_numbers = groups_in(numbered)
   expect checked_groups(sample, Options {}).map(found => found.members)
     == as_numbers.map(found => found.members)
   expect not as_numbers.is_empty()
@@ -639,7 +622,7 @@ test "tangled shapes give groups that the lists rule out, and others in their pl
   for seed in 0..60 {
     sample = any_tangle(seed, 200)
     options = Options { false_alarm_rate: 1.0, related: any_lists(sample.names, seed) }
-    plain = groups_in(outcome_of(sample, Options { ..options, related: [] }))
+    plain = groups_in(sample, Options { ..options, related: [] })
     if not plain.any(found => model.has_related(found, options.related)) { continue }
     ruled_out += 1
     grown += checked_groups(sample, options).count(found => found.columns.size >= 3)
@@ -704,7 +687,7 @@ fn expect_found_among_copies(seed: Int) {
     related[leader].push(sample.names[column])
   }
 
-  groups = groups_in(outcome_of(sample, Options { ..hardly_ever, related }))
+  groups = groups_in(sample, Options { ..hardly_ever, related })
   expect groups[0].columns.size == width
     and groups[0].members.count(row => row < size) * 4 >= size * 3
   for found in groups {

@@ -1,6 +1,6 @@
 // Groups in columns of categories. Each table has 3,000 records, unless it says otherwise.
 
-import ./model
+import ./checks { groups_in, only_group }
 import ./samples { Sample, table_of }
 import ./subspace { Category, Group, Options, find_groups }
 
@@ -23,16 +23,6 @@ fn lettered(cell: fn(Int, Int, Int) -> Int?, record_count: Size = 3000) -> Sampl
   sample
 }
 
-fn groups_in(sample: Sample) -> List<Group> {
-  outcome = find_groups(sample.names, sample.records, Options { categories: sample.categories })
-  :complete(groups) = outcome else panic("the search was cut short")
-  for found in groups {
-    expect found.members == model.members(found.description, sample.records)
-  }
-
-  groups
-}
-
 // Prints a group's sets, and then names the columns of its ranges.
 fn outline(found: Group) -> Text {
   [ranges] = found.description.alternatives else panic("it's one box")
@@ -48,11 +38,6 @@ fn expect_holds(found: Group, sample: Sample, from: Size, to: Size, size: Int) {
   complete = sample.records[from..to].count(record => record.all(entry => entry is not none))
   expect found.members.count(row => from <= row < to) * 100 >= complete * 95
   expect (found.members.size - size).abs() * 100 <= size * 5
-}
-
-fn only_group(sample: Sample) -> Group {
-  [found] = groups_in(sample) else panic("there's one group")
-  found
 }
 
 fn three_regions() -> Sample {
@@ -420,14 +405,11 @@ test "a group is reported beside a narrower one that adds a set" {
 
 test "resolution never lumps labels together" {
   sample = with_answers(200)
-  options = Options { categories: sample.categories, resolution: each(2, 1000) }
-  expect find_groups(sample.names, sample.records, options) == :complete(groups_in(sample))
+  expect groups_in(sample, Options { resolution: each(2, 1000) }) == groups_in(sample)
 }
 
 test "a large group of sets is found though a quarter of the table only hints at it" {
   sample = paired([("abc", "klm")], each(1050, 1100, 1150, 1200, 1250), 1500)
-  options = Options { categories: sample.categories, false_alarm_rate: 1e-6 }
-  :complete([found]) =
-    find_groups(sample.names, sample.records, options) else panic("there's one group")
+  found = only_group(sample, Options { false_alarm_rate: 1e-6 })
   expect outline(found) == `c0 in {"a", "b", "c"}, c1 in {"k", "l", "m"}`
 }

@@ -1,7 +1,8 @@
 // Groups that have most of a table, or most of another group.
 
+import ./checks { groups_in, only_group }
 import ./samples { Sample, table_of }
-import ./subspace { Group, Options, find_groups }
+import ./subspace { Options }
 
 // The records from `from` up to `to`, and where their values start in some columns.
 data Planted { from: Int, to: Int, starts: List<(Int, Int)> }
@@ -15,14 +16,6 @@ fn table_with(record_count: Size, planted: [Planted], width: Int = 10) -> Sample
   table_of(record_count, (row, column, x) => {
     planted.filter_map(one => one.start(row, column)).first().map(start => start + x % width)
   })
-}
-
-fn groups_in(sample: Sample) -> List<Group> {
-  :complete(groups) = find_groups(sample.names, sample.records) else {
-    panic("the search was cut short")
-  }
-
-  groups
 }
 
 // Expects just these groups, each with 95% of its planted records and about this many members.
@@ -107,7 +100,7 @@ test "a large group that's short of its margin leaves no lumps" {
     sample.fill(0, 900, column, (edit rng) => 20.0 + 10.0 * rng.float())
   }
 
-  expect find_groups(sample.names, sample.records, Options { min_density: 2.6 }) == :complete([])
+  expect groups_in(sample, Options { min_density: 2.6 }).is_empty()
 }
 
 test "two large groups that share a range aren't one" {
@@ -151,7 +144,7 @@ test "a group's share is of the records that have values in all of its columns" 
     if row % 5 != 0 { record[1] = none }
   }
 
-  [found] = groups_in(sample) else panic("there's one group")
+  found = only_group(sample)
   expect found.members.count(row => row < 3500) >= 665 and found.density < 1.5
 }
 

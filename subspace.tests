@@ -1,16 +1,5 @@
-import ./model
+import ./checks { groups_in, only_group }
 import ./samples { Sample }
-
-// Returns the groups of a complete search, once they've been checked against the model.
-fn groups_in(sample: Sample, options: Options = Options {}) -> List<Group> {
-  outcome = find_groups(sample.names, sample.records, options)
-  :complete(groups) = outcome else panic("the search was cut short")
-  for found in groups {
-    expect found.members == model.members(found.description, sample.records)
-  }
-
-  groups
-}
 
 // Whether a group has 85% of the rows from `from` up to `to`, and they make up 60% of it.
 fn recovers(found: Group, from: Size, to: Size) -> Bool {
@@ -26,21 +15,21 @@ fn columns_of(groups: [Group]) -> List<Text> {
 test "finds records that agree on two columns" {
   var sample = Sample.noise(1000, 10)
   sample.plant(0, 100, [(2, 30.0), (7, 80.0)])
-  [found] = groups_in(sample) else panic("there's one group")
+  found = only_group(sample)
   expect found.columns == ["c2", "c7"] and recovers(found, 0, 100)
 }
 
 test "finds records that agree on three columns of forty" {
   var sample = Sample.noise(2000, 40, each(1..=3))
   sample.plant(0, 100, [(4, 30.0), (17, 80.0), (33, 55.0)])
-  [found] = groups_in(sample) else panic("there's one group")
+  found = only_group(sample)
   expect found.columns == ["c4", "c17", "c33"] and recovers(found, 0, 100)
 }
 
 test "a group of many columns doesn't need a visit to each subset of them" {
   var sample = Sample.noise(1000, 24)
   sample.plant(0, 200, List.filled_by(20, column => (column, 10.0 + 4.0 * F64(column))))
-  [found] = groups_in(sample, Options { max_steps: 100_000_000 }) else panic("there's one group")
+  found = only_group(sample, Options { max_steps: 100_000_000 })
   expect found.columns == sample.names[..20] and recovers(found, 0, 200)
 }
 
@@ -105,7 +94,7 @@ test "a group with missing values is reported once, without the records that lac
     }
   }
 
-  [found] = groups_in(sample) else panic("there's one group")
+  found = only_group(sample)
   expect found.columns == ["c1", "c2", "c3", "c4"] and found.members.size >= 220
   expect found.members.all(row => row % 10 >= 4)
 }
@@ -152,7 +141,7 @@ test "the arms of an L are one group, which leaves out the corner between them" 
     sample.fill(500 * arm, 500 * (arm + 1), 1 - arm, (edit rng) => 20.0 + 6.0 * rng.float())
   }
 
-  [found] = groups_in(sample) else panic("there's one group")
+  found = only_group(sample)
   expect found.description.alternatives.size == 2 and recovers(found, 0, 1000)
   expect not found.description.fits([40.0, 40.0, none, none])
 }
@@ -161,7 +150,7 @@ test "a diagonal is one group, with a short description" {
   size = each(1000, 10_000)
   var sample = Sample.noise(size, 3, each(1..=4))
   sample.follow(1, 0, 2.0)
-  [found] = groups_in(sample) else panic("there's one group")
+  found = only_group(sample)
   expect found.description.alternatives.size <= 7 and recovers(found, 0, size)
 }
 
@@ -200,7 +189,7 @@ test "finds a group among skewed columns with wild outliers" {
   }
 
   sample.plant(0, 150, [(0, 1.0), (6, 40.0), (7, 0.1)], 0.01)
-  [found] = groups_in(sample) else panic("there's one group")
+  found = only_group(sample)
   expect found.columns == ["c0", "c6", "c7"] and recovers(found, 0, 150)
 }
 
@@ -209,14 +198,14 @@ test "finds a small group that's far beyond all the other records" {
   sample.plant(0, 10_000, List.filled_by(4, column => (column, 0.0)))
   sample.plant(0, 90, [(0, 100.0), (1, 100.0), (2, 100.0)])
   if each(false, true) { sample.records[9999] = List.filled(4, some(99_999.0)) }
-  [found] = groups_in(sample) else panic("there's one group")
+  found = only_group(sample)
   expect found.columns == ["c0", "c1", "c2"] and recovers(found, 0, 90)
 }
 
 test "the printed ranges pick out exactly the members" {
   var sample = Sample.noise(2000, 5)
   sample.plant(0, 200, [(1, -0.000031), (3, 0.000072)], 0.000001)
-  [found] = groups_in(sample) else panic("there's one group")
+  found = only_group(sample)
   var rows = List.filled_by(2000, row => row)
   for clause in "{found.description}".split_text(" and ") {
     [low_text, name, high_text] = clause.split_text(" <= ").list() else panic("it's a range")
@@ -251,7 +240,7 @@ test "each option can rule a group out" {
 test "min_members applies to a whole group, and not to each of its boxes" {
   var sample = Sample.noise(3000, 3)
   sample.follow(1, 0, 2.0)
-  [found] = groups_in(sample, Options { min_members: 1500 }) else panic("there's one group")
+  found = only_group(sample, Options { min_members: 1500 })
   expect recovers(found, 0, 3000)
 }
 
