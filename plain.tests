@@ -1,18 +1,11 @@
 // Groups that are plain to see have to be found, whatever else the table has, and only once.
 
 import random
-import ./checks { groups_in }
+import ./checks { Bar, any_recovers, closely, groups_in, recovers }
 import ./description { Range }
 import ./model
 import ./samples { Sample, table_of }
-import ./subspace { Category, Group, Options }
-
-// Whether one group has 90% of the records from `from` up to `to`, and they're 90% of its members.
-fn are_found(groups: [Group], from: Size, to: Size) -> Bool {
-  groups.any(found => {
-    found.members.count(row => from <= row < to) * 10 >= max(to - from, found.members.size) * 9
-  })
-}
+import ./subspace { Category, Options }
 
 // test/skewed.stet has the same table with 100,000 records.
 test "a large group in skewed columns is found in a large table" {
@@ -23,7 +16,7 @@ test "a large group in skewed columns is found in a large table" {
     else => none
   })
 
-  expect are_found(groups_in(sample), 0, 21_000)
+  expect any_recovers(groups_in(sample), 0, 21_000, closely)
 }
 
 // Each range has up to a fifth of the other records, as README.md allows, and is a peak.
@@ -38,7 +31,7 @@ test "a large group is found wherever it is in skewed columns" (seed: u32) {
     sample.fill(size, 12_000, column, (edit values) => -100.0 * (1.0 - values.float()).ln())
   }
 
-  expect are_found(groups_in(sample), 0, size)
+  expect any_recovers(groups_in(sample), 0, size, closely)
 }
 
 // Each run has `size` records, whose c1 and c2 start at its corner.
@@ -56,21 +49,21 @@ fn squares(corners: [(Int, Int)], size: Int, start: Int) -> Sample {
 // The second has a density of 1.05.
 test "of three squares that fill most of the table, the two that are dense enough are found" {
   groups = groups_in(squares([(20, 70), (60, 70), (65, 0)], 900, each(1..=10)))
-  expect are_found(groups, 0, 900) and are_found(groups, 1800, 2700)
-  expect groups.all(found => found.density >= 1.5) and not are_found(groups, 900, 1800)
+  expect any_recovers(groups, 0, 900, closely) and any_recovers(groups, 1800, 2700, closely)
+  expect groups.all(found => found.density >= 1.5) and not any_recovers(groups, 900, 1800, closely)
 }
 
 // The fourth has a density of 1.34.
 test "of four squares that fill the table, the three that are dense enough are found" {
   groups = groups_in(squares([(25, 75), (35, 30), (70, 50), (75, 75)], 750, each(1..=10)))
-  expect [0, 750, 1500].all(from => are_found(groups, from, from + 750))
-  expect groups.all(found => found.density >= 1.5) and not are_found(groups, 2250, 3000)
+  expect [0, 750, 1500].all(from => any_recovers(groups, from, from + 750, closely))
+  expect groups.all(found => found.density >= 1.5) and not any_recovers(groups, 2250, 3000, closely)
 }
 
 // The first has a density of 1.9, though it's under 1.5 where it shares a range with the second.
 test "a square is found whole, though others share parts of its ranges" {
   corners: List<(Int, Int)> = [(45, 31), (52, 50), (27, 41), (62, 34), (88, 32), (75, 13)]
-  expect are_found(groups_in(squares(corners, 450, each(1..=10))), 0, 450)
+  expect any_recovers(groups_in(squares(corners, 450, each(1..=10))), 0, 450, closely)
 }
 
 test "each square that's clearly dense enough is found, however many fill the table" (seed: u32) {
@@ -99,7 +92,7 @@ fn expect_squares(seed: Int) {
   groups = groups_in(sample)
   for at, box in planted {
     if model.pair_density(box, sample.records) >= 1.8 {
-      expect are_found(groups, at * size, (at + 1) * size)
+      expect any_recovers(groups, at * size, (at + 1) * size, closely)
     }
   }
 }
@@ -117,7 +110,7 @@ test "the records that a large group leaves at a common value aren't a group" {
 
   _ = sample.plant_square(0, 1500, [40.0, 70.0], 10.0)
   groups = groups_in(sample)
-  expect groups.size == 1 and are_found(groups, 0, 1500)
+  expect groups.size == 1 and any_recovers(groups, 0, 1500, closely)
 }
 
 // The second group's "l1" is no more common in its box than in the whole column, since half of the
@@ -146,7 +139,7 @@ test "two groups that share a label are reported, and the labels that they leave
     `c1 in {"l10", "l11", "l12", "l13"} and c2 in {"l2", "l3", "l4"}`,
   ]
 
-  expect are_found(groups, 0, 900)
+  expect any_recovers(groups, 0, 900, closely)
 }
 
 // A label that groups share may earn no place in one of them, so only the others have to be found.
@@ -178,9 +171,7 @@ fn expect_shared_labels(seed: Int) {
   }
 
   groups = groups_in(sample, Options { false_alarm_rate: 1e-6 })
-  for found in groups {
-    expect found.members.count(row => row < end) * 10 >= found.members.size * 8
-  }
+  expect groups.all(found => recovers(found, 0, end, Bar { purity: 80 }))
 
   reported = Set.of(groups.flat_map(found => found.members))
   for row in 0..end {
@@ -198,7 +189,9 @@ test "a group is found though a larger one is near its corner" {
   })
 
   groups = groups_in(sample)
-  expect groups.size == 2 and are_found(groups, 0, 300) and are_found(groups, 300, 450)
+  expect groups.size == 2
+    and any_recovers(groups, 0, 300, closely)
+    and any_recovers(groups, 300, 450, closely)
 }
 
 // The gap between the two may be hidden in a bin, and then they touch and are one group.
@@ -226,7 +219,7 @@ fn expect_both_at_corner(seed: Int) {
 
   groups = groups_in(sample)
   for (from, to) in [(0, large), (large, large + small)] {
-    expect groups.any(found => found.members.count(row => from <= row < to) * 4 >= (to - from) * 3)
+    expect any_recovers(groups, from, to, Bar { share: 75 })
   }
 }
 
@@ -238,7 +231,9 @@ test "groups of ten columns aren't reported again in fewer" {
 
   groups = groups_in(sample)
   expect groups.size == count and groups.all(found => found.columns == sample.names)
-  for at in 0..count { expect are_found(groups, at * size, (at + 1) * size) }
+  for at in 0..count {
+    expect any_recovers(groups, at * size, (at + 1) * size, closely)
+  }
 }
 
 test "but one is, if the members that it gains are a real group" {
@@ -247,7 +242,9 @@ test "but one is, if the members that it gains are a real group" {
   })
 
   groups = groups_in(sample)
-  expect groups.size == 2 and are_found(groups, 0, 300) and are_found(groups, 0, 500)
+  expect groups.size == 2
+    and any_recovers(groups, 0, 300, closely)
+    and any_recovers(groups, 0, 500, closely)
 }
 
 test "each group is reported once, however many share their columns" (seed: u32) {
@@ -285,7 +282,7 @@ fn expect_each_once(seed: Int) {
   if rng.chance(0.3) { sample.categorize(0, 20) }
   var groups = groups_in(sample, Options { false_alarm_rate: 1e-6 })
   for at in 0..count {
-    wholes = groups.filter(found => are_found([found], at * size, (at + 1) * size))
+    wholes = groups.filter(found => recovers(found, at * size, (at + 1) * size, closely))
     expect wholes.size == 1 or (wholes.is_empty() and not are_clear)
     whole = wholes.first() else continue
 

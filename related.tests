@@ -1,6 +1,6 @@
 // Tables with columns that go together. Each has 3,000 records.
 
-import ./checks { groups_in, only_group }
+import ./checks { Bar, columns_of, groups_in, only_group, recovers }
 import ./samples { Sample, table_of }
 import ./subspace { Category, Group, Options }
 
@@ -27,14 +27,10 @@ fn in_two_units() -> Sample {
   sample
 }
 
-fn expect_planted(found: Group) {
-  expect found.columns == ["c1", "c2"] and found.description.alternatives.size == 1
-  expect found.members.count(row => row < 300) >= 285 and (found.members.size - 330).abs() <= 16
-}
-
-fn expect_only_planted(sample: Sample, related: [List<Text>]) {
-  found = only_group(sample, Options { related })
-  expect_planted(found)
+fn is_the_planted_box(found: Group) -> Bool {
+  found.columns == ["c1", "c2"]
+    and found.description.alternatives.size == 1
+    and recovers(found, 0, 300, Bar { share: 95, size: 330 })
 }
 
 test "the tables are filled in as the owner's were" {
@@ -43,7 +39,7 @@ test "the tables are filled in as the owner's were" {
 }
 
 test "a column and its copy in other units give no groups" {
-  expect_only_planted(in_two_units(), [["c8", "c9"]])
+  expect is_the_planted_box(only_group(in_two_units(), Options { related: [["c8", "c9"]] }))
 }
 
 test "one list relates all of its columns" {
@@ -55,8 +51,8 @@ test "one list relates all of its columns" {
 
   for column in 8..10 { sample.derive(column, 7, (leading, own) => leading + own) }
   [_, _, _, last] = groups_in(sample) else panic("there are four groups")
-  expect_planted(last)
-  expect_only_planted(sample, [["c7", "c8", "c9"]])
+  expect is_the_planted_box(last)
+  expect is_the_planted_box(only_group(sample, Options { related: [["c7", "c8", "c9"]] }))
 }
 
 test "related columns may be categories" {
@@ -68,7 +64,7 @@ test "related columns may be categories" {
   ]
 
   expect groups_in(sample).size == 5
-  expect_only_planted(sample, [["c0", "c3"]])
+  expect is_the_planted_box(only_group(sample, Options { related: [["c0", "c3"]] }))
 }
 
 test "or a category and a number" {
@@ -76,11 +72,13 @@ test "or a category and a number" {
   sample.follow(9, 8, 0.0)
   sample.categorize(9, 10)
   expect groups_in(sample).size > 1
-  expect_only_planted(sample, [["c8", "c9"]])
+  expect is_the_planted_box(only_group(sample, Options { related: [["c8", "c9"]] }))
 }
 
 test "columns that are related to the same one aren't related to each other" {
-  expect_only_planted(in_two_units(), [["c9", "c8"], ["c1", "c5"], ["c5", "c2"]])
+  expect is_the_planted_box(only_group(in_two_units(), Options {
+    related: [["c9", "c8"], ["c1", "c5"], ["c5", "c2"]],
+  }))
 }
 
 test "a real group isn't reported either, if its only two columns are related" {
@@ -91,7 +89,8 @@ test "columns that no list names still give their groups" {
   var sample = in_two_units()
   sample.follow(7, 6, 0.0)
   groups = groups_in(sample, Options { related: [["c8", "c9"]] })
-  expect_planted(groups.first_where(found => found.columns.has("c1")) else panic("it's reported"))
+  first = groups.first_where(found => found.columns.has("c1")) else panic("it's reported")
+  expect is_the_planted_box(first)
   expect groups.any(found => found.columns == ["c6", "c7"])
   expect not groups.any(found => found.columns.has("c8") and found.columns.has("c9"))
 }
@@ -124,7 +123,7 @@ test "a group is reported once, and not again for each copy of its columns" {
   sample.plant(0, size, List.filled_by(width, column => (column, 20.0 + 25.0 * F64(column))), 2.0)
   related = sample.add_copies(width)
   found = only_group(sample, Options { related })
-  expect found.columns.size == width and found.members.count(row => row < size) * 10 >= size * 9
+  expect found.columns.size == width and recovers(found, 0, size, Bar { share: 90 })
 }
 
 // In bell curves, a chance piece of those records is reported in about one table of fifteen, even
@@ -139,7 +138,7 @@ test "the records that a group leaves behind aren't a group in the copies of its
     related = sample.add_copies(3)
     for row in 0..3000 by 50 { sample.records[row][3] = none }
     groups = groups_in(sample, Options { related })
-    expect groups[0].members.count(row => row < size) * 10 >= size * 9
+    expect recovers(groups[0], 0, size, Bar { share: 90 })
     pieces += groups.size - 1
   }
 
@@ -152,14 +151,14 @@ test "a large group doesn't stand for another, small or large, in columns relate
   sample.plant(0, 2400, [(0, 20.0), (1, 70.0)], 2.0)
   sample.plant(from, to, [(2, 40.0), (3, 90.0)], 2.0)
   groups = groups_in(sample, Options { related: [["c0", "c2"], ["c1", "c3"]] })
-  expect groups.map(found => found.columns.join(" ")).sorted() == ["c0 c1", "c2 c3"]
+  expect columns_of(groups) == ["c0 c1", "c2 c3"]
 }
 
 test "of related columns, a group gets the one that it's tightest in, wherever that is" {
   var sample = planted((_, _) => none)
   loose = each(0, 9)
   sample.follow(loose, 1, each(3.0, 5.0))
-  expect_only_planted(sample, [["c1", "c{loose}"]])
+  expect is_the_planted_box(only_group(sample, Options { related: [["c1", "c{loose}"]] }))
 }
 
 test "a column doesn't keep a group from having two that it's related to" {
@@ -183,6 +182,6 @@ test "a group in one city, region or country is reported once, without any other
   for (place, count) in [(0, 24), (3, 12), (4, 4)] { sample.categorize(place, count) }
   found = only_group(sample, Options { related: [["c0", "c3", "c4"]] })
   expect found.columns.size == 2 and found.columns.has("c1")
-  expect found.members.count(row => row < size) * 10 >= size * 9
+  expect recovers(found, 0, size, Bar { share: 90 })
   expect found.members.all(row => sample.records[row][column] == 0.0)
 }

@@ -2,7 +2,10 @@
 
 import random
 import sim
-import ./checks { groups_in, groups_so_far, only_group, outcome_of }
+import ./checks {
+  Bar, any_recovers, groups_in, groups_so_far, mostly, on_columns, only_group, outcome_of,
+  planted_in, recovers,
+}
 import ./description { Description }
 import ./model
 import ./samples { Sample }
@@ -283,10 +286,7 @@ test "records that agree closely on a few columns are found, wherever they are" 
   groups = groups_in(sample, hardly_ever)
   expect groups.size == planted.size
   for (names, first, end) in planted {
-    expect groups.any(found => {
-      hits = found.members.count(row => first <= row < end)
-      found.columns == names and hits * 4 >= max(end - first, found.members.size) * 3
-    })
+    expect any_recovers(on_columns(groups, names), first, end, mostly)
   }
 }
 
@@ -301,10 +301,7 @@ test "a group is found however far it is from the rest, whatever its share" (see
   }
 
   groups = groups_in(sample, hardly_ever)
-  expect groups.any(found => {
-    hits = found.members.count(row => row < size)
-    found.columns == ["c0", "c1"] and hits * 4 >= max(size, found.members.size) * 3
-  })
+  expect any_recovers(on_columns(groups, ["c0", "c1"]), 0, size, mostly)
 }
 
 test "a group is found whole on any coarse scale, despite values between its steps" (seed: u32) {
@@ -332,9 +329,7 @@ test "a group is found whole on any coarse scale, despite values between its ste
   // With ten steps, a pair of the group's columns is only about 1.4 times as dense as predicted.
   options = Options { ..hardly_ever, min_density: 1.25 }
   groups = groups_in(sample, options)
-  expect groups.any(found => {
-    found.columns == ["c0", "c1", "c2"] and found.members.count(row => row < 400) == 400
-  })
+  expect any_recovers(on_columns(groups, ["c0", "c1", "c2"]), 0, 400, Bar { share: 100 })
 }
 
 // Each column of the large group may lack some values. The small one may lie within it or outside.
@@ -370,10 +365,8 @@ test "a group is reported whole and alone, whatever its share of the table" (see
   for (own, from, to) in planted {
     complete =
       sample.records[from..to].count(record => own.all(column => record[column] is not none))
-    expect groups.any(found => {
-      found.columns == own.map(column => sample.names[column])
-        and found.members.count(row => from <= row < to) * 4 >= complete * 3
-    })
+    names = own.map(column => sample.names[column])
+    expect on_columns(groups, names).any(found => planted_in(found, from, to) * 4 >= complete * 3)
   }
 }
 
@@ -413,10 +406,8 @@ test "a group is reported even if most of its records are in another" (seed: u32
   groups = groups_in(sample, hardly_ever)
   expect groups.size == 2
   for (planted, from, to) in [(first.sorted(), 0, own + shared), (second.sorted(), own, end)] {
-    expect groups.any(found => {
-      found.columns == planted.map(column => sample.names[column])
-        and found.members.count(row => from <= row < to) * 10 >= (to - from) * 9
-    })
+    names = planted.map(column => sample.names[column])
+    expect any_recovers(on_columns(groups, names), from, to, Bar { share: 90 })
   }
 }
 
@@ -567,7 +558,7 @@ fn expect_planted_labels(seed: Int) {
   expect found.columns == sample.names[..set_count] + ranged
   expect found.description.sets.map(set => set.labels.map(label => Int(label.position)).sorted())
     == planted
-  expect found.members.count(row => row < size) * 10 >= size * 9
+  expect recovers(found, 0, size, Bar { share: 90 })
 }
 
 test "independent columns give no groups, however many labels they have" (seed: u32) {
@@ -688,11 +679,10 @@ fn expect_found_among_copies(seed: Int) {
   }
 
   groups = groups_in(sample, Options { ..hardly_ever, related })
-  expect groups[0].columns.size == width
-    and groups[0].members.count(row => row < size) * 4 >= size * 3
+  expect groups[0].columns.size == width and recovers(groups[0], 0, size, Bar { share: 75 })
   for found in groups {
     expect not model.has_related(found, related)
-    expect found.members.count(row => row < size) * 4 >= found.members.size * 3
+    expect recovers(found, 0, size, Bar { purity: 75 })
   }
 
   // A label may cut off enough records for a group, and then the wider version is reported too.

@@ -1,6 +1,6 @@
 // Groups in columns of categories. Each table has 3,000 records, unless it says otherwise.
 
-import ./checks { groups_in, only_group }
+import ./checks { Bar, groups_in, only_group, planted_in, recovers }
 import ./samples { Sample, table_of }
 import ./subspace { Category, Group, Options, find_groups }
 
@@ -33,13 +33,6 @@ fn outlines(sample: Sample) -> List<Text> {
   groups_in(sample).map(found => outline(found)).sorted()
 }
 
-// Expects a group of about this size, with 95% of the planted records that lack no value.
-fn expect_holds(found: Group, sample: Sample, from: Size, to: Size, size: Int) {
-  complete = sample.records[from..to].count(record => record.all(entry => entry is not none))
-  expect found.members.count(row => from <= row < to) * 100 >= complete * 95
-  expect (found.members.size - size).abs() * 100 <= size * 5
-}
-
 fn three_regions() -> Sample {
   lettered((row, column, x) => match column {
     0 if row < 300 => among("cjp", x)
@@ -57,7 +50,7 @@ test "labels that agree in the other columns are one group with one box" {
   found = only_group(sample)
   expect "{found}" == `302 records with c0 in {"c", "j", "p"} and 20 <= c1 <= 29 and 50 <= c2 <= 59`
   expect found.columns == ["c0", "c1", "c2"] and (found.density - 4.0).abs() < 0.1
-  expect_holds(found, sample, 0, 300, 302)
+  expect recovers(found, 0, 300, Bar { share: 95, size: 302 })
   expect found.description.sets[0].labels.map(label => (label.position, label.text))
     == [(2, "c"), (9, "j"), (15, "p")]
 
@@ -90,8 +83,8 @@ test "labels that gather in different places are different groups" {
 
   groups = groups_in(sample)
   expect groups.map(found => outline(found)) == [`c0 in {"d", "q"}, c1`, `c0 = "e", c1`]
-  expect_holds(groups[0], sample, 0, 400, 421)
-  expect_holds(groups[1], sample, 400, 600, 217)
+  expect recovers(groups[0], 0, 400, Bar { share: 95, size: 421 })
+  expect recovers(groups[1], 400, 600, Bar { share: 95, size: 217 })
 }
 
 // Column c3 is "yes" for a tenth of the records, and for the first few, which have "b" or "m".
@@ -109,7 +102,7 @@ fn with_answers(planted: Int) -> Sample {
 test "a group may have only sets" {
   found = only_group(with_answers(200))
   expect "{found}" == `228 records with c0 in {"b", "m"} and c3 = "yes"`
-  expect_holds(found, with_answers(200), 0, 200, 228)
+  expect recovers(found, 0, 200, Bar { share: 95, size: 228 })
 }
 
 test "a set may have ten labels of two hundred" {
@@ -124,7 +117,7 @@ test "a set may have ten labels of two hundred" {
   found = only_group(sample)
   expect outline(found)
     == `c0 in {"s107", "s127", "s147", "s167", "s187", "s27", "s47", "s67", "s7", "s87"}, c1, c2`
-  expect_holds(found, sample, 0, 300, 301)
+  expect recovers(found, 0, 300, Bar { share: 95, size: 301 })
 }
 
 test "lucky labels don't attach themselves to a group, even with one for each record" {
@@ -140,7 +133,7 @@ test "lucky labels don't attach themselves to a group, even with one for each re
   for (column, count) in [(0, 3000), (3, 1000), (4, 300)] { sample.declare(column, count) }
   found = only_group(sample)
   expect outline(found) == "c1, c2"
-  expect_holds(found, sample, 0, 300, 330)
+  expect recovers(found, 0, 300, Bar { share: 95, size: 330 })
 }
 
 test "a missing value never fits a set" {
@@ -150,7 +143,7 @@ test "a missing value never fits a set" {
   found = only_group(sample)
   expect outline(found) == `c0 in {"c", "j", "p"}, c1, c2`
   expect found.members.all(row => row % 10 != 0) and found.members.size == 272
-  expect found.members.count(row => row < 300) == 270
+  expect planted_in(found, 0, 300) == 270
 }
 
 test "an entry that's no label's position is refused" {
@@ -187,7 +180,7 @@ test "a group that's most of the table is reported whole, with its true density"
   sample = large_group(2100, "cj")
   found = only_group(sample)
   expect outline(found) == `c0 in {"c", "j"}, c1` and (found.density - 1.33).abs() < 0.01
-  expect_holds(found, sample, 0, 2100, 2106)
+  expect recovers(found, 0, 2100, Bar { share: 95, size: 2106 })
 }
 
 test "a large group is found though none of its labels is large" {

@@ -1,8 +1,8 @@
 // Groups that have most of a table, or most of another group.
 
-import ./checks { groups_in, only_group }
+import ./checks { Bar, any_recovers, groups_in, on_columns, only_group, planted_in }
 import ./samples { Sample, table_of }
-import ./subspace { Options }
+import ./subspace { Group, Options }
 
 // The records from `from` up to `to`, and where their values start in some columns.
 data Planted { from: Int, to: Int, starts: List<(Int, Int)> }
@@ -18,19 +18,10 @@ fn table_with(record_count: Size, planted: [Planted], width: Int = 10) -> Sample
   })
 }
 
-// Expects just these groups, each with 95% of its planted records and about this many members.
-fn expect_groups(sample: Sample, expected: [(Planted, Int)]) {
-  groups = groups_in(sample)
-  expect groups.size == expected.size
-  for (planted, size) in expected {
-    columns = planted.starts.map(((column, _)) => "c{column}")
-    expect groups.any(found => {
-      hits = found.members.count(row => planted.from <= row < planted.to)
-      found.columns == columns
-        and hits * 100 >= (planted.to - planted.from) * 95
-        and (found.members.size - size).abs() * 100 <= size * 5
-    })
-  }
+// Whether a group with just the planted columns has 95% of those records, and about this size.
+fn Planted.is_among(self, groups: [Group], size: Int) -> Bool {
+  names = @starts.map(((column, _)) => "c{column}")
+  any_recovers(on_columns(groups, names), @from, @to, Bar { share: 95, size })
 }
 
 fn first_records(count: Int) -> Planted {
@@ -46,21 +37,24 @@ test "the tables are filled in as the owner's were" {
 test "a group that's most of the table is reported whole, with its true density" {
   (count, size, density) = each((1300, 1302, 1.45), (1800, 1800, 1.1))
   sample = table_with(2000, [first_records(count)])
-  expect_groups(sample, [(first_records(count), size)])
-  expect (groups_in(sample)[0].density - density).abs() < 0.03
+  found = only_group(sample)
+  expect first_records(count).is_among([found], size)
+  expect (found.density - density).abs() < 0.03
 }
 
 test "a large group is reported beside a small one that it overlaps" {
   small = Planted { from: 1300, to: 1500, starts: [(5, 10), (6, 70)] }
-  sample = table_with(2000, [first_records(1400), small])
-  expect_groups(sample, [(first_records(1400), 1400), (small, 217)])
+  groups = groups_in(table_with(2000, [first_records(1400), small]))
+  expect groups.size == 2
+    and first_records(1400).is_among(groups, 1400)
+    and small.is_among(groups, 217)
 }
 
 test "a wide group that's just short of min_density is reported whole" {
   wide = Planted { from: 0, to: 800, starts: [(1, 20), (2, 50)] }
-  sample = table_with(2000, [wide], width: 25)
-  expect_groups(sample, [(wide, 871)])
-  expect (groups_in(sample)[0].density - 1.47).abs() < 0.02
+  found = only_group(table_with(2000, [wide], width: 25))
+  expect wide.is_among([found], 871)
+  expect (found.density - 1.47).abs() < 0.02
 }
 
 test "most of the table isn't a group if independence predicts it" {
@@ -70,19 +64,21 @@ test "most of the table isn't a group if independence predicts it" {
     else => none
   })
 
-  expect_groups(sample, [])
+  expect groups_in(sample).is_empty()
 }
 
 test "two groups that share most of their records are reported, and their overlap isn't" {
   first = Planted { from: 0, to: 500, starts: [(1, 20), (2, 50)] }
   second = Planted { from: 100, to: 600, starts: [(5, 10), (6, 70)] }
-  expect_groups(table_with(3000, [first, second]), [(first, 528), (second, 517)])
+  groups = groups_in(table_with(3000, [first, second]))
+  expect groups.size == 2 and first.is_among(groups, 528) and second.is_among(groups, 517)
 }
 
 test "a group is reported beside a narrower one that has most of its records" {
   simpler = Planted { from: 0, to: 500, starts: [(1, 20), (2, 50)] }
   narrower = Planted { from: 100, to: 500, starts: [(1, 20), (2, 50), (5, 10)] }
-  expect_groups(table_with(3000, [simpler, narrower]), [(simpler, 528), (narrower, 415)])
+  groups = groups_in(table_with(3000, [simpler, narrower]))
+  expect groups.size == 2 and simpler.is_among(groups, 528) and narrower.is_among(groups, 415)
 }
 
 test "a group with soft edges is one group" {
@@ -91,7 +87,7 @@ test "a group with soft edges is one group" {
     soft.start(row, column).map(start => start + x % 10 + x / 10 % 10)
   })
 
-  expect_groups(sample, [(soft, 505)])
+  expect soft.is_among([only_group(sample)], 505)
 }
 
 test "a large group that's short of its margin leaves no lumps" {
@@ -109,8 +105,8 @@ test "two large groups that share a range aren't one" {
   sample.plant(0, 1050, [(1, 40.0)], 0.5)
   sample.plant(1050, 2100, [(1, 50.0)], 0.5)
   groups = groups_in(sample).sorted_by(found => found.members[found.members.size / 2])
-  expect groups.map(found => found.members.count(row => row < 1050) > 1000) == [true, false]
-  expect groups[1].members.count(row => row >= 1050) > 1000
+  expect groups.map(found => planted_in(found, 0, 1050) > 1000) == [true, false]
+  expect planted_in(groups[1], 1050, 3000) > 1000
 }
 
 test "two blobs that make up the table are both found, however unequal" {
@@ -145,7 +141,7 @@ test "a group's share is of the records that have values in all of its columns" 
   }
 
   found = only_group(sample)
-  expect found.members.count(row => row < 3500) >= 665 and found.density < 1.5
+  expect planted_in(found, 0, 3500) >= 665 and found.density < 1.5
 }
 
 test "a large group isn't lost for a range that another group leaves behind" {
@@ -154,6 +150,6 @@ test "a large group isn't lost for a range that another group leaves behind" {
   sample.plant(0, 135, [(0, 20.0), (1, 70.0)])
   sample.plant(210, 300, [(2, 90.0), (3, 90.0)], 1.5)
   expect groups_in(sample).any(found => {
-    found.columns.first_items(2) == ["c0", "c1"] and found.members.count(row => row < 135) >= 100
+    found.columns.first_items(2) == ["c0", "c1"] and planted_in(found, 0, 135) >= 100
   })
 }

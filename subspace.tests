@@ -1,36 +1,27 @@
-import ./checks { groups_in, only_group }
+import ./checks {
+  Bar, any_recovers, columns_of, groups_in, on_columns, only_group, recovers, roughly,
+}
 import ./samples { Sample }
-
-// Whether a group has 85% of the rows from `from` up to `to`, and they make up 60% of it.
-fn recovers(found: Group, from: Size, to: Size) -> Bool {
-  hits = found.members.count(row => from <= row < to)
-  hits * 100 >= (to - from) * 85 and hits * 100 >= found.members.size * 60
-}
-
-// Names each group by its columns, in alphabetical order.
-fn columns_of(groups: [Group]) -> List<Text> {
-  groups.map(found => found.columns.join(" ")).sorted()
-}
 
 test "finds records that agree on two columns" {
   var sample = Sample.noise(1000, 10)
   sample.plant(0, 100, [(2, 30.0), (7, 80.0)])
   found = only_group(sample)
-  expect found.columns == ["c2", "c7"] and recovers(found, 0, 100)
+  expect found.columns == ["c2", "c7"] and recovers(found, 0, 100, roughly)
 }
 
 test "finds records that agree on three columns of forty" {
   var sample = Sample.noise(2000, 40, each(1..=3))
   sample.plant(0, 100, [(4, 30.0), (17, 80.0), (33, 55.0)])
   found = only_group(sample)
-  expect found.columns == ["c4", "c17", "c33"] and recovers(found, 0, 100)
+  expect found.columns == ["c4", "c17", "c33"] and recovers(found, 0, 100, roughly)
 }
 
 test "a group of many columns doesn't need a visit to each subset of them" {
   var sample = Sample.noise(1000, 24)
   sample.plant(0, 200, List.filled_by(20, column => (column, 10.0 + 4.0 * F64(column))))
   found = only_group(sample, Options { max_steps: 100_000_000 })
-  expect found.columns == sample.names[..20] and recovers(found, 0, 200)
+  expect found.columns == sample.names[..20] and recovers(found, 0, 200, roughly)
 }
 
 test "records can be in two groups, and the overlap isn't a third" {
@@ -40,7 +31,7 @@ test "records can be in two groups, and the overlap isn't a third" {
   sample.plant(second, second + 300, [(4, 50.0), (5, 10.0), (6, 90.0)])
   groups = groups_in(sample)
   expect columns_of(groups) == ["c0 c1", "c4 c5 c6"]
-  expect recovers(groups[0], second, second + 300) and recovers(groups[1], 0, 300)
+  expect recovers(groups[0], second, second + 300, roughly) and recovers(groups[1], 0, 300, roughly)
 }
 
 test "a group within a group is reported beside it" {
@@ -104,14 +95,14 @@ test "a column that few records have doesn't hide a group in the others" {
   sparse = each(0, 7)
   sample.plant(0, 600, [(3, 20.0), (4, 70.0), (sparse, 40.0)])
   sample.fill(60, 2760, sparse, (edit _rng) => none)
-  expect groups_in(sample).any(found => found.columns == ["c3", "c4"] and recovers(found, 0, 600))
+  expect any_recovers(on_columns(groups_in(sample), ["c3", "c4"]), 0, 600, roughly)
 }
 
 test "columns that each keep most of a group don't whittle it away" {
   var sample = Sample.noise(3000, 8)
   sample.plant(0, 600, [(0, 20.0), (1, 70.0)])
   for at, size in [500, 410, 340, 280, 230, 190] { sample.plant(0, size, [(at + 2, 50.0)]) }
-  expect groups_in(sample).any(found => found.members.count(row => row < 600) >= 300)
+  expect any_recovers(groups_in(sample), 0, 600, Bar { share: 50 })
 }
 
 test "two blobs that make up the whole table are two groups, tails and all" {
@@ -121,7 +112,7 @@ test "two blobs that make up the whole table are two groups, tails and all" {
   sample.plant(size, 2 * size, [(0, 6.0), (1, 6.0)])
   groups = groups_in(sample).sorted_by(found => found.members[found.members.size / 2])
   expect columns_of(groups) == ["c0 c1", "c0 c1"]
-  expect recovers(groups[0], 0, size) and recovers(groups[1], size, 2 * size)
+  expect recovers(groups[0], 0, size, roughly) and recovers(groups[1], size, 2 * size, roughly)
   expect groups.all(found => found.members.size * 100 >= size * 95)
 }
 
@@ -131,7 +122,7 @@ test "columns that rise and fall together don't give a group for each subset, or
   sample.plant(0, 80, [(12, 20.0), (13, 70.0), (14, 45.0)])
   groups = groups_in(sample, Options { max_steps: 200_000_000 })
   expect groups.size <= 20
-  expect groups.any(found => found.columns == ["c12", "c13", "c14"] and recovers(found, 0, 80))
+  expect any_recovers(on_columns(groups, ["c12", "c13", "c14"]), 0, 80, roughly)
 }
 
 test "the arms of an L are one group, which leaves out the corner between them" {
@@ -142,7 +133,7 @@ test "the arms of an L are one group, which leaves out the corner between them" 
   }
 
   found = only_group(sample)
-  expect found.description.alternatives.size == 2 and recovers(found, 0, 1000)
+  expect found.description.alternatives.size == 2 and recovers(found, 0, 1000, roughly)
   expect not found.description.fits([40.0, 40.0, none, none])
 }
 
@@ -151,7 +142,7 @@ test "a diagonal is one group, with a short description" {
   var sample = Sample.noise(size, 3, each(1..=4))
   sample.follow(1, 0, 2.0)
   found = only_group(sample)
-  expect found.description.alternatives.size <= 7 and recovers(found, 0, size)
+  expect found.description.alternatives.size <= 7 and recovers(found, 0, size, roughly)
 }
 
 test "finds a group among flags and ratings" {
@@ -190,7 +181,7 @@ test "finds a group among skewed columns with wild outliers" {
 
   sample.plant(0, 150, [(0, 1.0), (6, 40.0), (7, 0.1)], 0.01)
   found = only_group(sample)
-  expect found.columns == ["c0", "c6", "c7"] and recovers(found, 0, 150)
+  expect found.columns == ["c0", "c6", "c7"] and recovers(found, 0, 150, roughly)
 }
 
 test "finds a small group that's far beyond all the other records" {
@@ -199,7 +190,7 @@ test "finds a small group that's far beyond all the other records" {
   sample.plant(0, 90, [(0, 100.0), (1, 100.0), (2, 100.0)])
   if each(false, true) { sample.records[9999] = List.filled(4, some(99_999.0)) }
   found = only_group(sample)
-  expect found.columns == ["c0", "c1", "c2"] and recovers(found, 0, 90)
+  expect found.columns == ["c0", "c1", "c2"] and recovers(found, 0, 90, roughly)
 }
 
 test "the printed ranges pick out exactly the members" {
@@ -215,7 +206,7 @@ test "the printed ranges pick out exactly the members" {
     rows.retain(row => sample.records[row][column] is some(value) and low <= value <= high)
   }
 
-  expect rows == found.members and recovers(found, 0, 200)
+  expect rows == found.members and recovers(found, 0, 200, roughly)
 }
 
 test "the order of the records doesn't matter" {
@@ -241,7 +232,7 @@ test "min_members applies to a whole group, and not to each of its boxes" {
   var sample = Sample.noise(3000, 3)
   sample.follow(1, 0, 2.0)
   found = only_group(sample, Options { min_members: 1500 })
-  expect recovers(found, 0, 3000)
+  expect recovers(found, 0, 3000, roughly)
 }
 
 // A table of two points.
