@@ -66,6 +66,8 @@ test "a square is found whole, though others share parts of its ranges" {
   expect any_recovers(groups_in(squares(corners, 450, each(1..=10))), 0, 450, closely)
 }
 
+// This fails for about one seed in 8,000, such as 7368. That meets a limit in README.md, "A range
+// ends at the edge of a bin": over a tenth of one square's members are the noise beside it.
 test "each square that's clearly dense enough is found, however many fill the table" (seed: u32) {
   expect_squares(seed)
 }
@@ -199,7 +201,7 @@ test "no group is lost beside another, whichever corner it's near" (seed: u32) {
   expect_both_at_corner(seed)
 }
 
-test "nor is one whose gap is filled by chance, or hidden in a bin" {
+test "no group is lost at another's corner where their gap is filled by chance or hidden in a bin" {
   expect_both_at_corner(each(1555, 1683, 2528, 5784))
 }
 
@@ -236,7 +238,7 @@ test "groups of ten columns aren't reported again in fewer" {
   }
 }
 
-test "but one is, if the members that it gains are a real group" {
+test "a group is reported again in fewer columns if the members that it gains are a real group" {
   sample = table_of(3000, start: each(1..=10), cell: (row, column, x) => {
     if row < 300 or (row < 500 and 1 <= column <= 2) { 10 + x % 10 } else { none }
   })
@@ -247,15 +249,17 @@ test "but one is, if the members that it gains are a real group" {
     and any_recovers(groups, 0, 500, closely)
 }
 
+// This fails for about one seed in 12,000, such as 8489. That meets a limit in README.md, "A group
+// can be reported again in fewer columns": two that are each a third of the table share a range.
 test "each group is reported once, however many share their columns" (seed: u32) {
   expect_each_once(Int(seed))
 }
 
-test "and it stays whole, though slices of it are dense enough in a further column" {
+test "a group stays whole, though slices of it are dense enough in a further column" {
   expect_each_once(each(1493, 1805))
 }
 
-test "nor is one repeated where it shares a range with so many that it's at its margin" {
+test "a group isn't repeated where it shares a range with so many that it's at its margin" {
   expect_each_once(each(165, 1695, 2098, 2573, 4704))
 }
 

@@ -33,7 +33,7 @@ fn is_the_planted_box(found: Group) -> Bool {
     and recovers(found, 0, 300, Bar { share: 95, size: 330 })
 }
 
-test "the tables are filled in as the owner's were" {
+test "the table in two units starts with the record that the fixed sequence gives" {
   expect in_two_units().records[0].filter_map(entry => entry)
     == [71.0, 24.0, 56.0, 37.0, 41.0, 83.0, 61.0, 5.0, 91.0, 214.0]
 }
@@ -42,7 +42,7 @@ test "a column and its copy in other units give no groups" {
   expect is_the_planted_box(only_group(in_two_units(), Options { related: [["c8", "c9"]] }))
 }
 
-test "one list relates all of its columns" {
+test "one list in related relates all of its columns" {
   var sample = planted((column, x) => match column {
     8 => x % 10
     9 => x % 20
@@ -67,7 +67,7 @@ test "related columns may be categories" {
   expect is_the_planted_box(only_group(sample, Options { related: [["c0", "c3"]] }))
 }
 
-test "or a category and a number" {
+test "related columns may be a category and a number" {
   var sample = planted((_, _) => none)
   sample.follow(9, 8, 0.0)
   sample.categorize(9, 10)
@@ -81,7 +81,7 @@ test "columns that are related to the same one aren't related to each other" {
   }))
 }
 
-test "a real group isn't reported either, if its only two columns are related" {
+test "a real group isn't reported if its only two columns are related" {
   expect groups_in(in_two_units(), Options { related: [["c8", "c9"], ["c1", "c2"]] }).is_empty()
 }
 
@@ -101,7 +101,7 @@ test "lists of fewer than two names relate nothing" {
     and groups_in(in_two_units(), Options { related: [[], ["c8"]] }) == groups
 }
 
-test "a list is refused if it has a name that isn't a column, or has one twice" {
+test "a list of related columns is refused if it has a name that isn't a column, or has one twice" {
   sample = in_two_units()
   expect groups_in(sample, Options { related: [["c8", "c10"]] }) fails :unknown_related("c10")
   expect groups_in(sample, Options { related: [["c10"]] }) fails :unknown_related("c10")

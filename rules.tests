@@ -496,15 +496,15 @@ test "tangled shapes give groups with several labels, and with several sets" {
   expect pooled >= 20 and paired >= 20
 }
 
-test "with categories too, the order of the records doesn't matter" (seed: u32) {
+test "the order of the records doesn't matter in a table with categories" (seed: u32) {
   expect_any_order(Sample.labeled_tangle(seed), seed)
 }
 
-test "with categories too, raising min_members only rules out smaller groups" (seed: u32) {
+test "raising min_members only rules out smaller groups in a table with categories" (seed: u32) {
   expect_same_but_for_size(Sample.labeled_tangle(seed, 300))
 }
 
-test "with categories too, a complete search gives the answer of any larger budget" (seed: u32) {
+test "a complete search of categories gives the answer of any larger budget" (seed: u32) {
   expect_any_larger_budget(Sample.labeled_tangle(seed, 120))
 }
 
@@ -608,7 +608,7 @@ test "groups keep the rules, whichever columns are related" (seed: u32) {
   _ = checked_groups(sample, Options { ..any_options(), related: any_lists(sample.names, seed) })
 }
 
-test "tangled shapes give groups that the lists rule out, and others in their place" {
+test "tangled shapes give groups that related columns rule out, and others in their place" {
   var (ruled_out, grown) = (0, 0)
   for seed in 0..60 {
     sample = any_tangle(seed, 200)
@@ -643,9 +643,7 @@ test "lists that relate nothing change nothing, on any budget" (seed: u32) {
   expect outcome_of(sample, Options { ..options, related }) == outcome_of(sample, options)
 }
 
-test "with related columns too, a complete search gives the answer of any larger budget" (
-  seed: u32,
-) {
+test "a complete search of related columns gives the answer of any larger budget" (seed: u32) {
   sample = any_tangle(seed, 120)
   expect_any_larger_budget(sample, any_lists(sample.names, seed))
 }
@@ -654,7 +652,7 @@ test "a group is found, however many columns are related to its own" (seed: u32)
   expect_found_among_copies(seed)
 }
 
-test "and where it's repeated in those columns, nothing else is reported" {
+test "nothing else is reported where a group is repeated in the columns related to its own" {
   expect_found_among_copies(each(35, 867, 1562153900))
 }
 

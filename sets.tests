@@ -60,7 +60,7 @@ test "labels that agree in the other columns are one group with one box" {
   }
 }
 
-test "without the option, the same entries are numbers" {
+test "a column that isn't listed in categories is one of numbers" {
   var sample = three_regions()
   sample.categories = []
   expect outlines(sample) == ["c0, c1, c2", "c0, c1, c2", "c0, c1, c2"]
@@ -176,7 +176,7 @@ fn large_group(planted: Int, labels: Str) -> Sample {
   })
 }
 
-test "a group that's most of the table is reported whole, with its true density" {
+test "a group with a set that's most of the table is reported whole, with its true density" {
   sample = large_group(2100, "cj")
   found = only_group(sample)
   expect outline(found) == `c0 in {"c", "j"}, c1` and (found.density - 1.33).abs() < 0.01
@@ -208,7 +208,7 @@ test "places that only touch don't bring their labels together" {
     == [`c0 in {"a", "b"} and 20 <= c1 <= 29`, `c0 in {"c", "d"} and 30 <= c1 <= 40`]
 }
 
-test "nor does a label that's in both" {
+test "a label that's in two places that touch doesn't bring their other labels together" {
   expect placed([("ab", 20, 29), ("bc", 30, 39)])
     == [`c0 in {"a", "b"} and 20 <= c1 <= 29`, `c0 in {"b", "c"} and 30 <= c1 <= 40`]
 }
@@ -248,7 +248,7 @@ test "the labels that a group leaves over in two columns aren't a group" {
   expect outlines(with_answers(each(600, 1200, 2100))) == [`c0 in {"b", "m"}, c3 = "yes"`]
 }
 
-test "nor are they if the group has its own labels to itself" {
+test "the labels that a group leaves over aren't a group if it has its own labels to itself" {
   planted = each(900, 2100)
   var sample = paired([("ab", "a")], planted)
   for edit record in sample.records[planted..] {
@@ -304,7 +304,7 @@ test "groups that make up the table between them are all reported" {
     == [`c0 = "a", c1 = "k"`, `c0 = "b", c1 = "l"`, `c0 in {"c", "d"}, c1 = "m"`]
 }
 
-test "nor are the labels that two groups leave over between them" {
+test "the labels that two groups leave over between them aren't a group" {
   var sample = table_of(20_000, (row, column, x) => match (row / 1000, column) {
     (0..=13, 0 | 1) => 2
     (0..=13, 2) => at(50, x)
@@ -318,7 +318,7 @@ test "nor are the labels that two groups leave over between them" {
 }
 
 // Labels that are about 1.5 times as common as in the whole column only pass for crowded by turns.
-test "nor are some of them, where a group of numbers has none of the large group's records" {
+test "left-over labels don't join a group of numbers that has none of the large group's records" {
   var sample = table_of(20_000, (row, column, x) => match (row / 1000, column) {
     (0..=9, 0) => 1
     (0..=9, 1) => at(20, x)
@@ -349,7 +349,7 @@ test "labels that share a range, but gather apart in another column, stay in dif
   expect outlines(sample) == letters()[..count].map(letter => "c0 = \"{letter}\", c1, c2")
 }
 
-test "but they're a group too if that leaves some of them out" {
+test "labels that share a range are a group too, if only some of them gather in another column" {
   sample = lettered((row, column, x) => match column {
     0 if row < 600 => row / 150
     1 if row < 600 => at(20, x)

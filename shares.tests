@@ -28,7 +28,7 @@ fn first_records(count: Int) -> Planted {
   Planted { from: 0, to: count, starts: [(1, 20), (2, 50), (3, 80)] }
 }
 
-test "the tables are filled in as the owner's were" {
+test "a table with planted ranges starts with the record that the fixed sequence gives" {
   record = table_with(1, [first_records(1)]).records[0]
   expect record.filter_map(value => value)
     == [71.0, 24.0, 56.0, 87.0, 41.0, 83.0, 61.0, 5.0, 91.0, 31.0]

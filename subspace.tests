@@ -60,7 +60,7 @@ test "the records that a large group leaves behind aren't a group" {
   expect columns_of(groups_in(sample)) == ["c0 c1 c2", "c3 c4"]
 }
 
-test "nor are they where each column is a bell curve" {
+test "the records that a large group leaves behind in bell curves aren't a group" {
   var sample = Sample.noise(5000, 6, each(1..=3))
   sample.plant(0, 5000, List.filled_by(6, column => (column, 50.0)), 15.0)
   sample.plant(0, 2000, [(0, 30.0), (1, 80.0), (2, 55.0)], 2.0)
@@ -251,7 +251,7 @@ test "a group of up to a third is reported down to exactly its own density, and 
 }
 
 // A point that has the share s of a table of two has the density 1 / s.
-test "a larger group is reported down to its own margin, and no further" {
+test "a group of over a third is reported down to its own margin, and no further" {
   inside = each(46, 60, 90, 110)
   sample = points(inside, 135 - inside)
   limit = 1.0 + 135.0 / F64(inside)
