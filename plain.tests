@@ -1,11 +1,11 @@
 // Groups that are plain to see have to be found, whatever else the table has, and only once.
 
 import random
-import ./checks { Bar, any_recovers, closely, groups_in, recovers }
 import ./description { Range }
 import ./model
 import ./samples { Sample, table_of }
 import ./subspace { Category, Options }
+import ./tests/checks { Bar, any_recovers, closely, groups_in, recovers }
 
 // test/skewed.stet has the same table with 100,000 records.
 test "a large group in skewed columns is found in a large table" {

@@ -1,8 +1,8 @@
 // Tables with columns that go together. Each has 3,000 records.
 
-import ./checks { Bar, columns_of, groups_in, only_group, recovers }
 import ./samples { Sample, table_of }
 import ./subspace { Category, Group, Options }
+import ./tests/checks { Bar, columns_of, groups_in, only_group, recovers }
 
 // The first 300 records agree on c1 and c2.
 fn planted(cell: fn(Int, Int) -> Int?) -> Sample {

@@ -2,91 +2,14 @@
 
 import random
 import sim
-import ./checks {
-  Bar, any_recovers, groups_in, groups_so_far, mostly, on_columns, only_group, outcome_of,
-  planted_in, recovers,
-}
-import ./description { Description }
 import ./model
 import ./samples { Sample }
-import ./subspace { Group, Options, Outcome, find_groups }
-
-// Returns the groups of a search, complete or not, once they've been checked against the model.
-fn checked_groups(sample: Sample, options: Options) -> List<Group> {
-  groups = groups_so_far(outcome_of(sample, options))
-  for found in groups {
-    expect_rules(found, sample, options)
-    expect not model.is_explained(found, groups, sample.records.size)
-    expect not is_implied(found, groups, sample, options.min_density)
-  }
-
-  groups
+import ./subspace { Options, Outcome, find_groups }
+import ./tests/checks {
+  Bar, any_recovers, checked_groups, groups_in, groups_so_far, hardly_ever, is_large, mostly,
+  on_columns, only_group, outcome_of, planted_in, recovers,
 }
-
-fn expect_rules(found: Group, sample: Sample, options: Options) {
-  expect model.parse("{found.description}", sample.names, sample.categories) == found.description
-  expect found.members.size >= options.min_members
-  expect found.columns.size >= 2 and not model.has_related(found, options.related)
-  expect found.columns == sample.names.filter(name => found.columns.has(name))
-  labeled = found.columns.filter(name => sample.categories.any(category => category.name == name))
-  expect found.description.sets.map(set => set.name) == labeled
-  for ranges in found.description.alternatives {
-    ranged = found.columns.filter(name => not labeled.has(name))
-    expect ranges.map(range => sample.names[range.column]) == ranged
-    expect ranges.map(range => range.name) == ranged
-    expect found.description.alternatives.count(other => model.lies_within(ranges, other)) == 1
-    box = Description { alternatives: [ranges], sets: found.description.sets }
-    for set in box.sets {
-      expect set.labels.all(
-        label => model.earns_place(label, set.column, box, sample.records, options.false_alarm_rate)
-      )
-    }
-  }
-
-  var weakest = F64.infinity()
-  for column in model.columns_of(found.description) {
-    expected = model.expected_members(found.description, sample.records, column)
-    expect F64(found.members.size) > expected
-    expect model.is_dense_enough(found.description, sample.records, column, options.min_density)
-    weakest = min(weakest, F64(found.members.size) / expected)
-    expect found.members.all(row => sample.records[row][column] is some(v) and not v.is_nan())
-  }
-
-  expect found.density.is_near(weakest, 1e-9)
-  expect found.density >= options.min_density or is_large(found, sample)
-}
-
-fn is_large(found: Group, sample: Sample) -> Bool {
-  found.members.size * 3 > model.complete_count(found.description, sample.records)
-}
-
-// Pruning asks more of a box than rule 4 does: some range or set has to pick out something denser
-// among the members of every simpler box that it lies in.
-fn is_implied(found: Group, groups: [Group], sample: Sample, min_density: F64) -> Bool {
-  [ranges] = found.description.alternatives else return false
-  hosts = model.hosts_of(found, groups).filter(host => host.description.alternatives.size == 1)
-  sides = ranges.map(range => Description { alternatives: [[range]] })
-    + found.description.sets.map(set => Description { alternatives: [[]], sets: [set] })
-  sides.all(side => hosts.any(host => {
-    inside = host.members.count(row => side.fits(sample.records[row]))
-    host.columns.has(sample.names[model.columns_of(side)[0]])
-      and (inside == host.members.size or F64(host.members.size) / F64(inside) < min_density)
-  }))
-}
-
-// Odd values, and few of them, so that records often agree.
-table Cell      | value: F64? {
-  missing       | none
-  not_a_number  | F64.nan()
-  lowest        | F64.min_value()
-  negative_zero | -0.0
-  zero          | 0.0
-  tiny          | 5e-324
-  tenth         | 0.1
-  one           | 1.0
-  two           | 2.0
-  highest       | F64.max_value()
-}
+import ./tests/tables { Cell, any_lists, any_options, any_tangle, odd_table, paired }
 
 type Copies = Int where 1 <= it <= 6
 type Resolution = Int where 2 <= it <= 12
@@ -109,38 +32,6 @@ test "the groups of any table keep the rules" (
       expect F64(found.members.size) >= min_density * expected or is_large(found, sample)
     }
   }
-}
-
-// Each option is usually ordinary, and sometimes at an end of what's accepted.
-fn any_options() -> Options {
-  resolutions: List<Int?> = [none, none, none, none, 2, 5, 30, Int.max_value()]
-  Options {
-    min_density: sim.one_of([1.0, 1.1, 1.2, 1.5, 1.5, 1.5, 2.0, 3.0, F64.infinity()]),
-    false_alarm_rate: sim.one_of([1.0, 1.0, 1.0, 0.01, 0.01, 0.01, 1e-6, 5e-324]),
-    min_members: sim.one_of([0, 1, 2, 10, 10, 10, 40, 1 << 56]),
-    resolution: sim.one_of(resolutions),
-    max_steps: if Sim.below(4) == 0 { Sim.below(200_000) } else { 1 << 56 },
-  }
-}
-
-// Fills a table of up to eight columns with odd values, and has runs of records agree on some.
-fn odd_table() -> Sample {
-  var sample = Sample.noise(40 + Sim.below(120), 4 + Sim.below(5), Sim.below(1 << 32))
-  count = sample.records.size
-  for column in 0..sample.names.size {
-    sample.fill(0, count, column, (edit rng) => Cell.all[rng.below(Cell.all.size)].value)
-  }
-
-  for _ in 0..=Sim.below(5) {
-    from = Sim.below(count * 2 / 3)
-    to = from + count / (3 + Sim.below(4))
-    for column in 0..sample.names.size {
-      cell = sim.one_of(Cell.all)
-      if Sim.below(2) == 0 { sample.fill(from, to, column, (edit _rng) => cell.value) }
-    }
-  }
-
-  sample
 }
 
 test "the groups of a wide table of odd values keep the rules" (_run: u8) {
@@ -262,9 +153,6 @@ fn expect_any_larger_budget(sample: Sample, related: [List<Text>] = []) {
     expect within(Sim.below(enough), sample, options) is :cut_short(_)
   }
 }
-
-// Chance gives a group at the rate that the options allow, and generated tests try many tables.
-const hardly_ever = Options { false_alarm_rate: 1e-6 }
 
 test "records that agree closely on a few columns are found, wherever they are" (seed: u32) {
   var rng = random.new(Int(seed) + 1)
@@ -587,20 +475,6 @@ test "labels give an L the same groups as neighboring numbers do" {
   expect checked_groups(sample, Options {}).map(found => found.members)
     == as_numbers.map(found => found.members)
   expect not as_numbers.is_empty()
-}
-
-fn any_tangle(seed: Int, max_records: Size) -> Sample {
-  if seed % 2 == 0 {
-    Sample.tangle(seed, max_records)
-  } else {
-    Sample.labeled_tangle(seed, max_records)
-  }
-}
-
-// A few lists of up to three names, which may overlap.
-fn any_lists(names: [Text], seed: Int) -> List<List<Text>> {
-  var rng = random.new(seed + 3)
-  List.filled_by(rng.between(1, 4), _ => rng.sample(names, rng.below(4)))
 }
 
 test "groups keep the rules, whichever columns are related" (seed: u32) {

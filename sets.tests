@@ -1,46 +1,9 @@
 // Groups in columns of categories. Each table has 3,000 records, unless it says otherwise.
 
-import ./checks { Bar, groups_in, only_group, planted_in, recovers }
 import ./samples { Sample, table_of }
-import ./subspace { Category, Group, Options, find_groups }
-
-const alphabet = "abcdefghijklmnopqrst"
-
-fn letters() -> List<Text> { alphabet.char_list().map(letter => "{letter}") }
-
-// Returns the position of one of some letters.
-fn among(choices: Str, x: Int) -> Int { Int(choices[x % choices.size] - 'a') }
-
-fn at(start: Int, x: Int) -> Int { start + x % 10 }
-
-// Column c0 has the labels "a" to "t", and is x mod 20 unless `cell` gives an entry.
-fn lettered(cell: fn(Int, Int, Int) -> Int?, record_count: Size = 3000) -> Sample {
-  var sample = table_of(record_count, (row, column, x) => {
-    cell(row, column, x) else if column == 0 { x % 20 } else { x % 100 }
-  })
-
-  sample.categories.push(Category { name: "c0", labels: letters() })
-  sample
-}
-
-// Prints a group's sets, and then names the columns of its ranges.
-fn outline(found: Group) -> Text {
-  [ranges] = found.description.alternatives else panic("it's one box")
-  (found.description.sets.map(set => "{set}") + ranges.map(range => range.name)).join(", ")
-}
-
-fn outlines(sample: Sample) -> List<Text> {
-  groups_in(sample).map(found => outline(found)).sorted()
-}
-
-fn three_regions() -> Sample {
-  lettered((row, column, x) => match column {
-    0 if row < 300 => among("cjp", x)
-    1 if row < 300 => at(20, x)
-    2 if row < 300 => at(50, x)
-    else => none
-  })
-}
+import ./subspace { Category, Options, find_groups }
+import ./tests/checks { Bar, groups_in, only_group, outline, outlines, planted_in, recovers }
+import ./tests/tables { among, at, lettered, letters, paired, three_regions, with_answers }
 
 test "labels that agree in the other columns are one group with one box" {
   sample = three_regions()
@@ -85,18 +48,6 @@ test "labels that gather in different places are different groups" {
   expect groups.map(found => outline(found)) == [`c0 in {"d", "q"}, c1`, `c0 = "e", c1`]
   expect recovers(groups[0], 0, 400, Bar { share: 95, size: 421 })
   expect recovers(groups[1], 400, 600, Bar { share: 95, size: 217 })
-}
-
-// Column c3 is "yes" for a tenth of the records, and for the first few, which have "b" or "m".
-fn with_answers(planted: Int) -> Sample {
-  var sample = lettered((row, column, x) => match column {
-    0 if row < planted => among("bm", x)
-    3 => if row < planted or x % 10 == 0 { 1 } else { 0 }
-    else => none
-  })
-
-  sample.categories.push(Category { name: "c3", labels: ["no", "yes"] })
-  sample
 }
 
 test "a group may have only sets" {
@@ -220,21 +171,6 @@ test "labels whose places overlap by half each keep their own" {
 
 test "labels whose places nearly agree share a box" {
   expect placed([("a", 20, 29), ("b", 22, 31)]) == [`c0 in {"a", "b"} and 20 <= c1 <= 31`]
-}
-
-// Column c1 has the same labels as c0. Each of these has the next `size` records.
-fn paired(pairs: [(Str, Str)], size: Int, record_count: Size = 3000) -> Sample {
-  var sample = lettered(
-    (row, column, x) => match column {
-      0 => pairs.get(row / size).map(((labels, _)) => among(labels, x))
-      1 => pairs.get(row / size).map(((_, labels)) => among(labels, x)) else x % 20
-      else => none
-    },
-    record_count,
-  )
-
-  sample.categories.push(Category { name: "c1", labels: letters() })
-  sample
 }
 
 test "two groups of sets may have a label in common" {

@@ -1,38 +1,9 @@
 // Groups that have most of a table, or most of another group.
 
-import ./checks { Bar, any_recovers, groups_in, on_columns, only_group, planted_in }
 import ./samples { Sample, table_of }
-import ./subspace { Group, Options }
-
-// The records from `from` up to `to`, and where their values start in some columns.
-data Planted { from: Int, to: Int, starts: List<(Int, Int)> }
-
-fn Planted.start(self, row: Int, column: Int) -> Int? {
-  if not (@from <= row < @to) { return none }
-  (try @starts.first_where(((own, _)) => own == column)).1
-}
-
-fn table_with(record_count: Size, planted: [Planted], width: Int = 10) -> Sample {
-  table_of(record_count, (row, column, x) => {
-    planted.filter_map(one => one.start(row, column)).first().map(start => start + x % width)
-  })
-}
-
-// Whether a group with just the planted columns has 95% of those records, and about this size.
-fn Planted.is_among(self, groups: [Group], size: Int) -> Bool {
-  names = @starts.map(((column, _)) => "c{column}")
-  any_recovers(on_columns(groups, names), @from, @to, Bar { share: 95, size })
-}
-
-fn first_records(count: Int) -> Planted {
-  Planted { from: 0, to: count, starts: [(1, 20), (2, 50), (3, 80)] }
-}
-
-test "a table with planted ranges starts with the record that the fixed sequence gives" {
-  record = table_with(1, [first_records(1)]).records[0]
-  expect record.filter_map(value => value)
-    == [71.0, 24.0, 56.0, 87.0, 41.0, 83.0, 61.0, 5.0, 91.0, 31.0]
-}
+import ./subspace { Options }
+import ./tests/checks { groups_in, only_group, planted_in }
+import ./tests/tables { Planted, first_records, table_with }
 
 test "a group that's most of the table is reported whole, with its true density" {
   (count, size, density) = each((1300, 1302, 1.45), (1800, 1800, 1.1))

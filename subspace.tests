@@ -1,7 +1,8 @@
-import ./checks {
+import ./samples { Sample }
+import ./tests/checks {
   Bar, any_recovers, columns_of, groups_in, on_columns, only_group, recovers, roughly,
 }
-import ./samples { Sample }
+import ./tests/tables { points }
 
 test "finds records that agree on two columns" {
   var sample = Sample.noise(1000, 10)
@@ -233,14 +234,6 @@ test "min_members applies to a whole group, and not to each of its boxes" {
   sample.follow(1, 0, 2.0)
   found = only_group(sample, Options { min_members: 1500 })
   expect recovers(found, 0, 3000, roughly)
-}
-
-// A table of two points.
-fn points(inside: Size, outside: Size) -> Sample {
-  var sample = Sample.noise(0, 2)
-  sample.records.grow_by(inside, [1.0, 1.0])
-  sample.records.grow_by(outside, [0.0, 0.0])
-  sample
 }
 
 test "a group of up to a third is reported down to exactly its own density, and no further" {
