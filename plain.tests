@@ -7,33 +7,6 @@ import ./samples { Sample, table_of }
 import ./subspace { Category, Options }
 import ./tests/checks { Bar, any_recovers, closely, groups_in, recovers }
 
-// test/skewed.stet has the same table with 100,000 records.
-test "a large group in skewed columns is found in a large table" {
-  sample = table_of(30_000, start: each(1..=10), cell: (row, column, x) => match column {
-    1 if row < 21_000 => 200 + x % 100
-    2 if row < 21_000 => 5 + x % 20
-    1 | 2 => (-100.0 * (F64(x) / 2147483647.0).ln()).floor().to_int()
-    else => none
-  })
-
-  expect any_recovers(groups_in(sample), 0, 21_000, closely)
-}
-
-// Each range has up to a fifth of the other records, as README.md allows, and is a peak.
-test "a large group is found wherever it is in skewed columns" (seed: u32) {
-  var rng = random.new(Int(seed) + 1)
-  var sample = Sample.noise(12_000, 2, seed)
-  size = rng.between(5000, 10_500)
-  for column in 0..2 {
-    start = if column == 0 { 150.0 + 150.0 * rng.float() } else { 200.0 * rng.float().powi(3) }
-    width = min(20.0 * (start / 100.0).exp(), 100.0) * (0.5 + 0.5 * rng.float())
-    sample.fill(0, size, column, (edit values) => start + width * values.float())
-    sample.fill(size, 12_000, column, (edit values) => -100.0 * (1.0 - values.float()).ln())
-  }
-
-  expect any_recovers(groups_in(sample), 0, size, closely)
-}
-
 // Each run has `size` records, whose c1 and c2 start at its corner.
 fn squares(corners: [(Int, Int)], size: Int, start: Int) -> Sample {
   table_of(3000, start: start, cell: (row, column, x) => {

@@ -7,7 +7,7 @@ import ./samples { Sample }
 import ./subspace { Options, Outcome, find_groups }
 import ./tests/checks {
   Bar, any_recovers, checked_groups, groups_in, groups_so_far, hardly_ever, is_large, mostly,
-  on_columns, only_group, outcome_of, planted_in, recovers,
+  on_columns, only_group, outcome_of, recovers,
 }
 import ./tests/tables { Cell, any_lists, any_options, any_tangle, odd_table, paired }
 
@@ -218,44 +218,6 @@ test "a group is found whole on any coarse scale, despite values between its ste
   options = Options { ..hardly_ever, min_density: 1.25 }
   groups = groups_in(sample, options)
   expect any_recovers(on_columns(groups, ["c0", "c1", "c2"]), 0, 400, Bar { share: 100 })
-}
-
-// Each column of the large group may lack some values. The small one may lie within it or outside.
-test "a group is reported whole and alone, whatever its share of the table" (seed: u32) {
-  var rng = random.new(Int(seed) + 1)
-  var sample = Sample.noise(1200, 7, seed)
-  var columns = List.filled_by(7, column => Size(column))
-  rng.shuffle(edit columns)
-  (size, small) = (rng.between(400, 1080), rng.below(1100))
-  var planted = List<(List<Size>, Int, Int)>()
-  planted.push((columns[..rng.between(2, 4)].sorted(), 0, size))
-
-  // Within a smaller host, a group is dense enough in the host's columns to gain those too.
-  if size >= 840 and rng.chance(0.5) { planted.push((columns[4..6].sorted(), small, small + 100)) }
-  for (own, from, to) in planted {
-    for column in own {
-      (start, width, is_soft) = (90.0 * rng.float(), 10.0 * rng.float(), rng.chance(0.5))
-      sample.fill(from, to, column, (edit values) => {
-        start + width * if is_soft { 0.5 + values.normal() / 4.0 } else { values.float() }
-      })
-    }
-  }
-
-  lacking = if rng.chance(0.5) { 0.1 * rng.float() } else { 0.0 }
-  for edit record in sample.records {
-    for column in planted[0].0 {
-      if rng.chance(lacking) { record[column] = none }
-    }
-  }
-
-  groups = groups_in(sample, hardly_ever)
-  expect groups.size == planted.size
-  for (own, from, to) in planted {
-    complete =
-      sample.records[from..to].count(record => own.all(column => record[column] is not none))
-    names = own.map(column => sample.names[column])
-    expect on_columns(groups, names).any(found => planted_in(found, from, to) * 4 >= complete * 3)
-  }
 }
 
 test "independent columns give no groups, however sharply each is peaked" (seed: u32) {

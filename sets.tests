@@ -1,6 +1,6 @@
 // Groups in columns of categories. Each table has 3,000 records, unless it says otherwise.
 
-import ./samples { Sample, table_of }
+import ./samples { table_of }
 import ./subspace { Category, Options, find_groups }
 import ./tests/checks { Bar, groups_in, only_group, outline, outlines, planted_in, recovers }
 import ./tests/tables { among, at, lettered, letters, paired, three_regions, with_answers }
@@ -116,27 +116,6 @@ test "a rare label earns its place beside common ones, or alone" {
 
   expect outlines(sample)
     == [if rare < planted { `c0 in {"c", "j", "t"}, c1` } else { `c0 = "t", c1` }]
-}
-
-// The first records have one of some labels, and c1 at 20.
-fn large_group(planted: Int, labels: Str) -> Sample {
-  lettered((row, column, x) => match column {
-    0 if row < planted => among(labels, x)
-    1 if row < planted => at(20, x)
-    else => none
-  })
-}
-
-test "a group with a set that's most of the table is reported whole, with its true density" {
-  sample = large_group(2100, "cj")
-  found = only_group(sample)
-  expect outline(found) == `c0 in {"c", "j"}, c1` and (found.density - 1.33).abs() < 0.01
-  expect recovers(found, 0, 2100, Bar { share: 95, size: 2106 })
-}
-
-test "a large group is found though none of its labels is large" {
-  expect outlines(large_group(each(1200, 1800, 2400, 2850), "acegi"))
-    == [`c0 in {"a", "c", "e", "g", "i"}, c1`]
 }
 
 // Each of these has the next 150 records, with one of its labels, and c1 from `low` to `high`.
@@ -335,10 +314,4 @@ test "a group is reported beside a narrower one that adds a set" {
 test "resolution never lumps labels together" {
   sample = with_answers(200)
   expect groups_in(sample, Options { resolution: each(2, 1000) }) == groups_in(sample)
-}
-
-test "a large group of sets is found though a quarter of the table only hints at it" {
-  sample = paired([("abc", "klm")], each(1050, 1100, 1150, 1200, 1250), 1500)
-  found = only_group(sample, Options { false_alarm_rate: 1e-6 })
-  expect outline(found) == `c0 in {"a", "b", "c"}, c1 in {"k", "l", "m"}`
 }

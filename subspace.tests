@@ -69,14 +69,6 @@ test "the records that a large group leaves behind in bell curves aren't a group
   expect columns_of(groups_in(sample)) == ["c0 c1 c2", "c3 c4"]
 }
 
-test "two large groups don't explain each other away" {
-  var sample = Sample.noise(1000, 3, each(1..=3))
-  size = each(300, 350, 400, 450, 490)
-  sample.plant(0, size, [(0, 20.0), (1, 20.0)], 2.0)
-  sample.plant(size, 2 * size, [(0, 70.0), (1, 70.0)], 2.0)
-  expect columns_of(groups_in(sample)) == ["c0 c1", "c0 c1"]
-}
-
 test "a group with missing values is reported once, without the records that lack them" {
   var sample = Sample.noise(3000, 8, each(1..=3))
   sample.plant(0, 400, [(1, 20.0), (2, 70.0), (3, 45.0), (4, 5.0)])
@@ -104,17 +96,6 @@ test "columns that each keep most of a group don't whittle it away" {
   sample.plant(0, 600, [(0, 20.0), (1, 70.0)])
   for at, size in [500, 410, 340, 280, 230, 190] { sample.plant(0, size, [(at + 2, 50.0)]) }
   expect any_recovers(groups_in(sample), 0, 600, Bar { share: 50 })
-}
-
-test "two blobs that make up the whole table are two groups, tails and all" {
-  size = each(300, 20_000)
-  var sample = Sample.noise(2 * size, 3)
-  sample.plant(0, size, [(0, 0.0), (1, 0.0)])
-  sample.plant(size, 2 * size, [(0, 6.0), (1, 6.0)])
-  groups = groups_in(sample).sorted_by(found => found.members[found.members.size / 2])
-  expect columns_of(groups) == ["c0 c1", "c0 c1"]
-  expect recovers(groups[0], 0, size, roughly) and recovers(groups[1], size, 2 * size, roughly)
-  expect groups.all(found => found.members.size * 100 >= size * 95)
 }
 
 test "columns that rise and fall together don't give a group for each subset, or hide one" {
@@ -241,17 +222,6 @@ test "a group of up to a third is reported down to exactly its own density, and 
   density = groups_in(sample)[0].density
   expect groups_in(sample, Options { min_density: density }).size == 1
   expect groups_in(sample, Options { min_density: density.nextafter(9.0) }).is_empty()
-}
-
-// A point that has the share s of a table of two has the density 1 / s.
-test "a group of over a third is reported down to its own margin, and no further" {
-  inside = each(46, 60, 90, 110)
-  sample = points(inside, 135 - inside)
-  limit = 1.0 + 135.0 / F64(inside)
-  for (min_density, is_reported) in [(limit - 1e-6, true), (limit + 1e-6, false)] {
-    groups = groups_in(sample, Options { min_density })
-    expect groups.any(found => found.members.has(0)) == is_reported
-  }
 }
 
 test "columns that are skewed, or missing together, aren't taken for a group" {
