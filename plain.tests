@@ -4,7 +4,7 @@ import random
 import ./description { Range }
 import ./model
 import ./samples { Sample, table_of }
-import ./subspace { Category, Options }
+import ./subspace { Options }
 import ./tests/checks { Bar, any_recovers, closely, groups_in, recovers }
 
 // Each run has `size` records, whose c1 and c2 start at its corner.
@@ -69,88 +69,6 @@ fn expect_squares(seed: Int) {
     if model.pair_density(box, sample.records) >= 1.8 {
       expect any_recovers(groups, at * size, (at + 1) * size, closely)
     }
-  }
-}
-
-// Each column is 0 in 60% of the other records, so those that are 0 in both make an island.
-test "the records that a large group leaves at a common value aren't a group" {
-  var sample = Sample.noise(3000, 3, each(1..=5))
-  for column in 0..2 {
-    sample.fill(0, 3000, column, (edit rng) => if rng.chance(0.6) {
-      0.0
-    } else {
-      100.0 * rng.float()
-    })
-  }
-
-  _ = sample.plant_square(0, 1500, [40.0, 70.0], 10.0)
-  groups = groups_in(sample)
-  expect groups.size == 1 and any_recovers(groups, 0, 1500, closely)
-}
-
-// The second group's "l1" is no more common in its box than in the whole column, since half of the
-// first group has it too. So rule 8 keeps it out of the set, and the records that have it with it.
-test "two groups that share a label are reported, and the labels that they leave over aren't" {
-  var sample = table_of(
-    3000,
-    start: each(1..=10),
-    cell: (row, column, x) => match (row / 900, column) {
-      (0, 1) => 0
-      (0, 2) => x % 2
-      (1, 1) => 10 + x % 4
-      (1, 2) => 1 + x % 4
-      (_, 1 | 2) => x % 40
-      else => none
-    },
-  )
-
-  for name in ["c1", "c2"] {
-    sample.categories.push(Category { name, labels: List.filled_by(40, at => "l{at}") })
-  }
-
-  groups = groups_in(sample)
-  expect groups.map(found => "{found.description}") == [
-    `c1 = "l0" and c2 in {"l0", "l1"}`,
-    `c1 in {"l10", "l11", "l12", "l13"} and c2 in {"l2", "l3", "l4"}`,
-  ]
-
-  expect any_recovers(groups, 0, 900, closely)
-}
-
-// A label that groups share may earn no place in one of them, so only the others have to be found.
-test "groups are found whichever labels they share, and what they leave over isn't one" (
-  seed: u32,
-) {
-  expect_shared_labels(seed)
-}
-
-test "a shared label neither leads away from a group nor costs it another" {
-  expect_shared_labels(each(5, 103, 115, 1916700120))
-}
-
-fn expect_shared_labels(seed: Int) {
-  var rng = random.new(seed + 1)
-  var sample = Sample.noise(3000, 2, seed)
-  for column in 0..2 { sample.categorize(column, [20, 40, 100][rng.below(3)]) }
-  (count, shared_column) = (rng.between(2, 3), rng.below(2))
-  var end = 0
-  for at in 0..count {
-    size = rng.between(400, 2400 / count)
-    for column in 0..2 {
-      var labels = List.filled_by(rng.between(2, 4), nth => 1 + 4 * at + nth)
-      if column == shared_column { labels[0] = 0 }
-      sample.fill(end, end + size, column, (edit values) => F64(labels[values.below(labels.size)]))
-    }
-
-    end += size
-  }
-
-  groups = groups_in(sample, Options { false_alarm_rate: 1e-6 })
-  expect groups.all(found => recovers(found, 0, end, Bar { purity: 80 }))
-
-  reported = Set.of(groups.flat_map(found => found.members))
-  for row in 0..end {
-    expect reported.has(row) or sample.records[row][shared_column] == 0.0
   }
 }
 

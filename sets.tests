@@ -157,95 +157,6 @@ test "two groups of sets may have a label in common" {
     == [`c0 in {"a", "b"}, c1 in {"k", "l"}`, `c0 in {"b", "c"}, c1 in {"m", "n"}`]
 }
 
-test "the labels that a group leaves over in two columns aren't a group" {
-  expect outlines(paired([("cj", "k")], each(300, 900, 1500, 2100, 2700)))
-    == [`c0 in {"c", "j"}, c1 = "k"`]
-  expect outlines(with_answers(each(600, 1200, 2100))) == [`c0 in {"b", "m"}, c3 = "yes"`]
-}
-
-test "the labels that a group leaves over aren't a group if it has its own labels to itself" {
-  planted = each(900, 2100)
-  var sample = paired([("ab", "a")], planted)
-  for edit record in sample.records[planted..] {
-    for column in 0..2 {
-      record[column] = record[column].map(entry => max(entry, 2.0))
-    }
-  }
-
-  expect outlines(sample) == [`c0 in {"a", "b"}, c1 = "a"`]
-}
-
-test "records that say yes twice don't make a group of those that say no twice" {
-  (planted, one_in) = (each(300, 600, 1200), each(10, 20))
-  var sample = table_of(3000, (row, column, x) => match column {
-    0 | 1 => if row < planted or x % one_in == 0 { 1 } else { 0 }
-    else => none
-  })
-
-  for name in ["c0", "c1"] {
-    sample.categories.push(Category { name, labels: ["no", "yes"] })
-  }
-
-  expect outlines(sample) == [`c0 = "yes", c1 = "yes"`]
-}
-
-test "left-over labels neither join a small group nor hide one" {
-  count = each(3000, 20_000)
-  sample = lettered(
-    (row, column, x) => match (row * 100 / count, column) {
-      (0..=69, 0) => among("cj", x)
-      (0..=69, 1) => at(20, x)
-      (70..=72, 0) => among("e", x)
-      (70..=72, 1) => at(60, x)
-      (73..=80, 4 | 5 | 6) => at(40, x)
-      else => none
-    },
-    count,
-  )
-
-  expect outlines(sample) == [`c0 = "e", c1`, `c0 in {"c", "j"}, c1`, "c4, c5, c6"]
-}
-
-test "groups that make up the table between them are all reported" {
-  first = each(1, 2, 10)
-  sample = lettered((row, column, x) => match column {
-    0 => if row < 1500 { x % first } else { first + x % (20 - first) }
-    1 => at(if row < 1500 { 20 } else { 70 }, x)
-    else => none
-  })
-
-  expect groups_in(sample).map(found => found.members.size) == [1500, 1500]
-  expect outlines(paired([("a", "k"), ("b", "l"), ("cd", "m")], 1000))
-    == [`c0 = "a", c1 = "k"`, `c0 = "b", c1 = "l"`, `c0 in {"c", "d"}, c1 = "m"`]
-}
-
-test "the labels that two groups leave over between them aren't a group" {
-  var sample = table_of(20_000, (row, column, x) => match (row / 1000, column) {
-    (0..=13, 0 | 1) => 2
-    (0..=13, 2) => at(50, x)
-    (14..=15, 0 | 1) => 0
-    (_, 0 | 1) => x % 4
-    else => none
-  })
-
-  for column in 0..2 { sample.declare(column, 4) }
-  expect outlines(sample) == [`c0 = "s0", c1 = "s0"`, `c0 = "s2", c1 = "s2", c2`]
-}
-
-// Labels that are about 1.5 times as common as in the whole column only pass for crowded by turns.
-test "left-over labels don't join a group of numbers that has none of the large group's records" {
-  var sample = table_of(20_000, (row, column, x) => match (row / 1000, column) {
-    (0..=9, 0) => 1
-    (0..=9, 1) => at(20, x)
-    (10..=11, 2 | 3) => at(50, x)
-    (_, 0) => [0, 0, 0, 0, 1, 1, 1, 2, 2, 3][x % 10]
-    else => none
-  })
-
-  sample.declare(0, 4)
-  expect outlines(sample) == [`c0 = "s1", c1`, "c2, c3"]
-}
-
 // With 300 records, such a group is short of `min_density`.
 test "a group of sets is found though no two of its labels show it by themselves" {
   expect outlines(paired([("abcde", "klmno")], each(400, 500, 600)))

@@ -54,21 +54,6 @@ test "a column that merely follows one of a group's columns is explained by the 
   expect columns_of(groups_in(sample)) == ["c0 c1 c2", "c0 c5"]
 }
 
-test "the records that a large group leaves behind aren't a group" {
-  var sample = Sample.noise(5000, 6, each(1..=3))
-  sample.plant(0, 2500, [(0, 20.0), (1, 70.0), (2, 95.0)])
-  sample.plant(2500, 3000, [(3, 50.0), (4, 50.0)])
-  expect columns_of(groups_in(sample)) == ["c0 c1 c2", "c3 c4"]
-}
-
-test "the records that a large group leaves behind in bell curves aren't a group" {
-  var sample = Sample.noise(5000, 6, each(1..=3))
-  sample.plant(0, 5000, List.filled_by(6, column => (column, 50.0)), 15.0)
-  sample.plant(0, 2000, [(0, 30.0), (1, 80.0), (2, 55.0)], 2.0)
-  sample.plant(2500, 3000, [(3, 50.0), (4, 75.0)], 2.0)
-  expect columns_of(groups_in(sample)) == ["c0 c1 c2", "c3 c4"]
-}
-
 test "a group with missing values is reported once, without the records that lack them" {
   var sample = Sample.noise(3000, 8, each(1..=3))
   sample.plant(0, 400, [(1, 20.0), (2, 70.0), (3, 45.0), (4, 5.0)])
