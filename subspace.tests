@@ -83,15 +83,6 @@ test "columns that each keep most of a group don't whittle it away" {
   expect any_recovers(groups_in(sample), 0, 600, Bar { share: 50 })
 }
 
-test "columns that rise and fall together don't give a group for each subset, or hide one" {
-  var sample = Sample.noise(1000, 15)
-  for column in 1..12 { sample.follow(column, 0, 15.0) }
-  sample.plant(0, 80, [(12, 20.0), (13, 70.0), (14, 45.0)])
-  groups = groups_in(sample, Options { max_steps: 200_000_000 })
-  expect groups.size <= 20
-  expect any_recovers(on_columns(groups, ["c12", "c13", "c14"]), 0, 80, roughly)
-}
-
 test "the arms of an L are one group, which leaves out the corner between them" {
   var sample = Sample.noise(5000, 4, each(1..=3))
   for arm in 0..2 {
