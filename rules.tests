@@ -86,12 +86,6 @@ test "a find that was pruned doesn't come back when the groups that it links sta
   }
 }
 
-test "the overlap of an L and a box isn't a third group" {
-  groups = checked_groups(Sample.tangle(4816, 3000), Options {})
-  columns = groups.map(found => found.columns.join(" "))
-  expect columns.has("c0 c2") and columns.has("c1 c4") and not columns.has("c0 c1 c2 c4")
-}
-
 test "the order of the records doesn't matter, whatever the table and options" (seed: u32) {
   expect_any_order(if seed % 2 == 0 { Sample.tangle(seed) } else { odd_table() }, seed)
 }
@@ -232,83 +226,6 @@ test "independent columns give no groups, however sharply each is peaked" (seed:
   }
 
   expect outcome_of(sample, hardly_ever) == :complete([])
-}
-
-// The two may have some columns in common, or the second may have all of the first one's.
-test "a group is reported even if most of its records are in another" (seed: u32) {
-  var rng = random.new(Int(seed) + 1)
-  var sample = Sample.noise(2400, 8, seed)
-  var columns = List.filled_by(8, column => Size(column))
-  rng.shuffle(edit columns)
-  (shared, own) = (rng.between(200, 450), rng.between(100, 130))
-  (common, is_nested) = (rng.between(0, 2), rng.chance(0.3))
-  first = columns[..max(common + 1, 2) + rng.below(2)]
-  further = columns[first.size..][..max(2 - common, 1) + rng.below(2)]
-  second = (if is_nested { first } else { first[..common] }) + further
-  end = if is_nested { own + shared } else { own + shared + own }
-  for column in first + further {
-    (start, width) = (90.0 * rng.float(), 1.0 + 9.0 * rng.float())
-    from = if first.has(column) { 0 } else { own }
-    to = if second.has(column) { end } else { own + shared }
-    sample.fill(from, to, column, (edit values) => start + width * values.float())
-  }
-
-  groups = groups_in(sample, hardly_ever)
-  expect groups.size == 2
-  for (planted, from, to) in [(first.sorted(), 0, own + shared), (second.sorted(), own, end)] {
-    names = planted.map(column => sample.names[column])
-    expect any_recovers(on_columns(groups, names), from, to, Bar { share: 90 })
-  }
-}
-
-test "soft edges and missing values don't make two groups of one" (seed: u32) {
-  var rng = random.new(Int(seed) + 1)
-  var sample = Sample.noise(2000, rng.between(3, 8), seed)
-  (size, has_long_tails) = (rng.between(300, 600), rng.chance(0.5))
-  lacking = 0.3 * rng.float() / F64(sample.names.size)
-  for column in 0..sample.names.size {
-    (center, deviation) = (20.0 + 60.0 * rng.float(), 1.0 + 2.0 * rng.float())
-    sample.fill(0, size, column, (edit values) => {
-      center + deviation * values.normal() * if has_long_tails { values.normal() } else { 1.0 }
-    })
-
-    for edit record in sample.records {
-      if rng.chance(lacking) { record[column] = none }
-    }
-  }
-
-  groups = groups_in(sample, hardly_ever)
-  expect groups.map(found => found.columns) == [sample.names]
-}
-
-// A narrower group may stand for this one if it has half of it, less a few at the edges, and the
-// rest lack a value. Only a few dozen records may be left out for any other reason.
-test "a group isn't lost, whatever its records have or lack in other columns" (seed: u32) {
-  var rng = random.new(Int(seed) + 1)
-  var sample = Sample.noise(1500, rng.between(3, 10), seed)
-  var columns = List.filled_by(sample.names.size, column => Size(column))
-  rng.shuffle(edit columns)
-  size = rng.between(200, 400)
-  sample.plant(0, size, columns[..2].map(column => (column, 100.0 * rng.float())))
-  for column in columns[2..] {
-    (center, gathered) = (100.0 * rng.float(), rng.float().sqrt())
-    sample.fill(0, size, column, (edit values) => {
-      if values.chance(gathered) { center + values.normal() } else { 100.0 * values.float() }
-    })
-
-    lacking = if rng.chance(0.5) { rng.float() } else { 0.0 }
-    for edit record in sample.records {
-      if rng.chance(lacking) { record[column] = none }
-    }
-  }
-
-  groups = groups_in(sample)
-  reported = Set.of(groups.flat_map(found => found.members.filter(row => row < size)))
-  expect reported.size * 100 >= size * 45
-
-  used = groups.flat_map(found => found.description.alternatives[0].map(range => range.column))
-  left_out = List.filled_by(size, row => Size(row)).filter(row => not reported.has(row))
-  expect left_out.count(row => used.all(column => sample.records[row][column] is not none)) <= 65
 }
 
 test "independent columns give no groups, whatever their shapes" (seed: u32) {

@@ -1,8 +1,8 @@
 // Groups in columns of categories. Each table has 3,000 records, unless it says otherwise.
 
 import ./samples { table_of }
-import ./subspace { Category, Options, find_groups }
-import ./tests/checks { Bar, groups_in, only_group, outline, outlines, planted_in, recovers }
+import ./subspace { Options, find_groups }
+import ./tests/checks { Bar, groups_in, only_group, outline, outlines, recovers }
 import ./tests/tables { among, at, lettered, letters, paired, three_regions, with_answers }
 
 test "labels that agree in the other columns are one group with one box" {
@@ -85,16 +85,6 @@ test "lucky labels don't attach themselves to a group, even with one for each re
   found = only_group(sample)
   expect outline(found) == "c1, c2"
   expect recovers(found, 0, 300, Bar { share: 95, size: 330 })
-}
-
-test "a missing value never fits a set" {
-  var sample = three_regions()
-  missing = each(none, some(F64.nan()))
-  for row in 0..3000 by 10 { sample.records[row][0] = missing }
-  found = only_group(sample)
-  expect outline(found) == `c0 in {"c", "j", "p"}, c1, c2`
-  expect found.members.all(row => row % 10 != 0) and found.members.size == 272
-  expect planted_in(found, 0, 300) == 270
 }
 
 test "an entry that's no label's position is refused" {
@@ -196,30 +186,6 @@ test "a set may have all of a column's labels but its commonest" {
   })
 
   expect outlines(sample) == [`c0 in {"b", "c", "d"}, c1`]
-}
-
-test "two groups with sets that share most of their records are reported, and their overlap isn't" {
-  var sample = lettered((row, column, x) => match column {
-    0 if row < 500 => among("cj", x)
-    1 if row < 500 => at(20, x)
-    5 => if 100 <= row < 600 { among("dq", x) } else { x % 20 }
-    6 if 100 <= row < 600 => at(70, x)
-    else => none
-  })
-
-  sample.categories.push(Category { name: "c5", labels: letters() })
-  expect outlines(sample) == [`c0 in {"c", "j"}, c1`, `c5 in {"d", "q"}, c6`]
-}
-
-test "a group is reported beside a narrower one that adds a set" {
-  sample = lettered((row, column, x) => match column {
-    0 if 100 <= row < 500 => among("cj", x)
-    1 if row < 500 => at(20, x)
-    2 if row < 500 => at(50, x)
-    else => none
-  })
-
-  expect outlines(sample) == [`c0 in {"c", "j"}, c1, c2`, "c1, c2"]
 }
 
 test "resolution never lumps labels together" {

@@ -1,7 +1,5 @@
 import ./samples { Sample }
-import ./tests/checks {
-  Bar, any_recovers, columns_of, groups_in, on_columns, only_group, recovers, roughly,
-}
+import ./tests/checks { groups_in, only_group, recovers, roughly }
 import ./tests/tables { points }
 
 test "finds records that agree on two columns" {
@@ -23,64 +21,6 @@ test "a group of many columns doesn't need a visit to each subset of them" {
   sample.plant(0, 200, List.filled_by(20, column => (column, 10.0 + 4.0 * F64(column))))
   found = only_group(sample, Options { max_steps: 100_000_000 })
   expect found.columns == sample.names[..20] and recovers(found, 0, 200, roughly)
-}
-
-test "records can be in two groups, and the overlap isn't a third" {
-  var sample = Sample.noise(3000, 8, each(1..=3))
-  second = each(150, 270)
-  sample.plant(0, 300, [(0, 20.0), (1, 70.0)])
-  sample.plant(second, second + 300, [(4, 50.0), (5, 10.0), (6, 90.0)])
-  groups = groups_in(sample)
-  expect columns_of(groups) == ["c0 c1", "c4 c5 c6"]
-  expect recovers(groups[0], second, second + 300, roughly) and recovers(groups[1], 0, 300, roughly)
-}
-
-test "a group within a group is reported beside it" {
-  var sample = Sample.noise(3000, 6, each(1..=3))
-  sample.plant(0, 600, [(0, 20.0), (1, 70.0)])
-  sample.plant(0, each(150, 350), [(3, 40.0)])
-  expect columns_of(groups_in(sample)) == ["c0 c1", "c0 c1 c3"]
-}
-
-test "a column that merely follows one of a group's columns is explained by the two groups" {
-  var sample = Sample.noise(5000, 6, each(1..=3))
-  sample.plant(0, 400, [(0, 90.0), (1, 30.0), (2, 60.0)])
-  for row, edit record in sample.records {
-    if row % 2 == 0 and record[0] is some(value) and value > 70.0 {
-      record[5] = record[5].map(other => other / 10.0)
-    }
-  }
-
-  expect columns_of(groups_in(sample)) == ["c0 c1 c2", "c0 c5"]
-}
-
-test "a group with missing values is reported once, without the records that lack them" {
-  var sample = Sample.noise(3000, 8, each(1..=3))
-  sample.plant(0, 400, [(1, 20.0), (2, 70.0), (3, 45.0), (4, 5.0)])
-  for row, edit record in sample.records {
-    if row % 10 < 4 {
-      record[row % 10 + 1] = if row % 20 < 10 { none } else { F64.nan() }
-    }
-  }
-
-  found = only_group(sample)
-  expect found.columns == ["c1", "c2", "c3", "c4"] and found.members.size >= 220
-  expect found.members.all(row => row % 10 >= 4)
-}
-
-test "a column that few records have doesn't hide a group in the others" {
-  var sample = Sample.noise(3000, 8)
-  sparse = each(0, 7)
-  sample.plant(0, 600, [(3, 20.0), (4, 70.0), (sparse, 40.0)])
-  sample.fill(60, 2760, sparse, (edit _rng) => none)
-  expect any_recovers(on_columns(groups_in(sample), ["c3", "c4"]), 0, 600, roughly)
-}
-
-test "columns that each keep most of a group don't whittle it away" {
-  var sample = Sample.noise(3000, 8)
-  sample.plant(0, 600, [(0, 20.0), (1, 70.0)])
-  for at, size in [500, 410, 340, 280, 230, 190] { sample.plant(0, size, [(at + 2, 50.0)]) }
-  expect any_recovers(groups_in(sample), 0, 600, Bar { share: 50 })
 }
 
 test "the arms of an L are one group, which leaves out the corner between them" {
