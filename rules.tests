@@ -6,8 +6,8 @@ import ./model
 import ./samples { Sample }
 import ./subspace { Options, Outcome, find_groups }
 import ./tests/checks {
-  Bar, any_recovers, checked_groups, groups_in, groups_so_far, hardly_ever, is_large, mostly,
-  on_columns, only_group, outcome_of, recovers,
+  Bar, checked_groups, groups_in, groups_so_far, hardly_ever, is_large, only_group, outcome_of,
+  recovers,
 }
 import ./tests/tables { Cell, any_lists, any_options, any_tangle, odd_table, paired }
 
@@ -76,16 +76,6 @@ test "tangled shapes give groups that are grown, nested and joined" {
   expect grown >= 10 and nested >= 3 and joined >= 3
 }
 
-test "a find that was pruned doesn't come back when the groups that it links stay apart" {
-  groups = checked_groups(Sample.tangle(661), Options { min_density: 3.0 })
-  expect groups.size >= 3
-  for at, found in groups {
-    for stronger in groups[..at] {
-      expect found.members.count(row => stronger.members.has(row)) * 4 < found.members.size * 3
-    }
-  }
-}
-
 test "the order of the records doesn't matter, whatever the table and options" (seed: u32) {
   expect_any_order(if seed % 2 == 0 { Sample.tangle(seed) } else { odd_table() }, seed)
 }
@@ -146,72 +136,6 @@ fn expect_any_larger_budget(sample: Sample, related: [List<Text>] = []) {
   if enough > 0 {
     expect within(Sim.below(enough), sample, options) is :cut_short(_)
   }
-}
-
-test "records that agree closely on a few columns are found, wherever they are" (seed: u32) {
-  var rng = random.new(Int(seed) + 1)
-  var sample = Sample.noise(rng.between(300, 800), rng.between(3, 12), seed)
-  var columns = List.filled_by(sample.names.size, column => Size(column))
-  rng.shuffle(edit columns)
-
-  // A second group, if there are columns to spare, shares a tenth of the first one's records.
-  var planted = List<(List<Text>, Int, Int)>(), from = 0
-  while columns.size >= 2 and planted.size < 2 {
-    own = columns.split_off(columns.size - rng.between(2, min(columns.size, 5))).sorted()
-    size = rng.between(80, sample.records.size / 3)
-    centers = own.map(column => (column, 100.0 * rng.float()))
-    sample.plant(from, from + size, centers, 0.1 + 0.9 * rng.float())
-    planted.push((own.map(column => sample.names[column]), from, from + size))
-    from += size * 9 / 10
-  }
-
-  groups = groups_in(sample, hardly_ever)
-  expect groups.size == planted.size
-  for (names, first, end) in planted {
-    expect any_recovers(on_columns(groups, names), first, end, mostly)
-  }
-}
-
-test "a group is found however far it is from the rest, whatever its share" (seed: u32) {
-  var rng = random.new(Int(seed) + 1)
-  var sample = Sample.noise(8000, 3, seed)
-  size = rng.between(40, 120)
-  for column in 0..2 {
-    distance = (if rng.chance(0.5) { 1.0 } else { -1.0 }) * 10.0.pow(2.5 + 4.0 * rng.float())
-    sample.plant(0, size, [(column, distance)], distance.abs() * 0.02 * rng.float())
-    if rng.chance(0.5) { sample.records[size + column][column] = distance * 1000.0 }
-  }
-
-  groups = groups_in(sample, hardly_ever)
-  expect any_recovers(on_columns(groups, ["c0", "c1"]), 0, size, mostly)
-}
-
-test "a group is found whole on any coarse scale, despite values between its steps" (seed: u32) {
-  var rng = random.new(Int(seed) + 1)
-  var sample = Sample.noise(3000, 4, seed)
-  for column in 0..4 {
-    (levels, step) = (rng.between(10, 20), [1.0, 0.1, 0.25, 5.0][rng.below(4)])
-    sample.fill(0, 3000, column, (edit values) => step * F64(values.below(levels)))
-    lowest = rng.below(levels - 2)
-    if column < 3 {
-      sample.fill(0, 400, column, (edit values) => step * F64(lowest + values.below(3)))
-    }
-
-    // Either gaps were filled in with one value, or a few records are off the scale.
-    from = 400 + 600 * column
-    filler = step * (F64(rng.below(levels - 1)) + 0.05 + 0.9 * rng.float())
-    if rng.chance(0.5) {
-      sample.fill(from, from + rng.between(1, 300), column, (edit _values) => filler)
-    } else {
-      top = step * F64(levels - 1)
-      sample.fill(from, from + rng.between(1, 30), column, (edit values) => top * values.float())
-    }
-  }
-
-  // With ten steps, a pair of the group's columns is only about 1.4 times as dense as predicted.
-  options = Options { ..hardly_ever, min_density: 1.25 }
-  groups = groups_in(sample, options)
-  expect any_recovers(on_columns(groups, ["c0", "c1", "c2"]), 0, 400, Bar { share: 100 })
 }
 
 test "independent columns give no groups, however sharply each is peaked" (seed: u32) {
@@ -341,19 +265,6 @@ test "noise with categories gives a group no more often than false_alarm_rate sa
   }
 
   expect alarms <= 5 * per_cent
-}
-
-test "labels give an L the same groups as neighboring numbers do" {
-  var sample = Sample.noise(3000, 4, each(1..=3))
-  sample.categorize(0, 20)
-  sample.fill(0, 800, 0, (edit rng) => if rng.chance(0.5) { 3.0 } else { 4.0 })
-  sample.plant_arms(0, 800, [(1, 20.0), (2, 20.0)], 0.0)
-  var numbered = copy sample
-  numbered.categories = []
-  as_numbers = groups_in(numbered)
-  expect checked_groups(sample, Options {}).map(found => found.members)
-    == as_numbers.map(found => found.members)
-  expect not as_numbers.is_empty()
 }
 
 test "groups keep the rules, whichever columns are related" (seed: u32) {

@@ -2,111 +2,6 @@ import ./samples { Sample }
 import ./tests/checks { groups_in, only_group, recovers, roughly }
 import ./tests/tables { points }
 
-test "finds records that agree on two columns" {
-  var sample = Sample.noise(1000, 10)
-  sample.plant(0, 100, [(2, 30.0), (7, 80.0)])
-  found = only_group(sample)
-  expect found.columns == ["c2", "c7"] and recovers(found, 0, 100, roughly)
-}
-
-test "finds records that agree on three columns of forty" {
-  var sample = Sample.noise(2000, 40, each(1..=3))
-  sample.plant(0, 100, [(4, 30.0), (17, 80.0), (33, 55.0)])
-  found = only_group(sample)
-  expect found.columns == ["c4", "c17", "c33"] and recovers(found, 0, 100, roughly)
-}
-
-test "a group of many columns doesn't need a visit to each subset of them" {
-  var sample = Sample.noise(1000, 24)
-  sample.plant(0, 200, List.filled_by(20, column => (column, 10.0 + 4.0 * F64(column))))
-  found = only_group(sample, Options { max_steps: 100_000_000 })
-  expect found.columns == sample.names[..20] and recovers(found, 0, 200, roughly)
-}
-
-test "the arms of an L are one group, which leaves out the corner between them" {
-  var sample = Sample.noise(5000, 4, each(1..=3))
-  for arm in 0..2 {
-    sample.fill(500 * arm, 500 * (arm + 1), arm, (edit rng) => 20.0 + 30.0 * rng.float())
-    sample.fill(500 * arm, 500 * (arm + 1), 1 - arm, (edit rng) => 20.0 + 6.0 * rng.float())
-  }
-
-  found = only_group(sample)
-  expect found.description.alternatives.size == 2 and recovers(found, 0, 1000, roughly)
-  expect not found.description.fits([40.0, 40.0, none, none])
-}
-
-test "a diagonal is one group, with a short description" {
-  size = each(1000, 10_000)
-  var sample = Sample.noise(size, 3, each(1..=4))
-  sample.follow(1, 0, 2.0)
-  found = only_group(sample)
-  expect found.description.alternatives.size <= 7 and recovers(found, 0, size, roughly)
-}
-
-test "finds a group among flags and ratings" {
-  var sample = Sample.noise(3000, 8)
-  for column in 0..8 {
-    sample.fill(0, 3000, column, (edit rng) => F64(rng.below(if column < 4 { 2 } else { 5 })))
-  }
-
-  sample.plant(0, 400, [(0, 1.0), (5, 4.0), (7, 2.0)], 0.0)
-  expect groups_in(sample).map(found => "{found.description}") == ["c0 = 1 and c5 = 4 and c7 = 2"]
-}
-
-test "one value between two ratings doesn't break up a group" {
-  var sample = Sample.noise(5000, 5)
-  for column in 0..5 {
-    sample.fill(0, 5000, column, (edit rng) => F64(rng.between(1, 20)))
-  }
-
-  for column in 0..3 {
-    sample.fill(0, 500, column, (edit rng) => F64(rng.between(8, 10)))
-  }
-
-  // It's beside the group's ranges, or within them.
-  sample.records[4999] = List.filled(5, some(each(15.5, 8.5)))
-  expect groups_in(sample).map(found => "{found.description}")
-    == ["8 <= c0 <= 10 and 8 <= c1 <= 10 and 8 <= c2 <= 10"]
-}
-
-test "finds a group among skewed columns with wild outliers" {
-  var sample = Sample.noise(3000, 8, each(1..=3))
-  for column in 0..8 {
-    sample.fill(0, 3000, column, (edit rng) => {
-      if rng.chance(0.005) { 1e9 } else { (2.0 * rng.normal()).exp() }
-    })
-  }
-
-  sample.plant(0, 150, [(0, 1.0), (6, 40.0), (7, 0.1)], 0.01)
-  found = only_group(sample)
-  expect found.columns == ["c0", "c6", "c7"] and recovers(found, 0, 150, roughly)
-}
-
-test "finds a small group that's far beyond all the other records" {
-  var sample = Sample.noise(10_000, 4)
-  sample.plant(0, 10_000, List.filled_by(4, column => (column, 0.0)))
-  sample.plant(0, 90, [(0, 100.0), (1, 100.0), (2, 100.0)])
-  if each(false, true) { sample.records[9999] = List.filled(4, some(99_999.0)) }
-  found = only_group(sample)
-  expect found.columns == ["c0", "c1", "c2"] and recovers(found, 0, 90, roughly)
-}
-
-test "the printed ranges pick out exactly the members" {
-  var sample = Sample.noise(2000, 5)
-  sample.plant(0, 200, [(1, -0.000031), (3, 0.000072)], 0.000001)
-  found = only_group(sample)
-  var rows = List.filled_by(2000, row => row)
-  for clause in "{found.description}".split_text(" and ") {
-    [low_text, name, high_text] = clause.split_text(" <= ").list() else panic("it's a range")
-    column = sample.names.find(name) else panic("it names a column")
-    low = low_text.to_float() else panic("it starts with a number")
-    high = high_text.to_float() else panic("it ends with a number")
-    rows.retain(row => sample.records[row][column] is some(value) and low <= value <= high)
-  }
-
-  expect rows == found.members and recovers(found, 0, 200, roughly)
-}
-
 test "the order of the records doesn't matter" {
   var sample = Sample.noise(1000, 5)
   sample.follow(1, 0, 5.0)

@@ -1,0 +1,58 @@
+// Groups that aren't one even box.
+
+import ../samples { Sample, table_of }
+import ../subspace { Options }
+import ./checks { checked_groups, groups_in, only_group, recovers, roughly }
+import ./tables { Planted }
+
+test "the arms of an L are one group, which leaves out the corner between them" {
+  var sample = Sample.noise(5000, 4, each(1..=3))
+  for arm in 0..2 {
+    sample.fill(500 * arm, 500 * (arm + 1), arm, (edit rng) => 20.0 + 30.0 * rng.float())
+    sample.fill(500 * arm, 500 * (arm + 1), 1 - arm, (edit rng) => 20.0 + 6.0 * rng.float())
+  }
+
+  found = only_group(sample)
+  expect found.description.alternatives.size == 2 and recovers(found, 0, 1000, roughly)
+  expect not found.description.fits([40.0, 40.0, none, none])
+}
+
+test "labels give an L the same groups as neighboring numbers do" {
+  var sample = Sample.noise(3000, 4, each(1..=3))
+  sample.categorize(0, 20)
+  sample.fill(0, 800, 0, (edit rng) => if rng.chance(0.5) { 3.0 } else { 4.0 })
+  sample.plant_arms(0, 800, [(1, 20.0), (2, 20.0)], 0.0)
+  var numbered = copy sample
+  numbered.categories = []
+  as_numbers = groups_in(numbered)
+  expect checked_groups(sample, Options {}).map(found => found.members)
+    == as_numbers.map(found => found.members)
+  expect not as_numbers.is_empty()
+}
+
+test "a diagonal is one group, with a short description" {
+  size = each(1000, 10_000)
+  var sample = Sample.noise(size, 3, each(1..=4))
+  sample.follow(1, 0, 2.0)
+  found = only_group(sample)
+  expect found.description.alternatives.size <= 7 and recovers(found, 0, size, roughly)
+}
+
+test "a group with soft edges is one group" {
+  soft = Planted { from: 0, to: 500, starts: [(1, 20), (2, 50), (5, 10), (6, 70)] }
+  sample = table_of(3000, (row, column, x) => {
+    soft.start(row, column).map(start => start + x % 10 + x / 10 % 10)
+  })
+
+  expect soft.is_among([only_group(sample)], 505)
+}
+
+test "a find that was pruned doesn't come back when the groups that it links stay apart" {
+  groups = checked_groups(Sample.tangle(661), Options { min_density: 3.0 })
+  expect groups.size >= 3
+  for at, found in groups {
+    for stronger in groups[..at] {
+      expect found.members.count(row => stronger.members.has(row)) * 4 < found.members.size * 3
+    }
+  }
+}
