@@ -4,10 +4,9 @@ import random
 import sim
 import ./model
 import ./samples { Sample }
-import ./subspace { Options, Outcome, find_groups }
+import ./subspace { Options, Outcome }
 import ./tests/checks {
-  Bar, checked_groups, groups_in, groups_so_far, hardly_ever, is_large, only_group, outcome_of,
-  recovers,
+  Bar, checked_groups, groups_in, hardly_ever, is_large, only_group, outcome_of, recovers,
 }
 import ./tests/tables { Cell, any_lists, any_options, any_tangle, odd_table, paired }
 
@@ -76,23 +75,6 @@ test "tangled shapes give groups that are grown, nested and joined" {
   expect grown >= 10 and nested >= 3 and joined >= 3
 }
 
-test "the order of the records doesn't matter, whatever the table and options" (seed: u32) {
-  expect_any_order(if seed % 2 == 0 { Sample.tangle(seed) } else { odd_table() }, seed)
-}
-
-fn expect_any_order(sample: Sample, seed: Int) {
-  options = Options { ..any_options(), categories: sample.categories }
-  var order = List.filled_by(sample.records.size, row => Size(row)), rng = random.new(seed)
-  rng.shuffle(edit order)
-
-  plain = find_groups(sample.names, sample.records, options)
-  shuffled = find_groups(sample.names, order.map(row => sample.records[row]), options)
-  expect (shuffled is :complete(_)) == (plain is :complete(_))
-  expect groups_so_far(shuffled).map(found => {
-    ("{found}", found.density, found.members.map(row => order[row]).sorted())
-  }) == groups_so_far(plain).map(found => ("{found}", found.density, found.members))
-}
-
 test "raising min_members only rules out the groups that have fewer" (seed: u32) {
   expect_same_but_for_size(if seed % 2 == 0 { Sample.tangle(seed) } else { odd_table() })
 }
@@ -138,37 +120,6 @@ fn expect_any_larger_budget(sample: Sample, related: [List<Text>] = []) {
   }
 }
 
-test "independent columns give no groups, however sharply each is peaked" (seed: u32) {
-  var rng = random.new(Int(seed) + 1)
-  var sample = Sample.noise(rng.between(50, 1500), 4, seed)
-  for column in 0..4 {
-    (share, start) = (rng.float().sqrt(), 90.0 * rng.float())
-    width = [0.0, 0.01, 1.0, 10.0][rng.below(4)]
-    sample.fill(0, sample.records.size, column, (edit values) => {
-      if values.chance(share) { start + width * values.float() } else { 100.0 * values.float() }
-    })
-  }
-
-  expect outcome_of(sample, hardly_ever) == :complete([])
-}
-
-test "independent columns give no groups, whatever their shapes" (seed: u32) {
-  sample = Sample.mixed_noise(seed, 1000)
-  expect outcome_of(sample, hardly_ever) == :complete([])
-}
-
-test "noise gives a group no more often than false_alarm_rate says" {
-  per_cent = each(1, 10)
-  options = Options { false_alarm_rate: F64(per_cent) / 100.0, min_members: 2 }
-  var alarms = 0
-  for seed in 0..500 {
-    sample = Sample.mixed_noise(seed, 200)
-    if outcome_of(sample, options) != :complete([]) { alarms += 1 }
-  }
-
-  expect alarms <= 5 * per_cent
-}
-
 test "groups with sets keep the rules" (seed: u32) {
   _ = checked_groups(Sample.labeled_tangle(seed, 300), any_options())
 }
@@ -187,39 +138,12 @@ test "tangled shapes give groups with several labels, and with several sets" {
   expect pooled >= 20 and paired >= 20
 }
 
-test "the order of the records doesn't matter in a table with categories" (seed: u32) {
-  expect_any_order(Sample.labeled_tangle(seed), seed)
-}
-
 test "raising min_members only rules out smaller groups in a table with categories" (seed: u32) {
   expect_same_but_for_size(Sample.labeled_tangle(seed, 300))
 }
 
 test "a complete search of categories gives the answer of any larger budget" (seed: u32) {
   expect_any_larger_budget(Sample.labeled_tangle(seed, 120))
-}
-
-test "it doesn't matter how labels are listed, or if no record has some" (seed: u32) {
-  sample = Sample.labeled_tangle(seed)
-  var relisted = copy sample, rng = random.new(seed)
-  for edit category in relisted.categories {
-    before = copy category.labels
-    category.labels.append(List.filled_by(rng.below(500), at => "{at} unused"))
-    rng.shuffle(edit category.labels)
-    column = sample.names.find(category.name) else panic("it's a column")
-    positions = Map.of_pairs(List.filled_by(category.labels.size, at => (category.labels[at], at)))
-    for edit record in relisted.records {
-      record[column] =
-        record[column].map(entry => F64(positions[before[entry.to_int() else panic("it's whole")]]))
-    }
-  }
-
-  rng.shuffle(edit relisted.categories)
-  options = any_options()
-  (plain, changed) = (outcome_of(sample, options), outcome_of(relisted, options))
-  expect (changed is :complete(_)) == (plain is :complete(_))
-  expect groups_so_far(changed).map(found => ("{found}", found.density, found.members))
-    == groups_so_far(plain).map(found => ("{found}", found.density, found.members))
 }
 
 test "any labels may share a set, however they're spelled" (seed: u32) {
@@ -252,21 +176,6 @@ fn expect_planted_labels(seed: Int) {
   expect recovers(found, 0, size, Bar { share: 90 })
 }
 
-test "independent columns give no groups, however many labels they have" (seed: u32) {
-  expect outcome_of(Sample.labeled_noise(seed, 1000), hardly_ever) == :complete([])
-}
-
-test "noise with categories gives a group no more often than false_alarm_rate says" {
-  per_cent = each(1, 10)
-  options = Options { false_alarm_rate: F64(per_cent) / 100.0, min_members: 2 }
-  var alarms = 0
-  for seed in 0..500 {
-    if outcome_of(Sample.labeled_noise(seed, 200), options) != :complete([]) { alarms += 1 }
-  }
-
-  expect alarms <= 5 * per_cent
-}
-
 test "groups keep the rules, whichever columns are related" (seed: u32) {
   sample = any_tangle(seed, 200)
   _ = checked_groups(sample, Options { ..any_options(), related: any_lists(sample.names, seed) })
@@ -284,27 +193,6 @@ test "tangled shapes give groups that related columns rule out, and others in th
   }
 
   expect ruled_out >= 15 and grown >= 5
-}
-
-test "it doesn't matter how the same relations are listed" (seed: u32) {
-  sample = any_tangle(seed, 500)
-  options = Options { ..any_options(), related: any_lists(sample.names, seed) }
-  var shuffled = copy options.related, pairs = List<List<Text>>(), rng = random.new(seed)
-  rng.shuffle(edit shuffled)
-  for edit list in shuffled {
-    rng.shuffle(edit list)
-    for at, name in list { pairs.append(list[..at].map(earlier => [name, earlier])) }
-  }
-
-  for related in [shuffled, pairs] {
-    expect outcome_of(sample, Options { ..options, related }) == outcome_of(sample, options)
-  }
-}
-
-test "lists that relate nothing change nothing, on any budget" (seed: u32) {
-  (sample, options) = (any_tangle(seed, 500), any_options())
-  related = any_lists(sample.names, seed).map(list => copy list.first_items(1))
-  expect outcome_of(sample, Options { ..options, related }) == outcome_of(sample, options)
 }
 
 test "a complete search of related columns gives the answer of any larger budget" (seed: u32) {

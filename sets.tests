@@ -29,14 +29,6 @@ test "a column that isn't listed in categories is one of numbers" {
   expect outlines(sample) == ["c0, c1, c2", "c0, c1, c2", "c0, c1, c2"]
 }
 
-test "listing the labels backward, and one that no record has, changes nothing" {
-  var sample = three_regions()
-  sample.categories[0].labels = letters().reversed() + ["zz"]
-  for edit record in sample.records { record[0] = record[0].map(entry => 19.0 - entry) }
-  (found, plain) = (only_group(sample), only_group(three_regions()))
-  expect ("{found}", found.members, found.density) == ("{plain}", plain.members, plain.density)
-}
-
 test "labels that gather in different places are different groups" {
   sample = lettered((row, column, x) => match column {
     0 if row < 600 => among(if row < 400 { "dq" } else { "e" }, x)

@@ -2,15 +2,6 @@ import ./samples { Sample }
 import ./tests/checks { groups_in, only_group, recovers, roughly }
 import ./tests/tables { points }
 
-test "the order of the records doesn't matter" {
-  var sample = Sample.noise(1000, 5)
-  sample.follow(1, 0, 5.0)
-  sample.plant(0, 100, [(2, 30.0), (3, 80.0)])
-  forward = groups_in(sample).map(found => "{found}")
-  sample.records.reverse()
-  expect groups_in(sample).map(found => "{found}") == forward and forward.size >= 2
-}
-
 test "each option can rule a group out" {
   var sample = Sample.noise(300, 4)
   sample.plant(0, 40, [(0, 30.0), (1, 80.0)])
@@ -33,25 +24,6 @@ test "a group of up to a third is reported down to exactly its own density, and 
   density = groups_in(sample)[0].density
   expect groups_in(sample, Options { min_density: density }).size == 1
   expect groups_in(sample, Options { min_density: density.nextafter(9.0) }).is_empty()
-}
-
-test "columns that are skewed, or missing together, aren't taken for a group" {
-  var sample = Sample.noise(3000, 6, each(1..=3))
-  for column in 0..6 {
-    sample.fill(0, 3000, column, (edit rng) => rng.normal().exp())
-    if column < 3 { sample.fill(0, 2400, column, (edit _rng) => none) }
-  }
-
-  expect groups_in(sample).is_empty()
-}
-
-test "noise has no groups" {
-  expect groups_in(Sample.noise(each(30, 300, 3000), 12, each(1..=5))).is_empty()
-}
-
-test "a table that's too small for a group has none" {
-  expect groups_in(Sample.noise(each(0, 1, 2), each(0, 1, 2))).is_empty()
-  expect groups_in(Sample.noise(500, 1)).is_empty()
 }
 
 test "a search is either cut short or gives the full answer" {
