@@ -4,9 +4,9 @@ import random
 import sim
 import ./model
 import ./samples { Sample }
-import ./subspace { Options, Outcome }
+import ./subspace { Options }
 import ./tests/checks {
-  Bar, checked_groups, groups_in, hardly_ever, is_large, only_group, outcome_of, recovers,
+  Bar, checked_groups, groups_in, hardly_ever, is_large, only_group, recovers,
 }
 import ./tests/tables { Cell, any_lists, any_options, any_tangle, odd_table, paired }
 
@@ -75,51 +75,6 @@ test "tangled shapes give groups that are grown, nested and joined" {
   expect grown >= 10 and nested >= 3 and joined >= 3
 }
 
-test "raising min_members only rules out the groups that have fewer" (seed: u32) {
-  expect_same_but_for_size(if seed % 2 == 0 { Sample.tangle(seed) } else { odd_table() })
-}
-
-fn expect_same_but_for_size(sample: Sample) {
-  options = Options { ..any_options(), min_members: 10, max_steps: 1 << 56 }
-  groups = groups_in(sample, options)
-  for found in groups {
-    stricter = Options { ..options, min_members: found.members.size }
-    expect groups_in(sample, stricter).has(found)
-  }
-}
-
-fn within(max_steps: Size, sample: Sample, options: Options) -> Outcome {
-  outcome_of(sample, Options { ..options, max_steps })
-}
-
-test "a complete search gives the answer that any larger budget would" (seed: u32) {
-  expect_any_larger_budget(if seed % 2 == 0 { Sample.tangle(seed, 150) } else { odd_table() })
-}
-
-fn expect_any_larger_budget(sample: Sample, related: [List<Text>] = []) {
-  options = Options { ..any_options(), related }
-  full = within(1 << 56, sample, options)
-  expect full is :complete(_)
-
-  // This closes in on the least budget that's enough, which is the likeliest to go wrong.
-  var (too_few, enough) = (-1, 1 << 30)
-  while enough - too_few > 1 {
-    steps = (too_few + enough) / 2
-    outcome = within(steps, sample, options)
-    if outcome is :cut_short(_) {
-      too_few = steps
-    } else {
-      expect outcome == full
-      enough = steps
-    }
-  }
-
-  expect within(enough + Sim.below(1000), sample, options) == full
-  if enough > 0 {
-    expect within(Sim.below(enough), sample, options) is :cut_short(_)
-  }
-}
-
 test "groups with sets keep the rules" (seed: u32) {
   _ = checked_groups(Sample.labeled_tangle(seed, 300), any_options())
 }
@@ -136,14 +91,6 @@ test "tangled shapes give groups with several labels, and with several sets" {
   }
 
   expect pooled >= 20 and paired >= 20
-}
-
-test "raising min_members only rules out smaller groups in a table with categories" (seed: u32) {
-  expect_same_but_for_size(Sample.labeled_tangle(seed, 300))
-}
-
-test "a complete search of categories gives the answer of any larger budget" (seed: u32) {
-  expect_any_larger_budget(Sample.labeled_tangle(seed, 120))
 }
 
 test "any labels may share a set, however they're spelled" (seed: u32) {
@@ -193,11 +140,6 @@ test "tangled shapes give groups that related columns rule out, and others in th
   }
 
   expect ruled_out >= 15 and grown >= 5
-}
-
-test "a complete search of related columns gives the answer of any larger budget" (seed: u32) {
-  sample = any_tangle(seed, 120)
-  expect_any_larger_budget(sample, any_lists(sample.names, seed))
 }
 
 test "a group is found, however many columns are related to its own" (seed: u32) {

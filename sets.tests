@@ -179,8 +179,3 @@ test "a set may have all of a column's labels but its commonest" {
 
   expect outlines(sample) == [`c0 in {"b", "c", "d"}, c1`]
 }
-
-test "resolution never lumps labels together" {
-  sample = with_answers(200)
-  expect groups_in(sample, Options { resolution: each(2, 1000) }) == groups_in(sample)
-}

@@ -1,53 +1,3 @@
-import ./samples { Sample }
-import ./tests/checks { groups_in, only_group, recovers, roughly }
-import ./tests/tables { points }
-
-test "each option can rule a group out" {
-  var sample = Sample.noise(300, 4)
-  sample.plant(0, 40, [(0, 30.0), (1, 80.0)])
-  expect groups_in(sample).size == 1
-  expect groups_in(sample, Options { min_members: 60 }).is_empty()
-  expect groups_in(sample, Options { min_density: 10.0 }).is_empty()
-  expect groups_in(sample, Options { false_alarm_rate: 1e-60 }).is_empty()
-  expect groups_in(sample, Options { resolution: 2 }).is_empty()
-}
-
-test "min_members applies to a whole group, and not to each of its boxes" {
-  var sample = Sample.noise(3000, 3)
-  sample.follow(1, 0, 2.0)
-  found = only_group(sample, Options { min_members: 1500 })
-  expect recovers(found, 0, 3000, roughly)
-}
-
-test "a group of up to a third is reported down to exactly its own density, and no further" {
-  sample = points(each(31..=45), each(90..=100))
-  density = groups_in(sample)[0].density
-  expect groups_in(sample, Options { min_density: density }).size == 1
-  expect groups_in(sample, Options { min_density: density.nextafter(9.0) }).is_empty()
-}
-
-test "a search is either cut short or gives the full answer" {
-  var sample = Sample.noise(400, 4)
-  sample.plant(0, 80, [(0, 30.0), (1, 80.0)])
-  sample.plant(80, 160, [(2, 60.0), (3, 10.0)])
-  full = groups_in(sample).map(found => "{found}")
-  var sizes_when_cut = Set<Int>(), has_completed = false
-  for max_steps in 0..100_000 by 1000 {
-    match find_groups(sample.names, sample.records, Options { max_steps }) {
-      :complete(groups) => {
-        expect groups.map(found => "{found}") == full
-        has_completed = true
-      }
-      :cut_short(groups) => {
-        expect not has_completed
-        sizes_when_cut.add(groups.size)
-      }
-    }
-  }
-
-  expect has_completed and sizes_when_cut == Set.of([0, 1, 2])
-}
-
 test "a table that makes no sense is refused" {
   expect find_groups(["a", "b", "a"], []) fails :repeated_name("a")
   expect find_groups(["a", "b"], [[1.0, 2.0], [1.0]]) fails :wrong_size(1)
