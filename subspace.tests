@@ -1,3 +1,5 @@
+// The inputs that find_groups refuses. What it finds is tested in tests/, a subject to a file.
+
 test "a table that makes no sense is refused" {
   expect find_groups(["a", "b", "a"], []) fails :repeated_name("a")
   expect find_groups(["a", "b"], [[1.0, 2.0], [1.0]]) fails :wrong_size(1)

@@ -1,9 +1,10 @@
 // Groups in columns of categories. Each table has 3,000 records, unless it says otherwise.
 
-import ./samples { table_of }
-import ./subspace { Options, find_groups }
-import ./tests/checks { Bar, groups_in, only_group, outline, outlines, recovers }
-import ./tests/tables { among, at, lettered, letters, paired, three_regions, with_answers }
+import random
+import ../samples { Sample, table_of }
+import ../subspace { Options, find_groups }
+import ./checks { Bar, groups_in, hardly_ever, only_group, outline, outlines, recovers }
+import ./tables { among, at, lettered, letters, paired, three_regions, with_answers }
 
 test "labels that agree in the other columns are one group with one box" {
   sample = three_regions()
@@ -77,14 +78,6 @@ test "lucky labels don't attach themselves to a group, even with one for each re
   found = only_group(sample)
   expect outline(found) == "c1, c2"
   expect recovers(found, 0, 300, Bar { share: 95, size: 330 })
-}
-
-test "an entry that's no label's position is refused" {
-  var sample = three_regions()
-  sample.records[5][0] = each(20.0, 1.5, -1.0)
-  expect find_groups(sample.names, sample.records, Options {
-    categories: sample.categories,
-  }) fails :not_a_label(5, "c0")
 }
 
 // Only the planted records have "t".
@@ -178,4 +171,42 @@ test "a set may have all of a column's labels but its commonest" {
   })
 
   expect outlines(sample) == [`c0 in {"b", "c", "d"}, c1`]
+}
+
+test "an entry that's no label's position is refused" {
+  var sample = three_regions()
+  sample.records[5][0] = each(20.0, 1.5, -1.0)
+  expect find_groups(sample.names, sample.records, Options {
+    categories: sample.categories,
+  }) fails :not_a_label(5, "c0")
+}
+
+test "any labels may share a set, however they're spelled" (seed: u32) {
+  expect_planted_labels(seed)
+}
+
+test "large groups of two sets that were once missed are found" {
+  expect_planted_labels(each(3016, 3416, 4842))
+}
+
+// The group has one or two sets, and as many ranges as make two or three columns.
+fn expect_planted_labels(seed: Int) {
+  var rng = random.new(seed + 1)
+  var sample = Sample.noise(1500, 6, seed)
+  for column in 0..3 { sample.categorize(column, [20, 40, 200][rng.below(3)]) }
+  (size, set_count) = (rng.between(200, 1100), rng.between(1, 2))
+  var planted = List<List<Int>>()
+  for column in 0..set_count {
+    labels = rng.sample(List.filled_by(20, position => position), rng.between(1, 3)).sorted()
+    sample.fill(0, size, column, (edit values) => F64(labels[values.below(labels.size)]))
+    planted.push(labels)
+  }
+
+  ranged = copy sample.names[3..][..rng.between(2, 3) - set_count]
+  for at, _ in ranged { sample.plant(0, size, [(3 + at, 100.0 * rng.float())]) }
+  found = only_group(sample, hardly_ever)
+  expect found.columns == sample.names[..set_count] + ranged
+  expect found.description.sets.map(set => set.labels.map(label => Int(label.position)).sorted())
+    == planted
+  expect recovers(found, 0, size, Bar { share: 90 })
 }

@@ -1,8 +1,10 @@
-// Tables with columns that go together. Each has 3,000 records.
+// Tables with columns that go together. Each has 3,000 records, unless it says otherwise.
 
-import ./samples { Sample, table_of }
-import ./subspace { Category, Group, Options }
-import ./tests/checks { Bar, columns_of, groups_in, only_group, recovers }
+import random
+import ../model
+import ../samples { Sample, table_of }
+import ../subspace { Category, Group, Options }
+import ./checks { Bar, columns_of, groups_in, hardly_ever, only_group, recovers }
 
 // The first 300 records agree on c1 and c2.
 fn planted(cell: fn(Int, Int) -> Int?) -> Sample {
@@ -184,4 +186,43 @@ test "a group in one city, region or country is reported once, without any other
   expect found.columns.size == 2 and found.columns.has("c1")
   expect recovers(found, 0, size, Bar { share: 90 })
   expect found.members.all(row => sample.records[row][column] == 0.0)
+}
+
+test "a group is found, however many columns are related to its own" (seed: u32) {
+  expect_found_among_copies(seed)
+}
+
+test "nothing else is reported where a group is repeated in the columns related to its own" {
+  expect_found_among_copies(each(35, 867, 1562153900))
+}
+
+test "a chance piece of a group isn't reported in a copy of its column" {
+  expect_found_among_copies(each(101035, 110537, 302661, 307934, 402601))
+}
+
+// Four of the columns are copies of others, which may be a little off, or turned into labels.
+fn expect_found_among_copies(seed: Int) {
+  var rng = random.new(seed + 1)
+  var sample = Sample.noise(1200, 8, seed)
+  var columns = List.filled_by(8, column => Size(column))
+  rng.shuffle(edit columns)
+  (size, width) = (rng.between(150, 1000), rng.between(2, 3))
+  sample.plant(0, size, columns[..width].map(column => (column, 5.0 + 90.0 * rng.float())))
+  var related = columns[..4].map(column => List.filled(1, sample.names[column]))
+  for column in columns[4..] {
+    leader = rng.below(4)
+    sample.follow(column, columns[leader], if rng.chance(0.5) { 0.0 } else { rng.float() })
+    if rng.chance(0.3) { sample.categorize(column, 20) }
+    related[leader].push(sample.names[column])
+  }
+
+  groups = groups_in(sample, Options { ..hardly_ever, related })
+  expect groups[0].columns.size == width and recovers(groups[0], 0, size, Bar { share: 75 })
+  for found in groups {
+    expect not model.has_related(found, related)
+    expect recovers(found, 0, size, Bar { purity: 75 })
+  }
+
+  // A label may cut off enough records for a group, and then the wider version is reported too.
+  expect groups.size == 1 or not groups[0].description.sets.is_empty()
 }
