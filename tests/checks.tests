@@ -157,3 +157,5 @@ pub fn outline(found: Group) -> Text {
 pub fn outlines(sample: Sample) -> List<Text> {
   groups_in(sample).map(found => outline(found)).sorted()
 }
+
+pub fn printed(groups: [Group]) -> List<Text> { groups.map(found => "{found}") }

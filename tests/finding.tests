@@ -1,10 +1,11 @@
 // Records that agree on a few columns of numbers are found, on any scale.
 
 import random
-import ../samples { Sample }
+import ../samples { Sample, table_of }
 import ../subspace { Options }
 import ./checks {
-  Bar, any_recovers, groups_in, hardly_ever, mostly, on_columns, only_group, recovers, roughly,
+  Bar, any_recovers, groups_in, hardly_ever, mostly, on_columns, only_group, printed, recovers,
+  roughly,
 }
 
 test "finds records that agree on two columns" {
@@ -156,4 +157,31 @@ test "the printed ranges pick out exactly the members" {
   }
 
   expect rows == found.members and recovers(found, 0, 200, roughly)
+}
+
+// The first 300 records agree on c1 and c2. Column c0 is always 7, and c9 is always missing.
+fn with_idle_columns() -> Sample {
+  var sample = table_of(3000, (row, column, x) => match column {
+    0 => 7
+    1 if row < 300 => 20 + x % 10
+    2 if row < 300 => 50 + x % 10
+    else => none
+  })
+
+  for edit record in sample.records { record[9] = none }
+  sample
+}
+
+test "a column with one value, or with none, joins no group" {
+  expect printed(groups_in(with_idle_columns()))
+    == ["330 records with 20 <= c1 <= 29 and 50 <= c2 <= 59"]
+}
+
+// This isn't a rule for every table, since bins have round edges.
+test "a group of whole numbers has the same members in other units" {
+  var sample = with_idle_columns()
+  for edit record in sample.records { record[1] = record[1].map(value => (value - 100.0) / 4.0) }
+  found = only_group(sample)
+  expect "{found}" == "330 records with -20 <= c1 <= -17.75 and 50 <= c2 <= 59"
+  expect found.members == only_group(with_idle_columns()).members
 }

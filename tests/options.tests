@@ -1,9 +1,9 @@
 // What each option rules out, and what a search does when its budget runs out.
 
 import sim
-import ../samples { Sample }
+import ../samples { Sample, table_of }
 import ../subspace { Options, Outcome, find_groups }
-import ./checks { groups_in, only_group, outcome_of, recovers, roughly }
+import ./checks { groups_in, only_group, outcome_of, printed, recovers, roughly }
 import ./tables { any_lists, any_options, any_tangle, odd_table, points, with_answers }
 
 test "each option can rule a group out" {
@@ -56,12 +56,12 @@ test "a search is either cut short or gives the full answer" {
   var sample = Sample.noise(400, 4)
   sample.plant(0, 80, [(0, 30.0), (1, 80.0)])
   sample.plant(80, 160, [(2, 60.0), (3, 10.0)])
-  full = groups_in(sample).map(found => "{found}")
+  full = printed(groups_in(sample))
   var sizes_when_cut = Set<Int>(), has_completed = false
   for max_steps in 0..100_000 by 1000 {
     match find_groups(sample.names, sample.records, Options { max_steps }) {
       :complete(groups) => {
-        expect groups.map(found => "{found}") == full
+        expect printed(groups) == full
         has_completed = true
       }
       :cut_short(groups) => {
@@ -113,4 +113,43 @@ fn expect_any_larger_budget(sample: Sample, related: [List<Text>] = []) {
 
 fn within(max_steps: Size, sample: Sample, options: Options) -> Outcome {
   outcome_of(sample, Options { ..options, max_steps })
+}
+
+// Columns c0 and c9 are categories, and c9's entry is c0's, mod 4. One group has a set in c0.
+fn with_coarser_copy() -> Sample {
+  var sample = table_of(3000, start: 2, cell: (row, column, x) => match (row, column) {
+    (0..=299, 0) => x % 2
+    (_, 0) => x % 20
+    (0..=299, 1) => 20 + x % 10
+    (300..=499, 4) => 70 + x % 10
+    (300..=499, 5) => 10 + x % 10
+    else => none
+  })
+
+  for edit record in sample.records {
+    record[9] = record[0].map(entry => entry - 4.0 * (entry / 4.0).floor())
+  }
+
+  sample.declare(0, 20)
+  sample.declare(9, 4)
+  sample
+}
+
+test "categories, related and min_members work together" {
+  (sample, options) = (with_coarser_copy(), Options { related: [["c0", "c9"]] })
+  expect sample.records[0].filter_map(entry => entry)
+    == [0.0, 28.0, 25.0, 27.0, 35.0, 66.0, 75.0, 10.0, 82.0, 0.0]
+
+  groups = groups_in(sample, options)
+  expect printed(groups) == [
+    `330 records with c0 in {"s0", "s1"} and 20 <= c1 <= 29`,
+    "232 records with 70 <= c4 <= 79 and 10 <= c5 <= 20",
+  ]
+
+  expect groups_in(sample, Options { ..options, min_members: 300 }) == groups[..1]
+}
+
+test "a search of categories and related columns that has no steps is cut short, with no groups" {
+  options = Options { related: [["c0", "c9"]], max_steps: 0 }
+  expect outcome_of(with_coarser_copy(), options) == :cut_short([])
 }

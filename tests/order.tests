@@ -3,16 +3,16 @@
 import random
 import ../samples { Sample }
 import ../subspace { Options, find_groups }
-import ./checks { groups_in, groups_so_far, only_group, outcome_of }
+import ./checks { groups_in, groups_so_far, only_group, outcome_of, printed }
 import ./tables { any_lists, any_options, any_tangle, letters, odd_table, three_regions }
 
 test "the order of the records doesn't matter" {
   var sample = Sample.noise(1000, 5)
   sample.follow(1, 0, 5.0)
   sample.plant(0, 100, [(2, 30.0), (3, 80.0)])
-  forward = groups_in(sample).map(found => "{found}")
+  forward = printed(groups_in(sample))
   sample.records.reverse()
-  expect groups_in(sample).map(found => "{found}") == forward and forward.size >= 2
+  expect printed(groups_in(sample)) == forward and forward.size >= 2
 }
 
 test "the order of the records doesn't matter, whatever the table and options" (seed: u32) {

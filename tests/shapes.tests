@@ -2,7 +2,7 @@
 
 import ../samples { Sample, table_of }
 import ../subspace { Options }
-import ./checks { checked_groups, groups_in, only_group, recovers, roughly }
+import ./checks { checked_groups, groups_in, only_group, printed, recovers, roughly }
 import ./tables { Planted }
 
 test "the arms of an L are one group, which leaves out the corner between them" {
@@ -55,4 +55,34 @@ test "a find that was pruned doesn't come back when the groups that it links sta
       expect found.members.count(row => stronger.members.has(row)) * 4 < found.members.size * 3
     }
   }
+}
+
+test "a value that's common in a column doesn't cut a group in two" {
+  sample = table_of(3000, (row, column, x) => match (row, column) {
+    (0..=299, 1) => 20 + x % 5
+    (0..=299, 2) => 50 + x % 10
+    (300..=899, 2) => 54 + x % 2
+    (300..=899, 3) => 70 + x % 10
+    else => none
+  })
+
+  expect sample.records[0].filter_map(entry => entry)
+    == [71.0, 24.0, 56.0, 37.0, 41.0, 83.0, 61.0, 5.0, 91.0, 31.0]
+  expect printed(groups_in(sample)) == [
+    "613 records with 54 <= c2 <= 55 and 70 <= c3 <= 79",
+    "336 records with 20 <= c1 <= 24 and 50 <= c2 <= 59",
+  ]
+}
+
+test "a dense core doesn't break up the group around it" {
+  sample = table_of(3000, (row, column, x) => match (row, column) {
+    (0..=449, 1 | 2) => 20 + x % 20
+    (450..=749, 1 | 2) => 29 + x % 2
+    else => none
+  })
+
+  expect printed(groups_in(sample)) == [
+    "324 records with 29 <= c1 <= 31 and 28 <= c2 <= 30",
+    "843 records with 20 <= c1 <= 39 and 20 <= c2 <= 39",
+  ]
 }
