@@ -50,6 +50,12 @@ pub fn Find.is_simpler_than(self, other: Find) -> Bool {
   @block.size < other.block.size and @has_only_columns_of(other)
 }
 
+// Whether this find has all of another's columns and more, and may have some of its members. Only
+// such a find can take the other's place.
+pub fn Find.is_narrower_than(self, other: Find) -> Bool {
+  other.is_simpler_than(self) and not other.is_apart_from(self)
+}
+
 pub fn Find.has_only_columns_of(self, other: Find) -> Bool {
   @block.all(side => has_column(other.block, side.column()))
 }
@@ -107,11 +113,19 @@ pub fn Find.is_echo(self, rows: [Size], others: [Find], grid: Grid, standard: St
   alike = others.filter(other => @has_columns_of(other))
   if is_most(grid.count_within_any(rows, blocks_of(alike, grid)), rows.size) { return true }
 
-  // A member that only lacks a value, or is just past a soft edge, isn't left out. But that takes a
-  // find that really has half of them, or a column that few records have would pass for the rest.
-  holders = others.filter(other => not @has_columns_of(other) and other.has_half_of(rows, grid))
-  kept = grid.count_possible(rows, blocks_of(others, grid), reaches_of(holders, grid))
+  kept = grid.count_possible(rows, blocks_of(others, grid), @excusing_reaches(rows, others, grid))
   not @is_group_without(kept, standard)
+}
+
+// Others don't count as leaving out a member of this find that only lacks a value, or is just past
+// a soft edge. But that takes one that really has half of the members, or a column that few records
+// have would pass for the rest. Returns the reaches of those that do.
+pub fn Find.excusing_reaches(self, rows: [Size], others: [Find], grid: Grid) -> List<Block> {
+  proved require are_on(others, grid) and are_rows(rows, grid.record_count)
+  claim every block in result { grid.has_sides(block) }
+
+  holders = others.filter(other => not @has_columns_of(other) and other.has_half_of(rows, grid))
+  reaches_of(holders, grid)
 }
 
 // Whether a find would meet a standard if this many of its members had never existed.

@@ -71,8 +71,8 @@ fn repeats(find: Find, stronger: [Find], grid: Grid, standard: Standard) -> Bool
   proved require find.is_on(grid) and are_on(stronger, grid)
 
   rows = grid.rows_in(find.block)
-  related = stronger.filter(other => may_account_for(other, find, rows, grid, standard))
-  find.is_echo(rows, related, grid, standard.for_second_look())
+  accounts = stronger.filter(other => may_account_for(other, find, rows, grid, standard))
+  find.is_echo(rows, accounts, grid, standard.for_second_look())
 }
 
 // Whether a find only repeats stronger ones that have all of its columns.
@@ -156,7 +156,7 @@ fn heirs_of(
 fn narrower_than(find: Find, others: [Find]) -> List<Find> {
   claim every other in result { others.has(other) }
 
-  others.filter(other => find.is_simpler_than(other) and not find.is_apart_from(other))
+  others.filter(other => other.is_narrower_than(find))
 }
 
 // Whether narrower finds have half of a find's members, and the rest wouldn't be a group once the
@@ -176,9 +176,7 @@ fn is_padded(
   narrower = candidates.filter(other => not is_slice(other, find, rows, grid))
   if grid.count_within_any(rows, blocks_of(narrower, grid)) * 2 < rows.size { return false }
 
-  // As for an echo, it takes one find with half of the members to excuse a missing value.
-  reaches = reaches_of(narrower, grid)
-  loose = reaches_of(narrower.filter(other => other.has_half_of(rows, grid)), grid)
+  (reaches, loose) = (reaches_of(narrower, grid), find.excusing_reaches(rows, narrower, grid))
   left_out = BitSet.of(rows.filter(row => not grid.is_possible(row, reaches, loose)))
   if left_out.count() < standard.min_members { return true }
   find.block.any(side => {

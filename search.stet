@@ -214,9 +214,7 @@ fn Search.is_shadow(edit self, find: Find, rows: [Size], standard: Standard) -> 
 fn Search.may_replace(self, narrower: Find, find: Find) -> Bool {
   proved require narrower.is_on(@grid) and find.is_on(@grid)
 
-  find.is_simpler_than(narrower)
-    and not find.is_apart_from(narrower)
-    and (find.is_large() or not narrower.is_dominant(@standard))
+  narrower.is_narrower_than(find) and (find.is_large() or not narrower.is_dominant(@standard))
 }
 
 fn Search.is_echo(edit self, find: Find, rows: [Size], others: [Find], standard: Standard) -> Bool {
