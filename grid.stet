@@ -461,20 +461,19 @@ pub fn Grid.tally_subset(self, rows: [Size], subset: Subset) -> Tally {
 
 // Tallies one of a block's sides as if some records had never existed.
 pub fn Grid.tally_among_rest(self, gone: BitSet, block: [Side], side: Side) -> Tally {
-  proved require @has_sides(block) and @has_side(side)
+  proved require @is_block(block) and @has_side(side) and @have_values(gone, side.column())
+  claim result.population + gone.list().size == @records_with(side.column())
 
-  (column, others) = (@columns[side.column()], without_column(block, side.column()))
-  var (population, in_range, candidates, members) = (0, 0, 0, 0)
-  for row, bin in column.bin_at {
-    if bin == column.bin_count or gone.has(row) { continue }
-    (is_in_range, is_candidate) = (side.has(bin), @holds(row, others))
-    population += 1
-    if is_in_range { in_range += 1 }
-    if is_candidate { candidates += 1 }
-    if is_in_range and is_candidate { members += 1 }
-  }
-
-  Tally { population, in_range, candidates, members }
+  (column, dropped) = (@columns[side.column()], gone.list())
+  (inside, across) = (@rows_in_side(side), @rows_in(without_column(block, side.column())))
+  in_range = inside.count(row => not gone.has(row))
+  candidates = across.count(row => not gone.has(row) and column.bin_at[row] < column.bin_count)
+  members = across.count(row => side.has(column.bin_at[row]) and not gone.has(row))
+  prove candidates == across.count(row => not gone.has(row) and @has_value(row, side.column()))
+  prove members == across.count(row => @is_in(row, side) and not gone.has(row))
+  prove column.population() == @records_with(side.column())
+  proof room_for_rest(self, gone, dropped, inside, across, side)
+  Tally { population: column.population() - dropped.size, in_range, candidates, members }
 }
 
 // A tally in which a span counts as holding at least what an even spread would put there. So being
@@ -848,6 +847,12 @@ pub spec fn Grid.are_unrelated(self, sides: [Side]) -> Bool {
 
 pub spec fn Grid.has_value(self, row: Int, column: Size) -> Bool {
   column < @columns.size and @bin(row, column) < @columns[column].bin_count
+}
+
+pub spec fn Grid.have_values(self, rows: BitSet, column: Size) -> Bool {
+  every row: Size {
+    if rows.has(row) { row < @record_count and @has_value(row, column) }
+  }
 }
 
 pub spec fn Grid.bin(self, row: Int, column: Size) -> Int {

@@ -36,6 +36,20 @@ test "a tally leaves out the records that have no value" {
     == Tally { population: 90, in_range: 18, candidates: 10, members: 2 }
 }
 
+test "a tally among the rest is that of a table without the records that are gone" (
+  picks: Set<u8>,
+) {
+  grid = sample_grid()
+  rest = List.filled_by(90, row => row).filter(row => not picks.has(u8(row)))
+  gone = BitSet.of(List.filled_by(90, row => Size(row)).filter(row => not rest.has(row)))
+  expect grid.tally_among_rest(gone, block_of([x(7, 9), y(0, 1)]), :span(y(0, 1))) == Tally {
+    population: rest.size,
+    in_range: rest.count(row => row % 10 <= 1),
+    candidates: rest.count(row => row >= 70),
+    members: rest.count(row => row >= 70 and row % 10 <= 1),
+  }
+}
+
 test "crowded cells are joined only where they touch" {
   grid = sample_grid()
   histogram =

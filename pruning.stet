@@ -5,7 +5,7 @@ must not panic
 import bitset { BitSet }
 import ./blocks { Side, Span, has_column, spans_of, subsets_of, without_column }
 import ./finds { Find, are_on, blocks_of, is_most, reaches_of }
-import ./grid { Grid, island_flanks, room_for_both }
+import ./grid { Grid, island_flanks }
 import ./independence { Standard, Tally, is_denser }
 import ./proofs/lists { are_rows }
 
@@ -303,11 +303,9 @@ fn has_left_over(find: Find, grouped: [BitSet], grid: Grid, standard: Standard) 
 // When a large group crowds into one part of a column, all the other records are denser in the rest
 // of it than independence predicts. Returns true if that's all there is to this span of a find.
 fn is_left_over(find: Find, span: Span, grouped: BitSet, grid: Grid, standard: Standard) -> Bool {
-  proved require find.is_on(grid)
-    and grid.has_span(span)
-    and have_values(grouped, span.column, grid)
+  proved require find.is_on(grid) and grid.has_span(span) and grid.have_values(grouped, span.column)
 
-  tally = tally_without(outside(span, grouped, grid), find, span, grid)
+  tally = grid.tally_among_rest(outside(span, grouped, grid), find.block, :span(span))
 
   // If the span has most of the remaining records, then they really are gathered there. A find
   // that's short of `min_density` needs nearly all, or the bulk of any skewed column would do.
@@ -335,7 +333,7 @@ fn grouped_by_column(finds: [Find], grid: Grid) -> List<BitSet> {
 
 fn grouped_in(column: Size, finds: [Find], grid: Grid) -> BitSet {
   proved require are_on(finds, grid) and column < grid.columns.size
-  claim have_values(result, column, grid)
+  claim grid.have_values(result, column)
 
   var rows = BitSet.new()
   for find in finds {
@@ -350,25 +348,11 @@ fn grouped_in(column: Size, finds: [Find], grid: Grid) -> BitSet {
 }
 
 fn outside(span: Span, take rows: BitSet, grid: Grid) -> BitSet {
-  proved require grid.has_span(span) and have_values(rows, span.column, grid)
+  proved require grid.has_span(span) and grid.have_values(rows, span.column)
   claim are_outside(result, span, grid)
 
   rows.remove_all(BitSet.of(grid.rows_in([:span(span)])))
   rows
-}
-
-// Tallies a find's span again, without some records that lie outside it.
-fn tally_without(rows: BitSet, find: Find, span: Span, grid: Grid) -> Tally {
-  proved require find.is_on(grid) and grid.has_span(span) and are_outside(rows, span, grid)
-  claim result.population + rows.list().size == grid.records_with(span.column)
-
-  candidates = grid.rows_in(without_column(find.block, span.column))
-  others = candidates.filter(row => not rows.has(row))
-  histogram = grid.histogram(others, span.column)
-  tally = grid.tally(histogram, span)
-  dropped = rows.list()
-  proof room_for_both(grid, dropped, others, span)
-  Tally { ..tally, population: tally.population - dropped.size }
 }
 
 // Whether each of these records has a value in a span's column, but outside the span.
@@ -384,11 +368,5 @@ spec fn are_outside(rows: BitSet, span: Span, grid: Grid) -> Bool {
 
 spec fn are_by_column(grouped: [BitSet], grid: Grid) -> Bool {
   grouped.size == grid.columns.size
-    and every column, rows in grouped { have_values(rows, column, grid) }
-}
-
-spec fn have_values(rows: BitSet, column: Size, grid: Grid) -> Bool {
-  every row: Size {
-    if rows.has(row) { row < grid.record_count and grid.has_value(row, column) }
-  }
+    and every column, rows in grouped { grid.have_values(rows, column) }
 }

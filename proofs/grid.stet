@@ -113,35 +113,60 @@ proof fn within_column(grid: Grid, rows: [Size], side: Side) {
   )
 }
 
-// A column's population has room for some records outside a span, beside the span's or any others.
-pub proof fn room_for_both(grid: Grid, outside: [Size], others: [Size], span: Span) {
-  require grid.has_span(span),
-    are_rows(outside, grid.record_count),
-    are_rows(others, grid.record_count)
-  require every row in outside {
-    grid.has_value(row, span.column)
-      and not grid.is_in(row, :span(span))
-      and not is_among(row, others)
-  }
+// Without some of its records, a column still has room for the rest of a side's, or of any others.
+proof fn room_for_rest(
+  grid: Grid,
+  gone: BitSet,
+  dropped: [Size],
+  inside: [Size],
+  across: [Size],
+  side: Side,
+) {
+  require grid.has_side(side), grid.have_values(gone, side.column())
+  require are_rows(dropped, grid.record_count)
+  require every row in 0..grid.record_count { is_among(row, dropped) == gone.has(row) }
+  require are_rows(inside, grid.record_count), are_rows(across, grid.record_count)
+  require every row in 0..grid.record_count { is_among(row, inside) == grid.is_in(row, side) }
 
-  claim outside.size + grid.records_in(:span(span)) <= grid.records_with(span.column)
-  claim outside.size + others.count(row => grid.has_value(row, span.column))
-    <= grid.records_with(span.column)
+  spec column = side.column()
+  spec in_range = inside.count(row => not gone.has(row))
+  spec candidates = across.count(row => not gone.has(row) and grid.has_value(row, column))
+  spec members = across.count(row => grid.is_in(row, side) and not gone.has(row))
+  claim members <= in_range and members <= candidates
+  claim dropped.size + in_range <= grid.records_with(column)
+  claim dropped.size + candidates <= grid.records_with(column)
 
   all = range_list(0, grid.record_count)
-  count_rows(outside, grid.record_count, _ => true, row => is_among(row, outside))
+  count_rows(dropped, grid.record_count, _ => true, row => gone.has(row))
   count_rows(
-    others,
+    inside,
     grid.record_count,
-    row => grid.has_value(row, span.column),
-    row => is_among(row, others) and grid.has_value(row, span.column),
+    row => not gone.has(row),
+    row => grid.is_in(row, side) and not gone.has(row),
   )
-  prove outside.size == all.count(row => is_among(row, outside))
-  prove all.count(row => is_among(row, outside)) + grid.records_in(:span(span))
-    <= grid.records_with(span.column)
-  prove all.count(row => is_among(row, outside))
-      + all.count(row => is_among(row, others) and grid.has_value(row, span.column))
-    <= grid.records_with(span.column)
+  count_rows(
+    across,
+    grid.record_count,
+    row => not gone.has(row) and grid.has_value(row, column),
+    row => is_among(row, across) and not gone.has(row) and grid.has_value(row, column),
+  )
+  count_rows(
+    across,
+    grid.record_count,
+    row => grid.is_in(row, side) and not gone.has(row),
+    row => is_among(row, across) and grid.is_in(row, side) and not gone.has(row),
+  )
+  prove dropped.size == all.count(row => gone.has(row))
+  prove every row in all {
+    if grid.is_in(row, side) { grid.has_value(row, column) }
+  }
+
+  prove all.count(row => gone.has(row))
+      + all.count(row => grid.is_in(row, side) and not gone.has(row))
+    <= grid.records_with(column)
+  prove all.count(row => gone.has(row)) + all.count(
+    row => is_among(row, across) and not gone.has(row) and grid.has_value(row, column)
+  ) <= grid.records_with(column)
 }
 
 pub proof fn described_as_declared(grid: Grid, description: Description, categories: [Category]) {
