@@ -63,6 +63,11 @@ pub fn Standard.for_second_look(self) -> Standard {
   Standard { ..self, min_surprise: @min_surprise / 2.0 }
 }
 
+// Whether a side still stands out, in a tally that has the records of other groups set aside.
+pub fn Standard.accepts_among_rest(self, tally: Tally) -> Bool {
+  tally.stands_out(@min_density) and tally.surprise() >= @for_second_look().min_surprise
+}
+
 // Whether there are `min_density` times the members that independence predicts.
 pub fn Tally.is_dense(self, min_density: F64) -> Bool {
   is_denser(@members * @population, @candidates * @in_range, min_density)

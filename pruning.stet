@@ -3,10 +3,11 @@
 must not panic
 
 import bitset { BitSet }
-import ./blocks { Side, Span, has_column, spans_of, subsets_of, without_column }
+import ./blocks { Side, has_column, subsets_of }
 import ./finds { Find, are_on, blocks_of, is_most, reaches_of }
-import ./grid { Grid, island_flanks }
-import ./independence { Standard, Tally, is_denser }
+import ./grid { Grid }
+import ./independence { Standard, is_denser }
+import ./leftovers/ranges { Grouping }
 import ./proofs/lists { are_rows }
 
 // Returns the finds that have something of their own to say, strongest first. A shadow only comes
@@ -28,9 +29,8 @@ pub fn prune(finds: [Find], shadows: [Find], grid: Grid, standard: Standard) -> 
     }
   }
 
-  grouped = grouped_by_column(distinct, grid)
-  islands = islands_among(distinct, grid)
-  var tight = distinct.filter(find => not is_left_behind(find, grouped, islands, grid, standard))
+  grouping = Grouping(distinct, grid)
+  var tight = distinct.filter(find => not grouping.is_leftover(find, grid, standard))
 
   // A find that was left over no longer stands for others, as when a group took in one such range.
   if tight.size < distinct.size {
@@ -38,12 +38,12 @@ pub fn prune(finds: [Find], shadows: [Find], grid: Grid, standard: Standard) -> 
       invariant every each in tight { finds.has(each) or shadows.has(each) }
 
       if not is_lost(find, tight, grid, standard) { continue }
-      if not is_left_behind(find, grouped, islands, grid, standard) { tight.push(find) }
+      if not grouping.is_leftover(find, grid, standard) { tight.push(find) }
     }
   }
 
   prove every each in tight { finds.has(each) or shadows.has(each) }
-  own = without_padded(strongest_first(tight, grid), grouped, grid, standard)
+  own = without_padded(strongest_first(tight, grid), grouping, grid, standard)
   prove every each in own { tight.has(each) }
   unexplained = own.filter(find => not is_explained_by_simpler(find, own, grid, standard))
   prove every each in unexplained { finds.has(each) or shadows.has(each) }
@@ -121,17 +121,17 @@ fn may_restate(find: Find, rows: [Size], other: Find, grid: Grid) -> Bool {
 
 // Where groups fill much of some columns, plain noise is denser there than independence predicts.
 // So it passes for a group when it's all that a find adds to narrower ones. This drops such finds.
-fn without_padded(finds: [Find], grouped: [BitSet], grid: Grid, standard: Standard) -> List<Find> {
-  proved require are_on(finds, grid) and are_by_column(grouped, grid)
+fn without_padded(finds: [Find], grouping: Grouping, grid: Grid, standard: Standard) -> List<Find> {
+  proved require are_on(finds, grid) and grouping.is_on(grid)
   claim every find in result { finds.has(find) }
 
-  islands = islands_among(finds, grid)
-  padded = islands.filter(find => is_padded(find, islands, grouped, grid, standard))
+  islands = grouping.islands_among(finds, grid)
+  padded = islands.filter(find => is_padded(find, islands, grouping, grid, standard))
   unpadded = finds.filter(find => not padded.has(find))
   finds.filter(find => {
     if not padded.has(find) { return true }
     heirs = heirs_of(find, islands, unpadded, grid, standard)
-    not is_padded(find, heirs, grouped, grid, standard)
+    not is_padded(find, heirs, grouping, grid, standard)
   })
 }
 
@@ -164,11 +164,11 @@ fn narrower_than(find: Find, others: [Find]) -> List<Find> {
 fn is_padded(
   find: Find,
   others: [Find],
-  grouped: [BitSet],
+  grouping: Grouping,
   grid: Grid,
   standard: Standard,
 ) -> Bool {
-  proved require find.is_on(grid) and are_on(others, grid) and are_by_column(grouped, grid)
+  proved require find.is_on(grid) and are_on(others, grid) and grouping.is_on(grid)
 
   candidates = narrower_than(find, others)
   if candidates.is_empty() { return false }
@@ -181,10 +181,10 @@ fn is_padded(
   if left_out.count() < standard.min_members { return true }
   find.block.any(side => {
     var gone = BitSet.of(rows)
-    gone.add_all(grouped[side.column()])
+    gone.add_all(grouping.rows_by_column[side.column()])
     gone.remove_all(left_out)
     tally = grid.tally_among_rest(gone, find.block, side)
-    not is_most(tally.in_range, tally.population) and not stands_out(tally, standard)
+    not is_most(tally.in_range, tally.population) and not standard.accepts_among_rest(tally)
   })
 }
 
@@ -234,139 +234,4 @@ fn implies(find: Find, side: Side, grid: Grid, standard: Standard) -> Bool {
 
   has_column(find.block, side.column())
     and not is_denser(find.size(), grid.rows_in(find.block + [side]).size, standard.min_density)
-}
-
-// Whether a find is only what others leave behind. An island may only fail to stand out from what
-// it leaves behind itself, or from groups that are short of their margin. So it stays, unless it's
-// just what independence predicts once the other islands are gone.
-fn is_left_behind(
-  find: Find,
-  grouped: [BitSet],
-  islands: [Find],
-  grid: Grid,
-  standard: Standard,
-) -> Bool {
-  proved require find.is_on(grid) and are_by_column(grouped, grid) and are_on(islands, grid)
-
-  if not has_left_over(find, grouped, grid, standard) { return false }
-  if not is_island(find, grid) { return true }
-
-  others = besides(find, islands, grid)
-  spans_of(find.block).any(span => is_foretold(find, span, others, grid))
-}
-
-// One that has many of a find's records may be the same leftovers in other columns.
-fn besides(find: Find, others: [Find], grid: Grid) -> List<Find> {
-  proved require find.is_on(grid) and are_on(others, grid)
-  claim are_on(result, grid)
-
-  rows = grid.rows_in(find.block)
-  others.filter(other => {
-    other.is_apart_from(find) or grid.count_within(rows, other.block) * 4 < rows.size
-  })
-}
-
-// Whether the records around one of a find's spans predict its size, without those of some others.
-fn is_foretold(find: Find, span: Span, others: [Find], grid: Grid) -> Bool {
-  proved require find.is_on(grid) and grid.has_span(span) and are_on(others, grid)
-
-  var gone = grouped_in(span.column, others, grid)
-  gone.remove_all(BitSet.of(grid.rows_in(find.block)))
-  grid.tally_among_rest(gone, find.block, :span(span)).is_foretold()
-}
-
-fn islands_among(finds: [Find], grid: Grid) -> List<Find> {
-  proved require are_on(finds, grid)
-  claim are_on(result, grid)
-
-  finds.filter(find => is_island(find, grid))
-}
-
-// Whether a find's records end where its ranges do. What a group leaves behind carries on into that
-// group's ranges.
-fn is_island(find: Find, grid: Grid) -> Bool {
-  proved require find.is_on(grid)
-
-  spans_of(find.block).all(span => {
-    candidates = grid.rows_in(without_column(find.block, span.column))
-    grid.flank_share(grid.histogram(candidates, span.column), span) <= island_flanks
-  })
-}
-
-// The search has already left out the labels that are only left over.
-fn has_left_over(find: Find, grouped: [BitSet], grid: Grid, standard: Standard) -> Bool {
-  proved require find.is_on(grid) and are_by_column(grouped, grid)
-
-  spans_of(find.block).any(span => is_left_over(find, span, grouped[span.column], grid, standard))
-}
-
-// When a large group crowds into one part of a column, all the other records are denser in the rest
-// of it than independence predicts. Returns true if that's all there is to this span of a find.
-fn is_left_over(find: Find, span: Span, grouped: BitSet, grid: Grid, standard: Standard) -> Bool {
-  proved require find.is_on(grid) and grid.has_span(span) and grid.have_values(grouped, span.column)
-
-  tally = grid.tally_among_rest(outside(span, grouped, grid), find.block, :span(span))
-
-  // If the span has most of the remaining records, then they really are gathered there. A find
-  // that's short of `min_density` needs nearly all, or the bulk of any skewed column would do.
-  is_gathered = if find.is_dense(standard.min_density) {
-    is_most(tally.in_range, tally.population)
-  } else {
-    tally.in_range * 20 >= tally.population * 19
-  }
-
-  not is_gathered and not stands_out(tally, standard)
-}
-
-fn stands_out(tally: Tally, standard: Standard) -> Bool {
-  tally.stands_out(standard.min_density)
-    and tally.surprise() >= standard.for_second_look().min_surprise
-}
-
-// Returns, for each column, the records that some find gathers in it, or in a related one.
-fn grouped_by_column(finds: [Find], grid: Grid) -> List<BitSet> {
-  proved require are_on(finds, grid)
-  claim are_by_column(result, grid)
-
-  List.filled_by(grid.columns.size, column => grouped_in(column, finds, grid))
-}
-
-fn grouped_in(column: Size, finds: [Find], grid: Grid) -> BitSet {
-  proved require are_on(finds, grid) and column < grid.columns.size
-  claim grid.have_values(result, column)
-
-  var rows = BitSet.new()
-  for find in finds {
-    if has_column(find.block, column) {
-      rows.add_all(BitSet.of(grid.rows_in(find.block)))
-    } else if grid.is_related_to(column, find.block) {
-      rows.add_all(BitSet.of(grid.with_values(grid.rows_in(find.block), column)))
-    }
-  }
-
-  rows
-}
-
-fn outside(span: Span, take rows: BitSet, grid: Grid) -> BitSet {
-  proved require grid.has_span(span) and grid.have_values(rows, span.column)
-  claim are_outside(result, span, grid)
-
-  rows.remove_all(BitSet.of(grid.rows_in([:span(span)])))
-  rows
-}
-
-// Whether each of these records has a value in a span's column, but outside the span.
-spec fn are_outside(rows: BitSet, span: Span, grid: Grid) -> Bool {
-  every row: Size {
-    if rows.has(row) {
-      row < grid.record_count
-        and grid.has_value(row, span.column)
-        and not grid.is_in(row, :span(span))
-    }
-  }
-}
-
-spec fn are_by_column(grouped: [BitSet], grid: Grid) -> Bool {
-  grouped.size == grid.columns.size
-    and every column, rows in grouped { grid.have_values(rows, column) }
 }
