@@ -1,4 +1,14 @@
-// Drops the finds that others explain.
+// Drops the finds that others explain, in five passes. A find that's still there can be the reason
+// to drop another, so each pass clears away those that would mislead the next.
+//
+// 1. Repeats: a find that's just stronger ones again. The later passes then see each group once.
+// 2. Leftovers: a find that's only what the groups leave behind. It mustn't stand for a real group,
+//    so any that it has already replaced comes back.
+// 3. Padded finds: one that only adds noise to narrower ones. It would pass for a simpler group
+//    that explains them.
+// 4. Overlaps: a find that's only where simpler ones overlap. Several of those would pass for the
+//    parts of the group that they're in.
+// 5. Pools: a find that only pools the labels of narrower ones.
 
 must not panic
 
@@ -16,38 +26,15 @@ pub fn prune(finds: [Find], shadows: [Find], grid: Grid, standard: Standard) -> 
   proved require are_on(finds, grid) and are_on(shadows, grid)
   claim every find in result { finds.has(find) or shadows.has(find) }
 
-  // A find that gave way to one in related columns still accounts for its own pieces.
-  var distinct = List<Find>(), restated = List<Find>()
-  for find in strongest_first(finds, grid) {
-    invariant are_on(restated, grid) and every each in distinct { finds.has(each) }
-
-    if is_piece(find, restated, grid, standard) { continue }
-    if not repeats(find, distinct, grid, standard) {
-      distinct.push(find)
-    } else if distinct.any(other => find.is_related_to(other, grid)) {
-      restated.push(find)
-    }
-  }
-
+  distinct = without_repeats(strongest_first(finds, grid), grid, standard)
   grouping = Grouping(distinct, grid)
-  var tight = distinct.filter(find => not grouping.is_leftover(find, grid, standard))
-
-  // A find that was left over no longer stands for others, as when a group took in one such range.
-  if tight.size < distinct.size {
-    for find in strongest_first(finds + shadows, grid) {
-      invariant every each in tight { finds.has(each) or shadows.has(each) }
-
-      if not is_lost(find, tight, grid, standard) { continue }
-      if not grouping.is_leftover(find, grid, standard) { tight.push(find) }
-    }
-  }
-
+  tight = without_leftovers(distinct, finds, shadows, grouping, grid, standard)
   prove every each in tight { finds.has(each) or shadows.has(each) }
-  own = without_padded(strongest_first(tight, grid), grouping, grid, standard)
-  prove every each in own { tight.has(each) }
-  unexplained = own.filter(find => not is_explained_by_simpler(find, own, grid, standard))
+  unpadded = without_padded(strongest_first(tight, grid), grouping, grid, standard)
+  prove every each in unpadded { tight.has(each) }
+  unexplained = without_overlaps(unpadded, grid, standard)
   prove every each in unexplained { finds.has(each) or shadows.has(each) }
-  without_split(unexplained, grid, standard)
+  without_pools(unexplained, grid, standard)
 }
 
 fn strongest_first(finds: [Find], grid: Grid) -> List<Find> {
@@ -66,6 +53,27 @@ fn strength(find: Find, grid: Grid) -> F64 {
   F64(find.size()) * (F64(find.size()).ln() - ln_predicted)
 }
 
+// Pass 1. The finds come strongest first.
+fn without_repeats(finds: [Find], grid: Grid, standard: Standard) -> List<Find> {
+  proved require are_on(finds, grid)
+  claim every find in result { finds.has(find) }
+
+  // A find that gave way to one in related columns still accounts for its own pieces.
+  var distinct = List<Find>(), restated = List<Find>()
+  for find in finds {
+    invariant are_on(restated, grid) and every each in distinct { finds.has(each) }
+
+    if is_piece(find, restated, grid, standard) { continue }
+    if not repeats(find, distinct, grid, standard) {
+      distinct.push(find)
+    } else if distinct.any(other => find.is_related_to(other, grid)) {
+      restated.push(find)
+    }
+  }
+
+  distinct
+}
+
 // Whether a find is just stronger ones again, seen in fewer columns or with other edges.
 fn repeats(find: Find, stronger: [Find], grid: Grid, standard: Standard) -> Bool {
   proved require find.is_on(grid) and are_on(stronger, grid)
@@ -81,16 +89,6 @@ fn is_piece(find: Find, stronger: [Find], grid: Grid, standard: Standard) -> Boo
 
   wholes = stronger.filter(other => find.has_only_columns_of(other))
   not wholes.is_empty() and repeats(find, wholes, grid, standard)
-}
-
-// Whether others have under half of a find, and leave a group out of it.
-fn is_lost(find: Find, others: [Find], grid: Grid, standard: Standard) -> Bool {
-  proved require find.is_on(grid) and are_on(others, grid)
-
-  rows = grid.rows_in(find.block)
-  near = others.filter(other => not other.is_apart_from(find))
-  kept = grid.count_within_any(rows, blocks_of(near, grid))
-  kept * 2 < rows.size and find.is_group_without(kept, standard)
 }
 
 // Sharing members isn't enough, since a record may belong to unrelated groups.
@@ -119,8 +117,45 @@ fn may_restate(find: Find, rows: [Size], other: Find, grid: Grid) -> Bool {
     and other.is_half_within(rows, grid)
 }
 
-// Where groups fill much of some columns, plain noise is denser there than independence predicts.
-// So it passes for a group when it's all that a find adds to narrower ones. This drops such finds.
+// Pass 2. `finds` and `shadows` are all that the search found, which is where lost ones come from.
+fn without_leftovers(
+  distinct: [Find],
+  finds: [Find],
+  shadows: [Find],
+  grouping: Grouping,
+  grid: Grid,
+  standard: Standard,
+) -> List<Find> {
+  proved require are_on(finds, grid) and are_on(shadows, grid) and grouping.is_on(grid)
+  proved require every find in distinct { finds.has(find) }
+  claim every find in result { finds.has(find) or shadows.has(find) }
+
+  var tight = distinct.filter(find => not grouping.is_leftover(find, grid, standard))
+  if tight.size == distinct.size { return tight }
+
+  // A find that was left over no longer stands for others, as when a group took in one such range.
+  for find in strongest_first(finds + shadows, grid) {
+    invariant every each in tight { finds.has(each) or shadows.has(each) }
+
+    if not is_lost(find, tight, grid, standard) { continue }
+    if not grouping.is_leftover(find, grid, standard) { tight.push(find) }
+  }
+
+  tight
+}
+
+// Whether others have under half of a find, and leave a group out of it.
+fn is_lost(find: Find, others: [Find], grid: Grid, standard: Standard) -> Bool {
+  proved require find.is_on(grid) and are_on(others, grid)
+
+  rows = grid.rows_in(find.block)
+  near = others.filter(other => not other.is_apart_from(find))
+  kept = grid.count_within_any(rows, blocks_of(near, grid))
+  kept * 2 < rows.size and find.is_group_without(kept, standard)
+}
+
+// Pass 3. Where groups fill much of some columns, plain noise is denser there than independence
+// predicts. So it passes for a group when it's all that a find adds to narrower ones.
 fn without_padded(finds: [Find], grouping: Grouping, grid: Grid, standard: Standard) -> List<Find> {
   proved require are_on(finds, grid) and grouping.is_on(grid)
   claim every find in result { finds.has(find) }
@@ -133,30 +168,6 @@ fn without_padded(finds: [Find], grouping: Grouping, grid: Grid, standard: Stand
     heirs = heirs_of(find, islands, unpadded, grid, standard)
     not is_padded(find, heirs, grouping, grid, standard)
   })
-}
-
-// Returns the narrower islands that could replace a find. It isn't shared out among its own
-// overlaps with others.
-fn heirs_of(
-  find: Find,
-  islands: [Find],
-  others: [Find],
-  grid: Grid,
-  standard: Standard,
-) -> List<Find> {
-  proved require find.is_on(grid) and are_on(islands, grid) and are_on(others, grid)
-  claim are_on(result, grid)
-
-  hosts = others + [find]
-  narrower_than(find, islands).filter(other => {
-    is_most(other.size(), find.size()) or not is_explained_by_simpler(other, hosts, grid, standard)
-  })
-}
-
-fn narrower_than(find: Find, others: [Find]) -> List<Find> {
-  claim every other in result { others.has(other) }
-
-  others.filter(other => other.is_narrower_than(find))
 }
 
 // Whether narrower finds have half of a find's members, and the rest wouldn't be a group once the
@@ -198,22 +209,36 @@ fn is_slice(other: Find, find: Find, rows: [Size], grid: Grid) -> Bool {
     and grid.count_within(rows, shared) * 10 >= rows.size * 9
 }
 
-fn without_split(finds: [Find], grid: Grid, standard: Standard) -> List<Find> {
+// Returns the narrower islands that could replace a find. It isn't shared out among its own
+// overlaps with others.
+fn heirs_of(
+  find: Find,
+  islands: [Find],
+  others: [Find],
+  grid: Grid,
+  standard: Standard,
+) -> List<Find> {
+  proved require find.is_on(grid) and are_on(islands, grid) and are_on(others, grid)
+  claim are_on(result, grid)
+
+  hosts = others + [find]
+  narrower_than(find, islands).filter(other => {
+    is_most(other.size(), find.size()) or not is_explained_by_simpler(other, hosts, grid, standard)
+  })
+}
+
+fn narrower_than(find: Find, others: [Find]) -> List<Find> {
+  claim every other in result { others.has(other) }
+
+  others.filter(other => other.is_narrower_than(find))
+}
+
+// Pass 4. overlaps.stet does the like for whole groups, once these finds have been joined.
+fn without_overlaps(finds: [Find], grid: Grid, standard: Standard) -> List<Find> {
   proved require are_on(finds, grid)
   claim every find in result { finds.has(find) }
 
-  finds.filter(find => not is_split_by_narrower(find, finds, grid, standard))
-}
-
-// Groups that share a range always make a find of all their labels, and it may be stronger than any
-// one of them. Returns true if that's all there is to this find.
-fn is_split_by_narrower(find: Find, others: [Find], grid: Grid, standard: Standard) -> Bool {
-  proved require find.is_on(grid) and are_on(others, grid)
-
-  if subsets_of(find.block).all(subset => subset.bins.size < 2) { return false }
-  narrower = narrower_than(find, others)
-  narrower.size >= 2
-    and find.is_echo(grid.rows_in(find.block), narrower, grid, standard.for_second_look())
+  finds.filter(find => not is_explained_by_simpler(find, finds, grid, standard))
 }
 
 // Whether a find is just where simpler ones overlap, so that they imply each of its sides.
@@ -234,4 +259,23 @@ fn implies(find: Find, side: Side, grid: Grid, standard: Standard) -> Bool {
 
   has_column(find.block, side.column())
     and not is_denser(find.size(), grid.rows_in(find.block + [side]).size, standard.min_density)
+}
+
+// Pass 5. Groups that share a range always make a find of all their labels. It may be stronger than
+// any one of them, and then it isn't a repeat.
+fn without_pools(finds: [Find], grid: Grid, standard: Standard) -> List<Find> {
+  proved require are_on(finds, grid)
+  claim every find in result { finds.has(find) }
+
+  finds.filter(find => not is_pool(find, finds, grid, standard))
+}
+
+// Whether a find has several labels in a set, and is only an echo of two or more narrower ones.
+fn is_pool(find: Find, others: [Find], grid: Grid, standard: Standard) -> Bool {
+  proved require find.is_on(grid) and are_on(others, grid)
+
+  if subsets_of(find.block).all(subset => subset.bins.size < 2) { return false }
+  narrower = narrower_than(find, others)
+  narrower.size >= 2
+    and find.is_echo(grid.rows_in(find.block), narrower, grid, standard.for_second_look())
 }
