@@ -33,123 +33,6 @@ fn Search.starts_in_labels(edit self) -> List<Start> {
   starts
 }
 
-// Notes which records are gathered in each column of categories, so that the search proper knows
-// which labels are left over, whatever order it finds the groups in. Returns the starts with the
-// leads that are worth fitting again, since those between columns with no groups came to nothing.
-fn Search.survey(edit self, starts: [Start]) -> List<Start> {
-  proved require are_starts(starts, @grid)
-  claim if succeeds { are_starts(result, @grid) }
-
-  pairs = in_precedence(@pairs_from(starts), @grid)
-  @grouped = @grid.columns.map(_ => Grouped())
-  for pair in pairs {
-    if not @has_left_over(pair.block) { @note_group(pair.block) }
-  }
-
-  var again = List<Start>()
-  for start in starts { again.push(@near_groups(start)) }
-  again
-}
-
-// The search proper fits these pairs again, so this leaves no trace of them.
-fn Search.pairs_from(edit self, starts: [Start]) -> List<Find> {
-  proved require are_starts(starts, @grid)
-  claim if succeeds { are_on(result, @grid) }
-
-  var pairs = List<Find>()
-  for start in starts {
-    invariant are_on(pairs, @grid) and are_starts(starts, @grid)
-
-    for lead in start.leads {
-      if @new_pair(start.side, lead) is some(pair) { pairs.push(pair) }
-    }
-  }
-
-  @pair_cores.clear()
-  @dominant_spans.clear()
-  pairs
-}
-
-fn Search.near_groups(self, start: Start) -> Start {
-  proved require start.is_on(@grid)
-  claim result.is_on(@grid)
-
-  leads = start.leads.filter(lead => @has_groups(start.side) or @has_groups(lead.side))
-  Start { side: start.side, leads }
-}
-
-fn Search.has_groups(self, side: Side) -> Bool {
-  proved require @grid.has_side(side)
-
-  not @grouped[side.column()].is_empty()
-}
-
-// A group and what it leaves over can each pass for the other's, so their order decides. If one is
-// just the rest of both columns, they're equally surprising, and the narrower goes first.
-fn in_precedence(pairs: [Find], grid: Grid) -> List<Find> {
-  proved require are_on(pairs, grid)
-  claim are_on(result, grid)
-
-  keyed = pairs.map(pair => (precedence(pair, grid), pair))
-  keyed.sorted_by(((key, _)) => key).map(((_, pair)) => pair)
-}
-
-fn precedence(pair: Find, grid: Grid) -> (Bool, F64, F64, Int) {
-  proved require pair.is_on(grid)
-
-  label_share = grid.label_share(pair.block)
-  (label_share > 0.5, -pair.tallies[0].surprise().round(), label_share, pair.size())
-}
-
-fn Search.has_left_over(edit self, block: [Side]) -> Bool {
-  proved require @grid.is_block(block)
-
-  for subset in subsets_of(block) {
-    census = @census_across(block, subset.column)
-    if @without_left_over(subset.bins, census, block).is_empty() { return true }
-  }
-
-  @is_remainder(block)
-}
-
-// Whether a block is only the labels that groups don't have. Those stand out from any records of a
-// group that aren't set aside, as when it's short of its margin, so this doesn't ask that they do.
-fn Search.is_remainder(edit self, block: [Side]) -> Bool {
-  proved require @grid.is_block(block)
-
-  if not spans_of(block).is_empty() { return false }
-  for subset in subsets_of(block) {
-    if not @grouped[subset.column].has_labels_besides(subset.bins) { return false }
-    if not @census_across(block, subset.column).is_loose(subset.bins, @standard) { return false }
-  }
-
-  true
-}
-
-// Also notes the records that the group's sets can't have. They'd pass for noise otherwise, and the
-// real noise would stand out from them.
-fn Search.note_group(edit self, block: [Side]) {
-  proved require @grid.is_block(block)
-
-  @note_grouped(block)
-  for subset in subsets_of(block) {
-    heavy = @census_across(block, subset.column).heavy_besides(subset.bins)
-    if heavy.is_empty() { continue }
-    @note_grouped(with_side(block, :subset(Subset(subset.column, heavy))))
-  }
-}
-
-fn Search.note_grouped(edit self, block: [Side]) {
-  proved require @grid.is_block(block)
-
-  for subset in subsets_of(block) {
-    var rows = @rows_in(block)
-    rows.retain(row => not @grouped[subset.column].has(row))
-    census = @census(rows, subset.column)
-    @grouped[subset.column].add(rows, census)
-  }
-}
-
 // Each label with enough records for a group is a start. The commonest show their groups best.
 fn Search.label_starts(self, column: Size, aim: Aim) -> List<Side> {
   require column < @grid.columns.size
@@ -235,7 +118,7 @@ fn Search.moved_subset(edit self, block: [Side], subset: Subset, density: F64) -
   census = @census_across(block, subset.column)
   crowded = census.crowded(density, @standard)
   if crowded.is_empty() { return none }
-  bins = @filling(@without_left_over(crowded, census, block), census, block)
+  bins = @filling(@standing_without_groups(crowded, census, block), census, block)
   if bins.any(bin => subset.has(bin)) { Subset(subset.column, bins) } else { none }
 }
 
@@ -253,7 +136,7 @@ fn Search.with_hints(edit self, take block: Block, aim: Aim) -> Block {
     :subset(subset) = block[at] else continue
     census = @census_across(block, subset.column)
     hinted = census.hinted(@least_density(aim), hint_share, @standard)
-    own = @without_left_over(hinted, census, block)
+    own = @standing_without_groups(hinted, census, block)
     bins = @filling(if own.is_empty() { hinted } else { own }, census, block)
     if not bins.is_empty() { block[at] = :subset(Subset(subset.column, bins)) }
   }
@@ -278,35 +161,9 @@ fn Search.with_label_fringes(edit self, block: [Side]) -> Block {
   if lies_within(block, wide) { wide } else { copy block }
 }
 
-// Here and below, the census is of the records that fit the block's other sides.
-fn Search.without_left_over(edit self, bins: [Size], census: Census, block: [Side]) -> List<Size> {
-  proved require @grid.is_block(block) and census.column < @grid.columns.size
-  claim if succeeds {
-    every bin in result { bins.has(bin) }
-  }
-
-  others = without_column(block, census.column)
-  var rows = @rows_in(others)
-  rows.retain(row => @grouped[census.column].has(row))
-  overlap = @census(rows, census.column)
-  has_range = not spans_of(others).is_empty()
-
-  // A label that's dropped may have a group too, which is then set aside as well.
-  var kept = copy bins
-  loop {
-    decreases kept.size
-
-    @budget.spend(kept.size)
-    remaining = @grouped[census.column].set_aside(census, overlap, kept)
-    if remaining.whole == census.whole { return kept }
-    fewer = remaining.not_left_over(kept, has_range, @standard)
-    if fewer.is_empty() or fewer.size >= kept.size { return fewer }
-    kept = fewer
-  }
-}
-
 // Leaves out each label that's absent from a part of one of a block's other sides. Otherwise one
-// that's in two places would draw the labels of both into its box.
+// that's in two places would draw the labels of both into its box. The census is of the records
+// that fit those sides.
 fn Search.filling(edit self, take bins: List<Size>, census: Census, block: [Side]) -> List<Size> {
   proved require @grid.has_sides(block) and census.column < @grid.columns.size
   claim if succeeds {

@@ -2,7 +2,7 @@
 
 must not panic
 
-part leftovers
+part leftovers/labels
 
 import bitset { BitSet }
 import ./independence { Standard, ln_choose, surprise_of }

@@ -11,7 +11,7 @@
 
 must not panic
 
-part label_search
+part label_search, leftovers/survey
 
 import ./blocks {
   Block, Side, Span, Subset, has_column, have_same_columns, lies_within, overlap, spans_of,
@@ -675,7 +675,11 @@ fn Search.check(edit self, take find: Find) -> Find? {
 
   standard = @standard.for_group(find.size(), find.complete)
   if not find.tallies.all(tally => standard.accepts(tally)) { return none }
-  if @do_labels_earn_places(find.block) and not @is_remainder(find.block) { find } else { none }
+  if @do_labels_earn_places(find.block) and not @has_only_ungrouped_labels(find.block) {
+    find
+  } else {
+    none
+  }
 }
 
 // Returns the histogram, in one of a block's columns, of the records that fit its other sides.

@@ -2,7 +2,8 @@
 // those columns than independence predicts. They're *leftovers*, and can pass for a group. To tell
 // them from one, the records of the groups are set aside, to see if the find still stands out.
 //
-// This file does that for ranges, once the search is over.
+// This file does that for ranges, once the search is over. Labels can't wait that long, or they'd
+// join the sets of real groups. So survey.stet finds the groups first, and labels.stet judges them.
 
 must not panic
 

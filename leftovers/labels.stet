@@ -1,5 +1,6 @@
 // When groups gather in some of a column's labels, all the other labels are more common everywhere
-// else than in the whole column. This tells those from labels that have a group of their own.
+// else than in the whole column. This tells those leftovers from labels that have a group of their
+// own. It only works on counts, which survey.stet reads and pays for.
 
 part of labels
 
@@ -81,7 +82,7 @@ fn Census.besides(self, bins: [Size]) -> List<Size> {
 }
 
 // Returns those of some labels that are more than left over, given such a census of them.
-pub fn Census.not_left_over(self, bins: [Size], has_range: Bool, standard: Standard) -> List<Size> {
+pub fn Census.standing(self, bins: [Size], has_range: Bool, standard: Standard) -> List<Size> {
   claim every bin in result { bins.has(bin) }
 
   if @is_gathered(bins, has_range, standard) { return copy bins }
