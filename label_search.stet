@@ -210,19 +210,3 @@ fn Search.do_labels_earn_places(edit self, block: [Side]) -> Bool {
 
   true
 }
-
-fn Search.census_across(edit self, block: [Side], column: Size) -> Census {
-  proved require @grid.is_block(block) and column < @grid.columns.size
-  claim if succeeds { @grid.is_census_of(result, column) }
-
-  @census(@rows_in(without_column(block, column)), column)
-}
-
-fn Search.census(edit self, rows: [Size], column: Size) -> Census {
-  proved require column < @grid.columns.size and are_rows(rows, @grid.record_count)
-  claim before Grid.census(_, counted, _) { has_just_paid(counted.size) }
-  claim if succeeds { @grid.is_census_of(result, column) }
-
-  @budget.spend(rows.size)
-  @grid.census(rows, column)
-}

@@ -11,7 +11,7 @@
 
 must not panic
 
-part label_search, leftovers/survey
+part label_search, leftovers/survey, search/reading, search/repeats
 
 import ./blocks {
   Block, Side, Span, Subset, has_column, have_same_columns, lies_within, overlap, spans_of,
@@ -72,10 +72,6 @@ pub fn search(grid: Grid, standard: Standard, take budget: Budget) -> Findings {
   }
 
   Findings { finds: state.finds, shadows: state.shadows, spares: state.spares, is_complete: true }
-}
-
-spec fn has_just_paid(least: Int) -> Bool {
-  last Budget.spend(_, steps, times) returned _ and steps * times >= least
 }
 
 type Search {
@@ -188,91 +184,6 @@ fn Search.new_pair(edit self, start: Side, lead: Lead) -> Find? {
   pair = try @fit_seed(seed, lead)
   @pair_cores.get_or_insert(key, []).push(pair.core)
   pair
-}
-
-// The members that a narrower find leaves out of a pair may only stand out in further columns. So a
-// hint of them is reason enough to grow it.
-fn Search.hint_standard(self) -> Standard {
-  Standard { ..@standard, min_density: 1.0, min_surprise: hint_share * @standard.min_surprise }
-}
-
-// Whether a narrower find leaves out nothing of this one that would meet a standard. A group shows
-// in every subset of its columns, and only needs to be grown and reported once.
-fn Search.is_shadow(edit self, find: Find, rows: [Size], standard: Standard) -> Bool {
-  proved require find.is_on(@grid) and are_rows(rows, @grid.record_count)
-
-  for at in reverse 0..@finds.size {
-    @budget.spend(@finds[at].block.size)
-    if not @may_replace(@finds[at], find) { continue }
-    if @is_echo(find, rows, [@finds[at]], standard) { return true }
-  }
-
-  false
-}
-
-// Pruning may yet find that a dominant find is only left over, so it doesn't stand for small ones.
-fn Search.may_replace(self, narrower: Find, find: Find) -> Bool {
-  proved require narrower.is_on(@grid) and find.is_on(@grid)
-
-  narrower.is_narrower_than(find) and (find.is_large() or not narrower.is_dominant(@standard))
-}
-
-fn Search.is_echo(edit self, find: Find, rows: [Size], others: [Find], standard: Standard) -> Bool {
-  proved require find.is_on(@grid) and are_on(others, @grid) and are_rows(rows, @grid.record_count)
-  claim before Grid.count_within(_, counted, _) { has_just_paid(counted.size) }
-  claim before Grid.count_within_any(_, counted, all) { has_just_paid(counted.size * all.size) }
-  claim before Grid.count_possible(_, counted, all, _) { has_just_paid(counted.size * all.size) }
-
-  // The rows are read twice: for the finds that hold half of them, and for what all of them keep.
-  for other in others { @budget.spend(rows.size, times: other.block.size) }
-  @budget.spend(rows.size, times: others.size)
-  find.is_echo(rows, others, @grid, standard)
-}
-
-// Whether a find has half of a pair's members, in a column that's related to one of the pair's. It
-// never tried the pair's own columns, which may describe the same records better.
-fn Search.has_rival(edit self, pair: Find, rows: [Size]) -> Bool {
-  proved require pair.is_on(@grid) and are_rows(rows, @grid.record_count)
-
-  // `is_shadow` has just paid for a look at each find.
-  for at in reverse 0..@finds.size {
-    if not pair.is_related_to(@finds[at], @grid) or pair.is_apart_from(@finds[at]) { continue }
-    if @is_half_in_one(rows, [@finds[at]]) { return true }
-  }
-
-  false
-}
-
-// Where many columns rise and fall together, their pairs keep picking out the same records.
-fn Search.were_grown(edit self, pair: Find, rows: [Size]) -> Bool {
-  proved require pair.is_on(@grid) and are_rows(rows, @grid.record_count)
-
-  twins = @twins_of(rows)
-  if not is_most(@count_within_any(rows, blocks_of(twins, @grid)), rows.size) { return false }
-
-  // If half of them were grown in this pair's own columns, what counts is what that left out.
-  narrower = @finds.filter(find => @may_replace(find, pair))
-  if @is_half_in_one(rows, narrower) { return @is_echo(pair, rows, narrower, @hint_standard()) }
-
-  not pair.is_group_without(@count_within_any(rows, reaches_of(twins, @grid)), @hint_standard())
-}
-
-// Returns the pairs that were grown, and have at least half of their members among these rows.
-fn Search.twins_of(edit self, rows: [Size]) -> List<Find> {
-  proved require are_rows(rows, @grid.record_count)
-  claim before Grid.count_within(_, counted, _) { has_just_paid(counted.size) }
-  claim if succeeds { are_on(result, @grid) }
-
-  @budget.spend(rows.size, times: @grown_pairs.size)
-  @grown_pairs.filter(other => other.is_half_within(rows, @grid))
-}
-
-fn Search.is_half_in_one(edit self, rows: [Size], finds: [Find]) -> Bool {
-  proved require are_rows(rows, @grid.record_count) and are_on(finds, @grid)
-  claim before Grid.count_within(_, counted, _) { has_just_paid(counted.size) }
-
-  @budget.spend(rows.size, times: finds.size)
-  finds.any(find => find.has_half_of(rows, @grid))
 }
 
 // Adds one column at a time, for as long as one meets the standard. Each stage on the way is kept
@@ -680,79 +591,4 @@ fn Search.check(edit self, take find: Find) -> Find? {
   } else {
     none
   }
-}
-
-// Returns the histogram, in one of a block's columns, of the records that fit its other sides.
-fn Search.histogram_across(edit self, block: [Side], column: Size) -> Histogram {
-  proved require @grid.is_block(block) and column < @grid.columns.size
-  claim if succeeds {
-    result.column == column and @grid.could_have(result) and @grid.is_across(result, block)
-  }
-
-  rows = @rows_in(without_column(block, column))
-  histogram = @histogram(rows, column)
-  proof across_other_spans(@grid, histogram, rows, block)
-  histogram
-}
-
-// Tallies one of a block's subsets, among the records that fit its other sides.
-fn Search.tally_across(edit self, block: [Side], subset: Subset) -> Tally {
-  proved require @grid.is_block(block) and block.has(:subset(subset))
-  claim before Grid.tally_subset(_, counted, _) { has_just_paid(counted.size) }
-  claim if succeeds { @grid.is_tally_of(result, block, :subset(subset)) }
-
-  rows = @rows_in(without_column(block, subset.column))
-  @budget.spend(rows.size + subset.bins.size)
-  tally = @grid.tally_subset(rows, subset)
-  proof true_tally_among(@grid, rows, tally, block, :subset(subset))
-  tally
-}
-
-fn Search.histogram(edit self, rows: [Size], column: Size) -> Histogram {
-  proved require column < @grid.columns.size and are_rows(rows, @grid.record_count)
-  claim before Grid.histogram(_, counted, _) { has_just_paid(counted.size) }
-  claim if succeeds {
-    result.column == column and @grid.could_have(result) and @grid.is_spread_of(result, rows)
-  }
-
-  @budget.spend(rows.size + @grid.bin_count(column))
-  @grid.histogram(rows, column)
-}
-
-fn Search.count_within_any(edit self, rows: [Size], blocks: [Block]) -> Int {
-  proved require are_rows(rows, @grid.record_count)
-  proved require every block in blocks { @grid.has_sides(block) }
-  claim before Grid.count_within_any(_, counted, all) { has_just_paid(counted.size * all.size) }
-  claim if succeeds { 0 <= result <= rows.size }
-
-  @budget.spend(rows.size, times: blocks.size)
-  @grid.count_within_any(rows, blocks)
-}
-
-fn Search.count_complete(edit self, block: [Side]) -> Count {
-  proved require @grid.has_sides(block)
-  claim before Grid.count_complete(cells, all) { has_just_paid(cells.record_count * all.size) }
-  claim if succeeds {
-    result == @grid.records_with_all(block.map(side => side.column()))
-  }
-
-  columns = block.map(side => side.column())
-  if @complete_counts.get(columns) is some(known) { return known }
-  @budget.spend(@grid.record_count, times: columns.size)
-  count = @grid.count_complete(columns)
-  @complete_counts[columns] = count
-  count
-}
-
-fn Search.rows_in(edit self, block: [Side]) -> List<Size> {
-  proved require block.size >= 1 and @grid.has_sides(block)
-  claim before Grid.rows_in(cells, sides) {
-    any side in sides { has_just_paid(cells.records_in(side) * sides.size) }
-  }
-
-  claim if succeeds { @grid.are_rows_in(result, block) }
-
-  narrowest = block.map(side => @grid.count(side)).min() else panic("a block has a side")
-  @budget.spend(narrowest, times: block.size)
-  @grid.rows_in(block)
 }
