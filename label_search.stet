@@ -2,111 +2,6 @@
 
 part of search
 
-// Luck may give about this many leads between a column of categories and any other.
-const lucky_leads = 5.0
-
-// A start, with the leads that it gave.
-type Start { side: Side, leads: List<Lead> }
-
-spec fn Start.is_on(self, grid: Grid) -> Bool {
-  grid.has_side(@side) and are_leads(@leads, [@side], grid)
-}
-
-spec fn are_starts(starts: [Start], grid: Grid) -> Bool {
-  every start in starts { start.is_on(grid) }
-}
-
-// Returns the starts in all the columns of categories, with those for large groups first.
-fn Search.starts_in_labels(edit self) -> List<Start> {
-  claim if succeeds { are_starts(result, @grid) }
-
-  var starts = List<Start>()
-  for aim in [Aim.dominant, Aim.crowded] {
-    for column in 0..@grid.columns.size {
-      for side in @label_starts(column, aim) {
-        leads = @leads_from([side], [aim])
-        if not leads.is_empty() { starts.push(Start { side, leads }) }
-      }
-    }
-  }
-
-  starts
-}
-
-// Each label with enough records for a group is a start. The commonest show their groups best.
-fn Search.label_starts(self, column: Size, aim: Aim) -> List<Side> {
-  require column < @grid.columns.size
-  claim @grid.has_sides(result)
-
-  if aim is :dominant {
-    return @grid.label_quarters(column).map(quarter => Side.subset(quarter))
-  }
-
-  bins = @grid.commonest_labels(column, max(@standard.min_members, min_label_members))
-  bins.map(bin => Side.subset(Subset(column, [bin])))
-}
-
-// A column with thousands of labels gives thousands of hints, which are slow to rule out. So a pair
-// of columns only follows up those that luck would seldom give it.
-fn Search.is_worth_fitting(self, start: Side, lead: Lead) -> Bool {
-  proved require @grid.has_side(start) and @grid.has_side(lead.side)
-
-  if start is :span(_) and lead.side is :span(_) { return true }
-  cells = [start, lead.side].map(side => {
-    column = @grid.columns[side.column()]
-    F64(column.scale.bins.size) + F64(column.choices)
-  })
-
-  lead.surprise >= (cells[0] * cells[1] / lucky_leads).ln()
-}
-
-fn Search.label_leads(
-  edit self,
-  rows: [Size],
-  column: Size,
-  aims: [Aim],
-  is_start: Bool,
-) -> List<Lead> {
-  proved require column < @grid.columns.size and are_rows(rows, @grid.record_count)
-  claim if succeeds {
-    every lead in result { @grid.has_side(lead.side) and lead.side.column() == column }
-  }
-
-  if @grid.columns[column].choices == 0 { return [] }
-  census = @census(rows, column)
-  var leads = List<Lead>()
-  for aim in aims {
-    bins = @leading_labels(census, aim, is_start)
-    if bins.is_empty() { continue }
-    members = census.share_of(bins).candidates.to_int_clamped(0, max_records)
-    side = Side.subset(Subset(column, bins))
-    leads.push(Lead { side, aim, members, surprise: census.surprise(bins) })
-  }
-
-  leads
-}
-
-fn Search.leading_labels(self, census: Census, aim: Aim, is_start: Bool) -> List<Size> {
-  claim every bin in result { census.shares.has(bin) }
-
-  // A start holds only a slice of its group, so a hint will do.
-  if aim is :dominant {
-    bins = if is_start {
-      census.hinted(1.0, hint_share, @standard)
-    } else {
-      census.crowded(1.0, @standard)
-    }
-
-    return if census.has_over_a_third(bins) { bins } else { [] }
-  }
-
-  if not is_start { return census.crowded(@standard.min_density, @standard) }
-
-  // A crowded start only follows up its best label, and fitting then finds the others.
-  hints = census.earners(@standard.min_density, @hint_standard().min_surprise)
-  copy hints.sorted_by(bin => -census.surprise([bin])).first_items(1)
-}
-
 // Returns the labels that are crowded throughout a block's other sides, or none if those are all
 // different from the ones that it has.
 fn Search.moved_subset(edit self, block: [Side], subset: Subset, density: F64) -> Subset? {

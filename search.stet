@@ -11,7 +11,7 @@
 
 must not panic
 
-part label_search, leftovers/survey, search/reading, search/repeats
+part label_search, leftovers/survey, search/leads, search/reading, search/repeats, search/starts
 
 import ./blocks {
   Block, Side, Span, Subset, has_column, have_same_columns, lies_within, overlap, spans_of,
@@ -30,9 +30,6 @@ import ./proofs/lists { are_rows }
 // A start holds only a slice of its group, so it's followed up on this share of the evidence that
 // the whole group will need.
 const hint_share = 0.25
-
-// A wide start with this many records is enough to show a group that has nearly all of a table.
-const wide_start_size = 2000
 
 // A group with another at its corner may have this many records on its flanks for each of its own.
 const crowded_flanks = 0.35
@@ -106,46 +103,6 @@ spec fn Search.is_sound(self, find: Find) -> Bool {
 
 // What to look for: crowded cells, or a group that has too many of the records to crowd them.
 type Aim = crowded | dominant
-
-// A side where a block's records crowd together.
-type Lead { side: Side, aim: Aim, members: Count, surprise: F64 }
-
-spec fn are_leads(leads: [Lead], block: [Side], grid: Grid) -> Bool {
-  every lead in leads {
-    grid.has_side(lead.side)
-      and not has_column(block, lead.side.column())
-      and grid.is_unrelated_to(lead.side.column(), block)
-  }
-}
-
-fn Search.explore(edit self) {
-  // It takes two surveys, as a small group may only show once a large one's labels are known.
-  label_starts = @survey(@survey(@starts_in_labels()))
-
-  // A peak that's a single bin is a start in both passes, and its records are only read once.
-  var saved = Map<Side, List<Lead>>()
-  for column in 0..@grid.columns.size {
-    invariant every start, leads in saved { are_leads(leads, [start], @grid) }
-
-    for peak in @grid.quartile_peaks(column, wide_start_size, @standard.min_density) {
-      aims: List<Aim> = if peak.first == peak.last { [:dominant, :crowded] } else { [:dominant] }
-      start = Side.span(peak)
-      leads = @leads_from([start], aims)
-      @start_from(start, leads.filter(lead => lead.aim is :dominant))
-      saved[start] = leads.filter(lead => lead.aim is :crowded)
-    }
-  }
-
-  // A label shows all of its place at once, and a bin only shows a slice of it.
-  for start in label_starts { @start_from(start.side, start.leads) }
-
-  for column in 0..@grid.columns.size {
-    for bin in 0..@grid.columns[column].scale.bins.size {
-      start = Side.span(Span { column, first: bin, last: bin })
-      @start_from(start, saved.get(start) else @leads_from([start], [:crowded]))
-    }
-  }
-}
 
 fn Search.start_from(edit self, start: Side, leads: [Lead]) {
   proved require @grid.has_side(start) and are_leads(leads, [start], @grid)
@@ -230,56 +187,6 @@ fn Search.extend(edit self, block: [Side], aims: [Aim]) -> Find? {
   }
 
   none
-}
-
-// Returns the leads in all the columns that a block may still take, strongest first.
-fn Search.leads_from(edit self, block: [Side], aims: [Aim]) -> List<Lead> {
-  proved require block.size >= 1 and @grid.has_sides(block)
-  claim if succeeds { are_leads(result, block, @grid) }
-
-  rows = @rows_in(block)
-  @budget.spend(@grid.columns.size, times: block.size)
-  min_members = if block is [:subset(_)] { min_label_members } else { 0 }
-  var leads = List<Lead>()
-  for column in 0..@grid.columns.size {
-    invariant are_leads(leads, block, @grid)
-
-    if has_column(block, column) or @grid.is_related_to(column, block) { continue }
-    if not @grid.columns[column].labels.is_empty() {
-      leads.append(@label_leads(rows, column, aims, block.size == 1))
-      continue
-    }
-
-    histogram = @histogram(rows, column)
-    for aim in aims { leads.append(@leads_in(histogram, aim, min_members)) }
-  }
-
-  leads.retain(lead => lead.surprise >= hint_share * @standard.min_surprise)
-  if block is [start] { leads.retain(lead => @is_worth_fitting(start, lead)) }
-  leads.sorted_by(lead => -lead.surprise)
-}
-
-fn Search.leads_in(self, histogram: Histogram, aim: Aim, min_members: Int) -> List<Lead> {
-  proved require @grid.could_have(histogram)
-  claim every lead in result {
-    lead.side is :span(span) and @grid.has_span(span) and span.column == histogram.column
-  }
-
-  @spans_in(histogram, aim).filter_map(span => {
-    tally = @grid.crowding(histogram, span)
-    if tally.members < min_members { return none }
-    Lead { side: :span(span), aim, members: tally.members, surprise: tally.surprise() }
-  })
-}
-
-fn Search.spans_in(self, histogram: Histogram, aim: Aim) -> List<Span> {
-  proved require @grid.could_have(histogram)
-  claim every span in result { @grid.has_span(span) and span.column == histogram.column }
-
-  match aim {
-    :crowded => @grid.crowded_spans(histogram, @standard.min_density)
-    :dominant => @grid.large_spans(histogram, @standard.for_second_look().min_surprise)
-  }
 }
 
 // Fits a block to the records around it. Returns none unless every column then meets the standard.
