@@ -92,16 +92,3 @@ fn Search.can_move(edit self, block: [Side], span: Span) -> Bool {
 
   true
 }
-
-// Labels were picked before the last of the other sides had moved, so this has the last word.
-fn Search.do_labels_earn_places(edit self, block: [Side]) -> Bool {
-  proved require @grid.is_block(block)
-
-  for subset in subsets_of(block) {
-    census = @census_across(block, subset.column)
-    earners = Subset(subset.column, census.earners(1.0, @standard.min_label_surprise))
-    if not subset.bins.all(bin => earners.has(bin)) { return false }
-  }
-
-  true
-}

@@ -11,7 +11,14 @@
 
 must not panic
 
-part label_search, leftovers/survey, search/leads, search/reading, search/repeats, search/starts
+part label_search
+part leftovers/survey
+part search/growing
+part search/leads
+part search/measuring
+part search/reading
+part search/repeats
+part search/starts
 
 import ./blocks {
   Block, Side, Span, Subset, has_column, have_same_columns, lies_within, overlap, spans_of,
@@ -103,91 +110,6 @@ spec fn Search.is_sound(self, find: Find) -> Bool {
 
 // What to look for: crowded cells, or a group that has too many of the records to crowd them.
 type Aim = crowded | dominant
-
-fn Search.start_from(edit self, start: Side, leads: [Lead]) {
-  proved require @grid.has_side(start) and are_leads(leads, [start], @grid)
-
-  for lead in leads {
-    pair = @new_pair(start, lead) else continue
-    rows = @rows_in(pair.block)
-    if @is_shadow(pair, rows, @hint_standard()) {
-      @shadows.push(pair)
-      continue
-    }
-
-    if not @has_rival(pair, rows) and @were_grown(pair, rows) {
-      @spares.push(pair)
-      continue
-    }
-
-    // A pair that has most of the table has most of any unrelated pair too.
-    if not pair.is_dominant(@standard) { @grown_pairs.push(pair) }
-    @grow(pair)
-  }
-}
-
-// Fits the pair of a start and a lead, unless an earlier one has some of its cells.
-fn Search.new_pair(edit self, start: Side, lead: Lead) -> Find? {
-  proved require @grid.has_side(start) and @grid.has_side(lead.side)
-  proved require start.column() != lead.side.column()
-  proved require @grid.is_unrelated_to(lead.side.column(), [start])
-  claim if succeeds and result is some(pair) { @is_sound(pair) }
-
-  seed = with_side([start], lead.side)
-  key = (seed[0].column(), seed[1].column(), lead.aim)
-  earlier = @pair_cores.get_or_insert(key, [])
-  @budget.spend(earlier.size)
-  if earlier.any(core => overlap(core, seed)) { return none }
-  pair = try @fit_seed(seed, lead)
-  @pair_cores.get_or_insert(key, []).push(pair.core)
-  pair
-}
-
-// Adds one column at a time, for as long as one meets the standard. Each stage on the way is kept
-// too, unless a narrower find is a better account of the same group.
-fn Search.grow(edit self, take find: Find) {
-  proved require @is_sound(find)
-
-  var stages = List<Find>()
-  while @visited.add(find.block) {
-    decreases @grid.columns.size - find.block.size
-    invariant @is_sound(find) and every stage in stages { @is_sound(stage) }
-
-    aims: List<Aim> = if find.is_large() { [:dominant, :crowded] } else { [:crowded] }
-    grown = @extend(find.block, aims) else {
-      @finds.push(find)
-      break
-    }
-
-    proof pigeonhole_in_range(grown.block, side => side.column(), 0, @grid.columns.size)
-    stages.push(replace(edit find, grown))
-  }
-
-  var last_kept = find.size()
-  for stage in stages.reversed() {
-    is_replaced = last_kept * 2 >= stage.size()
-      and @is_shadow(stage, @rows_in(stage.block), @standard.for_second_look())
-    if is_replaced {
-      @shadows.push(stage)
-    } else {
-      last_kept = stage.size()
-      @finds.push(stage)
-    }
-  }
-}
-
-// The column that keeps the most members goes first, so that a group has all of its own columns
-// before it's narrowed to its overlap with another.
-fn Search.extend(edit self, block: [Side], aims: [Aim]) -> Find? {
-  proved require @grid.is_block(block) and @grid.are_unrelated(block)
-  claim if succeeds and result is some(find) { @is_sound(find) and find.block.size > block.size }
-
-  for lead in @leads_from(block, aims).sorted_by(lead => (lead.aim is :crowded, -lead.members)) {
-    if @fit(with_side(block, lead.side), lead.aim) is some(find) { return find }
-  }
-
-  none
-}
 
 // Fits a block to the records around it. Returns none unless every column then meets the standard.
 fn Search.fit(edit self, take block: Block, aim: Aim) -> Find? {
@@ -336,31 +258,6 @@ fn Search.note_dominant(edit self, spans: [Span]) {
   for span in spans { @dominant_spans.push_unique(span) }
 }
 
-// The margin of a large group depends on its size, so it's only checked once that's known.
-fn Search.least_density(self, aim: Aim) -> F64 {
-  if aim is :dominant { 1.0 } else { @standard.min_density }
-}
-
-fn Search.is_crowded(edit self, block: [Side], aim: Aim) -> Bool {
-  proved require @grid.is_block(block)
-
-  min_surprise = @standard.min_surprise + @grid.ln_choices(block)
-  standard = Standard { ..@standard, min_density: @least_density(aim), min_surprise }
-  for side in block {
-    tally = match side {
-      :span(span) => {
-        histogram = @histogram_across(block, span.column)
-        @grid.crowding(histogram, span)
-      }
-      :subset(subset) => @tally_across(block, subset)
-    }
-
-    if not standard.accepts(tally) { return false }
-  }
-
-  true
-}
-
 // Moves each side to where the records that fit the other sides are crowded. The spans go first,
 // so that a seed's label has found its own place before others are asked to share it.
 fn Search.settle(edit self, take block: Block, aim: Aim) -> Block? {
@@ -445,57 +342,4 @@ fn Search.widen(edit self, take block: Block) -> Block {
   }
 
   @with_label_fringes(block)
-}
-
-fn Search.measure(edit self, block: Block, core: Block) -> Find {
-  proved require @grid.is_block(block) and @grid.is_block(core)
-  proved require @grid.are_unrelated(block) and have_same_columns(block, core)
-  claim if succeeds {
-    result.is_on(@grid) and result.is_true_to(@grid) and result.block == block
-  }
-
-  var tallies = List<Tally>(), reach = Block()
-  for at, side in block {
-    invariant tallies.size == at and @grid.has_sides(reach)
-    invariant every i in 0..at { @grid.is_tally_of(tallies[i], block, block[i]) }
-
-    (tally, soft) = @measure_side(block, side)
-    tallies.push(tally)
-    reach.push(soft)
-  }
-
-  proof members_are_complete(@grid, block)
-  Find { block, core, reach, tallies, complete: @count_complete(block) }
-}
-
-// Returns the tally of one of a block's sides, and the side with what lies just past its soft
-// edges.
-fn Search.measure_side(edit self, block: [Side], side: Side) -> (Tally, Side) {
-  proved require @grid.is_block(block) and block.has(side)
-  claim if succeeds {
-    @grid.is_tally_of(result.0, block, side) and @grid.has_side(result.1)
-  }
-
-  match side {
-    :span(span) => {
-      histogram = @histogram_across(block, span.column)
-      tally = @grid.tally(histogram, span)
-      proof true_tally(@grid, histogram, tally, block, span)
-      (tally, :span(@grid.with_soft_edges(histogram, span)))
-    }
-    :subset(subset) => (@tally_across(block, subset), side)
-  }
-}
-
-fn Search.check(edit self, take find: Find) -> Find? {
-  proved require find.is_on(@grid) and find.is_true_to(@grid)
-  claim if succeeds and result is some(same) { @is_sound(same) and same.block == (old find).block }
-
-  standard = @standard.for_group(find.size(), find.complete)
-  if not find.tallies.all(tally => standard.accepts(tally)) { return none }
-  if @do_labels_earn_places(find.block) and not @has_only_ungrouped_labels(find.block) {
-    find
-  } else {
-    none
-  }
 }
