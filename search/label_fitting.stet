@@ -1,4 +1,4 @@
-// How the search picks the labels of a block, in a column of categories.
+// How fitting picks the labels of a block, in a column of categories.
 
 part of search
 
