@@ -10,18 +10,12 @@
 // - repeats.stet keeps the same group from being grown twice.
 // - reading.stet pays the budget for the records that all of those read.
 //
-// Before any of that, leftovers/survey.stet notes which labels are only left over.
+// Before any block is grown, leftovers/survey.stet notes which labels are only left over.
 
 must not panic
 
-part search/fitting, search/label_fitting
-part leftovers/survey
-part search/growing
-part search/leads
-part search/measuring
-part search/reading
-part search/repeats
-part search/starts
+part search/starts, search/leads, search/fitting, search/label_fitting, search/measuring
+part search/growing, search/repeats, search/reading, leftovers/survey
 
 import ./blocks {
   Block, Side, Span, Subset, has_column, have_same_columns, lies_within, overlap, spans_of,

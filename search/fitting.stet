@@ -1,4 +1,9 @@
-// Moves the sides of a block to suit the records around it.
+// Moves the sides of a block to suit the records around it. There are two ways to do that. Each
+// picks a core of crowded cells, widens it, and gives a find only if that meets the standard.
+// - `fit_freely` lets the sides follow the records wherever they lead. Every block gets this try.
+// - `fit_in_place` keeps them where the block began. It's the second try, and only a seed gets it.
+//
+// A *seed* is the pair of a start and a lead, and `fit_seed` chooses between its two tries.
 
 part of search
 
@@ -8,19 +13,22 @@ const crowded_flanks = 0.35
 // Two columns can pull each other's spans to and fro, so fitting doesn't always settle.
 const max_fitting_rounds = 4
 
-// Fitting can follow the corner of a larger group, or a label that it shares, until nothing of the
-// seed is left. One that's more than a hint then gets a second try.
 fn Search.fit_seed(edit self, seed: [Side], lead: Lead) -> Find? {
   proved require @grid.is_block(seed) and @grid.are_unrelated(seed)
   claim if succeeds and result is some(find) { @is_sound(find) }
 
-  fitted = @fit(seed, lead.aim)
-  if fitted is some(find) and not @has_strayed(find, seed) { return fitted }
-  is_strong = lead.aim is :crowded and lead.surprise >= @standard.for_second_look().min_surprise
-  if not is_strong { return fitted }
+  first = @fit_freely(seed, lead.aim)
+  if not @needs_second_try(seed, lead, first) { return first }
+  @fit_in_place(seed) else first
+}
 
-  // Cells that are hardly crowded lead away from the seed by chance, and would only give pieces.
-  if @fit_in_place(seed) is some(own) and own.is_clearly_crowded(@standard) { own } else { fitted }
+// The first try can follow the corner of a larger group, or a label that it shares, until nothing
+// of the seed is left. That's only worth undoing for a seed that was more than a hint.
+fn Search.needs_second_try(edit self, seed: [Side], lead: Lead, first: Find?) -> Bool {
+  proved require if first is some(pair) { pair.is_on(@grid) }
+
+  if first is some(pair) and not @has_strayed(pair, seed) { return false }
+  lead.aim is :crowded and lead.surprise >= @standard.for_second_look().min_surprise
 }
 
 // Whether a pair has left its seed, or is little more than an earlier pair that the seed isn't in.
@@ -35,14 +43,15 @@ fn Search.has_strayed(edit self, pair: Find, seed: [Side]) -> Bool {
   })
 }
 
-// Fits a block to the records around it. Returns none unless every column then meets the standard.
-fn Search.fit(edit self, take block: Block, aim: Aim) -> Find? {
+// The first try. Of the island around the core, the core with its fringe and the bare core, it
+// gives the first that meets the standard.
+fn Search.fit_freely(edit self, take block: Block, aim: Aim) -> Find? {
   proved require @grid.is_block(block) and @grid.are_unrelated(block)
   claim if succeeds and result is some(find) {
     @is_sound(find) and find.block.size == (old block).size
   }
 
-  core = try @settle(block, aim)
+  core = try @settle_freely(block, aim)
   if not @is_crowded(core, aim) { return none }
   wide = @measure(@widen(core), core)
   if aim is :dominant {
@@ -70,7 +79,7 @@ fn Search.note_dominant(edit self, spans: [Span]) {
 
 // Moves each side to where the records that fit the other sides are crowded. The spans go first,
 // so that a seed's label has found its own place before others are asked to share it.
-fn Search.settle(edit self, take block: Block, aim: Aim) -> Block? {
+fn Search.settle_freely(edit self, take block: Block, aim: Aim) -> Block? {
   proved require @grid.is_block(block)
   claim if succeeds and result is some(moved) {
     @grid.is_block(moved) and have_same_columns(moved, old block)
@@ -106,6 +115,75 @@ fn Search.settle(edit self, take block: Block, aim: Aim) -> Block? {
   block
 }
 
+// Crowded cells leave out a few members in each column, which adds up over many columns.
+fn Search.widen(edit self, take block: Block) -> Block {
+  proved require @grid.is_block(block)
+  claim if succeeds {
+    @grid.is_block(result) and have_same_columns(result, old block)
+  }
+
+  for at in 0..block.size {
+    :span(span) = block[at] else continue
+    histogram = @histogram_across(block, span.column)
+    wider = @grid.with_fringe(histogram, span)
+    if wider != span and @can_move(block, wider) { block[at] = :span(wider) }
+  }
+
+  @with_label_fringes(block)
+}
+
+// The second try. It only gives the island around the core, which may have a group at its corner.
+fn Search.fit_in_place(edit self, seed: [Side]) -> Find? {
+  proved require @grid.is_block(seed) and @grid.are_unrelated(seed)
+  claim if succeeds and result is some(find) { @is_sound(find) }
+
+  core = try @settle_in_place(seed)
+  if not @is_crowded(core, :crowded) { return none }
+  whole = try @island_around(core, crowded_flanks)
+  find = try @check(@measure(whole, @trimmed(core)))
+
+  // Cells that are hardly crowded lead away from the seed by chance, and would only give pieces.
+  if find.is_clearly_crowded(@standard) { find } else { none }
+}
+
+// Moves each side just once, to suit the seed's other side as it was at first.
+fn Search.settle_in_place(edit self, seed: [Side]) -> Block? {
+  proved require @grid.is_block(seed)
+  claim if succeeds and result is some(moved) {
+    @grid.is_block(moved) and have_same_columns(moved, seed)
+  }
+
+  var core = copy seed
+  for at, side in seed {
+    invariant @grid.is_block(core) and have_same_columns(core, seed)
+
+    core[at] = match side {
+      :span(span) => :span(try @moved_span(seed, span, :crowded))
+      :subset(subset) => :subset(try @moved_subset(seed, subset, @standard.min_density))
+    }
+  }
+
+  core
+}
+
+// A cell between two groups may be crowded by chance, and mustn't make them touch.
+fn Search.trimmed(edit self, take block: Block) -> Block {
+  proved require @grid.is_block(block)
+  claim if succeeds {
+    @grid.is_block(result) and have_same_columns(result, old block)
+  }
+
+  for at in 0..block.size {
+    :span(span) = block[at] else continue
+    histogram = @histogram_across(block, span.column)
+    block[at] = :span(@grid.without_thin_ends(histogram, span))
+  }
+
+  block
+}
+
+// Both tries use the rest.
+
 fn Search.moved_span(edit self, block: [Side], span: Span, aim: Aim) -> Span? {
   proved require @grid.is_block(block) and @grid.has_span(span)
   claim if succeeds and result is some(moved) {
@@ -135,58 +213,6 @@ fn Search.without_lump(edit self, histogram: Histogram, span: Span) -> Span {
   }
 
   span
-}
-
-// Crowded cells leave out a few members in each column, which adds up over many columns.
-fn Search.widen(edit self, take block: Block) -> Block {
-  proved require @grid.is_block(block)
-  claim if succeeds {
-    @grid.is_block(result) and have_same_columns(result, old block)
-  }
-
-  for at in 0..block.size {
-    :span(span) = block[at] else continue
-    histogram = @histogram_across(block, span.column)
-    wider = @grid.with_fringe(histogram, span)
-    if wider != span and @can_move(block, wider) { block[at] = :span(wider) }
-  }
-
-  @with_label_fringes(block)
-}
-
-// Moves each side just once, to suit the seed's other one, and then out to where its records end.
-fn Search.fit_in_place(edit self, seed: [Side]) -> Find? {
-  proved require @grid.is_block(seed) and @grid.are_unrelated(seed)
-  claim if succeeds and result is some(find) { @is_sound(find) }
-
-  var core = copy seed
-  for at, side in seed {
-    invariant @grid.is_block(core) and have_same_columns(core, seed)
-
-    core[at] = match side {
-      :span(span) => :span(try @moved_span(seed, span, :crowded))
-      :subset(subset) => :subset(try @moved_subset(seed, subset, @standard.min_density))
-    }
-  }
-
-  if not @is_crowded(core, :crowded) { return none }
-  @check(@measure(try @island_around(core, crowded_flanks), @trimmed(core)))
-}
-
-// A cell between two groups may be crowded by chance, and mustn't make them touch.
-fn Search.trimmed(edit self, take block: Block) -> Block {
-  proved require @grid.is_block(block)
-  claim if succeeds {
-    @grid.is_block(result) and have_same_columns(result, old block)
-  }
-
-  for at in 0..block.size {
-    :span(span) = block[at] else continue
-    histogram = @histogram_across(block, span.column)
-    block[at] = :span(@grid.without_thin_ends(histogram, span))
-  }
-
-  block
 }
 
 // A group's cells aren't crowded where it shares a range with others. So this follows a block's

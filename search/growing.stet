@@ -82,7 +82,7 @@ fn Search.extend(edit self, block: [Side], aims: [Aim]) -> Find? {
   claim if succeeds and result is some(find) { @is_sound(find) and find.block.size > block.size }
 
   for lead in @leads_from(block, aims).sorted_by(lead => (lead.aim is :crowded, -lead.members)) {
-    if @fit(with_side(block, lead.side), lead.aim) is some(find) { return find }
+    if @fit_freely(with_side(block, lead.side), lead.aim) is some(find) { return find }
   }
 
   none
