@@ -193,7 +193,7 @@ pub fn Grid.with_soft_edges(self, histogram: Histogram, span: Span) -> Span {
   proved require @could_have(histogram) and @has_span(span) and span.column == histogram.column
   claim @has_span(result) and result.column == span.column
 
-  width = @columns[span.column].scale.width(span.first, span.last)
+  width = @width(span)
   var reach = span
   for distance in 1..@bin_count(span.column) {
     if distance <= span.first {
@@ -217,8 +217,7 @@ fn Grid.is_soft_edge(self, histogram: Histogram, cells: Span, reach: Span, width
   proved require @could_have(histogram) and @has_span(cells) and @has_span(reach)
   proved require cells.column == histogram.column and reach.column == histogram.column
 
-  scale = @columns[cells.column].scale
-  (cells.first == cells.last or scale.width(cells.first, cells.last) <= width)
+  (cells.first == cells.last or @width(cells) <= width)
     and @tally(histogram, cells).outdoes_rest(@tally(histogram, reach), soft_edge_density)
 }
 
@@ -240,12 +239,11 @@ fn Grid.with_flanks(self, span: Span) -> Span {
   proved require @has_span(span)
   claim @has_span(result) and result.column == span.column
 
-  scale = @columns[span.column].scale
-  limit = 1.25 * scale.width(span.first, span.last)
+  (bins, limit) = (@columns[span.column].scale.bins, 1.25 * @width(span))
   var (first, last) = (span.first, span.last)
-  if scale.bins[first].touches_previous { first -= 1 }
-  if scale.bins.get(last + 1) is some(next) and next.touches_previous { last += 1 }
-  while first > 0 and scale.width(first - 1, span.last) < limit { first -= 1 }
-  while last + 1 < scale.bins.size and scale.width(span.first, last + 1) < limit { last += 1 }
+  if bins[first].touches_previous { first -= 1 }
+  if bins.get(last + 1) is some(next) and next.touches_previous { last += 1 }
+  while first > 0 and @width(Span { ..span, first: first - 1 }) < limit { first -= 1 }
+  while last + 1 < bins.size and @width(Span { ..span, last: last + 1 }) < limit { last += 1 }
   Span { ..span, first, last }
 }
