@@ -11,7 +11,7 @@ part grid/edges, grid/tallies, proofs/grid
 import bitset { BitSet }
 import ./bins { is_finite }
 import ./blocks {
-  Block, Side, Span, Subset, has_own_columns, have_same_columns, is_part_of, subsets_of,
+  Block, Side, Span, Subset, has_own_columns, have_same_columns, is_part_of, spans_of, subsets_of,
   without_column,
 }
 import ./categories { Category, has_known_labels, is_as_declared, is_declared_label }

@@ -1,4 +1,4 @@
-import ./blocks { spans_of, with_side }
+import ./blocks { with_side }
 import ./description { Description }
 
 // Column x counts from 0 to 9, and y is missing where x is 9.
@@ -96,6 +96,14 @@ test "flanks are a quarter as wide as their span, or one cell, but don't cross a
   grid = Grid.new(["x"], values.map(value => List.filled(1, some(value))), 100)
   expect grid.with_flanks(x(10, 20)) == x(8, 22) and grid.with_flanks(x(0, 1)) == x(0, 2)
   expect grid.with_flanks(x(19, 29)) == x(17, 29)
+}
+
+test "a span ends sharply with a tenth as many records on its flanks, or more beside a corner" {
+  (beside, is_open, is_cornered) =
+    each((2, true, true), (3, false, true), (7, false, true), (8, false, false))
+  histogram = histogram_of_x([9, 0, 0, beside, 10, 10, 0, 0, 0, 9])
+  expect sample_grid().ends_sharply(histogram, x(4, 5), :open) == is_open
+  expect sample_grid().ends_sharply(histogram, x(4, 5), :cornered) == is_cornered
 }
 
 test "a block holds the records that fit its ranges" (pairs: List<(i8?, i8?)>, picks: [u8; 4]) {

@@ -24,7 +24,7 @@ import ./blocks {
 import ./budget { Budget, OutOfSteps }
 import ./finds { Find, are_on, blocks_of, is_most, reaches_of }
 import ./grid {
-  Grid, Histogram, across_other_spans, island_flanks, members_are_complete, part_is_on, true_tally,
+  Grid, Histogram, Surroundings, across_other_spans, members_are_complete, part_is_on, true_tally,
   true_tally_among,
 }
 import ./independence { Count, Standard, Tally, max_records }

@@ -20,8 +20,12 @@ const fringe_density = 3.0
 // Past the fringe, an edge is soft for as long as it's this many times as dense.
 const soft_edge_density = 1.5
 
-// The flanks of an island's span have at most this many records for each of its own.
-pub const island_flanks = 0.1
+// A span ends sharply if its flanks have at most this many records for each of its own. A group
+// with another at its corner is allowed more.
+pub table Surroundings | max_flanks: F64 {
+  open                 | 0.1
+  cornered             | 0.35
+}
 
 // A span's records carry on into a cell that's this share as full as the span, for its width.
 const sequel_share = 0.25
@@ -123,7 +127,7 @@ pub fn Grid.with_fringe(self, histogram: Histogram, span: Span) -> Span {
   claim @has_span(result) and result.column == span.column
 
   core = @tally(histogram, span)
-  is_sharp = @flank_share(histogram, span) <= island_flanks
+  is_sharp = @ends_sharply(histogram, span, :open)
   elsewhere = F64(core.candidates - core.members) / (1.0 - @width(span))
   @widened(span, (cell, so_far) => {
     tally = @tally(histogram, cell)
@@ -221,11 +225,28 @@ fn Grid.is_soft_edge(self, histogram: Histogram, cells: Span, reach: Span, width
     and @tally(histogram, cells).outdoes_rest(@tally(histogram, reach), soft_edge_density)
 }
 
-// Returns how many of the histogram's records are on a span's flanks, for each that's in it.
-pub fn Grid.flank_share(self, histogram: Histogram, span: Span) -> F64 {
+// An *island* is a block whose spans all end sharply. What a group leaves behind isn't one, since
+// it carries on into that group's ranges. The search has to pay for its histograms, so it can't
+// call this, and asks `ends_sharply` of those that it has.
+pub fn Grid.is_island(self, block: [Side]) -> Bool {
+  proved require @is_block(block)
+
+  spans_of(block).all(span => {
+    candidates = @rows_in(without_column(block, span.column))
+    @ends_sharply(@histogram(candidates, span.column), span, :open)
+  })
+}
+
+pub fn Grid.ends_sharply(
+  self,
+  histogram: Histogram,
+  span: Span,
+  surroundings: Surroundings,
+) -> Bool {
   proved require @could_have(histogram) and @has_span(span) and span.column == histogram.column
 
-  F64(@count_on_flanks(histogram, span)) / F64(@tally(histogram, span).members)
+  flank_share = F64(@count_on_flanks(histogram, span)) / F64(@tally(histogram, span).members)
+  flank_share <= surroundings.max_flanks
 }
 
 fn Grid.count_on_flanks(self, histogram: Histogram, span: Span) -> Int {

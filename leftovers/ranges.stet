@@ -8,9 +8,9 @@
 must not panic
 
 import bitset { BitSet }
-import ../blocks { Span, has_column, spans_of, without_column }
+import ../blocks { Span, has_column, spans_of }
 import ../finds { Find, are_on, is_most }
-import ../grid { Grid, island_flanks }
+import ../grid { Grid }
 import ../independence { Standard }
 
 // What some finds have gathered.
@@ -26,7 +26,7 @@ pub fn Grouping.new(finds: [Find], grid: Grid) -> Grouping {
 
   Grouping {
     rows_by_column: List.filled_by(grid.columns.size, column => grouped_in(column, finds, grid)),
-    islands: finds.filter(find => is_island(find, grid)),
+    islands: finds.filter(find => grid.is_island(find.block)),
   }
 }
 
@@ -35,7 +35,7 @@ pub fn Grouping.islands_among(self, finds: [Find], grid: Grid) -> List<Find> {
   proved require are_on(finds, grid)
   claim are_on(result, grid)
 
-  finds.filter(find => @islands.has(find) or is_island(find, grid))
+  finds.filter(find => @islands.has(find) or grid.is_island(find.block))
 }
 
 // Whether a find is only what the groups leave behind.
@@ -44,7 +44,7 @@ pub fn Grouping.is_leftover(self, find: Find, grid: Grid, standard: Standard) ->
 
   spans = spans_of(find.block)
   if spans.all(span => @stands_without_groups(find, span, grid, standard)) { return false }
-  if not is_island(find, grid) { return true }
+  if not grid.is_island(find.block) { return true }
 
   // An island may only fail to stand out from what it leaves behind itself, or from groups that are
   // short of their margin. So it stays, unless it's just what independence predicts once the other
@@ -104,17 +104,6 @@ fn is_foretold(find: Find, span: Span, others: [Find], grid: Grid) -> Bool {
   var gone = grouped_in(span.column, others, grid)
   gone.remove_all(BitSet.of(grid.rows_in(find.block)))
   grid.tally_among_rest(gone, find.block, :span(span)).is_foretold()
-}
-
-// Whether a find's records end where its ranges do. What a group leaves behind carries on into that
-// group's ranges.
-fn is_island(find: Find, grid: Grid) -> Bool {
-  proved require find.is_on(grid)
-
-  spans_of(find.block).all(span => {
-    candidates = grid.rows_in(without_column(find.block, span.column))
-    grid.flank_share(grid.histogram(candidates, span.column), span) <= island_flanks
-  })
 }
 
 fn grouped_in(column: Size, finds: [Find], grid: Grid) -> BitSet {

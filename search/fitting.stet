@@ -7,9 +7,6 @@
 
 part of search
 
-// A group with another at its corner may have this many records on its flanks for each of its own.
-const crowded_flanks = 0.35
-
 // Two columns can pull each other's spans to and fro, so fitting doesn't always settle.
 const max_fitting_rounds = 4
 
@@ -64,7 +61,7 @@ fn Search.fit_freely(edit self, take block: Block, aim: Aim) -> Find? {
     @note_dominant(spans)
   }
 
-  if @island_around(wide.block, island_flanks) is some(whole) and whole != wide.block {
+  if @island_around(wide.block, :open) is some(whole) and whole != wide.block {
     if @check(@measure(whole, core)) is some(find) { return find }
   }
 
@@ -139,7 +136,7 @@ fn Search.fit_in_place(edit self, seed: [Side]) -> Find? {
 
   core = try @settle_in_place(seed)
   if not @is_crowded(core, :crowded) { return none }
-  whole = try @island_around(core, crowded_flanks)
+  whole = try @island_around(core, :cornered)
   find = try @check(@measure(whole, @trimmed(core)))
 
   // Cells that are hardly crowded lead away from the seed by chance, and would only give pieces.
@@ -216,8 +213,8 @@ fn Search.without_lump(edit self, histogram: Histogram, span: Span) -> Span {
 }
 
 // A group's cells aren't crowded where it shares a range with others. So this follows a block's
-// records to where they end. Returns none if they only fade away.
-fn Search.island_around(edit self, block: [Side], max_flanks: F64) -> Block? {
+// records to where they end. Returns none if they only fade away, so that it's no island.
+fn Search.island_around(edit self, block: [Side], surroundings: Surroundings) -> Block? {
   proved require @grid.is_block(block)
   claim if succeeds and result is some(whole) {
     @grid.is_block(whole) and have_same_columns(whole, block)
@@ -231,7 +228,7 @@ fn Search.island_around(edit self, block: [Side], max_flanks: F64) -> Block? {
     for at in 0..whole.size {
       :span(span) = whole[at] else continue
       histogram = @histogram_across(whole, span.column)
-      is_island = is_island and @grid.flank_share(histogram, span) <= max_flanks
+      is_island = is_island and @grid.ends_sharply(histogram, span, surroundings)
       var wider = span
       for sequel in @grid.sequels(histogram, span) {
         if @is_filled(whole, sequel) { wider = wider.joined(sequel) }
