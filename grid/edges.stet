@@ -98,7 +98,7 @@ fn Grid.has_valley(self, histogram: Histogram, span: Span, last: Size, min_surpr
   not @columns[span.column].scale.bins[last].is_between_ratings
     and @tally(histogram, cells).excess(large_baseline) < 0.0
     and (@tally_within(histogram, span, Span { ..span, last }).surprise() >= min_surprise
-      or not @carries_on(histogram, span, cells, span))
+      or not @carries_on(histogram, span, @extension(span, cells)))
 }
 
 // Leaves out a cell at either end of a span that its records don't carry on into.
@@ -108,12 +108,14 @@ pub fn Grid.without_thin_ends(self, histogram: Histogram, take span: Span) -> Sp
 
   if span.first < span.last {
     rest = Span { ..span, first: span.first + 1 }
-    if not @carries_on(histogram, rest, Span { ..span, last: span.first }, rest) { span = rest }
+    end = @extension(rest, Span { ..span, last: span.first })
+    if not @carries_on(histogram, rest, end) { span = rest }
   }
 
   if span.first < span.last {
     rest = Span { ..span, last: span.last - 1 }
-    if not @carries_on(histogram, rest, Span { ..span, first: span.last }, rest) { span = rest }
+    end = @extension(rest, Span { ..span, first: span.last })
+    if not @carries_on(histogram, rest, end) { span = rest }
   }
 
   span
@@ -129,10 +131,10 @@ pub fn Grid.with_fringe(self, histogram: Histogram, span: Span) -> Span {
   core = @tally(histogram, span)
   is_sharp = @ends_sharply(histogram, span, :open)
   elsewhere = F64(core.candidates - core.members) / (1.0 - @width(span))
-  @widened(span, (cell, so_far) => {
-    tally = @tally(histogram, cell)
+  @widened(span, next => {
+    tally = @tally(histogram, next.cells)
     is_noise = tally.members * 2 <= tally.in_range
-      and F64(tally.members) < soft_edge_density * elsewhere * @width_beside(cell, so_far)
+      and F64(tally.members) < soft_edge_density * elsewhere * next.width
     tally.outdoes_rest(core, fringe_density) and not (is_sharp and is_noise)
   })
 }
@@ -143,7 +145,7 @@ pub fn Grid.sequels(self, histogram: Histogram, span: Span) -> List<Span> {
   proved require @could_have(histogram) and @has_span(span) and span.column == histogram.column
   claim every sequel in result { @has_span(sequel) and sequel.column == span.column }
 
-  whole = @widened(span, (cell, so_far) => @carries_on(histogram, span, cell, so_far))
+  whole = @widened(span, next => @carries_on(histogram, span, next))
   var sequels = List<Span>()
   if whole.first < span.first { sequels.push(Span { ..whole, last: span.first - 1 }) }
   if whole.last > span.last { sequels.push(Span { ..whole, first: span.last + 1 }) }
@@ -153,43 +155,45 @@ pub fn Grid.sequels(self, histogram: Histogram, span: Span) -> List<Span> {
   sequels.filter(sequel => @tally(histogram, sequel).members > beyond)
 }
 
-// Whether a span's records carry on into some cells that are next to another span.
-fn Grid.carries_on(self, histogram: Histogram, span: Span, cells: Span, beside: Span) -> Bool {
-  proved require @could_have(histogram) and @has_spans([span, cells, beside])
-  proved require every each in [span, cells, beside] { each.column == histogram.column }
+// Whether a span's records carry on into some more cells, about as thickly for their width.
+fn Grid.carries_on(self, histogram: Histogram, span: Span, next: Extension) -> Bool {
+  proved require @could_have(histogram) and @has_span(span) and @has_span(next.cells)
+  proved require span.column == histogram.column and next.cells.column == histogram.column
 
-  width = @width_beside(cells, beside)
   least = sequel_share * F64(@tally(histogram, span).members)
-  F64(@tally(histogram, cells).members) * (@width(span) + width) > least * width
+  F64(@tally(histogram, next.cells).members) * (@width(span) + next.width) > least * next.width
 }
 
-// Widens a span for as long as the next cell touches it and passes a test, which is also given the
-// span so far.
-inline fn Grid.widened(self, span: Span, passes: fn(Span, Span) -> Bool) -> Span {
+// Widens a span for as long as the next cell touches it and passes a test.
+inline fn Grid.widened(self, span: Span, passes: fn(Extension) -> Bool) -> Span {
   proved require @has_span(span)
 
   bins = @columns[span.column].scale.bins
   var (first, last) = (span.first, span.last)
   while bins[first].touches_previous {
     cell = Span { ..span, first: first - 1, last: first - 1 }
-    if not passes(cell, Span { ..span, first }) { break }
+    if not passes(@extension(Span { ..span, first }, cell)) { break }
     first -= 1
   }
 
   while bins.get(last + 1) is some(next) and next.touches_previous {
     cell = Span { ..span, first: last + 1, last: last + 1 }
-    if not passes(cell, Span { ..span, first, last }) { break }
+    if not passes(@extension(Span { ..span, first, last }, cell)) { break }
     last += 1
   }
 
   Span { ..span, first, last }
 }
 
-// Returns the width that some cells add to a span, which isn't 0 even if they have just one value.
-fn Grid.width_beside(self, cells: Span, span: Span) -> F64 {
-  proved require @has_span(cells) and @has_span(span) and cells.column == span.column
+// Some cells next to a span, and the width that they'd add to it. That isn't 0 even if they have
+// just one value.
+type Extension { cells: Span, width: F64 }
 
-  @width(span.joined(cells)) - @width(span)
+fn Grid.extension(self, span: Span, cells: Span) -> Extension {
+  proved require @has_span(cells) and @has_span(span) and cells.column == span.column
+  claim result.cells == cells
+
+  Extension { cells, width: @width(span.joined(cells)) - @width(span) }
 }
 
 // Widens a span for as long as the histogram's records keep thinning out on either side of it.
