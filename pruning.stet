@@ -190,13 +190,17 @@ fn is_padded(
   (reaches, loose) = (reaches_of(narrower, grid), find.excusing_reaches(rows, narrower, grid))
   left_out = BitSet.of(rows.filter(row => not grid.is_possible(row, reaches, loose)))
   if left_out.count() < standard.min_members { return true }
-  find.block.any(side => {
+  for side in find.block {
     var gone = BitSet.of(rows)
     gone.add_all(grouping.rows_by_column[side.column()])
     gone.remove_all(left_out)
     tally = grid.tally_among_rest(gone, find.block, side)
-    not is_most(tally.in_range, tally.population) and not standard.accepts_among_rest(tally)
-  })
+    if not is_most(tally.in_range, tally.population) and not standard.accepts_among_rest(tally) {
+      return true
+    }
+  }
+
+  false
 }
 
 // Slices of a group in one more column are no better an account of it, however many there are.
