@@ -1,11 +1,20 @@
 # subspace
-A Stet package that finds groups of records that are tight in only some of their many columns.
+This Stet package finds groups of records that are alike in only a few of their many columns.
 Records with forty measurements may agree closely on three and be random in the rest, which hides
-them from ordinary clustering. Each group comes with its columns, a description in ranges and its
-members, and a record may be in several. Columns of [categories](#categories) get sets of labels in
-place of ranges.
+them from ordinary clustering. You give the package a table, and it tells you which columns matter
+for each group, describes the group in ranges that you can read, and lists its members. A record may
+be in several groups. Columns may hold numbers or [categories](#categories), and may have gaps.
 
-Add it to a program with `stet add PATH/TO/subspace local/subspace`, and then:
+## Finding groups
+Make a program beside this package's folder, which is called `subspace` here, and add the package
+to it:
+
+```sh
+stet new groups tool empty
+cd groups
+stet add ../subspace local/subspace
+```
+Put this in src/main.stet. It makes up a table with one group in it, and calls `find_groups`.
 
 ```stet
 import random
@@ -34,13 +43,17 @@ fn main() {
   for group in groups { Console.print("{group}") }
 }
 ```
+Then `stet run src/main.stet` prints the group. It has the 99 planted records that have a pulse, and
+13 others that fit the same ranges by chance.
+
 ```text
 112 records with 29 <= age <= 40 and 60 <= pulse <= 70
 ```
-demo/main.stet is a longer example, with forty columns and two groups that overlap.
+For a longer example, with forty columns and two groups that overlap, run `stet run demo/main.stet`
+in this package's folder.
 
-## What you get
-The strongest groups come first.
+`find_groups` takes the names of the columns, and the records, each with an entry for every name. It
+returns the strongest groups first, and says whether the search finished or ran out of its budget.
 
 | Part of a `Group` | What it is |
 |-|-|
@@ -49,12 +62,74 @@ The strongest groups come first.
 | `members` | The positions of the records that fit, in ascending order. |
 | `density` | How many times more members it has than independence predicts, in its weakest column. For a group that's most of the table, it's near 1. |
 
-`find_groups` fails with a `Problem` if a name is repeated, a record has the wrong size, a value is
-infinite, an option is out of range or there are over three billion records. It also fails if
-`categories` has a name that isn't a column or is given twice, a column lists a label twice, or an
-entry there is neither missing nor the position of a label. And it fails, giving the name, if a list
-in `related` has a name that isn't a column, or has the same name twice. Its third argument is
-optional, as in `subspace.Options { min_members: 50 }`.
+The search can miss a group, or report one twice. Read the [limits](#limits) before you rely on an
+answer.
+
+## What's proved, and what's only tested
+The proofs are about each group that's reported: its members, its columns and its density. That the
+right groups are reported is only tested, and the proofs would all still hold if none were ever
+found. They also assume that Stet's libraries do what they say. NOTES.md has the rules in full.
+
+These are proved for every call of `find_groups`:
+- It ends, and doesn't panic. Running out of memory isn't covered, and nor is how long it takes.
+- It fails exactly when the table or the options have one of [these problems](#bad-input).
+- A group's members are exactly the records that fit its description, and a missing value never
+  satisfies a range or fits a set. A record fits a set exactly when its entry is the position of one
+  of the set's labels.
+- Each label of a set has the text and the position that it was given in `categories`, and a column
+  of categories never gets a range.
+- A group has at least `min_members` members and two columns. Its `columns` are those that its
+  description uses, and each range and set has its column's name.
+- No group has two columns that one list in `related` names, even if the search was cut short. Two
+  columns only count as related if one list names both.
+- A group has more members than it would on average if any one of its columns were shuffled among
+  the records that have a value there. Its `density` is the least of those ratios, as a float. It's
+  at least `min_density`, or for a [large group](#large-groups) at least its lower margin. A group's
+  density, size and number of columns are checked on every call, before it's reported. A single box
+  that the search accepted is proved to pass that check, unless it has too few members.
+- No group is just the overlap of reported groups that each have only some of its columns (rule 4 of
+  NOTES.md). This is checked on every call too, as the last step, and that step is proved to drop
+  nothing else. It doesn't cover an overlap that lacks a column of one of those groups, as can
+  happen with `related`.
+- The search has one budget, of `max_steps`, and the outcome is `:cut_short` exactly when that
+  refused a step.
+- Before the search lists or counts some records, it pays at least a step for each. The proof
+  doesn't stop one payment from covering several such passes, so `max_steps` isn't proved to limit
+  the work.
+
+The rest is only tested, mostly on generated tables:
+- **Groups are found.** Tables have one or two groups planted in them, and each has to be found with
+  at least three quarters of its records. Others have a group on a coarse scale, far from the other
+  records, with up to nine tenths of the table, in skewed columns, or with sets whose labels have to
+  be found exactly. Harder shapes have hand-picked examples, as do labels that are left over or
+  gather in different places.
+- **A group is found beside others, and only once.** Tables have up to six squares that fill them,
+  groups that share a label, a group at the corner of a larger one, or up to five groups in the same
+  columns. Two of these tests meet one of the limits, and so fail, in about one table of 10,000.
+- **A narrower group replaces a simpler one only when it should.** Tables have two groups that share
+  most of their records, or one with soft edges that has to stay one. Where narrower groups and
+  missing values cut into a group, nearly half of its records have to be reported, and all but a few
+  dozen of those that lack no value.
+- **A group is still found among related columns.** Tables have one whose columns have copies, as
+  numbers or as labels. Hand-picked examples show which of the copies it gets.
+- **Noise gives no groups.** Tables of independent columns, even sharply peaked ones, give none at a
+  `false_alarm_rate` of one in a million, and 500 fixed ones stay within the rate at 0.01 and 0.1.
+  The same goes for tables with categories, which have up to as many labels as records.
+- **Each label earns its place** in its set, by Fisher's exact test.
+- **Order doesn't matter,** whether it's that of the records, the labels or the lists in `related`.
+  Lists that relate nothing change nothing.
+- **The printed ranges and sets are exact,** so they pick out just the members.
+- **Raising `min_members` from 10 keeps every group that's large enough.**
+- **A larger budget gives the same answer** as a complete search. The compiler keeps the search from
+  seeing how many steps are left, and tables are tried around the least budget that's enough.
+- **The rest of the search's work is paid for.** A script measures the work for each step on eight
+  tables. It would miss a new unpaid loop that added less than about a third to each of them.
+  Another checks that the work after the search grows about as the groups do.
+- Tests are also the only check of which `Problem` is reported, the order of the groups, joining,
+  the earlier steps that drop groups, the test against chance and the sizes of the bins.
+
+## Options
+`find_groups` takes options as a third argument, such as `subspace.Options { min_members: 50 }`.
 
 | Option | Default | What it sets |
 |-|-|-|
@@ -65,6 +140,15 @@ optional, as in `subspace.Options { min_members: 50 }`.
 | `max_steps` | 10 billion | The search's budget. A step looks at one value or one cell. Binning, pruning and listing members aren't counted. |
 | `categories` | none | The columns whose entries stand for labels, each by its name and with its list of labels. |
 | `related` | none | Lists of the names of [columns that go together](#related-columns). No group has two columns that one list names. |
+
+### Bad input
+`find_groups` fails with a `Problem` if a name is repeated, a record has the wrong size, a value is
+infinite, an option is out of range or there are over three billion records. It also fails if
+`categories` has a name that isn't a column or is given twice, a column lists a label twice, or an
+entry there is neither missing nor the position of a label. And it fails, giving the name, if a list
+in `related` has a name that isn't a column, or has the same name twice.
+
+## The fine points
 
 ### Large groups
 A group that has most of the table makes the prediction itself, so it can't be much denser. Take its
@@ -178,8 +262,8 @@ are reported with age and one of the first two, whichever makes the stronger gro
 only agree on weight and bmi aren't reported.
 
 ## Limits
-The search is greedy, so `:complete` means that it finished, and not that no other group exists. Of
-the limits below, only a budget that runs out shows in the answer.
+The search is greedy, so `:complete` means that it finished, and not that no other group exists. The
+answer says when the budget ran out, but gives no sign of the other limits below.
 
 ### Groups that are missed
 - **A group needs a few dozen records** to stand out from chance. For a small table, raise
@@ -279,83 +363,24 @@ is `:cut_short`, you can always raise `max_steps`, but it's often better to give
   take half a minute. List the two in `related`.
 
 ## How it works
-1. Each column is divided into bins with round edges (bins.stet), or has a bin for each label.
-2. From each bin, it looks for crowded cells in every other column, joins those that touch, and
-   follows their records out to where they end. It then adds one column at a time, while the group
-   is denser than it would be with that column shuffled, and by more than chance. A first pass looks
-   for large groups in the same way, from the peaks of each column (search.stet). In a column of
-   categories it picks the crowded labels, after a survey of which ones are only left over
-   (label_search.stet). It never tries a column beside one that it's related to (related.stet).
-3. It drops groups that repeat stronger ones, only add noise to narrower ones, are only the overlap
-   of simpler ones, or are only what a large group leaves behind (pruning.stet).
+1. Each column is divided into bins with round edges (bins.stet), or has a bin for each label. From
+   then on, the search only sees each record's bins (grid.stet).
+2. From each bin, the search looks for crowded cells in every other column, joins those that touch,
+   and follows their records out to where they end (grid/edges.stet). It then adds one column at a
+   time, while the group is denser than it would be with that column shuffled, and by more than
+   chance. A first pass looks for large groups in the same way, from the peaks of each column. In a
+   column of categories it picks the crowded labels, and it never tries a column beside one that
+   it's related to. search.stet says which file in search/ does which job.
+3. Pruning drops the groups that repeat stronger ones, only add noise to narrower ones, or are only
+   the overlap of simpler ones (pruning.stet). What groups leave behind is dropped too (leftovers/).
 4. Groups that touch in the same columns become one (joining.stet).
 5. Any group that's then only the overlap of simpler ones is dropped (overlaps.stet).
 
-## What's proved, and what isn't
-The rules are in NOTES.md. These are proved for every call of `find_groups`:
-- It ends, and doesn't panic. Running out of memory isn't covered, and nor is how long it takes.
-- It fails exactly when the table or the options have one of the problems above.
-- A group's members are exactly the records that fit its description, and a missing value never
-  satisfies a range or fits a set. A record fits a set exactly when its entry is the position of one
-  of the set's labels.
-- Each label of a set has the text and the position that it was given in `categories`, and a column
-  of categories never gets a range.
-- A group has at least `min_members` members and two columns. Its `columns` are those that its
-  description uses, and each range and set has its column's name.
-- No group has two columns that one list in `related` names, even if the search was cut short. Two
-  columns only count as related if one list names both.
-- A group has more members than it would on average if any one of its columns were shuffled among
-  the records that have a value there. Its `density` is the least of those ratios, as a float. It's
-  at least `min_density`, or for a large group at least the margin above. A group's density, size
-  and number of columns are checked on every call, before it's reported. A single box that the
-  search accepted is proved to pass that check, unless it has too few members.
-- No group is just the overlap of reported groups that each have only some of its columns (rule 4).
-  This is checked on every call too, as the last step, and that step is proved to drop nothing else.
-  The earlier steps that drop groups are only tested. If a column of one group is `related` to a
-  column of another, their overlap can't have both, and may still be reported.
-- The search has one budget, of `max_steps`, and the outcome is `:cut_short` exactly when that
-  refused a step.
-- Before the search lists or counts some records, it pays at least a step for each. The proof
-  doesn't stop one payment from covering several such passes, so `max_steps` isn't proved to limit
-  the work.
+To check a change, run `stet prove --thorough`, and then `stet test --thorough --scripts`.
 
-The proofs assume that Stet's libraries do what they say. They'd all still hold if no group were
-ever found, so much is only tested:
-- **Finding groups.** Generated tables have one or two groups planted in them, and each has to be
-  found with at least three quarters of its records. Others have a group on a coarse scale, far from
-  the other records, with up to nine tenths of the table, or with sets whose labels have to be found
-  exactly. Harder shapes have hand-picked examples, as do labels that are left over or gather in
-  different places (sets.tests).
-- **A plain group is found beside others, and only once** (plain.tests). Generated tables have a
-  large group in skewed columns, up to six squares that fill the table, groups that share a label, a
-  group at the corner of a larger one, or up to five groups in the same columns. test/skewed.stet
-  has the first of those with 100,000 records.
-- **Each label earns its place,** by Fisher's exact test, and **it doesn't matter how the labels are
-  listed,** on generated tables.
-- **Which of two groups replaces the other.** Generated tables have two groups that share most of
-  their records, or one with soft edges that has to stay one. Where narrower groups and missing
-  values cut into a group, nearly half of its records have to be reported, and all but a few dozen
-  of those that lack no value.
-- **A group is still found among related columns.** Generated tables have one whose columns have
-  copies, as numbers or as labels. Which of the copies it gets has hand-picked examples
-  (related.tests). On generated tables, **it doesn't matter how the same relations are listed,** and
-  lists that relate nothing change nothing.
-- **Raising `min_members`** from 10 keeps every group that's large enough, on generated tables.
-- **Noise.** Generated tables of independent columns, even sharply peaked ones, give no groups at a
-  `false_alarm_rate` of one in a million, and 500 fixed ones stay within the rate at 0.01 and 0.1.
-  The same goes for tables with categories, which have up to as many labels as records.
-- **A larger budget gives the same answer** as a complete search. The compiler keeps the search from
-  seeing how many steps are left (budget.stet), and generated tables are tried around the least
-  budget that's enough.
-- **The rest of the search's work is paid for.** test/work.py measures the work for each step on
-  eight tables. It would miss a new unpaid loop that added less than about a third to each of them.
-  test/many_groups.py checks that the work after the search grows about as the groups do.
-  test/categories.stet searches 100,000 records with ten columns of categories, on a tenth of the
-  default budget.
-- **The order of the records doesn't matter,** and **printed ranges and sets are exact,** on
-  generated tables.
-- Which `Problem` is reported, the order of the groups, joining, the rest of pruning, the test
-  against chance and the sizes of the bins.
-
-rules.tests has the generated tables, which include extreme values and options, and compares their
-groups with the slow model in model.tests. proofs/ has the lemmas.
+| Where | What it has |
+|-|-|
+| tests/ | The tests of the whole package, with a file for each subject. checks.tests and tables.tests have their helpers. |
+| The .tests files beside the modules | Each module's own tests. samples.tests makes random tables, and model.tests is the slow model that groups are compared with. |
+| test/ | Scripts that search tables of up to 200,000 records, or measure the work. |
+| proofs/ | The lemmas, and the proofs that took a long search. |
