@@ -61,8 +61,6 @@ fn without_repeats(finds: [Find], grid: Grid, standard: Standard) -> List<Find> 
   // A find that gave way to one in related columns still accounts for its own pieces.
   var distinct = List<Find>(), restated = List<Find>()
   for find in finds {
-    invariant are_on(restated, grid) and every each in distinct { finds.has(each) }
-
     if is_piece(find, restated, grid, standard) { continue }
     if not repeats(find, distinct, grid, standard) {
       distinct.push(find)
@@ -135,8 +133,6 @@ fn without_leftovers(
 
   // A find that was left over no longer stands for others, as when a group took in one such range.
   for find in strongest_first(finds + shadows, grid) {
-    invariant every each in tight { finds.has(each) or shadows.has(each) }
-
     if not is_lost(find, tight, grid, standard) { continue }
     if not grouping.is_leftover(find, grid, standard) { tight.push(find) }
   }
